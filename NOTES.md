@@ -1,0 +1,15 @@
+# Notes
+
+## Open questions
+- **Can a field hold a subtype of its declared type?** The spec doesn't say. Here it can: a type may extend one other. That's the case in which a new type changes the partitions that are already there.
+- **Who starts a collection?** Here the program does, at a point where it holds all that it needs. Allocating never collects, because the collector can't see a caller's local variables.
+- **What are gain and cost measured in?** Here both are bytes: the estimated garbage, less a charge for each live byte that would be traced and a small one for sweeping.
+
+## Rules that must always hold
+1. Nothing that I can still reach is ever freed or changed by a collection.
+2. A chosen set includes every partition that could point into it.
+3. No other such set has a better estimated gain after cost.
+4. A collection frees all the garbage in its set, and traces nothing outside it.
+5. Types share a partition exactly when they can lead to each other, and pointers only go from earlier partitions to later ones. That's true of a new type as soon as it's declared.
+6. A store writes one field and records nothing. It's refused if the declared types don't allow it.
+7. A reference to a freed object is refused, and never leads to what took its place.
