@@ -1,0 +1,173 @@
+// The declared types, and where each one keeps its fields.
+//
+// An object is a run of 64-bit words: a header, the inherited fields, and then its own fields. If
+// its type has items, their count and the items themselves come last.
+
+// An object's header has this many bits for its type.
+pub const type_bits = 24
+
+// These number a heap's types and fields in the order of their declarations. A number from another
+// heap can name the wrong field or panic, but it can't get a pointer past the declared types.
+pub type TypeId = distinct u32
+pub type PointerField = distinct u32
+pub type NumberField = distinct u32
+
+// What a field or an item holds. A pointer may be empty, and may lead to the named type or to any
+// type that extends it.
+pub type Content = number | pointer(Text)
+
+// A type inherits its parent's fields and items. With `items`, each object also has an array, whose
+// length is set when it's allocated.
+pub data Declaration {
+  name: Text,
+  parent: Text? = none,
+  fields: List<(Text, Content)> = [],
+  items: Content? = none,
+}
+
+pub type SchemaError =
+  | unknown_type(Text)
+  | duplicate_type(Text)
+  | duplicate_field(Text)
+  | duplicate_items(Text)
+  | parent_comes_later(Text)
+  | no_pointer_field(Text)
+  | no_number_field(Text)
+  | too_many_types
+
+SchemaError is Shown {
+  fn text(self) -> Text {
+    match self {
+      :unknown_type(name) => "no type is called {name}"
+      :duplicate_type(name) => "the type {name} is declared twice"
+      :duplicate_field(name) => "the field {name} is declared twice"
+      :duplicate_items(name) => "{name} declares items, but already inherits them"
+      :parent_comes_later(name) => "{name} has to be declared after its parent"
+      :no_pointer_field(name) => "{name} isn't a pointer field"
+      :no_number_field(name) => "{name} isn't a number field"
+      :too_many_types => "a heap can have at most {1 << type_bits} types"
+    }
+  }
+}
+
+pub type Items = absent | numbers | pointers(TypeId)
+type Field = number(NumberField) | pointer(PointerField)
+
+// An offset counts words from the object's header.
+pub data PointerSlot { owner: TypeId, offset: u32, target: TypeId }
+pub data NumberSlot { owner: TypeId, offset: u32 }
+
+pub type Layout {
+  pub readonly name: Text,
+  // The type's ancestors, from the most distant, and then the type itself.
+  pub readonly lineage: List<TypeId> = [],
+  // The size of the header and the fields, which is also the offset of the items' count.
+  pub readonly fixed_words: u32 = 1,
+  pub readonly pointers: List<PointerSlot> = [],
+  pub readonly items: Items = :absent,
+  fields: Map<Text, Field> = Map(),
+}
+
+pub type Schema {
+  pub readonly layouts: List<Layout> = [],
+  pointer_fields: List<PointerSlot> = [],
+  number_fields: List<NumberSlot> = [],
+  ids: Map<Text, TypeId> = Map(),
+}
+
+pub fn Schema.new() -> Schema { Schema {} }
+
+// Adds types that may point at each other and at earlier ones. If it fails, it adds none of them.
+pub fn Schema.declare(edit self, declarations: [Declaration]) fails SchemaError {
+  type_count = @layouts.size
+  pointer_count = @pointer_fields.size
+  number_count = @number_fields.size
+
+  @add_types(declarations) catch problem {
+    @layouts.truncate(type_count)
+    @pointer_fields.truncate(pointer_count)
+    @number_fields.truncate(number_count)
+    @ids.retain((_, id) => Int(id) < type_count)
+    fail problem
+  }
+}
+
+fn Schema.add_types(edit self, declarations: [Declaration]) fails SchemaError {
+  if @layouts.size + declarations.size > 1 << type_bits { fail :too_many_types }
+
+  // The names go in first, since a field may point at a type that comes later.
+  for declaration in declarations {
+    if @ids.has(declaration.name) { fail :duplicate_type(declaration.name) }
+    id = TypeId(@ids.size)
+    @ids[declaration.name] = id
+  }
+
+  for declaration in declarations { @add_layout(declaration) }
+}
+
+fn Schema.add_layout(edit self, declaration: Declaration) fails SchemaError {
+  owner = TypeId(@layouts.size)
+  var layout = Layout { name: declaration.name }
+  if declaration.parent is some(parent_name) {
+    parent = @type_named(parent_name)
+    if parent >= owner { fail :parent_comes_later(declaration.name) }
+    layout = Layout { ..@layout(parent), name: declaration.name }
+  }
+
+  layout.lineage.push(owner)
+  for (name, content) in declaration.fields {
+    if layout.fields.has(name) { fail :duplicate_field("{declaration.name}.{name}") }
+    offset = layout.fixed_words
+    layout.fixed_words += 1
+
+    match content {
+      :number => {
+        layout.fields[name] = :number(NumberField(@number_fields.size))
+        @number_fields.push(NumberSlot { owner, offset })
+      }
+      :pointer(target) => {
+        slot = PointerSlot { owner, offset, target: @type_named(target) }
+        layout.fields[name] = :pointer(PointerField(@pointer_fields.size))
+        layout.pointers.push(slot)
+        @pointer_fields.push(slot)
+      }
+    }
+  }
+
+  if declaration.items is some(content) {
+    if layout.items is not :absent { fail :duplicate_items(declaration.name) }
+    layout.items = match content {
+      :number => :numbers
+      :pointer(target) => :pointers(@type_named(target))
+    }
+  }
+
+  @layouts.push(layout)
+}
+
+pub fn Schema.type_named(self, name: Str) -> TypeId fails SchemaError {
+  @ids.get(name) else fail :unknown_type(name)
+}
+
+pub fn Schema.pointer_field(self, owner: TypeId, name: Str) -> PointerField fails SchemaError {
+  layout = @layout(owner)
+  if layout.fields.get(name) is some(:pointer(field)) { return field }
+  fail :no_pointer_field("{layout.name}.{name}")
+}
+
+pub fn Schema.number_field(self, owner: TypeId, name: Str) -> NumberField fails SchemaError {
+  layout = @layout(owner)
+  if layout.fields.get(name) is some(:number(field)) { return field }
+  fail :no_number_field("{layout.name}.{name}")
+}
+
+pub fn Schema.layout(self, id: TypeId) -> read Layout { @layouts[Int(id)] }
+
+pub fn Schema.pointer_slot(self, field: PointerField) -> PointerSlot { @pointer_fields[Int(field)] }
+
+pub fn Schema.number_slot(self, field: NumberField) -> NumberSlot { @number_fields[Int(field)] }
+
+// Whether an object of the type `actual` can stand where `declared` is expected.
+pub inline fn Schema.is_a(self, actual: TypeId, declared: TypeId) -> Bool {
+  actual == declared or @layout(actual).lineage.get(@layout(declared).lineage.size - 1) == declared
+}

@@ -1,0 +1,79 @@
+fn walls() -> Schema {
+  var schema = Schema.new()
+  schema.declare([
+    Declaration { name: "Wall", fields: [("height", :number), ("stud", :pointer("Part"))] },
+    Declaration { name: "Part", items: :number },
+    Declaration { name: "Gable", parent: "Wall", fields: [("below", :pointer("Wall"))] },
+  ])
+
+  schema
+}
+
+test "a type's own fields come after those that it inherits" {
+  schema = walls()
+  wall = schema.type_named("Wall")
+  gable = schema.type_named("Gable")
+
+  expect schema.pointer_field(gable, "stud") == schema.pointer_field(wall, "stud")
+  expect schema.number_slot(schema.number_field(gable, "height")).offset == 1
+  expect schema.layout(gable).fixed_words == 4
+  expect schema.layout(gable).pointers == [
+    PointerSlot { owner: wall, offset: 2, target: schema.type_named("Part") },
+    PointerSlot { owner: gable, offset: 3, target: wall },
+  ]
+}
+
+test "a field is only found as what it holds, and in a type that has it" {
+  schema = walls()
+  wall = schema.type_named("Wall")
+
+  expect schema.pointer_field(wall, "height") fails :no_pointer_field("Wall.height")
+  expect schema.number_field(wall, "stud") fails :no_number_field("Wall.stud")
+  expect schema.pointer_field(wall, "below") fails :no_pointer_field("Wall.below")
+}
+
+test "a type stands for itself and its ancestors, and for nothing else" {
+  var schema = walls()
+  schema.declare([
+    Declaration { name: "Dormer", parent: "Gable" },
+    Declaration { name: "Screen", parent: "Wall" },
+  ])
+
+  for (name, expected) in [
+    ("Wall", "Wall"),
+    ("Part", "Part"),
+    ("Dormer", "Wall Gable Dormer"),
+    ("Screen", "Wall Screen"),
+  ] {
+    actual = schema.type_named(name)
+    names = schema.ids.keys().filter(other => schema.is_a(actual, schema.type_named(other)))
+    expect names.join(" ") == expected
+  }
+}
+
+fn expect_refused(bad: Declaration, expected: SchemaError) {
+  var schema = walls()
+  good = Declaration { name: "Roof", fields: [("pitch", :number), ("on", :pointer("Wall"))] }
+  schema.declare([good, bad, Declaration { name: "Later" }]) catch problem {
+    expect problem == expected
+    expect schema == walls()
+    return
+  }
+
+  panic("{bad.name} was accepted")
+}
+
+test "one bad declaration leaves out its whole batch" {
+  expect_refused(Declaration { name: "Wall" }, :duplicate_type("Wall"))
+  expect_refused(Declaration { name: "Roof" }, :duplicate_type("Roof"))
+  expect_refused(Declaration { name: "A", parent: "B" }, :unknown_type("B"))
+  expect_refused(Declaration { name: "A", items: :pointer("B") }, :unknown_type("B"))
+  expect_refused(Declaration { name: "A", fields: [("b", :pointer("B"))] }, :unknown_type("B"))
+  expect_refused(Declaration { name: "A", parent: "A" }, :parent_comes_later("A"))
+  expect_refused(Declaration { name: "A", parent: "Later" }, :parent_comes_later("A"))
+  expect_refused(Declaration { name: "A", parent: "Part", items: :number }, :duplicate_items("A"))
+  expect_refused(
+    Declaration { name: "A", parent: "Wall", fields: [("stud", :number)] },
+    :duplicate_field("A.stud"),
+  )
+}
