@@ -1,0 +1,87 @@
+// Groups the types that can lead to each other into partitions, and orders those so that pointers
+// only go from earlier partitions to later ones.
+//
+// A field can lead to every type that extends its declared one, and an edge for each of those could
+// make the graph quadratic. So a type that's extended gets a second node, its junction, which leads
+// to the type and its subtypes. A junction that isn't on a cycle becomes a partition with no types.
+import graph { Graph }
+import ./schema { Schema, TypeId }
+
+pub type Ordering {
+  // Each partition's types, in the order of their declarations.
+  pub readonly members: List<List<TypeId>>,
+  // Each partition has an edge to the other partitions that it can point into directly.
+  pub readonly targets: Graph,
+  sources: Graph,
+  partition_of_type: List<Size>,
+}
+
+pub fn Ordering.new(schema: Schema) -> Ordering {
+  nodes = type_graph(schema)
+  components = nodes.strongly_connected_components()
+
+  // A component is numbered after those that it leads to, which is the reverse of our order.
+  partition_of_node = components.labels.map(label => Size(components.count - 1 - label))
+  var members = List.filled(components.count, List<TypeId>())
+  for node in 0..schema.layouts.size { members[partition_of_node[node]].push(TypeId(node)) }
+
+  var targets = Graph.new(), last_source = List.filled(components.count, -1)
+  for partition in 0..components.count {
+    for node in components.members(components.count - 1 - partition) {
+      for successor in nodes.successors(node) {
+        target = partition_of_node[successor]
+        if target != partition and last_source[target] != partition {
+          last_source[target] = partition
+          targets.add(target)
+        }
+      }
+    }
+
+    targets.end_node()
+  }
+
+  Ordering {
+    members,
+    sources: targets.reversed(),
+    targets,
+    partition_of_type: copy partition_of_node[..schema.layouts.size],
+  }
+}
+
+// The first nodes are the types, and the rest are the junctions.
+fn type_graph(schema: Schema) -> Graph {
+  var subtypes = List.filled(schema.layouts.size, List<Int>())
+  for node, layout in schema.layouts {
+    if layout.lineage is [.., parent, _] { subtypes[Int(parent)].push(node) }
+  }
+
+  // This is the node that stands for a type together with its subtypes.
+  var entry = List.filled_by(schema.layouts.size, node => node), extended = List<Int>()
+  for node in 0..schema.layouts.size {
+    if subtypes[node].is_empty() { continue }
+    entry[node] = schema.layouts.size + extended.size
+    extended.push(node)
+  }
+
+  var nodes = Graph.new()
+  for layout in schema.layouts {
+    for slot in layout.pointers { nodes.add(entry[Int(slot.target)]) }
+    if layout.items is :pointers(target) { nodes.add(entry[Int(target)]) }
+    nodes.end_node()
+  }
+
+  for node in extended {
+    nodes.add(node)
+    for subtype in subtypes[node] { nodes.add(entry[subtype]) }
+    nodes.end_node()
+  }
+
+  nodes
+}
+
+pub fn Ordering.partition_of(self, id: TypeId) -> Size { @partition_of_type[Int(id)] }
+
+// Flags these types' partitions, and every partition that could lead into one of them.
+pub fn Ordering.with_sources(self, types: [TypeId]) -> List<Bool> {
+  @sources.reached(types.map(id => Int(@partition_of(id))))
+}

@@ -1,0 +1,40 @@
+import random
+import ../tests/model
+import ./schema { Declaration }
+
+test "partitions agree with what the declarations can lead to" (seed: u32) {
+  var rng = random.new(seed), schema = Schema.new(), types = List<Declaration>()
+  for _ in 0..4 {
+    batch = model.more_declarations(edit rng, types, 1 + rng.below(4))
+    schema.declare(batch)
+    types.extend(batch)
+
+    ordering = Ordering.new(schema)
+    leads = model.leads_to(types)
+    expect ordering.members.sum(members => members.size) == types.size
+    for b in 0..types.size {
+      to = ordering.partition_of(TypeId(b))
+      is_source = ordering.with_sources([TypeId(b)])
+      expect ordering.members[to].has(TypeId(b))
+
+      for a in 0..types.size {
+        from = ordering.partition_of(TypeId(a))
+        expect (from == to) == (leads[a][b] and leads[b][a])
+        expect is_source[from] == leads[a][b]
+        if leads[a][b] { expect from <= to }
+      }
+    }
+  }
+}
+
+test "many fields of a much extended type don't need an edge for each pair" {
+  var declarations: List<Declaration> = [Declaration { name: "Part" }]
+  for n in 0..300 {
+    declarations.push(Declaration { name: "Part{n}", parent: "Part" })
+    declarations.push(Declaration { name: "Quote{n}", fields: [("part", :pointer("Part"))] })
+  }
+
+  var schema = Schema.new()
+  schema.declare(declarations)
+  expect Ordering.new(schema).targets.targets.size == 601
+}
