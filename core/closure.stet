@@ -6,9 +6,7 @@
 // could still pay. That's a maximum flow, which is found by push-relabel. The library's max_flow
 // won't do, because its capacities have 32 bits, and a heap's gains can be larger.
 import graph { Graph }
-
-// A set that has the node `by` must also have the node `needed`.
-pub data Need { by: Size, needed: Size }
+import ./certificate { Need }
 
 // One end of a need. Any amount can be paid forward, but only what was paid can be handed back.
 data Arc { to: u32, need: u32, is_forward: Bool }
@@ -32,6 +30,8 @@ pub fn Chooser.new(requirements: Graph) -> Chooser {
 // Flags the nodes of the best set. If several are equally good, it's the one that they all contain.
 pub fn Chooser.choose(self, gains: [Int]) -> List<Bool> {
   require gains.size == @arcs.size
+  claim certificate.is_closed(@needs, result)
+  claim certificate.is_best(@needs, gains, result)
 
   var flow = Flow {
     balances: copy gains,
@@ -40,7 +40,12 @@ pub fn Chooser.choose(self, gains: [Int]) -> List<Bool> {
   }
 
   flow.maximize(@arcs)
-  flow.reached_from_surplus(@arcs)
+  chosen = flow.reached_from_surplus(@arcs)
+  if not certificate.is_certified(@needs, gains, chosen, flow.paid) {
+    panic("a maximum flow vouches for the set that it gives")
+  }
+
+  chosen
 }
 
 type Flow {

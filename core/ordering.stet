@@ -83,5 +83,6 @@ pub fn Ordering.partition_of(self, id: TypeId) -> Size { @partition_of_type[Int(
 
 // Flags these types' partitions, and every partition that could lead into one of them.
 pub fn Ordering.with_sources(self, types: [TypeId]) -> List<Bool> {
+  // allow(slow-guard): testing the starts costs less than the search does.
   @sources.reached(types.map(id => Int(@partition_of(id))))
 }
