@@ -1,0 +1,68 @@
+import random
+
+test "a size's class is the smallest that fits, and wastes under a quarter" {
+  for words in List.filled_by(5000, n => n + 2) + [1 << 40, (1 << 40) + 1] {
+    class = size_class(words)
+    expect class_words(class - 1) < words <= class_words(class)
+    expect 4 * class_words(class) < 5 * words
+  }
+}
+
+test "slots are zeroed, and never overlap what survived" (seed: u32) {
+  var rng = random.new(seed), space = Space.new(), objects = List<(Int, Size)>()
+  var pools = [1, 3, 64, 200, 512, 700, 1536].map(words => Pool.new(words))
+  for _ in 0..8 {
+    for _ in 0..rng.below(60) {
+      index = rng.below(pools.size)
+      address = pools[index].allocate(edit space)
+      edit slot = space.words[address..address + pools[index].slot_words]
+      expect slot.all(word => word == 0)
+      slot.fill(address)
+      objects.push((index, address))
+    }
+
+    swept = rng.below(pools.size)
+    survival = rng.below(3)
+    pools[swept].unmark(edit space)
+    objects.retain(((index, _)) => index != swept or rng.below(3) < survival)
+    for (index, address) in objects {
+      if index == swept { space.mark(address) }
+    }
+
+    pools[swept].sweep(edit space)
+    expect pools[swept].object_count == objects.count(((index, _)) => index == swept)
+    expect space.starts.sum(bits => bits.count_ones()) == objects.size + 1
+  }
+
+  for (index, address) in objects {
+    expect space.is_marked(address)
+    expect space.words[address..address + pools[index].slot_words].all(word => word == address)
+  }
+}
+
+test "the gaps between survivors are filled before the space grows" {
+  var space = Space.new(), pool = Pool.new(4)
+  addresses = List.filled_by(256, _ => pool.allocate(edit space))
+  pool.unmark(edit space)
+  for address in addresses {
+    if address % 12 == 0 { space.mark(address) }
+  }
+
+  pool.sweep(edit space)
+  for address in addresses {
+    if address % 12 != 0 { expect pool.allocate(edit space) == address }
+  }
+}
+
+test "freed pages join up for a larger slot, which skips a gap that's too short" {
+  var space = Space.new(), small = Pool.new(page_words), large = Pool.new(3 * page_words)
+  for _ in 0..8 { _ = small.allocate(edit space) }
+  small.unmark(edit space)
+  for page in [3, 7] { space.mark(page * page_words) }
+  small.sweep(edit space)
+
+  expect large.allocate(edit space) == 4 * page_words
+  expect large.allocate(edit space) == 8 * page_words  // This takes the last page, and two more.
+  expect small.allocate(edit space) == 1 * page_words
+  expect space.words.size == 11 * page_words
+}
