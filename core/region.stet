@@ -1,0 +1,34 @@
+// The objects of one type. A partition is just a set of regions, so partitions can merge without
+// moving or even visiting an object.
+import ./schema { Layout }
+import ./space { Pool, Space }
+
+pub type Region {
+  // A type with items has a pool for each size class up to its largest, and any other has just one.
+  pools: List<Pool>,
+  // The size of all its objects' slots, whether those objects are live or not.
+  pub readonly words: Size = 0,
+}
+
+pub fn Region.new(layout: Layout) -> Region {
+  Region { pools: if layout.items is :absent { [Pool.new(layout.fixed_words)] } else { [] } }
+}
+
+// Returns the address of a zeroed slot, for a type that has no items.
+pub inline fn Region.allocate_fixed(edit self, edit memory: Space) -> Size {
+  @allocate_in(0, edit memory)
+}
+
+// Returns the address of a zeroed slot of at least this size, for a type that has items.
+pub fn Region.allocate_sized(edit self, words: Size, edit memory: Space) -> Size {
+  class = space.size_class(words)
+  while @pools.size <= class { @pools.push(Pool.new(space.class_words(@pools.size))) }
+  @allocate_in(class, edit memory)
+}
+
+inline fn Region.allocate_in(edit self, pool: Size, edit memory: Space) -> Size {
+  @words += @pools[pool].slot_words
+  @pools[pool].allocate(edit memory)
+}
+
+pub fn Region.object_count(self) -> Size { @pools.sum(pool => pool.object_count) }

@@ -1,0 +1,138 @@
+// Allocating objects, and reading and writing their fields and items.
+
+part of partitions
+
+// Refers to an object, but doesn't keep it alive. Use it only with the heap that it came from.
+//
+// A header holds the object's type, and the number of collections before its allocation. A slot is
+// only reused after a collection, so no two objects ever have the same address and header.
+pub type Ref { address: Size, header: Int }
+
+Ref is Equal
+
+pub fn Ref.type_id(self) -> TypeId { type_in(@header) }
+
+fn type_in(header: Int) -> TypeId { TypeId(header & ((1 << schema.type_bits) - 1)) }
+
+// A call that fails with one of these has changed nothing.
+pub type Misuse = freed | no_such_field | no_such_items | index_out_of_range | wrong_target
+
+Misuse is Shown {
+  fn text(self) -> Text {
+    match self {
+      :freed => "the object has been freed"
+      :no_such_field => "the object's type doesn't have that field"
+      :no_such_items => "the object's type doesn't have that kind of items"
+      :index_out_of_range => "the object has no item at that index"
+      :wrong_target => "the pointer's declared type doesn't allow that target"
+    }
+  }
+}
+
+// Returns an object whose numbers are 0 and whose pointers are empty. It never starts a collection.
+pub inline fn ObjectHeap.allocate(edit self, id: TypeId, length: Size = 0) -> Ref fails Misuse {
+  layout = @types.layout(id)
+  edit region = @regions[Int(id)]
+  var address: Size = 0
+  if layout.items is :absent {
+    if length > 0 { fail :no_such_items }
+    address = region.allocate_fixed(edit @memory)
+  } else {
+    address = region.allocate_sized(length + layout.fixed_words + 1, edit @memory)
+    @memory.words[address + layout.fixed_words] = length
+  }
+
+  header = (@collection_count << schema.type_bits) | Int(id)
+  @memory.words[address] = header
+  Ref { address, header }
+}
+
+// Whether the object is still in the heap. Garbage is, until its partition is collected.
+pub inline fn ObjectHeap.has(self, object: Ref) -> Bool {
+  @memory.is_marked(object.address) and @memory.words[object.address] == object.header
+}
+
+pub inline fn ObjectHeap.number(self, object: Ref, field: NumberField) -> Int fails Misuse {
+  slot = @types.number_slot(field)
+  @memory.words[@field_address(object, slot.owner, slot.offset)]
+}
+
+pub inline fn ObjectHeap.set_number(edit self, object: Ref, field: NumberField, value: Int)
+    fails Misuse {
+  slot = @types.number_slot(field)
+  address = @field_address(object, slot.owner, slot.offset)
+  @memory.words[address] = value
+}
+
+pub inline fn ObjectHeap.pointer(self, object: Ref, field: PointerField) -> Ref? fails Misuse {
+  slot = @types.pointer_slot(field)
+  @load(@field_address(object, slot.owner, slot.offset))
+}
+
+pub inline fn ObjectHeap.set_pointer(edit self, object: Ref, field: PointerField, target: Ref?)
+    fails Misuse {
+  slot = @types.pointer_slot(field)
+  @store(@field_address(object, slot.owner, slot.offset), slot.target, target)
+}
+
+// The number of items that the object was allocated with.
+pub inline fn ObjectHeap.length(self, object: Ref) -> Size fails Misuse {
+  if not @has(object) { fail :freed }
+  layout = @types.layout(object.type_id())
+  if layout.items is :absent { 0 } else { @memory.words[object.address + layout.fixed_words] }
+}
+
+pub inline fn ObjectHeap.number_at(self, object: Ref, index: Int) -> Int fails Misuse {
+  :numbers = @items_of(object) else fail :no_such_items
+  @memory.words[@item_address(object, index)]
+}
+
+pub inline fn ObjectHeap.set_number_at(edit self, object: Ref, index: Int, value: Int)
+    fails Misuse {
+  :numbers = @items_of(object) else fail :no_such_items
+  address = @item_address(object, index)
+  @memory.words[address] = value
+}
+
+pub inline fn ObjectHeap.pointer_at(self, object: Ref, index: Int) -> Ref? fails Misuse {
+  :pointers(_) = @items_of(object) else fail :no_such_items
+  @load(@item_address(object, index))
+}
+
+pub inline fn ObjectHeap.set_pointer_at(edit self, object: Ref, index: Int, target: Ref?)
+    fails Misuse {
+  :pointers(declared) = @items_of(object) else fail :no_such_items
+  @store(@item_address(object, index), declared, target)
+}
+
+inline fn ObjectHeap.field_address(self, object: Ref, owner: TypeId, offset: u32) -> Int
+    fails Misuse {
+  if not @has(object) { fail :freed }
+  if not @types.is_a(object.type_id(), owner) { fail :no_such_field }
+  object.address + offset
+}
+
+inline fn ObjectHeap.items_of(self, object: Ref) -> schema.Items {
+  @types.layout(object.type_id()).items
+}
+
+inline fn ObjectHeap.item_address(self, object: Ref, index: Int) -> Int fails Misuse {
+  if not 0 <= index < @length(object) { fail :index_out_of_range }
+  object.address + @types.layout(object.type_id()).fixed_words + 1 + index
+}
+
+inline fn ObjectHeap.load(self, at: Int) -> Ref? {
+  address = @memory.words[at]
+  if address == space.null { none } else { Ref { address, header: @memory.words[address] } }
+}
+
+// There's no barrier here. The tests keep the heap true to the declared types, which already tell
+// the collector all that it needs to know about this pointer.
+inline fn ObjectHeap.store(edit self, at: Int, declared: TypeId, target: Ref?) fails Misuse {
+  if target is some(object) {
+    if not @has(object) { fail :freed }
+    if not @types.is_a(object.type_id(), declared) { fail :wrong_target }
+  }
+
+  @memory.words[at] = target?.address else space.null
+}

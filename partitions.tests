@@ -1,0 +1,101 @@
+import ./tests/houses
+
+// A graph can't be compared with ==, so the ordering is compared by its edges.
+fn is_same(a: ObjectHeap, b: ObjectHeap) -> Bool {
+  ObjectHeap { types, order, memory, regions, collection_count } = a
+  (types, memory, regions, collection_count) == (b.types, b.memory, b.regions, b.collection_count)
+    and order.members == b.order.members
+    and order.targets.to_lists() == b.order.targets.to_lists()
+}
+
+test "a new type changes the partitions as soon as it's declared" {
+  var heap = ObjectHeap.new()
+  expect heap.partitions().is_empty()
+  _ = houses.declare(edit heap)
+  expect houses.partition_names(heap) == "Quote | CutList | Wall | Part"
+
+  heap.declare([Declaration { name: "Invoice", fields: [("quote", :pointer("Quote"))] }])
+  expect houses.partition_names(heap) == "Invoice | Quote | CutList | Wall | Part"
+
+  heap.declare([houses.special_order()])
+  expect houses.partition_names(heap) == "Invoice | Wall CutList Quote SpecialOrder | Part"
+}
+
+test "a refused declaration leaves the heap as it was" {
+  var heap = ObjectHeap.new()
+  _ = houses.declare(edit heap)
+  before = heap
+  expect heap.declare([houses.special_order(), Declaration { name: "Wall" }]) fails :duplicate_type(
+    "Wall"
+  )
+  expect is_same(heap, before)
+}
+
+test "fields and items start empty, and keep what's stored" {
+  var heap = ObjectHeap.new()
+  ids = houses.declare(edit heap)
+  part = heap.allocate(ids.part)
+  wall = heap.allocate(ids.wall)
+  cuts = heap.allocate(ids.cut_list, 1000)
+  quote = heap.allocate(ids.quote, 2)
+  expect heap.number(part, ids.price) == 0 and heap.pointer(wall, ids.stud) is none
+  expect heap.pointer_at(cuts, 999) is none and heap.number_at(quote, 1) == 0
+
+  heap.set_number(part, ids.price, Int.min_value())
+  heap.set_pointer(wall, ids.stud, part)
+  heap.set_pointer_at(cuts, 999, wall)
+  heap.set_number_at(quote, 0, -7)
+  heap.set_pointer(quote, ids.cuts, cuts)
+  expect heap.number(part, ids.price) == Int.min_value() and heap.pointer(wall, ids.stud) == part
+  expect heap.pointer_at(cuts, 999) == wall and heap.number_at(quote, 0) == -7
+  expect heap.length(cuts) == 1000 and heap.length(quote) == 2 and heap.length(wall) == 0
+  expect heap.pointer(quote, ids.cuts)?.type_id() == ids.cut_list
+  expect heap.object_count(ids.wall) == 1 and heap.used_bytes() == (2 + 3 + 1024 + 5) * 8
+
+  heap.set_pointer(wall, ids.stud, none)
+  expect heap.pointer(wall, ids.stud) is none
+}
+
+test "a store changes its one word, and nothing else in the whole heap" {
+  var heap = ObjectHeap.new()
+  ids = houses.declare(edit heap)
+  wall = heap.allocate(ids.wall)
+  cuts = heap.allocate(ids.cut_list, 1)
+  part = heap.allocate(ids.part)
+
+  var expected = copy heap
+  expected.memory.words[wall.address + 1] = part.address
+  expected.memory.words[cuts.address + 2] = wall.address
+  heap.set_pointer(wall, ids.stud, part)
+  heap.set_pointer_at(cuts, 0, wall)
+  expect is_same(heap, expected)
+}
+
+test "whatever the declared types don't allow is refused, and changes nothing" {
+  var heap = ObjectHeap.new()
+  ids = houses.declare(edit heap)
+  wall = heap.allocate(ids.wall)
+  cuts = heap.allocate(ids.cut_list, 2)
+  quote = heap.allocate(ids.quote, 2)
+  before = heap
+
+  expect heap.allocate(ids.wall, 1) fails :no_such_items
+  expect heap.set_pointer(wall, ids.stud, quote) fails :wrong_target
+  expect heap.set_pointer_at(cuts, 0, quote) fails :wrong_target
+  expect heap.set_pointer(quote, ids.next, wall) fails :no_such_field
+  expect heap.pointer(quote, ids.next) fails :no_such_field
+  expect heap.set_number(wall, ids.price, 1) fails :no_such_field
+  expect heap.number(wall, ids.price) fails :no_such_field
+  expect heap.set_number_at(cuts, 0, 1) fails :no_such_items
+  expect heap.number_at(wall, 0) fails :no_such_items
+  expect heap.set_pointer_at(quote, 0, none) fails :no_such_items
+  expect heap.pointer_at(quote, 0) fails :no_such_items
+  for index in [Int.min_value(), -1, 2, Int.max_value()] {
+    expect heap.set_pointer_at(cuts, index, wall) fails :index_out_of_range
+    expect heap.pointer_at(cuts, index) fails :index_out_of_range
+    expect heap.set_number_at(quote, index, 1) fails :index_out_of_range
+    expect heap.number_at(quote, index) fails :index_out_of_range
+  }
+
+  expect is_same(heap, before)
+}

@@ -1,0 +1,49 @@
+// A small house builder's heap, for the tests of the package as a user sees it.
+import partitions { Declaration, NumberField, ObjectHeap, PointerField, TypeId }
+
+pub data Houses {
+  part: TypeId,
+  wall: TypeId,
+  cut_list: TypeId,
+  quote: TypeId,
+  price: NumberField,
+  stud: PointerField,
+  next: PointerField,
+  cuts: PointerField,
+}
+
+pub fn declare(edit heap: ObjectHeap) -> Houses {
+  heap.declare([
+    Declaration { name: "Part", fields: [("price", :number)] },
+    Declaration { name: "Wall", fields: [("stud", :pointer("Part")), ("next", :pointer("Wall"))] },
+    Declaration { name: "CutList", items: :pointer("Wall") },
+    Declaration { name: "Quote", fields: [("cuts", :pointer("CutList"))], items: :number },
+  ])
+
+  part = heap.type_named("Part")
+  wall = heap.type_named("Wall")
+  quote = heap.type_named("Quote")
+  Houses {
+    part,
+    wall,
+    cut_list: heap.type_named("CutList"),
+    quote,
+    price: heap.number_field(part, "price"),
+    stud: heap.pointer_field(wall, "stud"),
+    next: heap.pointer_field(wall, "next"),
+    cuts: heap.pointer_field(quote, "cuts"),
+  }
+}
+
+// A part that points back at its quote, so that a wall can lead to a quote.
+pub fn special_order() -> Declaration {
+  Declaration { name: "SpecialOrder", parent: "Part", fields: [("quote", :pointer("Quote"))] }
+}
+
+pub fn names(heap: ObjectHeap, types: [TypeId]) -> Text {
+  types.map(id => heap.name_of(id)).join(" ")
+}
+
+pub fn partition_names(heap: ObjectHeap) -> Text {
+  heap.partitions().map(types => names(heap, types)).join(" | ")
+}
