@@ -15,7 +15,13 @@ pub fn Ref.type_id(self) -> TypeId { type_in(@header) }
 fn type_in(header: Int) -> TypeId { TypeId(header & ((1 << schema.type_bits) - 1)) }
 
 // A call that fails with one of these has changed nothing.
-pub type Misuse = freed | no_such_field | no_such_items | index_out_of_range | wrong_target
+pub type Misuse =
+  | freed
+  | no_such_field
+  | no_such_items
+  | index_out_of_range
+  | wrong_target
+  | not_held
 
 Misuse is Shown {
   fn text(self) -> Text {
@@ -25,6 +31,7 @@ Misuse is Shown {
       :no_such_items => "the object's type doesn't have that kind of items"
       :index_out_of_range => "the object has no item at that index"
       :wrong_target => "the pointer's declared type doesn't allow that target"
+      :not_held => "the object isn't held"
     }
   }
 }

@@ -3,7 +3,7 @@
 
 pub module
 
-part objects
+part objects, collecting
 
 import ./core/ordering { Ordering }
 import ./core/region { Region }

@@ -86,3 +86,13 @@ pub fn Ordering.with_sources(self, types: [TypeId]) -> List<Bool> {
   // allow(slow-guard): testing the starts costs less than the search does.
   @sources.reached(types.map(id => Int(@partition_of(id))))
 }
+
+// The types of the flagged partitions, in order.
+pub fn Ordering.types_in(self, is_chosen: [Bool]) -> List<TypeId> {
+  var types = List<TypeId>()
+  for partition, members in @members {
+    if is_chosen[partition] { types.extend(members) }
+  }
+
+  types
+}

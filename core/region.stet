@@ -8,6 +8,9 @@ pub type Region {
   pools: List<Pool>,
   // The size of all its objects' slots, whether those objects are live or not.
   pub readonly words: Size = 0,
+  // The roots: how many times the program holds the object at each address. They're kept by type so
+  // that a collection only reads those of its own partitions.
+  pub readonly holds: Map<Size, Size> = Map(),
 }
 
 pub fn Region.new(layout: Layout) -> Region {
@@ -32,3 +35,22 @@ inline fn Region.allocate_in(edit self, pool: Size, edit memory: Space) -> Size 
 }
 
 pub fn Region.object_count(self) -> Size { @pools.sum(pool => pool.object_count) }
+
+pub fn Region.hold(edit self, address: Size) { @holds.get_or_insert(address, 0) += 1 }
+
+// Returns false if the object wasn't held.
+pub fn Region.release(edit self, address: Size) -> Bool {
+  edit count = @holds.get(address) else return false
+  count -= 1
+  if count == 0 { _ = @holds.swap_remove(address) }
+  true
+}
+
+pub fn Region.unmark(self, edit memory: Space) {
+  for pool in @pools { pool.unmark(edit memory) }
+}
+
+pub fn Region.sweep(edit self, edit memory: Space) {
+  for edit pool in @pools { pool.sweep(edit memory) }
+  @words = @pools.sum(pool => pool.object_count * pool.slot_words)
+}

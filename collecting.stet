@@ -1,0 +1,86 @@
+// Roots, and the collection of a set of partitions that nothing outside it can point into.
+
+part of partitions
+
+// What a collection did. Its types are in the order of their partitions.
+pub data Collection {
+  types: List<TypeId>,
+  traced_objects: Size = 0,
+  freed_objects: Size = 0,
+  freed_bytes: Size = 0,
+}
+
+// Keeps an object alive, with all that it leads to, until it's released as often as it was held.
+pub fn ObjectHeap.hold(edit self, object: Ref) fails Misuse {
+  if not @has(object) { fail :freed }
+  @regions[Int(object.type_id())].hold(object.address)
+}
+
+pub fn ObjectHeap.release(edit self, object: Ref) fails Misuse {
+  if not @has(object) { fail :freed }
+  if not @regions[Int(object.type_id())].release(object.address) { fail :not_held }
+}
+
+// Frees all the garbage of these types, and of every type that could lead to one of them.
+pub fn ObjectHeap.collect_types(edit self, types: [TypeId]) -> ignorable Collection {
+  @collect_closed(@order.types_in(@order.with_sources(types)))
+}
+
+// Frees all the garbage in the heap.
+pub fn ObjectHeap.collect_all(edit self) -> ignorable Collection {
+  @collect_closed(@order.members.flat_map(members => members))
+}
+
+// No other type may be able to point at one of these. Every path to one of their objects then stays
+// among them, so their own roots are all that the trace needs.
+fn ObjectHeap.collect_closed(edit self, take types: List<TypeId>) -> Collection {
+  @collection_count += 1
+  var pending = List<Int>()
+  for id in types {
+    region = @regions[Int(id)]
+    region.unmark(edit @memory)
+    for address, _ in region.holds { reach(edit @memory, address, edit pending) }
+  }
+
+  traced_objects = mark_reachable(@types, edit @memory, pending)
+
+  var freed_objects = 0, freed_words = 0
+  for id in types {
+    edit region = @regions[Int(id)]
+    (objects_before, words_before) = (region.object_count(), region.words)
+    region.sweep(edit @memory)
+    freed_objects += objects_before - region.object_count()
+    freed_words += words_before - region.words
+  }
+
+  Collection { types, traced_objects, freed_objects, freed_bytes: freed_words * word_bytes }
+}
+
+// Marks all that the pending objects lead to, and returns how many objects it read.
+fn mark_reachable(types: Schema, edit memory: Space, take pending: List<Int>) -> Size {
+  var count = 0
+  while pending.pop() is some(address) {
+    count += 1
+    layout = types.layout(type_in(memory.words[address]))
+    for slot in layout.pointers {
+      reach(edit memory, memory.words[address + slot.offset], edit pending)
+    }
+
+    if layout.items is :pointers(_) {
+      first = address + layout.fixed_words + 1
+      for at in first..first + memory.words[first - 1] {
+        reach(edit memory, memory.words[at], edit pending)
+      }
+    }
+  }
+
+  count
+}
+
+// An empty pointer, and any object outside the collection, is marked already.
+inline fn reach(edit memory: Space, address: Int, edit pending: List<Int>) {
+  if not memory.is_marked(address) {
+    memory.mark(address)
+    pending.push(address)
+  }
+}

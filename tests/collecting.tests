@@ -1,0 +1,99 @@
+import partitions { ObjectHeap }
+import ./houses
+
+test "collecting cut lists takes in quotes, and neither traces nor frees a wall" {
+  var heap = ObjectHeap.new()
+  ids = houses.declare(edit heap)
+  wall = heap.allocate(ids.wall)
+  lost_wall = heap.allocate(ids.wall)
+  cuts = heap.allocate(ids.cut_list, 1)
+  lost_cuts = heap.allocate(ids.cut_list, 1)
+  quote = heap.allocate(ids.quote)
+  heap.set_pointer_at(cuts, 0, wall)
+  heap.set_pointer(quote, ids.cuts, cuts)
+  heap.hold(quote)
+
+  done = heap.collect_types([ids.cut_list])
+  expect houses.names(heap, done.types) == "Quote CutList"
+  expect (done.traced_objects, done.freed_objects, done.freed_bytes) == (2, 1, 24)
+  expect heap.has(cuts) and not heap.has(lost_cuts) and heap.has(lost_wall)
+
+  expect heap.collect_all().freed_objects == 1
+  expect heap.has(wall) and not heap.has(lost_wall)
+}
+
+test "an object that only a newly declared type points at survives" {
+  var heap = ObjectHeap.new()
+  ids = houses.declare(edit heap)
+  wall = heap.allocate(ids.wall)
+  quote = heap.allocate(ids.quote)
+  heap.hold(wall)
+
+  heap.declare([houses.special_order()])
+  special = heap.allocate(heap.type_named("SpecialOrder"))
+  heap.set_pointer(wall, ids.stud, special)
+  heap.set_pointer(special, heap.pointer_field(special.type_id(), "quote"), quote)
+  expect heap.collect_types([ids.quote]).freed_objects == 0
+
+  heap.release(wall)
+  expect heap.collect_types([ids.quote]).freed_objects == 3
+}
+
+test "holds are counted" {
+  var heap = ObjectHeap.new()
+  ids = houses.declare(edit heap)
+  part = heap.allocate(ids.part)
+  heap.hold(part)
+  heap.hold(part)
+  heap.release(part)
+  expect heap.collect_all().freed_objects == 0
+
+  heap.release(part)
+  expect heap.release(part) fails :not_held
+  expect heap.collect_all().freed_objects == 1
+}
+
+test "a freed object is refused, even once another of its type has its slot" {
+  var heap = ObjectHeap.new()
+  ids = houses.declare(edit heap)
+  wall = heap.allocate(ids.wall)
+  freed = heap.allocate(ids.wall)
+  freed_quote = heap.allocate(ids.quote, 1)
+  heap.hold(wall)
+  heap.collect_all()
+  if each(false, true) { expect heap.allocate(ids.wall) != freed }
+
+  expect heap.pointer(freed, ids.next) fails :freed
+  expect heap.set_pointer(freed, ids.next, wall) fails :freed
+  expect heap.set_pointer(wall, ids.next, freed) fails :freed
+  expect heap.length(freed_quote) fails :freed
+  expect heap.set_number_at(freed_quote, 0, 1) fails :freed
+  expect heap.hold(freed) fails :freed
+  expect heap.release(freed) fails :freed
+}
+
+test "numbers that look like a freed object's header don't bring it back" {
+  var heap = ObjectHeap.new()
+  ids = houses.declare(edit heap)
+  walls = List.filled_by(100, _ => heap.allocate(ids.wall))
+  heap.collect_all()
+
+  quote = heap.allocate(ids.quote, 500)
+  for index in 0..500 { heap.set_number_at(quote, index, Int(ids.wall)) }
+  expect not walls.any(wall => heap.has(wall))
+}
+
+test "a long ring survives whole, and then is freed whole" {
+  var heap = ObjectHeap.new()
+  ids = houses.declare(edit heap)
+  walls = List.filled_by(100_000, _ => heap.allocate(ids.wall))
+  for index, wall in walls {
+    heap.set_pointer(wall, ids.next, walls[(index + 1) % walls.size])
+  }
+
+  heap.hold(walls[5])
+  expect heap.collect_all().traced_objects == 100_000
+
+  heap.release(walls[5])
+  expect heap.collect_all().freed_objects == 100_000 and heap.used_bytes() == 0
+}
