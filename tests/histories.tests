@@ -1,0 +1,192 @@
+// Runs random programs on a heap and on a plain list of objects, and compares the two.
+import partitions { Collection, Content, Declaration, ObjectHeap, Ref, TypeId }
+import random
+import ./model
+
+// An object's values are its fields and then its items. A pointer is an index in the list of
+// objects, and an empty pointer or a number that was never set is none.
+data Object {
+  ref: Ref,
+  type_index: Int,
+  contents: List<Content>,
+  values: List<Int?>,
+  holds: Int = 0,
+  is_freed: Bool = false,
+}
+
+type World {
+  rng: random.Rng,
+  heap: ObjectHeap = ObjectHeap.new(),
+  types: List<Declaration> = [],
+  objects: List<Object> = [],
+}
+
+fn World.id(self, type_index: Int) -> TypeId { @heap.type_named("{type_index}") }
+
+fn World.declare(edit self) {
+  count = 1 + @rng.below(3)
+  batch = model.more_declarations(edit @rng, @types, count)
+  @heap.declare(batch)
+  @types.extend(batch)
+}
+
+fn World.allocate(edit self) {
+  type_index = @rng.below(@types.size)
+  var contents = model.fields_of(@types, type_index).map(((_, content)) => content), length = 0
+  if model.items_of(@types, type_index) is some(content) {
+    length = if @rng.below(30) == 0 { @rng.below(700) } else { @rng.below(9) }
+    contents.grow_by(length, content)
+  }
+
+  ref = @heap.allocate(@id(type_index), length)
+  @objects.push(Object { ref, type_index, values: List.filled(contents.size, none), contents })
+}
+
+// Garbage can be picked too, for as long as it hasn't been freed.
+fn World.pick(edit self, matches: fn(Object) -> Bool) -> Int? {
+  var found = List<Int>()
+  for index, object in @objects {
+    if not object.is_freed and matches(object) { found.push(index) }
+  }
+
+  @rng.choice(found)
+}
+
+fn World.store(edit self) {
+  index = @pick(object => not object.contents.is_empty()) else return
+  object = copy @objects[index]
+  at = @rng.below(object.contents.size)
+  fields = model.fields_of(@types, object.type_index)
+  id = object.ref.type_id()
+
+  if object.contents[at] is :number {
+    // Many of these numbers are also addresses, which a trace mustn't follow.
+    value = @rng.below(4000)
+    match fields.get(at) {
+      some((name, _)) => @heap.set_number(object.ref, @heap.number_field(id, name), value)
+      none => @heap.set_number_at(object.ref, at - fields.size, value)
+    }
+
+    @objects[index].values[at] = value
+    return
+  }
+
+  types = copy @types
+  is_careless = @rng.below(8) == 0
+  target =
+    @pick(other => is_careless or model.can_hold(types, object.contents[at], other.type_index))
+  is_allowed = target.map(
+    other => model.can_hold(types, object.contents[at], @objects[other].type_index)
+  ) else true
+  ref = target.map(other => @objects[other].ref)
+  {
+    match fields.get(at) {
+      some((name, _)) => @heap.set_pointer(object.ref, @heap.pointer_field(id, name), ref)
+      none => @heap.set_pointer_at(object.ref, at - fields.size, ref)
+    }
+  } catch problem {
+    expect not is_allowed and problem is :wrong_target
+    return
+  }
+
+  expect is_allowed
+  @objects[index].values[at] = target
+}
+
+fn World.hold(edit self) {
+  index = @pick(_ => true) else return
+  @heap.hold(@objects[index].ref)
+  @objects[index].holds += 1
+}
+
+fn World.release(edit self) {
+  index = @pick(object => object.holds > 0) else return
+  @heap.release(@objects[index].ref)
+  @objects[index].holds -= 1
+}
+
+// This traces the whole heap from all the roots, and knows nothing of partitions.
+fn World.reachable(self) -> Set<Int> {
+  var reached = Set<Int>(), pending = List<Int>()
+  for index, object in @objects {
+    if object.holds > 0 { pending.push(index) }
+  }
+
+  while pending.pop() is some(index) {
+    if not reached.add(index) { continue }
+    for at, value in @objects[index].values {
+      if @objects[index].contents[at] is :pointer(_) and value is some(target) {
+        pending.push(target)
+      }
+    }
+  }
+
+  reached
+}
+
+fn World.collect(edit self) {
+  bytes_before = @heap.used_bytes()
+  leads = model.leads_to(@types)
+  wanted = @rng.below(@types.size)
+  is_full = @rng.below(5) == 0
+  done = if is_full { @heap.collect_all() } else { @heap.collect_types([@id(wanted)]) }
+  for index in 0..@types.size {
+    expect done.types.has(@id(index)) == (is_full or leads[index][wanted])
+  }
+
+  expect done.freed_bytes == bytes_before - @heap.used_bytes()
+  @expect_collected(done)
+}
+
+fn World.expect_collected(edit self, done: Collection) {
+  reachable = @reachable()
+  var traced = 0, freed = 0
+  for index, edit object in @objects {
+    if object.is_freed or not done.types.has(object.ref.type_id()) { continue }
+    object.is_freed = not reachable.has(index)
+    if object.is_freed { freed += 1 } else { traced += 1 }
+  }
+
+  expect (done.traced_objects, done.freed_objects) == (traced, freed)
+  for object in @objects {
+    expect @heap.has(object.ref) == not object.is_freed
+    if not object.is_freed { @expect_intact(object) }
+  }
+}
+
+fn World.expect_intact(self, object: Object) {
+  fields = model.fields_of(@types, object.type_index)
+  id = object.ref.type_id()
+  expect @heap.length(object.ref) == object.values.size - fields.size
+
+  for at, value in object.values {
+    if object.contents[at] is :number {
+      expect (value else 0) == match fields.get(at) {
+        some((name, _)) => @heap.number(object.ref, @heap.number_field(id, name))
+        none => @heap.number_at(object.ref, at - fields.size)
+      }
+    } else {
+      // Not even garbage that's been left for later may point at a freed object.
+      if value is some(target) { expect not @objects[target].is_freed }
+      expect value.map(target => @objects[target].ref) == match fields.get(at) {
+        some((name, _)) => @heap.pointer(object.ref, @heap.pointer_field(id, name))
+        none => @heap.pointer_at(object.ref, at - fields.size)
+      }
+    }
+  }
+}
+
+test "a collection frees exactly the unreachable objects of its set" (seed: u32) {
+  var world = World { rng: random.new(seed) }
+  world.declare()
+  for _ in 0..400 {
+    match world.rng.below(100) {
+      0..=1 => world.declare()
+      2..=31 => world.allocate()
+      32..=79 => world.store()
+      80..=88 => world.hold()
+      89..=94 => world.release()
+      else => world.collect()
+    }
+  }
+}
