@@ -3,8 +3,9 @@
 
 pub module
 
-part objects, collecting
+part objects, collecting, planning
 
+import ./core/closure { Chooser }
 import ./core/ordering { Ordering }
 import ./core/region { Region }
 import ./core/schema { Schema }
@@ -19,18 +20,31 @@ pub type NumberField = schema.NumberField
 
 const word_bytes = 8
 
+pub data Options {
+  // What tracing 100 live bytes costs, in bytes of garbage. A higher cost means less tracing, and
+  // more garbage left waiting.
+  trace_cost: u16 = 100,
+  // How much has to be allocated before `collect_if_due` looks again.
+  interval_bytes: Size = 4 << 20,
+}
+
 pub type ObjectHeap {
+  options: Options,
   types: Schema,
   order: Ordering,
+  chooser: Chooser,
   memory: Space = Space.new(),
   // There's one for each type.
   regions: List<Region> = [],
   collection_count: Size = 0,
+  // The space's `allocated_words` at the last `collect`.
+  last_choice_at: Size = 0,
 }
 
-pub fn ObjectHeap.new() -> ObjectHeap {
+pub fn ObjectHeap.new(options: Options = Options {}) -> ObjectHeap {
   types = Schema.new()
-  ObjectHeap { order: Ordering.new(types), types }
+  order = Ordering.new(types)
+  ObjectHeap { options, types, chooser: Chooser.new(order.sources), order }
 }
 
 // Adds types that may point at each other and at earlier ones, and works out the partitions again.
@@ -38,6 +52,7 @@ pub fn ObjectHeap.new() -> ObjectHeap {
 pub fn ObjectHeap.declare(edit self, declarations: [Declaration]) fails SchemaError {
   @types.declare(declarations)
   @order = Ordering.new(@types)
+  @chooser = Chooser.new(@order.sources)
   for layout in @types.layouts[@regions.size..] { @regions.push(Region.new(layout)) }
 }
 

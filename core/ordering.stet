@@ -12,7 +12,8 @@ pub type Ordering {
   pub readonly members: List<List<TypeId>>,
   // Each partition has an edge to the other partitions that it can point into directly.
   pub readonly targets: Graph,
-  sources: Graph,
+  // These are the same edges, reversed.
+  pub readonly sources: Graph,
   partition_of_type: List<Size>,
 }
 

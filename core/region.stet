@@ -1,5 +1,6 @@
 // The objects of one type. A partition is just a set of regions, so partitions can merge without
 // moving or even visiting an object.
+import ./forecast { Forecast }
 import ./schema { Layout }
 import ./space { Pool, Space }
 
@@ -11,6 +12,7 @@ pub type Region {
   // The roots: how many times the program holds the object at each address. They're kept by type so
   // that a collection only reads those of its own partitions.
   pub readonly holds: Map<Size, Size> = Map(),
+  pub readonly forecast: Forecast = Forecast.new(),
 }
 
 pub fn Region.new(layout: Layout) -> Region {
@@ -52,5 +54,7 @@ pub fn Region.unmark(self, edit memory: Space) {
 
 pub fn Region.sweep(edit self, edit memory: Space) {
   for edit pool in @pools { pool.sweep(edit memory) }
-  @words = @pools.sum(pool => pool.object_count * pool.slot_words)
+  survivors = @pools.sum(pool => pool.object_count * pool.slot_words)
+  @forecast.record(@words, survivors, memory.allocated_words)
+  @words = survivors
 }

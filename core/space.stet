@@ -14,6 +14,8 @@ pub const null = 0
 
 pub type Space {
   pub words: List<Int>,
+  // The size of every slot that has ever been handed out. This is the collector's clock.
+  pub readonly allocated_words: Size = 0,
   // This has a bit for each word, which is set where an object starts.
   starts: List<u64>,
   free_pages: BitSet = BitSet.new(),
@@ -101,6 +103,7 @@ pub inline fn Pool.allocate(edit self, edit space: Space) -> Size {
   address = @cursor
   @cursor += @slot_words
   @object_count += 1
+  space.allocated_words += @slot_words
   space.mark(address)
   address
 }

@@ -1,5 +1,5 @@
 // Runs random programs on a heap and on a plain list of objects, and compares the two.
-import partitions { Collection, Content, Declaration, ObjectHeap, Ref, TypeId }
+import partitions { Collection, Content, Declaration, Estimate, ObjectHeap, Ref, TypeId }
 import random
 import ./model
 
@@ -138,6 +138,58 @@ fn World.collect(edit self) {
   @expect_collected(done)
 }
 
+// Tries every set of partitions, and returns the best gain of those that nothing outside can point
+// into. A set is a bit for each of the plan's partitions.
+fn World.best_gain(self, plan: [Estimate]) -> Int {
+  var sources = List.filled(plan.size, 0)
+  for from in 0..@types.size {
+    for to in 0..@types.size {
+      if model.can_point(@types, from, to) {
+        sources[@partition_in(plan, to)] |= 1 << @partition_in(plan, from)
+      }
+    }
+  }
+
+  var best = 0
+  for set in 0..1 << plan.size {
+    var gain = 0, needed = 0
+    for index, estimate in plan {
+      if ((set >> index) & 1) == 1 {
+        gain += estimate.garbage_bytes - estimate.cost
+        needed |= sources[index]
+      }
+    }
+
+    if (needed & ~set) == 0 { best = max(best, gain) }
+  }
+
+  best
+}
+
+fn World.partition_in(self, plan: [Estimate], type_index: Int) -> Int {
+  plan.find_where(estimate => estimate.types.has(@id(type_index))) else panic("a type is left out")
+}
+
+fn World.collect_best(edit self) {
+  plan = @heap.plan()
+  chosen = plan.filter(estimate => estimate.is_chosen)
+  expect plan.map(estimate => estimate.types) == @heap.partitions()
+  expect plan.sum(estimate => estimate.bytes) == @heap.used_bytes()
+  expect chosen.sum(estimate => estimate.garbage_bytes - estimate.cost) == @best_gain(plan)
+
+  done = @heap.collect()
+  expect done.types == chosen.flat_map(estimate => estimate.types)
+  for from in 0..@types.size {
+    for to in 0..@types.size {
+      if model.can_point(@types, from, to) and done.types.has(@id(to)) {
+        expect done.types.has(@id(from))
+      }
+    }
+  }
+
+  @expect_collected(done)
+}
+
 fn World.expect_collected(edit self, done: Collection) {
   reachable = @reachable()
   var traced = 0, freed = 0
@@ -187,6 +239,22 @@ test "a collection frees exactly the unreachable objects of its set" (seed: u32)
       80..=88 => world.hold()
       89..=94 => world.release()
       else => world.collect()
+    }
+  }
+}
+
+test "the collector's own choice is the best set that nothing else can point into" (seed: u32) {
+  var world = World { rng: random.new(seed) }
+  for _ in 0..3 {  // That's at most nine types, so every set can be tried.
+    world.declare()
+    for _ in 0..150 {
+      match world.rng.below(100) {
+        0..=34 => world.allocate()
+        35..=74 => world.store()
+        75..=87 => world.hold()
+        88..=93 => world.release()
+        else => world.collect_best()
+      }
     }
   }
 }

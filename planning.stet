@@ -1,0 +1,77 @@
+// Estimates each partition's gain, and collects the closed set whose gain is best.
+
+part of partitions
+
+// Sweeping reads a bit for each word, so it's charged a byte for this many.
+const swept_bytes_per_cost = 64
+
+// A partition's gain is its `garbage_bytes` less its `cost`.
+pub data Estimate {
+  types: List<TypeId>,
+  bytes: Size,
+  garbage_bytes: Size,
+  cost: Size,
+  is_chosen: Bool,
+}
+
+// Says what `collect` would do now, and why, for each partition in order.
+pub fn ObjectHeap.plan(self) -> List<Estimate> {
+  prospects = @prospects()
+  is_chosen = @choose(prospects)
+
+  var plan = List<Estimate>()
+  for partition, types in @order.members {
+    if types.is_empty() { continue }
+    Prospect { bytes, garbage_bytes, cost } = prospects[partition]
+    plan.push(Estimate { types, bytes, garbage_bytes, cost, is_chosen: is_chosen[partition] })
+  }
+
+  plan
+}
+
+// Collects the most rewarding set of partitions that nothing outside it can point into. That set is
+// empty if no other is expected to gain anything. Hold whatever you still need before you call it.
+pub fn ObjectHeap.collect(edit self) -> ignorable Collection {
+  @last_choice_at = @memory.allocated_words
+  @collect_closed(@order.types_in(@choose(@prospects())))
+}
+
+// Calls `collect` if enough has been allocated since the last time. Otherwise it's one comparison.
+pub inline fn ObjectHeap.collect_if_due(edit self) -> ignorable Collection? {
+  allocated_bytes = (@memory.allocated_words - @last_choice_at) * word_bytes
+  if allocated_bytes < @options.interval_bytes { none } else { @collect() }
+}
+
+data Prospect { bytes: Size, garbage_bytes: Size, cost: Size }
+
+fn ObjectHeap.prospects(self) -> List<Prospect> {
+  all_survivors = @regions.sum(region => region.forecast.survivors)
+  has_root = @order.members.map(types => types.any(id => not @regions[Int(id)].holds.is_empty()))
+  may_be_live = @order.targets.descendants(has_root)
+
+  List.filled_by(@order.members.size, partition => {
+    var words = 0, live_words = 0
+    for id in @order.members[partition] {
+      region = @regions[Int(id)]
+      words += region.words
+
+      // If no root could lead here, it's all garbage, and there's nothing to guess.
+      if may_be_live[partition] {
+        live_words += region.forecast.live_words(
+          region.words, @memory.allocated_words, all_survivors,
+        )
+      }
+    }
+
+    prospect(words * word_bytes, live_words * word_bytes, @options.trace_cost)
+  })
+}
+
+fn prospect(bytes: Size, live_bytes: Size, trace_cost: u16) -> Prospect {
+  cost = live_bytes * trace_cost / 100 + bytes / swept_bytes_per_cost
+  Prospect { bytes, garbage_bytes: bytes - live_bytes, cost }
+}
+
+fn ObjectHeap.choose(self, prospects: [Prospect]) -> List<Bool> {
+  @chooser.choose(prospects.map(each => each.garbage_bytes - each.cost))
+}
