@@ -2,6 +2,8 @@
 
 part of partitions
 
+const prefetch_depth = 16
+
 // What a collection did. Its types are in the order of their partitions.
 pub data Collection {
   types: List<TypeId>,
@@ -56,25 +58,35 @@ fn ObjectHeap.collect_closed(edit self, take types: List<TypeId>) -> Collection 
   Collection { types, traced_objects, freed_objects, freed_bytes: freed_words * word_bytes }
 }
 
-// Marks all that the pending objects lead to, and returns how many objects it read.
+// Marks all that the pending objects lead to, and returns how many objects it read. Each waits in a
+// short queue while it's fetched, so that several cache misses overlap.
 fn mark_reachable(types: Schema, edit memory: Space, take pending: List<Int>) -> Size {
-  var count = 0
-  while pending.pop() is some(address) {
-    count += 1
-    layout = types.layout(type_in(memory.words[address]))
-    for slot in layout.pointers {
-      reach(edit memory, memory.words[address + slot.offset], edit pending)
+  var queue = [0; prefetch_depth], queued: Size = 0, scanned: Size = 0
+  loop {
+    while queued - scanned < prefetch_depth and pending.pop() is some(address) {
+      memory.words.prefetch(address)
+      queue[queued % prefetch_depth] = address
+      queued += 1
     }
 
-    if layout.items is :pointers(_) {
-      first = address + layout.fixed_words + 1
-      for at in first..first + memory.words[first - 1] {
-        reach(edit memory, memory.words[at], edit pending)
-      }
-    }
+    if scanned == queued { return scanned }
+    scan(types, edit memory, queue[scanned % prefetch_depth], edit pending)
+    scanned += 1
+  }
+}
+
+inline fn scan(types: Schema, edit memory: Space, address: Int, edit pending: List<Int>) {
+  layout = types.layout(type_in(memory.words[address]))
+  for slot in layout.pointers {
+    reach(edit memory, memory.words[address + slot.offset], edit pending)
   }
 
-  count
+  if layout.items is :pointers(_) {
+    first = address + layout.fixed_words + 1
+    for at in first..first + memory.words[first - 1] {
+      reach(edit memory, memory.words[at], edit pending)
+    }
+  }
 }
 
 // An empty pointer, and any object outside the collection, is marked already.
