@@ -4,7 +4,6 @@
 // the bits of the chosen pools, and the trace sets some of them again. Every other object then
 // looks as if it had been reached already, so the trace stops there without asking whose it is.
 import bitset { BitSet }
-import hint
 
 // A page's bits fill one cache line.
 pub const page_words = 512
@@ -109,8 +108,6 @@ pub inline fn Pool.allocate(edit self, edit space: Space) -> Size {
 }
 
 fn Pool.open_next_run(edit self, edit space: Space) {
-  hint.no_inline()
-
   loop {
     while @cursor < @slots_end and space.is_marked(@cursor) { @cursor += @slot_words }
     if @cursor < @slots_end { break }
