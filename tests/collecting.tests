@@ -1,4 +1,4 @@
-import partitions { ObjectHeap }
+import partitions { Declaration, ObjectHeap }
 import ./houses
 
 test "collecting cut lists takes in quotes, and neither traces nor frees a wall" {
@@ -96,4 +96,37 @@ test "a long ring survives whole, and then is freed whole" {
 
   heap.release(walls[5])
   expect heap.collect_all().freed_objects == 100_000 and heap.used_bytes() == 0
+}
+
+test "pages that one type frees are used by another" {
+  var heap = ObjectHeap.new()
+  ids = houses.declare(edit heap)
+  for _ in 0..10_000 { _ = heap.allocate(ids.wall) }
+  reserved = heap.reserved_bytes()
+  expect 240_000 <= reserved <= 250_000
+
+  heap.collect_all()
+  _ = heap.allocate(ids.cut_list, 20_000)
+  for _ in 0..1000 { _ = heap.allocate(ids.part) }
+  expect heap.reserved_bytes() == reserved
+}
+
+test "a reference can be a key, and a slot's next object is a different one" {
+  var heap = ObjectHeap.new()
+  ids = houses.declare(edit heap)
+  seen = Set.of([heap.allocate(ids.part)])
+  heap.collect_all()
+  expect not seen.has(heap.allocate(ids.part))
+}
+
+test "another heap's field can't store a pointer that the declared types rule out" {
+  var heap = ObjectHeap.new(), other = ObjectHeap.new()
+  ids = houses.declare(edit heap)
+  other.declare([Declaration { name: "Any", fields: [("link", :pointer("Any"))] }])
+  link = other.pointer_field(other.type_named("Any"), "link")
+
+  part = heap.allocate(ids.part)
+  wall = heap.allocate(ids.wall)
+  expect heap.set_pointer(part, link, part) fails :no_such_field
+  expect heap.set_pointer(wall, link, wall) fails :wrong_target
 }
