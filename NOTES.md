@@ -13,3 +13,13 @@
 5. Types share a partition exactly when they can lead to each other, and pointers only go from earlier partitions to later ones. That's true of a new type as soon as it's declared.
 6. A store writes one field and records nothing. It's refused if the declared types don't allow it.
 7. A reference to a freed object is refused, and never leads to what took its place.
+
+## Other rules
+- If several sets have the best gain, the smallest is chosen.
+- Partitions that can't lead to each other may come in either order, and a declaration may change that order.
+- A batch of declarations is refused whole if any of them is bad.
+- A field may point at a type later in its batch, but a parent has to come before its subtypes.
+- A subtype can't declare a field's name or its items again.
+- A heap can have at most 2^24 types and 2^39 collections, since an object's header holds both.
+- Garbage can still be read, stored or held until its partition is collected.
+- `collect_types` and `collect_all` don't put off the next `collect_if_due`.
