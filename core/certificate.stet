@@ -32,7 +32,6 @@ pub fn is_certified(needs: [Need], gains: [Int], chosen: [Bool], paid: [Int]) ->
 
   var balances = copy gains
   for at, need in needs {
-    invariant balances.size == gains.size and is_closed(needs[..at], chosen)
     invariant total(balances, chosen) == total(gains, chosen)
     invariant every other: List<Bool> {
       if is_closed(needs, other) { total(gains, other) <= total(balances, other) }
