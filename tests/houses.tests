@@ -12,14 +12,17 @@ pub data Houses {
   cuts: PointerField,
 }
 
-pub fn declare(edit heap: ObjectHeap) -> Houses {
-  heap.declare([
+pub fn declarations() -> List<Declaration> {
+  [
     Declaration { name: "Part", fields: [("price", :number)] },
     Declaration { name: "Wall", fields: [("stud", :pointer("Part")), ("next", :pointer("Wall"))] },
     Declaration { name: "CutList", items: :pointer("Wall") },
     Declaration { name: "Quote", fields: [("cuts", :pointer("CutList"))], items: :number },
-  ])
+  ]
+}
 
+pub fn declare(edit heap: ObjectHeap) -> Houses {
+  heap.declare(declarations())
   part = heap.type_named("Part")
   wall = heap.type_named("Wall")
   quote = heap.type_named("Quote")

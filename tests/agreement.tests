@@ -1,0 +1,220 @@
+// Makes the same calls on a heap and on the plain one, and expects the same answers and refusals.
+import partitions { Declaration, Misuse, ObjectHeap, Options, Ref, TypeId }
+import random
+import ./houses
+import ./model
+import ./plain { Place, PlainHeap, PlainRef }
+
+type Both { fast: Ref, plain: PlainRef }
+
+type Twins {
+  fast: ObjectHeap,
+  plain: PlainHeap,
+  // This is every object that was ever allocated, including those that have been freed.
+  objects: List<Both> = [],
+  plain_refs: Map<Ref, PlainRef> = Map(),
+}
+
+fn Twins.new(options: Options) -> Twins {
+  Twins { fast: ObjectHeap.new(options), plain: PlainHeap.new(options) }
+}
+
+fn refusal(call: fn() fails Misuse) -> Misuse? {
+  call() catch problem { return problem }
+  none
+}
+
+fn Twins.declare(edit self, declarations: [Declaration]) {
+  @fast.declare(declarations)
+  @plain.declare(declarations)
+}
+
+fn Twins.allocate(edit self, id: TypeId, length: Size = 0) -> ignorable Both? {
+  plain = @plain.allocate(id, length) catch problem {
+    expect refusal(() => { _ = @fast.allocate(id, length) }) == problem
+    return none
+  }
+
+  fast = @fast.allocate(id, length)
+  expect fast.type_id() == id and not @plain_refs.has(fast)
+  @plain_refs[fast] = plain
+  @objects.push(Both { fast, plain })
+  Both { fast, plain }
+}
+
+fn Twins.load(self, object: Both, place: Place) {
+  var fast_number = 0, fast_target: Ref? = none, plain_number = 0, plain_target: PlainRef? = none
+  fast_refusal = refusal(() => match place {
+    :number(field) => fast_number = @fast.number(object.fast, field)
+    :number_at(index) => fast_number = @fast.number_at(object.fast, index)
+    :pointer(field) => fast_target = @fast.pointer(object.fast, field)
+    :pointer_at(index) => fast_target = @fast.pointer_at(object.fast, index)
+  })
+
+  expect fast_refusal == refusal(() => match place {
+    :number(_) | :number_at(_) => plain_number = @plain.number(object.plain, place)
+    :pointer(_) | :pointer_at(_) => plain_target = @plain.pointer(object.plain, place)
+  })
+
+  expect fast_number == plain_number
+  expect fast_target.map(ref => @plain_refs.get(ref) else panic("an unknown ref")) == plain_target
+}
+
+// This stores the number or the target, whichever suits the place.
+fn Twins.store(edit self, object: Both, place: Place, number: Int, target: Both?) {
+  fast_refusal = refusal(() => match place {
+    :number(field) => @fast.set_number(object.fast, field, number)
+    :number_at(index) => @fast.set_number_at(object.fast, index, number)
+    :pointer(field) => @fast.set_pointer(object.fast, field, target?.fast)
+    :pointer_at(index) => @fast.set_pointer_at(object.fast, index, target?.fast)
+  })
+
+  expect fast_refusal == refusal(() => match place {
+    :number(_) | :number_at(_) => @plain.set_number(object.plain, place, number)
+    :pointer(_) | :pointer_at(_) => @plain.set_pointer(object.plain, place, target?.plain)
+  })
+}
+
+fn Twins.hold(edit self, object: Both) {
+  expect refusal(() => @fast.hold(object.fast)) == refusal(() => @plain.hold(object.plain))
+}
+
+fn Twins.release(edit self, object: Both) {
+  expect refusal(() => @fast.release(object.fast)) == refusal(() => @plain.release(object.plain))
+}
+
+fn Twins.collect_if_due(edit self) { expect @fast.collect_if_due() == @plain.collect_if_due() }
+
+fn Twins.expect_same_totals(self) {
+  expect @fast.plan() == @plain.plan()
+  expect @fast.used_bytes() == @plain.used_bytes()
+  expect @fast.reserved_bytes() == @plain.reserved_bytes()
+  for id in @fast.partitions().flatten() {
+    expect @fast.object_count(id) == @plain.object_count(id)
+  }
+}
+
+// Reads every field and item of every object, and one item too far at each end.
+fn Twins.expect_same_objects(self, types: [Declaration]) {
+  for object in @objects {
+    expect @fast.has(object.fast) == @plain.has(object.plain)
+    length = @plain.length(object.plain) catch problem {
+      expect refusal(() => { _ = @fast.length(object.fast) }) == problem
+      continue
+    }
+
+    expect @fast.length(object.fast) == length
+    for place in @fields(types, object.fast.type_id()) { @load(object, place) }
+    for index in -1..=length {
+      @load(object, :number_at(index))
+      @load(object, :pointer_at(index))
+    }
+  }
+}
+
+fn Twins.fields(self, types: [Declaration], id: TypeId) -> List<Place> {
+  model.fields_of(types, Int(id)).map(((name, content)) => match content {
+    :number => Place.number(@fast.number_field(id, name))
+    :pointer(_) => Place.pointer(@fast.pointer_field(id, name))
+  })
+}
+
+// Most are objects that are still there, and the rest may have been freed long ago.
+fn Twins.any_object(self, edit rng: random.Rng) -> Both {
+  for _ in 0..rng.below(20) {
+    object = @objects[rng.below(@objects.size)]
+    if @plain.has(object.plain) { return object }
+  }
+
+  @objects[rng.below(@objects.size)]
+}
+
+fn Twins.any_place(self, edit rng: random.Rng, types: [Declaration], object: Both) -> Place {
+  owner = if rng.below(6) == 0 { TypeId(rng.below(types.size)) } else { object.fast.type_id() }
+  if rng.below(4) > 0 and rng.choice(@fields(types, owner)) is some(place) { return place }
+  index = if rng.below(8) == 0 { any_number(edit rng) } else { rng.below(9) }
+  if rng.below(2) == 0 { :number_at(index) } else { :pointer_at(index) }
+}
+
+// These have every width, and many are next to a power of two.
+fn any_number(edit rng: random.Rng) -> Int {
+  power = 1 << rng.below(63)
+  magnitude = if rng.below(2) == 0 { power - rng.below(2) } else { power + rng.below(power) }
+  if rng.below(2) == 0 { magnitude } else { -1 - magnitude }
+}
+
+test "random programs get the plain heap's answers and refusals" (seed: u32) {
+  var rng = random.new(seed), types = List<Declaration>()
+  var twins =
+    Twins.new(Options { trace_cost: u16(rng.below(300)), interval_bytes: rng.below(4000) })
+  for _ in 0..4 {
+    batch = model.more_declarations(edit rng, types, 1 + rng.below(4))
+    twins.declare(batch)
+    types.extend(batch)
+    twins.allocate(TypeId(0))
+
+    for _ in 0..400 {
+      (id, object) = (TypeId(rng.below(types.size)), twins.any_object(edit rng))
+      match rng.below(100) {
+        0..=14 => twins.allocate(id)
+        15..=24 => twins.allocate(id, rng.below(12))
+        25 => twins.allocate(id, rng.below(1200))
+        26..=69 => {
+          target: Both? = if rng.below(10) == 0 { none } else { twins.any_object(edit rng) }
+          place = twins.any_place(edit rng, types, object)
+          twins.store(object, place, any_number(edit rng), target)
+        }
+        70..=77 => twins.load(object, twins.any_place(edit rng, types, object))
+        78..=84 => twins.hold(object)
+        85..=93 => twins.release(object)
+        94..=96 => twins.collect_if_due()
+        97 => expect twins.fast.collect() == twins.plain.collect()
+        98 => expect twins.fast.collect_types([id]) == twins.plain.collect_types([id])
+        else => expect twins.fast.collect_all() == twins.plain.collect_all()
+      }
+    }
+
+    twins.expect_same_totals()
+    twins.expect_same_objects(types)
+  }
+}
+
+test "a designer's session gets the plain heap's answers" {
+  var twins = Twins.new(Options { interval_bytes: 20_000 }), rng = random.new(1)
+  twins.plain.declare(houses.declarations())
+  ids = houses.declare(edit twins.fast)
+  parts = List.filled_by(300, _ => twins.allocate(ids.part) else panic("a part is refused"))
+  for part in parts {
+    twins.store(part, :number(ids.price), any_number(edit rng), none)
+    twins.hold(part)
+  }
+
+  var walls = List<Both>(), latest = List<Both>()
+  for draft in 0..6000 {
+    if walls.size < 400 or draft % 10 == 0 {
+      wall = twins.allocate(ids.wall) else panic("a wall is refused")
+      twins.store(wall, :pointer(ids.stud), 0, rng.choice(parts))
+      twins.hold(wall)
+      walls.push(wall)
+      if walls.size > 400 { twins.release(walls.swap_remove(rng.below(walls.size))) }
+    }
+
+    length = 4 + rng.below(24)
+    cuts = twins.allocate(ids.cut_list, length) else panic("a cut list is refused")
+    for index in 0..length { twins.store(cuts, :pointer_at(index), 0, rng.choice(walls)) }
+    quote = twins.allocate(ids.quote) else panic("a quote is refused")
+    twins.store(quote, :pointer(ids.cuts), 0, cuts)
+    twins.hold(quote)
+    latest.push(quote)
+    if latest.size > 60 { twins.release(latest.swap_remove(rng.below(latest.size))) }
+    if draft == 4000 { twins.declare([houses.special_order()]) }
+    twins.collect_if_due()
+  }
+
+  twins.expect_same_totals()
+  for object in twins.objects {
+    for place in [Place.number(ids.price), :pointer(ids.stud), :pointer(ids.cuts), :pointer_at(3)] {
+      twins.load(object, place)
+    }
+  }
+}

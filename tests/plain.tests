@@ -1,0 +1,227 @@
+// The heap as it was before it was tuned, which the fast one has to agree with in every answer.
+// A header is one word, with the object's type and the number of collections before it was made.
+import partitions { Collection, Declaration, Estimate, Misuse, Options }
+import ../core/closure { Chooser }
+import ../core/forecast { Forecast }
+import ../core/ordering { Ordering }
+import ../core/schema { NumberField, PointerField, Schema, TypeId }
+import ./plain_space { Pool, Space }
+
+pub data PlainRef { address: Size, header: Int }
+
+fn type_in(header: Int) -> TypeId { TypeId(header % (1 << 24)) }
+
+type Region {
+  pools: List<Pool>,
+  words: Size = 0,
+  holds: Map<Size, Size> = Map(),
+  forecast: Forecast = Forecast.new(),
+}
+
+fn Region.object_count(self) -> Size { @pools.sum(pool => pool.object_count) }
+
+pub type PlainHeap {
+  options: Options,
+  types: Schema = Schema.new(),
+  order: Ordering = Ordering.new(Schema.new()),
+  memory: Space = Space.new(),
+  regions: List<Region> = [],
+  collection_count: Size = 0,
+  last_choice_at: Size = 0,
+}
+
+pub fn PlainHeap.new(options: Options) -> PlainHeap { PlainHeap { options } }
+
+pub fn PlainHeap.declare(edit self, declarations: [Declaration]) {
+  @types.declare(declarations)
+  @order = Ordering.new(@types)
+  for layout in @types.layouts[@regions.size..] {
+    pools: List<Pool> = if layout.items is :absent { [Pool.new(layout.fixed_words)] } else { [] }
+    @regions.push(Region { pools })
+  }
+}
+
+pub fn PlainHeap.object_count(self, id: TypeId) -> Size { @regions[Int(id)].object_count() }
+pub fn PlainHeap.used_bytes(self) -> Size { @regions.sum(region => region.words) * 8 }
+pub fn PlainHeap.reserved_bytes(self) -> Size { @memory.words.size * 8 }
+
+pub fn PlainHeap.allocate(edit self, id: TypeId, length: Size) -> PlainRef fails Misuse {
+  layout = @types.layout(id)
+  edit region = @regions[Int(id)]
+  var class = 0
+  if layout.items is :absent {
+    if length > 0 { fail :no_such_items }
+  } else {
+    class = plain_space.size_class(length + layout.fixed_words + 1)
+    while region.pools.size <= class {
+      region.pools.push(Pool.new(plain_space.class_words(region.pools.size)))
+    }
+  }
+
+  region.words += region.pools[class].slot_words
+  address = region.pools[class].allocate(edit @memory)
+  if layout.items is not :absent { @memory.words[address + layout.fixed_words] = length }
+  header = (@collection_count << 24) + Int(id)
+  @memory.words[address] = header
+  PlainRef { address, header }
+}
+
+pub fn PlainHeap.has(self, object: PlainRef) -> Bool {
+  @memory.is_marked(object.address) and @memory.words[object.address] == object.header
+}
+
+pub fn PlainHeap.length(self, object: PlainRef) -> Size fails Misuse {
+  if not @has(object) { fail :freed }
+  layout = @types.layout(type_in(object.header))
+  if layout.items is :absent { 0 } else { @memory.words[object.address + layout.fixed_words] }
+}
+
+pub type Place = number(NumberField) | pointer(PointerField) | number_at(Int) | pointer_at(Int)
+
+// Returns the word's address, and its declared type if it's a pointer.
+fn PlainHeap.find(self, object: PlainRef, place: Place) -> (Int, TypeId?) fails Misuse {
+  items = @types.layout(type_in(object.header)).items
+  match place {
+    :number(field) => {
+      slot = @types.number_slot(field)
+      (@field_address(object, slot.owner, slot.offset), none)
+    }
+    :pointer(field) => {
+      slot = @types.pointer_slot(field)
+      (@field_address(object, slot.owner, slot.offset), slot.target)
+    }
+    :number_at(index) => {
+      :numbers = items else fail :no_such_items
+      (@item_address(object, index), none)
+    }
+    :pointer_at(index) => {
+      :pointers(declared) = items else fail :no_such_items
+      (@item_address(object, index), declared)
+    }
+  }
+}
+
+fn PlainHeap.is_a(self, object: PlainRef, declared: TypeId) -> Bool {
+  @types.layout(type_in(object.header)).lineage.has(declared)
+}
+
+fn PlainHeap.field_address(self, object: PlainRef, owner: TypeId, offset: u32) -> Int fails Misuse {
+  if not @has(object) { fail :freed }
+  if not @is_a(object, owner) { fail :no_such_field }
+  object.address + offset
+}
+
+fn PlainHeap.item_address(self, object: PlainRef, index: Int) -> Int fails Misuse {
+  if not 0 <= index < @length(object) { fail :index_out_of_range }
+  object.address + @types.layout(type_in(object.header)).fixed_words + 1 + index
+}
+
+pub fn PlainHeap.number(self, object: PlainRef, place: Place) -> Int fails Misuse {
+  @memory.words[@find(object, place).0]
+}
+
+pub fn PlainHeap.set_number(edit self, object: PlainRef, place: Place, value: Int) fails Misuse {
+  (at, _) = @find(object, place)
+  @memory.words[at] = value
+}
+
+pub fn PlainHeap.pointer(self, object: PlainRef, place: Place) -> PlainRef? fails Misuse {
+  address = @number(object, place)
+  if address == 0 { none } else { PlainRef { address, header: @memory.words[address] } }
+}
+
+pub fn PlainHeap.set_pointer(edit self, object: PlainRef, place: Place, target: PlainRef?)
+    fails Misuse {
+  (at, declared) = @find(object, place)
+  if target is some(other) {
+    if not @has(other) { fail :freed }
+    if not @is_a(other, declared else panic("the place is a number")) { fail :wrong_target }
+  }
+
+  @memory.words[at] = target?.address else 0
+}
+
+pub fn PlainHeap.hold(edit self, object: PlainRef) fails Misuse {
+  if not @has(object) { fail :freed }
+  @regions[Int(type_in(object.header))].holds.get_or_insert(object.address, 0) += 1
+}
+
+pub fn PlainHeap.release(edit self, object: PlainRef) fails Misuse {
+  if not @has(object) { fail :freed }
+  edit holds = @regions[Int(type_in(object.header))].holds
+  count = holds.get(object.address) else fail :not_held
+  if count == 1 { _ = holds.swap_remove(object.address) } else { holds[object.address] = count - 1 }
+}
+
+pub fn PlainHeap.collect_types(edit self, types: [TypeId]) -> Collection {
+  @collect_closed(@order.types_in(@order.with_sources(types)))
+}
+
+pub fn PlainHeap.collect_all(edit self) -> Collection { @collect_closed(@order.members.flatten()) }
+
+pub fn PlainHeap.collect(edit self) -> Collection {
+  @last_choice_at = @memory.allocated_words
+  @collect_closed(@plan().filter(each => each.is_chosen).flat_map(each => each.types))
+}
+
+pub fn PlainHeap.collect_if_due(edit self) -> Collection? {
+  allocated_bytes = (@memory.allocated_words - @last_choice_at) * 8
+  if allocated_bytes < @options.interval_bytes { none } else { @collect() }
+}
+
+fn PlainHeap.collect_closed(edit self, take types: List<TypeId>) -> Collection {
+  @collection_count += 1
+  var pending = List<Int>(), done = Collection { types }
+  for id in done.types {
+    for pool in @regions[Int(id)].pools { pool.unmark(edit @memory) }
+    for address, _ in @regions[Int(id)].holds { pending.push(address) }
+  }
+
+  while pending.pop() is some(address) {
+    if @memory.is_marked(address) { continue }
+    @memory.mark(address)
+    done.traced_objects += 1
+    layout = @types.layout(type_in(@memory.words[address]))
+    for slot in layout.pointers { pending.push(@memory.words[address + slot.offset]) }
+    if layout.items is :pointers(_) {
+      first = address + layout.fixed_words + 1
+      pending.extend(@memory.words[first..first + @memory.words[first - 1]])
+    }
+  }
+
+  for id in copy done.types {
+    edit region = @regions[Int(id)]
+    objects_before = region.object_count()
+    for edit pool in region.pools { pool.sweep(edit @memory) }
+    survivors = region.pools.sum(pool => pool.object_count * pool.slot_words)
+    region.forecast.record(region.words, survivors, @memory.allocated_words)
+    done.freed_objects += objects_before - region.object_count()
+    done.freed_bytes += (region.words - survivors) * 8
+    region.words = survivors
+  }
+
+  done
+}
+
+pub fn PlainHeap.plan(self) -> List<Estimate> {
+  all_survivors = @regions.sum(region => region.forecast.survivors)
+  has_root = @order.members.map(types => types.any(id => not @regions[Int(id)].holds.is_empty()))
+  may_be_live = @order.targets.descendants(has_root)
+
+  var plan = List<Estimate>()
+  for partition, types in @order.members {
+    bytes = 8 * types.sum(id => @regions[Int(id)].words)
+    live_words = types.sum(id => {
+      region = @regions[Int(id)]
+      region.forecast.live_words(region.words, @memory.allocated_words, all_survivors)
+    })
+
+    live_bytes = if may_be_live[partition] { 8 * live_words } else { 0 }
+    cost = live_bytes * @options.trace_cost / 100 + bytes / 64
+    plan.push(Estimate { types, bytes, garbage_bytes: bytes - live_bytes, cost, is_chosen: false })
+  }
+
+  is_chosen = Chooser.new(@order.sources).choose(plan.map(each => each.garbage_bytes - each.cost))
+  for partition, edit estimate in plan { estimate.is_chosen = is_chosen[partition] }
+  plan.filter(estimate => not estimate.types.is_empty())
+}
