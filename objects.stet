@@ -38,15 +38,15 @@ Misuse is Shown {
 
 // Returns an object whose numbers are 0 and whose pointers are empty. It never starts a collection.
 pub inline fn ObjectHeap.allocate(edit self, id: TypeId, length: Size = 0) -> Ref fails Misuse {
-  layout = @types.layout(id)
+  shape = @rules.shape(id)
   edit region = @regions[Int(id)]
   var address: Size = 0
-  if layout.items is :absent {
+  if shape.items is :absent {
     if length > 0 { fail :no_such_items }
     address = region.allocate_fixed(edit @memory)
   } else {
-    address = region.allocate_sized(length + layout.fixed_words + 1, edit @memory)
-    @memory.words[address + layout.fixed_words] = length
+    address = region.allocate_sized(length + shape.fixed_words + 1, edit @memory)
+    @memory.words[address + shape.fixed_words] = length
   }
 
   header = (@collection_count << schema.type_bits) | Int(id)
@@ -60,33 +60,33 @@ pub inline fn ObjectHeap.has(self, object: Ref) -> Bool {
 }
 
 pub inline fn ObjectHeap.number(self, object: Ref, field: NumberField) -> Int fails Misuse {
-  slot = @types.number_slot(field)
-  @memory.words[@field_address(object, slot.owner, slot.offset)]
+  rule = @rules.number_rule(field)
+  @memory.words[@field_address(object, rule.owners, rule.offset)]
 }
 
 pub inline fn ObjectHeap.set_number(edit self, object: Ref, field: NumberField, value: Int)
     fails Misuse {
-  slot = @types.number_slot(field)
-  address = @field_address(object, slot.owner, slot.offset)
+  rule = @rules.number_rule(field)
+  address = @field_address(object, rule.owners, rule.offset)
   @memory.words[address] = value
 }
 
 pub inline fn ObjectHeap.pointer(self, object: Ref, field: PointerField) -> Ref? fails Misuse {
-  slot = @types.pointer_slot(field)
-  @load(@field_address(object, slot.owner, slot.offset))
+  rule = @rules.pointer_rule(field)
+  @load(@field_address(object, rule.owners, rule.offset))
 }
 
 pub inline fn ObjectHeap.set_pointer(edit self, object: Ref, field: PointerField, target: Ref?)
     fails Misuse {
-  slot = @types.pointer_slot(field)
-  @store(@field_address(object, slot.owner, slot.offset), slot.target, target)
+  rule = @rules.pointer_rule(field)
+  @store(@field_address(object, rule.owners, rule.offset), rule.targets, target)
 }
 
 // The number of items that the object was allocated with.
 pub inline fn ObjectHeap.length(self, object: Ref) -> Size fails Misuse {
   if not @has(object) { fail :freed }
-  layout = @types.layout(object.type_id())
-  if layout.items is :absent { 0 } else { @memory.words[object.address + layout.fixed_words] }
+  shape = @rules.shape(object.type_id())
+  if shape.items is :absent { 0 } else { @memory.words[object.address + shape.fixed_words] }
 }
 
 pub inline fn ObjectHeap.number_at(self, object: Ref, index: Int) -> Int fails Misuse {
@@ -102,30 +102,30 @@ pub inline fn ObjectHeap.set_number_at(edit self, object: Ref, index: Int, value
 }
 
 pub inline fn ObjectHeap.pointer_at(self, object: Ref, index: Int) -> Ref? fails Misuse {
-  :pointers(_) = @items_of(object) else fail :no_such_items
+  :pointers = @items_of(object) else fail :no_such_items
   @load(@item_address(object, index))
 }
 
 pub inline fn ObjectHeap.set_pointer_at(edit self, object: Ref, index: Int, target: Ref?)
     fails Misuse {
-  :pointers(declared) = @items_of(object) else fail :no_such_items
-  @store(@item_address(object, index), declared, target)
+  :pointers = @items_of(object) else fail :no_such_items
+  @store(@item_address(object, index), @rules.shape(object.type_id()).targets, target)
 }
 
-inline fn ObjectHeap.field_address(self, object: Ref, owner: TypeId, offset: u32) -> Int
+inline fn ObjectHeap.field_address(self, object: Ref, owners: Family, offset: u32) -> Int
     fails Misuse {
   if not @has(object) { fail :freed }
-  if not @types.is_a(object.type_id(), owner) { fail :no_such_field }
+  if not @rules.is_in(object.type_id(), owners) { fail :no_such_field }
   object.address + offset
 }
 
-inline fn ObjectHeap.items_of(self, object: Ref) -> schema.Items {
-  @types.layout(object.type_id()).items
+inline fn ObjectHeap.items_of(self, object: Ref) -> access.Items {
+  @rules.shape(object.type_id()).items
 }
 
 inline fn ObjectHeap.item_address(self, object: Ref, index: Int) -> Int fails Misuse {
   if not 0 <= index < @length(object) { fail :index_out_of_range }
-  object.address + @types.layout(object.type_id()).fixed_words + 1 + index
+  object.address + @rules.shape(object.type_id()).fixed_words + 1 + index
 }
 
 inline fn ObjectHeap.load(self, at: Int) -> Ref? {
@@ -135,10 +135,10 @@ inline fn ObjectHeap.load(self, at: Int) -> Ref? {
 
 // There's no barrier here. The tests keep the heap true to the declared types, which already tell
 // the collector all that it needs to know about this pointer.
-inline fn ObjectHeap.store(edit self, at: Int, declared: TypeId, target: Ref?) fails Misuse {
+inline fn ObjectHeap.store(edit self, at: Int, targets: Family, target: Ref?) fails Misuse {
   if target is some(object) {
     if not @has(object) { fail :freed }
-    if not @types.is_a(object.type_id(), declared) { fail :wrong_target }
+    if not @rules.is_in(object.type_id(), targets) { fail :wrong_target }
   }
 
   @memory.words[at] = target?.address else space.null

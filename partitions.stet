@@ -5,6 +5,7 @@ pub module
 
 part objects, collecting, planning
 
+import ./core/access { Access, Family }
 import ./core/closure { Chooser }
 import ./core/ordering { Ordering }
 import ./core/region { Region }
@@ -31,6 +32,7 @@ pub data Options {
 pub type ObjectHeap {
   options: Options,
   types: Schema,
+  rules: Access,
   order: Ordering,
   chooser: Chooser,
   memory: Space = Space.new(),
@@ -44,13 +46,20 @@ pub type ObjectHeap {
 pub fn ObjectHeap.new(options: Options = Options {}) -> ObjectHeap {
   types = Schema.new()
   order = Ordering.new(types)
-  ObjectHeap { options, types, chooser: Chooser.new(order.sources), order }
+  ObjectHeap {
+    options,
+    types,
+    rules: Access.new(types),
+    chooser: Chooser.new(order.sources),
+    order,
+  }
 }
 
 // Adds types that may point at each other and at earlier ones, and works out the partitions again.
 // That takes time for every type there is, so declare many in one call. A failure changes nothing.
 pub fn ObjectHeap.declare(edit self, declarations: [Declaration]) fails SchemaError {
   @types.declare(declarations)
+  @rules = Access.new(@types)
   @order = Ordering.new(@types)
   @chooser = Chooser.new(@order.sources)
   for layout in @types.layouts[@regions.size..] { @regions.push(Region.new(layout)) }

@@ -3,10 +3,21 @@ import ./tests/houses
 // A graph can't be compared with ==, so the ordering is compared by its edges.
 fn is_same(a: ObjectHeap, b: ObjectHeap) -> Bool {
   // This names every field, so that a new one can't be left out.
-  ObjectHeap { options, types, order, chooser, memory, regions, collection_count, last_choice_at } =
-    a
+  ObjectHeap {
+    options,
+    types,
+    rules,
+    order,
+    chooser,
+    memory,
+    regions,
+    collection_count,
+    last_choice_at,
+  } = a
+
   (options, types, chooser, memory, regions) == (b.options, b.types, b.chooser, b.memory, b.regions)
     and (collection_count, last_choice_at) == (b.collection_count, b.last_choice_at)
+    and rules == b.rules
     and order.members == b.order.members
     and order.targets.to_lists() == b.order.targets.to_lists()
 }

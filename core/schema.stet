@@ -70,8 +70,8 @@ pub type Layout {
 
 pub type Schema {
   pub readonly layouts: List<Layout> = [],
-  pointer_fields: List<PointerSlot> = [],
-  number_fields: List<NumberSlot> = [],
+  pub readonly pointer_fields: List<PointerSlot> = [],
+  pub readonly number_fields: List<NumberSlot> = [],
   ids: Map<Text, TypeId> = Map(),
 }
 
@@ -162,12 +162,3 @@ pub fn Schema.number_field(self, owner: TypeId, name: Str) -> NumberField fails 
 }
 
 pub fn Schema.layout(self, id: TypeId) -> read Layout { @layouts[Int(id)] }
-
-pub fn Schema.pointer_slot(self, field: PointerField) -> PointerSlot { @pointer_fields[Int(field)] }
-
-pub fn Schema.number_slot(self, field: NumberField) -> NumberSlot { @number_fields[Int(field)] }
-
-// Whether an object of the type `actual` can stand where `declared` is expected.
-pub inline fn Schema.is_a(self, actual: TypeId, declared: TypeId) -> Bool {
-  actual == declared or @layout(actual).lineage.get(@layout(declared).lineage.size - 1) == declared
-}

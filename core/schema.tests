@@ -15,7 +15,7 @@ test "a type's own fields come after those that it inherits" {
   gable = schema.type_named("Gable")
 
   expect schema.pointer_field(gable, "stud") == schema.pointer_field(wall, "stud")
-  expect schema.number_slot(schema.number_field(gable, "height")).offset == 1
+  expect schema.number_fields[Int(schema.number_field(gable, "height"))].offset == 1
   expect schema.layout(gable).fixed_words == 4
   expect schema.layout(gable).pointers == [
     PointerSlot { owner: wall, offset: 2, target: schema.type_named("Part") },
@@ -30,25 +30,6 @@ test "a field is only found as what it holds, and in a type that has it" {
   expect schema.pointer_field(wall, "height") fails :no_pointer_field("Wall.height")
   expect schema.number_field(wall, "stud") fails :no_number_field("Wall.stud")
   expect schema.pointer_field(wall, "below") fails :no_pointer_field("Wall.below")
-}
-
-test "a type stands for itself and its ancestors, and for nothing else" {
-  var schema = walls()
-  schema.declare([
-    Declaration { name: "Dormer", parent: "Gable" },
-    Declaration { name: "Screen", parent: "Wall" },
-  ])
-
-  for (name, expected) in [
-    ("Wall", "Wall"),
-    ("Part", "Part"),
-    ("Dormer", "Wall Gable Dormer"),
-    ("Screen", "Wall Screen"),
-  ] {
-    actual = schema.type_named(name)
-    names = schema.ids.keys().filter(other => schema.is_a(actual, schema.type_named(other)))
-    expect names.join(" ") == expected
-  }
 }
 
 fn expect_refused(bad: Declaration, expected: SchemaError) {

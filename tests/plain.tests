@@ -83,11 +83,11 @@ fn PlainHeap.find(self, object: PlainRef, place: Place) -> (Int, TypeId?) fails 
   items = @types.layout(type_in(object.header)).items
   match place {
     :number(field) => {
-      slot = @types.number_slot(field)
+      slot = @types.number_fields[Int(field)]
       (@field_address(object, slot.owner, slot.offset), none)
     }
     :pointer(field) => {
-      slot = @types.pointer_slot(field)
+      slot = @types.pointer_fields[Int(field)]
       (@field_address(object, slot.owner, slot.offset), slot.target)
     }
     :number_at(index) => {
