@@ -13,14 +13,16 @@ pub data Collection {
 }
 
 // Keeps an object alive, with all that it leads to, until it's released as often as it was held.
-pub fn ObjectHeap.hold(edit self, object: Ref) fails Misuse {
+pub inline fn ObjectHeap.hold(edit self, object: Ref) fails Misuse {
   if not @has(object) { fail :freed }
-  @regions[Int(object.type_id())].hold(object.address)
+  @roots.add(object.address)
+  @regions[Int(object.type_id())].hold_count += 1
 }
 
-pub fn ObjectHeap.release(edit self, object: Ref) fails Misuse {
+pub inline fn ObjectHeap.release(edit self, object: Ref) fails Misuse {
   if not @has(object) { fail :freed }
-  if not @regions[Int(object.type_id())].release(object.address) { fail :not_held }
+  if not @roots.remove(object.address) { fail :not_held }
+  @regions[Int(object.type_id())].hold_count -= 1
 }
 
 // Frees all the garbage of these types, and of every type that could lead to one of them.
@@ -41,7 +43,10 @@ fn ObjectHeap.collect_closed(edit self, take types: List<TypeId>) -> Collection 
   for id in types {
     region = @regions[Int(id)]
     region.unmark(edit @memory)
-    for address, _ in region.holds { reach(edit @memory, address, edit pending) }
+    if region.hold_count == 0 { continue }
+    region.each_span((from, to) => {
+      @roots.each_in(from, to, address => reach(edit @memory, address, edit pending))
+    })
   }
 
   traced_objects = mark_reachable(@types, edit @memory, pending)

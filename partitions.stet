@@ -9,6 +9,7 @@ import ./core/access { Access, Family }
 import ./core/closure { Chooser }
 import ./core/ordering { Ordering }
 import ./core/region { Region }
+import ./core/roots { Roots }
 import ./core/schema { Schema }
 import ./core/space { Space }
 
@@ -36,6 +37,7 @@ pub type ObjectHeap {
   order: Ordering,
   chooser: Chooser,
   memory: Space = Space.new(),
+  roots: Roots = Roots.new(),
   // There's one for each type.
   regions: List<Region> = [],
   collection_count: Size = 0,

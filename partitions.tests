@@ -10,6 +10,7 @@ fn is_same(a: ObjectHeap, b: ObjectHeap) -> Bool {
     order,
     chooser,
     memory,
+    roots,
     regions,
     collection_count,
     last_choice_at,
@@ -17,7 +18,7 @@ fn is_same(a: ObjectHeap, b: ObjectHeap) -> Bool {
 
   (options, types, chooser, memory, regions) == (b.options, b.types, b.chooser, b.memory, b.regions)
     and (collection_count, last_choice_at) == (b.collection_count, b.last_choice_at)
-    and rules == b.rules
+    and (rules, roots) == (b.rules, b.roots)
     and order.members == b.order.members
     and order.targets.to_lists() == b.order.targets.to_lists()
 }

@@ -46,7 +46,7 @@ data Prospect { bytes: Size, garbage_bytes: Size, cost: Size }
 
 fn ObjectHeap.prospects(self) -> List<Prospect> {
   all_survivors = @regions.sum(region => region.forecast.survivors)
-  has_root = @order.members.map(types => types.any(id => not @regions[Int(id)].holds.is_empty()))
+  has_root = @order.members.map(types => types.any(id => @regions[Int(id)].hold_count > 0))
   may_be_live = @order.targets.descendants(has_root)
 
   List.filled_by(@order.members.size, partition => {

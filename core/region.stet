@@ -9,9 +9,8 @@ pub type Region {
   pools: List<Pool>,
   // The size of all its objects' slots, whether those objects are live or not.
   pub readonly words: Size = 0,
-  // The roots: how many times the program holds the object at each address. They're kept by type so
-  // that a collection only reads those of its own partitions.
-  pub readonly holds: Map<Size, Size> = Map(),
+  // How many holds the program has on its objects.
+  pub hold_count: Size = 0,
   pub readonly forecast: Forecast = Forecast.new(),
 }
 
@@ -38,14 +37,11 @@ inline fn Region.allocate_in(edit self, pool: Size, edit memory: Space) -> Size 
 
 pub fn Region.object_count(self) -> Size { @pools.sum(pool => pool.object_count) }
 
-pub fn Region.hold(edit self, address: Size) { @holds.get_or_insert(address, 0) += 1 }
-
-// Returns false if the object wasn't held.
-pub fn Region.release(edit self, address: Size) -> Bool {
-  edit count = @holds.get(address) else return false
-  count -= 1
-  if count == 0 { _ = @holds.swap_remove(address) }
-  true
+// Visits the start and the end of each of its spans.
+pub inline fn Region.each_span(self, visit: fn(Size, Size)) {
+  for pool in @pools {
+    for span in pool.spans { visit(span, span + pool.span_words()) }
+  }
 }
 
 pub fn Region.unmark(self, edit memory: Space) {

@@ -78,7 +78,7 @@ pub type Pool {
   pub readonly object_count: Size = 0,
   span_pages: Size,
   // The address of each span.
-  spans: List<Size> = [],
+  pub readonly spans: List<Size> = [],
   next_span: Size = 0,
   // The slots from `cursor` to `run_end` are free and zeroed, and the span's last ends at
   // `slots_end`.
@@ -95,6 +95,8 @@ pub fn Pool.new(slot_words: Size) -> Pool {
   while span_pages * page_words % slot_words > span_pages * page_words / 8 { span_pages += 1 }
   Pool { slot_words, span_pages }
 }
+
+pub fn Pool.span_words(self) -> Size { @span_pages * page_words }
 
 // Returns the address of a slot that's full of zeros.
 pub inline fn Pool.allocate(edit self, edit space: Space) -> Size {
@@ -114,7 +116,7 @@ fn Pool.open_next_run(edit self, edit space: Space) {
 
     if @next_span == @spans.size { @spans.push(space.take_pages(@span_pages)) }
     @cursor = @spans[@next_span]
-    @slots_end = @cursor + (@span_pages * page_words).round_down(@slot_words)
+    @slots_end = @cursor + @span_words().round_down(@slot_words)
     @next_span += 1
   }
 
@@ -124,16 +126,15 @@ fn Pool.open_next_run(edit self, edit space: Space) {
 
 // Begins a collection of this pool. Whatever isn't marked again before `sweep` is freed.
 pub fn Pool.unmark(self, edit space: Space) {
-  for span in @spans {
-    space.starts[span / 64..(span + @span_pages * page_words) / 64].fill(0)
-  }
+  for span in @spans { space.starts[span / 64..(span + @span_words()) / 64].fill(0) }
 }
 
 // Counts the survivors and gives back the empty spans. It only reads the bitmap, and no object.
 pub fn Pool.sweep(edit self, edit space: Space) {
   var survivors = 0
+  span_words = @span_words()
   @spans.retain(span => {
-    marks = space.starts[span / 64..(span + @span_pages * page_words) / 64]
+    marks = space.starts[span / 64..(span + span_words) / 64]
     count = marks.sum(bits => bits.count_ones())
     if count == 0 { space.give_back(span, @span_pages) }
     survivors += count
