@@ -38,10 +38,13 @@ pub fn ObjectHeap.collect_all(edit self) -> ignorable Collection {
 // No other type may be able to point at one of these. Every path to one of their objects then stays
 // among them, so their own roots are all that the trace needs.
 fn ObjectHeap.collect_closed(edit self, take types: List<TypeId>) -> Collection {
-  @collection_count += 1
+  if @memory.count_collection() {
+    for edit region in @regions { region.restart() }
+  }
+
   var pending = List<Int>()
   for id in types {
-    region = @regions[Int(id)]
+    edit region = @regions[Int(id)]
     region.unmark(edit @memory)
     if region.hold_count == 0 { continue }
     region.each_span((from, to) => {
@@ -81,15 +84,15 @@ fn mark_reachable(types: Schema, edit memory: Space, take pending: List<Int>) ->
 }
 
 inline fn scan(types: Schema, edit memory: Space, address: Int, edit pending: List<Int>) {
-  layout = types.layout(type_in(memory.words[address]))
+  layout = types.layout(type_in(memory.tag_at(address)))
   for slot in layout.pointers {
-    reach(edit memory, memory.words[address + slot.offset], edit pending)
+    reach(edit memory, memory.words.get_size(address + slot.offset), edit pending)
   }
 
   if layout.items is :pointers(_) {
     first = address + layout.fixed_words + 1
-    for at in first..first + memory.words[first - 1] {
-      reach(edit memory, memory.words[at], edit pending)
+    for at in first..first + memory.words.get_size(first - 1) {
+      reach(edit memory, memory.words.get_size(at), edit pending)
     }
   }
 }

@@ -3,16 +3,11 @@
 part of partitions
 
 // Refers to an object, but doesn't keep it alive. Use it only with the heap that it came from.
-//
-// A header holds the object's type, and the number of collections before its allocation. A slot is
-// only reused after a collection, so no two objects ever have the same address and header.
-pub type Ref { address: Size, header: Int }
+pub type Ref { address: Size, stamp: Stamp, tag: Tag }
 
 Ref is Equal
 
-pub fn Ref.type_id(self) -> TypeId { type_in(@header) }
-
-fn type_in(header: Int) -> TypeId { TypeId(header & ((1 << schema.type_bits) - 1)) }
+pub fn Ref.type_id(self) -> TypeId { type_in(@tag) }
 
 // A call that fails with one of these has changed nothing.
 pub type Misuse =
@@ -46,29 +41,28 @@ pub inline fn ObjectHeap.allocate(edit self, id: TypeId, length: Size = 0) -> Re
     address = region.allocate_fixed(edit @memory)
   } else {
     address = region.allocate_sized(length + shape.fixed_words + 1, edit @memory)
-    @memory.words[address + shape.fixed_words] = length
+    @memory.words.set(address + shape.fixed_words, length)
   }
 
-  header = (@collection_count << schema.type_bits) | Int(id)
-  @memory.words[address] = header
-  Ref { address, header }
+  Ref { address, stamp: @memory.stamp, tag: @memory.tag_for(id) }
 }
 
 // Whether the object is still in the heap. Garbage is, until its partition is collected.
 pub inline fn ObjectHeap.has(self, object: Ref) -> Bool {
-  @memory.is_marked(object.address) and @memory.words[object.address] == object.header
+  @memory.tag_at(object.address) == object.tag
+    and @memory.words.stamp_at(object.address) == object.stamp
 }
 
 pub inline fn ObjectHeap.number(self, object: Ref, field: NumberField) -> Int fails Misuse {
   rule = @rules.number_rule(field)
-  @memory.words[@field_address(object, rule.owners, rule.offset)]
+  @memory.words.get(@field_address(object, rule.owners, rule.offset))
 }
 
 pub inline fn ObjectHeap.set_number(edit self, object: Ref, field: NumberField, value: Int)
     fails Misuse {
   rule = @rules.number_rule(field)
   address = @field_address(object, rule.owners, rule.offset)
-  @memory.words[address] = value
+  @memory.words.set(address, value)
 }
 
 pub inline fn ObjectHeap.pointer(self, object: Ref, field: PointerField) -> Ref? fails Misuse {
@@ -86,19 +80,23 @@ pub inline fn ObjectHeap.set_pointer(edit self, object: Ref, field: PointerField
 pub inline fn ObjectHeap.length(self, object: Ref) -> Size fails Misuse {
   if not @has(object) { fail :freed }
   shape = @rules.shape(object.type_id())
-  if shape.items is :absent { 0 } else { @memory.words[object.address + shape.fixed_words] }
+  if shape.items is :absent {
+    0
+  } else {
+    @memory.words.get_size(object.address + shape.fixed_words)
+  }
 }
 
 pub inline fn ObjectHeap.number_at(self, object: Ref, index: Int) -> Int fails Misuse {
   :numbers = @items_of(object) else fail :no_such_items
-  @memory.words[@item_address(object, index)]
+  @memory.words.get(@item_address(object, index))
 }
 
 pub inline fn ObjectHeap.set_number_at(edit self, object: Ref, index: Int, value: Int)
     fails Misuse {
   :numbers = @items_of(object) else fail :no_such_items
   address = @item_address(object, index)
-  @memory.words[address] = value
+  @memory.words.set(address, value)
 }
 
 pub inline fn ObjectHeap.pointer_at(self, object: Ref, index: Int) -> Ref? fails Misuse {
@@ -129,8 +127,9 @@ inline fn ObjectHeap.item_address(self, object: Ref, index: Int) -> Int fails Mi
 }
 
 inline fn ObjectHeap.load(self, at: Int) -> Ref? {
-  address = @memory.words[at]
-  if address == space.null { none } else { Ref { address, header: @memory.words[address] } }
+  address = @memory.words.get_size(at)
+  if address == space.null { return none }
+  Ref { address, stamp: @memory.words.stamp_at(address), tag: @memory.tag_at(address) }
 }
 
 // There's no barrier here. The tests keep the heap true to the declared types, which already tell
@@ -141,5 +140,5 @@ inline fn ObjectHeap.store(edit self, at: Int, targets: Family, target: Ref?) fa
     if not @rules.is_in(object.type_id(), targets) { fail :wrong_target }
   }
 
-  @memory.words[at] = target?.address else space.null
+  @memory.words.set(at, target?.address else space.null)
 }

@@ -11,7 +11,8 @@ import ./core/ordering { Ordering }
 import ./core/region { Region }
 import ./core/roots { Roots }
 import ./core/schema { Schema }
-import ./core/space { Space }
+import ./core/space { Space, Tag, type_in }
+import ./core/words { Stamp }
 
 pub type Content = schema.Content
 pub type Declaration = schema.Declaration
@@ -20,6 +21,7 @@ pub type TypeId = schema.TypeId
 pub type PointerField = schema.PointerField
 pub type NumberField = schema.NumberField
 
+// Every size is counted in words of 64 bits, however few bits a word is stored in.
 const word_bytes = 8
 
 pub data Options {
@@ -40,7 +42,6 @@ pub type ObjectHeap {
   roots: Roots = Roots.new(),
   // There's one for each type.
   regions: List<Region> = [],
-  collection_count: Size = 0,
   // The space's `allocated_words` at the last `collect`.
   last_choice_at: Size = 0,
 }
@@ -64,7 +65,9 @@ pub fn ObjectHeap.declare(edit self, declarations: [Declaration]) fails SchemaEr
   @rules = Access.new(@types)
   @order = Ordering.new(@types)
   @chooser = Chooser.new(@order.sources)
-  for layout in @types.layouts[@regions.size..] { @regions.push(Region.new(layout)) }
+  for id in @regions.size..@types.layouts.size {
+    @regions.push(Region.new(TypeId(id), @types.layouts[id]))
+  }
 }
 
 pub fn ObjectHeap.type_named(self, name: Str) -> TypeId fails SchemaError {
@@ -94,4 +97,7 @@ pub fn ObjectHeap.object_count(self, id: TypeId) -> Size { @regions[Int(id)].obj
 pub fn ObjectHeap.used_bytes(self) -> Size { @regions.sum(region => region.words) * word_bytes }
 
 // The size of all the pages, including the free ones. It never falls.
-pub fn ObjectHeap.reserved_bytes(self) -> Size { @memory.words.size * word_bytes }
+pub fn ObjectHeap.reserved_bytes(self) -> Size { @memory.words.count() * word_bytes }
+
+// The memory that those pages take, which is half their size if no word needs over 31 bits.
+pub fn ObjectHeap.stored_bytes(self) -> Size { @memory.words.stored_bytes() }

@@ -3,21 +3,10 @@ import ./tests/houses
 // A graph can't be compared with ==, so the ordering is compared by its edges.
 fn is_same(a: ObjectHeap, b: ObjectHeap) -> Bool {
   // This names every field, so that a new one can't be left out.
-  ObjectHeap {
-    options,
-    types,
-    rules,
-    order,
-    chooser,
-    memory,
-    roots,
-    regions,
-    collection_count,
-    last_choice_at,
-  } = a
+  ObjectHeap { options, types, rules, order, chooser, memory, roots, regions, last_choice_at } = a
 
   (options, types, chooser, memory, regions) == (b.options, b.types, b.chooser, b.memory, b.regions)
-    and (collection_count, last_choice_at) == (b.collection_count, b.last_choice_at)
+    and last_choice_at == b.last_choice_at
     and (rules, roots) == (b.rules, b.roots)
     and order.members == b.order.members
     and order.targets.to_lists() == b.order.targets.to_lists()
@@ -79,8 +68,8 @@ test "a store changes its one word, and nothing else in the whole heap" {
   part = heap.allocate(ids.part)
 
   var expected = copy heap
-  expected.memory.words[wall.address + 1] = part.address
-  expected.memory.words[cuts.address + 2] = wall.address
+  expected.memory.words.set(wall.address + 1, part.address)
+  expected.memory.words.set(cuts.address + 2, wall.address)
   heap.set_pointer(wall, ids.stud, part)
   heap.set_pointer_at(cuts, 0, wall)
   expect is_same(heap, expected)
@@ -113,4 +102,57 @@ test "whatever the declared types don't allow is refused, and changes nothing" {
   }
 
   expect is_same(heap, before)
+}
+
+test "the stamps can run out, and a freed object is still refused" {
+  var heap = ObjectHeap.new()
+  ids = houses.declare(edit heap)
+  (kept, freed) = (heap.allocate(ids.part), heap.allocate(ids.part))
+  heap.hold(kept)
+  heap.collect_all()
+  lost_wall = heap.allocate(ids.wall)  // Its pool has a run open as the era changes.
+
+  space.skip_to_collection(edit heap.memory, words.stamp_count - 1)
+  heap.collect_types([ids.quote])
+  (part, wall) = (heap.allocate(ids.part), heap.allocate(ids.wall))
+  expect part.stamp == freed.stamp and not heap.has(freed)
+  expect [kept, lost_wall, part, wall].all(object => heap.has(object))
+
+  // Once the old page is empty, the same type can have it again.
+  heap.release(kept)
+  heap.collect_all()
+  space.skip_to_collection(edit heap.memory, 2 * words.stamp_count - 1)
+  heap.collect_all()
+  again = heap.allocate(ids.part)
+  expect (again.address, again.stamp) == (kept.address, kept.stamp)
+  expect heap.has(again) and again.type_id() == ids.part and not heap.has(kept)
+}
+
+test "a freed object's stamp is gone once its page is reused, even past the last slot" {
+  var heap = ObjectHeap.new()
+  heap.declare([Declaration { name: "Row", items: :number }])
+  row = heap.type_named("Row")
+  freed = List.filled_by(256, _ => heap.allocate(row))
+  heap.collect_all()
+
+  // Five of these leave the page's last 32 words unused.
+  reused = heap.allocate(row, 94)
+  expect reused.address == freed[0].address and not freed.any(object => heap.has(object))
+  for index in 0..94 { heap.set_number_at(reused, index, Int(i32(freed[0].stamp))) }
+  expect not freed.any(object => heap.has(object))
+}
+
+test "a number of any width is kept, and a freed page gives back the memory for wide ones" {
+  var heap = ObjectHeap.new()
+  ids = houses.declare(edit heap)
+  part = heap.allocate(ids.part)
+  expect 2 * heap.stored_bytes() == heap.reserved_bytes()
+
+  heap.set_number(part, ids.price, Int.max_value())
+  expect heap.number(part, ids.price) == Int.max_value()
+  expect 2 * heap.stored_bytes() > heap.reserved_bytes()
+
+  heap.collect_all()
+  expect heap.number(heap.allocate(ids.part), ids.price) == 0
+  expect 2 * heap.stored_bytes() == heap.reserved_bytes()
 }

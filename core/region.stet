@@ -1,10 +1,11 @@
 // The objects of one type. A partition is just a set of regions, so partitions can merge without
 // moving or even visiting an object.
 import ./forecast { Forecast }
-import ./schema { Layout }
+import ./schema { Layout, TypeId }
 import ./space { Pool, Space }
 
 pub type Region {
+  id: TypeId,
   // A type with items has a pool for each size class up to its largest, and any other has just one.
   pools: List<Pool>,
   // The size of all its objects' slots, whether those objects are live or not.
@@ -14,19 +15,22 @@ pub type Region {
   pub readonly forecast: Forecast = Forecast.new(),
 }
 
-pub fn Region.new(layout: Layout) -> Region {
-  Region { pools: if layout.items is :absent { [Pool.new(layout.fixed_words)] } else { [] } }
+pub fn Region.new(id: TypeId, layout: Layout) -> Region {
+  Region {
+    id,
+    pools: if layout.items is :absent { [Pool.new(id, layout.fixed_words)] } else { [] },
+  }
 }
 
-// Returns the address of a zeroed slot, for a type that has no items.
+// Returns the address of a new slot, for a type that has no items.
 pub inline fn Region.allocate_fixed(edit self, edit memory: Space) -> Size {
   @allocate_in(0, edit memory)
 }
 
-// Returns the address of a zeroed slot of at least this size, for a type that has items.
+// Returns the address of a new slot of at least this size, for a type that has items.
 pub fn Region.allocate_sized(edit self, words: Size, edit memory: Space) -> Size {
   class = space.size_class(words)
-  while @pools.size <= class { @pools.push(Pool.new(space.class_words(@pools.size))) }
+  while @pools.size <= class { @pools.push(Pool.new(@id, space.class_words(@pools.size))) }
   @allocate_in(class, edit memory)
 }
 
@@ -40,12 +44,16 @@ pub fn Region.object_count(self) -> Size { @pools.sum(pool => pool.object_count)
 // Visits the start and the end of each of its spans.
 pub inline fn Region.each_span(self, visit: fn(Size, Size)) {
   for pool in @pools {
-    for span in pool.spans { visit(span, span + pool.span_words()) }
+    for span in pool.spans { visit(span.address, span.address + pool.span_words()) }
   }
 }
 
-pub fn Region.unmark(self, edit memory: Space) {
-  for pool in @pools { pool.unmark(edit memory) }
+pub fn Region.restart(edit self) {
+  for edit pool in @pools { pool.restart() }
+}
+
+pub fn Region.unmark(edit self, edit memory: Space) {
+  for edit pool in @pools { pool.unmark(edit memory) }
 }
 
 pub fn Region.sweep(edit self, edit memory: Space) {

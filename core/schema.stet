@@ -1,9 +1,9 @@
 // The declared types, and where each one keeps its fields.
 //
-// An object is a run of 64-bit words: a header, the inherited fields, and then its own fields. If
+// An object is a run of words: a header, the inherited fields, and then its own fields. If
 // its type has items, their count and the items themselves come last.
 
-// An object's header has this many bits for its type.
+// A page's tag has this many bits for its type.
 pub const type_bits = 24
 
 // These number a heap's types and fields in the order of their declarations. A number from another

@@ -3,16 +3,32 @@
 // One bitmap says both where objects are and which ones a trace has reached. A collection clears
 // the bits of the chosen pools, and the trace sets some of them again. Every other object then
 // looks as if it had been reached already, so the trace stops there without asking whose it is.
+//
+// An object is known by its address, the stamp in its first word and its page's tag. The tag has
+// its type. The number of collections before it was made is split: the low bits are the stamp, and
+// the rest, the era, are in the tag. A slot is only reused after a collection, so no two objects
+// ever have all three the same.
 import bitset { BitSet }
+import ./schema { TypeId, type_bits }
+import ./words { Stamp, Words, page_words, stamp_count }
 
-// A page's bits fill one cache line.
-pub const page_words = 512
+pub type Tag = distinct u32
+
+const free_tag = Tag(u32.max_value())
+
+pub inline fn type_in(tag: Tag) -> TypeId { TypeId(u32(tag) & ((1 << type_bits) - 1)) }
 
 // No object has this address, but its bit is set, so a trace needs no test for an empty pointer.
 pub const null = 0
 
 pub type Space {
-  pub words: List<Int>,
+  pub words: Words = Words.new(),
+  // There's one for each page.
+  tags: List<Tag> = [free_tag],
+  collection_count: Size = 0,
+  // These are for new objects. The era is in its place in a tag.
+  pub readonly stamp: Stamp = words.stamp(0),
+  era: u32 = 0,
   // The size of every slot that has ever been handed out. This is the collector's clock.
   pub readonly allocated_words: Size = 0,
   // This has a bit for each word, which is set where an object starts.
@@ -23,10 +39,25 @@ pub type Space {
 }
 
 pub fn Space.new() -> Space {
-  var space = Space { words: List.filled(page_words, 0), starts: List.filled(page_words / 64, 0) }
+  var space = Space { starts: List.filled(page_words / 64, 0) }
+  space.words.grow_to(page_words)
   space.mark(null)
   space
 }
+
+// Moves on to the next stamp. If that begins an era, it returns true, and every pool has to be
+// restarted before it allocates again.
+pub fn Space.count_collection(edit self) -> Bool {
+  @collection_count += 1
+  @stamp = words.stamp(@collection_count % stamp_count)
+  @era = u32((@collection_count / stamp_count) << type_bits)
+  @collection_count % stamp_count == 0
+}
+
+// The tag that a new object of this type gets.
+pub inline fn Space.tag_for(self, id: TypeId) -> Tag { Tag(@era | u32(id)) }
+
+pub inline fn Space.tag_at(self, address: Size) -> Tag { @tags[address / page_words] }
 
 pub inline fn Space.is_marked(self, address: Int) -> Bool {
   ((@starts[address >> 6] >> (address & 63)) & 1) == 1
@@ -49,8 +80,8 @@ fn Space.next_marked(self, from: Size, end: Size) -> Size {
 }
 
 // Takes the lowest run of free pages that's long enough, or grows the space. Returns its address.
-fn Space.take_pages(edit self, count: Size) -> Size {
-  page_count = @words.size / page_words
+fn Space.take_pages(edit self, count: Size, tag: Tag) -> Size {
+  page_count = @tags.size
   var first = @search_starts.get(count) else 0
   loop {
     first = @free_pages.first_from(first) else page_count
@@ -62,23 +93,35 @@ fn Space.take_pages(edit self, count: Size) -> Size {
 
   for page in first..first + count { @free_pages.remove(page) }
   @search_starts[count] = first + count
-  @words.grow_to((first + count) * page_words, 0)
-  @starts.grow_to(@words.size / 64, 0)
+  @words.grow_to((first + count) * page_words)
+  @starts.grow_to(@words.count() / 64, 0)
+  @tags.grow_to(first + count, tag)
+  @tags[first..first + count].fill(tag)
   first * page_words
 }
 
+// The stamps can stay in a free page, since its tag no longer matches. Only the last type of the
+// last era has the free pages' tag.
 fn Space.give_back(edit self, address: Size, count: Size) {
-  _ = @free_pages.add_range(address / page_words, address / page_words + count)
+  first = address / page_words
+  if @tags[first] == free_tag { @words.clear(address, address + count * page_words) }
+  @tags[first..first + count].fill(free_tag)
+  @words.drop_rows(first, first + count)
+  _ = @free_pages.add_range(first, first + count)
   @search_starts.clear()
 }
 
-// Slots of one size. Allocation goes through the spans in order, a run of free slots at a time.
+// `object_count` is as of the start of the last collection.
+pub data Span { address: Size, object_count: Size = 0 }
+
+// Slots of one type and size. Allocation goes through the spans in order, a run of free slots at a
+// time.
 pub type Pool {
+  id: TypeId,
   pub readonly slot_words: Size,
   pub readonly object_count: Size = 0,
   span_pages: Size,
-  // The address of each span.
-  pub readonly spans: List<Size> = [],
+  pub readonly spans: List<Span> = [],
   next_span: Size = 0,
   // The slots from `cursor` to `run_end` are free and zeroed, and the span's last ends at
   // `slots_end`.
@@ -88,17 +131,17 @@ pub type Pool {
 }
 
 // A span is the fewest pages that leave at most an eighth unused.
-pub fn Pool.new(slot_words: Size) -> Pool {
+pub fn Pool.new(id: TypeId, slot_words: Size) -> Pool {
   require slot_words > 0
 
   var span_pages = slot_words.ceil_div(page_words)
   while span_pages * page_words % slot_words > span_pages * page_words / 8 { span_pages += 1 }
-  Pool { slot_words, span_pages }
+  Pool { id, slot_words, span_pages }
 }
 
 pub fn Pool.span_words(self) -> Size { @span_pages * page_words }
 
-// Returns the address of a slot that's full of zeros.
+// Returns the address of a slot that has the current stamp, and then zeros.
 pub inline fn Pool.allocate(edit self, edit space: Space) -> Size {
   if @cursor == @run_end { @open_next_run(edit space) }
   address = @cursor
@@ -106,43 +149,73 @@ pub inline fn Pool.allocate(edit self, edit space: Space) -> Size {
   @object_count += 1
   space.allocated_words += @slot_words
   space.mark(address)
+  space.words.set_stamp(address, space.stamp)
   address
 }
 
 fn Pool.open_next_run(edit self, edit space: Space) {
+  tag = space.tag_for(@id)
   loop {
     while @cursor < @slots_end and space.is_marked(@cursor) { @cursor += @slot_words }
     if @cursor < @slots_end { break }
 
-    if @next_span == @spans.size { @spans.push(space.take_pages(@span_pages)) }
-    @cursor = @spans[@next_span]
-    @slots_end = @cursor + @span_words().round_down(@slot_words)
+    is_new = @next_span == @spans.size
+    if is_new {
+      @spans.push(Span { address: space.take_pages(@span_pages, tag) })
+    }
+
+    address = @spans[@next_span].address
     @next_span += 1
+    if space.tag_at(address) != tag { continue }  // It's from an earlier era.
+
+    (@cursor, @slots_end) = (address, address + @span_words().round_down(@slot_words))
+    if is_new {
+      // This takes in the end that no slot fits in, where an old stamp could be left too.
+      space.words.clear(address, address + @span_words())
+      @run_end = @slots_end
+      return
+    }
   }
 
   @run_end = space.next_marked(@cursor, @slots_end)
-  space.words[@cursor..@run_end].fill(0)
+  space.words.clear(@cursor, @run_end)
 }
+
+// Makes allocation begin again at the first span.
+pub fn Pool.restart(edit self) { (@next_span, @cursor, @run_end, @slots_end) = (0, 0, 0, 0) }
 
 // Begins a collection of this pool. Whatever isn't marked again before `sweep` is freed.
-pub fn Pool.unmark(self, edit space: Space) {
-  for span in @spans { space.starts[span / 64..(span + @span_words()) / 64].fill(0) }
+pub fn Pool.unmark(edit self, edit space: Space) {
+  span_words = @span_words()
+  for edit span in @spans {
+    edit marks = space.starts[span.address / 64..(span.address + span_words) / 64]
+    span.object_count = marks.sum(bits => bits.count_ones())
+    marks.fill(0)
+  }
 }
 
-// Counts the survivors and gives back the empty spans. It only reads the bitmap, and no object.
+// Counts the survivors and gives back the empty spans. It only visits the slots of a span in which
+// some objects died and others didn't, to erase the stamps of the dead.
 pub fn Pool.sweep(edit self, edit space: Space) {
   var survivors = 0
-  span_words = @span_words()
+  (span_words, slot_words) = (@span_words(), @slot_words)
   @spans.retain(span => {
-    marks = space.starts[span / 64..(span + span_words) / 64]
-    count = marks.sum(bits => bits.count_ones())
-    if count == 0 { space.give_back(span, @span_pages) }
+    end = span.address + span_words
+    count = space.starts[span.address / 64..end / 64].sum(bits => bits.count_ones())
+    if count == 0 {
+      space.give_back(span.address, @span_pages)
+    } else if count < span.object_count {
+      for address in span.address..end by slot_words {
+        space.words.clear_unless(address, space.is_marked(address))
+      }
+    }
+
     survivors += count
     count > 0
   })
 
   @object_count = survivors
-  (@next_span, @cursor, @run_end, @slots_end) = (0, 0, 0, 0)
+  @restart()
 }
 
 // Objects with items share a few slot sizes: each size up to 8 words, and then four to each

@@ -10,14 +10,17 @@ test "a size's class is the smallest that fits, and wastes under a quarter" {
 
 test "slots are zeroed, and never overlap what survived" (seed: u32) {
   var rng = random.new(seed), space = Space.new(), objects = List<(Int, Size)>()
-  var pools = [1, 3, 64, 200, 512, 700, 1536].map(words => Pool.new(words))
+  var pools = [1, 3, 64, 200, 512, 700, 1536].map(words => Pool.new(TypeId(0), words))
   for _ in 0..8 {
     for _ in 0..rng.below(60) {
       index = rng.below(pools.size)
       address = pools[index].allocate(edit space)
-      edit slot = space.words[address..address + pools[index].slot_words]
-      expect slot.all(word => word == 0)
-      slot.fill(address)
+      expect space.words.stamp_at(address) == space.stamp
+      for at in address + 1..address + pools[index].slot_words {
+        expect space.words.get(at) == 0
+        space.words.set(at, address)
+      }
+
       objects.push((index, address))
     }
 
@@ -35,13 +38,15 @@ test "slots are zeroed, and never overlap what survived" (seed: u32) {
   }
 
   for (index, address) in objects {
-    expect space.is_marked(address)
-    expect space.words[address..address + pools[index].slot_words].all(word => word == address)
+    expect space.is_marked(address) and space.words.stamp_at(address) == space.stamp
+    for at in address + 1..address + pools[index].slot_words {
+      expect space.words.get(at) == address
+    }
   }
 }
 
 test "the gaps between survivors are filled before the space grows" {
-  var space = Space.new(), pool = Pool.new(4)
+  var space = Space.new(), pool = Pool.new(TypeId(0), 4)
   addresses = List.filled_by(256, _ => pool.allocate(edit space))
   pool.unmark(edit space)
   for address in addresses {
@@ -55,7 +60,9 @@ test "the gaps between survivors are filled before the space grows" {
 }
 
 test "freed pages join up for a larger slot, which skips a gap that's too short" {
-  var space = Space.new(), small = Pool.new(page_words), large = Pool.new(3 * page_words)
+  var space = Space.new()
+  var small = Pool.new(TypeId(0), page_words)
+  var large = Pool.new(TypeId(0), 3 * page_words)
   for _ in 0..8 { _ = small.allocate(edit space) }
   small.unmark(edit space)
   for page in [3, 7] { space.mark(page * page_words) }
@@ -64,5 +71,5 @@ test "freed pages join up for a larger slot, which skips a gap that's too short"
   expect large.allocate(edit space) == 4 * page_words
   expect large.allocate(edit space) == 8 * page_words  // This takes the last page, and two more.
   expect small.allocate(edit space) == 1 * page_words
-  expect space.words.size == 11 * page_words
+  expect space.words.count() == 11 * page_words
 }
