@@ -49,8 +49,7 @@ pub inline fn ObjectHeap.allocate(edit self, id: TypeId, length: Size = 0) -> Re
 
 // Whether the object is still in the heap. Garbage is, until its partition is collected.
 pub inline fn ObjectHeap.has(self, object: Ref) -> Bool {
-  @memory.tag_at(object.address) == object.tag
-    and @memory.words.stamp_at(object.address) == object.stamp
+  @memory.mismatch(object.address, object.stamp, object.tag) == 0
 }
 
 pub inline fn ObjectHeap.number(self, object: Ref, field: NumberField) -> Int fails Misuse {
@@ -88,47 +87,49 @@ pub inline fn ObjectHeap.length(self, object: Ref) -> Size fails Misuse {
 }
 
 pub inline fn ObjectHeap.number_at(self, object: Ref, index: Int) -> Int fails Misuse {
-  :numbers = @items_of(object) else fail :no_such_items
-  @memory.words.get(@item_address(object, index))
+  @memory.words.get(@item_address(object, :numbers, index))
 }
 
 pub inline fn ObjectHeap.set_number_at(edit self, object: Ref, index: Int, value: Int)
     fails Misuse {
-  :numbers = @items_of(object) else fail :no_such_items
-  address = @item_address(object, index)
+  address = @item_address(object, :numbers, index)
   @memory.words.set(address, value)
 }
 
 pub inline fn ObjectHeap.pointer_at(self, object: Ref, index: Int) -> Ref? fails Misuse {
-  :pointers = @items_of(object) else fail :no_such_items
-  @load(@item_address(object, index))
+  @load(@item_address(object, :pointers, index))
 }
 
 pub inline fn ObjectHeap.set_pointer_at(edit self, object: Ref, index: Int, target: Ref?)
     fails Misuse {
-  :pointers = @items_of(object) else fail :no_such_items
-  @store(@item_address(object, index), @rules.shape(object.type_id()).targets, target)
+  @store(@item_address(object, :pointers, index), @rules.shape(object.type_id()).targets, target)
 }
 
 inline fn ObjectHeap.field_address(self, object: Ref, owners: Family, offset: u32) -> Int
     fails Misuse {
   if not @has(object) { fail :freed }
-  if not @rules.is_in(object.type_id(), owners) { fail :no_such_field }
+  if not owners.has(@memory.rank_at(object.address)) { fail :no_such_field }
   object.address + offset
 }
 
-inline fn ObjectHeap.items_of(self, object: Ref) -> access.Items {
-  @rules.shape(object.type_id()).items
-}
+// In a caller's loop, the processor can only fetch as many objects at once as fit in its window of
+// instructions. So the tests here share branches, and leave the rare cases to calls.
+inline fn ObjectHeap.item_address(self, object: Ref, items: access.Items, index: Int) -> Int
+    fails Misuse {
+  shape = @rules.shape(object.type_id())
+  mismatch = @memory.mismatch(object.address, object.stamp, object.tag)
+  if (mismatch | u32(Int(shape.items != items))) != 0 {
+    if shape.items != items { fail :no_such_items }
+    fail if index < 0 { :index_out_of_range } else { :freed }
+  }
 
-inline fn ObjectHeap.item_address(self, object: Ref, index: Int) -> Int fails Misuse {
-  if not 0 <= index < @length(object) { fail :index_out_of_range }
-  object.address + @rules.shape(object.type_id()).fixed_words + 1 + index
+  length_at = object.address + shape.fixed_words
+  if index < 0 or not @memory.words.is_above(length_at, index) { fail :index_out_of_range }
+  length_at + 1 + index
 }
 
 inline fn ObjectHeap.load(self, at: Int) -> Ref? {
-  address = @memory.words.get_size(at)
-  if address == space.null { return none }
+  address = try @memory.words.get_pointer(at)
   Ref { address, stamp: @memory.words.stamp_at(address), tag: @memory.tag_at(address) }
 }
 
@@ -137,7 +138,7 @@ inline fn ObjectHeap.load(self, at: Int) -> Ref? {
 inline fn ObjectHeap.store(edit self, at: Int, targets: Family, target: Ref?) fails Misuse {
   if target is some(object) {
     if not @has(object) { fail :freed }
-    if not @rules.is_in(object.type_id(), targets) { fail :wrong_target }
+    if not targets.has(@memory.rank_at(object.address)) { fail :wrong_target }
   }
 
   @memory.words.set(at, target?.address else space.null)

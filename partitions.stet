@@ -63,6 +63,7 @@ pub fn ObjectHeap.new(options: Options = Options {}) -> ObjectHeap {
 pub fn ObjectHeap.declare(edit self, declarations: [Declaration]) fails SchemaError {
   @types.declare(declarations)
   @rules = Access.new(@types)
+  @memory.set_ranks(@rules.ranks)
   @order = Ordering.new(@types)
   @chooser = Chooser.new(@order.sources)
   for id in @regions.size..@types.layouts.size {

@@ -138,7 +138,10 @@ test "a freed object's stamp is gone once its page is reused, even past the last
   // Five of these leave the page's last 32 words unused.
   reused = heap.allocate(row, 94)
   expect reused.address == freed[0].address and not freed.any(object => heap.has(object))
-  for index in 0..94 { heap.set_number_at(reused, index, Int(i32(freed[0].stamp))) }
+  for index in 0..94 {
+    heap.set_number_at(reused, index, i32.wrap(u32(freed[0].stamp)))
+  }
+
   expect not freed.any(object => heap.has(object))
 }
 

@@ -2,7 +2,7 @@
 // instructions.
 //
 // The types are ranked so that each is followed by all of its subtypes, and a subtype test is then
-// one comparison. It mustn't branch on which subtype it meets. That's known only once the object
+// one comparison. It mustn't branch on which subtype it meets. That's known only once the pointer
 // has been fetched, and a wrong guess would discard all the fetches that were started after it.
 import ./schema { NumberField, PointerField, Schema, TypeId }
 
@@ -15,13 +15,14 @@ pub inline fn Family.has(self, rank: u32) -> Bool { rank -% @first < @size }
 pub type Items = absent | numbers | pointers
 
 // `targets` is what the items may point at, and is empty unless they're pointers.
-pub data Shape { rank: u32, fixed_words: u32, items: Items, targets: Family }
+pub data Shape { fixed_words: u32, items: Items, targets: Family }
 
 pub data NumberRule { owners: Family, offset: u32 }
 pub data PointerRule { owners: Family, offset: u32, targets: Family }
 
 // A declaration changes the ranks, so these are all worked out again after each.
 pub type Access {
+  pub readonly ranks: List<u32>,
   shapes: List<Shape>,
   number_rules: List<NumberRule>,
   pointer_rules: List<PointerRule>,
@@ -30,15 +31,15 @@ pub type Access {
 pub fn Access.new(types: Schema) -> Access {
   families = families_of(types)
   Access {
-    shapes: List.filled_by(families.size, id => {
-      layout = types.layouts[id]
+    ranks: families.map(family => family.first),
+    shapes: types.layouts.map(layout => {
       (items, targets) = match layout.items {
         :absent => (Items.absent, Family { first: 0, size: 0 })
         :numbers => (Items.numbers, Family { first: 0, size: 0 })
         :pointers(target) => (Items.pointers, families[Int(target)])
       }
 
-      Shape { rank: families[id].first, fixed_words: layout.fixed_words, items, targets }
+      Shape { fixed_words: layout.fixed_words, items, targets }
     }),
     number_rules: types.number_fields.map(slot => {
       NumberRule { owners: families[Int(slot.owner)], offset: slot.offset }
@@ -83,5 +84,3 @@ pub inline fn Access.number_rule(self, field: NumberField) -> NumberRule {
 pub inline fn Access.pointer_rule(self, field: PointerField) -> PointerRule {
   @pointer_rules[Int(field)]
 }
-
-pub inline fn Access.is_in(self, id: TypeId, family: Family) -> Bool { family.has(@shape(id).rank) }

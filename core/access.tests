@@ -3,7 +3,7 @@ import ../tests/model
 import ./schema { Declaration }
 
 fn is_a(types: Schema, actual: TypeId, declared: TypeId) -> Bool {
-  Access.new(types).is_in(actual, families_of(types)[Int(declared)])
+  families_of(types)[Int(declared)].has(Access.new(types).ranks[Int(actual)])
 }
 
 test "a type stands for itself and its ancestors, and for nothing else" {
@@ -39,7 +39,7 @@ test "a family has exactly the types that extend its first" (seed: u32) {
   (access, families) = (Access.new(types), families_of(types))
   for declared, family in families {
     for actual in 0..declarations.size {
-      expect access.is_in(TypeId(actual), family) == model.is_a(declarations, actual, declared)
+      expect family.has(access.ranks[actual]) == model.is_a(declarations, actual, declared)
     }
   }
 }

@@ -21,10 +21,16 @@ pub inline fn type_in(tag: Tag) -> TypeId { TypeId(u32(tag) & ((1 << type_bits) 
 // No object has this address, but its bit is set, so a trace needs no test for an empty pointer.
 pub const null = 0
 
+// A page has its type's rank too, which saves each subtype test a lookup.
+data Page { tag: Tag, rank: u32 }
+
+const free_page = Page { tag: free_tag, rank: 0 }
+
 pub type Space {
-  pub words: Words = Words.new(),
-  // There's one for each page.
-  tags: List<Tag> = [free_tag],
+  pub words: Words,
+  pages: List<Page> = [free_page],
+  // There's one for each type.
+  ranks: List<u32> = [],
   collection_count: Size = 0,
   // These are for new objects. The era is in its place in a tag.
   pub readonly stamp: Stamp = words.stamp(0),
@@ -36,11 +42,12 @@ pub type Space {
   free_pages: BitSet = BitSet.new(),
   // For each number of pages, no free run of that many starts before this page.
   search_starts: Map<Size, Size> = Map(),
-}
+} where words.count() == pages.size * page_words
 
 pub fn Space.new() -> Space {
-  var space = Space { starts: List.filled(page_words / 64, 0) }
-  space.words.grow_to(page_words)
+  var first_page = Words.new()
+  first_page.grow_to(page_words)
+  var space = Space { words: first_page, starts: List.filled(page_words / 64, 0) }
   space.mark(null)
   space
 }
@@ -57,7 +64,26 @@ pub fn Space.count_collection(edit self) -> Bool {
 // The tag that a new object of this type gets.
 pub inline fn Space.tag_for(self, id: TypeId) -> Tag { Tag(@era | u32(id)) }
 
-pub inline fn Space.tag_at(self, address: Size) -> Tag { @tags[address / page_words] }
+pub inline fn Space.tag_at(self, address: Size) -> Tag { @pages[address / page_words].tag }
+
+pub inline fn Space.rank_at(self, address: Size) -> u32 { @pages[address / page_words].rank }
+
+// This is 0 if the object is there. It's a number so that a caller can add a test of its own, and
+// still take only one branch.
+pub inline fn Space.mismatch(self, address: Size, stamp: Stamp, tag: Tag) -> u32 {
+  (u32(@words.stamp_at(address)) ^ u32(stamp)) | (u32(@tag_at(address)) ^ u32(tag))
+}
+
+// This visits every page, but only if a type that was already there has a new rank.
+pub fn Space.set_ranks(edit self, take ranks: List<u32>) {
+  if not ranks.starts_with(@ranks) {
+    for edit page in @pages {
+      if ranks.get(Int(type_in(page.tag))) is some(rank) { page.rank = rank }
+    }
+  }
+
+  @ranks = ranks
+}
 
 pub inline fn Space.is_marked(self, address: Int) -> Bool {
   ((@starts[address >> 6] >> (address & 63)) & 1) == 1
@@ -81,7 +107,7 @@ fn Space.next_marked(self, from: Size, end: Size) -> Size {
 
 // Takes the lowest run of free pages that's long enough, or grows the space. Returns its address.
 fn Space.take_pages(edit self, count: Size, tag: Tag) -> Size {
-  page_count = @tags.size
+  page_count = @pages.size
   var first = @search_starts.get(count) else 0
   loop {
     first = @free_pages.first_from(first) else page_count
@@ -93,10 +119,11 @@ fn Space.take_pages(edit self, count: Size, tag: Tag) -> Size {
 
   for page in first..first + count { @free_pages.remove(page) }
   @search_starts[count] = first + count
+  owner = Page { tag, rank: @ranks[Int(type_in(tag))] }
   @words.grow_to((first + count) * page_words)
   @starts.grow_to(@words.count() / 64, 0)
-  @tags.grow_to(first + count, tag)
-  @tags[first..first + count].fill(tag)
+  @pages.grow_to(first + count, owner)
+  @pages[first..first + count].fill(owner)
   first * page_words
 }
 
@@ -104,8 +131,8 @@ fn Space.take_pages(edit self, count: Size, tag: Tag) -> Size {
 // last era has the free pages' tag.
 fn Space.give_back(edit self, address: Size, count: Size) {
   first = address / page_words
-  if @tags[first] == free_tag { @words.clear(address, address + count * page_words) }
-  @tags[first..first + count].fill(free_tag)
+  if @pages[first].tag == free_tag { @words.clear(address, address + count * page_words) }
+  @pages[first..first + count].fill(free_page)
   @words.drop_rows(first, first + count)
   _ = @free_pages.add_range(first, first + count)
   @search_starts.clear()

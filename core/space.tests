@@ -1,5 +1,11 @@
 import random
 
+fn space_for_one_type() -> Space {
+  var space = Space.new()
+  space.set_ranks([0])
+  space
+}
+
 test "a size's class is the smallest that fits, and wastes under a quarter" {
   for words in List.filled_by(5000, n => n + 2) + [1 << 40, (1 << 40) + 1] {
     class = size_class(words)
@@ -9,7 +15,7 @@ test "a size's class is the smallest that fits, and wastes under a quarter" {
 }
 
 test "slots are zeroed, and never overlap what survived" (seed: u32) {
-  var rng = random.new(seed), space = Space.new(), objects = List<(Int, Size)>()
+  var rng = random.new(seed), space = space_for_one_type(), objects = List<(Int, Size)>()
   var pools = [1, 3, 64, 200, 512, 700, 1536].map(words => Pool.new(TypeId(0), words))
   for _ in 0..8 {
     for _ in 0..rng.below(60) {
@@ -46,7 +52,7 @@ test "slots are zeroed, and never overlap what survived" (seed: u32) {
 }
 
 test "the gaps between survivors are filled before the space grows" {
-  var space = Space.new(), pool = Pool.new(TypeId(0), 4)
+  var space = space_for_one_type(), pool = Pool.new(TypeId(0), 4)
   addresses = List.filled_by(256, _ => pool.allocate(edit space))
   pool.unmark(edit space)
   for address in addresses {
@@ -60,7 +66,7 @@ test "the gaps between survivors are filled before the space grows" {
 }
 
 test "freed pages join up for a larger slot, which skips a gap that's too short" {
-  var space = Space.new()
+  var space = space_for_one_type()
   var small = Pool.new(TypeId(0), page_words)
   var large = Pool.new(TypeId(0), 3 * page_words)
   for _ in 0..8 { _ = small.allocate(edit space) }

@@ -4,7 +4,7 @@ fn two_pages() -> Words {
   words
 }
 
-fn is_stamp(cell: Stamp) -> Bool { not first_marker <= i32(cell) < narrow_end }
+fn is_stamp(cell: Stamp) -> Bool { not first_marker <= i32.wrap(u32(cell)) < narrow_end }
 
 fn expect_kept(values: [Int]) {
   var words = two_pages(), plain = List.filled(2 * page_words, 0)
@@ -13,7 +13,12 @@ fn expect_kept(values: [Int]) {
     words.set(at, value)
     plain[at] = value
     expect not is_stamp(words.stamp_at(at))
-    if value >= 0 and Size.of(value) is some(size) { expect words.get_size(at) == size }
+    if value >= 0 and Size.of(value) is some(size) {
+      expect words.get_size(at) == size and (words.get_pointer(at) else 0) == size
+      expect (words.get_pointer(at) is none) == (size == 0)
+      expect not words.is_above(at, size) and (size == 0 or words.is_above(at, size - 1))
+    }
+
     for near in at - 2..=at + 2 { expect words.get(near) == plain[near] }
   }
 }
@@ -30,7 +35,8 @@ test "the values at the edges of each range are kept" {
 
 test "stamps fill the rest of a cell's range" {
   for number in [0, (1 << 30) - 1, 1 << 30, stamp_count - 1] { expect is_stamp(stamp(number)) }
-  expect (i32(stamp(0)), i32(stamp(stamp_count - 1))) == (narrow_end, first_marker - 1)
+  expect (i32.wrap(u32(stamp(0))), i32.wrap(u32(stamp(stamp_count - 1))))
+    == (narrow_end, first_marker - 1)
 }
 
 test "a page takes four bytes a word, and nine while it has a row" {

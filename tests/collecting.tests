@@ -68,6 +68,8 @@ test "a freed object is refused, even once another of its type has its slot" {
   expect heap.set_pointer(wall, ids.next, freed) fails :freed
   expect heap.length(freed_quote) fails :freed
   expect heap.set_number_at(freed_quote, 0, 1) fails :freed
+  expect heap.number_at(freed_quote, -1) fails :index_out_of_range
+  expect heap.pointer_at(freed_quote, 0) fails :no_such_items
   expect heap.hold(freed) fails :freed
   expect heap.release(freed) fails :freed
 }
@@ -129,4 +131,15 @@ test "another heap's field can't store a pointer that the declared types rule ou
   wall = heap.allocate(ids.wall)
   expect heap.set_pointer(part, link, part) fails :no_such_field
   expect heap.set_pointer(wall, link, wall) fails :wrong_target
+}
+
+test "objects that are already there keep their types when a declaration reorders the rest" {
+  var heap = ObjectHeap.new()
+  ids = houses.declare(edit heap)
+  (part, wall) = (heap.allocate(ids.part), heap.allocate(ids.wall))
+  heap.declare([houses.special_order()])
+
+  heap.set_pointer(wall, ids.stud, part)
+  expect heap.set_pointer(wall, ids.stud, wall) fails :wrong_target
+  expect heap.number(wall, ids.price) fails :no_such_field
 }
