@@ -2,8 +2,6 @@
 
 part of partitions
 
-const prefetch_depth = 16
-
 // What a collection did. Its types are in the order of their partitions.
 pub data Collection {
   types: List<TypeId>,
@@ -42,65 +40,28 @@ fn ObjectHeap.collect_closed(edit self, take types: List<TypeId>) -> Collection 
     for edit region in @regions { region.restart() }
   }
 
-  var pending = List<Int>()
+  for id in types { @regions[Int(id)].unmark(edit @memory) }
+
+  var marker = Marker.new(@types, @rules, types)
   for id in types {
-    edit region = @regions[Int(id)]
-    region.unmark(edit @memory)
+    region = @regions[Int(id)]
     if region.hold_count == 0 { continue }
     region.each_span((from, to) => {
-      @roots.each_in(from, to, address => reach(edit @memory, address, edit pending))
+      @roots.each_in(from, to, address => marker.add_root(edit @memory, address))
     })
   }
 
-  traced_objects = mark_reachable(@types, edit @memory, pending)
+  marker.finish(edit @memory)
 
-  var freed_objects = 0, freed_words = 0
+  var traced_objects = 0, freed_objects = 0, freed_words = 0
   for id in types {
     edit region = @regions[Int(id)]
     (objects_before, words_before) = (region.object_count(), region.words)
     region.sweep(edit @memory)
+    traced_objects += region.object_count()
     freed_objects += objects_before - region.object_count()
     freed_words += words_before - region.words
   }
 
   Collection { types, traced_objects, freed_objects, freed_bytes: freed_words * word_bytes }
-}
-
-// Marks all that the pending objects lead to, and returns how many objects it read. Each waits in a
-// short queue while it's fetched, so that several cache misses overlap.
-fn mark_reachable(types: Schema, edit memory: Space, take pending: List<Int>) -> Size {
-  var queue = [0; prefetch_depth], queued: Size = 0, scanned: Size = 0
-  loop {
-    while queued - scanned < prefetch_depth and pending.pop() is some(address) {
-      memory.words.prefetch(address)
-      queue[queued % prefetch_depth] = address
-      queued += 1
-    }
-
-    if scanned == queued { return scanned }
-    scan(types, edit memory, queue[scanned % prefetch_depth], edit pending)
-    scanned += 1
-  }
-}
-
-inline fn scan(types: Schema, edit memory: Space, address: Int, edit pending: List<Int>) {
-  layout = types.layout(type_in(memory.tag_at(address)))
-  for slot in layout.pointers {
-    reach(edit memory, memory.words.get_size(address + slot.offset), edit pending)
-  }
-
-  if layout.items is :pointers(_) {
-    first = address + layout.fixed_words + 1
-    for at in first..first + memory.words.get_size(first - 1) {
-      reach(edit memory, memory.words.get_size(at), edit pending)
-    }
-  }
-}
-
-// An empty pointer, and any object outside the collection, is marked already.
-inline fn reach(edit memory: Space, address: Int, edit pending: List<Int>) {
-  if not memory.is_marked(address) {
-    memory.mark(address)
-    pending.push(address)
-  }
 }

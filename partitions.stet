@@ -12,6 +12,7 @@ import ./core/region { Region }
 import ./core/roots { Roots }
 import ./core/schema { Schema }
 import ./core/space { Space, Tag, type_in }
+import ./core/marking { Marker }
 import ./core/words { Stamp }
 
 pub type Content = schema.Content
@@ -63,7 +64,7 @@ pub fn ObjectHeap.new(options: Options = Options {}) -> ObjectHeap {
 pub fn ObjectHeap.declare(edit self, declarations: [Declaration]) fails SchemaError {
   @types.declare(declarations)
   @rules = Access.new(@types)
-  @memory.set_ranks(@rules.ranks)
+  @memory.set_ranks(@rules.families.map(family => family.first))
   @order = Ordering.new(@types)
   @chooser = Chooser.new(@order.sources)
   for id in @regions.size..@types.layouts.size {

@@ -22,7 +22,8 @@ pub data PointerRule { owners: Family, offset: u32, targets: Family }
 
 // A declaration changes the ranks, so these are all worked out again after each.
 pub type Access {
-  pub readonly ranks: List<u32>,
+  // There's one for each type, and its first rank is the type's own.
+  pub readonly families: List<Family>,
   shapes: List<Shape>,
   number_rules: List<NumberRule>,
   pointer_rules: List<PointerRule>,
@@ -31,7 +32,6 @@ pub type Access {
 pub fn Access.new(types: Schema) -> Access {
   families = families_of(types)
   Access {
-    ranks: families.map(family => family.first),
     shapes: types.layouts.map(layout => {
       (items, targets) = match layout.items {
         :absent => (Items.absent, Family { first: 0, size: 0 })
@@ -48,6 +48,7 @@ pub fn Access.new(types: Schema) -> Access {
       (owners, targets) = (families[Int(slot.owner)], families[Int(slot.target)])
       PointerRule { owners, offset: slot.offset, targets }
     }),
+    families,
   }
 }
 
@@ -74,6 +75,8 @@ fn families_of(types: Schema) -> List<Family> {
 
   families
 }
+
+pub fn Access.family(self, id: TypeId) -> Family { @families[Int(id)] }
 
 pub inline fn Access.shape(self, id: TypeId) -> read Shape { @shapes[Int(id)] }
 

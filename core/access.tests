@@ -3,7 +3,8 @@ import ../tests/model
 import ./schema { Declaration }
 
 fn is_a(types: Schema, actual: TypeId, declared: TypeId) -> Bool {
-  families_of(types)[Int(declared)].has(Access.new(types).ranks[Int(actual)])
+  access = Access.new(types)
+  access.family(declared).has(access.family(actual).first)
 }
 
 test "a type stands for itself and its ancestors, and for nothing else" {
@@ -36,10 +37,10 @@ test "a family has exactly the types that extend its first" (seed: u32) {
   declarations = model.more_declarations(edit rng, [], 30)
   types.declare(declarations)
 
-  (access, families) = (Access.new(types), families_of(types))
+  families = Access.new(types).families
   for declared, family in families {
     for actual in 0..declarations.size {
-      expect family.has(access.ranks[actual]) == model.is_a(declarations, actual, declared)
+      expect family.has(families[actual].first) == model.is_a(declarations, actual, declared)
     }
   }
 }

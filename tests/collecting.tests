@@ -143,3 +143,16 @@ test "objects that are already there keep their types when a declaration reorder
   expect heap.set_pointer(wall, ids.stud, wall) fails :wrong_target
   expect heap.number(wall, ids.price) fails :no_such_field
 }
+
+test "thousands of roots keep all that they lead to" {
+  var heap = ObjectHeap.new()
+  ids = houses.declare(edit heap)
+  for index in 0..5000 {
+    wall = heap.allocate(ids.wall)
+    heap.set_pointer(wall, ids.stud, heap.allocate(ids.part))
+    if index % 2 == 0 { heap.hold(wall) }
+  }
+
+  done = heap.collect_all()
+  expect (done.traced_objects, done.freed_objects) == (5000, 5000)
+}

@@ -1,0 +1,94 @@
+// Marks the objects of a collection that its roots lead to.
+//
+// It only follows a field whose declared type, or a subtype of that, is being collected. So a cut
+// list isn't even read unless its walls are being collected too.
+import ./access { Access, Family }
+import ./schema { Schema, TypeId }
+import ./space { Space, type_in }
+
+const prefetch_depth = 16
+
+// The roots are traced in batches, so that millions of them needn't all be pending at once.
+const root_batch = 1024
+
+// The pointers to follow from an object of one type. Its fields are a range of the marker's
+// `offsets`, and `length_at` is the offset of its length if its items are followed, or else 0.
+data Route { first_field: u32 = 0, end_field: u32 = 0, length_at: u32 = 0 }
+
+pub type Marker {
+  // There's one for each type.
+  routes: List<Route>,
+  offsets: List<u32>,
+  // These are marked, and have pointers that haven't been followed yet.
+  pending: List<Size> = [],
+}
+
+pub fn Marker.new(types: Schema, rules: Access, collected: [TypeId]) -> Marker {
+  // This counts the collected types below each rank.
+  var below = List.filled(rules.families.size + 1, u32(0))
+  for id in collected { below[rules.family(id).first + 1] = 1 }
+  for rank in 1..below.size { below[rank] += below[rank - 1] }
+
+  var routes = List.filled(rules.families.size, Route {}), offsets = List<u32>()
+  for id in collected {
+    edit route = routes[Int(id)]
+    route.first_field = u32(offsets.size)
+    for slot in types.layout(id).pointers {
+      if has_any(below, rules.family(slot.target)) { offsets.push(slot.offset) }
+    }
+
+    route.end_field = u32(offsets.size)
+    shape = rules.shape(id)
+    if has_any(below, shape.targets) { route.length_at = shape.fixed_words }
+  }
+
+  Marker { routes, offsets }
+}
+
+fn has_any(below: [u32], family: Family) -> Bool {
+  below[family.first + family.size] > below[family.first]
+}
+
+pub inline fn Marker.add_root(edit self, edit memory: Space, address: Size) {
+  reach(@routes, edit memory, address, edit @pending)
+  if @pending.size == root_batch { @finish(edit memory) }
+}
+
+// Marks all that the roots so far lead to. Each object waits in a short queue while it's fetched,
+// so that several cache misses overlap.
+pub simd fn Marker.finish(edit self, edit memory: Space) {
+  var queue = [Size(0); prefetch_depth], queued: Size = 0, scanned: Size = 0
+  loop {
+    while queued - scanned < prefetch_depth and @pending.pop() is some(address) {
+      memory.words.prefetch(address)
+      queue[queued % prefetch_depth] = address
+      queued += 1
+    }
+
+    if scanned == queued { return }
+    @scan(edit memory, queue[scanned % prefetch_depth])
+    scanned += 1
+  }
+}
+
+inline fn Marker.scan(edit self, edit memory: Space, address: Size) {
+  route = @routes[Int(type_in(memory.tag_at(address)))]
+  for offset in @offsets[route.first_field..route.end_field] {
+    reach(@routes, edit memory, memory.words.get_size(address + offset), edit @pending)
+  }
+
+  if route.length_at > 0 {
+    first = address + route.length_at + 1
+    for at in first..first + memory.words.get_size(first - 1) {
+      reach(@routes, edit memory, memory.words.get_size(at), edit @pending)
+    }
+  }
+}
+
+// An empty pointer, and any object outside the collection, is marked already.
+inline fn reach(routes: [Route], edit memory: Space, address: Size, edit pending: List<Size>) {
+  if memory.is_marked(address) { return }
+  memory.mark(address)
+  route = routes[Int(type_in(memory.tag_at(address)))]
+  if route.first_field < route.end_field or route.length_at > 0 { pending.push(address) }
+}
