@@ -2,6 +2,8 @@
 
 part of partitions
 
+const items_ahead = 4
+
 // Refers to an object, but doesn't keep it alive. Use it only with the heap that it came from.
 pub type Ref { address: Size, stamp: Stamp, tag: Tag }
 
@@ -97,7 +99,13 @@ pub inline fn ObjectHeap.set_number_at(edit self, object: Ref, index: Int, value
 }
 
 pub inline fn ObjectHeap.pointer_at(self, object: Ref, index: Int) -> Ref? fails Misuse {
-  @load(@item_address(object, :pointers, index))
+  at = @item_address(object, :pointers, index)
+
+  // Items are often read in order, and their targets are usually read next.
+  @memory.words.prefetch_target(at + items_ahead)
+  target = try @load(at)
+  @memory.words.prefetch(target.address)
+  target
 }
 
 pub inline fn ObjectHeap.set_pointer_at(edit self, object: Ref, index: Int, target: Ref?)

@@ -39,6 +39,11 @@ pub fn Words.grow_to(edit self, count: Size) { @cells.grow_to(count, 0) }
 
 pub inline fn Words.prefetch(self, at: Int) { @cells.prefetch(at) }
 
+// Prefetches what this word points at. That does no harm if it isn't a pointer.
+pub inline fn Words.prefetch_target(self, at: Int) {
+  if at < @cells.size { @cells.prefetch(@cells[at]) }
+}
+
 pub inline fn Words.clear(edit self, from: Size, to: Size) { @cells[from..to].fill(0) }
 
 // This doesn't branch, since a sweep can't predict which objects survive.
