@@ -105,6 +105,16 @@ fn Space.next_marked(self, from: Size, end: Size) -> Size {
   end
 }
 
+// Clears all but the marked slots. If those are few, it's quicker than a visit to each slot.
+fn Space.clear_gaps(edit self, from: Size, end: Size, slot_words: Size) {
+  var address = from
+  while address < end {
+    marked = @next_marked(address, end)
+    @words.clear(address, marked)
+    address = marked + slot_words
+  }
+}
+
 // Takes the lowest run of free pages that's long enough, or grows the space. Returns its address.
 fn Space.take_pages(edit self, count: Size, tag: Tag) -> Size {
   page_count = @pages.size
@@ -231,6 +241,8 @@ pub fn Pool.sweep(edit self, edit space: Space) {
     count = space.starts[span.address / 64..end / 64].sum(bits => bits.count_ones())
     if count == 0 {
       space.give_back(span.address, @span_pages)
+    } else if count < span.object_count / 4 {
+      space.clear_gaps(span.address, end, slot_words)
     } else if count < span.object_count {
       for address in span.address..end by slot_words {
         space.words.clear_unless(address, space.is_marked(address))

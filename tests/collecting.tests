@@ -156,3 +156,20 @@ test "thousands of roots keep all that they lead to" {
   done = heap.collect_all()
   expect (done.traced_objects, done.freed_objects) == (5000, 5000)
 }
+
+test "the freed objects of a page are refused, however few of the others survive" {
+  var heap = ObjectHeap.new()
+  ids = houses.declare(edit heap)
+  spacing = each(1, 2, 5, 200)
+  parts = List.filled_by(600, _ => heap.allocate(ids.part))
+  for index, part in parts {
+    heap.set_number(part, ids.price, index)
+    if index % spacing == 0 { heap.hold(part) }
+  }
+
+  heap.collect_all()
+  for index, part in parts {
+    expect heap.has(part) == (index % spacing == 0)
+    if heap.has(part) { expect heap.number(part, ids.price) == index }
+  }
+}
