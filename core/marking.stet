@@ -19,7 +19,7 @@ pub type Marker {
   // There's one for each type.
   routes: List<Route>,
   offsets: List<u32>,
-  // These are marked, and have pointers that haven't been followed yet.
+  // These are marked, but their pointers haven't been followed yet.
   pending: List<Size> = [],
 }
 
@@ -50,45 +50,70 @@ fn has_any(below: [u32], family: Family) -> Bool {
 }
 
 pub inline fn Marker.add_root(edit self, edit memory: Space, address: Size) {
-  reach(@routes, edit memory, address, edit @pending)
-  if @pending.size == root_batch { @finish(edit memory) }
+  route = route_at(@routes, memory, address)
+  if route.first_field == route.end_field and route.length_at == 0 {
+    memory.mark(address)
+  } else {
+    reach(edit memory, address, edit @pending)
+    if @pending.size == root_batch { @finish(edit memory) }
+  }
 }
 
-// Marks all that the roots so far lead to. Each object waits in a short queue while it's fetched,
-// so that several cache misses overlap.
-pub simd fn Marker.finish(edit self, edit memory: Space) {
+// Marks all that the roots so far lead to.
+pub fn Marker.finish(edit self, edit memory: Space) {
+  @pending = drain(@routes, @offsets, edit memory, @pending.take())
+}
+
+// Each object waits in a short queue while it's fetched, so that several cache misses overlap. The
+// list is handed back empty, to be used again.
+simd fn drain(
+  routes: [Route],
+  offsets: [u32],
+  edit memory: Space,
+  take pending: List<Size>,
+) -> List<Size> {
   var queue = [Size(0); prefetch_depth], queued: Size = 0, scanned: Size = 0
   loop {
-    while queued - scanned < prefetch_depth and @pending.pop() is some(address) {
-      memory.words.prefetch(address)
+    while queued - scanned < prefetch_depth and pending.pop() is some(address) {
+      memory.prefetch(address)
       queue[queued % prefetch_depth] = address
       queued += 1
     }
 
-    if scanned == queued { return }
-    @scan(edit memory, queue[scanned % prefetch_depth])
+    if scanned == queued { return pending }
+    scan(routes, offsets, edit memory, queue[scanned % prefetch_depth], edit pending)
     scanned += 1
   }
 }
 
-inline fn Marker.scan(edit self, edit memory: Space, address: Size) {
-  route = @routes[Int(type_in(memory.tag_at(address)))]
-  for offset in @offsets[route.first_field..route.end_field] {
-    reach(@routes, edit memory, memory.words.get_size(address + offset), edit @pending)
+inline fn route_at(routes: [Route], memory: Space, address: Size) -> Route {
+  routes[Int(type_in(memory.tag_at(address)))]
+}
+
+inline fn scan(
+  routes: [Route],
+  offsets: [u32],
+  edit memory: Space,
+  address: Size,
+  edit pending: List<Size>,
+) {
+  route = route_at(routes, memory, address)
+  for offset in offsets[route.first_field..route.end_field] {
+    reach(edit memory, memory.words.get_size(address + offset), edit pending)
   }
 
   if route.length_at > 0 {
     first = address + route.length_at + 1
     for at in first..first + memory.words.get_size(first - 1) {
-      reach(@routes, edit memory, memory.words.get_size(at), edit @pending)
+      reach(edit memory, memory.words.get_size(at), edit pending)
     }
   }
 }
 
 // An empty pointer, and any object outside the collection, is marked already.
-inline fn reach(routes: [Route], edit memory: Space, address: Size, edit pending: List<Size>) {
-  if memory.is_marked(address) { return }
-  memory.mark(address)
-  route = routes[Int(type_in(memory.tag_at(address)))]
-  if route.first_field < route.end_field or route.length_at > 0 { pending.push(address) }
+inline fn reach(edit memory: Space, address: Size, edit pending: List<Size>) {
+  if not memory.is_marked(address) {
+    memory.mark(address)
+    pending.push(address)
+  }
 }

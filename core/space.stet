@@ -85,6 +85,11 @@ pub fn Space.set_ranks(edit self, take ranks: List<u32>) {
   @ranks = ranks
 }
 
+pub inline fn Space.prefetch(self, address: Size) {
+  @words.prefetch(address)
+  @pages.prefetch(address / page_words)
+}
+
 pub inline fn Space.is_marked(self, address: Int) -> Bool {
   ((@starts[address >> 6] >> (address & 63)) & 1) == 1
 }
