@@ -52,13 +52,13 @@ fn ObjectHeap.collect_closed(edit self, take types: List<TypeId>) -> Collection 
   }
 
   marker.finish(edit @memory)
+  traced_objects = marker.traced_objects
 
-  var traced_objects = 0, freed_objects = 0, freed_words = 0
+  var freed_objects = 0, freed_words = 0
   for id in types {
     edit region = @regions[Int(id)]
     (objects_before, words_before) = (region.object_count(), region.words)
     region.sweep(edit @memory)
-    traced_objects += region.object_count()
     freed_objects += objects_before - region.object_count()
     freed_words += words_before - region.words
   }

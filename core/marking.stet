@@ -21,6 +21,7 @@ pub type Marker {
   offsets: List<u32>,
   // These are marked, but their pointers haven't been followed yet.
   pending: List<Size> = [],
+  pub readonly traced_objects: Size = 0,
 }
 
 pub fn Marker.new(types: Schema, rules: Access, collected: [TypeId]) -> Marker {
@@ -52,6 +53,7 @@ fn has_any(below: [u32], family: Family) -> Bool {
 pub inline fn Marker.add_root(edit self, edit memory: Space, address: Size) {
   route = route_at(@routes, memory, address)
   if route.first_field == route.end_field and route.length_at == 0 {
+    @traced_objects += Int(not memory.is_marked(address))
     memory.mark(address)
   } else {
     reach(edit memory, address, edit @pending)
@@ -61,17 +63,17 @@ pub inline fn Marker.add_root(edit self, edit memory: Space, address: Size) {
 
 // Marks all that the roots so far lead to.
 pub fn Marker.finish(edit self, edit memory: Space) {
-  @pending = drain(@routes, @offsets, edit memory, @pending.take())
+  @traced_objects += drain(@routes, @offsets, edit memory, edit @pending)
 }
 
-// Each object waits in a short queue while it's fetched, so that several cache misses overlap. The
-// list is handed back empty, to be used again.
+// Returns how many objects it scanned. Each waits in a short queue while it's fetched, so that
+// several cache misses overlap.
 simd fn drain(
   routes: [Route],
   offsets: [u32],
   edit memory: Space,
-  take pending: List<Size>,
-) -> List<Size> {
+  edit pending: List<Size>,
+) -> Size {
   var queue = [Size(0); prefetch_depth], queued: Size = 0, scanned: Size = 0
   loop {
     while queued - scanned < prefetch_depth and pending.pop() is some(address) {
@@ -80,7 +82,7 @@ simd fn drain(
       queued += 1
     }
 
-    if scanned == queued { return pending }
+    if scanned == queued { return scanned }
     scan(routes, offsets, edit memory, queue[scanned % prefetch_depth], edit pending)
     scanned += 1
   }
