@@ -4,6 +4,7 @@
 - **Can a field hold a subtype of its declared type?** The spec doesn't say. Here it can: a type may extend one other. That's the case in which a new type changes the partitions that are already there.
 - **Who starts a collection?** Here the program does, at a point where it holds all that it needs. Allocating never collects, because the collector can't see a caller's local variables.
 - **What are gain and cost measured in?** Here both are bytes: the estimated garbage, less a charge for each live byte that would be traced and a small one for sweeping.
+- **Should sizes be in stored bytes?** Most words are stored in 4 bytes, but every size still counts 8, so that the tuning changed no answer and no choice. Only `stored_bytes` gives the real memory.
 
 ## Rules that must always hold
 1. Nothing that I can still reach is ever freed or changed by a collection.
@@ -20,6 +21,8 @@
 - A batch of declarations is refused whole if any of them is bad.
 - A field may point at a type later in its batch, but a parent has to come before its subtypes.
 - A subtype can't declare a field's name or its items again.
-- A heap can have at most 2^24 types and 2^39 collections, since an object's header holds both.
+- A heap can have at most 2^24 types and 2^39 collections, since a reference holds both.
+- After each 2^31 collections, the free slots of older pages aren't reused until those pages are empty.
+- If an item's call is wrong in several ways, it fails with the first of these: the wrong kind of items, a negative index, a freed object, an index past the end, and then the target.
 - Garbage can still be read, stored or held until its partition is collected.
 - `collect_types` and `collect_all` don't put off the next `collect_if_due`.

@@ -49,7 +49,8 @@ It prints `0 quotes, and a wall of 2400`. demo/main.stet is a longer example, wh
 | `collect_if_due()` | Does that once `Options.interval_bytes` (4 MiB) has been allocated since the last time. |
 | `collect_types(types)`, `collect_all()` | Collect these types and all that could lead to them, or everything. |
 | `partitions()`, `plan()` | List the partitions in order, or their estimates and what `collect` would choose. |
-| `object_count(type)`, `used_bytes()`, `reserved_bytes()` | Say how full the heap is. |
+| `object_count(type)`, `used_bytes()`, `reserved_bytes()` | Say how full the heap is, counting 8 bytes for each word. |
+| `stored_bytes()` | Says how much memory the pages really take, which is usually half of `reserved_bytes()`. |
 
 A pointer that's declared with a type can also lead to its subtypes, so a new subtype can merge partitions. No object moves when that happens. Use a reference, a type or a field only with the heap that it came from.
 
@@ -61,16 +62,19 @@ A partition's gain is its estimated garbage, less its estimated live bytes times
 - A trace is trusted less as the program allocates. By default, a partition that never changes looks worth tracing again after about 16 times the live heap has been allocated.
 
 ## Speed and memory
+slow/session.stet is the load that the package is tuned for: 300 types, 200,000 parts, 2 million walls and 30 million quotes. It takes 50 to 70 s on a busy shared machine, where the untuned package took 100 to 135 s, and peaks at 70 MiB, where that took 142. Under 5% of the time is in collections. Most is spent waiting for walls and parts to come from memory.
+
 test/full_size.stet keeps 2 million walls and 2 million parts, while it makes and discards 30 million quotes, each with a cut list. These are its times on one core.
 
-| Collecting | Time in collections | Median pause | Longest | Objects traced | Pages |
+| Collecting | Time in collections | Median pause | Longest | Objects traced | Reserved |
 |-|-:|-:|-:|-:|-:|
-| By partitions | 0.06 s | 0.03 ms | 35 ms | 5 million | 80 MiB |
-| The whole heap, whenever it doubles | 0.8 s | 30 ms | 38 ms | 104 million | 153 MiB |
+| By partitions | 0.06 s | 0.05 ms | 35 ms | 5 million | 80 MiB |
+| The whole heap, whenever it doubles | 0.9 s | 35 ms | 47 ms | 104 million | 153 MiB |
 
-- The allocations and stores take a little over a second either way. The longest pause is the one time that the walls were measured again.
-- Each `declare` and each choice looks at every type. For 10,000 types, those take about 5 ms and 3 to 20 ms. With that many, declare them in batches and raise the interval.
-- An object has an 8-byte header, and 8 bytes for each field or item. One with items also stores its length, and is rounded up by less than a quarter. Each type takes at least a 4 KiB page for each size that it uses.
+- The allocations and stores take about a second and a half either way. The longest pause is the one time that the walls were measured again.
+- Each `declare` and each choice looks at every type. For 10,000 types, those take about 8 ms and 3 to 20 ms. With that many, declare them in batches and raise the interval. Declaring a subtype may visit a small record for each page too.
+- An object has a word for its header, and one for each field or item. One with items also stores its length, and is rounded up by less than a quarter. Each type takes at least a page of 512 words for each size that it uses.
+- A word holds any Int, and counts as 8 bytes in every size, estimate and interval. It's stored in 4 while its value is within about a billion of zero. A page that has held a larger value takes 9 bytes a word until it's freed, and such a value takes up to twice as long to read or write as it would in a plain 64-bit word. The same goes for pointers past the first 8 GiB of `reserved_bytes()`, which slow/far.stet checks.
 - Freed pages are reused by any type, but aren't returned to the system. The heap has no limit of its own, so running out of memory ends the program, as it does for a List.
 
 ## What's proved, and what's tested
@@ -82,5 +86,7 @@ test/full_size.stet keeps 2 million walls and 2 million parts, while it makes an
 - The partitions, their order and the edges between them match the declared types, after each declaration.
 - A collection never frees or changes a reachable object, frees all the garbage in its set, and traces nothing else.
 - A store changes one word, and nothing else in the heap.
+- A word keeps any value, however it's stored.
+- Every answer, size and refusal is the same as that of a plain heap of 64-bit words (tests/plain.tests).
 
 **Checked at run time, and tested.** Each load and store is refused if an object has been freed, or if the declared types don't allow it.
