@@ -21,13 +21,37 @@ pub const stamp_count = 1 << 31
 
 pub type Stamp = distinct u32
 
+pub spec fn is_stamp(cell: Stamp) -> Bool { narrow_end <= u32(cell) < narrow_end + stamp_count }
+
 pub fn stamp(number: Size) -> Stamp {
   require number < stamp_count
+  claim is_stamp(result) and u32(result) == narrow_end + number
 
   Stamp(narrow_end + number)
 }
 
 pub type Words { cells: List<i32> = [], rows: List<List<u8>> = [] }
+
+// The claims speak of what a word holds, however it's stored.
+pub spec type Word = value(Int) | stamp(Stamp)
+
+pub spec fn Words.word(self, at: Int) -> Word {
+  cell = @cells.get(at) else 0
+  if not first_marker <= cell < narrow_end { return :stamp(Stamp(u32.wrap(cell))) }
+  :value(if cell >= first_narrow { cell } else { wide_value(@rows, at, cell) })
+}
+
+spec fn wide_value(rows: [List<u8>], at: Int, marker: Int) -> Int {
+  high_part(rows, at) * (1 << marker_bits) + marker - first_marker
+}
+
+// The signed number in a word's five bytes of its row.
+spec fn high_part(rows: [List<u8>], at: Int) -> Int {
+  page = at / page_words
+  start = at % page_words * row_stride
+  if at < 0 or page >= rows.size or start + row_stride > rows[page].size { return 0 }
+  i32.wrap(rows[page].load_le32(start + 1)) * 256 + rows[page][start]
+}
 
 pub fn Words.new() -> Words { Words {} }
 
@@ -35,7 +59,11 @@ pub inline fn Words.count(self) -> Size { @cells.size }
 
 pub fn Words.stored_bytes(self) -> Size { 4 * @cells.size + @rows.sum(row => row.size) }
 
-pub fn Words.grow_to(edit self, count: Size) { @cells.grow_to(count, 0) }
+pub fn Words.grow_to(edit self, count: Size) {
+  claim every at: Int { @word(at) == (old self).word(at) }
+
+  @cells.grow_to(count, 0)
+}
 
 pub inline fn Words.prefetch(self, at: Int) { @cells.prefetch(at) }
 
@@ -44,37 +72,65 @@ pub inline fn Words.prefetch_target(self, at: Int) {
   if at < @cells.size { @cells.prefetch(@cells[at]) }
 }
 
-pub inline fn Words.clear(edit self, from: Size, to: Size) { @cells[from..to].fill(0) }
+pub inline fn Words.clear(edit self, from: Size, to: Size) {
+  claim every at: Int {
+    @word(at) == if from <= at < to { :value(0) } else { (old self).word(at) }
+  }
+
+  @cells[from..to].fill(0)
+}
 
 // This doesn't branch, since a sweep can't predict which objects survive.
 pub inline fn Words.clear_unless(edit self, at: Int, is_kept: Bool) {
+  claim every other: Int {
+    @word(other) == if other == at and not is_kept { :value(0) } else { (old self).word(other) }
+  }
+
   @cells[at] &= -i32(Int(is_kept))
 }
 
 // Frees these pages' rows. Their words have to be cleared before they're read again.
 pub fn Words.drop_rows(edit self, first_page: Size, end_page: Size) {
+  claim every at: Int {
+    first_page * page_words <= at < end_page * page_words or @word(at) == (old self).word(at)
+  }
+
   for page in first_page..min(end_page, @rows.size) { @rows[page] = [] }
 }
 
-pub inline fn Words.stamp_at(self, at: Int) -> Stamp { Stamp(u32.wrap(@cells[at])) }
+pub inline fn Words.stamp_at(self, at: Int) -> Stamp {
+  // No value can pass for a stamp.
+  claim if @word(at) is :stamp(stamp) { result == stamp } else { not is_stamp(result) }
+
+  Stamp(u32.wrap(@cells[at]))
+}
 
 pub inline fn Words.set_stamp(edit self, at: Int, stamp: Stamp) {
+  claim if is_stamp(stamp) { @word(at) == :stamp(stamp) }
+  claim every other: Int { other == at or @word(other) == (old self).word(other) }
+
   @cells[at] = i32.wrap(u32(stamp))
 }
 
 pub inline fn Words.get(self, at: Int) -> Int {
+  claim if @word(at) is :value(value) { result == value }
+
   cell = @cells[at]
   if cell >= first_narrow { cell } else { get_wide(@rows, at, cell) }
 }
 
 // Reads a word that can't be negative, such as an address or a length.
 pub inline fn Words.get_size(self, at: Int) -> Size {
+  claim if @word(at) is :value(value) and value >= 0 { result == value }
+
   cell = @cells[at]
   if cell >= 0 { Size(cell) } else { get_wide_size(@rows, at, cell) }
 }
 
 // Reads an address, which is none if it's 0.
 pub inline fn Words.get_pointer(self, at: Int) -> Size? {
+  claim if @word(at) is :value(value) and value >= 0 { (result else 0) == value }
+
   cell = @cells[at]
   if cell > 0 { Size(cell) } else if cell == 0 { none } else { get_wide_size(@rows, at, cell) }
 }
@@ -82,11 +138,18 @@ pub inline fn Words.get_pointer(self, at: Int) -> Size? {
 // Whether an index is below the length in this word. A marker is negative, so it fails the first
 // test.
 pub inline fn Words.is_above(self, at: Int, index: Int) -> Bool {
+  claim if @word(at) is :value(length) and length >= 0 and index >= 0 { result == (index < length) }
+
   cell = @cells[at]
   index < cell or is_wide_above(@rows, at, cell, index)
 }
 
 pub inline fn Words.set(edit self, at: Int, value: Int) {
+  // A word keeps any value, and no other word changes.
+  claim @word(at) == :value(value)
+  claim every other: Int { other == at or @word(other) == (old self).word(other) }
+  claim @count() == (old self).count()
+
   @cells[at] = if first_narrow <= value < narrow_end {
     i32(value)
   } else {
@@ -97,6 +160,10 @@ pub inline fn Words.set(edit self, at: Int, value: Int) {
 // These rare paths say `simd` only because that keeps them from being inlined. The compiler won't
 // move the tests that don't change out of a caller's loop, if the loop has too much code.
 simd fn get_wide(rows: [List<u8>], at: Int, marker: i32) -> Int {
+  claim if first_marker <= marker < first_narrow and at >= 0 {
+    result == wide_value(rows, at, marker)
+  }
+
   row = rows[at / page_words]
   start = at % page_words * row_stride
   high = (u64(row.load_le32(start + 1)) << 8) | u64(row[start])
@@ -111,6 +178,12 @@ simd fn is_wide_above(rows: [List<u8>], at: Int, cell: i32, index: Int) -> Bool 
 
 // Returns the marker for the word's cell.
 simd fn set_wide(edit rows: List<List<u8>>, at: Int, value: Int) -> i32 {
+  claim first_marker <= result < first_narrow
+  claim if at >= 0 { wide_value(rows, at, result) == value }
+  claim every other: Int {
+    other == at or high_part(rows, other) == high_part(old rows, other)
+  }
+
   page = at / page_words
   while rows.size <= page { rows.push([]) }
   edit row = rows[page]

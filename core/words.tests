@@ -4,7 +4,7 @@ fn two_pages() -> Words {
   words
 }
 
-fn is_stamp(cell: Stamp) -> Bool { not first_marker <= i32.wrap(u32(cell)) < narrow_end }
+fn looks_like_stamp(cell: Stamp) -> Bool { not first_marker <= i32.wrap(u32(cell)) < narrow_end }
 
 fn expect_kept(values: [Int]) {
   var words = two_pages(), plain = List.filled(2 * page_words, 0)
@@ -12,7 +12,7 @@ fn expect_kept(values: [Int]) {
     at = page_words - 2 + index % 4
     words.set(at, value)
     plain[at] = value
-    expect not is_stamp(words.stamp_at(at))
+    expect not looks_like_stamp(words.stamp_at(at))
     if value >= 0 and Size.of(value) is some(size) {
       expect words.get_size(at) == size and (words.get_pointer(at) else 0) == size
       expect (words.get_pointer(at) is none) == (size == 0)
@@ -34,7 +34,10 @@ test "the values at the edges of each range are kept" {
 }
 
 test "stamps fill the rest of a cell's range" {
-  for number in [0, (1 << 30) - 1, 1 << 30, stamp_count - 1] { expect is_stamp(stamp(number)) }
+  for number in [0, (1 << 30) - 1, 1 << 30, stamp_count - 1] {
+    expect looks_like_stamp(stamp(number))
+  }
+
   expect (i32.wrap(u32(stamp(0))), i32.wrap(u32(stamp(stamp_count - 1))))
     == (narrow_end, first_marker - 1)
 }
