@@ -175,6 +175,7 @@ pub type Pool {
 // A span is the fewest pages that leave at most an eighth unused.
 pub fn Pool.new(id: TypeId, slot_words: Size) -> Pool {
   require slot_words > 0
+  claim result.slot_words == slot_words and slot_words <= result.span_words()
 
   var span_pages = slot_words.ceil_div(page_words)
   while span_pages * page_words % slot_words > span_pages * page_words / 8 { span_pages += 1 }
@@ -266,6 +267,11 @@ pub fn Pool.sweep(edit self, edit space: Space) {
 // doubling. This numbers the smallest that fits.
 pub fn size_class(words: Size) -> Size {
   require words > 0
+
+  // The slot fits the object, wastes under a quarter, and is the smallest that fits.
+  claim words <= class_words(result)
+  claim 4 * class_words(result) < 5 * words
+  claim result == 0 or class_words(result - 1) < words
 
   if words <= 8 { return words - 1 }
   shift = u64(words - 1).bit_width() - 3
