@@ -21,7 +21,8 @@
 - A batch of declarations is refused whole if any of them is bad.
 - A field may point at a type later in its batch, but a parent has to come before its subtypes.
 - A subtype can't declare a field's name or its items again.
-- A heap can have at most 2^24 types and 2^39 collections, since a reference holds both.
+- A heap can have at most 2^24 types. A batch that would pass that fails with `:too_many_types`.
+- A heap can be collected 2^39 - 1 times, counting those that choose nothing. The next collection panics before it frees anything, since a new object could otherwise be taken for a freed one.
 - After each 2^31 collections, the free slots of older pages aren't reused until those pages are empty.
 - If an item's call is wrong in several ways, it fails with the first of these: the wrong kind of items, a negative index, a freed object, an index past the end, and then the target.
 - Garbage can still be read, stored or held until its partition is collected.

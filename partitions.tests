@@ -1,3 +1,5 @@
+import sim
+import tasks
 import ./tests/houses
 
 // A graph can't be compared with ==, so the ordering is compared by its edges.
@@ -126,6 +128,23 @@ test "the stamps can run out, and a freed object is still refused" {
   again = heap.allocate(ids.part)
   expect (again.address, again.stamp) == (kept.address, kept.stamp)
   expect heap.has(again) and again.type_id() == ids.part and not heap.has(kept)
+}
+
+test "the last collection works, and one more panics before a stamp is used again" {
+  var heap = ObjectHeap.new()
+  ids = houses.declare(edit heap)
+  freed = heap.allocate(ids.part)
+  space.skip_to_collection(edit heap.memory, (1 << 39) - 2)
+  expect heap.collect_all().freed_objects == 1
+
+  part = heap.allocate(ids.part)
+  expect part.address == freed.address and heap.has(part) and not heap.has(freed)
+
+  sim.allow_panics(1)
+  expect tasks.isolated(() => {
+    var same = copy heap
+    same.collect_all()
+  }) fails tasks.StopReport { reason: :panic, .. }
 }
 
 test "a freed object's stamp is gone once its page is reused, even past the last slot" {

@@ -5,6 +5,7 @@
 
 // A page's tag has this many bits for its type.
 pub const type_bits = 24
+const max_types = 1 << type_bits
 
 // These number a heap's types and fields in the order of their declarations. A number from another
 // heap can name the wrong field or panic, but it can't get a pointer past the declared types.
@@ -45,7 +46,7 @@ SchemaError is Shown {
       :parent_comes_later(name) => "{name} has to be declared after its parent"
       :no_pointer_field(name) => "{name} isn't a pointer field"
       :no_number_field(name) => "{name} isn't a number field"
-      :too_many_types => "a heap can have at most {1 << type_bits} types"
+      :too_many_types => "a heap can have at most {max_types} types"
     }
   }
 }
@@ -79,6 +80,9 @@ pub fn Schema.new() -> Schema { Schema {} }
 
 // Adds types that may point at each other and at earlier ones. If it fails, it adds none of them.
 pub fn Schema.declare(edit self, declarations: [Declaration]) fails SchemaError {
+  claim (fails :too_many_types) == (old @layouts.size + declarations.size > 1 << 24)
+
+  if @layouts.size + declarations.size > max_types { fail :too_many_types }
   type_count = @layouts.size
   pointer_count = @pointer_fields.size
   number_count = @number_fields.size
@@ -93,8 +97,6 @@ pub fn Schema.declare(edit self, declarations: [Declaration]) fails SchemaError 
 }
 
 fn Schema.add_types(edit self, declarations: [Declaration]) fails SchemaError {
-  if @layouts.size + declarations.size > 1 << type_bits { fail :too_many_types }
-
   // The names go in first, since a field may point at a type that comes later.
   for declaration in declarations {
     if @ids.has(declaration.name) { fail :duplicate_type(declaration.name) }

@@ -14,6 +14,11 @@ import ./words { Stamp, Words, page_words, stamp_count }
 
 pub type Tag = distinct u32
 
+// A tag has room for this many eras.
+const era_count = 1 << (32 - type_bits)
+
+pub const max_collections = era_count * stamp_count - 1
+
 const free_tag = Tag(u32.max_value())
 
 pub inline fn type_in(tag: Tag) -> TypeId { TypeId(u32(tag) & ((1 << type_bits) - 1)) }
@@ -43,6 +48,16 @@ pub type Space {
   // For each number of pages, no free run of that many starts before this page.
   search_starts: Map<Size, Size> = Map(),
 } where words.count() == pages.size * page_words
+  claim @collection_count <= max_collections
+  claim u32(@stamp) == u32(words.stamp(0)) + @collection_count % stamp_count
+  claim @era == (@collection_count / stamp_count) << type_bits
+
+// How many collections there had been when an object with this stamp and tag was made.
+pub spec fn birth_of(stamp: Stamp, tag: Tag) -> Int {
+  (u32(tag) >> type_bits) * stamp_count + u32(stamp) - u32(words.stamp(0))
+}
+
+spec fn Space.birth(self) -> Int { birth_of(@stamp, Tag(@era)) }
 
 pub fn Space.new() -> Space {
   var first_page = Words.new()
@@ -55,6 +70,13 @@ pub fn Space.new() -> Space {
 // Moves on to the next stamp. If that begins an era, it returns true, and every pool has to be
 // restarted before it allocates again.
 pub fn Space.count_collection(edit self) -> Bool {
+  // A stamp and an era are never used again, so no new object can be taken for a freed one.
+  claim @birth() == (old self).birth() + 1
+
+  if @collection_count == max_collections {
+    panic("a heap can be collected 2^39 - 1 times at most")
+  }
+
   @collection_count += 1
   @stamp = words.stamp(@collection_count % stamp_count)
   @era = u32((@collection_count / stamp_count) << type_bits)

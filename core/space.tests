@@ -79,3 +79,25 @@ test "freed pages join up for a larger slot, which skips a gap that's too short"
   expect small.allocate(edit space) == 1 * page_words
   expect space.words.count() == 11 * page_words
 }
+
+test "the last type of the last era has the free pages' tag, and its freed objects are refused" {
+  var space = Space.new()
+  space.set_ranks(List.filled(1 << 24, 0))
+  skip_to_collection(edit space, (1 << 39) - 3)
+  _ = space.count_collection()
+
+  last_type = TypeId((1 << 24) - 1)
+  (stamp, tag) = (space.stamp, space.tag_for(last_type))
+  expect tag == free_tag and type_in(tag) == last_type
+
+  // A span of the larger slots has several pages.
+  var pool = Pool.new(last_type, each(4, 700))
+  addresses = List.filled_by(200, _ => pool.allocate(edit space))
+  expect addresses.all(address => space.mismatch(address, stamp, tag) == 0)
+
+  _ = space.count_collection()
+  pool.unmark(edit space)
+  space.mark(addresses[0])
+  pool.sweep(edit space)
+  expect addresses.filter(address => space.mismatch(address, stamp, tag) == 0) == [addresses[0]]
+}
