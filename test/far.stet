@@ -1,5 +1,5 @@
 // Checks a heap whose addresses and lengths don't fit in 30 bits. It needs about 6 GB of memory.
-import partitions { Declaration, ObjectHeap }
+import partitions { Declaration, ObjectHeap, Ref }
 
 const length = (1 << 30) + 5
 
@@ -26,6 +26,7 @@ fn main() {
   if heap.pointer_at(catalog, length - 1) != first { panic("an item has changed") }
   if heap.pointer(first, next) != second { panic("a pointer has changed") }
   if heap.number(second, price) != 7 { panic("a price has changed") }
+  check_turnover(edit heap, catalog)
 
   _ = heap.pointer_at(catalog, length) catch :index_out_of_range {
     Console.print("a heap of {heap.reserved_bytes() >> 30} GiB is intact")
@@ -33,4 +34,37 @@ fn main() {
   }
 
   panic("an index past the end was accepted")
+}
+
+// Each round keeps a different share of its chains, so that pages with wide pointers are swept in
+// each way, and then filled again.
+fn check_turnover(edit heap: ObjectHeap, catalog: Ref) {
+  part = heap.type_named("Part")
+  (price, next) = (heap.number_field(part, "price"), heap.pointer_field(part, "next"))
+  var kept = List<(Ref, Ref)>(), lost = List<Ref>()
+  for spacing in [2, 9, 1000] {
+    for index in 0..5000 {
+      (head, tail) = (heap.allocate(part), heap.allocate(part))
+      if heap.pointer(head, next) is not none or heap.number(tail, price) != 0 {
+        panic("a new part isn't empty")
+      }
+
+      heap.set_pointer(head, next, tail)
+      heap.set_number(tail, price, Int.max_value() - kept.size)
+      if index % spacing == 0 {
+        heap.set_pointer_at(catalog, kept.size, head)
+        kept.push((head, tail))
+      } else {
+        lost.extend([head, tail])
+      }
+    }
+
+    heap.collect_all()
+    if lost.any(object => heap.has(object)) { panic("a lost part is still there") }
+    for index, (head, tail) in kept {
+      if heap.pointer_at(catalog, index) != head { panic("an item has changed") }
+      if heap.pointer(head, next) != tail { panic("a pointer has changed") }
+      if heap.number(tail, price) != Int.max_value() - index { panic("a price has changed") }
+    }
+  }
 }
