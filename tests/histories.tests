@@ -30,8 +30,9 @@ fn World.declare(edit self) {
   @types.extend(batch)
 }
 
-fn World.allocate(edit self) {
-  type_index = @rng.below(@types.size)
+fn World.allocate(edit self) { @allocate_as(@rng.below(@types.size)) }
+
+fn World.allocate_as(edit self, type_index: Int) {
   var contents = model.fields_of(@types, type_index).map(((_, content)) => content), length = 0
   if model.items_of(@types, type_index) is some(content) {
     length = if @rng.below(30) == 0 { @rng.below(700) } else { @rng.below(9) }
@@ -44,6 +45,12 @@ fn World.allocate(edit self) {
 
 // Garbage can be picked too, for as long as it hasn't been freed.
 fn World.pick(edit self, matches: fn(Object) -> Bool) -> Int? {
+  // A few guesses usually save a search of a large heap.
+  for _ in 0..min(@objects.size, 30) {
+    index = @rng.below(@objects.size)
+    if not @objects[index].is_freed and matches(@objects[index]) { return index }
+  }
+
   var found = List<Int>()
   for index, object in @objects {
     if not object.is_freed and matches(object) { found.push(index) }
@@ -60,8 +67,8 @@ fn World.store(edit self) {
   id = object.ref.type_id()
 
   if object.contents[at] is :number {
-    // Many of these numbers are also addresses, which a trace mustn't follow.
-    value = @rng.below(4000)
+    // Many of these numbers are also addresses, which a trace mustn't follow. A few are wide.
+    value = @rng.below(4000) - if @rng.below(10) == 0 { 1 << @rng.below(63) } else { 0 }
     match fields.get(at) {
       some((name, _)) => @heap.set_number(object.ref, @heap.number_field(id, name), value)
       none => @heap.set_number_at(object.ref, at - fields.size, value)
@@ -71,13 +78,11 @@ fn World.store(edit self) {
     return
   }
 
-  types = copy @types
+  can_hold =
+    List.filled_by(@types.size, other => model.can_hold(@types, object.contents[at], other))
   is_careless = @rng.below(8) == 0
-  target =
-    @pick(other => is_careless or model.can_hold(types, object.contents[at], other.type_index))
-  is_allowed = target.map(
-    other => model.can_hold(types, object.contents[at], @objects[other].type_index)
-  ) else true
+  target = @pick(other => is_careless or can_hold[other.type_index])
+  is_allowed = target.map(other => can_hold[@objects[other].type_index]) else true
   ref = target.map(other => @objects[other].ref)
   {
     match fields.get(at) {
@@ -255,6 +260,52 @@ test "the collector's own choice is the best set that nothing else can point int
         88..=93 => world.release()
         else => world.collect_best()
       }
+    }
+  }
+}
+
+// The first type points at its own kind, so its roots go through the marker's batches.
+fn World.with_linked_type(seed: u32) -> World {
+  types: List<Declaration> = [
+    Declaration { name: "0", fields: [("0.0", :pointer("0")), ("0.1", :number)] },
+  ]
+
+  var world = World { rng: random.new(seed), types }
+  world.heap.declare(types)
+  world
+}
+
+// Holds about this many of each thousand objects, and none of the rest.
+fn World.hold_only(edit self, per_thousand: Int) {
+  for edit object in @objects {
+    if object.is_freed { continue }
+    for _ in 0..object.holds { @heap.release(object.ref) }
+    object.holds = Int(@rng.below(1000) < per_thousand)
+    if object.holds > 0 { @heap.hold(object.ref) }
+  }
+}
+
+// Over 1,024 roots fill a batch. The other rounds leave spans half full, nearly empty or empty.
+test "a heap of many spans and batches of roots frees exactly its unreachable objects" (seed: u32) {
+  set_time_limit(120s)
+  var world = World.with_linked_type(seed), shares = [900, 300, 40, 2]
+  world.rng.shuffle(edit shares)
+  for per_thousand in shares {
+    world.declare()
+    for _ in 0..1300 {
+      world.allocate_as(0)
+      world.allocate()
+    }
+
+    for _ in 0..4000 { world.store() }
+    world.hold_only(per_thousand)
+    if per_thousand == 900 {
+      expect world.objects.count(object => object.type_index == 0 and object.holds > 0) > 1024
+      world.expect_collected(world.heap.collect_types([world.id(0)]))
+    } else if world.rng.below(2) == 0 {
+      world.collect()
+    } else {
+      world.collect_best()
     }
   }
 }
