@@ -46,6 +46,7 @@ pub type ObjectHeap {
   // The space's `allocated_words` at the last `collect`.
   last_choice_at: Size = 0,
 }
+  claim @types.is_sound() and @rules.follows(@types)
 
 pub fn ObjectHeap.new(options: Options = Options {}) -> ObjectHeap {
   types = Schema.new()

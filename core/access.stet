@@ -4,13 +4,28 @@
 // The types are ranked so that each is followed by all of its subtypes, and a subtype test is then
 // one comparison. It mustn't branch on which subtype it meets. That's known only once the pointer
 // has been fetched, and a wrong guess would discard all the fetches that were started after it.
-import ./schema { NumberField, PointerField, Schema, TypeId }
+import ./schema { Layout, NumberField, PointerField, Schema, TypeId }
 
 // The ranks of a type and its subtypes.
 pub data Family { first: u32, size: u32 }
 
+pub spec fn Family.end(self) -> Int { @first + @size }
+
 // A rank below the first wraps to one that's too large.
-pub inline fn Family.has(self, rank: u32) -> Bool { rank -% @first < @size }
+pub inline fn Family.has(self, rank: u32) -> Bool {
+  claim if @end() <= u32.max_value() { result == (@first <= rank < @end()) }
+
+  rank -% @first < @size
+}
+
+// A type's family has exactly the ranks of that type and its subtypes.
+pub spec fn are_families_of(families: [Family], types: Schema) -> Bool {
+  families.size == types.layouts.size and every declared, family in families {
+    family.end() <= u32.max_value() and every actual, other in families {
+      (family.first <= other.first < family.end()) == types.is_a(actual, declared)
+    }
+  }
+}
 
 pub type Items = absent | numbers | pointers
 
@@ -29,7 +44,37 @@ pub type Access {
   pointer_rules: List<PointerRule>,
 }
 
+// The tables say just what the declared types do.
+pub spec fn Access.follows(self, types: Schema) -> Bool {
+  are_families_of(@families, types)
+    and @shapes.size == types.layouts.size
+    and @number_rules.size == types.number_fields.size
+    and @pointer_rules.size == types.pointer_fields.size
+    and (every id, shape in @shapes { is_shape_of(shape, types.layouts[id], @families) })
+    and (every field, rule in @number_rules {
+      slot = types.number_fields[field]
+      rule.offset == slot.offset and @families.get(Int(slot.owner)) == rule.owners
+    })
+    and (every field, rule in @pointer_rules {
+      slot = types.pointer_fields[field]
+      rule.offset == slot.offset
+        and @families.get(Int(slot.owner)) == rule.owners
+        and @families.get(Int(slot.target)) == rule.targets
+    })
+}
+
+pub spec fn is_shape_of(shape: Shape, layout: Layout, families: [Family]) -> Bool {
+  shape.fixed_words == layout.fixed_words and match layout.items {
+    :absent => shape.items is :absent and shape.targets.size == 0
+    :numbers => shape.items is :numbers and shape.targets.size == 0
+    :pointers(target) => shape.items is :pointers and families.get(Int(target)) == shape.targets
+  }
+}
+
 pub fn Access.new(types: Schema) -> Access {
+  proved require schema.has_lineages(types.layouts)
+  claim result.follows(types)
+
   families = families_of(types)
   Access {
     shapes: types.layouts.map(layout => {
@@ -52,16 +97,52 @@ pub fn Access.new(types: Schema) -> Access {
   }
 }
 
-// This relies on a parent being declared before its subtypes.
+// The size of the families of a type's children, leaving out the children that come before `from`.
+spec fn size_from(layouts: [Layout], id: Int, from: Int) -> Int {
+  decreases layouts.size - from
+  claim result >= 0
+
+  child = layouts.get(from) else return 0
+  later = size_from(layouts, id, from + 1)
+  if child.parent() == id { later + 1 + size_from(layouts, from, from + 1) } else { later }
+}
+
 fn families_of(types: Schema) -> List<Family> {
+  proved require schema.has_lineages(types.layouts)
+  claim are_families_of(result, types)
+
   var families = List.filled(types.layouts.size, Family { first: 0, size: 1 })
   for id, layout in reverse types.layouts {
+    invariant every other, family in families {
+      family.size == 1 + size_from(types.layouts, other, max(id, other + 1))
+    }
+
     if layout.lineage is [.., parent, _] { families[Int(parent)].size += families[id].size }
   }
 
   // These are the next ranks to give out: inside each family, and after all of them.
   var next_inside = List.filled(families.size, u32(0)), next_outside: u32 = 0
   for id, layout in types.layouts {
+    invariant every a, family in families { family.size == 1 + size_from(types.layouts, a, a + 1) }
+
+    // Each family has just enough ranks left for the children that are still to come.
+    invariant every a in 0..id {
+      families[a].first < next_inside[a]
+        and next_inside[a] + size_from(types.layouts, a, id) == families[a].end()
+        and families[a].end() <= next_outside
+    }
+
+    // A family is inside those of its ancestors, and apart from any other that came before it.
+    invariant every a in 0..id {
+      every b in 0..a {
+        if types.is_a(a, b) {
+          families[b].first < families[a].first and families[a].end() <= next_inside[b]
+        } else {
+          families[a].end() <= families[b].first or families[b].end() <= families[a].first
+        }
+      }
+    }
+
     edit next = if layout.lineage is [.., parent, _] {
       next_inside[Int(parent)]
     } else {

@@ -3,6 +3,8 @@
 // An object is a run of words: a header, the inherited fields, and then its own fields. If
 // its type has items, their count and the items themselves come last.
 
+part specs/schema
+
 // A page's tag has this many bits for its type.
 pub const type_bits = 24
 const max_types = 1 << type_bits
@@ -80,6 +82,9 @@ pub fn Schema.new() -> Schema { Schema {} }
 
 // Adds types that may point at each other and at earlier ones. If it fails, it adds none of them.
 pub fn Schema.declare(edit self, declarations: [Declaration]) fails SchemaError {
+  proved require @is_sound()
+  claim @is_sound() and @extends(old self)
+  claim if fails { identical(self, Schema { ..old self, ids: @ids }) }
   claim (fails :too_many_types) == (old @layouts.size + declarations.size > 1 << 24)
 
   if @layouts.size + declarations.size > max_types { fail :too_many_types }
@@ -97,6 +102,10 @@ pub fn Schema.declare(edit self, declarations: [Declaration]) fails SchemaError 
 }
 
 fn Schema.add_types(edit self, declarations: [Declaration]) fails SchemaError {
+  proved require @is_sound()
+  claim @extends(old self)
+  claim if succeeds { @is_sound() }
+
   // The names go in first, since a field may point at a type that comes later.
   for declaration in declarations {
     if @ids.has(declaration.name) { fail :duplicate_type(declaration.name) }
@@ -104,20 +113,43 @@ fn Schema.add_types(edit self, declarations: [Declaration]) fails SchemaError {
     @ids[declaration.name] = id
   }
 
-  for declaration in declarations { @add_layout(declaration) }
+  for declaration in declarations {
+    invariant @is_sound() and @extends(old self)
+
+    @add_layout(declaration)
+  }
 }
 
 fn Schema.add_layout(edit self, declaration: Declaration) fails SchemaError {
+  proved require @is_sound()
+  claim @extends(old self)
+  claim if succeeds { @is_sound() }
+
   owner = TypeId(@layouts.size)
   var layout = Layout { name: declaration.name }
   if declaration.parent is some(parent_name) {
     parent = @type_named(parent_name)
     if parent >= owner { fail :parent_comes_later(declaration.name) }
     layout = Layout { ..@layout(parent), name: declaration.name }
+    prove has_lineage(@layouts[Int(parent)], Int(parent), @layouts)
   }
 
+  spec inherited = layout.lineage
   layout.lineage.push(owner)
+  prove every id: Int {
+    is_in(layout.lineage, id) == (id == Int(owner) or is_in(inherited, id))
+  }
+
+  prove has_lineage(layout, Int(owner), @layouts)
+
   for (name, content) in declaration.fields {
+    invariant @extends(old self)
+    invariant layout.is_sound()
+    invariant layout.has_fields(@pointer_fields, @number_fields)
+    invariant every other in @layouts { other.has_fields(@pointer_fields, @number_fields) }
+    invariant every slot in @pointer_fields { slot.owner <= owner }
+    invariant every slot in @number_fields { slot.owner <= owner }
+
     if layout.fields.has(name) { fail :duplicate_field("{declaration.name}.{name}") }
     offset = layout.fixed_words
     layout.fixed_words += 1
@@ -144,7 +176,9 @@ fn Schema.add_layout(edit self, declaration: Declaration) fails SchemaError {
     }
   }
 
+  prove has_lineage(layout, Int(owner), @layouts)
   @layouts.push(layout)
+  prove has_lineages(@layouts)
 }
 
 pub fn Schema.type_named(self, name: Str) -> TypeId fails SchemaError {

@@ -1,0 +1,85 @@
+// What the declared types mean, in the terms that the claims use.
+
+part of schema
+
+// The declared type of the word at this offset, if that's a pointer.
+pub spec fn Layout.target_at(self, offset: Int) -> TypeId? {
+  if offset > @fixed_words and @items is :pointers(target) { return target }
+  field_target(@pointers, offset)
+}
+
+pub spec fn field_target(pointers: [PointerSlot], offset: Int) -> TypeId? {
+  claim if result is some(target) {
+    any slot in pointers { slot.offset == offset and slot.target == target }
+  }
+
+  last = try pointers.last()
+  if last.offset == offset {
+    last.target
+  } else {
+    field_target(pointers[..pointers.size - 1], offset)
+  }
+}
+
+pub spec fn Layout.has_field(self, offset: Int, target: TypeId?) -> Bool {
+  0 < offset < @fixed_words and field_target(@pointers, offset) == target
+}
+
+pub spec fn Layout.is_sound(self) -> Bool {
+  @fixed_words > 0 and every slot in @pointers { @has_field(slot.offset, slot.target) }
+}
+
+// Whether `actual` is the declared type, or extends it.
+pub spec fn Schema.is_a(self, actual: Int, declared: Int) -> Bool {
+  0 <= actual < @layouts.size and is_in(@layouts[actual].lineage, declared)
+}
+
+pub spec fn is_in(ids: [TypeId], id: Int) -> Bool {
+  any each in ids { Int(each) == id }
+}
+
+// This is -1 for a type that extends no other.
+pub spec fn Layout.parent(self) -> Int {
+  if @lineage is [.., parent, _] { Int(parent) } else { -1 }
+}
+
+// Each type comes after its parent, and adds itself to its parent's lineage.
+spec fn has_lineage(layout: Layout, id: Int, layouts: [Layout]) -> Bool {
+  parent = layout.parent()
+  parent < id <= layouts.size
+    and layout.lineage is [.., last]
+    and Int(last) == id
+    and every other: Int {
+      is_in(layout.lineage, other)
+        == (other == id or (other < id and parent >= 0 and is_in(layouts[parent].lineage, other)))
+    }
+}
+
+pub spec fn has_lineages(layouts: [Layout]) -> Bool {
+  every id, layout in layouts { has_lineage(layout, id, layouts) }
+}
+
+// A field is in the same place in every type that extends its owner.
+pub spec fn Layout.has_fields(self, pointers: [PointerSlot], numbers: [NumberSlot]) -> Bool {
+  (every slot in pointers {
+    if is_in(@lineage, Int(slot.owner)) { @has_field(slot.offset, slot.target) }
+  })
+    and every slot in numbers {
+      if is_in(@lineage, Int(slot.owner)) { @has_field(slot.offset, none) }
+    }
+}
+
+pub spec fn Schema.is_sound(self) -> Bool {
+  has_lineages(@layouts)
+    and (every layout in @layouts { layout.is_sound() })
+    and (every layout in @layouts { layout.has_fields(@pointer_fields, @number_fields) })
+    and (every slot in @pointer_fields { Int(slot.owner) < @layouts.size })
+    and (every slot in @number_fields { Int(slot.owner) < @layouts.size })
+}
+
+pub spec fn Schema.extends(self, earlier: Schema) -> Bool {
+  earlier.layouts.size <= @layouts.size
+    and identical(@layouts[..earlier.layouts.size], earlier.layouts)
+    and earlier.pointer_fields.is_prefix_of(@pointer_fields)
+    and earlier.number_fields.is_prefix_of(@number_fields)
+}
