@@ -25,24 +25,35 @@ pub inline fn ObjectHeap.release(edit self, object: Ref) fails Misuse {
 
 // Frees all the garbage of these types, and of every type that could lead to one of them.
 pub fn ObjectHeap.collect_types(edit self, types: [TypeId]) -> ignorable Collection {
+  claim @types.is_closed(result.types)
+
   @collect_closed(@order.types_in(@order.with_sources(types)))
 }
 
 // Frees all the garbage in the heap.
 pub fn ObjectHeap.collect_all(edit self) -> ignorable Collection {
+  claim @types.is_closed(result.types)
+
   @collect_closed(@order.members.flat_map(members => members))
 }
 
 // No other type may be able to point at one of these. Every path to one of their objects then stays
 // among them, so their own roots are all that the trace needs.
 fn ObjectHeap.collect_closed(edit self, take types: List<TypeId>) -> Collection {
+  claim result.types == types and @types.is_closed(types)
+
+  selection = Selection.new(@rules, types)
+  if not selection.is_closed(@types, @rules) {
+    panic("the partitions have an edge for every pointer that the declared types allow")
+  }
+
   if @memory.count_collection() {
     for edit region in @regions { region.restart() }
   }
 
   for id in types { @regions[Int(id)].unmark(edit @memory) }
 
-  var marker = Marker.new(@types, @rules, types)
+  var marker = Marker.new(@types, @rules, selection)
   for id in types {
     region = @regions[Int(id)]
     if region.hold_count == 0 { continue }

@@ -11,6 +11,7 @@ import ./core/ordering { Ordering }
 import ./core/region { Region }
 import ./core/roots { Roots }
 import ./core/schema { Schema }
+import ./core/selection { Selection }
 import ./core/space { Space, Tag, type_in }
 import ./core/marking { Marker }
 import ./core/words { Stamp }

@@ -106,6 +106,17 @@ test "whatever the declared types don't allow is refused, and changes nothing" {
   expect is_same(heap, before)
 }
 
+test "a set that another type could point into is never collected" {
+  var heap = ObjectHeap.new()
+  ids = houses.declare(edit heap)
+
+  sim.allow_panics(1)
+  expect tasks.isolated(() => {
+    var same = copy heap
+    same.collect_closed([ids.quote, ids.wall])
+  }) fails tasks.StopReport { reason: :panic, .. }
+}
+
 test "the stamps can run out, and a freed object is still refused" {
   var heap = ObjectHeap.new()
   ids = houses.declare(edit heap)

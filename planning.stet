@@ -32,6 +32,8 @@ pub fn ObjectHeap.plan(self) -> List<Estimate> {
 // Collects the most rewarding set of partitions that nothing outside it can point into. That set is
 // empty if no other is expected to gain anything. Hold whatever you still need before you call it.
 pub fn ObjectHeap.collect(edit self) -> ignorable Collection {
+  claim @types.is_closed(result.types)
+
   @last_choice_at = @memory.allocated_words
   @collect_closed(@order.types_in(@choose(@prospects())))
 }

@@ -2,8 +2,9 @@
 //
 // It only follows a field whose declared type, or a subtype of that, is being collected. So a cut
 // list isn't even read unless its walls are being collected too.
-import ./access { Access, Family }
-import ./schema { Schema, TypeId }
+import ./access { Access }
+import ./schema { Schema }
+import ./selection { Selection }
 import ./space { Space, type_in }
 
 const prefetch_depth = 16
@@ -24,30 +25,21 @@ pub type Marker {
   pub readonly traced_objects: Size = 0,
 }
 
-pub fn Marker.new(types: Schema, rules: Access, collected: [TypeId]) -> Marker {
-  // This counts the collected types below each rank.
-  var below = List.filled(rules.families.size + 1, u32(0))
-  for id in collected { below[rules.family(id).first + 1] = 1 }
-  for rank in 1..below.size { below[rank] += below[rank - 1] }
-
+pub fn Marker.new(types: Schema, rules: Access, collected: Selection) -> Marker {
   var routes = List.filled(rules.families.size, Route {}), offsets = List<u32>()
-  for id in collected {
+  for id in collected.ids {
     edit route = routes[Int(id)]
     route.first_field = u32(offsets.size)
     for slot in types.layout(id).pointers {
-      if has_any(below, rules.family(slot.target)) { offsets.push(slot.offset) }
+      if collected.has_any(rules.family(slot.target)) { offsets.push(slot.offset) }
     }
 
     route.end_field = u32(offsets.size)
     shape = rules.shape(id)
-    if has_any(below, shape.targets) { route.length_at = shape.fixed_words }
+    if collected.has_any(shape.targets) { route.length_at = shape.fixed_words }
   }
 
   Marker { routes, offsets }
-}
-
-fn has_any(below: [u32], family: Family) -> Bool {
-  below[family.first + family.size] > below[family.first]
 }
 
 pub inline fn Marker.add_root(edit self, edit memory: Space, address: Size) {

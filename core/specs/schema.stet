@@ -38,6 +38,22 @@ pub spec fn is_in(ids: [TypeId], id: Int) -> Bool {
   any each in ids { Int(each) == id }
 }
 
+// Whether a pointer with this declared type may lead to one of these types.
+pub spec fn Schema.admits_any(self, declared: TypeId, ids: [TypeId]) -> Bool {
+  any to in 0..@layouts.size { is_in(ids, to) and @is_a(to, Int(declared)) }
+}
+
+pub spec fn Schema.can_point_into(self, from: Int, ids: [TypeId]) -> Bool {
+  layout = @layouts.get(from) else return false
+  (any slot in layout.pointers { @admits_any(slot.target, ids) })
+    or (layout.items is :pointers(declared) and @admits_any(declared, ids))
+}
+
+// The set includes every type that could point into it.
+pub spec fn Schema.is_closed(self, ids: [TypeId]) -> Bool {
+  every from in 0..@layouts.size { is_in(ids, from) or not @can_point_into(from, ids) }
+}
+
 // This is -1 for a type that extends no other.
 pub spec fn Layout.parent(self) -> Int {
   if @lineage is [.., parent, _] { Int(parent) } else { -1 }
