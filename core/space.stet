@@ -8,6 +8,9 @@
 // its type. The number of collections before it was made is split: the low bits are the stamp, and
 // the rest, the era, are in the tag. A slot is only reused after a collection, so no two objects
 // ever have all three the same.
+
+part specs/space, proofs/bitmap
+
 import bitset { BitSet }
 import ./schema { TypeId, type_bits }
 import ./words { Stamp, Words, page_words, stamp_count }
@@ -51,13 +54,6 @@ pub type Space {
   claim @collection_count <= max_collections
   claim u32(@stamp) == u32(words.stamp(0)) + @collection_count % stamp_count
   claim @era == (@collection_count / stamp_count) << type_bits
-
-// How many collections there had been when an object with this stamp and tag was made.
-pub spec fn birth_of(stamp: Stamp, tag: Tag) -> Int {
-  (u32(tag) >> type_bits) * stamp_count + u32(stamp) - u32(words.stamp(0))
-}
-
-spec fn Space.birth(self) -> Int { birth_of(@stamp, Tag(@era)) }
 
 pub fn Space.new() -> Space {
   var first_page = Words.new()
@@ -113,23 +109,50 @@ pub inline fn Space.prefetch(self, address: Size) {
 }
 
 pub inline fn Space.is_marked(self, address: Int) -> Bool {
+  claim result == @has_mark(address)
+
   ((@starts[address >> 6] >> (address & 63)) & 1) == 1
 }
 
 pub inline fn Space.mark(edit self, address: Int) {
+  claim every at: Int { @has_mark(at) == (at == address or (old self).has_mark(at)) }
+
   @starts[address >> 6] |= u64(1) << (address & 63)
 }
 
 // Returns the first marked address from `from` on, or `end` if none comes before that.
 fn Space.next_marked(self, from: Size, end: Size) -> Size {
+  claim result == end or (from <= result < end and @has_mark(result))
+  claim every at in from..result { not @has_mark(at) }
+
   var address = from
   while address < end {
+    invariant every at in from..address { not @has_mark(at) }
+
     bits = @starts[address >> 6] >> (address & 63)
     if bits != 0 { return min(address + bits.trailing_zeros(), end) }
     address = (address | 63) + 1
   }
 
   end
+}
+
+fn Space.count_marks(self, from: Size, end: Size) -> Size {
+  require from % 64 == 0 and end % 64 == 0
+  claim result == bit_count(@starts, from, end)
+
+  marks = @starts[from / 64..end / 64]
+  proof ones_in(@starts, from / 64, end / 64)
+  marks.sum(bits => bits.count_ones())
+}
+
+fn Space.clear_marks(edit self, from: Size, end: Size) {
+  require from % 64 == 0 and end % 64 == 0
+  claim every at: Int {
+    @has_mark(at) == ((old self).has_mark(at) and not from <= at < end)
+  }
+
+  @starts[from / 64..end / 64].fill(0)
 }
 
 // Clears all but the marked slots. If those are few, it's quicker than a visit to each slot.
@@ -253,9 +276,8 @@ pub fn Pool.restart(edit self) { (@next_span, @cursor, @run_end, @slots_end) = (
 pub fn Pool.unmark(edit self, edit space: Space) {
   span_words = @span_words()
   for edit span in @spans {
-    edit marks = space.starts[span.address / 64..(span.address + span_words) / 64]
-    span.object_count = marks.sum(bits => bits.count_ones())
-    marks.fill(0)
+    span.object_count = space.count_marks(span.address, span.address + span_words)
+    space.clear_marks(span.address, span.address + span_words)
   }
 }
 
@@ -266,7 +288,7 @@ pub fn Pool.sweep(edit self, edit space: Space) {
   (span_words, slot_words) = (@span_words(), @slot_words)
   @spans.retain(span => {
     end = span.address + span_words
-    count = space.starts[span.address / 64..end / 64].sum(bits => bits.count_ones())
+    count = space.count_marks(span.address, end)
     if count == 0 {
       space.give_back(span.address, @span_pages)
     } else if count < span.object_count / 4 {
