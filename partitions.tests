@@ -158,6 +158,16 @@ test "the last collection works, and one more panics before a stamp is used agai
   }) fails tasks.StopReport { reason: :panic, .. }
 }
 
+test "another heap's reference can't write to a free page, even if it has that page's tag" {
+  var heap = ObjectHeap.new()
+  ids = houses.declare(edit heap)
+  freed = heap.allocate(ids.part)
+  heap.collect_all()
+
+  foreign = Ref { ..freed, tag: heap.memory.tag_at(freed.address) }
+  expect heap.set_number(foreign, ids.price, 1) fails :no_such_field
+}
+
 test "a freed object's stamp is gone once its page is reused, even past the last slot" {
   var heap = ObjectHeap.new()
   heap.declare([Declaration { name: "Row", items: :number }])

@@ -7,7 +7,7 @@ part specs/schema
 
 // A page's tag has this many bits for its type.
 pub const type_bits = 24
-const max_types = 1 << type_bits
+pub const max_types = 1 << type_bits
 
 // These number a heap's types and fields in the order of their declarations. A number from another
 // heap can name the wrong field or panic, but it can't get a pointer past the declared types.

@@ -12,7 +12,7 @@
 part specs/space, proofs/bitmap
 
 import bitset { BitSet }
-import ./schema { TypeId, type_bits }
+import ./schema { TypeId, max_types, type_bits }
 import ./words { Stamp, Words, page_words, stamp_count }
 
 pub type Tag = distinct u32
@@ -32,7 +32,8 @@ pub const null = 0
 // A page has its type's rank too, which saves each subtype test a lookup.
 data Page { tag: Tag, rank: u32 }
 
-const free_page = Page { tag: free_tag, rank: 0 }
+// No family has this rank.
+const free_page = Page { tag: free_tag, rank: u32.max_value() }
 
 pub type Space {
   pub words: Words,
@@ -98,6 +99,10 @@ pub fn Space.set_ranks(edit self, take ranks: List<u32>) {
     for edit page in @pages {
       if ranks.get(Int(type_in(page.tag))) is some(rank) { page.rank = rank }
     }
+  }
+
+  if ranks.size >= max_types {
+    for page in @free_pages.list() { @words.clear(page * page_words, (page + 1) * page_words) }
   }
 
   @ranks = ranks
@@ -187,11 +192,11 @@ fn Space.take_pages(edit self, count: Size, tag: Tag) -> Size {
   first * page_words
 }
 
-// The stamps can stay in a free page, since its tag no longer matches. Only the last type of the
-// last era has the free pages' tag.
+// The stamps can stay in a free page, since its tag no longer matches. But the last type of the
+// last era has the free pages' tag, so they're erased in a heap that has that type.
 fn Space.give_back(edit self, address: Size, count: Size) {
   first = address / page_words
-  if @pages[first].tag == free_tag { @words.clear(address, address + count * page_words) }
+  if @ranks.size >= max_types { @words.clear(address, address + count * page_words) }
   @pages[first..first + count].fill(free_page)
   @words.drop_rows(first, first + count)
   _ = @free_pages.add_range(first, first + count)

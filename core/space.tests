@@ -101,3 +101,13 @@ test "the last type of the last era has the free pages' tag, and its freed objec
   pool.sweep(edit space)
   expect addresses.filter(address => space.mismatch(address, stamp, tag) == 0) == [addresses[0]]
 }
+
+test "the stamps in free pages are erased when the last type is declared" {
+  var space = space_for_one_type(), pool = Pool.new(TypeId(0), 4)
+  (address, stamp) = (pool.allocate(edit space), space.stamp)
+  pool.unmark(edit space)
+  pool.sweep(edit space)
+
+  space.set_ranks(List.filled(1 << 24, 0))
+  expect space.mismatch(address, stamp, free_tag) != 0
+}
