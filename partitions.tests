@@ -7,7 +7,8 @@ fn is_same(a: ObjectHeap, b: ObjectHeap) -> Bool {
   // This names every field, so that a new one can't be left out.
   ObjectHeap { options, types, rules, order, chooser, memory, roots, regions, last_choice_at } = a
 
-  (options, types, chooser, memory, regions) == (b.options, b.types, b.chooser, b.memory, b.regions)
+  (options, types, chooser, regions) == (b.options, b.types, b.chooser, b.regions)
+    and space.is_same(memory, b.memory)
     and last_choice_at == b.last_choice_at
     and (rules, roots) == (b.rules, b.roots)
     and order.members == b.order.members

@@ -4,3 +4,31 @@ pub fn skip_to_collection(edit space: Space, count: Size) {
   space.stamp = words.stamp(count % stamp_count)
   space.era = u32((count / stamp_count) << type_bits)
 }
+
+// A space has values that only proofs can read, and so it has no ==.
+pub fn is_same(a: Space, b: Space) -> Bool {
+  // This names every field, so that a new one can't be left out.
+  Space {
+    words: cells,
+    pages,
+    ranks,
+    collection_count,
+    stamp,
+    era,
+    allocated_words,
+    starts,
+    free_pages,
+    search_starts,
+  } = a
+
+  (cells, ranks, starts) == (b.words, b.ranks, b.starts)
+    and (collection_count, stamp, era) == (b.collection_count, b.stamp, b.era)
+    and allocated_words == b.allocated_words
+    and (free_pages, search_starts) == (b.free_pages, b.search_starts)
+    and pages.map(stored_part) == b.pages.map(stored_part)
+}
+
+fn stored_part(page: Page) -> (Tag, u32) {
+  Page { tag, rank, home: _ } = page
+  (tag, rank)
+}

@@ -9,11 +9,11 @@
 // the rest, the era, are in the tag. A slot is only reused after a collection, so no two objects
 // ever have all three the same.
 
-part specs/space, proofs/bitmap
+part specs/space, proofs/bitmap, proofs/slots
 
 import bitset { BitSet }
 import ./schema { TypeId, max_types, type_bits }
-import ./words { Stamp, Words, page_words, stamp_count }
+import ./words { Stamp, Word, Words, page_words, stamp_count }
 
 pub type Tag = distinct u32
 
@@ -30,17 +30,19 @@ pub inline fn type_in(tag: Tag) -> TypeId { TypeId(u32(tag) & ((1 << type_bits) 
 pub const null = 0
 
 // A page has its type's rank too, which saves each subtype test a lookup.
-data Page { tag: Tag, rank: u32 }
+data Page { tag: Tag, rank: u32, home: ProofOnly<Home> }
 
 // No family has this rank.
-const free_page = Page { tag: free_tag, rank: u32.max_value() }
+fn free_page() -> Page {
+  Page { tag: free_tag, rank: u32.max_value(), home: proof_only(Home {}) }
+}
 
 pub type Space {
   pub words: Words,
-  pages: List<Page> = [free_page],
+  pages: List<Page> = [free_page()],
   // There's one for each type.
-  ranks: List<u32> = [],
-  collection_count: Size = 0,
+  pub readonly ranks: List<u32> = [],
+  pub readonly collection_count: Size = 0,
   // These are for new objects. The era is in its place in a tag.
   pub readonly stamp: Stamp = words.stamp(0),
   era: u32 = 0,
@@ -57,6 +59,9 @@ pub type Space {
   claim @era == (@collection_count / stamp_count) << type_bits
 
 pub fn Space.new() -> Space {
+  claim result.is_settled() and result.ranks.is_empty()
+  claim every at: Int { not result.is_used(at) }
+
   var first_page = Words.new()
   first_page.grow_to(page_words)
   var space = Space { words: first_page, starts: List.filled(page_words / 64, 0) }
@@ -81,11 +86,25 @@ pub fn Space.count_collection(edit self) -> Bool {
 }
 
 // The tag that a new object of this type gets.
-pub inline fn Space.tag_for(self, id: TypeId) -> Tag { Tag(@era | u32(id)) }
+pub inline fn Space.tag_for(self, id: TypeId) -> Tag {
+  claim if Int(id) < max_types {
+    type_in(result) == id and birth_of(@stamp, result) == @collection_count
+  }
 
-pub inline fn Space.tag_at(self, address: Size) -> Tag { @pages[address / page_words].tag }
+  Tag(@era | u32(id))
+}
 
-pub inline fn Space.rank_at(self, address: Size) -> u32 { @pages[address / page_words].rank }
+pub inline fn Space.tag_at(self, address: Size) -> Tag {
+  claim result == @tag(address)
+
+  @pages[address / page_words].tag
+}
+
+pub inline fn Space.rank_at(self, address: Size) -> u32 {
+  claim result == @rank(address)
+
+  @pages[address / page_words].rank
+}
 
 // This is 0 if the object is there. It's a number so that a caller can add a test of its own, and
 // still take only one branch.
@@ -170,26 +189,72 @@ fn Space.clear_gaps(edit self, from: Size, end: Size, slot_words: Size) {
   }
 }
 
-// Takes the lowest run of free pages that's long enough, or grows the space. Returns its address.
-fn Space.take_pages(edit self, count: Size, tag: Tag) -> Size {
-  page_count = @pages.size
+// Finds the lowest run of free pages that's long enough, or else that reaches the space's end.
+fn Space.find_pages(self, count: Size) -> Size {
+  claim result == @pages.size or @free_pages.has(result)
+  claim every page in result..result + count { @free_pages.has(page) or page >= @pages.size }
+
   var first = @search_starts.get(count) else 0
   loop {
-    first = @free_pages.first_from(first) else page_count
+    first = @free_pages.first_from(first) else @pages.size
     var end = first
     while end < first + count and @free_pages.has(end) { end += 1 }
-    if end == first + count or end == page_count { break }
+    if end == first + count or end == @pages.size { return first }
     first = end
   }
+}
 
-  for page in first..first + count { @free_pages.remove(page) }
+// Returns the address of a new span, which is all zeros. That takes in the end that no slot fits
+// in, where an old stamp could be left too.
+fn Space.take_pages(edit self, count: Size, tag: Tag, slot_words: ProofOnly<Int>) -> Size {
+  proved require @is_settled() and count > 0 and slot_words > 0
+  claim @is_settled() and result % page_words == 0
+  claim every at: Int {
+    end = result + count * page_words
+    if result <= at < end {
+      not (old self).is_used(at)
+        and @home(at) == Home { first: result, end, slot_words }
+        and @tag(at) == tag
+        and @word(at) == :value(0)
+    } else {
+      @is_same_at(old self, at)
+    }
+  }
+
+  first = @find_pages(count)
+  for page in first..first + count {
+    invariant every other: Int {
+      @free_pages.has(other) == ((old @free_pages).has(other) and not first <= other < page)
+    }
+
+    @free_pages.remove(page)
+  }
+
   @search_starts[count] = first + count
-  owner = Page { tag, rank: @ranks[Int(type_in(tag))] }
-  @words.grow_to((first + count) * page_words)
+  (address, end) = (first * page_words, (first + count) * page_words)
+  spec home = Home { first: address, end, slot_words }
+  owner = Page { tag, rank: @ranks[Int(type_in(tag))], home: proof_only(home) }
+  @words.grow_to(end)
+  @words.clear(address, end)
   @starts.grow_to(@words.count() / 64, 0)
   @pages.grow_to(first + count, owner)
   @pages[first..first + count].fill(owner)
-  first * page_words
+
+  proof unfold are_sound_pages(old @pages, old @free_pages, @ranks)
+  prove every at: Int { bit_at(@starts, at) == bit_at(old @starts, at) }
+  prove every at in address..end { page_at(old @pages, at).home.slot_words <= 0 }
+  prove every at: Int {
+    identical(
+      page_at(@pages, at),
+      if address <= at < end { owner } else { page_at(old @pages, at) },
+    )
+  }
+
+  prove are_sound_pages(@pages, @free_pages, @ranks) by {
+    unfold are_sound_pages(@pages, @free_pages, @ranks)
+  }
+
+  address
 }
 
 // The stamps can stay in a free page, since its tag no longer matches. But the last type of the
@@ -197,7 +262,7 @@ fn Space.take_pages(edit self, count: Size, tag: Tag) -> Size {
 fn Space.give_back(edit self, address: Size, count: Size) {
   first = address / page_words
   if @ranks.size >= max_types { @words.clear(address, address + count * page_words) }
-  @pages[first..first + count].fill(free_page)
+  @pages[first..first + count].fill(free_page())
   @words.drop_rows(first, first + count)
   _ = @free_pages.add_range(first, first + count)
   @search_starts.clear()
@@ -209,7 +274,7 @@ pub data Span { address: Size, object_count: Size = 0 }
 // Slots of one type and size. Allocation goes through the spans in order, a run of free slots at a
 // time.
 pub type Pool {
-  id: TypeId,
+  pub readonly id: TypeId,
   pub readonly slot_words: Size,
   pub readonly object_count: Size = 0,
   span_pages: Size,
@@ -221,11 +286,12 @@ pub type Pool {
   run_end: Size = 0,
   slots_end: Size = 0,
 }
+  claim 0 < @slot_words <= @span_pages * page_words
 
 // A span is the fewest pages that leave at most an eighth unused.
 pub fn Pool.new(id: TypeId, slot_words: Size) -> Pool {
   require slot_words > 0
-  claim result.slot_words == slot_words and slot_words <= result.span_words()
+  claim result.slot_words == slot_words and result.id == id
 
   var span_pages = slot_words.ceil_div(page_words)
   while span_pages * page_words % slot_words > span_pages * page_words / 8 { span_pages += 1 }
@@ -236,7 +302,25 @@ pub fn Pool.span_words(self) -> Size { @span_pages * page_words }
 
 // Returns the address of a slot that has the current stamp, and then zeros.
 pub inline fn Pool.allocate(edit self, edit space: Space) -> Size {
+  proved require space.is_settled() and @is_sound(space)
+  claim space.is_settled() and @is_sound(space) and @spares_others(old space, space)
+  claim space.adds_object(old space, result, @id) and space.slot_words(result) == @slot_words
+
   if @cursor == @run_end { @open_next_run(edit space) }
+  @take_slot(edit space)
+}
+
+inline fn Pool.take_slot(edit self, edit space: Space) -> Size {
+  proved require space.is_settled() and @is_sound(space) and @has_run(space)
+  claim space.is_settled() and @is_sound(space) and @spares_others(old space, space)
+  claim space.adds_object(old space, result, @id) and space.slot_words(result) == @slot_words
+
+  proof {
+    slots_are_apart(space)
+    next_edge(space.home(@cursor), @cursor)
+    span_is_whole(space, @cursor)
+  }
+
   address = @cursor
   @cursor += @slot_words
   @object_count += 1
@@ -247,31 +331,68 @@ pub inline fn Pool.allocate(edit self, edit space: Space) -> Size {
 }
 
 fn Pool.open_next_run(edit self, edit space: Space) {
+  proved require space.is_settled() and @is_sound(space)
+  claim space.is_settled() and @is_sound(space) and @has_run(space)
+  claim @spares_others(old space, space) and space.has_objects_of(old space)
+
   tag = space.tag_for(@id)
   loop {
-    while @cursor < @slots_end and space.is_marked(@cursor) { @cursor += @slot_words }
-    if @cursor < @slots_end { break }
+    invariant @has_cursor(space)
 
-    is_new = @next_span == @spans.size
-    if is_new {
-      @spans.push(Span { address: space.take_pages(@span_pages, tag) })
+    while @cursor < @slots_end and space.is_marked(@cursor) {
+      invariant @has_cursor(space)
+
+      proof {
+        next_edge(space.home(@cursor), @cursor)
+        span_is_whole(space, @cursor)
+      }
+
+      @cursor += @slot_words
     }
 
+    if @cursor < @slots_end or @next_span == @spans.size { break }
     address = @spans[@next_span].address
     @next_span += 1
-    if space.tag_at(address) != tag { continue }  // It's from an earlier era.
-
-    (@cursor, @slots_end) = (address, address + @span_words().round_down(@slot_words))
-    if is_new {
-      // This takes in the end that no slot fits in, where an old stamp could be left too.
-      space.words.clear(address, address + @span_words())
-      @run_end = @slots_end
-      return
+    if space.tag_at(address) == tag {  // Otherwise it's from an earlier era.
+      proof outer_edges(space.home(address))
+      @enter_span(address)
     }
   }
 
+  if @cursor < @slots_end { @clear_run(edit space) } else { @add_span(edit space) }
+}
+
+fn Pool.enter_span(edit self, address: Size) {
+  (@cursor, @slots_end) = (address, address + @span_words().round_down(@slot_words))
+}
+
+fn Pool.clear_run(edit self, edit space: Space) {
+  proved require space.is_settled() and @has_spans(space) and @has_cursor(space)
+  proved require @cursor < @slots_end and not space.has_mark(@cursor)
+  claim space.is_settled() and @is_sound(space) and @has_run(space)
+  claim @spares_others(old space, space) and space.has_objects_of(old space)
+
   @run_end = space.next_marked(@cursor, @slots_end)
+  proof {
+    slots_are_apart(space)
+    span_is_whole(space, @cursor)
+  }
+
   space.words.clear(@cursor, @run_end)
+}
+
+fn Pool.add_span(edit self, edit space: Space) {
+  proved require space.is_settled() and @has_spans(space)
+  claim space.is_settled() and @is_sound(space) and @has_run(space)
+  claim @spares_others(old space, space) and space.has_objects_of(old space)
+
+  proof slots_are_apart(space)
+  address = space.take_pages(@span_pages, space.tag_for(@id), proof_only(@slot_words))
+  proof outer_edges(space.home(address))
+  @spans.push(Span { address })
+  @next_span += 1
+  @enter_span(address)
+  @run_end = @slots_end
 }
 
 // Makes allocation begin again at the first span.

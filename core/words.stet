@@ -36,6 +36,7 @@ pub type Words { cells: List<i32> = [], rows: List<List<u8>> = [] }
 pub spec type Word = value(Int) | stamp(Stamp)
 
 pub spec fn Words.word(self, at: Int) -> Word {
+  opaque
   cell = @cells.get(at) else 0
   if not first_marker <= cell < narrow_end { return :stamp(Stamp(u32.wrap(cell))) }
   :value(if cell >= first_narrow { cell } else { wide_value(@rows, at, cell) })
@@ -94,6 +95,8 @@ pub fn Words.drop_rows(edit self, first_page: Size, end_page: Size) {
   claim every at: Int {
     first_page * page_words <= at < end_page * page_words or @word(at) == (old self).word(at)
   }
+
+  claim every at: Int { @word(at) is :value(_) or @word(at) == (old self).word(at) }
 
   for page in first_page..min(end_page, @rows.size) { @rows[page] = [] }
 }

@@ -22,3 +22,183 @@ spec fn bit_count(bitmap: [u64], from: Int, to: Int) -> Int {
 
   if from >= to { 0 } else { Int(bit_at(bitmap, from)) + bit_count(bitmap, from + 1, to) }
 }
+
+// The span that a page is in. A free page's is all zeros.
+pub spec data Home { first: Int = 0, end: Int = 0, slot_words: Int = 0 }
+
+// Whether a slot starts here, or would if the span were longer.
+spec fn Home.is_edge(self, at: Int) -> Bool {
+  opaque
+
+  claim if result { @slot_words > 0 and at >= @first }
+
+  @slot_words > 0 and at >= @first and (at - @first) % @slot_words == 0
+}
+
+spec fn page_at(pages: [Page], at: Int) -> Page {
+  opaque
+  if 0 <= at < pages.size * page_words { pages[at / page_words] } else { free_page() }
+}
+
+pub spec fn Space.home(self, at: Int) -> Home { page_at(@pages, at).home }
+pub spec fn Space.tag(self, at: Int) -> Tag { page_at(@pages, at).tag }
+pub spec fn Space.rank(self, at: Int) -> u32 { page_at(@pages, at).rank }
+pub spec fn Space.word(self, at: Int) -> Word { @words.word(at) }
+pub spec fn Space.type_at(self, at: Int) -> Int { Int(type_in(@tag(at))) }
+pub spec fn Space.slot_words(self, at: Int) -> Int { @home(at).slot_words }
+pub spec fn Space.is_used(self, at: Int) -> Bool { @slot_words(at) > 0 }
+
+spec fn Space.is_slot(self, at: Int) -> Bool {
+  @home(at).is_edge(at) and at + @slot_words(at) <= @home(at).end
+}
+
+pub spec fn Space.is_object(self, at: Int) -> Bool { @is_used(at) and @word(at) is :stamp(_) }
+
+spec fn is_sound_page(page: Page, at: Int, ranks: [u32]) -> Bool {
+  if page.home.slot_words > 0 {
+    0 < page.home.first <= at < page.home.end <= 1 << 56
+      and ranks.get(Int(type_in(page.tag))) == page.rank
+  } else {
+    page.home == Home {}
+      and page.tag == free_tag
+      and (page.rank == u32.max_value() or ranks.size >= max_types)
+  }
+}
+
+// All the pages of a span agree, so no two spans overlap.
+spec fn are_spans_whole(pages: [Page]) -> Bool {
+  every a: Int {
+    every b: Int {
+      page = page_at(pages, a)
+      if page.home.first <= b < page.home.end {
+        page_at(pages, b).home == page.home and page_at(pages, b).tag == page.tag
+      }
+    }
+  }
+}
+
+spec fn are_sound_pages(pages: [Page], free_pages: BitSet, ranks: [u32]) -> Bool {
+  opaque
+  are_spans_whole(pages)
+    and pages.size > 0
+    and (every at: Int { is_sound_page(page_at(pages, at), at, ranks) })
+    and every page: Int {
+      free_pages.has(page) == (0 < page < pages.size and pages[page].home.slot_words <= 0)
+    }
+}
+
+// A stamp is at the start of a slot, or in a free page whose tag no type has.
+spec fn Space.has_sound_stamps(self) -> Bool {
+  every at: Int {
+    if @word(at) is :stamp(stamp) {
+      if @is_used(at) {
+        @is_slot(at) and birth_of(stamp, @tag(at)) <= @collection_count
+      } else {
+        @ranks.size < max_types
+      }
+    }
+  }
+}
+
+// This holds during a collection too.
+pub spec fn Space.is_sound(self) -> Bool {
+  are_sound_pages(@pages, @free_pages, @ranks)
+    and @has_sound_stamps()
+    and @has_mark(null)
+    and every at: Int { at == null or @is_object(at) or not @has_mark(at) }
+}
+
+// This holds between collections.
+pub spec fn Space.is_settled(self) -> Bool {
+  @is_sound() and every at: Int { @has_mark(at) or not @is_object(at) }
+}
+
+pub spec fn Space.is_same_at(self, other: Space, at: Int) -> Bool {
+  @home(at) == other.home(at) and @tag(at) == other.tag(at) and @word(at) == other.word(at)
+}
+
+pub spec fn Space.has_same_object(self, other: Space, address: Int) -> Bool {
+  @is_same_at(other, address)
+    and every at in address..address + @slot_words(address) { @word(at) == other.word(at) }
+}
+
+// The other space has each of this one's objects, word for word.
+pub spec fn Space.is_part_of(self, other: Space) -> Bool {
+  every address: Int { not @is_object(address) or @has_same_object(other, address) }
+}
+
+pub spec fn Space.has_objects_of(self, before: Space) -> Bool {
+  before.is_part_of(self) and every at: Int { @is_object(at) == before.is_object(at) }
+}
+
+// The only change to the objects is a new one, which is all zeros after its stamp.
+pub spec fn Space.adds_object(self, before: Space, address: Int, id: TypeId) -> Bool {
+  before.is_part_of(self)
+    and not before.is_object(address)
+    and (every at: Int { @is_object(at) == (at == address or before.is_object(at)) })
+    and @tag(address) == @tag_for(id)
+    and @word(address) == :stamp(@stamp)
+    and every at in address + 1..address + @slot_words(address) { @word(at) == :value(0) }
+}
+
+spec fn Pool.owns(self, page: Page) -> Bool {
+  page.home.slot_words == @slot_words and type_in(page.tag) == @id
+}
+
+spec fn Pool.home_of(self, span: Span) -> Home {
+  Home {
+    first: span.address,
+    end: span.address + @span_pages * page_words,
+    slot_words: @slot_words,
+  }
+}
+
+// The pool lists each span of its type and size, once.
+spec fn Pool.lists_spans(self, pages: [Page]) -> Bool {
+  (every span in @spans {
+    page = page_at(pages, span.address)
+    @owns(page) and page.home == @home_of(span) and span.address % page_words == 0
+  })
+    and (every j in 0..@spans.size {
+      every i in 0..j { @spans[i].address != @spans[j].address }
+    })
+    and every at: Int {
+      page = page_at(pages, at)
+      not @owns(page) or any span in @spans { page.home == @home_of(span) }
+    }
+}
+
+pub spec fn Pool.has_spans(self, space: Space) -> Bool {
+  Int(@id) < max_types and @lists_spans(space.pages)
+}
+
+// The cursor is at a slot of one of the pool's spans, unless it has run out of those.
+spec fn Pool.has_cursor(self, space: Space) -> Bool {
+  home = space.home(@cursor)
+  @cursor >= @slots_end
+    or (home.slot_words == @slot_words
+      and space.tag(@cursor) == space.tag_for(@id)
+      and home.is_edge(@cursor)
+      and home.is_edge(@slots_end)
+      and @slots_end <= home.end)
+}
+
+spec fn Pool.has_run(self, space: Space) -> Bool {
+  @cursor < @run_end <= @slots_end
+    and space.home(@cursor).is_edge(@run_end)
+    and every at in @cursor..@run_end { space.word(at) == :value(0) }
+}
+
+pub spec fn Pool.is_sound(self, space: Space) -> Bool {
+  @has_spans(space) and @has_cursor(space) and (@cursor == @run_end or @has_run(space))
+}
+
+// Nothing has changed but this pool's pages, and free ones.
+spec fn Pool.spares_others(self, before: Space, after: Space) -> Bool {
+  before.era == after.era and every at: Int {
+    (was, now) = (page_at(before.pages, at), page_at(after.pages, at))
+    if (before.is_used(at) and not @owns(was)) or (after.is_used(at) and not @owns(now)) {
+      after.is_same_at(before, at)
+    }
+  }
+}

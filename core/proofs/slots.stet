@@ -1,0 +1,56 @@
+// Lemmas on where slots are.
+
+part of space
+
+proof fn edges_are_apart(home: Home, a: Int, b: Int) {
+  about home.is_edge(a), home.is_edge(b)
+  claim if home.is_edge(a) and home.is_edge(b) and a < b { a + home.slot_words <= b }
+
+  unfold home.is_edge(a)
+  unfold home.is_edge(b)
+}
+
+proof fn next_edge(home: Home, at: Int) {
+  claim if home.is_edge(at) { home.is_edge(at + home.slot_words) }
+
+  unfold home.is_edge(at)
+  unfold home.is_edge(at + home.slot_words)
+}
+
+proof fn outer_edges(home: Home) {
+  require 0 < home.slot_words <= home.end - home.first
+
+  spec last = home.end - (home.end - home.first) % home.slot_words
+  claim home.is_edge(home.first) and home.is_edge(last) and home.first < last <= home.end
+
+  unfold home.is_edge(home.first)
+  unfold home.is_edge(last)
+}
+
+proof fn slots_are_apart(space: Space) {
+  require are_sound_pages(space.pages, space.free_pages, space.ranks)
+  claim every a: Int {
+    every at: Int {
+      if space.is_slot(a) and a <= at < a + space.slot_words(a) {
+        space.home(at) == space.home(a)
+          and space.tag(at) == space.tag(a)
+          and (at == a or not space.is_slot(at))
+      }
+    }
+  }
+
+  unfold are_sound_pages(space.pages, space.free_pages, space.ranks)
+}
+
+proof fn span_is_whole(space: Space, address: Int) {
+  require are_sound_pages(space.pages, space.free_pages, space.ranks)
+  require 0 <= address <= 1 << 56
+
+  spec home = space.home(address)
+  claim is_sound_page(page_at(space.pages, address), address, space.ranks)
+  claim every at in home.first..home.end {
+    space.home(at) == home and space.tag(at) == space.tag(address)
+  }
+
+  unfold are_sound_pages(space.pages, space.free_pages, space.ranks)
+}
