@@ -17,6 +17,7 @@ pub fn is_same(a: Space, b: Space) -> Bool {
     era,
     allocated_words,
     starts,
+    starts_before: _,
     free_pages,
     search_starts,
   } = a

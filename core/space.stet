@@ -50,6 +50,8 @@ pub type Space {
   pub readonly allocated_words: Size = 0,
   // This has a bit for each word, which is set where an object starts.
   starts: List<u64>,
+  // What that was as the last collection began.
+  starts_before: ProofOnly<List<u64>> = proof_only([]),
   free_pages: BitSet = BitSet.new(),
   // For each number of pages, no free run of that many starts before this page.
   search_starts: Map<Size, Size> = Map(),
@@ -74,12 +76,17 @@ pub fn Space.new() -> Space {
 pub fn Space.count_collection(edit self) -> Bool {
   // A stamp and an era are never used again, so no new object can be taken for a freed one.
   claim @birth() == (old self).birth() + 1
+  claim @collection_count == old @collection_count + 1
+  claim if (old self).is_settled() { @is_settled() and @is_collecting() }
+  claim every at: Int { @had_mark(at) == @has_mark(at) }
+  claim every pool: Pool { result or pool.is_sound(self) == pool.is_sound(old self) }
 
   if @collection_count == max_collections {
     panic("a heap can be collected 2^39 - 1 times at most")
   }
 
   @collection_count += 1
+  @starts_before = proof_only(@starts)
   @stamp = words.stamp(@collection_count % stamp_count)
   @era = u32((@collection_count / stamp_count) << type_bits)
   @collection_count % stamp_count == 0
@@ -114,17 +121,59 @@ pub inline fn Space.mismatch(self, address: Size, stamp: Stamp, tag: Tag) -> u32
 
 // This visits every page, but only if a type that was already there has a new rank.
 pub fn Space.set_ranks(edit self, take ranks: List<u32>) {
+  proved require @is_settled() and ranks.size >= @ranks.size
+  claim @is_settled() and @ranks == ranks and @has_objects_of(old self)
+  claim every at: Int {
+    @home(at) == (old self).home(at) and @tag(at) == (old self).tag(at)
+  }
+
+  claim every pool: Pool { pool.is_sound(self) or not pool.is_sound(old self) }
+
+  proof slots_are_apart(self)
+  if ranks.size >= max_types { @clear_free_pages() }
+  @rank_pages(ranks)
+}
+
+fn Space.clear_free_pages(edit self) {
+  proved require @is_settled()
+  claim every at: Int {
+    if @is_used(at) { @word(at) == (old self).word(at) } else { @word(at) is :value(_) }
+  }
+
+  proof unfold are_sound_pages(@pages, @free_pages, @ranks)
+  for page in 0..@pages.size {
+    invariant every at: Int {
+      is_cleared = 0 <= at < page * page_words and not @is_used(at)
+      @word(at) == if is_cleared { :value(0) } else { (old self).word(at) }
+    }
+
+    prove every at in page * page_words..(page + 1) * page_words { @home(at) == @pages[page].home }
+    if page == 0 or @free_pages.has(page) {
+      @words.clear(page * page_words, (page + 1) * page_words)
+    }
+  }
+}
+
+fn Space.rank_pages(edit self, take ranks: List<u32>) {
+  proved require are_sound_pages(@pages, @free_pages, @ranks) and ranks.size >= @ranks.size
+  claim are_sound_pages(@pages, @free_pages, @ranks) and @ranks == ranks
+  claim every at: Int {
+    @home(at) == (old self).home(at) and @tag(at) == (old self).tag(at)
+  }
+
   if not ranks.starts_with(@ranks) {
     for edit page in @pages {
       if ranks.get(Int(type_in(page.tag))) is some(rank) { page.rank = rank }
     }
   }
 
-  if ranks.size >= max_types {
-    for page in @free_pages.list() { @words.clear(page * page_words, (page + 1) * page_words) }
+  @ranks = ranks
+  proof unfold are_sound_pages(old @pages, @free_pages, old @ranks)
+  prove every at: Int {
+    @home(at) == (old self).home(at) and @tag(at) == (old self).tag(at)
   }
 
-  @ranks = ranks
+  proof unfold are_sound_pages(@pages, @free_pages, @ranks)
 }
 
 pub inline fn Space.prefetch(self, address: Size) {
@@ -181,12 +230,82 @@ fn Space.clear_marks(edit self, from: Size, end: Size) {
 
 // Clears all but the marked slots. If those are few, it's quicker than a visit to each slot.
 fn Space.clear_gaps(edit self, from: Size, end: Size, slot_words: Size) {
+  proved require @is_sound() and @is_span(from, end, slot_words)
+  claim @has_swept(old self, from, end)
+
+  proof {
+    slots_are_apart(self)
+    span_is_whole(self, from)
+  }
+
   var address = from
   while address < end {
+    invariant address >= from and @has_swept(old self, from, min(address, end))
+    invariant @home(from).is_edge(address) or address >= end
+
     marked = @next_marked(address, end)
+    proof next_edge(@home(from), marked)
     @words.clear(address, marked)
     address = marked + slot_words
   }
+}
+
+fn Space.clear_stamps(edit self, from: Size, end: Size, slot_words: Size) {
+  proved require @is_sound() and @is_span(from, end, slot_words)
+  claim @has_swept(old self, from, end)
+
+  proof {
+    slots_are_apart(self)
+    span_is_whole(self, from)
+    outer_edges(@home(from))
+  }
+
+  var address = from
+  while address < end {
+    invariant @home(from).is_edge(address) and @has_swept(old self, from, min(address, end))
+
+    proof next_edge(@home(from), address)
+    @words.clear_unless(address, @is_marked(address))
+    address += slot_words
+  }
+}
+
+// Frees a span's unmarked objects, and gives it back if that leaves none. Returns how many are
+// left. It only visits the slots if some died and others didn't, to erase the stamps of the dead.
+fn Space.sweep_span(edit self, span: Span, page_count: Size, slot_words: Size) -> Size {
+  spec to = span.address + page_count * page_words
+  proved require @is_collecting() and @is_span(span.address, to, slot_words)
+  proved require span.object_count == bit_count(@starts_before, span.address, to)
+  claim @is_collecting() and @is_part_of(old self)
+  claim every at: Int { span.address <= at < to or @is_same_at(old self, at) }
+  claim every at in span.address..to {
+    if result == 0 {
+      not @is_used(at)
+    } else {
+      @home(at) == (old self).home(at)
+        and @tag(at) == (old self).tag(at)
+        and @is_object(at) == @has_mark(at)
+    }
+  }
+
+  end = span.address + page_count * page_words
+  count = @count_marks(span.address, end)
+  proof {
+    slots_are_apart(self)
+    span_is_whole(self, span.address)
+    none_are_set(@starts, span.address, end)
+    all_are_set(@starts, @starts_before, span.address, end)
+  }
+
+  if count == 0 {
+    @give_back(span.address, page_count)
+  } else if count < span.object_count / 4 {
+    @clear_gaps(span.address, end, slot_words)
+  } else if count < span.object_count {
+    @clear_stamps(span.address, end, slot_words)
+  }
+
+  count
 }
 
 // Finds the lowest run of free pages that's long enough, or else that reaches the space's end.
@@ -260,15 +379,36 @@ fn Space.take_pages(edit self, count: Size, tag: Tag, slot_words: ProofOnly<Int>
 // The stamps can stay in a free page, since its tag no longer matches. But the last type of the
 // last era has the free pages' tag, so they're erased in a heap that has that type.
 fn Space.give_back(edit self, address: Size, count: Size) {
+  spec end = address + count * page_words
+  proved require @is_sound() and @is_span(address, end, @slot_words(address))
+  proved require every at in address..end { not @has_mark(at) }
+  claim @is_sound()
+  claim every at: Int {
+    if address <= at < end { not @is_used(at) } else { @is_same_at(old self, at) }
+  }
+
+  proof span_is_whole(self, address)
   first = address / page_words
   if @ranks.size >= max_types { @words.clear(address, address + count * page_words) }
   @pages[first..first + count].fill(free_page())
   @words.drop_rows(first, first + count)
   _ = @free_pages.add_range(first, first + count)
   @search_starts.clear()
+
+  proof unfold are_sound_pages(old @pages, old @free_pages, @ranks)
+  prove every at: Int {
+    identical(
+      page_at(@pages, at),
+      if address <= at < end { free_page() } else { page_at(old @pages, at) },
+    )
+  }
+
+  prove are_sound_pages(@pages, @free_pages, @ranks) by {
+    unfold are_sound_pages(@pages, @free_pages, @ranks)
+  }
 }
 
-// `object_count` is as of the start of the last collection.
+// `object_count` is only up to date as a collection of the pool begins and ends.
 pub data Span { address: Size, object_count: Size = 0 }
 
 // Slots of one type and size. Allocation goes through the spans in order, a run of free slots at a
@@ -396,41 +536,80 @@ fn Pool.add_span(edit self, edit space: Space) {
 }
 
 // Makes allocation begin again at the first span.
-pub fn Pool.restart(edit self) { (@next_span, @cursor, @run_end, @slots_end) = (0, 0, 0, 0) }
+pub fn Pool.restart(edit self) {
+  claim every space: Space { @is_sound(space) == (old self).has_spans(space) }
+
+  (@next_span, @cursor, @run_end, @slots_end) = (0, 0, 0, 0)
+}
 
 // Begins a collection of this pool. Whatever isn't marked again before `sweep` is freed.
 pub fn Pool.unmark(edit self, edit space: Space) {
+  proved require space.is_sound() and @has_spans(space)
+  proved require every at: Int {
+    not @covers(space, at) or space.has_mark(at) == space.had_mark(at)
+  }
+
+  claim space.is_sound() and @has_spans(space) and @is_counted(space)
+  claim every at: Int {
+    space.has_mark(at) == ((old space).has_mark(at) and not @covers(space, at))
+  }
+
+  proof spans_cover_pool(self, space)
   span_words = @span_words()
-  for edit span in @spans {
-    span.object_count = space.count_marks(span.address, span.address + span_words)
-    space.clear_marks(span.address, span.address + span_words)
+  for done, edit span in @spans {
+    invariant every index, each in @spans {
+      each.address == (old @spans)[index].address
+        and (index >= done
+          or each.object_count
+            == bit_count(space.starts_before, each.address, each.address + span_words))
+    }
+
+    invariant every at: Int {
+      is_done = any index in 0..done { (old self).is_in_span(index, at) }
+      space.has_mark(at) == ((old space).has_mark(at) and not is_done)
+    }
+
+    end = span.address + span_words
+    proof {
+      all_are_set(space.starts, space.starts_before, span.address, end)
+      all_are_set(space.starts_before, space.starts, span.address, end)
+    }
+
+    span.object_count = space.count_marks(span.address, end)
+    space.clear_marks(span.address, end)
   }
 }
 
-// Counts the survivors and gives back the empty spans. It only visits the slots of a span in which
-// some objects died and others didn't, to erase the stamps of the dead.
+// Frees what isn't marked, counts the survivors and gives back the empty spans.
 pub fn Pool.sweep(edit self, edit space: Space) {
-  var survivors = 0
-  (span_words, slot_words) = (@span_words(), @slot_words)
-  @spans.retain(span => {
-    end = span.address + span_words
-    count = space.count_marks(span.address, end)
-    if count == 0 {
-      space.give_back(span.address, @span_pages)
-    } else if count < span.object_count / 4 {
-      space.clear_gaps(span.address, end, slot_words)
-    } else if count < span.object_count {
-      for address in span.address..end by slot_words {
-        space.words.clear_unless(address, space.is_marked(address))
-      }
-    }
+  proved require space.is_collecting() and @has_spans(space) and @is_counted(space)
+  claim space.is_collecting() and @is_sound(space) and @spares_others(old space, space)
+  claim space.is_part_of(old space)
+  claim every at: Int {
+    not @covers(space, at) or space.is_object(at) == space.has_mark(at)
+  }
 
-    survivors += count
-    count > 0
-  })
-
-  @object_count = survivors
+  @sweep_spans(edit space)
+  spec swept = @spans
+  @spans.retain(span => span.object_count > 0)
+  @object_count = @spans.sum(span => span.object_count)
+  proof spans_cover_pool(old self, old space)
+  prove @has_spans(space)
   @restart()
+}
+
+fn Pool.sweep_spans(edit self, edit space: Space) {
+  proved require space.is_collecting() and @has_spans(space) and @is_counted(space)
+  claim space.is_collecting() and space.is_part_of(old space)
+  claim @has_swept(old self, old space, space, @spans.size)
+
+  proof spans_cover_pool(self, space)
+  for done, edit span in @spans {
+    invariant space.is_collecting() and space.is_part_of(old space)
+    invariant @has_swept(old self, old space, space, done)
+
+    span.object_count = space.sweep_span(span, @span_pages, @slot_words)
+  }
 }
 
 // Objects with items share a few slot sizes: each size up to 8 words, and then four to each

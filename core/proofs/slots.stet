@@ -54,3 +54,19 @@ proof fn span_is_whole(space: Space, address: Int) {
 
   unfold are_sound_pages(space.pages, space.free_pages, space.ranks)
 }
+
+proof fn spans_cover_pool(pool: Pool, space: Space) {
+  require are_sound_pages(space.pages, space.free_pages, space.ranks) and pool.has_spans(space)
+  claim every span in pool.spans { 0 < span.address and pool.home_of(span).end <= 1 << 56 }
+  claim every span in pool.spans {
+    every at in span.address..pool.home_of(span).end {
+      pool.covers(space, at) and space.home(at) == pool.home_of(span)
+    }
+  }
+
+  claim every at: Int {
+    not pool.covers(space, at) or any index in 0..pool.spans.size { pool.is_in_span(index, at) }
+  }
+
+  unfold are_sound_pages(space.pages, space.free_pages, space.ranks)
+}

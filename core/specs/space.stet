@@ -202,3 +202,61 @@ spec fn Pool.spares_others(self, before: Space, after: Space) -> Bool {
     }
   }
 }
+
+pub spec fn Space.had_mark(self, at: Int) -> Bool { bit_at(@starts_before, at) }
+
+pub spec fn Space.is_collecting(self) -> Bool {
+  @is_sound() and every at: Int { @had_mark(at) or not @is_object(at) }
+}
+
+spec fn Space.is_span(self, first: Int, end: Int, slot_words: Int) -> Bool {
+  @home(first) == Home { first, end, slot_words }
+    and 0 < slot_words <= end - first
+    and first % page_words == 0
+}
+
+// The unmarked stamps in this range are gone. Nothing else has been written but zeros, and those
+// only inside the range, and outside any marked object.
+spec fn Space.has_swept(self, before: Space, from: Int, to: Int) -> Bool {
+  (every at: Int {
+    @word(at) == before.word(at) or (from <= at < to and @word(at) == :value(0))
+  })
+    and (every at in from..to { @has_mark(at) or @word(at) is :value(_) })
+    and every address: Int {
+      not (before.is_object(address) and @has_mark(address)) or @has_same_object(before, address)
+    }
+}
+
+pub spec fn Pool.covers(self, space: Space, at: Int) -> Bool { @owns(page_at(space.pages, at)) }
+
+spec fn Pool.is_in_span(self, index: Int, at: Int) -> Bool {
+  @spans.get(index) is some(span) and span.address <= at < @home_of(span).end
+}
+
+// Each span knows how many objects it had as the collection began.
+pub spec fn Pool.is_counted(self, space: Space) -> Bool {
+  every span in @spans {
+    span.object_count == bit_count(space.starts_before, span.address, @home_of(span).end)
+  }
+}
+
+// The first `done` spans have been swept, and the rest of the space is as it was.
+spec fn Pool.has_swept(self, unswept: Pool, before: Space, after: Space, done: Int) -> Bool {
+  @spans.size == unswept.spans.size
+    and (every at: Int { unswept.covers(before, at) or after.is_same_at(before, at) })
+    and every index, span in @spans {
+      span.address == unswept.spans[index].address
+        and (index < done or span == unswept.spans[index])
+        and every at in span.address..@home_of(span).end {
+          if index >= done {
+            after.is_same_at(before, at)
+          } else if span.object_count == 0 {
+            not after.is_used(at)
+          } else {
+            after.home(at) == before.home(at)
+              and after.tag(at) == before.tag(at)
+              and after.is_object(at) == after.has_mark(at)
+          }
+        }
+    }
+}
