@@ -1,11 +1,14 @@
 // The objects of one type. A partition is just a set of regions, so partitions can merge without
 // moving or even visiting an object.
+
+part specs/region
+
 import ./forecast { Forecast }
 import ./schema { Layout, TypeId }
 import ./space { Pool, Space }
 
 pub type Region {
-  id: TypeId,
+  pub readonly id: TypeId,
   // A type with items has a pool for each size class up to its largest, and any other has just one.
   pools: List<Pool>,
   // The size of all its objects' slots, whether those objects are live or not.
@@ -14,8 +17,18 @@ pub type Region {
   pub hold_count: Size = 0,
   pub readonly forecast: Forecast = Forecast.new(),
 }
+  claim Int(@id) < schema.max_types and every pool in @pools { pool.id == @id }
+  claim every j in 0..@pools.size {
+    every i in 0..j { @pools[i].slot_words != @pools[j].slot_words }
+  }
 
 pub fn Region.new(id: TypeId, layout: Layout) -> Region {
+  proved require Int(id) < schema.max_types
+  claim result.id == id and result.suits(layout) and result.hold_count == 0
+  claim every memory: Space {
+    result.is_sound(memory) or any at: Int { result.covers(memory, at) }
+  }
+
   Region {
     id,
     pools: if layout.items is :absent { [Pool.new(id, layout.fixed_words)] } else { [] },
@@ -24,19 +37,59 @@ pub fn Region.new(id: TypeId, layout: Layout) -> Region {
 
 // Returns the address of a new slot, for a type that has no items.
 pub inline fn Region.allocate_fixed(edit self, edit memory: Space) -> Size {
+  proved require memory.is_settled() and @is_sound(memory)
+  claim memory.is_settled() and @is_sound(memory)
+  claim memory.adds_object(old memory, result, @id)
+  claim space.spares_other_types(@id, old memory, memory)
+  claim @has_sizes_of(old self) and memory.slot_words(result) == @pools[0].slot_words
+
   @allocate_in(0, edit memory)
 }
 
 // Returns the address of a new slot of at least this size, for a type that has items.
 pub fn Region.allocate_sized(edit self, words: Size, edit memory: Space) -> Size {
+  proved require @has_classes()
+  proved require memory.is_settled() and @is_sound(memory)
+  claim memory.is_settled() and @is_sound(memory)
+  claim memory.adds_object(old memory, result, @id)
+  claim space.spares_other_types(@id, old memory, memory)
+  claim @has_classes() and memory.slot_words(result) >= words
+
   class = space.size_class(words)
-  while @pools.size <= class { @pools.push(Pool.new(@id, space.class_words(@pools.size))) }
+  while @pools.size <= class {
+    invariant @has_classes() and @is_sound(memory)
+
+    @add_class()
+  }
+
   @allocate_in(class, edit memory)
 }
 
+fn Region.add_class(edit self) {
+  proved require @has_classes()
+  claim @has_classes()
+  claim every memory: Space { @is_sound(memory) or not (old self).is_sound(memory) }
+
+  prove every class in 0..@pools.size {
+    space.words_in_class(class) < space.words_in_class(@pools.size)
+  } by {
+    space.classes_grow(class, @pools.size)
+  }
+
+  @pools.push(Pool.new(@id, space.class_words(@pools.size)))
+}
+
 inline fn Region.allocate_in(edit self, pool: Size, edit memory: Space) -> Size {
+  proved require memory.is_settled() and @is_sound(memory)
+  claim memory.is_settled() and @is_sound(memory)
+  claim memory.adds_object(old memory, result, @id)
+  claim space.spares_other_types(@id, old memory, memory)
+  claim @has_sizes_of(old self) and memory.slot_words(result) == @pools[pool].slot_words
+
   @words += @pools[pool].slot_words
-  @pools[pool].allocate(edit memory)
+  address = @pools[pool].allocate(edit memory)
+  proof space.other_pools_are_spared(@pools[pool], old memory, memory)
+  address
 }
 
 pub fn Region.object_count(self) -> Size { @pools.sum(pool => pool.object_count) }
@@ -49,15 +102,64 @@ pub inline fn Region.each_span(self, visit: fn(Size, Size)) {
 }
 
 pub fn Region.restart(edit self) {
+  claim @has_sizes_of(old self)
+  claim every memory: Space { @is_sound(memory) or not (old self).has_spans(memory) }
+
   for edit pool in @pools { pool.restart() }
 }
 
 pub fn Region.unmark(edit self, edit memory: Space) {
-  for edit pool in @pools { pool.unmark(edit memory) }
+  proved require memory.is_sound() and @has_spans(memory)
+  proved require every at: Int {
+    not @covers(memory, at) or memory.has_mark(at) == memory.had_mark(at)
+  }
+
+  claim memory.is_sound() and @is_counted(memory) and @has_sizes_of(old self)
+  claim every at: Int {
+    memory.has_mark(at) == ((old memory).has_mark(at) and not @covers(memory, at))
+  }
+
+  for done, edit pool in @pools {
+    invariant memory.is_sound() and @has_sizes_of(old self)
+    invariant every index, each in @pools {
+      each.id == @id and each.has_spans(memory) and (index >= done or each.is_counted(memory))
+    }
+
+    invariant every at: Int {
+      is_done = any index in 0..done { (old @pools)[index].covers(memory, at) }
+      memory.has_mark(at) == ((old memory).has_mark(at) and not is_done)
+    }
+
+    pool.unmark(edit memory)
+  }
 }
 
 pub fn Region.sweep(edit self, edit memory: Space) {
-  for edit pool in @pools { pool.sweep(edit memory) }
+  proved require memory.is_collecting() and @is_counted(memory)
+  claim memory.is_collecting() and @is_sound(memory) and @has_sizes_of(old self)
+  claim memory.is_part_of(old memory) and space.spares_other_types(@id, old memory, memory)
+  claim every at: Int {
+    not @covers(memory, at) or memory.is_object(at) == memory.has_mark(at)
+  }
+
+  for done, edit pool in @pools {
+    invariant memory.is_collecting() and @has_sizes_of(old self) and @has_spans(memory)
+    invariant memory.is_part_of(old memory) and space.spares_other_types(@id, old memory, memory)
+    invariant every index, each in @pools {
+      each.id == @id and if index < done { each.is_sound(memory) } else { each.is_counted(memory) }
+    }
+
+    invariant every index in 0..done {
+      every at: Int {
+        not (old @pools)[index].covers(memory, at) or memory.is_object(at) == memory.has_mark(at)
+      }
+    }
+
+    spec before = memory
+    pool.sweep(edit memory)
+    proof space.other_pools_are_spared(pool, before, memory)
+  }
+
   survivors = @pools.sum(pool => pool.object_count * pool.slot_words)
   @forecast.record(@words, survivors, memory.allocated_words)
   @words = survivors

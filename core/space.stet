@@ -432,6 +432,7 @@ pub type Pool {
 pub fn Pool.new(id: TypeId, slot_words: Size) -> Pool {
   require slot_words > 0
   claim result.slot_words == slot_words and result.id == id
+  claim result.spans.is_empty() and (result.cursor, result.run_end, result.slots_end) == (0, 0, 0)
 
   var span_pages = slot_words.ceil_div(page_words)
   while span_pages * page_words % slot_words > span_pages * page_words / 8 { span_pages += 1 }
@@ -618,9 +619,9 @@ pub fn size_class(words: Size) -> Size {
   require words > 0
 
   // The slot fits the object, wastes under a quarter, and is the smallest that fits.
-  claim words <= class_words(result)
-  claim 4 * class_words(result) < 5 * words
-  claim result == 0 or class_words(result - 1) < words
+  claim words <= words_in_class(result)
+  claim 4 * words_in_class(result) < 5 * words
+  claim result == 0 or words_in_class(result - 1) < words
 
   if words <= 8 { return words - 1 }
   shift = u64(words - 1).bit_width() - 3
@@ -628,5 +629,7 @@ pub fn size_class(words: Size) -> Size {
 }
 
 pub fn class_words(class: Size) -> Size {
+  claim result == words_in_class(class)
+
   if class < 8 { class + 1 } else { (class % 4 + 5) << (class / 4 - 1) }
 }

@@ -70,3 +70,47 @@ proof fn spans_cover_pool(pool: Pool, space: Space) {
 
   unfold are_sound_pages(space.pages, space.free_pages, space.ranks)
 }
+
+pub proof fn classes_grow(smaller: Int, larger: Int) {
+  require 0 <= smaller < larger
+  decreases larger
+  claim words_in_class(smaller) < words_in_class(larger)
+
+  prove words_in_class(larger - 1) < words_in_class(larger) by {
+    unfold words_in_class(larger - 1)
+    unfold words_in_class(larger)
+    cases larger % 4
+  }
+
+  if smaller < larger - 1 { classes_grow(smaller, larger - 1) }
+}
+
+pub proof fn other_pools_are_spared(pool: Pool, before: Space, after: Space) {
+  require before.is_sound() and pool.spares_others(before, after)
+  claim spares_other_types(pool.id, before, after)
+  claim every other: Pool {
+    if other.slot_words != pool.slot_words { other.is_spared(before, after) }
+  } by {
+    pool_is_spared(other, before, after)
+  }
+}
+
+pub proof fn other_types_are_spared(id: TypeId, before: Space, after: Space) {
+  require before.is_sound() and spares_other_types(id, before, after)
+  claim every pool: Pool {
+    if pool.id != id { pool.is_spared(before, after) }
+  } by {
+    pool_is_spared(pool, before, after)
+  }
+}
+
+proof fn pool_is_spared(pool: Pool, before: Space, after: Space) {
+  require before.is_sound() and before.era == after.era
+  require every at: Int {
+    if pool.covers(before, at) or pool.covers(after, at) { after.is_same_at(before, at) }
+  }
+
+  claim pool.is_spared(before, after)
+
+  span_is_whole(before, pool.cursor)
+}

@@ -194,7 +194,7 @@ pub spec fn Pool.is_sound(self, space: Space) -> Bool {
 }
 
 // Nothing has changed but this pool's pages, and free ones.
-spec fn Pool.spares_others(self, before: Space, after: Space) -> Bool {
+pub spec fn Pool.spares_others(self, before: Space, after: Space) -> Bool {
   before.era == after.era and every at: Int {
     (was, now) = (page_at(before.pages, at), page_at(after.pages, at))
     if (before.is_used(at) and not @owns(was)) or (after.is_used(at) and not @owns(now)) {
@@ -259,4 +259,23 @@ spec fn Pool.has_swept(self, unswept: Pool, before: Space, after: Space, done: I
           }
         }
     }
+}
+
+// Nothing has changed but this type's pages, and free ones.
+pub spec fn spares_other_types(id: TypeId, before: Space, after: Space) -> Bool {
+  before.era == after.era and every at: Int {
+    if (before.is_used(at) and before.type_at(at) != Int(id))
+        or (after.is_used(at) and after.type_at(at) != Int(id)) {
+      after.is_same_at(before, at)
+    }
+  }
+}
+
+pub spec fn words_in_class(class: Int) -> Int {
+  opaque
+  if class < 8 { class + 1 } else { (class % 4 + 5) << (class / 4 - 1) }
+}
+
+pub spec fn Pool.is_spared(self, before: Space, after: Space) -> Bool {
+  (@has_spans(after) or not @has_spans(before)) and (@is_sound(after) or not @is_sound(before))
 }
