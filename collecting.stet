@@ -57,9 +57,7 @@ fn ObjectHeap.collect_closed(edit self, take types: List<TypeId>) -> Collection 
   for id in types {
     region = @regions[Int(id)]
     if region.hold_count == 0 { continue }
-    region.each_span((from, to) => {
-      @roots.each_in(from, to, address => marker.add_root(edit @memory, address))
-    })
+    region.each_span((from, to) => { marker.add_roots(edit @memory, @roots, from, to) })
   }
 
   marker.finish(edit @memory)

@@ -3,6 +3,7 @@
 // It only follows a field whose declared type, or a subtype of that, is being collected. So a cut
 // list isn't even read unless its walls are being collected too.
 import ./access { Access }
+import ./roots { Roots }
 import ./schema { Schema }
 import ./selection { Selection }
 import ./space { Space, type_in }
@@ -42,7 +43,15 @@ pub fn Marker.new(types: Schema, rules: Access, collected: Selection) -> Marker 
   Marker { routes, offsets }
 }
 
-pub inline fn Marker.add_root(edit self, edit memory: Space, address: Size) {
+pub fn Marker.add_roots(edit self, edit memory: Space, roots: Roots, from: Size, to: Size) {
+  var next = from
+  while roots.first_in(next, to) is some(address) {
+    @add_root(edit memory, address)
+    next = address + 1
+  }
+}
+
+inline fn Marker.add_root(edit self, edit memory: Space, address: Size) {
   route = route_at(@routes, memory, address)
   if route.first_field == route.end_field and route.length_at == 0 {
     @traced_objects += Int(not memory.is_marked(address))

@@ -1,22 +1,44 @@
 // How many times the program holds each object. They're kept by address, so a collection only reads
 // those of its own pages.
-import bitset { BitSet }
+import ./bitmap { Bitmap }
 
 pub type Roots {
-  held: BitSet = BitSet.new(),
+  held: Bitmap = Bitmap.new(),
   // An object is seldom held more than once. This counts the holds after the first.
   repeats: Map<Size, Size> = Map(),
 }
+  claim every address, count in @repeats { @held.has(address) and count > 0 }
 
-pub fn Roots.new() -> Roots { Roots {} }
+pub spec fn Roots.count(self, address: Int) -> Int {
+  if @held.has(address) { 1 + (@repeats.get(address) else 0) } else { 0 }
+}
+
+pub fn Roots.new() -> Roots {
+  claim every address: Int { result.count(address) == 0 }
+
+  Roots {}
+}
 
 pub inline fn Roots.add(edit self, address: Size) {
-  if not @held.add(address) { @repeats.get_or_insert(address, 0) += 1 }
+  claim every other: Int {
+    @count(other) == (old self).count(other) + Int(other == address)
+  }
+
+  if address >= @held.size() { @held.grow_to(address + 1) }
+  if @held.is_set(address) { @repeats.get_or_insert(address, 0) += 1 } else { @held.set(address) }
 }
 
 // Returns false if the object wasn't held.
 pub inline fn Roots.remove(edit self, address: Size) -> Bool {
-  (not @repeats.is_empty() and @remove_repeat(address)) or @held.remove(address)
+  claim result == ((old self).count(address) > 0)
+  claim result or identical(self, old self)
+  claim every other: Int {
+    @count(other) == (old self).count(other) - Int(result and other == address)
+  }
+
+  if address >= @held.size() or not @held.is_set(address) { return false }
+  if @repeats.is_empty() or not @remove_repeat(address) { @held.clear(address) }
+  true
 }
 
 fn Roots.remove_repeat(edit self, address: Size) -> Bool {
@@ -26,6 +48,11 @@ fn Roots.remove_repeat(edit self, address: Size) -> Bool {
   true
 }
 
-pub inline fn Roots.each_in(self, from: Size, to: Size, visit: fn(Int)) {
-  @held.each_in(from, to, visit)
+pub inline fn Roots.first_in(self, from: Size, to: Size) -> Size? {
+  claim if result is some(address) { from <= address < to and @count(address) > 0 }
+  claim every address in from..(result else to) { @count(address) == 0 }
+
+  end = min(to, @held.size())
+  address = @held.next_set(from, end)
+  if address < end { address } else { none }
 }

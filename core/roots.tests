@@ -16,7 +16,10 @@ test "an object is a root until it's removed as often as it was added" (steps: L
     }
 
     var visited = List<Int>()
-    roots.each_in(0, 512, address => visited.push(address))
+    while roots.first_in((visited.last() else -1) + 1, 512) is some(address) {
+      visited.push(address)
+    }
+
     expect visited == [62, 63, 64, 65].filter(address => counts[address] > 0)
   }
 }

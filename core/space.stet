@@ -9,9 +9,10 @@
 // the rest, the era, are in the tag. A slot is only reused after a collection, so no two objects
 // ever have all three the same.
 
-part specs/space, proofs/bitmap, proofs/slots
+part specs/space, proofs/slots
 
 import bitset { BitSet }
+import ./bitmap { Bitmap, all_are_set, none_are_set }
 import ./schema { TypeId, max_types, type_bits }
 import ./words { Stamp, Word, Words, page_words, stamp_count }
 
@@ -49,9 +50,9 @@ pub type Space {
   // The size of every slot that has ever been handed out. This is the collector's clock.
   pub readonly allocated_words: Size = 0,
   // This has a bit for each word, which is set where an object starts.
-  starts: List<u64>,
+  starts: Bitmap = Bitmap.new(),
   // What that was as the last collection began.
-  starts_before: ProofOnly<List<u64>> = proof_only([]),
+  starts_before: ProofOnly<Bitmap> = proof_only(Bitmap.new()),
   free_pages: BitSet = BitSet.new(),
   // For each number of pages, no free run of that many starts before this page.
   search_starts: Map<Size, Size> = Map(),
@@ -66,7 +67,8 @@ pub fn Space.new() -> Space {
 
   var first_page = Words.new()
   first_page.grow_to(page_words)
-  var space = Space { words: first_page, starts: List.filled(page_words / 64, 0) }
+  var space = Space { words: first_page }
+  space.starts.grow_to(page_words)
   space.mark(null)
   space
 }
@@ -184,48 +186,13 @@ pub inline fn Space.prefetch(self, address: Size) {
 pub inline fn Space.is_marked(self, address: Int) -> Bool {
   claim result == @has_mark(address)
 
-  ((@starts[address >> 6] >> (address & 63)) & 1) == 1
+  @starts.is_set(address)
 }
 
 pub inline fn Space.mark(edit self, address: Int) {
   claim every at: Int { @has_mark(at) == (at == address or (old self).has_mark(at)) }
 
-  @starts[address >> 6] |= u64(1) << (address & 63)
-}
-
-// Returns the first marked address from `from` on, or `end` if none comes before that.
-fn Space.next_marked(self, from: Size, end: Size) -> Size {
-  claim result == end or (from <= result < end and @has_mark(result))
-  claim every at in from..result { not @has_mark(at) }
-
-  var address = from
-  while address < end {
-    invariant every at in from..address { not @has_mark(at) }
-
-    bits = @starts[address >> 6] >> (address & 63)
-    if bits != 0 { return min(address + bits.trailing_zeros(), end) }
-    address = (address | 63) + 1
-  }
-
-  end
-}
-
-fn Space.count_marks(self, from: Size, end: Size) -> Size {
-  require from % 64 == 0 and end % 64 == 0
-  claim result == bit_count(@starts, from, end)
-
-  marks = @starts[from / 64..end / 64]
-  proof ones_in(@starts, from / 64, end / 64)
-  marks.sum(bits => bits.count_ones())
-}
-
-fn Space.clear_marks(edit self, from: Size, end: Size) {
-  require from % 64 == 0 and end % 64 == 0
-  claim every at: Int {
-    @has_mark(at) == ((old self).has_mark(at) and not from <= at < end)
-  }
-
-  @starts[from / 64..end / 64].fill(0)
+  @starts.set(address)
 }
 
 // Clears all but the marked slots. If those are few, it's quicker than a visit to each slot.
@@ -243,7 +210,7 @@ fn Space.clear_gaps(edit self, from: Size, end: Size, slot_words: Size) {
     invariant address >= from and @has_swept(old self, from, min(address, end))
     invariant @home(from).is_edge(address) or address >= end
 
-    marked = @next_marked(address, end)
+    marked = @starts.next_set(address, end)
     proof next_edge(@home(from), marked)
     @words.clear(address, marked)
     address = marked + slot_words
@@ -275,7 +242,7 @@ fn Space.clear_stamps(edit self, from: Size, end: Size, slot_words: Size) {
 fn Space.sweep_span(edit self, span: Span, page_count: Size, slot_words: Size) -> Size {
   spec to = span.address + page_count * page_words
   proved require @is_collecting() and @is_span(span.address, to, slot_words)
-  proved require span.object_count == bit_count(@starts_before, span.address, to)
+  proved require span.object_count == @starts_before.count(span.address, to)
   claim @is_collecting() and @is_part_of(old self)
   claim every at: Int { span.address <= at < to or @is_same_at(old self, at) }
   claim every at in span.address..to {
@@ -289,7 +256,7 @@ fn Space.sweep_span(edit self, span: Span, page_count: Size, slot_words: Size) -
   }
 
   end = span.address + page_count * page_words
-  count = @count_marks(span.address, end)
+  count = @starts.count_range(span.address, end)
   proof {
     slots_are_apart(self)
     span_is_whole(self, span.address)
@@ -355,12 +322,11 @@ fn Space.take_pages(edit self, count: Size, tag: Tag, slot_words: ProofOnly<Int>
   owner = Page { tag, rank: @ranks[Int(type_in(tag))], home: proof_only(home) }
   @words.grow_to(end)
   @words.clear(address, end)
-  @starts.grow_to(@words.count() / 64, 0)
+  @starts.grow_to(end)
   @pages.grow_to(first + count, owner)
   @pages[first..first + count].fill(owner)
 
   proof unfold are_sound_pages(old @pages, old @free_pages, @ranks)
-  prove every at: Int { bit_at(@starts, at) == bit_at(old @starts, at) }
   prove every at in address..end { page_at(old @pages, at).home.slot_words <= 0 }
   prove every at: Int {
     identical(
@@ -513,7 +479,7 @@ fn Pool.clear_run(edit self, edit space: Space) {
   claim space.is_settled() and @is_sound(space) and @has_run(space)
   claim @spares_others(old space, space) and space.has_objects_of(old space)
 
-  @run_end = space.next_marked(@cursor, @slots_end)
+  @run_end = space.starts.next_set(@cursor, @slots_end)
   proof {
     slots_are_apart(space)
     span_is_whole(space, @cursor)
@@ -562,7 +528,7 @@ pub fn Pool.unmark(edit self, edit space: Space) {
       each.address == (old @spans)[index].address
         and (index >= done
           or each.object_count
-            == bit_count(space.starts_before, each.address, each.address + span_words))
+            == space.starts_before.count(each.address, each.address + span_words))
     }
 
     invariant every at: Int {
@@ -576,8 +542,8 @@ pub fn Pool.unmark(edit self, edit space: Space) {
       all_are_set(space.starts_before, space.starts, span.address, end)
     }
 
-    span.object_count = space.count_marks(span.address, end)
-    space.clear_marks(span.address, end)
+    span.object_count = space.starts.count_range(span.address, end)
+    space.starts.clear_range(span.address, end)
   }
 }
 

@@ -40,7 +40,7 @@ test "slots are zeroed, and never overlap what survived" (seed: u32) {
 
     pools[swept].sweep(edit space)
     expect pools[swept].object_count == objects.count(((index, _)) => index == swept)
-    expect space.starts.sum(bits => bits.count_ones()) == objects.size + 1
+    expect space.starts.count_range(0, space.starts.size()) == objects.size + 1
   }
 
   for (index, address) in objects {

@@ -9,19 +9,7 @@ pub spec fn birth_of(stamp: Stamp, tag: Tag) -> Int {
 
 spec fn Space.birth(self) -> Int { birth_of(@stamp, Tag(@era)) }
 
-spec fn bit_at(bitmap: [u64], at: Int) -> Bool {
-  opaque
-  0 <= at < 64 * bitmap.size and ((bitmap[at / 64] >> (at % 64)) & 1) == 1
-}
-
-pub spec fn Space.has_mark(self, at: Int) -> Bool { bit_at(@starts, at) }
-
-spec fn bit_count(bitmap: [u64], from: Int, to: Int) -> Int {
-  decreases to - from
-  claim result >= 0
-
-  if from >= to { 0 } else { Int(bit_at(bitmap, from)) + bit_count(bitmap, from + 1, to) }
-}
+pub spec fn Space.has_mark(self, at: Int) -> Bool { @starts.has(at) }
 
 // The span that a page is in. A free page's is all zeros.
 pub spec data Home { first: Int = 0, end: Int = 0, slot_words: Int = 0 }
@@ -203,7 +191,7 @@ pub spec fn Pool.spares_others(self, before: Space, after: Space) -> Bool {
   }
 }
 
-pub spec fn Space.had_mark(self, at: Int) -> Bool { bit_at(@starts_before, at) }
+pub spec fn Space.had_mark(self, at: Int) -> Bool { @starts_before.has(at) }
 
 pub spec fn Space.is_collecting(self) -> Bool {
   @is_sound() and every at: Int { @had_mark(at) or not @is_object(at) }
@@ -236,7 +224,7 @@ spec fn Pool.is_in_span(self, index: Int, at: Int) -> Bool {
 // Each span knows how many objects it had as the collection began.
 pub spec fn Pool.is_counted(self, space: Space) -> Bool {
   every span in @spans {
-    span.object_count == bit_count(space.starts_before, span.address, @home_of(span).end)
+    span.object_count == space.starts_before.count(span.address, @home_of(span).end)
   }
 }
 
