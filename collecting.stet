@@ -12,15 +12,23 @@ pub data Collection {
 
 // Keeps an object alive, with all that it leads to, until it's released as often as it was held.
 pub inline fn ObjectHeap.hold(edit self, object: Ref) fails Misuse {
+  claim succeeds == @contains(object)
+  claim if succeeds { @adds_holds(old self, object, 1) } else { identical(self, old self) }
+
   if not @has(object) { fail :freed }
   @roots.add(object.address)
   @regions[Int(object.type_id())].hold_count += 1
+  @holds = proof_only(@holds + [hold_on(object)])
 }
 
 pub inline fn ObjectHeap.release(edit self, object: Ref) fails Misuse {
+  claim succeeds == (@contains(object) and (old @roots).count(object.address) > 0)
+  claim if succeeds { @adds_holds(old self, object, -1) } else { identical(self, old self) }
+
   if not @has(object) { fail :freed }
   if not @roots.remove(object.address) { fail :not_held }
   @regions[Int(object.type_id())].hold_count -= 1
+  @holds = proof_only(@holds.without(@holds.find(hold_on(object)) else never))
 }
 
 // Frees all the garbage of these types, and of every type that could lead to one of them.

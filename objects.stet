@@ -6,6 +6,7 @@ const items_ahead = 4
 
 // Refers to an object, but doesn't keep it alive. Use it only with the heap that it came from.
 pub type Ref { address: Size, stamp: Stamp, tag: Tag }
+  claim words.is_stamp(@stamp)
 
 Ref is Equal
 
@@ -35,6 +36,17 @@ Misuse is Shown {
 
 // Returns an object whose numbers are 0 and whose pointers are empty. It never starts a collection.
 pub inline fn ObjectHeap.allocate(edit self, id: TypeId, length: Size = 0) -> Ref fails Misuse {
+  claim fails == (length > 0 and @types.layouts.get(Int(id))?.items == :absent)
+  claim if fails { identical(self, old self) }
+  claim @keeps_objects_of(old self) and identical(@roots, old @roots)
+  claim if succeeds {
+    @contains(result) and not (old @memory).is_object(result.address)
+  }
+
+  claim if succeeds {
+    result.type_id() == id and @snapshot().length(result.address) == length
+  }
+
   shape = @rules.shape(id)
   edit region = @regions[Int(id)]
   var address: Size = 0
@@ -43,7 +55,13 @@ pub inline fn ObjectHeap.allocate(edit self, id: TypeId, length: Size = 0) -> Re
     address = region.allocate_fixed(edit @memory)
   } else {
     address = region.allocate_sized(length + shape.fixed_words + 1, edit @memory)
-    @memory.words.set(address + shape.fixed_words, length)
+    @memory.store(proof_only(address), address + shape.fixed_words, length)
+  }
+
+  proof {
+    other_regions_are_spared(id, old @memory, @memory)
+    now = Snapshot { types: @types, memory: @memory, roots: @roots }
+    snapshot.objects_stay_sound((old self).snapshot(), now)
   }
 
   Ref { address, stamp: @memory.stamp, tag: @memory.tag_for(id) }
@@ -51,34 +69,77 @@ pub inline fn ObjectHeap.allocate(edit self, id: TypeId, length: Size = 0) -> Re
 
 // Whether the object is still in the heap. Garbage is, until its partition is collected.
 pub inline fn ObjectHeap.has(self, object: Ref) -> Bool {
+  // Only another heap's reference could have a type that isn't declared here.
+  claim if Int(object.type_id()) < @types.layouts.size { result == @contains(object) }
+  claim result
+    == (@memory.word(object.address) == :stamp(object.stamp)
+      and @memory.tag(object.address) == object.tag)
+
+  proof space.page_is_sound(@memory, object.address)
   @memory.mismatch(object.address, object.stamp, object.tag) == 0
 }
 
 pub inline fn ObjectHeap.number(self, object: Ref, field: NumberField) -> Int fails Misuse {
+  spec slot = @types.number_fields[Int(field)]
+  claim Int(field) < @types.number_fields.size
+  claim succeeds == @contains_a(slot.owner, object)
+  claim if succeeds { result == @memory.value(object.address + slot.offset) }
+
+  proof space.objects_are_apart(@memory)
   rule = @rules.number_rule(field)
   @memory.words.get(@field_address(object, rule.owners, rule.offset))
 }
 
 pub inline fn ObjectHeap.set_number(edit self, object: Ref, field: NumberField, value: Int)
     fails Misuse {
+  spec slot = (old @types).number_fields[Int(field)]
+  claim Int(field) < @types.number_fields.size
+  claim succeeds == (old self).contains_a(slot.owner, object)
+  claim if succeeds { @has_stored(old self, object.address + slot.offset, value) }
+  claim if fails { identical(self, old self) }
+
   rule = @rules.number_rule(field)
   address = @field_address(object, rule.owners, rule.offset)
-  @memory.words.set(address, value)
+  @write(proof_only(object.address), address, value)
 }
 
 pub inline fn ObjectHeap.pointer(self, object: Ref, field: PointerField) -> Ref? fails Misuse {
+  spec slot = @types.pointer_fields[Int(field)]
+  claim Int(field) < @types.pointer_fields.size
+  claim succeeds == @contains_a(slot.owner, object)
+  claim if succeeds { @leads_to(object.address + slot.offset, result) }
+
   rule = @rules.pointer_rule(field)
-  @load(@field_address(object, rule.owners, rule.offset))
+  @load(proof_only(object.address), @field_address(object, rule.owners, rule.offset))
 }
 
 pub inline fn ObjectHeap.set_pointer(edit self, object: Ref, field: PointerField, target: Ref?)
     fails Misuse {
+  spec slot = (old @types).pointer_fields[Int(field)]
+  claim Int(field) < @types.pointer_fields.size
+  claim succeeds
+    == ((old self).contains_a(slot.owner, object) and (old self).admits(slot.target, target))
+  claim if succeeds {
+    @has_stored(old self, object.address + slot.offset, target?.address else 0)
+  }
+
+  claim if fails { identical(self, old self) }
+
   rule = @rules.pointer_rule(field)
-  @store(@field_address(object, rule.owners, rule.offset), rule.targets, target)
+  @store(
+    proof_only(object.address),
+    @field_address(object, rule.owners, rule.offset),
+    rule.targets,
+    target,
+  )
 }
 
 // The number of items that the object was allocated with.
 pub inline fn ObjectHeap.length(self, object: Ref) -> Size fails Misuse {
+  claim succeeds == @contains(object)
+  claim if succeeds { result == @snapshot().length(object.address) }
+
+  proof space.objects_are_apart(@memory)
   if not @has(object) { fail :freed }
   shape = @rules.shape(object.type_id())
   if shape.items is :absent {
@@ -89,32 +150,65 @@ pub inline fn ObjectHeap.length(self, object: Ref) -> Size fails Misuse {
 }
 
 pub inline fn ObjectHeap.number_at(self, object: Ref, index: Int) -> Int fails Misuse {
+  claim succeeds == (@has_item(object, index) and @items(object) is :numbers)
+  claim if succeeds { result == @memory.value(@item(object, index)) }
+
+  proof space.objects_are_apart(@memory)
   @memory.words.get(@item_address(object, :numbers, index))
 }
 
 pub inline fn ObjectHeap.set_number_at(edit self, object: Ref, index: Int, value: Int)
     fails Misuse {
+  claim succeeds == ((old self).has_item(object, index) and @items(object) is :numbers)
+  claim if succeeds { @has_stored(old self, @item(object, index), value) }
+  claim if fails { identical(self, old self) }
+
   address = @item_address(object, :numbers, index)
-  @memory.words.set(address, value)
+  @write(proof_only(object.address), address, value)
 }
 
 pub inline fn ObjectHeap.pointer_at(self, object: Ref, index: Int) -> Ref? fails Misuse {
+  claim succeeds == (@has_item(object, index) and @items(object) is :pointers(_))
+  claim if succeeds { @leads_to(@item(object, index), result) }
+
   at = @item_address(object, :pointers, index)
 
   // Items are often read in order, and their targets are usually read next.
   @memory.words.prefetch_target(at + items_ahead)
-  target = try @load(at)
+  target = try @load(proof_only(object.address), at)
   @memory.words.prefetch(target.address)
   target
 }
 
 pub inline fn ObjectHeap.set_pointer_at(edit self, object: Ref, index: Int, target: Ref?)
     fails Misuse {
-  @store(@item_address(object, :pointers, index), @rules.shape(object.type_id()).targets, target)
+  claim succeeds
+    == ((old self).has_item(object, index)
+      and @items(object) is :pointers(declared)
+      and (old self).admits(declared, target))
+  claim if succeeds {
+    @has_stored(old self, @item(object, index), target?.address else 0)
+  }
+
+  claim if fails { identical(self, old self) }
+
+  @store(
+    proof_only(object.address),
+    @item_address(object, :pointers, index),
+    @rules.shape(object.type_id()).targets,
+    target,
+  )
 }
 
 inline fn ObjectHeap.field_address(self, object: Ref, owners: Family, offset: u32) -> Int
     fails Misuse {
+  claim every id, family in @rules.families {
+    family != owners or succeeds == (@contains(object) and @types.is_a(Int(object.type_id()), id))
+  }
+
+  claim if succeeds { result == object.address + offset }
+
+  proof space.page_is_sound(@memory, object.address)
   if not @has(object) { fail :freed }
   if not owners.has(@memory.rank_at(object.address)) { fail :no_such_field }
   object.address + offset
@@ -124,6 +218,17 @@ inline fn ObjectHeap.field_address(self, object: Ref, owners: Family, offset: u3
 // instructions. So the tests here share branches, and leave the rare cases to calls.
 inline fn ObjectHeap.item_address(self, object: Ref, items: access.Items, index: Int) -> Int
     fails Misuse {
+  proved require items is not :absent
+  claim succeeds
+    == (@has_item(object, index) and match @items(object) {
+      :absent => false
+      :numbers => items is :numbers
+      :pointers(_) => items is :pointers
+    })
+
+  claim if succeeds { result == @item(object, index) }
+
+  proof space.objects_are_apart(@memory)
   shape = @rules.shape(object.type_id())
   mismatch = @memory.mismatch(object.address, object.stamp, object.tag)
   if (mismatch | u32(Int(shape.items != items))) != 0 {
@@ -136,18 +241,47 @@ inline fn ObjectHeap.item_address(self, object: Ref, items: access.Items, index:
   length_at + 1 + index
 }
 
-inline fn ObjectHeap.load(self, at: Int) -> Ref? {
+inline fn ObjectHeap.load(self, owner: ProofOnly<Size>, at: Int) -> Ref? {
+  proved require @snapshot().declared(owner, at) is not none
+  claim @leads_to(at, result)
+
+  proof {
+    space.objects_are_apart(@memory)
+    space.objects_are_in_range(@memory)
+  }
+
   address = try @memory.words.get_pointer(at)
   Ref { address, stamp: @memory.words.stamp_at(address), tag: @memory.tag_at(address) }
 }
 
 // There's no barrier here. The tests keep the heap true to the declared types, which already tell
 // the collector all that it needs to know about this pointer.
-inline fn ObjectHeap.store(edit self, at: Int, targets: Family, target: Ref?) fails Misuse {
+inline fn ObjectHeap.store(
+  edit self,
+  owner: ProofOnly<Size>,
+  at: Int,
+  targets: Family,
+  target: Ref?,
+) fails Misuse {
+  spec declared = (old self).snapshot().declared(owner, at)
+  proved require declared is some(id) and @rules.families.get(Int(id)) == targets
+  claim succeeds == (declared is some(id) and (old self).admits(id, target))
+  claim if succeeds { @has_stored(old self, at, target?.address else 0) }
+  claim if fails { identical(self, old self) }
+
   if target is some(object) {
     if not @has(object) { fail :freed }
+    proof space.page_is_sound(@memory, object.address)
     if not targets.has(@memory.rank_at(object.address)) { fail :wrong_target }
   }
 
-  @memory.words.set(at, target?.address else space.null)
+  @write(owner, at, target?.address else space.null)
+}
+
+inline fn ObjectHeap.write(edit self, owner: ProofOnly<Size>, at: Int, value: Int) {
+  proved require @snapshot().can_store(owner, at, value)
+  claim @has_stored(old self, at, value)
+
+  proof space.objects_are_in_range(@memory)
+  @memory.store(owner, at, value)
 }

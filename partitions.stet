@@ -3,15 +3,16 @@
 
 pub module
 
-part objects, collecting, planning
+part objects, collecting, planning, specs/heap
 
 import ./core/access { Access, Family }
 import ./core/closure { Chooser }
 import ./core/ordering { Ordering }
-import ./core/region { Region }
+import ./core/region { Region, other_regions_are_spared }
 import ./core/roots { Roots }
 import ./core/schema { Schema }
 import ./core/selection { Selection }
+import ./core/snapshot { Snapshot }
 import ./core/space { Space, Tag, type_in }
 import ./core/marking { Marker }
 import ./core/words { Stamp }
@@ -46,8 +47,18 @@ pub type ObjectHeap {
   regions: List<Region> = [],
   // The space's `allocated_words` at the last `collect`.
   last_choice_at: Size = 0,
+  holds: ProofOnly<List<Hold>> = proof_only([]),
 }
   claim @types.is_sound() and @rules.follows(@types)
+  claim @memory.is_settled() and has_ranks(@memory, @rules)
+  claim has_regions(@regions, @types) and every region in @regions { region.is_sound(@memory) }
+  claim counts_holds(@regions, @holds) and lists_holds(@holds, @roots, @memory)
+  // No pointer or root leads to a freed object, and no pointer breaks the declared types.
+  claim Snapshot { types: @types, memory: @memory, roots: @roots }.is_sound()
+  // A freed object never comes back, whatever takes its place.
+  claim every pub method {
+    every ref: Ref { @has_freed(ref) or not (old self).has_freed(ref) }
+  }
 
 pub fn ObjectHeap.new(options: Options = Options {}) -> ObjectHeap {
   types = Schema.new()
@@ -64,12 +75,22 @@ pub fn ObjectHeap.new(options: Options = Options {}) -> ObjectHeap {
 // Adds types that may point at each other and at earlier ones, and works out the partitions again.
 // That takes time for every type there is, so declare many in one call. A failure changes nothing.
 pub fn ObjectHeap.declare(edit self, declarations: [Declaration]) fails SchemaError {
+  claim @keeps_objects_of(old self) and identical(@roots, old @roots)
+
+  proof space.objects_are_in_range(@memory)
   @types.declare(declarations)
   @rules = Access.new(@types)
   @memory.set_ranks(@rules.families.map(family => family.first))
+  spec now = Snapshot { types: @types, memory: @memory, roots: @roots }
+  proof snapshot.objects_stay_sound((old self).snapshot(), now)
   @order = Ordering.new(@types)
   @chooser = Chooser.new(@order.sources)
   for id in @regions.size..@types.layouts.size {
+    invariant @regions.size == id and counts_holds(@regions, @holds)
+    invariant every index, region in @regions {
+      Int(region.id) == index and region.suits(@types.layouts[index]) and region.is_sound(@memory)
+    }
+
     @regions.push(Region.new(TypeId(id), @types.layouts[id]))
   }
 }

@@ -5,7 +5,18 @@ import ./tests/houses
 // A graph can't be compared with ==, so the ordering is compared by its edges.
 fn is_same(a: ObjectHeap, b: ObjectHeap) -> Bool {
   // This names every field, so that a new one can't be left out.
-  ObjectHeap { options, types, rules, order, chooser, memory, roots, regions, last_choice_at } = a
+  ObjectHeap {
+    options,
+    types,
+    rules,
+    order,
+    chooser,
+    memory,
+    roots,
+    regions,
+    last_choice_at,
+    holds: _,
+  } = a
 
   (options, types, chooser, regions) == (b.options, b.types, b.chooser, b.regions)
     and space.is_same(memory, b.memory)

@@ -85,6 +85,7 @@ pub fn Schema.declare(edit self, declarations: [Declaration]) fails SchemaError 
   proved require @is_sound()
   claim @is_sound() and @extends(old self)
   claim if fails { identical(self, Schema { ..old self, ids: @ids }) }
+  claim if succeeds { @layouts.size == old @layouts.size + declarations.size }
   claim (fails :too_many_types) == (old @layouts.size + declarations.size > 1 << 24)
 
   if @layouts.size + declarations.size > max_types { fail :too_many_types }
@@ -105,6 +106,7 @@ fn Schema.add_types(edit self, declarations: [Declaration]) fails SchemaError {
   proved require @is_sound()
   claim @extends(old self)
   claim if succeeds { @is_sound() }
+  claim if succeeds { @layouts.size == old @layouts.size + declarations.size }
 
   // The names go in first, since a field may point at a type that comes later.
   for declaration in declarations {
@@ -124,6 +126,7 @@ fn Schema.add_layout(edit self, declaration: Declaration) fails SchemaError {
   proved require @is_sound()
   claim @extends(old self)
   claim if succeeds { @is_sound() }
+  claim if succeeds { @layouts.size == old @layouts.size + 1 }
 
   owner = TypeId(@layouts.size)
   var layout = Layout { name: declaration.name }

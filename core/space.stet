@@ -118,6 +118,10 @@ pub inline fn Space.rank_at(self, address: Size) -> u32 {
 // This is 0 if the object is there. It's a number so that a caller can add a test of its own, and
 // still take only one branch.
 pub inline fn Space.mismatch(self, address: Size, stamp: Stamp, tag: Tag) -> u32 {
+  claim if words.is_stamp(stamp) {
+    (result == 0) == (@word(address) == :stamp(stamp) and @tag(address) == tag)
+  }
+
   (u32(@words.stamp_at(address)) ^ u32(stamp)) | (u32(@tag_at(address)) ^ u32(tag))
 }
 
@@ -176,6 +180,31 @@ fn Space.rank_pages(edit self, take ranks: List<u32>) {
   }
 
   proof unfold are_sound_pages(@pages, @free_pages, @ranks)
+}
+
+// Writes one of an object's words, other than its stamp.
+pub inline fn Space.store(edit self, object: ProofOnly<Size>, at: Int, value: Int) {
+  proved require @is_settled() and @is_object(object) and object < at < object + @slot_words(object)
+  claim @is_settled() and @has_stored(old self, at, value)
+  claim every address: Int { @is_object(address) == (old self).is_object(address) }
+  claim every address: Int {
+    address == object or not @is_object(address) or (old self).has_same_object(self, address)
+  }
+
+  claim every pool: Pool { pool.is_spared(old self, self) }
+
+  proof {
+    slots_are_apart(self)
+    objects_are_apart(self)
+  }
+
+  prove every pool: Pool {
+    if pool.is_sound(self) { not pool.cursor <= at < pool.run_end }
+  } by {
+    span_is_whole(self, pool.cursor)
+  }
+
+  @words.set(at, value)
 }
 
 pub inline fn Space.prefetch(self, address: Size) {

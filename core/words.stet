@@ -19,6 +19,8 @@ const row_stride = 5
 // The stamps are the half of the cells' range that's left.
 pub const stamp_count = 1 << 31
 
+type WideSize = Size where it > 0
+
 pub type Stamp = distinct u32
 
 pub spec fn is_stamp(cell: Stamp) -> Bool { narrow_end <= u32(cell) < narrow_end + stamp_count }
@@ -37,6 +39,9 @@ pub spec type Word = value(Int) | stamp(Stamp)
 
 pub spec fn Words.word(self, at: Int) -> Word {
   opaque
+
+  claim if result is :value(value) { Int.min_value() <= value <= Int.max_value() }
+
   cell = @cells.get(at) else 0
   if not first_marker <= cell < narrow_end { return :stamp(Stamp(u32.wrap(cell))) }
   :value(if cell >= first_narrow { cell } else { wide_value(@rows, at, cell) })
@@ -132,7 +137,7 @@ pub inline fn Words.get_size(self, at: Int) -> Size {
 
 // Reads an address, which is none if it's 0.
 pub inline fn Words.get_pointer(self, at: Int) -> Size? {
-  claim if @word(at) is :value(value) and value >= 0 { (result else 0) == value }
+  claim if @word(at) is :value(value) and value >= 0 { (result else 0) == value and result != 0 }
 
   cell = @cells[at]
   if cell > 0 { Size(cell) } else if cell == 0 { none } else { get_wide_size(@rows, at, cell) }
@@ -173,7 +178,9 @@ simd fn get_wide(rows: [List<u8>], at: Int, marker: i32) -> Int {
   Int.wrap((high << marker_bits) | u64(marker - first_marker))
 }
 
-simd fn get_wide_size(rows: [List<u8>], at: Int, marker: i32) -> Size { get_wide(rows, at, marker) }
+simd fn get_wide_size(rows: [List<u8>], at: Int, marker: i32) -> WideSize {
+  get_wide(rows, at, marker)
+}
 
 simd fn is_wide_above(rows: [List<u8>], at: Int, cell: i32, index: Int) -> Bool {
   cell < 0 and index < get_wide(rows, at, cell)

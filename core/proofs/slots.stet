@@ -114,3 +114,41 @@ proof fn pool_is_spared(pool: Pool, before: Space, after: Space) {
 
   span_is_whole(before, pool.cursor)
 }
+
+pub proof fn objects_are_apart(space: Space) {
+  require space.is_sound()
+  claim every address: Int {
+    every at: Int {
+      if space.is_object(address) and address < at < address + space.slot_words(address) {
+        space.word(at) is :value(_)
+      }
+    }
+  }
+
+  slots_are_apart(space)
+}
+
+pub proof fn page_is_sound(space: Space, at: Size) {
+  require space.is_sound()
+  claim if space.is_used(at) {
+    at != null and space.ranks.get(space.type_at(at)) == space.rank(at)
+  } else {
+    space.word(at) is :value(_)
+      or (space.type_at(at) >= space.ranks.size and space.rank(at) == u32.max_value())
+  }
+
+  span_is_whole(space, at)
+}
+
+pub proof fn objects_are_in_range(space: Space) {
+  require space.is_sound()
+  claim every at: Int {
+    if space.is_used(at) { at > 0 and space.type_at(at) < space.ranks.size }
+  }
+
+  claim every at: Int {
+    if space.is_object(at) { at + space.slot_words(at) <= 1 << 56 }
+  }
+
+  unfold are_sound_pages(space.pages, space.free_pages, space.ranks)
+}

@@ -267,3 +267,14 @@ pub spec fn words_in_class(class: Int) -> Int {
 pub spec fn Pool.is_spared(self, before: Space, after: Space) -> Bool {
   (@has_spans(after) or not @has_spans(before)) and (@is_sound(after) or not @is_sound(before))
 }
+
+pub spec fn Space.value(self, at: Int) -> Int {
+  if @word(at) is :value(value) { value } else { 0 }
+}
+
+pub spec fn Space.has_stored(self, before: Space, at: Int, value: Int) -> Bool {
+  @words.count() == before.words.count()
+    and identical(self, Space { ..before, words: @words })
+    and @word(at) == :value(value)
+    and every other: Int { other == at or @word(other) == before.word(other) }
+}

@@ -1,0 +1,61 @@
+// What the heap holds at one moment: its objects, their pointers, and what the roots lead to. Only
+// the claims use this. It goes by the declared layouts, and knows nothing of ranks or partitions.
+
+part proofs/snapshot
+
+import ./roots { Roots }
+import ./schema { Schema, TypeId }
+import ./space { Space, null }
+
+pub spec data Snapshot { types: Schema, memory: Space, roots: Roots }
+
+pub spec fn Snapshot.length(self, address: Int) -> Int {
+  layout = @types.layouts.get(@memory.type_at(address)) else return 0
+  if layout.items is :absent { 0 } else { @memory.value(address + layout.fixed_words) }
+}
+
+// Where an object's items begin, or else where it ends.
+pub spec fn Snapshot.first_item(self, address: Int) -> Int {
+  layout = @types.layouts.get(@memory.type_at(address)) else return address
+  address + layout.fixed_words + Int(layout.items is not :absent)
+}
+
+pub spec fn Snapshot.end(self, address: Int) -> Int { @first_item(address) + @length(address) }
+
+// The declared type of the word at `at`, if that's one of this object's pointers.
+pub spec fn Snapshot.declared(self, address: Int, at: Int) -> TypeId? {
+  layout = try @types.layouts.get(@memory.type_at(address))
+  is_inside = @memory.is_object(address) and address < at < @end(address)
+  if is_inside { layout.target_at(at - address) } else { none }
+}
+
+// An object fits its slot, and each of its pointers is empty or leads to an object of a type that's
+// allowed there. That's true of garbage too.
+pub spec fn Snapshot.is_sound_object(self, address: Int) -> Bool {
+  @memory.type_at(address) < @types.layouts.size
+    and @length(address) >= 0
+    and @end(address) <= address + @memory.slot_words(address)
+    and every at: Int {
+      if @declared(address, at) is some(declared) { @allows(declared, @memory.value(at)) }
+    }
+}
+
+pub spec fn Snapshot.allows(self, declared: TypeId, target: Int) -> Bool {
+  target == null
+    or (@memory.is_object(target) and @types.is_a(@memory.type_at(target), Int(declared)))
+}
+
+pub spec fn Snapshot.is_sound(self) -> Bool {
+  every address: Int {
+    if @memory.is_object(address) { @is_sound_object(address) } else { @roots.count(address) == 0 }
+  }
+}
+
+// The word is one of the object's fields or items, and the value suits it.
+pub spec fn Snapshot.can_store(self, address: Int, at: Int, value: Int) -> Bool {
+  layout = @types.layouts.get(@memory.type_at(address)) else return false
+  @memory.is_object(address)
+    and address < at < @end(address)
+    and at != address + layout.fixed_words
+    and if @declared(address, at) is some(declared) { @allows(declared, value) } else { true }
+}

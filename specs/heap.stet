@@ -1,0 +1,88 @@
+// The terms that the heap's claims use. core/snapshot.stet has those for objects and pointers.
+
+part of partitions
+
+spec fn ObjectHeap.snapshot(self) -> Snapshot {
+  Snapshot { types: @types, memory: @memory, roots: @roots }
+}
+
+spec fn ObjectHeap.contains(self, object: Ref) -> Bool {
+  @memory.is_used(object.address)
+    and @memory.word(object.address) == :stamp(object.stamp)
+    and @memory.tag(object.address) == object.tag
+}
+
+// It was made before some collection, and isn't here now.
+spec fn ObjectHeap.has_freed(self, object: Ref) -> Bool {
+  not @contains(object) and space.birth_of(object.stamp, object.tag) < @memory.collection_count
+}
+
+spec fn ObjectHeap.contains_a(self, declared: TypeId, object: Ref) -> Bool {
+  @contains(object) and @types.is_a(Int(object.type_id()), Int(declared))
+}
+
+// Each earlier object is still here, word for word.
+spec fn ObjectHeap.keeps_objects_of(self, before: ObjectHeap) -> Bool {
+  before.memory.is_part_of(@memory)
+}
+
+spec fn has_ranks(memory: Space, rules: Access) -> Bool {
+  memory.ranks.size == rules.families.size
+    and every id, family in rules.families { memory.ranks[id] == family.first }
+}
+
+spec fn has_regions(regions: [Region], types: Schema) -> Bool {
+  regions.size == types.layouts.size
+    and every id, region in regions { Int(region.id) == id and region.suits(types.layouts[id]) }
+}
+
+spec data Hold { address: Int, id: Int }
+
+// A region that counts no holds has no roots.
+spec fn counts_holds(regions: [Region], holds: [Hold]) -> Bool {
+  (every id, region in regions { region.hold_count == holds.count(hold => hold.id == id) })
+    and every hold in holds { hold.id < regions.size }
+}
+
+spec fn lists_holds(holds: [Hold], roots: Roots, memory: Space) -> Bool {
+  every address: Int {
+    roots.count(address) <= holds.count_of(Hold { address, id: memory.type_at(address) })
+  }
+}
+
+spec fn ObjectHeap.admits(self, declared: TypeId, target: Ref?) -> Bool {
+  if target is some(object) { @contains_a(declared, object) } else { true }
+}
+
+spec fn ObjectHeap.items(self, object: Ref) -> schema.Items {
+  @types.layouts.get(Int(object.type_id()))?.items else :absent
+}
+
+spec fn ObjectHeap.has_item(self, object: Ref, index: Int) -> Bool {
+  @contains(object) and 0 <= index < @snapshot().length(object.address)
+}
+
+spec fn ObjectHeap.item(self, object: Ref, index: Int) -> Int {
+  @snapshot().first_item(object.address) + index
+}
+
+// The word at `at` is a pointer to this target, which hasn't been freed.
+spec fn ObjectHeap.leads_to(self, at: Int, target: Ref?) -> Bool {
+  @memory.value(at) == (target?.address else space.null)
+    and if target is some(object) { @contains(object) } else { true }
+}
+
+// One word has a new value, and nothing else in the heap has changed.
+spec fn ObjectHeap.has_stored(self, before: ObjectHeap, at: Int, value: Int) -> Bool {
+  identical(self, ObjectHeap { ..before, memory: @memory })
+    and @memory.has_stored(before.memory, at, value)
+}
+
+spec fn hold_on(object: Ref) -> Hold { Hold { address: object.address, id: Int(object.type_id()) } }
+
+spec fn ObjectHeap.adds_holds(self, before: ObjectHeap, object: Ref, count: Int) -> Bool {
+  identical(@memory, before.memory) and every address: Int {
+    @roots.count(address)
+      == before.roots.count(address) + if address == object.address { count } else { 0 }
+  }
+}
