@@ -61,7 +61,8 @@ fn ObjectHeap.collect_closed(edit self, take types: List<TypeId>) -> Collection 
 
   for id in types { @regions[Int(id)].unmark(edit @memory) }
 
-  var marker = Marker.new(@types, @rules, selection)
+  spec trace = Trace { heap: (old self).snapshot(), ids: types }
+  var marker = Marker.new(@types, @rules, selection, proof_only(trace))
   for id in types {
     region = @regions[Int(id)]
     if region.hold_count == 0 { continue }

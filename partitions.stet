@@ -14,7 +14,7 @@ import ./core/schema { Schema }
 import ./core/selection { Selection }
 import ./core/snapshot { Snapshot }
 import ./core/space { Space, Tag, type_in }
-import ./core/marking { Marker }
+import ./core/marking { Marker, Trace }
 import ./core/words { Stamp }
 
 pub type Content = schema.Content

@@ -2,11 +2,15 @@
 //
 // It only follows a field whose declared type, or a subtype of that, is being collected. So a cut
 // list isn't even read unless its walls are being collected too.
+
+part specs/marking, proofs/marking
+
 import ./access { Access }
 import ./roots { Roots }
-import ./schema { Schema }
+import ./schema { Layout, Schema, TypeId, is_in }
 import ./selection { Selection }
-import ./space { Space, type_in }
+import ./snapshot { Snapshot }
+import ./space { Space, null, type_in }
 
 const prefetch_depth = 16
 
@@ -24,47 +28,109 @@ pub type Marker {
   // These are marked, but their pointers haven't been followed yet.
   pending: List<Size> = [],
   pub readonly traced_objects: Size = 0,
+  pub readonly trace: ProofOnly<Trace>,
 }
+  claim @trace.has_routes(@routes, @offsets)
 
-pub fn Marker.new(types: Schema, rules: Access, collected: Selection) -> Marker {
+pub fn Marker.new(
+  types: Schema,
+  rules: Access,
+  collected: Selection,
+  trace: ProofOnly<Trace>,
+) -> Marker {
+  proved require trace.is_sound()
+    and identical(trace.heap.types, types)
+    and trace.ids == collected.ids
+  proved require rules.follows(types) and collected.follows(rules)
+  claim identical(result.trace, trace) and result.pending.is_empty()
+
   var routes = List.filled(rules.families.size, Route {}), offsets = List<u32>()
-  for id in collected.ids {
-    edit route = routes[Int(id)]
-    route.first_field = u32(offsets.size)
-    for slot in types.layout(id).pointers {
-      if collected.has_any(rules.family(slot.target)) { offsets.push(slot.offset) }
+  for done, id in collected.ids {
+    invariant every other, route in routes {
+      not is_in(collected.ids[..done], other)
+        or trace.has_route(types.layouts[other], route, offsets)
     }
 
-    route.end_field = u32(offsets.size)
-    shape = rules.shape(id)
-    if collected.has_any(shape.targets) { route.length_at = shape.fixed_words }
+    routes[Int(id)] = add_route(edit offsets, id, types, rules, collected, trace)
   }
 
-  Marker { routes, offsets }
+  Marker { routes, offsets, trace }
+}
+
+fn add_route(
+  edit offsets: List<u32>,
+  id: TypeId,
+  types: Schema,
+  rules: Access,
+  collected: Selection,
+  trace: ProofOnly<Trace>,
+) -> Route {
+  proved require identical(trace.heap.types, types) and trace.ids == collected.ids
+  proved require rules.follows(types) and collected.follows(rules)
+  claim (old offsets).is_prefix_of(offsets)
+  claim types.layouts.get(Int(id)) is some(layout) and trace.has_route(layout, result, offsets)
+
+  first_field = u32(offsets.size)
+  pointers = types.layout(id).pointers
+  for done, slot in pointers {
+    invariant (old offsets).is_prefix_of(offsets)
+    invariant every index in first_field..offsets.size {
+      any each in pointers { each.offset == offsets[index] }
+    }
+
+    invariant every each in pointers[..done] {
+      not types.admits_any(each.target, trace.ids)
+        or any index in first_field..offsets.size { offsets[index] == each.offset }
+    }
+
+    if collected.has_any(rules.family(slot.target)) { offsets.push(slot.offset) }
+  }
+
+  shape = rules.shape(id)
+  length_at = if collected.has_any(shape.targets) { shape.fixed_words } else { 0 }
+  Route { first_field, end_field: u32(offsets.size), length_at }
 }
 
 pub fn Marker.add_roots(edit self, edit memory: Space, roots: Roots, from: Size, to: Size) {
+  proved require @is_under_way(memory) and identical(roots, @trace.heap.roots)
+  claim @is_under_way(memory) and memory.keeps_marks_of(old memory)
+  claim every address in from..to { memory.has_mark(address) or roots.count(address) == 0 }
+
   var next = from
   while roots.first_in(next, to) is some(address) {
+    invariant @is_under_way(memory) and memory.keeps_marks_of(old memory)
+    invariant every passed in from..next { memory.has_mark(passed) or roots.count(passed) == 0 }
+
     @add_root(edit memory, address)
     next = address + 1
   }
 }
 
 inline fn Marker.add_root(edit self, edit memory: Space, address: Size) {
+  proved require @is_under_way(memory) and @trace.heap.roots.count(address) > 0
+  claim @is_under_way(memory) and memory.keeps_marks_of(old memory) and memory.has_mark(address)
+
+  proof snapshot.root_is_reachable(@trace.heap, address)
   route = route_at(@routes, memory, address)
   if route.first_field == route.end_field and route.length_at == 0 {
+    proof if @trace.collects(address) {
+      route_is_enough(@trace, @routes, @offsets, memory, address)
+    }
+
     @traced_objects += Int(not memory.is_marked(address))
     memory.mark(address)
   } else {
-    reach(edit memory, address, edit @pending)
+    reach(edit memory, address, edit @pending, @trace)
     if @pending.size == root_batch { @finish(edit memory) }
   }
 }
 
 // Marks all that the roots so far lead to.
 pub fn Marker.finish(edit self, edit memory: Space) {
-  @traced_objects += drain(@routes, @offsets, edit memory, edit @pending)
+  proved require @is_under_way(memory)
+  claim @is_under_way(memory) and @trace.is_drained(memory) and memory.keeps_marks_of(old memory)
+
+  @traced_objects += drain(@routes, @offsets, edit memory, edit @pending, @trace)
 }
 
 // Returns how many objects it scanned. Each waits in a short queue while it's fetched, so that
@@ -74,22 +140,38 @@ simd fn drain(
   offsets: [u32],
   edit memory: Space,
   edit pending: List<Size>,
+  trace: ProofOnly<Trace>,
 ) -> Size {
+  proved require trace.has_routes(routes, offsets) and trace.is_under_way(memory, pending, [])
+  claim trace.is_drained(memory) and pending.is_empty() and memory.keeps_marks_of(old memory)
+
   var queue = [Size(0); prefetch_depth], queued: Size = 0, scanned: Size = 0
+  spec var waiting: List<Size> = []
   loop {
+    invariant trace.is_under_way(memory, pending, waiting) and memory.keeps_marks_of(old memory)
+    invariant is_queue_of(waiting, queue, scanned, queued)
+
     while queued - scanned < prefetch_depth and pending.pop() is some(address) {
+      invariant trace.is_under_way(memory, pending, waiting)
+      invariant is_queue_of(waiting, queue, scanned, queued)
+
       memory.prefetch(address)
       queue[queued % prefetch_depth] = address
       queued += 1
+      spec waiting = waiting + [address]
     }
 
     if scanned == queued { return scanned }
-    scan(routes, offsets, edit memory, queue[scanned % prefetch_depth], edit pending)
+    prove waiting[0] == queue[scanned % prefetch_depth]
+    scan(routes, offsets, edit memory, queue[scanned % prefetch_depth], edit pending, trace)
     scanned += 1
+    spec waiting = waiting[1..]
   }
 }
 
 inline fn route_at(routes: [Route], memory: Space, address: Size) -> Route {
+  claim routes.get(memory.type_at(address)) == result
+
   routes[Int(type_in(memory.tag_at(address)))]
 }
 
@@ -99,22 +181,50 @@ inline fn scan(
   edit memory: Space,
   address: Size,
   edit pending: List<Size>,
+  trace: ProofOnly<Trace>,
 ) {
+  // No object outside the collection is scanned, and no garbage is.
+  proved require trace.collects(address) and trace.heap.is_reachable(address)
+  proved require trace.has_routes(routes, offsets) and trace.allows(memory)
+  claim trace.advances(old memory, old pending, memory, pending)
+  claim trace.has_scanned(memory, address)
+
+  proof route_is_safe(trace, routes, offsets, address)
   route = route_at(routes, memory, address)
-  for offset in offsets[route.first_field..route.end_field] {
-    reach(edit memory, memory.words.get_size(address + offset), edit pending)
+  for done, offset in offsets[route.first_field..route.end_field] {
+    invariant trace.advances(old memory, old pending, memory, pending)
+    invariant every index in route.first_field..route.first_field + done {
+      memory.has_mark(memory.value(address + offsets[index]))
+    }
+
+    reach(edit memory, memory.words.get_size(address + offset), edit pending, trace)
   }
 
   if route.length_at > 0 {
     first = address + route.length_at + 1
+    spec after_fields = memory
     for at in first..first + memory.words.get_size(first - 1) {
-      reach(edit memory, memory.words.get_size(at), edit pending)
+      invariant trace.advances(old memory, old pending, memory, pending)
+      invariant memory.keeps_marks_of(after_fields)
+      invariant every passed in first..at { memory.has_mark(memory.value(passed)) }
+
+      reach(edit memory, memory.words.get_size(at), edit pending, trace)
     }
   }
+
+  proof route_is_enough(trace, routes, offsets, memory, address)
 }
 
 // An empty pointer, and any object outside the collection, is marked already.
-inline fn reach(edit memory: Space, address: Size, edit pending: List<Size>) {
+inline fn reach(
+  edit memory: Space,
+  address: Size,
+  edit pending: List<Size>,
+  trace: ProofOnly<Trace>,
+) {
+  proved require trace.is_sound() and trace.allows(memory) and trace.may_reach(address)
+  claim trace.advances(old memory, old pending, memory, pending) and memory.has_mark(address)
+
   if not memory.is_marked(address) {
     memory.mark(address)
     pending.push(address)

@@ -59,3 +59,22 @@ pub spec fn Snapshot.can_store(self, address: Int, at: Int, value: Int) -> Bool 
     and at != address + layout.fixed_words
     and if @declared(address, at) is some(declared) { @allows(declared, value) } else { true }
 }
+
+pub spec fn Snapshot.points_to(self, from: Int, to: Int) -> Bool {
+  to != null and any at: Int { @declared(from, at) is not none and @memory.value(at) == to }
+}
+
+// A held object leads here by at most this many pointers, through objects of any type.
+pub spec fn Snapshot.is_within(self, steps: Int, address: Int) -> Bool {
+  decreases max(steps, 0)
+
+  @roots.count(address) > 0
+    or (steps > 0 and any from: Int { @is_within(steps - 1, from) and @points_to(from, address) })
+}
+
+pub spec data Steps { count: Int }
+
+pub spec fn Snapshot.is_reachable(self, address: Int) -> Bool {
+  opaque
+  any steps: Steps { steps.count >= 0 and @is_within(steps.count, address) }
+}

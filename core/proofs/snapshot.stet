@@ -52,3 +52,28 @@ pub proof fn objects_stay_sound(before: Snapshot, after: Snapshot) {
     object_stays_sound(before, after, address)
   }
 }
+
+pub proof fn root_is_reachable(heap: Snapshot, address: Int) {
+  require heap.roots.count(address) > 0
+  claim heap.is_reachable(address)
+
+  reachable_by(heap, Steps { count: 0 }, address)
+}
+
+pub proof fn target_is_reachable(heap: Snapshot, from: Int, to: Int) {
+  require 0 <= from <= 1 << 56
+  claim if heap.is_reachable(from) and heap.points_to(from, to) { heap.is_reachable(to) }
+
+  prove every steps: Steps {
+    if steps.count >= 0 and heap.is_within(steps.count, from) and heap.points_to(from, to) {
+      heap.is_reachable(to)
+    }
+  } by {
+    reachable_by(heap, Steps { count: steps.count + 1 }, to)
+  }
+}
+
+proof fn reachable_by(heap: Snapshot, steps: Steps, address: Int) {
+  require steps.count >= 0 and heap.is_within(steps.count, address)
+  claim heap.is_reachable(address)
+}

@@ -278,3 +278,11 @@ pub spec fn Space.has_stored(self, before: Space, at: Int, value: Int) -> Bool {
     and @word(at) == :value(value)
     and every other: Int { other == at or @word(other) == before.word(other) }
 }
+
+pub spec fn Space.has_words_of(self, before: Space) -> Bool {
+  identical(@words, before.words) and identical(@pages, before.pages)
+}
+
+pub spec fn Space.keeps_marks_of(self, before: Space) -> Bool {
+  every at: Int { @has_mark(at) or not before.has_mark(at) }
+}
