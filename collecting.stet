@@ -33,14 +33,14 @@ pub inline fn ObjectHeap.release(edit self, object: Ref) fails Misuse {
 
 // Frees all the garbage of these types, and of every type that could lead to one of them.
 pub fn ObjectHeap.collect_types(edit self, types: [TypeId]) -> ignorable Collection {
-  claim @types.is_closed(result.types)
+  claim @has_collected(old self, result.types)
 
   @collect_closed(@order.types_in(@order.with_sources(types)))
 }
 
 // Frees all the garbage in the heap.
 pub fn ObjectHeap.collect_all(edit self) -> ignorable Collection {
-  claim @types.is_closed(result.types)
+  claim @has_collected(old self, result.types)
 
   @collect_closed(@order.members.flat_map(members => members))
 }
@@ -48,38 +48,105 @@ pub fn ObjectHeap.collect_all(edit self) -> ignorable Collection {
 // No other type may be able to point at one of these. Every path to one of their objects then stays
 // among them, so their own roots are all that the trace needs.
 fn ObjectHeap.collect_closed(edit self, take types: List<TypeId>) -> Collection {
-  claim result.types == types and @types.is_closed(types)
+  claim result.types == types and @has_collected(old self, types)
 
   selection = Selection.new(@rules, types)
   if not selection.is_closed(@types, @rules) {
     panic("the partitions have an edge for every pointer that the declared types allow")
   }
 
-  if @memory.count_collection() {
-    for edit region in @regions { region.restart() }
-  }
+  spec trace = Trace { heap: @snapshot(), ids: types }
+  begin_collection(edit @regions, edit @memory)
+  unmark(edit @regions, edit @memory, selection)
 
-  for id in types { @regions[Int(id)].unmark(edit @memory) }
-
-  spec trace = Trace { heap: (old self).snapshot(), ids: types }
   var marker = Marker.new(@types, @rules, selection, proof_only(trace))
-  for id in types {
-    region = @regions[Int(id)]
+  proof roots_are_counted(@regions, @holds, @roots, @memory)
+  mark(edit marker, @regions, edit @memory, @roots, selection)
+  proof marking.marks_are_exact(trace, @memory)
+
+  (freed_objects, freed_words) = sweep(edit @regions, edit @memory, selection)
+  proof marking.survivors_are_sound(trace, Snapshot {
+    types: @types,
+    memory: @memory,
+    roots: @roots,
+  })
+
+  traced_objects = marker.traced_objects
+  Collection { types, traced_objects, freed_objects, freed_bytes: freed_words * word_bytes }
+}
+
+fn begin_collection(edit regions: List<Region>, edit memory: Space) {
+  proved require memory.is_settled() and every region in regions { region.is_sound(memory) }
+  claim memory.is_settled() and every region in regions { region.is_sound(memory) }
+  claim are_alike(regions, old regions)
+    and memory.collection_count == old memory.collection_count + 1
+  claim every at: Int { memory.had_mark(at) == memory.has_mark(at) }
+
+  if memory.count_collection() {
+    for edit region in regions { region.restart() }
+  }
+}
+
+fn unmark(edit regions: List<Region>, edit memory: Space, selection: Selection) {
+  proved require memory.is_sound() and every at: Int { memory.had_mark(at) == memory.has_mark(at) }
+  proved require are_ready(regions, memory, [])
+  claim memory.is_sound()
+    and are_alike(regions, old regions)
+    and are_ready(regions, memory, selection.ids)
+  claim has_unmarked(old memory, memory, selection.ids)
+
+  for done, id in selection.ids {
+    invariant memory.is_sound() and are_alike(regions, old regions)
+    invariant are_ready(regions, memory, selection.ids[..done])
+    invariant has_unmarked(old memory, memory, selection.ids[..done])
+
+    regions[Int(id)].unmark(edit memory)
+  }
+}
+
+fn mark(
+  edit marker: Marker,
+  regions: [Region],
+  edit memory: Space,
+  roots: Roots,
+  selection: Selection,
+) {
+  proved require marker.is_under_way(memory) and identical(roots, marker.trace.heap.roots)
+  proved require memory.is_sound() and are_ready(regions, memory, selection.ids)
+  proved require counts_roots(regions, roots, memory)
+  claim marker.trace.is_drained(memory) and marks_roots(memory, roots, selection.ids)
+
+  for done, id in selection.ids {
+    invariant marker.is_under_way(memory) and marks_roots(memory, roots, selection.ids[..done])
+
+    region = regions[Int(id)]
     if region.hold_count == 0 { continue }
-    region.each_span((from, to) => { marker.add_roots(edit @memory, @roots, from, to) })
+    marker.add_region(edit memory, roots, region)
   }
 
-  marker.finish(edit @memory)
-  traced_objects = marker.traced_objects
+  marker.finish(edit memory)
+}
+
+// Returns how many objects were freed, and how many words.
+fn sweep(edit regions: List<Region>, edit memory: Space, selection: Selection) -> (Size, Size) {
+  proved require memory.is_collecting() and are_ready(regions, memory, selection.ids)
+  claim memory.is_sound() and are_alike(regions, old regions) and are_ready(regions, memory, [])
+  claim has_swept(old memory, memory, selection.ids)
 
   var freed_objects = 0, freed_words = 0
-  for id in types {
-    edit region = @regions[Int(id)]
+  for done, id in selection.ids {
+    invariant memory.is_collecting() and are_alike(regions, old regions)
+    invariant are_ready(regions, memory, selection.ids[done..])
+    invariant has_swept(old memory, memory, selection.ids[..done])
+
+    spec before = memory
+    edit region = regions[Int(id)]
     (objects_before, words_before) = (region.object_count(), region.words)
-    region.sweep(edit @memory)
+    region.sweep(edit memory)
+    proof other_regions_are_spared(id, before, memory)
     freed_objects += objects_before - region.object_count()
     freed_words += words_before - region.words
   }
 
-  Collection { types, traced_objects, freed_objects, freed_bytes: freed_words * word_bytes }
+  (freed_objects, freed_words)
 }

@@ -3,14 +3,14 @@
 
 pub module
 
-part objects, collecting, planning, specs/heap
+part objects, collecting, planning, specs/heap, specs/phases
 
 import ./core/access { Access, Family }
 import ./core/closure { Chooser }
 import ./core/ordering { Ordering }
 import ./core/region { Region, other_regions_are_spared }
 import ./core/roots { Roots }
-import ./core/schema { Schema }
+import ./core/schema { Schema, is_in }
 import ./core/selection { Selection }
 import ./core/snapshot { Snapshot }
 import ./core/space { Space, Tag, type_in }
@@ -55,8 +55,17 @@ pub type ObjectHeap {
   claim counts_holds(@regions, @holds) and lists_holds(@holds, @roots, @memory)
   // No pointer or root leads to a freed object, and no pointer breaks the declared types.
   claim Snapshot { types: @types, memory: @memory, roots: @roots }.is_sound()
+  // No call frees a reachable object, and only a store changes one.
+  claim every method {
+    every ref: Ref { @contains(ref) or not (old self).can_reach(ref) }
+  }
+  claim every method except [set_number, set_pointer, set_number_at, set_pointer_at, store, write] {
+    every ref: Ref {
+      if (old self).can_reach(ref) { (old @memory).has_same_object(@memory, ref.address) }
+    }
+  }
   // A freed object never comes back, whatever takes its place.
-  claim every pub method {
+  claim every method {
     every ref: Ref { @has_freed(ref) or not (old self).has_freed(ref) }
   }
 

@@ -32,7 +32,7 @@ pub fn ObjectHeap.plan(self) -> List<Estimate> {
 // Collects the most rewarding set of partitions that nothing outside it can point into. That set is
 // empty if no other is expected to gain anything. Hold whatever you still need before you call it.
 pub fn ObjectHeap.collect(edit self) -> ignorable Collection {
-  claim @types.is_closed(result.types)
+  claim @has_collected(old self, result.types)
 
   @last_choice_at = @memory.allocated_words
   @collect_closed(@order.types_in(@choose(@prospects())))
@@ -40,6 +40,12 @@ pub fn ObjectHeap.collect(edit self) -> ignorable Collection {
 
 // Calls `collect` if enough has been allocated since the last time. Otherwise it's one comparison.
 pub inline fn ObjectHeap.collect_if_due(edit self) -> ignorable Collection? {
+  claim if result is some(done) {
+    @has_collected(old self, done.types)
+  } else {
+    identical(self, old self)
+  }
+
   allocated_bytes = (@memory.allocated_words - @last_choice_at) * word_bytes
   if allocated_bytes < @options.interval_bytes { none } else { @collect() }
 }

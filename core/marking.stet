@@ -6,11 +6,12 @@
 part specs/marking, proofs/marking
 
 import ./access { Access }
+import ./region { Region }
 import ./roots { Roots }
 import ./schema { Layout, Schema, TypeId, is_in }
 import ./selection { Selection }
 import ./snapshot { Snapshot }
-import ./space { Space, null, type_in }
+import ./space { Pool, Space, null, type_in }
 
 const prefetch_depth = 16
 
@@ -91,7 +92,43 @@ fn add_route(
   Route { first_field, end_field: u32(offsets.size), length_at }
 }
 
-pub fn Marker.add_roots(edit self, edit memory: Space, roots: Roots, from: Size, to: Size) {
+// Adds the roots that are in this region.
+pub fn Marker.add_region(edit self, edit memory: Space, roots: Roots, region: Region) {
+  proved require @is_under_way(memory) and identical(roots, @trace.heap.roots)
+  proved require region.has_spans(memory)
+  claim @is_under_way(memory) and memory.keeps_marks_of(old memory)
+  claim every at: Int {
+    if region.covers(memory, at) and roots.count(at) > 0 { memory.has_mark(at) }
+  }
+
+  for done, pool in region.pools {
+    invariant @is_under_way(memory) and memory.keeps_marks_of(old memory)
+    invariant every index in 0..done { marks_roots_of(region.pools[index], memory, roots) }
+
+    @add_pool(edit memory, roots, pool)
+  }
+}
+
+fn Marker.add_pool(edit self, edit memory: Space, roots: Roots, pool: Pool) {
+  proved require @is_under_way(memory) and identical(roots, @trace.heap.roots)
+  proved require pool.has_spans(memory)
+  claim @is_under_way(memory) and memory.keeps_marks_of(old memory)
+  claim marks_roots_of(pool, memory, roots)
+
+  proof space.spans_cover_pool(pool, @trace.heap.memory)
+  for done, span in pool.spans {
+    invariant @is_under_way(memory) and memory.keeps_marks_of(old memory)
+    invariant every index in 0..done {
+      every at: Int {
+        if pool.is_in_span(index, at) and roots.count(at) > 0 { memory.has_mark(at) }
+      }
+    }
+
+    @add_range(edit memory, roots, span.address, span.address + pool.span_words())
+  }
+}
+
+fn Marker.add_range(edit self, edit memory: Space, roots: Roots, from: Size, to: Size) {
   proved require @is_under_way(memory) and identical(roots, @trace.heap.roots)
   claim @is_under_way(memory) and memory.keeps_marks_of(old memory)
   claim every address in from..to { memory.has_mark(address) or roots.count(address) == 0 }

@@ -10,7 +10,7 @@ import ./space { Pool, Space }
 pub type Region {
   pub readonly id: TypeId,
   // A type with items has a pool for each size class up to its largest, and any other has just one.
-  pools: List<Pool>,
+  pub readonly pools: List<Pool>,
   // The size of all its objects' slots, whether those objects are live or not.
   pub readonly words: Size = 0,
   // How many holds the program has on its objects.
@@ -93,13 +93,6 @@ inline fn Region.allocate_in(edit self, pool: Size, edit memory: Space) -> Size 
 }
 
 pub fn Region.object_count(self) -> Size { @pools.sum(pool => pool.object_count) }
-
-// Visits the start and the end of each of its spans.
-pub inline fn Region.each_span(self, visit: fn(Size, Size)) {
-  for pool in @pools {
-    for span in pool.spans { visit(span.address, span.address + pool.span_words()) }
-  }
-}
 
 pub fn Region.restart(edit self) {
   claim @has_sizes_of(old self)

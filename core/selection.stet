@@ -11,6 +11,8 @@ pub type Selection {
   below: List<u32>,
 }
   claim every id, is_selected in @is_selected { is_selected == is_in(@ids, id) }
+  // A type that was unmarked twice would forget how many objects it had.
+  claim every index, id in @ids { not is_in(@ids[..index], Int(id)) }
 
 pub spec fn has_rank_in(ids: [TypeId], families: [Family], from: Int, to: Int) -> Bool {
   any id, family in families { is_in(ids, id) and from <= family.first < to }
@@ -35,6 +37,9 @@ pub fn Selection.new(rules: Access, take ids: List<TypeId>) -> Selection {
       (below[rank] > 0) == has_rank_in(ids[..done], rules.families, rank - 1, rank)
     }
 
+    invariant every index in 0..done { not is_in(ids[..index], Int(ids[index])) }
+
+    if is_selected[Int(id)] { panic("a type is in only one partition") }
     is_selected[Int(id)] = true
     below[rules.family(id).first + 1] = 1
   }

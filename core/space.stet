@@ -387,7 +387,14 @@ fn Space.give_back(edit self, address: Size, count: Size) {
   if @ranks.size >= max_types { @words.clear(address, address + count * page_words) }
   @pages[first..first + count].fill(free_page())
   @words.drop_rows(first, first + count)
-  _ = @free_pages.add_range(first, first + count)
+  for page in first..first + count {
+    invariant every other: Int {
+      @free_pages.has(other) == ((old @free_pages).has(other) or first <= other < page)
+    }
+
+    @free_pages.add(page)
+  }
+
   @search_starts.clear()
 
   proof unfold are_sound_pages(old @pages, old @free_pages, @ranks)

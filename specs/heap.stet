@@ -17,6 +17,22 @@ spec fn ObjectHeap.has_freed(self, object: Ref) -> Bool {
   not @contains(object) and space.birth_of(object.stamp, object.tag) < @memory.collection_count
 }
 
+spec fn ObjectHeap.can_reach(self, object: Ref) -> Bool {
+  @contains(object) and @snapshot().is_reachable(object.address)
+}
+
+// Nothing else could point into these types. Their garbage has been freed, and every other object
+// is as it was.
+spec fn ObjectHeap.has_collected(self, before: ObjectHeap, types: [TypeId]) -> Bool {
+  @types.is_closed(types)
+    and identical(@roots, before.roots)
+    and @memory.is_part_of(before.memory)
+    and every ref: Ref {
+      is_garbage = types.has(ref.type_id()) and not before.can_reach(ref)
+      not before.contains(ref) or if is_garbage { @has_freed(ref) } else { @contains(ref) }
+    }
+}
+
 spec fn ObjectHeap.contains_a(self, declared: TypeId, object: Ref) -> Bool {
   @contains(object) and @types.is_a(Int(object.type_id()), Int(declared))
 }

@@ -120,3 +120,39 @@ pub proof fn marks_are_exact(trace: Trace, memory: Space) {
     marks_within(trace, memory, steps.count, address)
   }
 }
+
+spec fn Trace.keeps(self, address: Int) -> Bool {
+  @heap.memory.is_object(address) and (@heap.is_reachable(address) or not @collects(address))
+}
+
+// No survivor points at a freed object, even if it's garbage that has been left for later.
+pub proof fn survivors_are_sound(trace: Trace, after: Snapshot) {
+  require trace.is_sound() and trace.heap.types.is_closed(trace.ids)
+  require identical(after.types, trace.heap.types) and identical(after.roots, trace.heap.roots)
+  require after.memory.is_part_of(trace.heap.memory)
+  require every address: Int { after.memory.is_object(address) == trace.keeps(address) }
+  claim after.is_sound()
+
+  prove every address: Int {
+    if trace.heap.roots.count(address) > 0 { trace.keeps(address) }
+  } by {
+    snapshot.root_is_reachable(trace.heap, address)
+  }
+
+  prove every address: Int {
+    every at: Int {
+      target = trace.heap.memory.value(at)
+      if trace.keeps(address) and trace.heap.declared(address, at) is not none {
+        target == null or trace.keeps(target)
+      }
+    }
+  } by {
+    target_is_known(trace, address, at)
+  }
+
+  prove every address: Int {
+    if after.memory.is_object(address) { after.is_sound_object(address) }
+  } by {
+    snapshot.object_stays_sound(trace.heap, after, address)
+  }
+}

@@ -55,7 +55,7 @@ proof fn span_is_whole(space: Space, address: Int) {
   unfold are_sound_pages(space.pages, space.free_pages, space.ranks)
 }
 
-proof fn spans_cover_pool(pool: Pool, space: Space) {
+pub proof fn spans_cover_pool(pool: Pool, space: Space) {
   require are_sound_pages(space.pages, space.free_pages, space.ranks) and pool.has_spans(space)
   claim every span in pool.spans { 0 < span.address and pool.home_of(span).end <= 1 << 56 }
   claim every span in pool.spans {

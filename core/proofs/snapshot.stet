@@ -19,7 +19,7 @@ proof fn target_is_kept(before: Snapshot, after: Snapshot, declared: TypeId, tar
   claim after.allows(declared, target)
 }
 
-proof fn object_stays_sound(before: Snapshot, after: Snapshot, address: Int) {
+pub proof fn object_stays_sound(before: Snapshot, after: Snapshot, address: Int) {
   require before.memory.is_object(address) and before.is_sound_object(address)
   require before.memory.has_same_object(after.memory, address) and after.types.extends(before.types)
   require every at: Int {

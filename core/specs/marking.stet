@@ -107,3 +107,9 @@ spec fn is_queue_of(waiting: [Size], queue: [Size; prefetch_depth], from: Int, t
     and waiting.size <= prefetch_depth
     and every index, address in waiting { queue[(from + index) % prefetch_depth] == address }
 }
+
+spec fn marks_roots_of(pool: Pool, memory: Space, roots: Roots) -> Bool {
+  every at: Int {
+    if pool.covers(memory, at) and roots.count(at) > 0 { memory.has_mark(at) }
+  }
+}

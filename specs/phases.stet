@@ -1,0 +1,54 @@
+// What holds between the phases of a collection.
+
+part of partitions
+
+spec fn are_alike(regions: [Region], others: [Region]) -> Bool {
+  regions.size == others.size and every id, region in regions {
+    region.id == others[id].id
+      and region.hold_count == others[id].hold_count
+      and region.has_sizes_of(others[id])
+  }
+}
+
+// The regions of these types are ready to be swept, and the rest are ready to allocate.
+spec fn are_ready(regions: [Region], memory: Space, unswept: [TypeId]) -> Bool {
+  every id, region in regions {
+    Int(region.id) == id
+      and if is_in(unswept, id) { region.is_counted(memory) } else { region.is_sound(memory) }
+  }
+}
+
+spec fn is_among(types: [TypeId], memory: Space, at: Int) -> Bool {
+  memory.is_used(at) and is_in(types, memory.type_at(at))
+}
+
+spec fn has_unmarked(before: Space, after: Space, types: [TypeId]) -> Bool {
+  every at: Int {
+    after.has_mark(at) == (before.has_mark(at) and not is_among(types, after, at))
+  }
+}
+
+spec fn marks_roots(memory: Space, roots: Roots, types: [TypeId]) -> Bool {
+  every at: Int {
+    if is_among(types, memory, at) and roots.count(at) > 0 { memory.has_mark(at) }
+  }
+}
+
+spec fn has_swept(before: Space, after: Space, types: [TypeId]) -> Bool {
+  after.is_part_of(before) and every at: Int {
+    if is_among(types, after, at) { after.is_object(at) == after.has_mark(at) }
+  }
+}
+
+spec fn counts_roots(regions: [Region], roots: Roots, memory: Space) -> Bool {
+  every at: Int {
+    if roots.count(at) > 0 and regions.get(memory.type_at(at)) is some(region) {
+      region.hold_count > 0
+    }
+  }
+}
+
+proof fn roots_are_counted(regions: [Region], holds: [Hold], roots: Roots, memory: Space) {
+  require counts_holds(regions, holds) and lists_holds(holds, roots, memory)
+  claim counts_roots(regions, roots, memory)
+}
