@@ -34,6 +34,7 @@ pub inline fn ObjectHeap.release(edit self, object: Ref) fails Misuse {
 // Frees all the garbage of these types, and of every type that could lead to one of them.
 pub fn ObjectHeap.collect_types(edit self, types: [TypeId]) -> ignorable Collection {
   claim @has_collected(old self, result.types)
+  claim every id in types { result.types.has(id) }
 
   @collect_closed(@order.types_in(@order.with_sources(types)))
 }
@@ -41,6 +42,7 @@ pub fn ObjectHeap.collect_types(edit self, types: [TypeId]) -> ignorable Collect
 // Frees all the garbage in the heap.
 pub fn ObjectHeap.collect_all(edit self) -> ignorable Collection {
   claim @has_collected(old self, result.types)
+  claim every id in 0..@types.layouts.size { is_in(result.types, id) }
 
   @collect_closed(@order.members.flat_map(members => members))
 }

@@ -47,6 +47,8 @@ pub inline fn ObjectHeap.allocate(edit self, id: TypeId, length: Size = 0) -> Re
     result.type_id() == id and @snapshot().length(result.address) == length
   }
 
+  claim if succeeds { @snapshot().is_blank(result.address) }
+
   shape = @rules.shape(id)
   edit region = @regions[Int(id)]
   var address: Size = 0

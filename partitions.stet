@@ -50,11 +50,13 @@ pub type ObjectHeap {
   holds: ProofOnly<List<Hold>> = proof_only([]),
 }
   claim @types.is_sound() and @rules.follows(@types)
+  claim @order.type_count() == @types.layouts.size
   claim @memory.is_settled() and has_ranks(@memory, @rules)
   claim has_regions(@regions, @types) and every region in @regions { region.is_sound(@memory) }
   claim counts_holds(@regions, @holds) and lists_holds(@holds, @roots, @memory)
   // No pointer or root leads to a freed object, and no pointer breaks the declared types.
   claim Snapshot { types: @types, memory: @memory, roots: @roots }.is_sound()
+  claim every method except [declare] { identical(@types, old @types) }
   // No call frees a reachable object, and only a store changes one.
   claim every method {
     every ref: Ref { @contains(ref) or not (old self).can_reach(ref) }
@@ -85,6 +87,7 @@ pub fn ObjectHeap.new(options: Options = Options {}) -> ObjectHeap {
 // That takes time for every type there is, so declare many in one call. A failure changes nothing.
 pub fn ObjectHeap.declare(edit self, declarations: [Declaration]) fails SchemaError {
   claim @keeps_objects_of(old self) and identical(@roots, old @roots)
+  claim @types.extends(old @types)
 
   proof space.objects_are_in_range(@memory)
   @types.declare(declarations)

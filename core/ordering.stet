@@ -5,7 +5,7 @@
 // make the graph quadratic. So a type that's extended gets a second node, its junction, which leads
 // to the type and its subtypes. A junction that isn't on a cycle becomes a partition with no types.
 import graph { Graph }
-import ./schema { Schema, TypeId }
+import ./schema { Schema, TypeId, is_in }
 
 pub type Ordering {
   // Each partition's types, in the order of their declarations.
@@ -16,15 +16,30 @@ pub type Ordering {
   pub readonly sources: Graph,
   partition_of_type: List<Size>,
 }
+  claim every id, partition in @partition_of_type {
+    partition < @members.size and is_in(@members[partition], id)
+  }
+
+pub spec fn Ordering.type_count(self) -> Int { @partition_of_type.size }
 
 pub fn Ordering.new(schema: Schema) -> Ordering {
+  claim result.type_count() == schema.layouts.size
+
   nodes = type_graph(schema)
   components = nodes.strongly_connected_components()
 
   // A component is numbered after those that it leads to, which is the reverse of our order.
   partition_of_node = components.labels.map(label => Size(components.count - 1 - label))
   var members = List.filled(components.count, List<TypeId>())
-  for node in 0..schema.layouts.size { members[partition_of_node[node]].push(TypeId(node)) }
+  for node in 0..schema.layouts.size {
+    invariant every id in 0..node {
+      partition_of_node.get(id) is some(partition)
+        and partition < members.size
+        and is_in(members[partition], id)
+    }
+
+    members[partition_of_node[node]].push(TypeId(node))
+  }
 
   var targets = Graph.new(), last_source = List.filled(components.count, -1)
   for partition in 0..components.count {
@@ -82,16 +97,28 @@ fn type_graph(schema: Schema) -> Graph {
 
 pub fn Ordering.partition_of(self, id: TypeId) -> Size { @partition_of_type[Int(id)] }
 
+spec fn Ordering.is_flagged(self, flags: [Bool], id: Int) -> Bool {
+  @partition_of_type.get(id) is some(partition) and flags.get(partition) == true
+}
+
 // Flags these types' partitions, and every partition that could lead into one of them.
 pub fn Ordering.with_sources(self, types: [TypeId]) -> List<Bool> {
+  claim every id in types { @is_flagged(result, Int(id)) }
+
   // allow(slow-guard): testing the starts costs less than the search does.
   @sources.reached(types.map(id => Int(@partition_of(id))))
 }
 
 // The types of the flagged partitions, in order.
 pub fn Ordering.types_in(self, is_chosen: [Bool]) -> List<TypeId> {
+  claim every id in 0..@type_count() { is_in(result, id) or not @is_flagged(is_chosen, id) }
+
   var types = List<TypeId>()
   for partition, members in @members {
+    invariant every id, home in @partition_of_type {
+      home >= partition or is_in(types, id) or not @is_flagged(is_chosen, id)
+    }
+
     if is_chosen[partition] { types.extend(members) }
   }
 

@@ -22,6 +22,14 @@ pub spec fn Snapshot.first_item(self, address: Int) -> Int {
 
 pub spec fn Snapshot.end(self, address: Int) -> Int { @first_item(address) + @length(address) }
 
+// All of its fields and items are 0, which is also an empty pointer.
+pub spec fn Snapshot.is_blank(self, address: Int) -> Bool {
+  layout = @types.layouts.get(@memory.type_at(address)) else return false
+  every at in address + 1..@end(address) {
+    at == address + layout.fixed_words or @memory.value(at) == 0
+  }
+}
+
 // The declared type of the word at `at`, if that's one of this object's pointers.
 pub spec fn Snapshot.declared(self, address: Int, at: Int) -> TypeId? {
   layout = try @types.layouts.get(@memory.type_at(address))
