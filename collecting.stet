@@ -98,7 +98,6 @@ fn unmark(edit regions: List<Region>, edit memory: Space, selection: Selection) 
   claim has_unmarked(old memory, memory, selection.ids)
 
   for done, id in selection.ids {
-    invariant memory.is_sound() and are_alike(regions, old regions)
     invariant are_ready(regions, memory, selection.ids[..done])
     invariant has_unmarked(old memory, memory, selection.ids[..done])
 
@@ -137,9 +136,7 @@ fn sweep(edit regions: List<Region>, edit memory: Space, selection: Selection) -
 
   var freed_objects = 0, freed_words = 0
   for done, id in selection.ids {
-    invariant memory.is_collecting() and are_alike(regions, old regions)
     invariant are_ready(regions, memory, selection.ids[done..])
-    invariant has_swept(old memory, memory, selection.ids[..done])
 
     spec before = memory
     edit region = regions[Int(id)]

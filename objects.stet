@@ -77,7 +77,6 @@ pub inline fn ObjectHeap.has(self, object: Ref) -> Bool {
     == (@memory.word(object.address) == :stamp(object.stamp)
       and @memory.tag(object.address) == object.tag)
 
-  proof space.page_is_sound(@memory, object.address)
   @memory.mismatch(object.address, object.stamp, object.tag) == 0
 }
 
@@ -141,7 +140,6 @@ pub inline fn ObjectHeap.length(self, object: Ref) -> Size fails Misuse {
   claim succeeds == @contains(object)
   claim if succeeds { result == @snapshot().length(object.address) }
 
-  proof space.objects_are_apart(@memory)
   if not @has(object) { fail :freed }
   shape = @rules.shape(object.type_id())
   if shape.items is :absent {

@@ -123,8 +123,6 @@ fn families_of(types: Schema) -> List<Family> {
   // These are the next ranks to give out: inside each family, and after all of them.
   var next_inside = List.filled(families.size, u32(0)), next_outside: u32 = 0
   for id, layout in types.layouts {
-    invariant every a, family in families { family.size == 1 + size_from(types.layouts, a, a + 1) }
-
     // Each family has just enough ranks left for the children that are still to come.
     invariant every a in 0..id {
       families[a].first < next_inside[a]

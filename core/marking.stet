@@ -46,12 +46,7 @@ pub fn Marker.new(
   claim identical(result.trace, trace) and result.pending.is_empty()
 
   var routes = List.filled(rules.families.size, Route {}), offsets = List<u32>()
-  for done, id in collected.ids {
-    invariant every other, route in routes {
-      not is_in(collected.ids[..done], other)
-        or trace.has_route(types.layouts[other], route, offsets)
-    }
-
+  for id in collected.ids {
     routes[Int(id)] = add_route(edit offsets, id, types, rules, collected, trace)
   }
 
@@ -73,16 +68,8 @@ fn add_route(
 
   first_field = u32(offsets.size)
   pointers = types.layout(id).pointers
-  for done, slot in pointers {
+  for slot in pointers {
     invariant (old offsets).is_prefix_of(offsets)
-    invariant every index in first_field..offsets.size {
-      any each in pointers { each.offset == offsets[index] }
-    }
-
-    invariant every each in pointers[..done] {
-      not types.admits_any(each.target, trace.ids)
-        or any index in first_field..offsets.size { offsets[index] == each.offset }
-    }
 
     if collected.has_any(rules.family(slot.target)) { offsets.push(slot.offset) }
   }
@@ -102,7 +89,6 @@ pub fn Marker.add_region(edit self, edit memory: Space, roots: Roots, region: Re
   }
 
   for done, pool in region.pools {
-    invariant @is_under_way(memory) and memory.keeps_marks_of(old memory)
     invariant every index in 0..done { marks_roots_of(region.pools[index], memory, roots) }
 
     @add_pool(edit memory, roots, pool)
@@ -117,7 +103,6 @@ fn Marker.add_pool(edit self, edit memory: Space, roots: Roots, pool: Pool) {
 
   proof space.spans_cover_pool(pool, @trace.heap.memory)
   for done, span in pool.spans {
-    invariant @is_under_way(memory) and memory.keeps_marks_of(old memory)
     invariant every index in 0..done {
       every at: Int {
         if pool.is_in_span(index, at) and roots.count(at) > 0 { memory.has_mark(at) }
@@ -135,7 +120,6 @@ fn Marker.add_range(edit self, edit memory: Space, roots: Roots, from: Size, to:
 
   var next = from
   while roots.first_in(next, to) is some(address) {
-    invariant @is_under_way(memory) and memory.keeps_marks_of(old memory)
     invariant every passed in from..next { memory.has_mark(passed) or roots.count(passed) == 0 }
 
     @add_root(edit memory, address)

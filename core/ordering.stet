@@ -115,10 +115,6 @@ pub fn Ordering.types_in(self, is_chosen: [Bool]) -> List<TypeId> {
 
   var types = List<TypeId>()
   for partition, members in @members {
-    invariant every id, home in @partition_of_type {
-      home >= partition or is_in(types, id) or not @is_flagged(is_chosen, id)
-    }
-
     if is_chosen[partition] { types.extend(members) }
   }
 

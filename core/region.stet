@@ -56,11 +56,7 @@ pub fn Region.allocate_sized(edit self, words: Size, edit memory: Space) -> Size
   claim @has_classes() and memory.slot_words(result) >= words
 
   class = space.size_class(words)
-  while @pools.size <= class {
-    invariant @has_classes() and @is_sound(memory)
-
-    @add_class()
-  }
+  while @pools.size <= class { @add_class() }
 
   @allocate_in(class, edit memory)
 }
@@ -70,6 +66,7 @@ fn Region.add_class(edit self) {
   claim @has_classes()
   claim every memory: Space { @is_sound(memory) or not (old self).is_sound(memory) }
 
+  // Each class is larger than those before it, so no two pools have the same size.
   prove every class in 0..@pools.size {
     space.words_in_class(class) < space.words_in_class(@pools.size)
   } by {
@@ -113,11 +110,6 @@ pub fn Region.unmark(edit self, edit memory: Space) {
   }
 
   for done, edit pool in @pools {
-    invariant memory.is_sound() and @has_sizes_of(old self)
-    invariant every index, each in @pools {
-      each.id == @id and each.has_spans(memory) and (index >= done or each.is_counted(memory))
-    }
-
     invariant every at: Int {
       is_done = any index in 0..done { (old @pools)[index].covers(memory, at) }
       memory.has_mark(at) == ((old memory).has_mark(at) and not is_done)
@@ -137,7 +129,6 @@ pub fn Region.sweep(edit self, edit memory: Space) {
 
   for done, edit pool in @pools {
     invariant memory.is_collecting() and @has_sizes_of(old self) and @has_spans(memory)
-    invariant memory.is_part_of(old memory) and space.spares_other_types(@id, old memory, memory)
     invariant every index, each in @pools {
       each.id == @id and if index < done { each.is_sound(memory) } else { each.is_counted(memory) }
     }

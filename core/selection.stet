@@ -45,10 +45,6 @@ pub fn Selection.new(rules: Access, take ids: List<TypeId>) -> Selection {
   }
 
   for rank in 1..below.size {
-    invariant every later in rank..below.size {
-      (below[later] > 0) == has_rank_in(ids, rules.families, later - 1, later)
-    }
-
     invariant every to in 0..rank {
       every from in 0..=to {
         below[to] >= below[from]
@@ -72,8 +68,6 @@ pub fn Selection.is_closed(self, types: Schema, rules: Access) -> Bool {
   claim result == types.is_closed(@ids)
 
   for id in 0..types.layouts.size {
-    invariant every from in 0..id { is_in(@ids, from) or not types.can_point_into(from, @ids) }
-
     if not @is_selected[id] and @is_target_of(TypeId(id), types, rules) { return false }
   }
 

@@ -174,12 +174,9 @@ fn Space.rank_pages(edit self, take ranks: List<u32>) {
   }
 
   @ranks = ranks
-  proof unfold are_sound_pages(old @pages, @free_pages, old @ranks)
   prove every at: Int {
     @home(at) == (old self).home(at) and @tag(at) == (old self).tag(at)
   }
-
-  proof unfold are_sound_pages(@pages, @free_pages, @ranks)
 }
 
 // Writes one of an object's words, other than its stamp.
@@ -200,8 +197,6 @@ pub inline fn Space.store(edit self, object: ProofOnly<Size>, at: Int, value: In
 
   prove every pool: Pool {
     if pool.is_sound(self) { not pool.cursor <= at < pool.run_end }
-  } by {
-    span_is_whole(self, pool.cursor)
   }
 
   @words.set(at, value)
@@ -229,10 +224,7 @@ fn Space.clear_gaps(edit self, from: Size, end: Size, slot_words: Size) {
   proved require @is_sound() and @is_span(from, end, slot_words)
   claim @has_swept(old self, from, end)
 
-  proof {
-    slots_are_apart(self)
-    span_is_whole(self, from)
-  }
+  proof span_is_whole(self, from)
 
   var address = from
   while address < end {
@@ -250,17 +242,12 @@ fn Space.clear_stamps(edit self, from: Size, end: Size, slot_words: Size) {
   proved require @is_sound() and @is_span(from, end, slot_words)
   claim @has_swept(old self, from, end)
 
-  proof {
-    slots_are_apart(self)
-    span_is_whole(self, from)
-    outer_edges(@home(from))
-  }
+  proof span_is_whole(self, from)
 
   var address = from
   while address < end {
     invariant @home(from).is_edge(address) and @has_swept(old self, from, min(address, end))
 
-    proof next_edge(@home(from), address)
     @words.clear_unless(address, @is_marked(address))
     address += slot_words
   }
@@ -286,9 +273,10 @@ fn Space.sweep_span(edit self, span: Span, page_count: Size, slot_words: Size) -
 
   end = span.address + page_count * page_words
   count = @starts.count_range(span.address, end)
+  proof span_is_whole(self, span.address)
+
+  // The count alone shows that none survived, or that all did.
   proof {
-    slots_are_apart(self)
-    span_is_whole(self, span.address)
     none_are_set(@starts, span.address, end)
     all_are_set(@starts, @starts_before, span.address, end)
   }
@@ -355,7 +343,6 @@ fn Space.take_pages(edit self, count: Size, tag: Tag, slot_words: ProofOnly<Int>
   @pages.grow_to(first + count, owner)
   @pages[first..first + count].fill(owner)
 
-  proof unfold are_sound_pages(old @pages, old @free_pages, @ranks)
   prove every at in address..end { page_at(old @pages, at).home.slot_words <= 0 }
   prove every at: Int {
     identical(
@@ -364,9 +351,7 @@ fn Space.take_pages(edit self, count: Size, tag: Tag, slot_words: ProofOnly<Int>
     )
   }
 
-  prove are_sound_pages(@pages, @free_pages, @ranks) by {
-    unfold are_sound_pages(@pages, @free_pages, @ranks)
-  }
+  prove are_sound_pages(@pages, @free_pages, @ranks)
 
   address
 }
@@ -382,7 +367,6 @@ fn Space.give_back(edit self, address: Size, count: Size) {
     if address <= at < end { not @is_used(at) } else { @is_same_at(old self, at) }
   }
 
-  proof span_is_whole(self, address)
   first = address / page_words
   if @ranks.size >= max_types { @words.clear(address, address + count * page_words) }
   @pages[first..first + count].fill(free_page())
@@ -397,7 +381,6 @@ fn Space.give_back(edit self, address: Size, count: Size) {
 
   @search_starts.clear()
 
-  proof unfold are_sound_pages(old @pages, old @free_pages, @ranks)
   prove every at: Int {
     identical(
       page_at(@pages, at),
@@ -405,9 +388,7 @@ fn Space.give_back(edit self, address: Size, count: Size) {
     )
   }
 
-  prove are_sound_pages(@pages, @free_pages, @ranks) by {
-    unfold are_sound_pages(@pages, @free_pages, @ranks)
-  }
+  prove are_sound_pages(@pages, @free_pages, @ranks)
 }
 
 // `object_count` is only up to date as a collection of the pool begins and ends.
@@ -485,10 +466,7 @@ fn Pool.open_next_run(edit self, edit space: Space) {
     while @cursor < @slots_end and space.is_marked(@cursor) {
       invariant @has_cursor(space)
 
-      proof {
-        next_edge(space.home(@cursor), @cursor)
-        span_is_whole(space, @cursor)
-      }
+      proof span_is_whole(space, @cursor)
 
       @cursor += @slot_words
     }
@@ -516,10 +494,7 @@ fn Pool.clear_run(edit self, edit space: Space) {
   claim @spares_others(old space, space) and space.has_objects_of(old space)
 
   @run_end = space.starts.next_set(@cursor, @slots_end)
-  proof {
-    slots_are_apart(space)
-    span_is_whole(space, @cursor)
-  }
+  proof span_is_whole(space, @cursor)
 
   space.words.clear(@cursor, @run_end)
 }
@@ -531,7 +506,6 @@ fn Pool.add_span(edit self, edit space: Space) {
 
   proof slots_are_apart(space)
   address = space.take_pages(@span_pages, space.tag_for(@id), proof_only(@slot_words))
-  proof outer_edges(space.home(address))
   @spans.push(Span { address })
   @next_span += 1
   @enter_span(address)
@@ -560,24 +534,13 @@ pub fn Pool.unmark(edit self, edit space: Space) {
   proof spans_cover_pool(self, space)
   span_words = @span_words()
   for done, edit span in @spans {
-    invariant every index, each in @spans {
-      each.address == (old @spans)[index].address
-        and (index >= done
-          or each.object_count
-            == space.starts_before.count(each.address, each.address + span_words))
-    }
-
     invariant every at: Int {
       is_done = any index in 0..done { (old self).is_in_span(index, at) }
       space.has_mark(at) == ((old space).has_mark(at) and not is_done)
     }
 
     end = span.address + span_words
-    proof {
-      all_are_set(space.starts, space.starts_before, span.address, end)
-      all_are_set(space.starts_before, space.starts, span.address, end)
-    }
-
+    proof all_are_set(space.starts_before, space.starts, span.address, end)
     span.object_count = space.starts.count_range(span.address, end)
     space.starts.clear_range(span.address, end)
   }
@@ -593,7 +556,6 @@ pub fn Pool.sweep(edit self, edit space: Space) {
   }
 
   @sweep_spans(edit space)
-  spec swept = @spans
   @spans.retain(span => span.object_count > 0)
   @object_count = @spans.sum(span => span.object_count)
   proof spans_cover_pool(old self, old space)
@@ -608,7 +570,6 @@ fn Pool.sweep_spans(edit self, edit space: Space) {
 
   proof spans_cover_pool(self, space)
   for done, edit span in @spans {
-    invariant space.is_collecting() and space.is_part_of(old space)
     invariant @has_swept(old self, old space, space, done)
 
     span.object_count = space.sweep_span(span, @span_pages, @slot_words)

@@ -10,21 +10,12 @@ proof fn counts_add_up(marks: Bitmap, from: Int, middle: Int, to: Int) {
   if from < middle { counts_add_up(marks, from + 1, middle, to) }
 }
 
-proof fn lowest_one(bits: u64) {
-  claim bits.count_ones() == (bits >> 1).count_ones() + Int((bits & 1) == 1) by bits
-}
-
 proof fn ones_from(marks: Bitmap, index: Int, bit: Int) {
   require 0 <= index < marks.blocks.size, 0 <= bit < 64
   decreases 64 - bit
   claim (marks.blocks[index] >> bit).count_ones() == marks.count(64 * index + bit, 64 * index + 64)
 
-  lowest_one(marks.blocks[index] >> bit)
-  unfold marks.has(64 * index + bit)
-  if bit < 63 {
-    ones_from(marks, index, bit + 1)
-    prove (marks.blocks[index] >> bit) >> 1 == marks.blocks[index] >> (bit + 1)
-  }
+  if bit < 63 { ones_from(marks, index, bit + 1) }
 }
 
 proof fn ones_in(marks: Bitmap, from: Int, to: Int) {

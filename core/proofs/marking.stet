@@ -14,7 +14,6 @@ proof fn target_is_known(trace: Trace, address: Int, at: Int) {
   }
 
   space.objects_are_apart(trace.heap.memory)
-  space.objects_are_in_range(trace.heap.memory)
   snapshot.target_is_reachable(trace.heap, address, target)
 }
 
@@ -44,9 +43,7 @@ proof fn route_is_safe(trace: Trace, routes: [Route], offsets: [u32], address: S
   }
 
   if route.length_at > 0 {
-    prove every at in heap.first_item(address)..heap.end(address) { trace.may_follow(at) } by {
-      target_is_known(trace, address, at)
-    }
+    prove every at in heap.first_item(address)..heap.end(address) { trace.may_follow(at) }
   }
 }
 
@@ -72,7 +69,6 @@ proof fn route_is_enough(
 
   claim trace.has_scanned(memory, address)
 
-  prove trace.has_route(heap.types.layouts[heap.memory.type_at(address)], route, offsets)
   prove every at: Int {
     if heap.declared(address, at) is not none { memory.has_mark(heap.memory.value(at)) }
   } by {
@@ -87,7 +83,6 @@ proof fn marks_within(trace: Trace, memory: Space, steps: Int, address: Int) {
   decreases max(steps, 0)
   claim memory.has_mark(address)
 
-  space.objects_are_in_range(trace.heap.memory)
   prove every from: Int {
     every at: Int {
       if steps > 0
@@ -152,7 +147,5 @@ pub proof fn survivors_are_sound(trace: Trace, after: Snapshot) {
 
   prove every address: Int {
     if after.memory.is_object(address) { after.is_sound_object(address) }
-  } by {
-    snapshot.object_stays_sound(trace.heap, after, address)
   }
 }

@@ -1,20 +1,14 @@
-// Lemmas on where slots are.
+// Lemmas on where slots are, and on the pools that a change leaves alone.
 
 part of space
 
 proof fn edges_are_apart(home: Home, a: Int, b: Int) {
   about home.is_edge(a), home.is_edge(b)
   claim if home.is_edge(a) and home.is_edge(b) and a < b { a + home.slot_words <= b }
-
-  unfold home.is_edge(a)
-  unfold home.is_edge(b)
 }
 
 proof fn next_edge(home: Home, at: Int) {
   claim if home.is_edge(at) { home.is_edge(at + home.slot_words) }
-
-  unfold home.is_edge(at)
-  unfold home.is_edge(at + home.slot_words)
 }
 
 proof fn outer_edges(home: Home) {
@@ -22,9 +16,6 @@ proof fn outer_edges(home: Home) {
 
   spec last = home.end - (home.end - home.first) % home.slot_words
   claim home.is_edge(home.first) and home.is_edge(last) and home.first < last <= home.end
-
-  unfold home.is_edge(home.first)
-  unfold home.is_edge(last)
 }
 
 proof fn slots_are_apart(space: Space) {
@@ -38,8 +29,6 @@ proof fn slots_are_apart(space: Space) {
       }
     }
   }
-
-  unfold are_sound_pages(space.pages, space.free_pages, space.ranks)
 }
 
 proof fn span_is_whole(space: Space, address: Int) {
@@ -51,8 +40,6 @@ proof fn span_is_whole(space: Space, address: Int) {
   claim every at in home.first..home.end {
     space.home(at) == home and space.tag(at) == space.tag(address)
   }
-
-  unfold are_sound_pages(space.pages, space.free_pages, space.ranks)
 }
 
 pub proof fn spans_cover_pool(pool: Pool, space: Space) {
@@ -67,20 +54,12 @@ pub proof fn spans_cover_pool(pool: Pool, space: Space) {
   claim every at: Int {
     not pool.covers(space, at) or any index in 0..pool.spans.size { pool.is_in_span(index, at) }
   }
-
-  unfold are_sound_pages(space.pages, space.free_pages, space.ranks)
 }
 
 pub proof fn classes_grow(smaller: Int, larger: Int) {
   require 0 <= smaller < larger
   decreases larger
   claim words_in_class(smaller) < words_in_class(larger)
-
-  prove words_in_class(larger - 1) < words_in_class(larger) by {
-    unfold words_in_class(larger - 1)
-    unfold words_in_class(larger)
-    cases larger % 4
-  }
 
   if smaller < larger - 1 { classes_grow(smaller, larger - 1) }
 }
@@ -95,15 +74,6 @@ pub proof fn other_pools_are_spared(pool: Pool, before: Space, after: Space) {
   }
 }
 
-pub proof fn other_types_are_spared(id: TypeId, before: Space, after: Space) {
-  require before.is_sound() and spares_other_types(id, before, after)
-  claim every pool: Pool {
-    if pool.id != id { pool.is_spared(before, after) }
-  } by {
-    pool_is_spared(pool, before, after)
-  }
-}
-
 proof fn pool_is_spared(pool: Pool, before: Space, after: Space) {
   require before.is_sound() and before.era == after.era
   require every at: Int {
@@ -111,8 +81,6 @@ proof fn pool_is_spared(pool: Pool, before: Space, after: Space) {
   }
 
   claim pool.is_spared(before, after)
-
-  span_is_whole(before, pool.cursor)
 }
 
 pub proof fn objects_are_apart(space: Space) {
@@ -124,8 +92,6 @@ pub proof fn objects_are_apart(space: Space) {
       }
     }
   }
-
-  slots_are_apart(space)
 }
 
 pub proof fn page_is_sound(space: Space, at: Size) {
@@ -136,8 +102,6 @@ pub proof fn page_is_sound(space: Space, at: Size) {
     space.word(at) is :value(_)
       or (space.type_at(at) >= space.ranks.size and space.rank(at) == u32.max_value())
   }
-
-  span_is_whole(space, at)
 }
 
 pub proof fn objects_are_in_range(space: Space) {
@@ -149,6 +113,4 @@ pub proof fn objects_are_in_range(space: Space) {
   claim every at: Int {
     if space.is_object(at) { at + space.slot_words(at) <= 1 << 56 }
   }
-
-  unfold are_sound_pages(space.pages, space.free_pages, space.ranks)
 }

@@ -47,6 +47,4 @@ pub proof fn other_regions_are_spared(id: TypeId, before: Space, after: Space) {
   claim every region: Region {
     if region.id != id and region.is_sound(before) { region.is_sound(after) }
   }
-
-  space.other_types_are_spared(id, before, after)
 }
