@@ -118,14 +118,15 @@ test "whatever the declared types don't allow is refused, and changes nothing" {
   expect is_same(heap, before)
 }
 
-test "a set that another type could point into is never collected" {
+test "a set that another type could point into, or that has a type twice, is never collected" {
   var heap = ObjectHeap.new()
   ids = houses.declare(edit heap)
+  second = each(ids.wall, ids.quote)
 
   sim.allow_panics(1)
   expect tasks.isolated(() => {
     var same = copy heap
-    same.collect_closed([ids.quote, ids.wall])
+    same.collect_closed([ids.quote, second])
   }) fails tasks.StopReport { reason: :panic, .. }
 }
 

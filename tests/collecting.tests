@@ -39,6 +39,18 @@ test "an object that only a newly declared type points at survives" {
   expect heap.collect_types([ids.quote]).freed_objects == 3
 }
 
+test "the types to collect may be none, or be repeated" {
+  var heap = ObjectHeap.new()
+  ids = houses.declare(edit heap)
+  (kept, lost) = (heap.allocate(ids.quote), heap.allocate(ids.quote))
+  heap.hold(kept)
+  expect heap.collect_types([]).types.is_empty() and heap.has(lost)
+
+  done = heap.collect_types([ids.cut_list, ids.quote, ids.cut_list, ids.quote])
+  expect houses.names(heap, done.types) == "Quote CutList"
+  expect heap.has(kept) and not heap.has(lost)
+}
+
 test "holds are counted" {
   var heap = ObjectHeap.new()
   ids = houses.declare(edit heap)
