@@ -72,21 +72,34 @@ test/full_size.stet keeps 2 million walls and 2 million parts, while it makes an
 | The whole heap, whenever it doubles | 0.9 s | 35 ms | 47 ms | 104 million | 153 MiB |
 
 - The allocations and stores take about a second and a half either way. The longest pause is the one time that the walls were measured again.
-- Each `declare` and each choice looks at every type. For 10,000 types, those take about 8 ms and 3 to 20 ms. With that many, declare them in batches and raise the interval. Declaring a subtype may visit a small record for each page too.
+- Each `declare` and each choice looks at every type. For 10,000 types, those take about 8 ms and 3 to 20 ms. With that many, declare them in batches and raise the interval. Each collection checks its set against the other types' pointer fields, which takes about a microsecond for each thousand. Declaring a subtype may visit a small record for each page too.
 - An object has a word for its header, and one for each field or item. One with items also stores its length, and is rounded up by less than a quarter. Each type takes at least a page of 512 words for each size that it uses.
 - A word holds any Int, and counts as 8 bytes in every size, estimate and interval. It's stored in 4 while its value is within about a billion of zero. A page that has held a larger value takes 9 bytes a word until it's freed, and such a value takes up to twice as long to read or write as it would in a plain 64-bit word. The same goes for pointers past the first 8 GiB of `reserved_bytes()`, which test/far.stet checks.
 - Freed pages are reused by any type, but aren't returned to the system. The heap has no limit of its own, so running out of memory ends the program, as it does for a List.
 
 ## What's proved, and what's tested
-**Checked on every call, by a check that's proved.** The set that `collect` chooses includes every partition with an edge into it, and no other such set has a better estimated gain. The flow that found the set is its evidence. It's proved that the check accepts only a best closed set, and that no choice is returned without passing it. A failed check would panic, and it's only tested that it never does.
+**Proved,** of the tuned code, for any sequence of calls that return:
+- No call frees an object that a held one leads to, and only a store changes such an object.
+- A collection frees all the garbage of the types that it reports, and leaves every other object as it was, word for word. It follows pointers only from reachable objects of those types. `collect_all` takes in every type, and `collect_types` at least those that you name.
+- No pointer or hold ever leads to a freed object, even from garbage that's left for later.
+- A freed object never comes back, whatever takes its place. `has` is false for it, and every load, store, hold and release refuses it.
+- A load or a store is accepted exactly when its objects are in the heap, the declared types allow it and any index is in range. A store changes one word and records nothing, and a refused one changes nothing. A word keeps any Int, and a load returns it.
+- A new object has the type and length that you asked for, is all zeros, and overlaps no other. Holds are counted.
+- A slot for an object with items is the smallest size that fits, and wastes under a quarter.
+- `declare` fails with `:too_many_types` exactly when it would pass 2^24 types.
+- The estimate of a type's live memory is never more than its size, or than twice what its last trace found.
 
-**Proved.** The estimate of a type's live memory is never more than its size, or than twice what its last trace found. How close it comes is only tested.
+**Checked on every call, by a check that's proved.** A failed check would panic before anything is freed, and it's only tested that one never does.
+- Every set that's collected, by any of the calls, includes each type whose declared fields or items could point into it. Those are the same declared types that a store is proved to go by.
+- No other set that's closed under the partitions' edges has a better estimated gain than the one that the chooser returns. The flow that found the set is its evidence.
 
-**Only tested,** mostly by comparing random programs with a slow model:
-- The partitions, their order and the edges between them match the declared types, after each declaration.
-- A collection never frees or changes a reachable object, frees all the garbage in its set, and traces nothing else.
-- A store changes one word, and nothing else in the heap.
-- A word keeps any value, however it's stored.
+**Where the proofs stop.** They don't show that a call ends, or that it doesn't panic. They begin at each type's layout, and not at the names in its `Declaration`. The claims are below `ObjectHeap` and at the top of its methods, and specs/heap.stet and core/snapshot.stet define their terms.
+
+**Only tested,** mostly by comparing random programs of up to 10,000 objects with a slow model:
+- A declaration gets the parent, fields and items that it names, each field has a word of its own, and a refused batch leaves no names behind.
+- The partitions, their order and the edges between them match the declared types, after each declaration. So it's only tested that a set takes in no more than it has to.
+- `collect` gives the chooser the estimates that `plan` shows, and collects the set that it returns. A tie goes to the smallest set. How close an estimate comes, and when a collection is due, are only tested too.
+- Which failure a refused call gives, the counts in a `Collection`, the heap's sizes, and that freed memory is reused.
 - Every answer, size and refusal is the same as that of a plain heap of 64-bit words (tests/plain.tests).
 
-**Checked at run time, and tested.** Each load and store is refused if an object has been freed, or if the declared types don't allow it.
+`stet test --scripts` needs about 6 GB of memory, for test/far.stet. It doesn't run slow/most_types.stet, which declares all 2^24 types and needs about 11 GB.
