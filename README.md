@@ -75,7 +75,7 @@ test/full_size.stet keeps 2 million walls and 2 million parts, while it makes an
 - Each `declare` and each choice looks at every type. For 10,000 types, those take about 8 ms and 3 to 20 ms. With that many, declare them in batches and raise the interval. Each collection checks its set against the other types' pointer fields, which takes about a microsecond for each thousand. Declaring a subtype may visit a small record for each page too.
 - An object has a word for its header, and one for each field or item. One with items also stores its length, and is rounded up by less than a quarter. Each type takes at least a page of 512 words for each size that it uses.
 - A word holds any Int, and counts as 8 bytes in every size, estimate and interval. It's stored in 4 while its value is within about a billion of zero. A page that has held a larger value takes 9 bytes a word until it's freed, and such a value takes up to twice as long to read or write as it would in a plain 64-bit word. The same goes for pointers past the first 8 GiB of `reserved_bytes()`, which test/far.stet checks.
-- Freed pages are reused by any type, but aren't returned to the system. The heap has no limit of its own, so running out of memory ends the program, as it does for a List.
+- Freed pages are reused by any type, and finding some takes about as long however scattered they are. They aren't returned to the system. The heap has no limit of its own, so running out of memory ends the program, as it does for a List.
 
 ## What's proved, and what's tested
 **Proved,** of the tuned code, for any sequence of calls that return:

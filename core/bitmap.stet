@@ -28,6 +28,9 @@ pub fn Bitmap.new() -> Bitmap {
 
 pub inline fn Bitmap.size(self) -> Size { 64 * @blocks.size }
 
+// The 64 bits from `64 * index` on, lowest first.
+pub inline fn Bitmap.block(self, index: Int) -> u64 { @blocks[index] }
+
 pub fn Bitmap.grow_to(edit self, size: Size) {
   claim every at: Int { @has(at) == (old self).has(at) }
 

@@ -19,13 +19,12 @@ pub fn is_same(a: Space, b: Space) -> Bool {
     starts,
     starts_before: _,
     free_pages,
-    search_starts,
   } = a
 
   (cells, ranks, starts) == (b.words, b.ranks, b.starts)
     and (collection_count, stamp, era) == (b.collection_count, b.stamp, b.era)
     and allocated_words == b.allocated_words
-    and (free_pages, search_starts) == (b.free_pages, b.search_starts)
+    and free_pages == b.free_pages
     and pages.map(stored_part) == b.pages.map(stored_part)
 }
 

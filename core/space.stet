@@ -11,8 +11,8 @@
 
 part pool, specs/space, proofs/slots
 
-import bitset { BitSet }
 import ./bitmap { Bitmap, all_are_set, none_are_set }
+import ./free_pages { FreePages }
 import ./schema { TypeId, max_types, type_bits }
 import ./words { Stamp, Word, Words, page_words, stamp_count }
 
@@ -53,9 +53,7 @@ pub type Space {
   starts: Bitmap = Bitmap.new(),
   // What that was as the last collection began.
   starts_before: ProofOnly<Bitmap> = proof_only(Bitmap.new()),
-  free_pages: BitSet = BitSet.new(),
-  // For each number of pages, no free run of that many starts before this page.
-  search_starts: Map<Size, Size> = Map(),
+  free_pages: FreePages = FreePages.new(),
 } where words.count() == pages.size * page_words
   claim @collection_count <= max_collections
   claim u32(@stamp) == u32(words.stamp(0)) + @collection_count % stamp_count
@@ -154,7 +152,7 @@ fn Space.clear_free_pages(edit self) {
     }
 
     prove every at in page * page_words..(page + 1) * page_words { @home(at) == @pages[page].home }
-    if page == 0 or @free_pages.has(page) {
+    if page == 0 or @free_pages.is_free(page) {
       @words.clear(page * page_words, (page + 1) * page_words)
     }
   }
@@ -292,21 +290,6 @@ fn Space.sweep_span(edit self, span: Span, page_count: Size, slot_words: Size) -
   count
 }
 
-// Finds the lowest run of free pages that's long enough, or else that reaches the space's end.
-fn Space.find_pages(self, count: Size) -> Size {
-  claim result == @pages.size or @free_pages.has(result)
-  claim every page in result..result + count { @free_pages.has(page) or page >= @pages.size }
-
-  var first = @search_starts.get(count) else 0
-  loop {
-    first = @free_pages.first_from(first) else @pages.size
-    var end = first
-    while end < first + count and @free_pages.has(end) { end += 1 }
-    if end == first + count or end == @pages.size { return first }
-    first = end
-  }
-}
-
 // Returns the address of a new span, which is all zeros. That takes in the end that no slot fits
 // in, where an old stamp could be left too.
 fn Space.take_pages(edit self, count: Size, tag: Tag, slot_words: ProofOnly<Int>) -> Size {
@@ -324,16 +307,8 @@ fn Space.take_pages(edit self, count: Size, tag: Tag, slot_words: ProofOnly<Int>
     }
   }
 
-  first = @find_pages(count)
-  for page in first..first + count {
-    invariant every other: Int {
-      @free_pages.has(other) == ((old @free_pages).has(other) and not first <= other < page)
-    }
-
-    @free_pages.remove(page)
-  }
-
-  @search_starts[count] = first + count
+  first = @free_pages.find(count, @pages.size)
+  @free_pages.remove(first, first + count)
   (address, end) = (first * page_words, (first + count) * page_words)
   spec home = Home { first: address, end, slot_words }
   owner = Page { tag, rank: @ranks[Int(type_in(tag))], home: proof_only(home) }
@@ -371,15 +346,7 @@ fn Space.give_back(edit self, address: Size, count: Size) {
   if @ranks.size >= max_types { @words.clear(address, address + count * page_words) }
   @pages[first..first + count].fill(free_page())
   @words.drop_rows(first, first + count)
-  for page in first..first + count {
-    invariant every other: Int {
-      @free_pages.has(other) == ((old @free_pages).has(other) or first <= other < page)
-    }
-
-    @free_pages.add(page)
-  }
-
-  @search_starts.clear()
+  @free_pages.add(first, first + count)
 
   prove every at: Int {
     identical(
