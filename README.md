@@ -84,9 +84,9 @@ test/full_size.stet keeps 2 million walls and 2 million parts, while it makes an
 - No pointer or hold ever leads to a freed object, even from garbage that's left for later.
 - A freed object never comes back, whatever takes its place. `has` is false for it, and every load, store, hold and release refuses it.
 - A load or a store is accepted exactly when its objects are in the heap, the declared types allow it and any index is in range. A store changes one word and records nothing, and a refused one changes nothing. A word keeps any Int, and a load returns it.
-- A new object has the type and length that you asked for, is all zeros, and overlaps no other. Holds are counted.
+- A new object has the type and length that you asked for, is all zeros, and overlaps no other. Holds are counted, and only `hold` and `release` change them.
 - A slot for an object with items is the smallest size that fits, and wastes under a quarter.
-- `declare` fails with `:too_many_types` exactly when it would pass 2^24 types.
+- `declare` adds a type for each declaration, or fails and adds none. It fails with `:too_many_types` exactly when it would pass 2^24 types.
 - The estimate of a type's live memory is never more than its size, or than twice what its last trace found.
 
 **Checked on every call, by a check that's proved.** A failed check would panic before anything is freed, and it's only tested that one never does.
@@ -96,7 +96,7 @@ test/full_size.stet keeps 2 million walls and 2 million parts, while it makes an
 **Where the proofs stop.** They don't show that a call ends, or that it doesn't panic. They begin at each type's layout, and not at the names in its `Declaration`. The claims are below `ObjectHeap` and at the top of its methods, and specs/heap.stet and core/snapshot.stet define their terms.
 
 **Only tested,** mostly by comparing random programs of up to 10,000 objects with a slow model:
-- A declaration gets the parent, fields and items that it names, each field has a word of its own, and a refused batch leaves no names behind.
+- A valid declaration is accepted. It gets the parent, fields and items that it names, each field has a word of its own, and a refused batch leaves no names behind.
 - The partitions, their order and the edges between them match the declared types, after each declaration. So it's only tested that a set takes in no more than it has to.
 - `collect` gives the chooser the estimates that `plan` shows, and collects the set that it returns. A tie goes to the smallest set. How close an estimate comes, and when a collection is due, are only tested too.
 - Which failure a refused call gives, the counts in a `Collection`, the heap's sizes, and that freed memory is reused.

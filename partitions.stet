@@ -57,6 +57,7 @@ pub type ObjectHeap {
   // No pointer or root leads to a freed object, and no pointer breaks the declared types.
   claim Snapshot { types: @types, memory: @memory, roots: @roots }.is_sound()
   claim every method except [declare] { identical(@types, old @types) }
+  claim every method except [hold, release] { identical(@roots, old @roots) }
   // No call frees a reachable object, and only a store changes one.
   claim every method {
     every ref: Ref { @contains(ref) or not (old self).can_reach(ref) }
@@ -88,6 +89,13 @@ pub fn ObjectHeap.new(options: Options = Options {}) -> ObjectHeap {
 pub fn ObjectHeap.declare(edit self, declarations: [Declaration]) fails SchemaError {
   claim @keeps_objects_of(old self) and identical(@roots, old @roots)
   claim @types.extends(old @types)
+  spec type_count = (old @types).layouts.size + declarations.size
+  claim (fails :too_many_types) == (type_count > 1 << 24)
+  claim if succeeds {
+    @types.layouts.size == type_count
+  } else {
+    identical(self, ObjectHeap { ..old self, types: @types }) and (old @types).extends(@types)
+  }
 
   proof space.objects_are_in_range(@memory)
   @types.declare(declarations)
