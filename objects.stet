@@ -47,7 +47,9 @@ pub inline fn ObjectHeap.allocate(edit self, id: TypeId, length: Size = 0) -> Re
     result.type_id() == id and @snapshot().length(result.address) == length
   }
 
-  claim if succeeds { @snapshot().is_blank(result.address) }
+  claim if succeeds {
+    @snapshot().is_blank(result.address) and @has_best_slot(result)
+  }
 
   shape = @rules.shape(id)
   edit region = @regions[Int(id)]

@@ -53,9 +53,10 @@ pub fn Region.allocate_sized(edit self, words: Size, edit memory: Space) -> Size
   claim memory.is_settled() and @is_sound(memory)
   claim memory.adds_object(old memory, result, @id)
   claim space.spares_other_types(@id, old memory, memory)
-  claim @has_classes() and memory.slot_words(result) >= words
+  claim @has_classes() and space.is_best_slot(memory.slot_words(result), words)
 
   class = space.size_class(words)
+  proof space.first_fit_is_best(class, words)
   while @pools.size <= class { @add_class() }
 
   @allocate_in(class, edit memory)

@@ -82,6 +82,13 @@ spec fn ObjectHeap.item(self, object: Ref, index: Int) -> Int {
   @snapshot().first_item(object.address) + index
 }
 
+// Only an object with items is rounded up.
+spec fn ObjectHeap.has_best_slot(self, object: Ref) -> Bool {
+  needed = @snapshot().end(object.address) - object.address
+  taken = @memory.slot_words(object.address)
+  if @items(object) is :absent { taken == needed } else { space.is_best_slot(taken, needed) }
+}
+
 // The word at `at` is a pointer to this target, which hasn't been freed.
 spec fn ObjectHeap.leads_to(self, at: Int, target: Ref?) -> Bool {
   @memory.value(at) == (target?.address else space.null)

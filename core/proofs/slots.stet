@@ -114,3 +114,16 @@ pub proof fn objects_are_in_range(space: Space) {
     if space.is_object(at) { at + space.slot_words(at) <= 1 << 56 }
   }
 }
+
+pub proof fn first_fit_is_best(class: Int, words: Int) {
+  require class >= 0, words <= words_in_class(class), 4 * words_in_class(class) < 5 * words
+  require class == 0 or words_in_class(class - 1) < words
+  claim is_best_slot(words_in_class(class), words)
+
+  prove every other: Size {
+    if words <= words_in_class(other) { words_in_class(class) <= words_in_class(other) }
+  } by {
+    if other < class - 1 { classes_grow(other, class - 1) }
+    if other > class { classes_grow(class, other) }
+  }
+}

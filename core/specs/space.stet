@@ -264,6 +264,13 @@ pub spec fn words_in_class(class: Int) -> Int {
   if class < 8 { class + 1 } else { (class % 4 + 5) << (class / 4 - 1) }
 }
 
+// The slot fits the object, wastes under a quarter, and is the smallest size that fits.
+pub spec fn is_best_slot(slot_words: Int, words: Int) -> Bool {
+  words <= slot_words and 4 * slot_words < 5 * words and every class: Size {
+    if words <= words_in_class(class) { slot_words <= words_in_class(class) }
+  }
+}
+
 pub spec fn Pool.is_spared(self, before: Space, after: Space) -> Bool {
   (@has_spans(after) or not @has_spans(before)) and (@is_sound(after) or not @is_sound(before))
 }
