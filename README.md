@@ -83,7 +83,7 @@ test/full_size.stet keeps 2 million walls and 2 million parts, while it makes an
 - A collection frees all the garbage of the types that it reports, and leaves every other object as it was, word for word. It follows pointers only from reachable objects of those types. `collect_all` takes in every type, and `collect_types` at least those that you name.
 - No pointer or hold ever leads to a freed object, even from garbage that's left for later.
 - A freed object never comes back, whatever takes its place. `has` is false for it, and every load, store, hold and release refuses it.
-- A load or a store is accepted exactly when its objects are in the heap, the declared types allow it and any index is in range. A store changes one word and records nothing, and a refused one changes nothing. A word keeps any Int, and a load returns it.
+- A load or a store is accepted exactly when its objects are in the heap, the declared types allow it and any index is in range. Each field has a word of its own. A store changes one word and records nothing, and a refused one changes nothing. A word keeps any Int, and a load returns it.
 - A new object has the type and length that you asked for, is all zeros, and overlaps no other. Holds are counted, and only `hold` and `release` change them.
 - A slot for an object with items is the smallest size that fits, and wastes under a quarter.
 - `declare` adds a type for each declaration, or fails and adds none. It fails with `:too_many_types` exactly when it would pass 2^24 types.
@@ -96,7 +96,7 @@ test/full_size.stet keeps 2 million walls and 2 million parts, while it makes an
 **Where the proofs stop.** They don't show that a call ends, or that it doesn't panic. They begin at each type's layout, and not at the names in its `Declaration`. The claims are below `ObjectHeap` and at the top of its methods, and specs/heap.stet and core/snapshot.stet define their terms.
 
 **Only tested,** mostly by comparing random programs of up to 10,000 objects with a slow model:
-- A valid declaration is accepted. It gets the parent, fields and items that it names, each field has a word of its own, and a refused batch leaves no names behind.
+- A valid declaration is accepted. It gets the parent, fields and items that it names, and a refused batch leaves no names behind.
 - The partitions, their order and the edges between them match the declared types, after each declaration. So it's only tested that a set takes in no more than it has to.
 - `collect` gives the chooser the estimates that `plan` shows, and collects the set that it returns. A tie goes to the smallest set. How close an estimate comes, and when a collection is due, are only tested too.
 - Which failure a refused call gives, the counts in a `Collection`, the heap's sizes, and that freed memory is reused.

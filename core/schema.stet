@@ -150,6 +150,8 @@ fn Schema.add_layout(edit self, declaration: Declaration) fails SchemaError {
     invariant layout.is_sound()
     invariant layout.has_fields(@pointer_fields, @number_fields)
     invariant every other in @layouts { other.has_fields(@pointer_fields, @number_fields) }
+    invariant layout.keeps_apart(@pointer_fields, @number_fields)
+    invariant every other in @layouts { other.keeps_apart(@pointer_fields, @number_fields) }
     invariant every slot in @pointer_fields { slot.owner <= owner }
     invariant every slot in @number_fields { slot.owner <= owner }
 

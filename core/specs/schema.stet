@@ -85,10 +85,27 @@ pub spec fn Layout.has_fields(self, pointers: [PointerSlot], numbers: [NumberSlo
     }
 }
 
+// No two of the type's fields share a word. `has_fields` already keeps numbers off pointers.
+spec fn Layout.keeps_apart(self, pointers: [PointerSlot], numbers: [NumberSlot]) -> Bool {
+  (every j, b in pointers {
+    every i in 0..j {
+      a = pointers[i]
+      if is_in(@lineage, Int(a.owner)) and is_in(@lineage, Int(b.owner)) { a.offset != b.offset }
+    }
+  })
+    and every j, b in numbers {
+      every i in 0..j {
+        a = numbers[i]
+        if is_in(@lineage, Int(a.owner)) and is_in(@lineage, Int(b.owner)) { a.offset != b.offset }
+      }
+    }
+}
+
 pub spec fn Schema.is_sound(self) -> Bool {
   has_lineages(@layouts)
     and (every layout in @layouts { layout.is_sound() })
     and (every layout in @layouts { layout.has_fields(@pointer_fields, @number_fields) })
+    and (every layout in @layouts { layout.keeps_apart(@pointer_fields, @number_fields) })
     and (every slot in @pointer_fields { Int(slot.owner) < @layouts.size })
     and (every slot in @number_fields { Int(slot.owner) < @layouts.size })
 }
