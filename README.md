@@ -87,18 +87,18 @@ test/full_size.stet keeps 2 million walls and 2 million parts, while it makes an
 - A new object has the type and length that you asked for, is all zeros, and overlaps no other. Holds are counted, and only `hold` and `release` change them.
 - A slot for an object with items is the smallest size that fits, and wastes under a quarter.
 - `declare` adds a type for each declaration, or fails and adds none. It fails with `:too_many_types` exactly when it would pass 2^24 types.
-- The estimate of a type's live memory is never more than its size, or than twice what its last trace found.
+- The estimate of a type's live memory is never more than its size, or than twice the survivors that were last recorded for it.
 
 **Checked on every call, by a check that's proved.** A failed check would panic before anything is freed, and it's only tested that one never does.
 - Every set that's collected, by any of the calls, includes each type whose declared fields or items could point into it. Those are the same declared types that a store is proved to go by.
-- No other set that's closed under the partitions' edges has a better estimated gain than the one that the chooser returns. The flow that found the set is its evidence.
+- No other set that's closed under the partitions' edges has a better estimated gain than the one that `collect` takes. The flow that found the set is its evidence.
 
 **Where the proofs stop.** They don't show that a call ends, or that it doesn't panic. They begin at each type's layout, and not at the names in its `Declaration`. The claims are below `ObjectHeap` and at the top of its methods, and specs/heap.stet and core/snapshot.stet define their terms.
 
 **Only tested,** mostly by comparing random programs of up to 10,000 objects with a slow model:
 - A valid declaration is accepted. It gets the parent, fields and items that it names, and a refused batch leaves no names behind.
 - The partitions, their order and the edges between them match the declared types, after each declaration. So it's only tested that a set takes in no more than it has to.
-- `collect` gives the chooser the estimates that `plan` shows, and collects the set that it returns. A tie goes to the smallest set. How close an estimate comes, and when a collection is due, are only tested too.
+- `plan` shows the estimates and the set that `collect` goes by, and `collect_if_due` takes that set once it's due. A tie goes to the smallest set. What an estimate learns from a trace, and how close it comes, are only tested too.
 - Which failure a refused call gives, the counts in a `Collection`, the heap's sizes, and that freed memory is reused.
 - Every answer, size and refusal is the same as that of a plain heap of 64-bit words (tests/plain.tests).
 

@@ -50,7 +50,7 @@ pub type ObjectHeap {
   holds: ProofOnly<List<Hold>> = proof_only([]),
 }
   claim @types.is_sound() and @rules.follows(@types)
-  claim @order.type_count() == @types.layouts.size
+  claim @order.type_count() == @types.layouts.size and @chooser.follows(@order.sources)
   claim @memory.is_settled() and has_ranks(@memory, @rules)
   claim has_regions(@regions, @types) and every region in @regions { region.is_sound(@memory) }
   claim counts_holds(@regions, @holds) and lists_holds(@holds, @roots, @memory)

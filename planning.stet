@@ -33,9 +33,14 @@ pub fn ObjectHeap.plan(self) -> List<Estimate> {
 // empty if no other is expected to gain anything. Hold whatever you still need before you call it.
 pub fn ObjectHeap.collect(edit self) -> ignorable Collection {
   claim @has_collected(old self, result.types)
+  spec estimates = (old self).prospects()
+  claim any set: List<Bool> {
+    (old self).is_best(estimates, set) and (old @order).are_types_of(result.types, set)
+  }
 
+  types = @order.types_in(@choose(@prospects()))
   @last_choice_at = @memory.allocated_words
-  @collect_closed(@order.types_in(@choose(@prospects())))
+  @collect_closed(types)
 }
 
 // Calls `collect` if enough has been allocated since the last time. Otherwise it's one comparison.
@@ -80,6 +85,13 @@ fn prospect(bytes: Size, live_bytes: Size, trace_cost: u16) -> Prospect {
   Prospect { bytes, garbage_bytes: bytes - live_bytes, cost }
 }
 
+spec fn ObjectHeap.is_best(self, prospects: [Prospect], set: [Bool]) -> Bool {
+  gains = prospects.map(each => each.garbage_bytes - each.cost)
+  closure.is_best_closure(@order.sources, gains, set)
+}
+
 fn ObjectHeap.choose(self, prospects: [Prospect]) -> List<Bool> {
+  claim @is_best(prospects, result)
+
   @chooser.choose(prospects.map(each => each.garbage_bytes - each.cost))
 }

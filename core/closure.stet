@@ -6,18 +6,58 @@
 // could still pay. That's a maximum flow, which is found by push-relabel. The library's max_flow
 // won't do, because its capacities have 32 bits, and a heap's gains can be larger.
 import graph { Graph }
-import ./certificate { Need }
+import ./certificate { Need, has, total }
 
 // One end of a need. Any amount can be paid forward, but only what was paid can be handed back.
 data Arc { to: u32, need: u32, is_forward: Bool }
 
 pub type Chooser { needs: List<Need>, arcs: List<List<Arc>> }
 
+spec fn has_edge(requirements: Graph, by: Int, needed: Int) -> Bool {
+  0 <= by < requirements.node_count and any node in requirements.successors(by) { node == needed }
+}
+
+spec fn is_closure(requirements: Graph, set: [Bool]) -> Bool {
+  every need: Need {
+    if has_edge(requirements, need.by, need.needed) and has(set, need.by) { has(set, need.needed) }
+  }
+}
+
+// The set has the successors of all its members, and no other such set gains more.
+pub spec fn is_best_closure(requirements: Graph, gains: [Int], set: [Bool]) -> Bool {
+  is_closure(requirements, set) and every other: List<Bool> {
+    if is_closure(requirements, other) { total(gains, other) <= total(gains, set) }
+  }
+}
+
+// It has a need for each edge, and no other.
+pub spec fn Chooser.follows(self, requirements: Graph) -> Bool {
+  every need: Need {
+    @needs.has(need) == has_edge(requirements, need.by, need.needed)
+  }
+}
+
 // Each node needs its successors.
 pub fn Chooser.new(requirements: Graph) -> Chooser {
+  claim result.follows(requirements)
+
   var needs = List<Need>(), arcs = List.filled(requirements.node_count, List<Arc>())
   for node in 0..requirements.node_count {
-    for needed in requirements.successors(node) {
+    invariant every need: Need {
+      needs.has(need) == (need.by < node and has_edge(requirements, need.by, need.needed))
+    }
+
+    successors = requirements.successors(node)
+    for done, needed in successors {
+      invariant every need: Need {
+        needs.has(need)
+          == if need.by == node {
+            any each in successors[..done] { each == need.needed }
+          } else {
+            need.by < node and has_edge(requirements, need.by, need.needed)
+          }
+      }
+
       arcs[node].push(Arc { to: needed, need: u32(needs.size), is_forward: true })
       arcs[needed].push(Arc { to: u32(node), need: u32(needs.size), is_forward: false })
       needs.push(Need { by: node, needed })
@@ -32,6 +72,9 @@ pub fn Chooser.choose(self, gains: [Int]) -> List<Bool> {
   require gains.size == @arcs.size
   claim certificate.is_closed(@needs, result)
   claim certificate.is_best(@needs, gains, result)
+  claim every requirements: Graph {
+    if @follows(requirements) { is_best_closure(requirements, gains, result) }
+  }
 
   var flow = Flow {
     balances: copy gains,

@@ -109,9 +109,17 @@ pub fn Ordering.with_sources(self, types: [TypeId]) -> List<Bool> {
   @sources.reached(types.map(id => Int(@partition_of(id))))
 }
 
+pub spec fn Ordering.are_types_of(self, types: [TypeId], flags: [Bool]) -> Bool {
+  every id: TypeId {
+    types.has(id)
+      == any partition, members in @members { flags.get(partition) == true and members.has(id) }
+  }
+}
+
 // The types of the flagged partitions, in order.
 pub fn Ordering.types_in(self, is_chosen: [Bool]) -> List<TypeId> {
   claim every id in 0..@type_count() { is_in(result, id) or not @is_flagged(is_chosen, id) }
+  claim @are_types_of(result, is_chosen)
 
   var types = List<TypeId>()
   for partition, members in @members {
