@@ -5,6 +5,10 @@
 - **Who starts a collection?** Here the program does, at a point where it holds all that it needs. Allocating never collects, because the collector can't see a caller's local variables.
 - **What are gain and cost measured in?** Here both are bytes: the estimated garbage, less a charge for each live byte that would be traced and a small one for sweeping.
 - **Should sizes be in stored bytes?** Most words are stored in 4 bytes, but every size still counts 8, so that the tuning changed no answer and no choice. Only `stored_bytes` gives the real memory.
+- **Should a heap refuse another heap's references?** Here it can't tell. After an undo to a saved copy, a reference made since can read or write an unrelated object, or panic, even in `has`. The alternative is a heap that can't be copied, with an identity in each reference that every load and store tests.
+- **Is 2^39 - 1 collections enough?** With the default interval that's 2 EiB of allocation. But a loop that does nothing but collect a tiny heap, as it may with an interval of 0, gets there in about 15 hours. The alternative is a wider tag in each page and reference.
+- **Should `allocate` refuse what won't fit?** Here a length such as 2^40 ends the program, so a caller has to check one that it reads from a file. The alternative is a limit in `Options`, and a failure for passing it.
+- **Will types inherit thousands of fields or ancestors?** Here each subtype has a copy of them all, which is quadratic. The alternative is to follow parents in each lookup, closure check and trace.
 
 ## Rules that must always hold
 1. Nothing that I can still reach is ever freed or changed by a collection.

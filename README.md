@@ -44,7 +44,7 @@ It prints `0 quotes, and a wall of 2400`. demo/main.stet is a longer example, wh
 | `allocate(type, length)` | Makes a zeroed object. `length` is for a type with items. It never collects. |
 | `pointer`, `set_pointer`, `number`, `set_number` | Read and write a field. The same names with `_at` are for an item, and `length` counts those. |
 | `hold`, `release` | Add and remove a root. They're counted. |
-| `has(object)` | Says whether an object is still in the heap. Any other use of a freed one fails with `:freed`. |
+| `has(object)` | Says whether an object is still in the heap. Any other call refuses a freed one, with `:freed` if nothing else is wrong. |
 | `collect()` | Collects the best set, which is empty if none would gain anything. |
 | `collect_if_due()` | Does that once `Options.interval_bytes` (4 MiB) has been allocated since the last time. |
 | `collect_types(types)`, `collect_all()` | Collect these types and all that could lead to them, or everything. |
@@ -52,7 +52,7 @@ It prints `0 quotes, and a wall of 2400`. demo/main.stet is a longer example, wh
 | `object_count(type)`, `used_bytes()`, `reserved_bytes()` | Say how full the heap is, counting 8 bytes for each word. |
 | `stored_bytes()` | Says how much memory the pages really take, which is usually half of `reserved_bytes()`. |
 
-A pointer that's declared with a type can also lead to its subtypes, so a new subtype can merge partitions. No object moves when that happens. Use a reference, a type or a field only with the heap that it came from.
+A pointer that's declared with a type can also lead to its subtypes, so a new subtype can merge partitions. No object moves when that happens. Use a reference, a type or a field only with the heap that it came from, or with a copy of that heap that was made later. That isn't checked: in any other heap it may stand for something else, or panic. So if you undo by going back to a saved copy, drop what you've made since.
 
 ## How it chooses
 A partition's gain is its estimated garbage, less its estimated live bytes times `Options.trace_cost` (100%), less 1/64 of its size for sweeping. The best closed set is a maximum-weight closure, which is found by a maximum flow.
@@ -73,6 +73,7 @@ test/full_size.stet keeps 2 million walls and 2 million parts, while it makes an
 
 - The allocations and stores take about a second and a half either way. The longest pause is the one time that the walls were measured again.
 - Each `declare` and each choice looks at every type. For 10,000 types, those take about 8 ms and 3 to 20 ms. With that many, declare them in batches and raise the interval. Each collection checks its set against the other types' pointer fields, which takes about a microsecond for each thousand. Declaring a subtype may visit a small record for each page too.
+- Those times are for types with a few fields each. A subtype has its own record of each ancestor and inherited field, so 10,000 subtypes of a type with 100 fields take 80 MiB, and a line of 10,000 that each add a field takes 7.5 GiB.
 - An object has a word for its header, and one for each field or item. One with items also stores its length, and is rounded up by less than a quarter. Each type takes at least a page of 512 words for each size that it uses.
 - A word holds any Int, and counts as 8 bytes in every size, estimate and interval. It's stored in 4 while its value is within about a billion of zero. A page that has held a larger value takes 9 bytes a word until it's freed, and such a value takes up to twice as long to read or write as it would in a plain 64-bit word. The same goes for pointers past the first 8 GiB of `reserved_bytes()`, which test/far.stet checks.
 - Freed pages are reused by any type, and finding some takes about as long however scattered they are. They aren't returned to the system. The heap has no limit of its own, so running out of memory ends the program, as it does for a List.
@@ -89,9 +90,10 @@ test/full_size.stet keeps 2 million walls and 2 million parts, while it makes an
 - `declare` adds a type for each declaration, or fails and adds none. It fails with `:too_many_types` exactly when it would pass 2^24 types.
 - The estimate of a type's live memory is never more than its size, or than twice the survivors that were last recorded for it.
 
-**Checked on every call, by a check that's proved.** A failed check would panic before anything is freed, and it's only tested that one never does.
+**Checked on every call, by a check that's proved.** A failed check would panic before anything is freed or overwritten, and it's only tested that one never does.
 - Every set that's collected, by any of the calls, includes each type whose declared fields or items could point into it. Those are the same declared types that a store is proved to go by.
 - No other set that's closed under the partitions' edges has a better estimated gain than the one that `collect` takes. The flow that found the set is its evidence.
+- The pages that are found for reuse are free.
 
 **Where the proofs stop.** They don't show that a call ends, or that it doesn't panic. They begin at each type's layout, and not at the names in its `Declaration`. The claims are below `ObjectHeap` and at the top of its methods, and specs/heap.stet and core/snapshot.stet define their terms.
 
@@ -99,7 +101,7 @@ test/full_size.stet keeps 2 million walls and 2 million parts, while it makes an
 - A valid declaration is accepted. It gets the parent, fields and items that it names, and a refused batch leaves no names behind.
 - The partitions, their order and the edges between them match the declared types, after each declaration. So it's only tested that a set takes in no more than it has to.
 - `plan` shows the estimates and the set that `collect` goes by, and `collect_if_due` takes that set once it's due. A tie goes to the smallest set. What an estimate learns from a trace, and how close it comes, are only tested too.
-- Which failure a refused call gives, the counts in a `Collection`, the heap's sizes, and that freed memory is reused.
+- Which failure a refused call gives, the counts in a `Collection`, the heap's sizes, and that freed memory is reused, lowest first and without a long search.
 - Every answer, size and refusal is the same as that of a plain heap of 64-bit words (tests/plain.tests).
 
 `stet test --scripts` needs about 6 GB of memory, for test/far.stet. It doesn't run slow/most_types.stet, which declares all 2^24 types and needs about 11 GB.
