@@ -43,10 +43,6 @@ pub fn Chooser.new(requirements: Graph) -> Chooser {
 
   var needs = List<Need>(), arcs = List.filled(requirements.node_count, List<Arc>())
   for node in 0..requirements.node_count {
-    invariant every need: Need {
-      needs.has(need) == (need.by < node and has_edge(requirements, need.by, need.needed))
-    }
-
     successors = requirements.successors(node)
     for done, needed in successors {
       invariant every need: Need {

@@ -223,10 +223,8 @@ inline fn scan(
 
   if route.length_at > 0 {
     first = address + route.length_at + 1
-    spec after_fields = memory
     for at in first..first + memory.words.get_size(first - 1) {
       invariant trace.advances(old memory, old pending, memory, pending)
-      invariant memory.keeps_marks_of(after_fields)
       invariant every passed in first..at { memory.has_mark(memory.value(passed)) }
 
       reach(edit memory, memory.words.get_size(at), edit pending, trace)

@@ -75,8 +75,6 @@ fn Pool.open_next_run(edit self, edit space: Space) {
     invariant @has_cursor(space)
 
     while @cursor < @slots_end and space.is_marked(@cursor) {
-      invariant @has_cursor(space)
-
       proof span_is_whole(space, @cursor)
 
       @cursor += @slot_words

@@ -130,6 +130,8 @@ pub fn Region.sweep(edit self, edit memory: Space) {
 
   for done, edit pool in @pools {
     invariant memory.is_collecting() and @has_sizes_of(old self) and @has_spans(memory)
+
+    // The pools that are done can allocate again, and the rest are still ready to be swept.
     invariant every index, each in @pools {
       each.id == @id and if index < done { each.is_sound(memory) } else { each.is_counted(memory) }
     }

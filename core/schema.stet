@@ -134,26 +134,16 @@ fn Schema.add_layout(edit self, declaration: Declaration) fails SchemaError {
     parent = @type_named(parent_name)
     if parent >= owner { fail :parent_comes_later(declaration.name) }
     layout = Layout { ..@layout(parent), name: declaration.name }
-    prove has_lineage(@layouts[Int(parent)], Int(parent), @layouts)
   }
 
-  spec inherited = layout.lineage
   layout.lineage.push(owner)
-  prove every id: Int {
-    is_in(layout.lineage, id) == (id == Int(owner) or is_in(inherited, id))
-  }
-
-  prove has_lineage(layout, Int(owner), @layouts)
 
   for (name, content) in declaration.fields {
-    invariant @extends(old self)
     invariant layout.is_sound()
     invariant layout.has_fields(@pointer_fields, @number_fields)
     invariant every other in @layouts { other.has_fields(@pointer_fields, @number_fields) }
     invariant layout.keeps_apart(@pointer_fields, @number_fields)
     invariant every other in @layouts { other.keeps_apart(@pointer_fields, @number_fields) }
-    invariant every slot in @pointer_fields { slot.owner <= owner }
-    invariant every slot in @number_fields { slot.owner <= owner }
 
     if layout.fields.has(name) { fail :duplicate_field("{declaration.name}.{name}") }
     offset = layout.fixed_words
@@ -181,9 +171,7 @@ fn Schema.add_layout(edit self, declaration: Declaration) fails SchemaError {
     }
   }
 
-  prove has_lineage(layout, Int(owner), @layouts)
   @layouts.push(layout)
-  prove has_lineages(@layouts)
 }
 
 pub fn Schema.type_named(self, name: Str) -> TypeId fails SchemaError {

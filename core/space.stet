@@ -188,13 +188,13 @@ pub inline fn Space.store(edit self, object: ProofOnly<Size>, at: Int, value: In
 
   claim every pool: Pool { pool.is_spared(old self, self) }
 
+  // The word is inside an object, so it isn't in any pool's run of zeroed slots.
   proof {
     slots_are_apart(self)
     objects_are_apart(self)
-  }
-
-  prove every pool: Pool {
-    if pool.is_sound(self) { not pool.cursor <= at < pool.run_end }
+    prove every pool: Pool {
+      if pool.is_sound(self) { not pool.cursor <= at < pool.run_end }
+    }
   }
 
   @words.set(at, value)
@@ -222,8 +222,6 @@ fn Space.clear_gaps(edit self, from: Size, end: Size, slot_words: Size) {
   proved require @is_sound() and @is_span(from, end, slot_words)
   claim @has_swept(old self, from, end)
 
-  proof span_is_whole(self, from)
-
   var address = from
   while address < end {
     invariant address >= from and @has_swept(old self, from, min(address, end))
@@ -239,8 +237,6 @@ fn Space.clear_gaps(edit self, from: Size, end: Size, slot_words: Size) {
 fn Space.clear_stamps(edit self, from: Size, end: Size, slot_words: Size) {
   proved require @is_sound() and @is_span(from, end, slot_words)
   claim @has_swept(old self, from, end)
-
-  proof span_is_whole(self, from)
 
   var address = from
   while address < end {
@@ -354,6 +350,4 @@ fn Space.give_back(edit self, address: Size, count: Size) {
       if address <= at < end { free_page() } else { page_at(old @pages, at) },
     )
   }
-
-  prove are_sound_pages(@pages, @free_pages, @ranks)
 }

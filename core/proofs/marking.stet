@@ -41,10 +41,6 @@ proof fn route_is_safe(trace: Trace, routes: [Route], offsets: [u32], address: S
   } by {
     target_is_known(trace, address, address + offsets[index])
   }
-
-  if route.length_at > 0 {
-    prove every at in heap.first_item(address)..heap.end(address) { trace.may_follow(at) }
-  }
 }
 
 // The pointers that a route skips lead out of the collection, where everything is marked.

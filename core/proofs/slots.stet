@@ -123,6 +123,7 @@ pub proof fn first_fit_is_best(class: Int, words: Int) {
   prove every other: Size {
     if words <= words_in_class(other) { words_in_class(class) <= words_in_class(other) }
   } by {
+    // The classes grow, so each earlier one is too small, and each later one is larger.
     if other < class - 1 { classes_grow(other, class - 1) }
     if other > class { classes_grow(class, other) }
   }
