@@ -15,6 +15,7 @@ pub fn Ref.type_id(self) -> TypeId { type_in(@tag) }
 // A call that fails with one of these has changed nothing.
 pub type Misuse =
   | freed
+  | wrong_heap
   | no_such_field
   | no_such_items
   | index_out_of_range
@@ -25,6 +26,7 @@ Misuse is Shown {
   fn text(self) -> Text {
     match self {
       :freed => "the object has been freed"
+      :wrong_heap => "that belongs to another heap"
       :no_such_field => "the object's type doesn't have that field"
       :no_such_items => "the object's type doesn't have that kind of items"
       :index_out_of_range => "the object has no item at that index"
