@@ -10,13 +10,14 @@ type Both { fast: Ref, plain: PlainRef }
 type Twins {
   fast: ObjectHeap,
   plain: PlainHeap,
+  types: List<Declaration> = [],
   // This is every object that was ever allocated, including those that have been freed.
   objects: List<Both> = [],
   plain_refs: Map<Ref, PlainRef> = Map(),
 }
 
-fn Twins.new(options: Options) -> Twins {
-  Twins { fast: ObjectHeap.new(options), plain: PlainHeap.new(options) }
+fn Twins.new(options: Options, heap_number: Int = 0) -> Twins {
+  Twins { fast: ObjectHeap.new(options), plain: PlainHeap.new(heap_number, options) }
 }
 
 fn refusal(call: fn() fails Misuse) -> Misuse? {
@@ -27,6 +28,7 @@ fn refusal(call: fn() fails Misuse) -> Misuse? {
 fn Twins.declare(edit self, declarations: [Declaration]) {
   @fast.declare(declarations)
   @plain.declare(declarations)
+  @types.extend(declarations)
 }
 
 fn Twins.allocate(edit self, id: TypeId, length: Size = 0) -> ignorable Both? {
@@ -95,16 +97,18 @@ fn Twins.expect_same_totals(self) {
 }
 
 // Reads every field and item of every object, and one item too far at each end.
-fn Twins.expect_same_objects(self, types: [Declaration]) {
+fn Twins.expect_same_objects(self) {
   for object in @objects {
     expect @fast.has(object.fast) == @plain.has(object.plain)
     length = @plain.length(object.plain) catch problem {
       expect refusal(() => { _ = @fast.length(object.fast) }) == problem
+      @load(object, :number_at(0))
+      @load(object, :pointer_at(0))
       continue
     }
 
     expect @fast.length(object.fast) == length
-    for place in @fields(types, object.fast.type_id()) { @load(object, place) }
+    for place in @fields(object.fast.type_id()) { @load(object, place) }
     for index in -1..=length {
       @load(object, :number_at(index))
       @load(object, :pointer_at(index))
@@ -112,8 +116,8 @@ fn Twins.expect_same_objects(self, types: [Declaration]) {
   }
 }
 
-fn Twins.fields(self, types: [Declaration], id: TypeId) -> List<Place> {
-  model.fields_of(types, Int(id)).map(((name, content)) => match content {
+fn Twins.fields(self, id: TypeId) -> List<Place> {
+  model.fields_of(@types, Int(id)).map(((name, content)) => match content {
     :number => Place.number(@fast.number_field(id, name))
     :pointer(_) => Place.pointer(@fast.pointer_field(id, name))
   })
@@ -129,9 +133,10 @@ fn Twins.any_object(self, edit rng: random.Rng) -> Both {
   @objects[rng.below(@objects.size)]
 }
 
-fn Twins.any_place(self, edit rng: random.Rng, types: [Declaration], object: Both) -> Place {
-  owner = if rng.below(6) == 0 { TypeId(rng.below(types.size)) } else { object.fast.type_id() }
-  if rng.below(4) > 0 and rng.choice(@fields(types, owner)) is some(place) { return place }
+fn Twins.any_place(self, edit rng: random.Rng, object: Both) -> Place {
+  var owner = object.fast.type_id()
+  if rng.below(6) == 0 or Int(owner) >= @types.size { owner = TypeId(rng.below(@types.size)) }
+  if rng.below(4) > 0 and rng.choice(@fields(owner)) is some(place) { return place }
   index = if rng.below(8) == 0 { any_number(edit rng) } else { rng.below(9) }
   if rng.below(2) == 0 { :number_at(index) } else { :pointer_at(index) }
 }
@@ -143,39 +148,63 @@ fn any_number(edit rng: random.Rng) -> Int {
   if rng.below(2) == 0 { magnitude } else { -1 - magnitude }
 }
 
-test "random programs get the plain heap's answers and refusals" (seed: u32) {
-  var rng = random.new(seed), types = List<Declaration>()
-  var twins =
-    Twins.new(Options { trace_cost: u16(rng.below(300)), interval_bytes: rng.below(4000) })
-  for _ in 0..4 {
-    batch = model.more_declarations(edit rng, types, 1 + rng.below(4))
-    twins.declare(batch)
-    types.extend(batch)
-    twins.allocate(TypeId(0))
+fn any_options(edit rng: random.Rng) -> Options {
+  Options { trace_cost: u16(rng.below(300)), interval_bytes: rng.below(4000) }
+}
 
-    for _ in 0..400 {
-      (id, object) = (TypeId(rng.below(types.size)), twins.any_object(edit rng))
-      match rng.below(100) {
-        0..=14 => twins.allocate(id)
-        15..=24 => twins.allocate(id, rng.below(12))
-        25 => twins.allocate(id, rng.below(1200))
-        26..=69 => {
-          target: Both? = if rng.below(10) == 0 { none } else { twins.any_object(edit rng) }
-          place = twins.any_place(edit rng, types, object)
-          twins.store(object, place, any_number(edit rng), target)
-        }
-        70..=77 => twins.load(object, twins.any_place(edit rng, types, object))
-        78..=84 => twins.hold(object)
-        85..=93 => twins.release(object)
-        94..=96 => twins.collect_if_due()
-        97 => expect twins.fast.collect() == twins.plain.collect()
-        98 => expect twins.fast.collect_types([id]) == twins.plain.collect_types([id])
-        else => expect twins.fast.collect_all() == twins.plain.collect_all()
+fn Twins.declare_more(edit self, edit rng: random.Rng) {
+  @declare(model.more_declarations(edit rng, @types, 1 + rng.below(4)))
+  @allocate(TypeId(0))
+}
+
+// Makes some random calls, and then compares all that the two heaps hold.
+fn Twins.run(edit self, edit rng: random.Rng, call_count: Size) {
+  for _ in 0..call_count {
+    (id, object) = (TypeId(rng.below(@types.size)), @any_object(edit rng))
+    match rng.below(100) {
+      0..=14 => @allocate(id)
+      15..=24 => @allocate(id, rng.below(12))
+      25 => @allocate(id, rng.below(1200))
+      26..=69 => {
+        target: Both? = if rng.below(10) == 0 { none } else { @any_object(edit rng) }
+        place = @any_place(edit rng, object)
+        @store(object, place, any_number(edit rng), target)
       }
+      70..=77 => @load(object, @any_place(edit rng, object))
+      78..=84 => @hold(object)
+      85..=93 => @release(object)
+      94..=96 => @collect_if_due()
+      97 => expect @fast.collect() == @plain.collect()
+      98 => expect @fast.collect_types([id]) == @plain.collect_types([id])
+      else => expect @fast.collect_all() == @plain.collect_all()
+    }
+  }
+
+  @expect_same_totals()
+  @expect_same_objects()
+}
+
+test "random programs get the plain heap's answers and refusals" (seed: u32) {
+  var rng = random.new(seed)
+  var twins = Twins.new(any_options(edit rng))
+  for _ in 0..4 {
+    twins.declare_more(edit rng)
+    twins.run(edit rng, 400)
+  }
+}
+
+test "heaps that are given each other's references refuse them all" (seed: u32, are_alike: Bool) {
+  // Heaps with the same seed begin with the same types, and have objects at the same addresses.
+  var rngs = List.filled_by(2, number => random.new(seed + if are_alike { 0 } else { number }))
+  var heaps = List.filled_by(2, number => Twins.new(any_options(edit rngs[number]), number))
+  for _ in 0..3 {
+    for number, edit twins in heaps {
+      twins.declare_more(edit rngs[number])
+      twins.run(edit rngs[number], 200)
     }
 
-    twins.expect_same_totals()
-    twins.expect_same_objects(types)
+    objects = heaps.flat_map(twins => twins.objects)
+    for edit twins in heaps { twins.objects = objects }
   }
 }
 

@@ -4,10 +4,10 @@ import partitions { Collection, Declaration, Estimate, Misuse, Options }
 import ../core/closure { Chooser }
 import ../core/forecast { Forecast }
 import ../core/ordering { Ordering }
-import ../core/schema { NumberField, PointerField, Schema, TypeId }
+import ../core/schema { Items, NumberField, PointerField, Schema, TypeId }
 import ./plain_space { Pool, Space }
 
-pub data PlainRef { address: Size, header: Int }
+pub data PlainRef { heap_number: Int, address: Size, header: Int, items: Items }
 
 fn type_in(header: Int) -> TypeId { TypeId(header % (1 << 24)) }
 
@@ -21,6 +21,8 @@ type Region {
 fn Region.object_count(self) -> Size { @pools.sum(pool => pool.object_count) }
 
 pub type PlainHeap {
+  // The test gives each heap its own.
+  heap_number: Int,
   options: Options,
   types: Schema = Schema.new(),
   order: Ordering = Ordering.new(Schema.new()),
@@ -30,7 +32,7 @@ pub type PlainHeap {
   last_choice_at: Size = 0,
 }
 
-pub fn PlainHeap.new(options: Options) -> PlainHeap { PlainHeap { options } }
+pub fn PlainHeap.new(heap_number: Int, options: Options) -> PlainHeap { PlainHeap { heap_number, options } }
 
 pub fn PlainHeap.declare(edit self, declarations: [Declaration]) {
   @types.declare(declarations)
@@ -61,17 +63,27 @@ pub fn PlainHeap.allocate(edit self, id: TypeId, length: Size) -> PlainRef fails
   region.words += region.pools[class].slot_words
   address = region.pools[class].allocate(edit @memory)
   if layout.items is not :absent { @memory.words[address + layout.fixed_words] = length }
-  header = (@collection_count << 24) + Int(id)
-  @memory.words[address] = header
-  PlainRef { address, header }
+  @memory.words[address] = (@collection_count << 24) + Int(id)
+  @ref_to(address)
+}
+
+fn PlainHeap.ref_to(self, address: Size) -> PlainRef {
+  header = @memory.words[address]
+  items = @types.layout(type_in(header)).items
+  PlainRef { heap_number: @heap_number, address, header, items }
 }
 
 pub fn PlainHeap.has(self, object: PlainRef) -> Bool {
-  @memory.is_marked(object.address) and @memory.words[object.address] == object.header
+  object.heap_number == @heap_number and @memory.is_marked(object.address) and @memory.words[object.address] == object.header
+}
+
+fn PlainHeap.check(self, object: PlainRef) fails Misuse {
+  if object.heap_number != @heap_number { fail :wrong_heap }
+  if not @has(object) { fail :freed }
 }
 
 pub fn PlainHeap.length(self, object: PlainRef) -> Size fails Misuse {
-  if not @has(object) { fail :freed }
+  @check(object)
   layout = @types.layout(type_in(object.header))
   if layout.items is :absent { 0 } else { @memory.words[object.address + layout.fixed_words] }
 }
@@ -80,7 +92,6 @@ pub type Place = number(NumberField) | pointer(PointerField) | number_at(Int) | 
 
 // Returns the word's address, and its declared type if it's a pointer.
 fn PlainHeap.find(self, object: PlainRef, place: Place) -> (Int, TypeId?) fails Misuse {
-  items = @types.layout(type_in(object.header)).items
   match place {
     :number(field) => {
       slot = @types.number_fields[Int(field)]
@@ -91,11 +102,11 @@ fn PlainHeap.find(self, object: PlainRef, place: Place) -> (Int, TypeId?) fails 
       (@field_address(object, slot.owner, slot.offset), slot.target)
     }
     :number_at(index) => {
-      :numbers = items else fail :no_such_items
+      :numbers = object.items else fail :no_such_items
       (@item_address(object, index), none)
     }
     :pointer_at(index) => {
-      :pointers(declared) = items else fail :no_such_items
+      :pointers(declared) = object.items else fail :no_such_items
       (@item_address(object, index), declared)
     }
   }
@@ -106,7 +117,7 @@ fn PlainHeap.is_a(self, object: PlainRef, declared: TypeId) -> Bool {
 }
 
 fn PlainHeap.field_address(self, object: PlainRef, owner: TypeId, offset: u32) -> Int fails Misuse {
-  if not @has(object) { fail :freed }
+  @check(object)
   if not @is_a(object, owner) { fail :no_such_field }
   object.address + offset
 }
@@ -127,14 +138,14 @@ pub fn PlainHeap.set_number(edit self, object: PlainRef, place: Place, value: In
 
 pub fn PlainHeap.pointer(self, object: PlainRef, place: Place) -> PlainRef? fails Misuse {
   address = @number(object, place)
-  if address == 0 { none } else { PlainRef { address, header: @memory.words[address] } }
+  if address == 0 { none } else { @ref_to(address) }
 }
 
 pub fn PlainHeap.set_pointer(edit self, object: PlainRef, place: Place, target: PlainRef?)
     fails Misuse {
   (at, declared) = @find(object, place)
   if target is some(other) {
-    if not @has(other) { fail :freed }
+    @check(other)
     if not @is_a(other, declared else panic("the place is a number")) { fail :wrong_target }
   }
 
@@ -142,12 +153,12 @@ pub fn PlainHeap.set_pointer(edit self, object: PlainRef, place: Place, target: 
 }
 
 pub fn PlainHeap.hold(edit self, object: PlainRef) fails Misuse {
-  if not @has(object) { fail :freed }
+  @check(object)
   @regions[Int(type_in(object.header))].holds.get_or_insert(object.address, 0) += 1
 }
 
 pub fn PlainHeap.release(edit self, object: PlainRef) fails Misuse {
-  if not @has(object) { fail :freed }
+  @check(object)
   edit holds = @regions[Int(type_in(object.header))].holds
   count = holds.get(object.address) else fail :not_held
   if count == 1 { _ = holds.swap_remove(object.address) } else { holds[object.address] = count - 1 }
