@@ -1,14 +1,7 @@
 # Notes
 
 ## Open questions
-- **Can a field hold a subtype of its declared type?** The spec doesn't say. Here it can: a type may extend one other. That's the case in which a new type changes the partitions that are already there.
-- **Who starts a collection?** Here the program does, at a point where it holds all that it needs. Allocating never collects, because the collector can't see a caller's local variables.
-- **What are gain and cost measured in?** Here both are bytes: the estimated garbage, less a charge for each live byte that would be traced and a small one for sweeping.
-- **Should sizes be in stored bytes?** Most words are stored in 4 bytes, but every size still counts 8, so that the tuning changed no answer and no choice. Only `stored_bytes` gives the real memory.
-- **Should a heap refuse another heap's references?** Here it can't tell. After an undo to a saved copy, a reference made since can read or write an unrelated object, or panic, even in `has`. The alternative is a heap that can't be copied, with an identity in each reference that every load and store tests.
-- **Is 2^39 - 1 collections enough?** With the default interval that's 2 EiB of allocation. But a loop that does nothing but collect a tiny heap, as it may with an interval of 0, gets there in about 15 hours. The alternative is a wider tag in each page and reference.
 - **Should `allocate` refuse what won't fit?** Here a length such as 2^40 ends the program, so a caller has to check one that it reads from a file. The alternative is a limit in `Options`, and a failure for passing it.
-- **Will types inherit thousands of fields or ancestors?** Here each subtype has a copy of them all, which is quadratic. The alternative is to follow parents in each lookup, closure check and trace.
 
 ## Rules that must always hold
 1. Nothing that I can still reach is ever freed or changed by a collection.
@@ -18,6 +11,7 @@
 5. Types share a partition exactly when they can lead to each other, and pointers only go from earlier partitions to later ones. That's true of a new type as soon as it's declared.
 6. A store writes one field and records nothing. It's refused if the declared types don't allow it.
 7. A reference to a freed object is refused, and never leads to what took its place.
+8. A reference leads to the object that it was made for, or is refused, in any heap.
 
 ## Other rules
 - If several sets have the best gain, the smallest is chosen.
@@ -28,6 +22,6 @@
 - A heap can have at most 2^24 types. A batch that would pass that fails with `:too_many_types`.
 - A heap can be collected 2^39 - 1 times, counting those that choose nothing. The next collection panics before it frees anything, since a new object could otherwise be taken for a freed one.
 - After each 2^31 collections, the free slots of older pages aren't reused until those pages are empty.
-- If an item's call is wrong in several ways, it fails with the first of these: the wrong kind of items, a negative index, a freed object, an index past the end, and then the target.
+- If an item's call is wrong in several ways, it fails with the first of these: the wrong kind of items, a negative index, a freed object or another heap's, an index past the end, and then the target. The kind of items is the one that the object was made with, whatever this heap has declared.
 - Garbage can still be read, stored or held until its partition is collected.
 - `collect_types` and `collect_all` don't put off the next `collect_if_due`.

@@ -4,7 +4,7 @@ A garbage-collected heap that collects one part at a time, with no write barrier
 You declare types and their fields. Types that can lead to each other form a partition, and the partitions are ordered so that pointers only go from earlier ones to later ones. The collector estimates each partition's garbage and the cost of tracing it. Among the sets of partitions that nothing outside can point into, it picks the one with the best gain, and traces only that. So if quotes point at walls, and walls never point back, discarded quotes are freed without reading a single wall.
 
 ## Using it
-Add the package with `stet add DIR local/partitions`, where DIR is this folder.
+Add the package with `stet add DIR local/partitions`, where DIR is this folder. Its entry in your package.stet needs the line `may use Random.bytes`.
 
 ```stet
 import local/partitions { Declaration, ObjectHeap }
@@ -44,7 +44,7 @@ It prints `0 quotes, and a wall of 2400`. demo/main.stet is a longer example, wh
 | `allocate(type, length)` | Makes a zeroed object. `length` is for a type with items. It never collects. |
 | `pointer`, `set_pointer`, `number`, `set_number` | Read and write a field. The same names with `_at` are for an item, and `length` counts those. |
 | `hold`, `release` | Add and remove a root. They're counted. |
-| `has(object)` | Says whether an object is still in the heap. Any other call refuses a freed one, with `:freed` if nothing else is wrong. |
+| `has(object)` | Says whether an object is still in the heap. Any other call refuses a freed one, with `:freed` if nothing else is wrong, and another heap's with `:wrong_heap`. |
 | `collect()` | Collects the best set, which is empty if none would gain anything. |
 | `collect_if_due()` | Does that once `Options.interval_bytes` (4 MiB) has been allocated since the last time. |
 | `collect_types(types)`, `collect_all()` | Collect these types and all that could lead to them, or everything. |
@@ -52,7 +52,9 @@ It prints `0 quotes, and a wall of 2400`. demo/main.stet is a longer example, wh
 | `object_count(type)`, `used_bytes()`, `reserved_bytes()` | Say how full the heap is, counting 8 bytes for each word. |
 | `stored_bytes()` | Says how much memory the pages really take, which is usually half of `reserved_bytes()`. |
 
-A pointer that's declared with a type can also lead to its subtypes, so a new subtype can merge partitions. No object moves when that happens. Use a reference, a type or a field only with the heap that it came from, or with a copy of that heap that was made later. That isn't checked: in any other heap it may stand for something else, or panic. So if you undo by going back to a saved copy, drop what you've made since.
+A pointer that's declared with a type can also lead to its subtypes, so a new subtype can merge partitions. No object moves when that happens. Use a type or a field only with the heap that it came from. That isn't checked: in any other heap it may stand for something else, or panic. If you undo by going back to a saved copy, drop what you've made since.
+
+References are checked. `ObjectHeap.new` draws a random number of 63 bits, which each of the heap's references carries, and no other answer depends on it. The chance that two given heaps draw the same one, and so accept each other's references, is about 1 in 9 × 10^18. That any two of a million heaps do is about 1 in 18 million.
 
 ## How it chooses
 A partition's gain is its estimated garbage, less its estimated live bytes times `Options.trace_cost` (100%), less 1/64 of its size for sweeping. The best closed set is a maximum-weight closure, which is found by a maximum flow.

@@ -15,7 +15,7 @@ pub inline fn ObjectHeap.hold(edit self, object: Ref) fails Misuse {
   claim succeeds == @contains(object)
   claim if succeeds { @adds_holds(old self, object, 1) } else { identical(self, old self) }
 
-  if not @has(object) { fail :freed }
+  if not @has(object) { fail @why_missing(object) }
   @roots.add(object.address)
   @regions[Int(object.type_id())].hold_count += 1
   @holds = proof_only(@holds + [hold_on(object)])
@@ -25,7 +25,7 @@ pub inline fn ObjectHeap.release(edit self, object: Ref) fails Misuse {
   claim succeeds == (@contains(object) and (old @roots).count(object.address) > 0)
   claim if succeeds { @adds_holds(old self, object, -1) } else { identical(self, old self) }
 
-  if not @has(object) { fail :freed }
+  if not @has(object) { fail @why_missing(object) }
   if not @roots.remove(object.address) { fail :not_held }
   @regions[Int(object.type_id())].hold_count -= 1
   @holds = proof_only(@holds.without(@holds.find(hold_on(object)) else never))

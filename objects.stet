@@ -4,8 +4,15 @@ part of partitions
 
 const items_ahead = 4
 
-// Refers to an object, but doesn't keep it alive. Use it only with the heap that it came from.
-pub type Ref { address: Size, stamp: Stamp, tag: Tag }
+// Refers to an object, but doesn't keep it alive. Only the heap that it came from accepts it.
+pub type Ref {
+  heap: HeapId,
+  address: Size,
+  stamp: Stamp,
+  tag: Tag,
+  // This only decides how a call fails, in a heap that may not have the object's type.
+  items: access.Items,
+}
   claim words.is_stamp(@stamp)
 
 Ref is Equal
@@ -70,18 +77,30 @@ pub inline fn ObjectHeap.allocate(edit self, id: TypeId, length: Size = 0) -> Re
     snapshot.objects_stay_sound((old self).snapshot(), now)
   }
 
-  Ref { address, stamp: @memory.stamp, tag: @memory.tag_for(id) }
+  Ref { heap: @id, address, stamp: @memory.stamp, tag: @memory.tag_for(id), items: shape.items }
 }
 
 // Whether the object is still in the heap. Garbage is, until its partition is collected.
 pub inline fn ObjectHeap.has(self, object: Ref) -> Bool {
-  // Only another heap's reference could have a type that isn't declared here.
-  claim if Int(object.type_id()) < @types.layouts.size { result == @contains(object) }
+  claim result == @contains(object)
+  claim never panics
+
+  @matches(object) and Int(object.type_id()) < @regions.size
+}
+
+// A free page may match too, but only if the object's type isn't declared here. A caller that goes
+// on to test the page's rank has no need of the test that `has` adds for that.
+inline fn ObjectHeap.matches(self, object: Ref) -> Bool {
   claim result
-    == (@memory.word(object.address) == :stamp(object.stamp)
+    == (object.heap == @id
+      and @memory.word(object.address) == :stamp(object.stamp)
       and @memory.tag(object.address) == object.tag)
 
-  @memory.mismatch(object.address, object.stamp, object.tag) == 0
+  object.heap == @id and @memory.mismatch(object.address, object.stamp, object.tag) == 0
+}
+
+inline fn ObjectHeap.why_missing(self, object: Ref) -> Misuse {
+  if object.heap == @id { :freed } else { :wrong_heap }
 }
 
 pub inline fn ObjectHeap.number(self, object: Ref, field: NumberField) -> Int fails Misuse {
@@ -144,7 +163,7 @@ pub inline fn ObjectHeap.length(self, object: Ref) -> Size fails Misuse {
   claim succeeds == @contains(object)
   claim if succeeds { result == @snapshot().length(object.address) }
 
-  if not @has(object) { fail :freed }
+  if not @has(object) { fail @why_missing(object) }
   shape = @rules.shape(object.type_id())
   if shape.items is :absent {
     0
@@ -213,7 +232,7 @@ inline fn ObjectHeap.field_address(self, object: Ref, owners: Family, offset: u3
   claim if succeeds { result == object.address + offset }
 
   proof space.page_is_sound(@memory, object.address)
-  if not @has(object) { fail :freed }
+  if not @matches(object) { fail @why_missing(object) }
   if not owners.has(@memory.rank_at(object.address)) { fail :no_such_field }
   object.address + offset
 }
@@ -235,14 +254,20 @@ inline fn ObjectHeap.item_address(self, object: Ref, items: access.Items, index:
   proof space.objects_are_apart(@memory)
   shape = @rules.shape(object.type_id())
   mismatch = @memory.mismatch(object.address, object.stamp, object.tag)
-  if (mismatch | u32(Int(shape.items != items))) != 0 {
-    if shape.items != items { fail :no_such_items }
-    fail if index < 0 { :index_out_of_range } else { :freed }
+  is_unfit = (object.heap != @id) | (shape.items != items)
+  if (mismatch | u32(Int(is_unfit))) != 0 {
+    fail item_refusal(object.items == items, index, @why_missing(object))
   }
 
   length_at = object.address + shape.fixed_words
   if index < 0 or not @memory.words.is_above(length_at, index) { fail :index_out_of_range }
   length_at + 1 + index
+}
+
+fn item_refusal(is_right_kind: Bool, index: Int, why_missing: Misuse) -> Misuse {
+  hint.no_inline()
+  if not is_right_kind { return :no_such_items }
+  if index < 0 { :index_out_of_range } else { why_missing }
 }
 
 inline fn ObjectHeap.load(self, owner: ProofOnly<Size>, at: Int) -> Ref? {
@@ -255,7 +280,8 @@ inline fn ObjectHeap.load(self, owner: ProofOnly<Size>, at: Int) -> Ref? {
   }
 
   address = try @memory.words.get_pointer(at)
-  Ref { address, stamp: @memory.words.stamp_at(address), tag: @memory.tag_at(address) }
+  (stamp, tag) = (@memory.words.stamp_at(address), @memory.tag_at(address))
+  Ref { heap: @id, address, stamp, tag, items: @rules.shape(type_in(tag)).items }
 }
 
 // There's no barrier here. The tests keep the heap true to the declared types, which already tell
@@ -274,7 +300,7 @@ inline fn ObjectHeap.store(
   claim if fails { identical(self, old self) }
 
   if target is some(object) {
-    if not @has(object) { fail :freed }
+    if not @matches(object) { fail @why_missing(object) }
     proof space.page_is_sound(@memory, object.address)
     if not targets.has(@memory.rank_at(object.address)) { fail :wrong_target }
   }

@@ -5,6 +5,8 @@ pub module
 
 part objects, collecting, planning, specs/heap, specs/phases
 
+import clock { random_id }
+import hint
 import ./core/access { Access, Family }
 import ./core/closure { Chooser }
 import ./core/ordering { Ordering }
@@ -35,7 +37,11 @@ pub data Options {
   interval_bytes: Size = 4 << 20,
 }
 
+// Each heap draws its own at random.
+type HeapId = distinct Int
+
 pub type ObjectHeap {
+  id: HeapId,
   options: Options,
   types: Schema,
   rules: Access,
@@ -56,6 +62,7 @@ pub type ObjectHeap {
   claim counts_holds(@regions, @holds) and lists_holds(@holds, @roots, @memory)
   // No pointer or root leads to a freed object, and no pointer breaks the declared types.
   claim Snapshot { types: @types, memory: @memory, roots: @roots }.is_sound()
+  claim every method { @id == old @id }
   claim every method except [declare] { identical(@types, old @types) }
   claim every method except [hold, release] { identical(@roots, old @roots) }
   // No call frees a reachable object, and only a store changes one.
@@ -72,10 +79,11 @@ pub type ObjectHeap {
     every ref: Ref { @has_freed(ref) or not (old self).has_freed(ref) }
   }
 
-pub fn ObjectHeap.new(options: Options = Options {}) -> ObjectHeap {
+pub fn ObjectHeap.new(options: Options = Options {}) -> ObjectHeap uses Random.bytes {
   types = Schema.new()
   order = Ordering.new(types)
   ObjectHeap {
+    id: HeapId(random_id(Int.max_value())),
     options,
     types,
     rules: Access.new(types),

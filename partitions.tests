@@ -6,6 +6,7 @@ import ./tests/houses
 fn is_same(a: ObjectHeap, b: ObjectHeap) -> Bool {
   // This names every field, so that a new one can't be left out.
   ObjectHeap {
+    id,
     options,
     types,
     rules,
@@ -20,7 +21,7 @@ fn is_same(a: ObjectHeap, b: ObjectHeap) -> Bool {
 
   (options, types, chooser, regions) == (b.options, b.types, b.chooser, b.regions)
     and space.is_same(memory, b.memory)
-    and last_choice_at == b.last_choice_at
+    and (id, last_choice_at) == (b.id, b.last_choice_at)
     and (rules, roots) == (b.rules, b.roots)
     and order.members == b.order.members
     and order.targets.to_lists() == b.order.targets.to_lists()
@@ -171,14 +172,14 @@ test "the last collection works, and one more panics before a stamp is used agai
   }) fails tasks.StopReport { reason: :panic, .. }
 }
 
-test "another heap's reference can't write to a free page, even if it has that page's tag" {
+test "a forged reference can't write to a free page, even if it has that page's tag" {
   var heap = ObjectHeap.new()
   ids = houses.declare(edit heap)
   freed = heap.allocate(ids.part)
   heap.collect_all()
 
-  foreign = Ref { ..freed, tag: heap.memory.tag_at(freed.address) }
-  expect heap.set_number(foreign, ids.price, 1) fails :no_such_field
+  forged = Ref { ..freed, tag: heap.memory.tag_at(freed.address) }
+  expect heap.set_number(forged, ids.price, 1) fails :no_such_field
 }
 
 test "a freed object's stamp is gone once its page is reused, even past the last slot" {

@@ -32,6 +32,8 @@ pub type Items = absent | numbers | pointers
 // `targets` is what the items may point at, and is empty unless they're pointers.
 pub data Shape { fixed_words: u32, items: Items, targets: Family }
 
+const no_shape = Shape { fixed_words: 0, items: :absent, targets: Family { first: 0, size: 0 } }
+
 pub data NumberRule { owners: Family, offset: u32 }
 pub data PointerRule { owners: Family, offset: u32, targets: Family }
 
@@ -39,18 +41,20 @@ pub data PointerRule { owners: Family, offset: u32, targets: Family }
 pub type Access {
   // There's one for each type, and its first rank is the type's own.
   pub readonly families: List<Family>,
+  // There's one for each type, and then `no_shape`.
   shapes: List<Shape>,
   number_rules: List<NumberRule>,
   pointer_rules: List<PointerRule>,
-}
+} where shapes.size > 0
 
 // The tables say just what the declared types do.
 pub spec fn Access.follows(self, types: Schema) -> Bool {
   are_families_of(@families, types)
-    and @shapes.size == types.layouts.size
+    and @shapes.size == types.layouts.size + 1
+    and @shapes.last() == no_shape
     and @number_rules.size == types.number_fields.size
     and @pointer_rules.size == types.pointer_fields.size
-    and (every id, shape in @shapes { is_shape_of(shape, types.layouts[id], @families) })
+    and (every id, layout in types.layouts { is_shape_of(@shapes[id], layout, @families) })
     and (every field, rule in @number_rules {
       slot = types.number_fields[field]
       rule.offset == slot.offset and @families.get(Int(slot.owner)) == rule.owners
@@ -85,7 +89,7 @@ pub fn Access.new(types: Schema) -> Access {
       }
 
       Shape { fixed_words: layout.fixed_words, items, targets }
-    }),
+    }) + [no_shape],
     number_rules: types.number_fields.map(slot => {
       NumberRule { owners: families[Int(slot.owner)], offset: slot.offset }
     }),
@@ -157,7 +161,10 @@ fn families_of(types: Schema) -> List<Family> {
 
 pub fn Access.family(self, id: TypeId) -> Family { @families[Int(id)] }
 
-pub inline fn Access.shape(self, id: TypeId) -> read Shape { @shapes[Int(id)] }
+// A reference may have a type that isn't declared here. That gets `no_shape`, without a branch.
+pub inline fn Access.shape(self, id: TypeId) -> read Shape {
+  @shapes[min(Int(id), @shapes.size - 1)]
+}
 
 pub inline fn Access.number_rule(self, field: NumberField) -> NumberRule {
   @number_rules[Int(field)]

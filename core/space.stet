@@ -116,11 +116,13 @@ pub inline fn Space.rank_at(self, address: Size) -> u32 {
 // This is 0 if the object is there. It's a number so that a caller can add a test of its own, and
 // still take only one branch.
 pub inline fn Space.mismatch(self, address: Size, stamp: Stamp, tag: Tag) -> u32 {
-  claim if words.is_stamp(stamp) {
+  claim if words.is_stamp(stamp) and @word(null) is :value(_) {
     (result == 0) == (@word(address) == :stamp(stamp) and @tag(address) == tag)
   }
 
-  (u32(@words.stamp_at(address)) ^ u32(stamp)) | (u32(@tag_at(address)) ^ u32(tag))
+  // No object is past the end, and none is at `null`. Looking there instead saves a branch.
+  at = if address < @words.count() { address } else { null }
+  (u32(@words.stamp_at(at)) ^ u32(stamp)) | (u32(@tag_at(at)) ^ u32(tag))
 }
 
 // This visits every page, but only if a type that was already there has a new rank.

@@ -7,7 +7,8 @@ spec fn ObjectHeap.snapshot(self) -> Snapshot {
 }
 
 spec fn ObjectHeap.contains(self, object: Ref) -> Bool {
-  @memory.is_used(object.address)
+  object.heap == @id
+    and @memory.is_used(object.address)
     and @memory.word(object.address) == :stamp(object.stamp)
     and @memory.tag(object.address) == object.tag
 }

@@ -16,7 +16,7 @@ data Object {
 
 type World {
   rng: random.Rng,
-  heap: ObjectHeap = ObjectHeap.new(),
+  heap: ObjectHeap,
   types: List<Declaration> = [],
   objects: List<Object> = [],
 }
@@ -234,7 +234,7 @@ fn World.expect_intact(self, object: Object) {
 }
 
 test "a collection frees exactly the unreachable objects of its set" (seed: u32) {
-  var world = World { rng: random.new(seed) }
+  var world = World { rng: random.new(seed), heap: ObjectHeap.new() }
   world.declare()
   for _ in 0..400 {
     match world.rng.below(100) {
@@ -249,7 +249,7 @@ test "a collection frees exactly the unreachable objects of its set" (seed: u32)
 }
 
 test "the collector's own choice is the best set that nothing else can point into" (seed: u32) {
-  var world = World { rng: random.new(seed) }
+  var world = World { rng: random.new(seed), heap: ObjectHeap.new() }
   for _ in 0..3 {  // That's at most nine types, so every set can be tried.
     world.declare()
     for _ in 0..150 {
@@ -270,7 +270,7 @@ fn World.with_linked_type(seed: u32) -> World {
     Declaration { name: "0", fields: [("0.0", :pointer("0")), ("0.1", :number)] },
   ]
 
-  var world = World { rng: random.new(seed), types }
+  var world = World { rng: random.new(seed), heap: ObjectHeap.new(), types }
   world.heap.declare(types)
   world
 }

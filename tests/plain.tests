@@ -32,7 +32,9 @@ pub type PlainHeap {
   last_choice_at: Size = 0,
 }
 
-pub fn PlainHeap.new(heap_number: Int, options: Options) -> PlainHeap { PlainHeap { heap_number, options } }
+pub fn PlainHeap.new(heap_number: Int, options: Options) -> PlainHeap {
+  PlainHeap { heap_number, options }
+}
 
 pub fn PlainHeap.declare(edit self, declarations: [Declaration]) {
   @types.declare(declarations)
@@ -74,7 +76,9 @@ fn PlainHeap.ref_to(self, address: Size) -> PlainRef {
 }
 
 pub fn PlainHeap.has(self, object: PlainRef) -> Bool {
-  object.heap_number == @heap_number and @memory.is_marked(object.address) and @memory.words[object.address] == object.header
+  object.heap_number == @heap_number
+    and @memory.is_marked(object.address)
+    and @memory.words[object.address] == object.header
 }
 
 fn PlainHeap.check(self, object: PlainRef) fails Misuse {

@@ -82,7 +82,7 @@ spec fn Space.has_sound_stamps(self) -> Bool {
       if @is_used(at) {
         @is_slot(at) and birth_of(stamp, @tag(at)) <= @collection_count
       } else {
-        @ranks.size < max_types
+        at != null and @ranks.size < max_types
       }
     }
   }
