@@ -40,7 +40,8 @@ pub data Options {
 // Each heap draws its own at random.
 type HeapId = distinct Int
 
-pub type ObjectHeap {
+// It can't be copied, since two copies would give the same reference to different objects.
+pub unique type ObjectHeap {
   id: HeapId,
   options: Options,
   types: Schema,
