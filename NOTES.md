@@ -10,8 +10,8 @@
 4. A collection frees all the garbage in its set, and traces nothing outside it.
 5. Types share a partition exactly when they can lead to each other, and pointers only go from earlier partitions to later ones. That's true of a new type as soon as it's declared.
 6. A store writes one field and records nothing. It's refused if the declared types don't allow it.
-7. A reference to a freed object is refused, and never leads to what took its place.
-8. A reference leads to the object that it was made for, or is refused, in any heap.
+7. A reference to a freed object is refused, unless an undo has brought it back, and never leads to what took its place.
+8. A reference leads to the object that it was made for, or is refused, in any heap and after any undo or redo.
 
 ## Other rules
 - If several sets have the best gain, the smallest is chosen.
@@ -20,8 +20,9 @@
 - A field may point at a type later in its batch, but a parent has to come before its subtypes.
 - A subtype can't declare a field's name or its items again.
 - A heap can have at most 2^24 types. A batch that would pass that fails with `:too_many_types`.
-- A heap can be collected 2^39 - 1 times, counting those that choose nothing. The next collection panics before it frees anything, since a new object could otherwise be taken for a freed one.
+- A heap can be collected 2^39 - 1 times, counting those that choose nothing and those that were undone. Each `restore` counts as one too. The next panics before it frees anything, since a new object could otherwise be taken for a freed one.
 - After each 2^31 collections, the free slots of older pages aren't reused until those pages are empty.
 - If an item's call is wrong in several ways, it fails with the first of these: the wrong kind of items, a negative index, a freed object or another heap's, an index past the end, and then the target. The kind of items is the one that the object was made with, whatever this heap has declared.
+- `restore` also puts back how much is left to allocate before a collection is due.
 - Garbage can still be read, stored or held until its partition is collected.
 - `collect_types` and `collect_all` don't put off the next `collect_if_due`.

@@ -48,13 +48,33 @@ It prints `0 quotes, and a wall of 2400`. demo/main.stet is a longer example, wh
 | `collect()` | Collects the best set, which is empty if none would gain anything. |
 | `collect_if_due()` | Does that once `Options.interval_bytes` (4 MiB) has been allocated since the last time. |
 | `collect_types(types)`, `collect_all()` | Collect these types and all that could lead to them, or everything. |
+| `save()`, `restore(saved)` | Save the heap's state, and go back to one. |
 | `partitions()`, `plan()` | List the partitions in order, or their estimates and what `collect` would choose. |
 | `object_count(type)`, `used_bytes()`, `reserved_bytes()` | Say how full the heap is, counting 8 bytes for each word. |
 | `stored_bytes()` | Says how much memory the pages really take, which is usually half of `reserved_bytes()`. |
 
-A pointer that's declared with a type can also lead to its subtypes, so a new subtype can merge partitions. No object moves when that happens. Use a type or a field only with the heap that it came from. That isn't checked: in any other heap it may stand for something else, or panic. If you undo by going back to a saved copy, drop what you've made since.
+A pointer that's declared with a type can also lead to its subtypes, so a new subtype can merge partitions. No object moves when that happens. Use a type or a field only with the heap that it came from. That isn't checked: in any other heap it may stand for something else, or panic. The same goes for one whose declaration has been undone.
 
 References are checked. `ObjectHeap.new` draws a random number of 63 bits, which each of the heap's references carries, and no other answer depends on it. The chance that two given heaps draw the same one, and so accept each other's references, is about 1 in 9 × 10^18. That any two of a million heaps do is about 1 in 18 million.
+
+## Undo
+A heap can't be copied. Save its state instead, and go back to any saved state, in any order and as often as you like. This goes on from the example above:
+
+```stet
+before = heap.save()
+tall_wall = heap.allocate(wall_type)
+heap.set_number(tall_wall, height, 2700)
+after = heap.save()
+
+heap.restore(before)  // Undo.
+Console.print("{heap.has(tall_wall)}, {heap.number(wall, height)}")  // false, 2400
+
+heap.restore(after)  // Redo.
+Console.print("{heap.number(tall_wall, height)}")  // 2700
+```
+The types, objects, holds, sizes and estimates come back as they were saved. Every reference to one of those objects works, even if the object was freed in between, and the heap's other references fail with `:freed`. Restoring another heap's `SavedHeap` fails with `:wrong_heap`.
+
+`save` and `restore` each copy the whole heap, and a saved state keeps that memory until you drop it.
 
 ## How it chooses
 A partition's gain is its estimated garbage, less its estimated live bytes times `Options.trace_cost` (100%), less 1/64 of its size for sweeping. The best closed set is a maximum-weight closure, which is found by a maximum flow.

@@ -58,7 +58,7 @@ fn ObjectHeap.collect_closed(edit self, take types: List<TypeId>) -> Collection 
   }
 
   spec trace = Trace { heap: @snapshot(), ids: types }
-  begin_collection(edit @regions, edit @memory)
+  count_collection(edit @regions, edit @memory)
   unmark(edit @regions, edit @memory, selection)
 
   var marker = Marker.new(@types, @rules, selection, proof_only(trace))
@@ -77,14 +77,15 @@ fn ObjectHeap.collect_closed(edit self, take types: List<TypeId>) -> Collection 
   Collection { types, traced_objects, freed_objects, freed_bytes: freed_words * word_bytes }
 }
 
-fn begin_collection(edit regions: List<Region>, edit memory: Space) {
+fn count_collection(edit regions: List<Region>, edit memory: Space, counted: Size = 0) {
   proved require memory.is_settled() and every region in regions { region.is_sound(memory) }
   claim memory.is_settled() and every region in regions { region.is_sound(memory) }
   claim are_alike(regions, old regions)
-    and memory.collection_count == old memory.collection_count + 1
+    and memory.collection_count == max(old memory.collection_count, counted) + 1
+  claim have_same_totals(regions, old regions)
   claim every at: Int { memory.had_mark(at) == memory.has_mark(at) }
 
-  if memory.count_collection() {
+  if memory.count_collection(counted) {
     for edit region in regions { region.restart() }
   }
 }

@@ -49,7 +49,9 @@ pub inline fn ObjectHeap.allocate(edit self, id: TypeId, length: Size = 0) -> Re
   claim if fails { identical(self, old self) }
   claim @keeps_objects_of(old self) and identical(@roots, old @roots)
   claim if succeeds {
-    @contains(result) and not (old @memory).is_object(result.address)
+    @contains(result)
+      and not (old @memory).is_object(result.address)
+      and not (old self).is_taken(result)
   }
 
   claim if succeeds {
@@ -233,7 +235,11 @@ inline fn ObjectHeap.field_address(self, object: Ref, owners: Family, offset: u3
 
   proof space.page_is_sound(@memory, object.address)
   if not @matches(object) { fail @why_missing(object) }
-  if not owners.has(@memory.rank_at(object.address)) { fail :no_such_field }
+  rank = @memory.rank_at(object.address)
+  if not owners.has(rank) {
+    fail if rank == space.free_rank { :freed } else { :no_such_field }
+  }
+
   object.address + offset
 }
 
@@ -302,7 +308,10 @@ inline fn ObjectHeap.store(
   if target is some(object) {
     if not @matches(object) { fail @why_missing(object) }
     proof space.page_is_sound(@memory, object.address)
-    if not targets.has(@memory.rank_at(object.address)) { fail :wrong_target }
+    rank = @memory.rank_at(object.address)
+    if not targets.has(rank) {
+      fail if rank == space.free_rank { :freed } else { :wrong_target }
+    }
   }
 
   @write(owner, at, target?.address else space.null)

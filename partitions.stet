@@ -3,7 +3,7 @@
 
 pub module
 
-part objects, collecting, planning, specs/heap, specs/phases
+part objects, collecting, planning, undo, specs/heap, specs/phases
 
 import clock { random_id }
 import hint
@@ -64,20 +64,33 @@ pub unique type ObjectHeap {
   // No pointer or root leads to a freed object, and no pointer breaks the declared types.
   claim Snapshot { types: @types, memory: @memory, roots: @roots }.is_sound()
   claim every method { @id == old @id }
-  claim every method except [declare] { identical(@types, old @types) }
-  claim every method except [hold, release] { identical(@roots, old @roots) }
-  // No call frees a reachable object, and only a store changes one.
-  claim every method {
+  claim every method except [declare, restore] { identical(@types, old @types) }
+  claim every method except [hold, release, restore] { identical(@roots, old @roots) }
+  // Short of an undo, no call frees a reachable object, and only a store changes one.
+  claim every method except [restore] {
     every ref: Ref { @contains(ref) or not (old self).can_reach(ref) }
   }
-  claim every method except [set_number, set_pointer, set_number_at, set_pointer_at, store, write] {
+  claim every method except [
+    set_number,
+    set_pointer,
+    set_number_at,
+    set_pointer_at,
+    store,
+    write,
+    restore,
+  ] {
     every ref: Ref {
       if (old self).can_reach(ref) { (old @memory).has_same_object(@memory, ref.address) }
     }
   }
-  // A freed object never comes back, whatever takes its place.
-  claim every method {
+  // Only an undo brings a freed object back, whatever takes its place.
+  claim every method except [restore] {
     every ref: Ref { @has_freed(ref) or not (old self).has_freed(ref) }
+  }
+  // A reference that's taken stays taken, even by an undo, and `allocate` never returns such a one.
+  // So no two objects ever have the same reference.
+  claim every method {
+    every ref: Ref { @is_taken(ref) or not (old self).is_taken(ref) }
   }
 
 pub fn ObjectHeap.new(options: Options = Options {}) -> ObjectHeap uses Random.bytes {
@@ -150,7 +163,7 @@ pub fn ObjectHeap.object_count(self, id: TypeId) -> Size { @regions[Int(id)].obj
 // The size of all the objects, including any garbage that hasn't been collected.
 pub fn ObjectHeap.used_bytes(self) -> Size { @regions.sum(region => region.words) * word_bytes }
 
-// The size of all the pages, including the free ones. It never falls.
+// The size of all the pages, including the free ones. Only `restore` can lower it.
 pub fn ObjectHeap.reserved_bytes(self) -> Size { @memory.words.count() * word_bytes }
 
 // The memory that those pages take, which is half their size if no word needs over 31 bits.

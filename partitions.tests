@@ -43,7 +43,7 @@ test "a new type changes the partitions as soon as it's declared" {
 test "a refused declaration leaves the heap as it was" {
   var heap = ObjectHeap.new()
   _ = houses.declare(edit heap)
-  before = heap
+  before = heap.duplicate()
   expect heap.declare([houses.special_order(), Declaration { name: "Wall" }]) fails :duplicate_type(
     "Wall"
   )
@@ -82,7 +82,7 @@ test "a store changes its one word, and nothing else in the whole heap" {
   cuts = heap.allocate(ids.cut_list, 1)
   part = heap.allocate(ids.part)
 
-  var expected = copy heap
+  var expected = heap.duplicate()
   expected.memory.words.set(wall.address + 1, part.address)
   expected.memory.words.set(cuts.address + 2, wall.address)
   heap.set_pointer(wall, ids.stud, part)
@@ -96,7 +96,7 @@ test "whatever the declared types don't allow is refused, and changes nothing" {
   wall = heap.allocate(ids.wall)
   cuts = heap.allocate(ids.cut_list, 2)
   quote = heap.allocate(ids.quote, 2)
-  before = heap
+  before = heap.duplicate()
 
   expect heap.allocate(ids.wall, 1) fails :no_such_items
   expect heap.set_pointer(wall, ids.stud, quote) fails :wrong_target
@@ -126,7 +126,7 @@ test "a set that another type could point into, or that has a type twice, is nev
 
   sim.allow_panics(1)
   expect tasks.isolated(() => {
-    var same = copy heap
+    var same = heap.duplicate()
     same.collect_closed([ids.quote, second])
   }) fails tasks.StopReport { reason: :panic, .. }
 }
@@ -167,19 +167,37 @@ test "the last collection works, and one more panics before a stamp is used agai
 
   sim.allow_panics(1)
   expect tasks.isolated(() => {
-    var same = copy heap
+    var same = heap.duplicate()
     same.collect_all()
   }) fails tasks.StopReport { reason: :panic, .. }
 }
 
-test "a forged reference can't write to a free page, even if it has that page's tag" {
+test "a state from an earlier era can be restored, and its pages aren't taken for this era's" {
   var heap = ObjectHeap.new()
   ids = houses.declare(edit heap)
-  freed = heap.allocate(ids.part)
+  kept = heap.allocate(ids.part)  // Its pool has a run open as it's saved.
+  saved = heap.save()
+  undone = heap.allocate(ids.part)
+
+  space.skip_to_collection(edit heap.memory, words.stamp_count + each(-2, -1, 0))
+  heap.restore(saved)
+  part = heap.allocate(ids.part)
+  expect heap.has(kept) and heap.has(part) and not heap.has(undone)
+}
+
+// That's the tag of the last type in the last era, and an undo can take that type away.
+test "a reference that has a free page's tag is refused as freed" {
+  var heap = ObjectHeap.new()
+  ids = houses.declare(edit heap)
+  (freed, wall) = (heap.allocate(ids.part), heap.allocate(ids.wall))
+  heap.hold(wall)
   heap.collect_all()
 
-  forged = Ref { ..freed, tag: heap.memory.tag_at(freed.address) }
-  expect heap.set_number(forged, ids.price, 1) fails :no_such_field
+  undone = Ref { ..freed, tag: heap.memory.tag_at(freed.address) }
+  expect not heap.has(undone)
+  expect heap.set_number(undone, ids.price, 1) fails :freed
+  expect heap.set_pointer(wall, ids.stud, undone) fails :freed
+  expect heap.hold(undone) fails :freed
 }
 
 test "a freed object's stamp is gone once its page is reused, even past the last slot" {

@@ -7,7 +7,7 @@
 // An object is known by its address, the stamp in its first word and its page's tag. The tag has
 // its type. The number of collections before it was made is split: the low bits are the stamp, and
 // the rest, the era, are in the tag. A slot is only reused after a collection, so no two objects
-// ever have all three the same.
+// ever have all three the same. Going back to a saved state counts as a collection.
 
 part pool, specs/space, proofs/slots
 
@@ -34,8 +34,10 @@ pub const null = 0
 data Page { tag: Tag, rank: u32, home: ProofOnly<Home> }
 
 // No family has this rank.
+pub const free_rank = u32.max_value()
+
 fn free_page() -> Page {
-  Page { tag: free_tag, rank: u32.max_value(), home: proof_only(Home {}) }
+  Page { tag: free_tag, rank: free_rank, home: proof_only(Home {}) }
 }
 
 pub type Space {
@@ -72,24 +74,27 @@ pub fn Space.new() -> Space {
 }
 
 // Moves on to the next stamp. If that begins an era, it returns true, and every pool has to be
-// restarted before it allocates again.
-pub fn Space.count_collection(edit self) -> Bool {
+// restarted before it allocates again. For a space that was saved, `counted` is how far its heap's
+// count has come since.
+pub fn Space.count_collection(edit self, counted: Size = 0) -> Bool {
   // A stamp and an era are never used again, so no new object can be taken for a freed one.
-  claim @birth() == (old self).birth() + 1
-  claim @collection_count == old @collection_count + 1
+  claim @birth() == max((old self).birth(), counted) + 1
+  claim @collection_count == max(old @collection_count, counted) + 1
   claim if (old self).is_settled() { @is_settled() and @is_collecting() }
   claim every at: Int { @had_mark(at) == @has_mark(at) }
   claim every pool: Pool { result or pool.is_sound(self) == pool.is_sound(old self) }
 
-  if @collection_count == max_collections {
-    panic("a heap can be collected 2^39 - 1 times at most")
+  count = max(@collection_count, counted) + 1
+  if count > max_collections {
+    panic("a heap can be collected or restored 2^39 - 1 times at most")
   }
 
-  @collection_count += 1
+  last_era = @era
+  @collection_count = count
   @starts_before = proof_only(@starts)
   @stamp = words.stamp(@collection_count % stamp_count)
   @era = u32((@collection_count / stamp_count) << type_bits)
-  @collection_count % stamp_count == 0
+  @era != last_era
 }
 
 // The tag that a new object of this type gets.

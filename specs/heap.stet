@@ -18,6 +18,23 @@ spec fn ObjectHeap.has_freed(self, object: Ref) -> Bool {
   not @contains(object) and space.birth_of(object.stamp, object.tag) < @memory.collection_count
 }
 
+spec fn ObjectHeap.is_taken(self, object: Ref) -> Bool { @contains(object) or @has_freed(object) }
+
+// The two have the same types, objects, holds, sizes and estimates.
+spec fn ObjectHeap.has_state_of(self, saved: ObjectHeap) -> Bool {
+  identical(self, ObjectHeap { ..saved, memory: @memory, regions: @regions })
+    and @memory.has_words_of(saved.memory)
+    and @memory.allocated_words == saved.memory.allocated_words
+    and (every ref: Ref { @contains(ref) == saved.contains(ref) })
+    and have_same_totals(@regions, saved.regions)
+}
+
+spec fn have_same_totals(regions: [Region], others: [Region]) -> Bool {
+  regions.size == others.size and every id, region in regions {
+    region.words == others[id].words and identical(region.forecast, others[id].forecast)
+  }
+}
+
 spec fn ObjectHeap.can_reach(self, object: Ref) -> Bool {
   @contains(object) and @snapshot().is_reachable(object.address)
 }

@@ -1,0 +1,47 @@
+// Saving a heap's state, and going back to it.
+
+part of partitions
+
+// What a heap held at one moment. It never changes, so its copies share their memory.
+pub type SavedHeap { heap: Frozen<ObjectHeap> }
+
+// This copies the whole heap.
+pub fn ObjectHeap.save(self) -> SavedHeap {
+  claim identical(result.heap.value, self)
+
+  SavedHeap { heap: Frozen.of(@duplicate()) }
+}
+
+// Goes back to one of this heap's saved states, which can be used again. References to its objects
+// work, and all the others are refused.
+pub fn ObjectHeap.restore(edit self, saved: SavedHeap) fails Misuse {
+  claim succeeds == (saved.heap.id == @id)
+  claim if succeeds { @has_state_of(saved.heap.value) } else { identical(self, old self) }
+
+  if saved.heap.id != @id { fail :wrong_heap }
+
+  // The count of collections is the one thing that doesn't go back. This adds to it, so that no new
+  // object can have the reference of one that's being undone.
+  counted = @memory.collection_count
+  self = saved.heap.value.duplicate()
+  count_collection(edit @regions, edit @memory, counted)
+}
+
+// The two have the same id, so at most one of them may ever allocate again.
+fn ObjectHeap.duplicate(self) -> ObjectHeap {
+  claim identical(result, self)
+
+  ObjectHeap {
+    id: @id,
+    options: @options,
+    types: @types,
+    rules: @rules,
+    order: @order,
+    chooser: @chooser,
+    memory: @memory,
+    roots: @roots,
+    regions: @regions,
+    last_choice_at: @last_choice_at,
+    holds: @holds,
+  }
+}
