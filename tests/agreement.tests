@@ -1,5 +1,5 @@
 // Makes the same calls on a heap and on the plain one, and expects the same answers and refusals.
-import partitions { Declaration, Misuse, ObjectHeap, Options, Ref, TypeId }
+import partitions { Declaration, Misuse, ObjectHeap, Options, Ref, SavedHeap, TypeId }
 import random
 import ./houses
 import ./model
@@ -11,7 +11,7 @@ type Twins {
   fast: ObjectHeap,
   plain: PlainHeap,
   types: List<Declaration> = [],
-  // This is every object that was ever allocated, including those that have been freed.
+  // This is every object that was ever allocated, including those that are freed or undone.
   objects: List<Both> = [],
   plain_refs: Map<Ref, PlainRef> = Map(),
 }
@@ -86,6 +86,18 @@ fn Twins.release(edit self, object: Both) {
 }
 
 fn Twins.collect_if_due(edit self) { expect @fast.collect_if_due() == @plain.collect_if_due() }
+
+data SavedTwins { fast: SavedHeap, plain: PlainHeap, types: List<Declaration> }
+
+fn Twins.save(self) -> SavedTwins {
+  SavedTwins { fast: @fast.save(), plain: @plain, types: @types }
+}
+
+fn Twins.restore(edit self, saved: SavedTwins) {
+  @fast.restore(saved.fast)
+  @plain.restore(saved.plain)
+  @types = saved.types
+}
 
 fn Twins.expect_same_totals(self) {
   expect @fast.plan() == @plain.plan()
@@ -205,6 +217,23 @@ test "heaps that are given each other's references refuse them all" (seed: u32, 
 
     objects = heaps.flat_map(twins => twins.objects)
     for edit twins in heaps { twins.objects = objects }
+  }
+}
+
+test "programs that undo and redo in any order get the plain heap's answers" (seed: u32) {
+  var rng = random.new(seed)
+  var twins = Twins.new(any_options(edit rng))
+  twins.declare_more(edit rng)
+  var states: List<SavedTwins> = [twins.save()]
+  for _ in 0..30 {
+    match rng.below(5) {
+      0 => twins.declare_more(edit rng)
+      1 | 2 => states.push(twins.save())
+      else => twins.restore(states[rng.below(states.size)])
+    }
+
+    // Many of these are too short to have a collection, which would move the stamps on by itself.
+    twins.run(edit rng, rng.below(2 << rng.below(8)))
   }
 }
 

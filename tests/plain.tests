@@ -1,5 +1,5 @@
 // The heap as it was before it was tuned, which the fast one has to agree with in every answer.
-// A header is one word, with the object's type and the number of collections before it was made.
+// A header is one word, with the object's type and the number of objects ever made before it.
 import partitions { Collection, Declaration, Estimate, Misuse, Options }
 import ../core/closure { Chooser }
 import ../core/forecast { Forecast }
@@ -28,7 +28,7 @@ pub type PlainHeap {
   order: Ordering = Ordering.new(Schema.new()),
   memory: Space = Space.new(),
   regions: List<Region> = [],
-  collection_count: Size = 0,
+  made_count: Size = 0,
   last_choice_at: Size = 0,
 }
 
@@ -43,6 +43,10 @@ pub fn PlainHeap.declare(edit self, declarations: [Declaration]) {
     pools: List<Pool> = if layout.items is :absent { [Pool.new(layout.fixed_words)] } else { [] }
     @regions.push(Region { pools })
   }
+}
+
+pub fn PlainHeap.restore(edit self, saved: PlainHeap) {
+  self = PlainHeap { ..saved, made_count: @made_count }
 }
 
 pub fn PlainHeap.object_count(self, id: TypeId) -> Size { @regions[Int(id)].object_count() }
@@ -65,7 +69,8 @@ pub fn PlainHeap.allocate(edit self, id: TypeId, length: Size) -> PlainRef fails
   region.words += region.pools[class].slot_words
   address = region.pools[class].allocate(edit @memory)
   if layout.items is not :absent { @memory.words[address + layout.fixed_words] = length }
-  @memory.words[address] = (@collection_count << 24) + Int(id)
+  @memory.words[address] = (@made_count << 24) + Int(id)
+  @made_count += 1
   @ref_to(address)
 }
 
@@ -77,6 +82,7 @@ fn PlainHeap.ref_to(self, address: Size) -> PlainRef {
 
 pub fn PlainHeap.has(self, object: PlainRef) -> Bool {
   object.heap_number == @heap_number
+    and object.address < @memory.words.size
     and @memory.is_marked(object.address)
     and @memory.words[object.address] == object.header
 }
@@ -185,7 +191,6 @@ pub fn PlainHeap.collect_if_due(edit self) -> Collection? {
 }
 
 fn PlainHeap.collect_closed(edit self, take types: List<TypeId>) -> Collection {
-  @collection_count += 1
   var pending = List<Int>(), done = Collection { types }
   for id in done.types {
     for pool in @regions[Int(id)].pools { pool.unmark(edit @memory) }
