@@ -28,6 +28,7 @@ pub type Misuse =
   | index_out_of_range
   | wrong_target
   | not_held
+  | out_of_memory
 
 Misuse is Shown {
   fn text(self) -> Text {
@@ -39,6 +40,7 @@ Misuse is Shown {
       :index_out_of_range => "the object has no item at that index"
       :wrong_target => "the pointer's declared type doesn't allow that target"
       :not_held => "the object isn't held"
+      :out_of_memory => "the object would take the heap past its limit_bytes"
     }
   }
 }

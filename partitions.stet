@@ -35,6 +35,8 @@ pub data Options {
   trace_cost: u16 = 100,
   // How much has to be allocated before `collect_if_due` looks again.
   interval_bytes: Size = 4 << 20,
+  // `allocate` refuses an object that would leave `reserved_bytes` above this.
+  limit_bytes: Size? = none,
 }
 
 // Each heap draws its own at random.

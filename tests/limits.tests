@@ -1,0 +1,38 @@
+import partitions { ObjectHeap, Options }
+import ./designs
+
+const limit_bytes = 1_048_576
+
+test "walls are made until they fill the limit" {
+  var heap = ObjectHeap.new(Options { limit_bytes })
+  ids = designs.declare(edit heap)
+  for _ in 0..65_280 { _ = heap.allocate(ids.wall) }
+  expect heap.reserved_bytes() == limit_bytes
+  expect heap.allocate(ids.wall) fails :out_of_memory
+  expect heap.object_count(ids.wall) == 65_280
+}
+
+test "a refused mesh can be made after a collection" {
+  var heap = ObjectHeap.new(Options { limit_bytes })
+  ids = designs.declare(edit heap)
+  (first, second) = (heap.allocate(ids.mesh, 50_000), heap.allocate(ids.mesh, 50_000))
+  expect heap.reserved_bytes() == 921_600
+  expect heap.allocate(ids.mesh, 50_000) fails :out_of_memory
+
+  heap.hold(first)
+  expect heap.collect_all().freed_objects == 1 and not heap.has(second)
+  _ = heap.allocate(ids.mesh, 50_000)
+  expect heap.reserved_bytes() == 921_600
+}
+
+test "a damaged length is refused, and the heap still works" {
+  var heap = ObjectHeap.new(Options { limit_bytes })
+  ids = designs.declare(edit heap)
+  expect heap.allocate(ids.mesh, 1 << 56) fails :out_of_memory
+  expect heap.allocate(ids.mesh, 1 << 40) fails :out_of_memory
+  expect heap.allocate(ids.wall, 1 << 40) fails :no_such_items
+  expect heap.reserved_bytes() == 4096
+
+  wall = heap.allocate(ids.wall)
+  expect heap.has(wall)
+}
