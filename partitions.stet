@@ -65,7 +65,12 @@ pub unique type ObjectHeap {
   claim counts_holds(@regions, @holds) and lists_holds(@holds, @roots, @memory)
   // No pointer or root leads to a freed object, and no pointer breaks the declared types.
   claim Snapshot { types: @types, memory: @memory, roots: @roots }.is_sound()
+  // A heap that has grown is within its limit. A new one has a page, however low that is.
+  claim if @options.limit_bytes is some(limit) {
+    @memory.words.count() == words.page_words or @memory.words.count() * 8 <= limit
+  }
   claim every method { @id == old @id }
+  claim every method except [restore] { @options == old @options }
   claim every method except [declare, restore] { identical(@types, old @types) }
   claim every method except [hold, release, restore] { identical(@roots, old @roots) }
   // Short of an undo, no call frees a reachable object, and only a store changes one.

@@ -237,6 +237,35 @@ test "programs that undo and redo in any order get the plain heap's answers" (se
   }
 }
 
+test "a heap with a limit refuses just what would take the plain heap past it" (seed: u32) {
+  var rng = random.new(seed)
+  limit_bytes = 4096 * (3 + rng.below(40)) + rng.below(3) - 1
+  var twins = Twins.new(Options { ..any_options(edit rng), limit_bytes })
+  twins.declare_more(edit rng)
+  var saved = twins.save()
+  for _ in 0..12 {
+    // Objects of one size fill their spans, and those that are held leave gaps among them.
+    id = TypeId(rng.below(twins.types.size))
+    has_items = model.items_of(twins.types, Int(id)) is not none
+    length = if has_items { rng.below(2 << rng.below(12)) } else { 0 }
+    held_quarters = rng.below(5)
+    for _ in 0..rng.below(2 + 1500 / (length + 3)) {
+      object = twins.allocate(id, length) else continue
+      if rng.below(4) < held_quarters { twins.hold(object) }
+    }
+
+    twins.allocate(id, (1 << rng.below(57)) - rng.below(2))
+    match rng.below(6) {
+      0 => saved = twins.save()
+      1 => twins.restore(saved)
+      2 => twins.declare_more(edit rng)
+      else => twins.run(edit rng, 60)
+    }
+
+    twins.expect_same_totals()
+  }
+}
+
 test "a designer's session gets the plain heap's answers" {
   var twins = Twins.new(Options { interval_bytes: 20_000 }), rng = random.new(1)
   twins.plain.declare(houses.declarations())

@@ -53,13 +53,24 @@ pub fn PlainHeap.object_count(self, id: TypeId) -> Size { @regions[Int(id)].obje
 pub fn PlainHeap.used_bytes(self) -> Size { @regions.sum(region => region.words) * 8 }
 pub fn PlainHeap.reserved_bytes(self) -> Size { @memory.words.size * 8 }
 
+// With a limit, this makes the object, and takes it back if the heap is then too large.
 pub fn PlainHeap.allocate(edit self, id: TypeId, length: Size) -> PlainRef fails Misuse {
+  if length > 0 and @types.layout(id).items is :absent { fail :no_such_items }
+  limit = @options.limit_bytes else return @add_object(id, length)
+  if length > limit { fail :out_of_memory }  // It's too large even to try.
+
+  before = self
+  object = @add_object(id, length)
+  if @reserved_bytes() <= limit { return object }
+  self = before
+  fail :out_of_memory
+}
+
+fn PlainHeap.add_object(edit self, id: TypeId, length: Size) -> PlainRef {
   layout = @types.layout(id)
   edit region = @regions[Int(id)]
   var class = 0
-  if layout.items is :absent {
-    if length > 0 { fail :no_such_items }
-  } else {
+  if layout.items is not :absent {
     class = plain_space.size_class(length + layout.fixed_words + 1)
     while region.pools.size <= class {
       region.pools.push(Pool.new(plain_space.class_words(region.pools.size)))
