@@ -1,7 +1,7 @@
 # Notes
 
 ## Open questions
-- **Should `allocate` refuse what won't fit?** Here a length such as 2^40 ends the program, so a caller has to check one that it reads from a file. The alternative is a limit in `Options`, and a failure for passing it.
+- **Should `allocate` fail for a negative length?** Here it panics, as a caller's mistake, since no failure fits it. So a program has to check the sign of a length that it reads from a file.
 
 ## Rules that must always hold
 1. Nothing that I can still reach is ever freed or changed by a collection.
@@ -12,6 +12,7 @@
 6. A store writes one field and records nothing. It's refused if the declared types don't allow it.
 7. A reference to a freed object is refused, unless an undo has brought it back, and never leads to what took its place.
 8. A reference leads to the object that it was made for, or is refused, in any heap and after any undo or redo.
+9. No allocation takes a heap past its limit, and none that fits is refused for memory.
 
 ## Other rules
 - If several sets have the best gain, the smallest is chosen.
@@ -24,5 +25,7 @@
 - After each 2^31 collections, the free slots of older pages aren't reused until those pages are empty.
 - If an item's call is wrong in several ways, it fails with the first of these: the wrong kind of items, a negative index, a freed object or another heap's, an index past the end, and then the target. The kind of items is the one that the object was made with, whatever this heap has declared.
 - `restore` also puts back how much is left to allocate before a collection is due.
+- `allocate` fails with `:no_such_items` ahead of `:out_of_memory`.
+- A new heap reserves 4,096 bytes whatever its limit, and puts no object in them. So a limit under 8,192 refuses everything.
 - Garbage can still be read, stored or held until its partition is collected.
 - `collect_types` and `collect_all` don't put off the next `collect_if_due`.

@@ -76,6 +76,11 @@ The types, objects, holds, sizes and estimates come back as they were saved. Eve
 
 `save` and `restore` each copy the whole heap, and a saved state keeps that memory until you drop it.
 
+## A limit on memory
+With `ObjectHeap.new(Options { limit_bytes: 1 << 30 })`, `allocate` fails with `:out_of_memory` exactly when the object would leave `reserved_bytes()` above the limit, however large its length. That changes nothing and starts no collection, so you can collect and try again. A negative length panics. Saved states don't count toward the limit.
+
+By default there's no limit. Then, or if the limit is more than the machine has, running out of memory ends the program, as it does for a List.
+
 ## How it chooses
 A partition's gain is its estimated garbage, less its estimated live bytes times `Options.trace_cost` (100%), less 1/64 of its size for sweeping. The best closed set is a maximum-weight closure, which is found by a maximum flow.
 
@@ -98,7 +103,7 @@ test/full_size.stet keeps 2 million walls and 2 million parts, while it makes an
 - Those times are for types with a few fields each. A subtype has its own record of each ancestor and inherited field, so 10,000 subtypes of a type with 100 fields take 80 MiB, and a line of 10,000 that each add a field takes 7.5 GiB.
 - An object has a word for its header, and one for each field or item. One with items also stores its length, and is rounded up by less than a quarter. Each type takes at least a page of 512 words for each size that it uses.
 - A word holds any Int, and counts as 8 bytes in every size, estimate and interval. It's stored in 4 while its value is within about a billion of zero. A page that has held a larger value takes 9 bytes a word until it's freed, and such a value takes up to twice as long to read or write as it would in a plain 64-bit word. The same goes for pointers past the first 8 GiB of `reserved_bytes()`, which test/far.stet checks.
-- Freed pages are reused by any type, and finding some takes about as long however scattered they are. They aren't returned to the system. The heap has no limit of its own, so running out of memory ends the program, as it does for a List.
+- Freed pages are reused by any type, and finding some takes about as long however scattered they are. They aren't returned to the system.
 
 ## What's proved, and what's tested
 **Proved,** of the tuned code, for any sequence of calls that return:

@@ -45,9 +45,24 @@ Misuse is Shown {
   }
 }
 
-// Returns an object whose numbers are 0 and whose pointers are empty. It never starts a collection.
-pub inline fn ObjectHeap.allocate(edit self, id: TypeId, length: Size = 0) -> Ref fails Misuse {
-  claim fails == (length > 0 and @types.layouts.get(Int(id))?.items == :absent)
+// Returns an object whose numbers are 0 and whose pointers are empty. It never starts a collection,
+// so after `:out_of_memory` it may be worth collecting and trying again.
+pub inline fn ObjectHeap.allocate(edit self, id: TypeId, length: Int = 0) -> Ref fails Misuse {
+  require Int(id) < @regions.size, length >= 0
+  spec has_no_items = length > 0 and (old @types).layouts.get(Int(id))?.items == :absent
+  claim if has_no_items {
+    fails :no_such_items
+  } else if not (old self).has_room(id, length) {
+    fails :out_of_memory
+  } else {
+    succeeds
+  }
+
+  // Both of the sizes that `fits` goes by are true, with or without a limit.
+  claim if succeeds {
+    length <= @memory.words.count() == (old self).words_after(id, length)
+  }
+
   claim if fails { identical(self, old self) }
   claim @keeps_objects_of(old self) and identical(@roots, old @roots)
   claim if succeeds {
@@ -61,27 +76,71 @@ pub inline fn ObjectHeap.allocate(edit self, id: TypeId, length: Size = 0) -> Re
   }
 
   claim if succeeds {
-    @snapshot().is_blank(result.address) and @has_best_slot(result)
+    @snapshot().is_blank(result.address) and @has_best_slot(result.address)
   }
 
   shape = @rules.shape(id)
-  edit region = @regions[Int(id)]
-  var address: Size = 0
-  if shape.items is :absent {
-    if length > 0 { fail :no_such_items }
-    address = region.allocate_fixed(edit @memory)
-  } else {
-    address = region.allocate_sized(length + shape.fixed_words + 1, edit @memory)
-    @memory.store(proof_only(address), address + shape.fixed_words, length)
-  }
+  if length > 0 and shape.items is :absent { fail :no_such_items }
+  if not @has_room(id, length) { fail :out_of_memory }
 
+  address = if shape.items is :absent { @add_fixed(id) } else { @add_sized(id, length) }
+  proof space.slot_is_reserved(@memory, address)
+  Ref { heap: @id, address, stamp: @memory.stamp, tag: @memory.tag_for(id), items: shape.items }
+}
+
+inline fn ObjectHeap.add_fixed(edit self, id: TypeId) -> Size {
+  proved require @types.layouts.get(Int(id))?.items == :absent and @has_room(id, 0)
+  claim @has_added(old self, result, id, 0)
+  claim @memory.words.count() == (old self).words_after(id, 0)
+
+  address = @regions[Int(id)].allocate_fixed(edit @memory)
   proof {
     other_regions_are_spared(id, old @memory, @memory)
     now = Snapshot { types: @types, memory: @memory, roots: @roots }
     snapshot.objects_stay_sound((old self).snapshot(), now)
   }
 
-  Ref { heap: @id, address, stamp: @memory.stamp, tag: @memory.tag_for(id), items: shape.items }
+  address
+}
+
+// This and `fits` are kept out of the caller's code, which the compiler tunes less well as it
+// grows.
+fn ObjectHeap.add_sized(edit self, id: TypeId, length: Int) -> Size {
+  proved require @types.layouts.get(Int(id)) is some(layout) and layout.items is not :absent
+  proved require length >= 0 and @has_room(id, length)
+  claim @has_added(old self, result, id, length)
+  claim @memory.words.count() == (old self).words_after(id, length)
+
+  hint.no_inline()
+  length_at = @rules.shape(id).fixed_words
+  address = @regions[Int(id)].allocate_sized(length + length_at + 1, edit @memory)
+  @memory.store(proof_only(address), address + length_at, length)
+  proof {
+    other_regions_are_spared(id, old @memory, @memory)
+    now = Snapshot { types: @types, memory: @memory, roots: @roots }
+    snapshot.objects_stay_sound((old self).snapshot(), now)
+  }
+
+  address
+}
+
+inline fn ObjectHeap.has_room(self, id: TypeId, length: Int) -> Bool {
+  if @options.limit_bytes is some(limit) { @fits(id, length, limit) } else { true }
+}
+
+// The first test keeps a huge length from overflowing in the second.
+fn ObjectHeap.fits(self, id: TypeId, length: Int, limit_bytes: Size) -> Bool {
+  hint.no_inline()
+  limit = limit_bytes / word_bytes
+  length <= limit and @words_after(id, length) <= limit
+}
+
+// How many words the heap would reserve, once it had this object.
+inline fn ObjectHeap.words_after(self, id: TypeId, length: Int) -> Size {
+  shape = @rules.shape(id)
+  region = @regions[Int(id)]
+  if shape.items is :absent { return region.words_after_fixed(@memory) }
+  region.words_after_sized(length + shape.fixed_words + 1, @memory)
 }
 
 // Whether the object is still in the heap. Garbage is, until its partition is collected.
@@ -100,7 +159,10 @@ inline fn ObjectHeap.matches(self, object: Ref) -> Bool {
       and @memory.word(object.address) == :stamp(object.stamp)
       and @memory.tag(object.address) == object.tag)
 
-  object.heap == @id and @memory.mismatch(object.address, object.stamp, object.tag) == 0
+  // `mismatch` allows for any address, but is quicker when it's known to be in range.
+  object.heap == @id
+    and object.address < @memory.words.count()
+    and @memory.mismatch(object.address, object.stamp, object.tag) == 0
 }
 
 inline fn ObjectHeap.why_missing(self, object: Ref) -> Misuse {

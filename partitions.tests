@@ -119,6 +119,18 @@ test "whatever the declared types don't allow is refused, and changes nothing" {
   expect is_same(heap, before)
 }
 
+test "an object that won't fit changes nothing in the whole heap" {
+  var heap = ObjectHeap.new(Options { interval_bytes: 0, limit_bytes: 3 * 4096 })
+  ids = houses.declare(edit heap)
+  for _ in 0..512 { heap.hold(heap.allocate(ids.part)) }
+  if each(false, true) { heap.collect_all() }
+  before = heap.duplicate()
+
+  expect heap.allocate(ids.part) fails :out_of_memory
+  expect heap.allocate(ids.quote, each(0, 1000, 1 << 40)) fails :out_of_memory
+  expect is_same(heap, before)
+}
+
 test "a set that another type could point into, or that has a type twice, is never collected" {
   var heap = ObjectHeap.new()
   ids = houses.declare(edit heap)

@@ -21,25 +21,48 @@ pub type Pool {
   slots_end: Size = 0,
 }
   claim 0 < @slot_words <= @span_pages * page_words
+  claim @span_pages == pages_for(@slot_words)
 
-// A span is the fewest pages that leave at most an eighth unused.
 pub fn Pool.new(id: TypeId, slot_words: Size) -> Pool {
   require slot_words > 0
   claim result.slot_words == slot_words and result.id == id
   claim result.spans.is_empty() and (result.cursor, result.run_end, result.slots_end) == (0, 0, 0)
 
+  Pool { id, slot_words, span_pages: pages_for(slot_words) }
+}
+
+// A span is the fewest pages that leave at most an eighth unused.
+fn pages_for(slot_words: Size) -> Size {
+  require slot_words > 0
+  claim slot_words <= result * page_words
+
   var span_pages = slot_words.ceil_div(page_words)
   while span_pages * page_words % slot_words > span_pages * page_words / 8 { span_pages += 1 }
-  Pool { id, slot_words, span_pages }
+  span_pages
 }
 
 pub fn Pool.span_words(self) -> Size { @span_pages * page_words }
+
+// How many words the space would have after `allocate`.
+pub inline fn Pool.words_after(self, space: Space) -> Size {
+  proved require space.is_settled() and @is_sound(space)
+
+  has_slot = @cursor != @run_end or @find_slot(space) is not none
+  if has_slot { space.words.count() } else { @words_with_span(space) }
+}
+
+// How many words the space would have if this pool took another span.
+pub fn Pool.words_with_span(self, space: Space) -> Size {
+  first = space.free_pages.find(@span_pages, space.pages.size)
+  max(first + @span_pages, space.pages.size) * page_words
+}
 
 // Returns the address of a slot that has the current stamp, and then zeros.
 pub inline fn Pool.allocate(edit self, edit space: Space) -> Size {
   proved require space.is_settled() and @is_sound(space)
   claim space.is_settled() and @is_sound(space) and @spares_others(old space, space)
   claim space.adds_object(old space, result, @id) and space.slot_words(result) == @slot_words
+  claim space.words.count() == (old self).words_after(old space)
 
   if @cursor == @run_end { @open_next_run(edit space) }
   @take_slot(edit space)
@@ -70,31 +93,53 @@ fn Pool.open_next_run(edit self, edit space: Space) {
   claim space.is_settled() and @is_sound(space) and @has_run(space)
   claim @spares_others(old space, space) and space.has_objects_of(old space)
 
-  tag = space.tag_for(@id)
-  loop {
-    invariant @has_cursor(space)
+  if @find_slot(space) is some(slot) {
+    (@cursor, @slots_end, @next_span) = (slot.address, slot.slots_end, slot.next_span)
+    @clear_run(edit space)
+  } else {
+    @add_span(edit space)
+  }
+}
 
-    while @cursor < @slots_end and space.is_marked(@cursor) {
-      proof span_is_whole(space, @cursor)
+data FreeSlot { address: Size, slots_end: Size, next_span: Size }
 
-      @cursor += @slot_words
-    }
-
-    if @cursor < @slots_end or @next_span == @spans.size { break }
-    address = @spans[@next_span].address
-    @next_span += 1
-    if space.tag_at(address) == tag {  // Otherwise it's from an earlier era.
-      proof outer_edges(space.home(address))
-      @enter_span(address)
-    }
+// Finds the next free slot in the spans that the pool already has.
+fn Pool.find_slot(self, space: Space) -> FreeSlot? {
+  proved require space.is_settled() and @is_sound(space)
+  claim if result is some(slot) {
+    slot.address < slot.slots_end
+      and @is_cursor(space, slot.address, slot.slots_end)
+      and not space.has_mark(slot.address)
   }
 
-  if @cursor < @slots_end { @clear_run(edit space) } else { @add_span(edit space) }
+  tag = space.tag_for(@id)
+  var address = @cursor, slots_end = @slots_end, next_span = @next_span
+  loop {
+    invariant @is_cursor(space, address, slots_end)
+
+    while address < slots_end and space.is_marked(address) {
+      proof span_is_whole(space, address)
+
+      address += @slot_words
+    }
+
+    if address < slots_end { return FreeSlot { address, slots_end, next_span } }
+
+    // A refusal doesn't move the cursor, so without `is_full` each would search the pool again.
+    if next_span == @spans.size or @is_full() { return none }
+    first = @spans[next_span].address
+    next_span += 1
+    if space.tag_at(first) == tag {  // Otherwise it's from an earlier era.
+      proof outer_edges(space.home(first))
+      (address, slots_end) = (first, first + @usable_words())
+    }
+  }
 }
 
-fn Pool.enter_span(edit self, address: Size) {
-  (@cursor, @slots_end) = (address, address + @span_words().round_down(@slot_words))
-}
+// How much of each span is in slots.
+fn Pool.usable_words(self) -> Size { @span_words().round_down(@slot_words) }
+
+fn Pool.is_full(self) -> Bool { @object_count * @slot_words == @spans.size * @usable_words() }
 
 fn Pool.clear_run(edit self, edit space: Space) {
   proved require space.is_settled() and @has_spans(space) and @has_cursor(space)
@@ -116,8 +161,7 @@ fn Pool.add_span(edit self, edit space: Space) {
   proof slots_are_apart(space)
   address = space.take_pages(@span_pages, space.tag_for(@id), proof_only(@slot_words))
   @spans.push(Span { address })
-  @next_span += 1
-  @enter_span(address)
+  (@cursor, @slots_end, @next_span) = (address, address + @usable_words(), @spans.size)
   @run_end = @slots_end
 }
 

@@ -3,6 +3,7 @@
 
 part specs/region
 
+import hint
 import ./forecast { Forecast }
 import ./schema { Layout, TypeId }
 import ./space { Pool, Space }
@@ -42,6 +43,7 @@ pub inline fn Region.allocate_fixed(edit self, edit memory: Space) -> Size {
   claim memory.adds_object(old memory, result, @id)
   claim space.spares_other_types(@id, old memory, memory)
   claim @has_sizes_of(old self) and memory.slot_words(result) == @pools[0].slot_words
+  claim memory.words.count() == (old self).words_after_fixed(old memory)
 
   @allocate_in(0, edit memory)
 }
@@ -54,6 +56,7 @@ pub fn Region.allocate_sized(edit self, words: Size, edit memory: Space) -> Size
   claim memory.adds_object(old memory, result, @id)
   claim space.spares_other_types(@id, old memory, memory)
   claim @has_classes() and space.is_best_slot(memory.slot_words(result), words)
+  claim memory.words.count() == (old self).words_after_sized(words, old memory)
 
   class = space.size_class(words)
   proof space.first_fit_is_best(class, words)
@@ -62,10 +65,27 @@ pub fn Region.allocate_sized(edit self, words: Size, edit memory: Space) -> Size
   @allocate_in(class, edit memory)
 }
 
+// These two say how many words the space would have after each kind of allocation.
+pub inline fn Region.words_after_fixed(self, memory: Space) -> Size {
+  proved require memory.is_settled() and @is_sound(memory)
+
+  @pools[0].words_after(memory)
+}
+
+pub fn Region.words_after_sized(self, words: Size, memory: Space) -> Size {
+  proved require memory.is_settled() and @is_sound(memory)
+
+  class = space.size_class(words)
+  if @pools.get(class) is some(pool) { return pool.words_after(memory) }
+  Pool.new(@id, space.class_words(class)).words_with_span(memory)
+}
+
 fn Region.add_class(edit self) {
   proved require @has_classes()
   claim @has_classes()
   claim every memory: Space { @is_sound(memory) or not (old self).is_sound(memory) }
+
+  hint.no_inline()
 
   // Each class is larger than those before it, so no two pools have the same size.
   prove every class in 0..@pools.size {
@@ -83,6 +103,7 @@ inline fn Region.allocate_in(edit self, pool: Size, edit memory: Space) -> Size 
   claim memory.adds_object(old memory, result, @id)
   claim space.spares_other_types(@id, old memory, memory)
   claim @has_sizes_of(old self) and memory.slot_words(result) == @pools[pool].slot_words
+  claim memory.words.count() == (old @pools)[pool].words_after(old memory)
 
   @words += @pools[pool].slot_words
   address = @pools[pool].allocate(edit memory)

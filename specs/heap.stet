@@ -101,10 +101,29 @@ spec fn ObjectHeap.item(self, object: Ref, index: Int) -> Int {
 }
 
 // Only an object with items is rounded up.
-spec fn ObjectHeap.has_best_slot(self, object: Ref) -> Bool {
-  needed = @snapshot().end(object.address) - object.address
-  taken = @memory.slot_words(object.address)
-  if @items(object) is :absent { taken == needed } else { space.is_best_slot(taken, needed) }
+spec fn ObjectHeap.has_best_slot(self, address: Int) -> Bool {
+  layout = @types.layouts.get(@memory.type_at(address)) else return false
+  needed = @snapshot().end(address) - address
+  taken = @memory.slot_words(address)
+  if layout.items is :absent { taken == needed } else { space.is_best_slot(taken, needed) }
+}
+
+// There's a new, blank object at this address, and each earlier one is as it was.
+spec fn ObjectHeap.has_added(
+  self,
+  before: ObjectHeap,
+  address: Int,
+  id: TypeId,
+  length: Int,
+) -> Bool {
+  @keeps_objects_of(before)
+    and not before.memory.is_object(address)
+    and @memory.is_used(address)
+    and @memory.word(address) == :stamp(@memory.stamp)
+    and @memory.tag(address) == @memory.tag_for(id)
+    and @snapshot().length(address) == length
+    and @snapshot().is_blank(address)
+    and @has_best_slot(address)
 }
 
 // The word at `at` is a pointer to this target, which hasn't been freed.

@@ -28,6 +28,7 @@ test "a refused mesh can be made after a collection" {
 test "a damaged length is refused, and the heap still works" {
   var heap = ObjectHeap.new(Options { limit_bytes })
   ids = designs.declare(edit heap)
+  expect heap.allocate(ids.mesh, Int.max_value()) fails :out_of_memory
   expect heap.allocate(ids.mesh, 1 << 56) fails :out_of_memory
   expect heap.allocate(ids.mesh, 1 << 40) fails :out_of_memory
   expect heap.allocate(ids.wall, 1 << 40) fails :no_such_items
@@ -35,4 +36,16 @@ test "a damaged length is refused, and the heap still works" {
 
   wall = heap.allocate(ids.wall)
   expect heap.has(wall)
+}
+
+test "a limit with no room for a second page refuses everything" {
+  var heap = ObjectHeap.new(Options { limit_bytes: each(0, 4095, 4096, 8191) })
+  ids = designs.declare(edit heap)
+  expect heap.allocate(each(ids.wall, ids.mesh)) fails :out_of_memory
+}
+
+test "the largest limit refuses the lengths around it without a panic" {
+  var heap = ObjectHeap.new(Options { limit_bytes: 1 << 56 })
+  ids = designs.declare(edit heap)
+  expect heap.allocate(ids.mesh, (1 << each(53, 56)) + each(-3..=1)) fails :out_of_memory
 }

@@ -161,15 +161,17 @@ pub spec fn Pool.has_spans(self, space: Space) -> Bool {
 }
 
 // The cursor is at a slot of one of the pool's spans, unless it has run out of those.
-spec fn Pool.has_cursor(self, space: Space) -> Bool {
-  home = space.home(@cursor)
-  @cursor >= @slots_end
+spec fn Pool.is_cursor(self, space: Space, cursor: Int, slots_end: Int) -> Bool {
+  home = space.home(cursor)
+  cursor >= slots_end
     or (home.slot_words == @slot_words
-      and space.tag(@cursor) == space.tag_for(@id)
-      and home.is_edge(@cursor)
-      and home.is_edge(@slots_end)
-      and @slots_end <= home.end)
+      and space.tag(cursor) == space.tag_for(@id)
+      and home.is_edge(cursor)
+      and home.is_edge(slots_end)
+      and slots_end <= home.end)
 }
+
+spec fn Pool.has_cursor(self, space: Space) -> Bool { @is_cursor(space, @cursor, @slots_end) }
 
 spec fn Pool.has_run(self, space: Space) -> Bool {
   @cursor < @run_end <= @slots_end
