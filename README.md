@@ -89,7 +89,7 @@ A partition's gain is its estimated garbage, less its estimated live bytes times
 - A trace is trusted less as the program allocates. By default, a partition that never changes looks worth tracing again after about 16 times the live heap has been allocated.
 
 ## Speed and memory
-slow/session.stet is the load that the package is tuned for: 300 types, 200,000 parts, 2 million walls and 30 million quotes. It takes 50 to 70 s on a busy shared machine, where the untuned package took 100 to 135 s, and peaks at 70 MiB, where that took 142. Under 5% of the time is in collections. Most is spent waiting for walls and parts to come from memory.
+slow/session.stet is the load that the package is tuned for: 300 types, 200,000 parts, 2 million walls and 30 million quotes. It takes 50 to 70 s on a busy shared machine, where the untuned package took 100 to 135 s, and peaks at 70 MiB, where that took 142. Under 5% of the time is in collections. Most is spent waiting for walls and parts to come from memory. The tests of each reference's heap and of the limit add about 6%.
 
 test/full_size.stet keeps 2 million walls and 2 million parts, while it makes and discards 30 million quotes, each with a cut list. These are its times on one core.
 
@@ -101,18 +101,22 @@ test/full_size.stet keeps 2 million walls and 2 million parts, while it makes an
 - The allocations and stores take about a second and a half either way. The longest pause is the one time that the walls were measured again.
 - Each `declare` and each choice looks at every type. For 10,000 types, those take about 8 ms and 3 to 20 ms. With that many, declare them in batches and raise the interval. Each collection checks its set against the other types' pointer fields, which takes about a microsecond for each thousand. Declaring a subtype may visit a small record for each page too.
 - Those times are for types with a few fields each. A subtype has its own record of each ancestor and inherited field, so 10,000 subtypes of a type with 100 fields take 80 MiB, and a line of 10,000 that each add a field takes 7.5 GiB.
+- A `Ref` takes 25 bytes of your own memory, while a pointer in the heap is one word.
 - An object has a word for its header, and one for each field or item. One with items also stores its length, and is rounded up by less than a quarter. Each type takes at least a page of 512 words for each size that it uses.
 - A word holds any Int, and counts as 8 bytes in every size, estimate and interval. It's stored in 4 while its value is within about a billion of zero. A page that has held a larger value takes 9 bytes a word until it's freed, and such a value takes up to twice as long to read or write as it would in a plain 64-bit word. The same goes for pointers past the first 8 GiB of `reserved_bytes()`, which test/far.stet checks.
 - Freed pages are reused by any type, and finding some takes about as long however scattered they are. They aren't returned to the system.
 
 ## What's proved, and what's tested
 **Proved,** of the tuned code, for any sequence of calls that return:
-- No call frees an object that a held one leads to, and only a store changes such an object.
+- Apart from `restore`, no call frees an object that a held one leads to, and only a store changes such an object.
 - A collection frees all the garbage of the types that it reports, and leaves every other object as it was, word for word. It follows pointers only from reachable objects of those types. `collect_all` takes in every type, and `collect_types` at least those that you name.
 - No pointer or hold ever leads to a freed object, even from garbage that's left for later.
-- A freed object never comes back, whatever takes its place. `has` is false for it, and every load, store, hold and release refuses it.
+- Only `restore` brings a freed object back, whatever takes its place. `has` is false for it, and every load, store, hold and release refuses it. They do the same for a reference from a heap that drew another number.
+- No two objects of a heap ever get the same reference, whatever is undone or redone.
+- `restore` gives the types, objects and holds that were saved, and the sizes and records that the estimates go by. It then accepts exactly the references that it did at that time.
+- No call makes a heap grow past its limit. `allocate` fails with `:out_of_memory` only if the size that it would have reached is above the limit, and a refusal changes nothing.
 - A load or a store is accepted exactly when its objects are in the heap, the declared types allow it and any index is in range. Each field has a word of its own. A store changes one word and records nothing, and a refused one changes nothing. A word keeps any Int, and a load returns it.
-- A new object has the type and length that you asked for, is all zeros, and overlaps no other. Holds are counted, and only `hold` and `release` change them.
+- A new object has the type and length that you asked for, is all zeros, and overlaps no other. Holds are counted, and only `hold`, `release` and `restore` change them.
 - A slot for an object with items is the smallest size that fits, and wastes under a quarter.
 - `declare` adds a type for each declaration, or fails and adds none. It fails with `:too_many_types` exactly when it would pass 2^24 types.
 - The estimate of a type's live memory is never more than its size, or than twice the survivors that were last recorded for it.
@@ -122,12 +126,13 @@ test/full_size.stet keeps 2 million walls and 2 million parts, while it makes an
 - No other set that's closed under the partitions' edges has a better estimated gain than the one that `collect` takes. The flow that found the set is its evidence.
 - The pages that are found for reuse are free.
 
-**Where the proofs stop.** They don't show that a call ends, or that it doesn't panic. They begin at each type's layout, and not at the names in its `Declaration`. The claims are below `ObjectHeap` and at the top of its methods, and specs/heap.stet and core/snapshot.stet define their terms.
+**Where the proofs stop.** They don't show that a call ends, or, apart from `has`, that it doesn't panic. They begin at each type's layout, and not at the names in its `Declaration`. The claims are below `ObjectHeap` and at the top of its methods, and specs/heap.stet and core/snapshot.stet define their terms.
 
 **Only tested,** mostly by comparing random programs of up to 10,000 objects with a slow model:
 - A valid declaration is accepted. It gets the parent, fields and items that it names, and a refused batch leaves no names behind.
 - The partitions, their order and the edges between them match the declared types, after each declaration. So it's only tested that a set takes in no more than it has to.
 - `plan` shows the estimates and the set that `collect` goes by, and `collect_if_due` takes that set once it's due. A tie goes to the smallest set. What an estimate learns from a trace, and how close it comes, are only tested too.
+- Another heap's reference, an undone one or a huge length is refused without a panic. References to the same object are equal, and a program that copies a heap doesn't compile.
 - Which failure a refused call gives, the counts in a `Collection`, the heap's sizes, and that freed memory is reused, lowest first and without a long search.
 - Every answer, size and refusal is the same as that of a plain heap of 64-bit words (tests/plain.tests).
 

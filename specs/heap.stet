@@ -13,7 +13,7 @@ spec fn ObjectHeap.contains(self, object: Ref) -> Bool {
     and @memory.tag(object.address) == object.tag
 }
 
-// It was made before some collection, and isn't here now.
+// It was made before some collection or undo, and isn't here now.
 spec fn ObjectHeap.has_freed(self, object: Ref) -> Bool {
   not @contains(object) and space.birth_of(object.stamp, object.tag) < @memory.collection_count
 }
