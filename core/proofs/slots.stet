@@ -119,10 +119,8 @@ pub proof fn slot_is_reserved(space: Space, address: Size) {
   require space.is_sound() and space.is_object(address)
   claim address + space.slot_words(address) <= space.words.count()
 
-  slots_are_apart(space)
   spec last = address + space.slot_words(address) - 1
   prove space.is_used(last)
-  prove last < space.words.count() by { unfold page_at(space.pages, last) }
 }
 
 pub proof fn first_fit_is_best(class: Int, words: Int) {
