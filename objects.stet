@@ -103,15 +103,14 @@ inline fn ObjectHeap.add_fixed(edit self, id: TypeId) -> Size {
   address
 }
 
-// This and `fits` are kept out of the caller's code, which the compiler tunes less well as it
-// grows.
-fn ObjectHeap.add_sized(edit self, id: TypeId, length: Int) -> Size {
+// In this file, `simd` only keeps a function out of the caller's code, which the compiler tunes
+// less well as it grows.
+simd fn ObjectHeap.add_sized(edit self, id: TypeId, length: Int) -> Size {
   proved require @types.layouts.get(Int(id)) is some(layout) and layout.items is not :absent
   proved require length >= 0 and @has_room(id, length)
   claim @has_added(old self, result, id, length)
   claim @memory.words.count() == (old self).words_after(id, length)
 
-  hint.no_inline()
   length_at = @rules.shape(id).fixed_words
   address = @regions[Int(id)].allocate_sized(length + length_at + 1, edit @memory)
   @memory.store(proof_only(address), address + length_at, length)
@@ -129,8 +128,7 @@ inline fn ObjectHeap.has_room(self, id: TypeId, length: Int) -> Bool {
 }
 
 // The first test keeps a huge length from overflowing in the second.
-fn ObjectHeap.fits(self, id: TypeId, length: Int, limit_bytes: Size) -> Bool {
-  hint.no_inline()
+simd fn ObjectHeap.fits(self, id: TypeId, length: Int, limit_bytes: Size) -> Bool {
   limit = limit_bytes / word_bytes
   length <= limit and @words_after(id, length) <= limit
 }
@@ -334,8 +332,7 @@ inline fn ObjectHeap.item_address(self, object: Ref, items: access.Items, index:
   length_at + 1 + index
 }
 
-fn item_refusal(is_right_kind: Bool, index: Int, why_missing: Misuse) -> Misuse {
-  hint.no_inline()
+simd fn item_refusal(is_right_kind: Bool, index: Int, why_missing: Misuse) -> Misuse {
   if not is_right_kind { return :no_such_items }
   if index < 0 { :index_out_of_range } else { why_missing }
 }

@@ -6,7 +6,6 @@ pub module
 part objects, collecting, planning, undo, specs/heap, specs/phases
 
 import clock { random_id }
-import hint
 import ./core/access { Access, Family }
 import ./core/closure { Chooser }
 import ./core/ordering { Ordering }

@@ -3,7 +3,6 @@
 
 part specs/region
 
-import hint
 import ./forecast { Forecast }
 import ./schema { Layout, TypeId }
 import ./space { Pool, Space }
@@ -80,12 +79,11 @@ pub fn Region.words_after_sized(self, words: Size, memory: Space) -> Size {
   Pool.new(@id, space.class_words(class)).words_with_span(memory)
 }
 
-fn Region.add_class(edit self) {
+// This is rare, and `simd` keeps it from being inlined.
+simd fn Region.add_class(edit self) {
   proved require @has_classes()
   claim @has_classes()
   claim every memory: Space { @is_sound(memory) or not (old self).is_sound(memory) }
-
-  hint.no_inline()
 
   // Each class is larger than those before it, so no two pools have the same size.
   prove every class in 0..@pools.size {
