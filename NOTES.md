@@ -1,18 +1,23 @@
 # Notes
 
 ## Open questions
-- **Should `allocate` fail for a negative length?** Here it panics, as a caller's mistake, since no failure fits it. So a program has to check the sign of a length that it reads from a file.
+None.
 
 ## Rules that must always hold
+"Reach", "lead to" and "point into" speak of ordinary pointers alone, except in rules 7, 8 and 10.
+
 1. Nothing that I can still reach is ever freed or changed by a collection.
 2. A chosen set includes every partition that could point into it.
 3. No other such set has a better estimated gain after cost.
 4. A collection frees all the garbage in its set, and traces nothing outside it.
-5. Types share a partition exactly when they can lead to each other, and pointers only go from earlier partitions to later ones. That's true of a new type as soon as it's declared.
-6. A store writes one field and records nothing. It's refused if the declared types don't allow it.
+5. Types share a partition exactly when they can lead to each other, and ordinary pointers only go from earlier partitions to later ones. That's true of a new type as soon as it's declared.
+6. A store writes one field or item, and records nothing. It's refused if the declared types don't allow it.
 7. A reference to a freed object is refused, unless an undo has brought it back, and never leads to what took its place.
 8. A reference leads to the object that it was made for, or is refused, in any heap and after any undo or redo.
 9. No allocation takes a heap past its limit, and none that fits is refused for memory.
+10. A weak pointer reads as the object last stored in it while the heap has that object, and otherwise as empty. It never leads to any other.
+11. Weak pointers never keep an object alive, or make a collection trace more.
+12. A chain is given exactly when the first type could lead to the second.
 
 ## Other rules
 - If several sets have the best gain, the smallest is chosen.
@@ -25,7 +30,10 @@
 - After each 2^31 collections, the free slots of older pages aren't reused until those pages are empty.
 - If an item's call is wrong in several ways, it fails with the first of these: the wrong kind of items, a negative index, a freed object or another heap's, an index past the end, and then the target. The kind of items is the one that the object was made with, whatever this heap has declared.
 - `restore` also puts back how much is left to allocate before a collection is due.
-- `allocate` fails with `:no_such_items` ahead of `:out_of_memory`.
+- If `allocate` is wrong in several ways, it fails with the first of these: `:negative_length`, `:no_such_items` and `:out_of_memory`.
 - A new heap reserves 4,096 bytes whatever its limit, and puts no object in them. So a limit under 8,192 refuses everything.
-- Garbage can still be read, stored or held until its partition is collected.
+- Garbage can still be read, stored or held until its partition is collected, and a weak pointer reads as it until then.
+- A weak pointer is refused for the same reasons as an ordinary one, and in the same order.
+- Collecting a weak pointer's target neither reads nor changes its owner, so a pause doesn't grow with the weak pointers outside its set.
+- Among the shortest chains, the first step that differs decides. The earlier field wins, with inherited fields first and items last, and then the next type that was declared earlier.
 - `collect_types` and `collect_all` don't put off the next `collect_if_due`.
