@@ -77,7 +77,7 @@ The types, objects, holds, sizes and estimates come back as they were saved. Eve
 `save` and `restore` each copy the whole heap, and a saved state keeps that memory until you drop it.
 
 ## A limit on memory
-With `ObjectHeap.new(Options { limit_bytes: 1 << 30 })`, `allocate` fails with `:out_of_memory` exactly when the object would leave `reserved_bytes()` above the limit, however large its length. That changes nothing and starts no collection, so you can collect and try again. A negative length panics. Saved states don't count toward the limit.
+With `ObjectHeap.new(Options { limit_bytes: 1 << 30 })`, `allocate` fails with `:out_of_memory` exactly when the object would leave `reserved_bytes()` above the limit, however large its length. That changes nothing and starts no collection, so you can collect and try again. A negative length fails with `:negative_length`, whether or not there's a limit. Saved states don't count toward the limit.
 
 By default there's no limit. Then, or if the limit is more than the machine has, running out of memory ends the program, as it does for a List.
 

@@ -29,6 +29,7 @@ pub type Misuse =
   | wrong_target
   | not_held
   | out_of_memory
+  | negative_length
 
 Misuse is Shown {
   fn text(self) -> Text {
@@ -41,6 +42,7 @@ Misuse is Shown {
       :wrong_target => "the pointer's declared type doesn't allow that target"
       :not_held => "the object isn't held"
       :out_of_memory => "the object would take the heap past its limit_bytes"
+      :negative_length => "an object's length can't be negative"
     }
   }
 }
@@ -48,9 +50,11 @@ Misuse is Shown {
 // Returns an object whose numbers are 0 and whose pointers are empty. It never starts a collection,
 // so after `:out_of_memory` it may be worth collecting and trying again.
 pub inline fn ObjectHeap.allocate(edit self, id: TypeId, length: Int = 0) -> Ref fails Misuse {
-  require Int(id) < @regions.size, length >= 0
+  require Int(id) < @regions.size
   spec has_no_items = length > 0 and (old @types).layouts.get(Int(id))?.items == :absent
-  claim if has_no_items {
+  claim if length < 0 {
+    fails :negative_length
+  } else if has_no_items {
     fails :no_such_items
   } else if not (old self).has_room(id, length) {
     fails :out_of_memory
@@ -79,6 +83,7 @@ pub inline fn ObjectHeap.allocate(edit self, id: TypeId, length: Int = 0) -> Ref
     @snapshot().is_blank(result.address) and @has_best_slot(result.address)
   }
 
+  if length < 0 { fail :negative_length }
   shape = @rules.shape(id)
   if length > 0 and shape.items is :absent { fail :no_such_items }
   if not @has_room(id, length) { fail :out_of_memory }

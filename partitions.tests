@@ -99,6 +99,7 @@ test "whatever the declared types don't allow is refused, and changes nothing" {
   before = heap.duplicate()
 
   expect heap.allocate(ids.wall, 1) fails :no_such_items
+  expect heap.allocate(ids.quote, -1) fails :negative_length
   expect heap.set_pointer(wall, ids.stud, quote) fails :wrong_target
   expect heap.set_pointer_at(cuts, 0, quote) fails :wrong_target
   expect heap.set_pointer(quote, ids.next, wall) fails :no_such_field

@@ -31,7 +31,7 @@ fn Twins.declare(edit self, declarations: [Declaration]) {
   @types.extend(declarations)
 }
 
-fn Twins.allocate(edit self, id: TypeId, length: Size = 0) -> ignorable Both? {
+fn Twins.allocate(edit self, id: TypeId, length: Int = 0) -> ignorable Both? {
   plain = @plain.allocate(id, length) catch problem {
     expect refusal(() => { _ = @fast.allocate(id, length) }) == problem
     return none
@@ -175,7 +175,7 @@ fn Twins.run(edit self, edit rng: random.Rng, call_count: Size) {
     (id, object) = (TypeId(rng.below(@types.size)), @any_object(edit rng))
     match rng.below(100) {
       0..=14 => @allocate(id)
-      15..=24 => @allocate(id, rng.below(12))
+      15..=24 => @allocate(id, rng.below(13) - 1)
       25 => @allocate(id, rng.below(1200))
       26..=69 => {
         target: Both? = if rng.below(10) == 0 { none } else { @any_object(edit rng) }

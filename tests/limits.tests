@@ -38,6 +38,13 @@ test "a damaged length is refused, and the heap still works" {
   expect heap.has(wall)
 }
 
+test "a negative length is refused ahead of any other failure" {
+  var heap = ObjectHeap.new(Options { limit_bytes: each(none, 0, limit_bytes) })
+  ids = designs.declare(edit heap)
+  expect heap.allocate(each(ids.wall, ids.mesh), each(-1, Int.min_value())) fails :negative_length
+  expect (heap.used_bytes(), heap.reserved_bytes()) == (0, 4096)
+}
+
 test "a limit with no room for a second page refuses everything" {
   var heap = ObjectHeap.new(Options { limit_bytes: each(0, 4095, 4096, 8191) })
   ids = designs.declare(edit heap)

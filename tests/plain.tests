@@ -54,7 +54,8 @@ pub fn PlainHeap.used_bytes(self) -> Size { @regions.sum(region => region.words)
 pub fn PlainHeap.reserved_bytes(self) -> Size { @memory.words.size * 8 }
 
 // With a limit, this makes the object, and takes it back if the heap is then too large.
-pub fn PlainHeap.allocate(edit self, id: TypeId, length: Size) -> PlainRef fails Misuse {
+pub fn PlainHeap.allocate(edit self, id: TypeId, length: Int) -> PlainRef fails Misuse {
+  if length < 0 { fail :negative_length }
   if length > 0 and @types.layout(id).items is :absent { fail :no_such_items }
   limit = @options.limit_bytes else return @add_object(id, length)
   if length > limit { fail :out_of_memory }  // It's too large even to try.
