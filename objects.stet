@@ -116,9 +116,9 @@ simd fn ObjectHeap.add_sized(edit self, id: TypeId, length: Int) -> Size {
   claim @has_added(old self, result, id, length)
   claim @memory.words.count() == (old self).words_after(id, length)
 
-  length_at = @rules.shape(id).fixed_words
-  address = @regions[Int(id)].allocate_sized(length + length_at + 1, edit @memory)
-  @memory.store(proof_only(address), address + length_at, length)
+  shape = @rules.shape(id)
+  address = @regions[Int(id)].allocate_sized(shape.sized_words(length), edit @memory)
+  @memory.store(proof_only(address), address + shape.fixed_words, length)
   proof {
     other_regions_are_spared(id, old @memory, @memory)
     now = Snapshot { types: @types, memory: @memory, roots: @roots }
@@ -143,7 +143,7 @@ inline fn ObjectHeap.words_after(self, id: TypeId, length: Int) -> Size {
   shape = @rules.shape(id)
   region = @regions[Int(id)]
   if shape.items is :absent { return region.words_after_fixed(@memory) }
-  region.words_after_sized(length + shape.fixed_words + 1, @memory)
+  region.words_after_sized(shape.sized_words(length), @memory)
 }
 
 // Whether the object is still in the heap. Garbage is, until its partition is collected.
@@ -320,6 +320,7 @@ inline fn ObjectHeap.item_address(self, object: Ref, items: access.Items, index:
       :absent => false
       :numbers => items is :numbers
       :pointers(_) => items is :pointers
+      :weak_pointers(_) => items is :weak_pointers
     })
 
   claim if succeeds { result == @item(object, index) }
@@ -334,7 +335,7 @@ inline fn ObjectHeap.item_address(self, object: Ref, items: access.Items, index:
 
   length_at = object.address + shape.fixed_words
   if index < 0 or not @memory.words.is_above(length_at, index) { fail :index_out_of_range }
-  length_at + 1 + index
+  length_at + 1 + items.words(index)
 }
 
 simd fn item_refusal(is_right_kind: Bool, index: Int, why_missing: Misuse) -> Misuse {

@@ -24,6 +24,7 @@ pub type SchemaError = schema.SchemaError
 pub type TypeId = schema.TypeId
 pub type PointerField = schema.PointerField
 pub type NumberField = schema.NumberField
+pub type WeakPointerField = schema.WeakPointerField
 
 // Every size is counted in words of 64 bits, however few bits a word is stored in.
 const word_bytes = 8
@@ -158,7 +159,12 @@ pub fn ObjectHeap.number_field(self, owner: TypeId, name: Str) -> NumberField fa
   @types.number_field(owner, name)
 }
 
-// Each partition's types. An object can only point into its own partition or a later one.
+pub fn ObjectHeap.weak_pointer_field(self, owner: TypeId, name: Str) -> WeakPointerField
+    fails SchemaError {
+  @types.weak_pointer_field(owner, name)
+}
+
+// Each partition's types. An ordinary pointer can only lead into its own partition or a later one.
 pub fn ObjectHeap.partitions(self) -> List<List<TypeId>> {
   @order.members.filter(members => not members.is_empty())
 }

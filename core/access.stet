@@ -27,10 +27,20 @@ pub spec fn are_families_of(families: [Family], types: Schema) -> Bool {
   }
 }
 
-pub type Items = absent | numbers | pointers
+pub type Items = absent | numbers | pointers | weak_pointers
 
-// `targets` is what the items may point at, and is empty unless they're pointers.
+// The size of this many items.
+pub inline fn Items.words(self, count: Int) -> Int {
+  if self is :weak_pointers { count * schema.weak_words } else { count }
+}
+
+// `targets` is what the items may point at, and is empty unless they're ordinary pointers.
 pub data Shape { fixed_words: u32, items: Items, targets: Family }
+
+// The size of an object that has items, with its header, fields and length.
+pub inline fn Shape.sized_words(self, length: Int) -> Int {
+  @items.words(length) + @fixed_words + 1
+}
 
 const no_shape = Shape { fixed_words: 0, items: :absent, targets: Family { first: 0, size: 0 } }
 
@@ -72,6 +82,7 @@ pub spec fn is_shape_of(shape: Shape, layout: Layout, families: [Family]) -> Boo
     :absent => shape.items is :absent and shape.targets.size == 0
     :numbers => shape.items is :numbers and shape.targets.size == 0
     :pointers(target) => shape.items is :pointers and families.get(Int(target)) == shape.targets
+    :weak_pointers(_) => shape.items is :weak_pointers and shape.targets.size == 0
   }
 }
 
@@ -86,6 +97,7 @@ pub fn Access.new(types: Schema) -> Access {
         :absent => (Items.absent, Family { first: 0, size: 0 })
         :numbers => (Items.numbers, Family { first: 0, size: 0 })
         :pointers(target) => (Items.pointers, families[Int(target)])
+        :weak_pointers(_) => (Items.weak_pointers, Family { first: 0, size: 0 })
       }
 
       Shape { fixed_words: layout.fixed_words, items, targets }

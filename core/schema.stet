@@ -1,7 +1,8 @@
 // The declared types, and where each one keeps its fields.
 //
 // An object is a run of words: a header, the inherited fields, and then its own fields. If
-// its type has items, their count and the items themselves come last.
+// its type has items, their count and the items themselves come last. Each field or item is one
+// word, except that a weak pointer is two.
 
 part specs/schema
 
@@ -14,10 +15,12 @@ pub const max_types = 1 << type_bits
 pub type TypeId = distinct u32
 pub type PointerField = distinct u32
 pub type NumberField = distinct u32
+pub type WeakPointerField = distinct u32
 
 // What a field or an item holds. A pointer may be empty, and may lead to the named type or to any
-// type that extends it.
-pub type Content = number | pointer(Text)
+// type that extends it. A weak pointer is the same, but keeps nothing alive and merges no
+// partitions. It reads as empty once its target has been freed.
+pub type Content = number | pointer(Text) | weak_pointer(Text)
 
 // A type inherits its parent's fields and items. With `items`, each object also has an array, whose
 // length is set when it's allocated.
@@ -37,6 +40,7 @@ pub type SchemaError =
   | no_pointer_field(Text)
   | no_number_field(Text)
   | too_many_types
+  | no_weak_pointer_field(Text)
 
 SchemaError is Shown {
   fn text(self) -> Text {
@@ -49,12 +53,15 @@ SchemaError is Shown {
       :no_pointer_field(name) => "{name} isn't a pointer field"
       :no_number_field(name) => "{name} isn't a number field"
       :too_many_types => "a heap can have at most {max_types} types"
+      :no_weak_pointer_field(name) => "{name} isn't a weak pointer field"
     }
   }
 }
 
-pub type Items = absent | numbers | pointers(TypeId)
-type Field = number(NumberField) | pointer(PointerField)
+pub const weak_words = 2
+
+pub type Items = absent | numbers | pointers(TypeId) | weak_pointers(TypeId)
+type Field = number(NumberField) | pointer(PointerField) | weak_pointer(WeakPointerField)
 
 // An offset counts words from the object's header.
 pub data PointerSlot { owner: TypeId, offset: u32, target: TypeId }
@@ -66,6 +73,7 @@ pub type Layout {
   pub readonly lineage: List<TypeId> = [],
   // The size of the header and the fields, which is also the offset of the items' count.
   pub readonly fixed_words: u32 = 1,
+  // The weak ones aren't here, so the partitions and the trace never see them.
   pub readonly pointers: List<PointerSlot> = [],
   pub readonly items: Items = :absent,
   fields: Map<Text, Field> = Map(),
@@ -75,6 +83,7 @@ pub type Schema {
   pub readonly layouts: List<Layout> = [],
   pub readonly pointer_fields: List<PointerSlot> = [],
   pub readonly number_fields: List<NumberSlot> = [],
+  pub readonly weak_fields: List<PointerSlot> = [],
   ids: Map<Text, TypeId> = Map(),
 }
 
@@ -92,11 +101,13 @@ pub fn Schema.declare(edit self, declarations: [Declaration]) fails SchemaError 
   type_count = @layouts.size
   pointer_count = @pointer_fields.size
   number_count = @number_fields.size
+  weak_count = @weak_fields.size
 
   @add_types(declarations) catch problem {
     @layouts.truncate(type_count)
     @pointer_fields.truncate(pointer_count)
     @number_fields.truncate(number_count)
+    @weak_fields.truncate(weak_count)
     @ids.retain((_, id) => Int(id) < type_count)
     fail problem
   }
@@ -147,7 +158,7 @@ fn Schema.add_layout(edit self, declaration: Declaration) fails SchemaError {
 
     if layout.fields.has(name) { fail :duplicate_field("{declaration.name}.{name}") }
     offset = layout.fixed_words
-    layout.fixed_words += 1
+    layout.fixed_words += if content is :weak_pointer(_) { weak_words } else { 1 }
 
     match content {
       :number => {
@@ -160,6 +171,10 @@ fn Schema.add_layout(edit self, declaration: Declaration) fails SchemaError {
         layout.pointers.push(slot)
         @pointer_fields.push(slot)
       }
+      :weak_pointer(target) => {
+        layout.fields[name] = :weak_pointer(WeakPointerField(@weak_fields.size))
+        @weak_fields.push(PointerSlot { owner, offset, target: @type_named(target) })
+      }
     }
   }
 
@@ -168,6 +183,7 @@ fn Schema.add_layout(edit self, declaration: Declaration) fails SchemaError {
     layout.items = match content {
       :number => :numbers
       :pointer(target) => :pointers(@type_named(target))
+      :weak_pointer(target) => :weak_pointers(@type_named(target))
     }
   }
 
@@ -188,6 +204,13 @@ pub fn Schema.number_field(self, owner: TypeId, name: Str) -> NumberField fails 
   layout = @layout(owner)
   if layout.fields.get(name) is some(:number(field)) { return field }
   fail :no_number_field("{layout.name}.{name}")
+}
+
+pub fn Schema.weak_pointer_field(self, owner: TypeId, name: Str) -> WeakPointerField
+    fails SchemaError {
+  layout = @layout(owner)
+  if layout.fields.get(name) is some(:weak_pointer(field)) { return field }
+  fail :no_weak_pointer_field("{layout.name}.{name}")
 }
 
 pub fn Schema.layout(self, id: TypeId) -> read Layout { @layouts[Int(id)] }

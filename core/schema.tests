@@ -34,7 +34,11 @@ test "a field is only found as what it holds, and in a type that has it" {
 
 fn expect_refused(bad: Declaration, expected: SchemaError) {
   var schema = walls()
-  good = Declaration { name: "Roof", fields: [("pitch", :number), ("on", :pointer("Wall"))] }
+  good = Declaration {
+    name: "Roof",
+    fields: [("pitch", :number), ("on", :pointer("Wall")), ("was_on", :weak_pointer("Wall"))],
+  }
+
   schema.declare([good, bad, Declaration { name: "Later" }]) catch problem {
     expect problem == expected
     expect schema == walls()
@@ -55,6 +59,17 @@ test "one bad declaration leaves out its whole batch" {
   expect_refused(Declaration { name: "A", parent: "Part", items: :number }, :duplicate_items("A"))
   expect_refused(
     Declaration { name: "A", parent: "Wall", fields: [("stud", :number)] },
+    :duplicate_field("A.stud"),
+  )
+}
+
+test "a weak pointer's declaration is refused as an ordinary one's is" {
+  (known, unknown) = (Content.weak_pointer("Wall"), Content.weak_pointer("B"))
+  expect_refused(Declaration { name: "A", items: unknown }, :unknown_type("B"))
+  expect_refused(Declaration { name: "A", fields: [("b", unknown)] }, :unknown_type("B"))
+  expect_refused(Declaration { name: "A", parent: "Part", items: known }, :duplicate_items("A"))
+  expect_refused(
+    Declaration { name: "A", parent: "Wall", fields: [("stud", unknown)] },
     :duplicate_field("A.stud"),
   )
 }

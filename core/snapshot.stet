@@ -20,7 +20,13 @@ pub spec fn Snapshot.first_item(self, address: Int) -> Int {
   address + layout.fixed_words + Int(layout.items is not :absent)
 }
 
-pub spec fn Snapshot.end(self, address: Int) -> Int { @first_item(address) + @length(address) }
+// Where an item begins.
+pub spec fn Snapshot.item(self, address: Int, index: Int) -> Int {
+  is_weak = @types.layouts.get(@memory.type_at(address))?.items is some(:weak_pointers(_))
+  @first_item(address) + if is_weak { 2 * index } else { index }
+}
+
+pub spec fn Snapshot.end(self, address: Int) -> Int { @item(address, @length(address)) }
 
 // All of its fields and items are 0, which is also an empty pointer.
 pub spec fn Snapshot.is_blank(self, address: Int) -> Bool {

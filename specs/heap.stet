@@ -97,7 +97,7 @@ spec fn ObjectHeap.has_item(self, object: Ref, index: Int) -> Bool {
 }
 
 spec fn ObjectHeap.item(self, object: Ref, index: Int) -> Int {
-  @snapshot().first_item(object.address) + index
+  @snapshot().item(object.address, index)
 }
 
 // Only an object with items is rounded up.

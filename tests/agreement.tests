@@ -132,6 +132,7 @@ fn Twins.fields(self, id: TypeId) -> List<Place> {
   model.fields_of(@types, Int(id)).map(((name, content)) => match content {
     :number => Place.number(@fast.number_field(id, name))
     :pointer(_) => Place.pointer(@fast.pointer_field(id, name))
+    :weak_pointer(_) => panic("the model declares no weak pointers yet")
   })
 }
 

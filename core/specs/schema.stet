@@ -115,4 +115,5 @@ pub spec fn Schema.extends(self, earlier: Schema) -> Bool {
     and identical(@layouts[..earlier.layouts.size], earlier.layouts)
     and earlier.pointer_fields.is_prefix_of(@pointer_fields)
     and earlier.number_fields.is_prefix_of(@number_fields)
+    and earlier.weak_fields.is_prefix_of(@weak_fields)
 }
