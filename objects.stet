@@ -372,16 +372,21 @@ inline fn ObjectHeap.store(
   claim if succeeds { @has_stored(old self, at, target?.address else 0) }
   claim if fails { identical(self, old self) }
 
-  if target is some(object) {
-    if not @matches(object) { fail @why_missing(object) }
-    proof space.page_is_sound(@memory, object.address)
-    rank = @memory.rank_at(object.address)
-    if not targets.has(rank) {
-      fail if rank == space.free_rank { :freed } else { :wrong_target }
-    }
+  if target is some(object) { @check_target(object, targets) }
+  @write(owner, at, target?.address else space.null)
+}
+
+inline fn ObjectHeap.check_target(self, object: Ref, targets: Family) fails Misuse {
+  claim every id, family in @rules.families {
+    family != targets or succeeds == (@contains(object) and @types.is_a(Int(object.type_id()), id))
   }
 
-  @write(owner, at, target?.address else space.null)
+  proof space.page_is_sound(@memory, object.address)
+  if not @matches(object) { fail @why_missing(object) }
+  rank = @memory.rank_at(object.address)
+  if not targets.has(rank) {
+    fail if rank == space.free_rank { :freed } else { :wrong_target }
+  }
 }
 
 inline fn ObjectHeap.write(edit self, owner: ProofOnly<Size>, at: Int, value: Int) {

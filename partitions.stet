@@ -3,7 +3,7 @@
 
 pub module
 
-part objects, collecting, planning, undo, specs/heap, specs/phases
+part objects, weak, collecting, planning, undo, specs/heap, specs/phases
 
 import clock { random_id }
 import ./core/access { Access, Family }

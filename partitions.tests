@@ -244,3 +244,64 @@ test "a number of any width is kept, and a freed page gives back the memory for 
   expect heap.number(heap.allocate(ids.part), ids.price) == 0
   expect 2 * heap.stored_bytes() == heap.reserved_bytes()
 }
+
+// Returns a held cache of one item, which is a weak pointer to a new row.
+fn cache_a_row(edit heap: ObjectHeap) -> (Ref, Ref) {
+  heap.declare([
+    Declaration { name: "Row", items: :number },
+    Declaration { name: "Cache", items: :weak_pointer("Row") },
+  ])
+
+  cache = heap.allocate(heap.type_named("Cache"), 1)
+  heap.hold(cache)
+  _ = heap.allocate(heap.type_named("Row"))
+  row = heap.allocate(heap.type_named("Row"))
+  heap.set_weak_pointer_at(cache, 0, row)
+  (cache, row)
+}
+
+test "a weak store changes its two words, and collecting its target changes neither" {
+  var heap = ObjectHeap.new()
+  heap.collect_all()
+  (cache, row) = cache_a_row(edit heap)
+  heap.set_weak_pointer_at(cache, 0, none)
+
+  var expected = heap.duplicate()
+  expected.memory.words.set(cache.address + 2, row.address)
+  expected.memory.words.set(cache.address + 3, 1)
+  heap.set_weak_pointer_at(cache, 0, row)
+  expect heap.set_weak_pointer_at(cache, 0, cache) fails :wrong_target
+  expect is_same(heap, expected) and 2 * heap.stored_bytes() == heap.reserved_bytes()
+
+  heap.collect_all()
+  expect heap.weak_pointer_at(cache, 0) is none
+  expect [2, 3].map(offset => heap.memory.words.get(cache.address + offset)) == [row.address, 1]
+}
+
+test "a weak pointer stays empty when a later era gives its target's address and stamp again" {
+  var heap = ObjectHeap.new()
+  (cache, row) = cache_a_row(edit heap)
+  heap.collect_all()
+  space.skip_to_collection(edit heap.memory, each(1, 255) * words.stamp_count - 1)
+  heap.collect_all()
+  again = List.filled_by(2, _ => heap.allocate(row.type_id()))[1]
+  expect (again.address, again.stamp) == (row.address, row.stamp)
+  expect heap.weak_pointer_at(cache, 0) is none
+
+  // In the last era, the page has the same era once it's free, and still has the stamp.
+  heap.set_weak_pointer_at(cache, 0, again)
+  expect heap.weak_pointer_at(cache, 0) == again
+  heap.collect_all()
+  expect heap.weak_pointer_at(cache, 0) is none
+}
+
+test "a weak pointer stays empty when its target's address is inside another object" {
+  var heap = ObjectHeap.new()
+  (cache, row) = cache_a_row(edit heap)
+  heap.collect_all()
+  wide = heap.allocate(row.type_id(), 1)
+  expect wide.address + 2 == row.address
+
+  heap.set_number_at(wide, 0, each(0, 1, Int(u32(row.stamp))))
+  expect heap.weak_pointer_at(cache, 0) is none
+}

@@ -4,7 +4,7 @@
 // The types are ranked so that each is followed by all of its subtypes, and a subtype test is then
 // one comparison. It mustn't branch on which subtype it meets. That's known only once the pointer
 // has been fetched, and a wrong guess would discard all the fetches that were started after it.
-import ./schema { Layout, NumberField, PointerField, Schema, TypeId }
+import ./schema { Layout, NumberField, PointerField, PointerSlot, Schema, TypeId, WeakPointerField }
 
 // The ranks of a type and its subtypes.
 pub data Family { first: u32, size: u32 }
@@ -34,15 +34,23 @@ pub inline fn Items.words(self, count: Int) -> Int {
   if self is :weak_pointers { count * schema.weak_words } else { count }
 }
 
-// `targets` is what the items may point at, and is empty unless they're ordinary pointers.
-pub data Shape { fixed_words: u32, items: Items, targets: Family }
+const no_family = Family { first: 0, size: 0 }
+
+// A family here is what the items may point at, and is empty unless they're that kind of pointer.
+// A collection only goes by `targets`.
+pub data Shape {
+  fixed_words: u32,
+  items: Items,
+  targets: Family = no_family,
+  weak_targets: Family = no_family,
+}
 
 // The size of an object that has items, with its header, fields and length.
 pub inline fn Shape.sized_words(self, length: Int) -> Int {
   @items.words(length) + @fixed_words + 1
 }
 
-const no_shape = Shape { fixed_words: 0, items: :absent, targets: Family { first: 0, size: 0 } }
+const no_shape = Shape { fixed_words: 0, items: :absent }
 
 pub data NumberRule { owners: Family, offset: u32 }
 pub data PointerRule { owners: Family, offset: u32, targets: Family }
@@ -55,6 +63,7 @@ pub type Access {
   shapes: List<Shape>,
   number_rules: List<NumberRule>,
   pointer_rules: List<PointerRule>,
+  weak_rules: List<PointerRule>,
 } where shapes.size > 0
 
 // The tables say just what the declared types do.
@@ -63,18 +72,22 @@ pub spec fn Access.follows(self, types: Schema) -> Bool {
     and @shapes.size == types.layouts.size + 1
     and @shapes.last() == no_shape
     and @number_rules.size == types.number_fields.size
-    and @pointer_rules.size == types.pointer_fields.size
     and (every id, layout in types.layouts { is_shape_of(@shapes[id], layout, @families) })
     and (every field, rule in @number_rules {
       slot = types.number_fields[field]
       rule.offset == slot.offset and @families.get(Int(slot.owner)) == rule.owners
     })
-    and (every field, rule in @pointer_rules {
-      slot = types.pointer_fields[field]
-      rule.offset == slot.offset
-        and @families.get(Int(slot.owner)) == rule.owners
-        and @families.get(Int(slot.target)) == rule.targets
-    })
+    and are_rules_of(@pointer_rules, types.pointer_fields, @families)
+    and are_rules_of(@weak_rules, types.weak_fields, @families)
+}
+
+spec fn are_rules_of(rules: [PointerRule], slots: [PointerSlot], families: [Family]) -> Bool {
+  rules.size == slots.size and every field, rule in rules {
+    slot = slots[field]
+    rule.offset == slot.offset
+      and families.get(Int(slot.owner)) == rule.owners
+      and families.get(Int(slot.target)) == rule.targets
+  }
 }
 
 pub spec fn is_shape_of(shape: Shape, layout: Layout, families: [Family]) -> Bool {
@@ -82,7 +95,11 @@ pub spec fn is_shape_of(shape: Shape, layout: Layout, families: [Family]) -> Boo
     :absent => shape.items is :absent and shape.targets.size == 0
     :numbers => shape.items is :numbers and shape.targets.size == 0
     :pointers(target) => shape.items is :pointers and families.get(Int(target)) == shape.targets
-    :weak_pointers(_) => shape.items is :weak_pointers and shape.targets.size == 0
+    :weak_pointers(target) => {
+      shape.items is :weak_pointers
+        and shape.targets.size == 0
+        and families.get(Int(target)) == shape.weak_targets
+    }
   }
 }
 
@@ -93,24 +110,28 @@ pub fn Access.new(types: Schema) -> Access {
   families = families_of(types)
   Access {
     shapes: types.layouts.map(layout => {
-      (items, targets) = match layout.items {
-        :absent => (Items.absent, Family { first: 0, size: 0 })
-        :numbers => (Items.numbers, Family { first: 0, size: 0 })
-        :pointers(target) => (Items.pointers, families[Int(target)])
-        :weak_pointers(_) => (Items.weak_pointers, Family { first: 0, size: 0 })
+      fixed_words = layout.fixed_words
+      match layout.items {
+        :absent => Shape { fixed_words, items: :absent }
+        :numbers => Shape { fixed_words, items: :numbers }
+        :pointers(target) => Shape { fixed_words, items: :pointers, targets: families[Int(target)] }
+        :weak_pointers(target) => {
+          Shape { fixed_words, items: :weak_pointers, weak_targets: families[Int(target)] }
+        }
       }
-
-      Shape { fixed_words: layout.fixed_words, items, targets }
     }) + [no_shape],
     number_rules: types.number_fields.map(slot => {
       NumberRule { owners: families[Int(slot.owner)], offset: slot.offset }
     }),
-    pointer_rules: types.pointer_fields.map(slot => {
-      (owners, targets) = (families[Int(slot.owner)], families[Int(slot.target)])
-      PointerRule { owners, offset: slot.offset, targets }
-    }),
+    pointer_rules: types.pointer_fields.map(slot => rule_for(slot, families)),
+    weak_rules: types.weak_fields.map(slot => rule_for(slot, families)),
     families,
   }
+}
+
+fn rule_for(slot: PointerSlot, families: [Family]) -> PointerRule {
+  (owners, targets) = (families[Int(slot.owner)], families[Int(slot.target)])
+  PointerRule { owners, offset: slot.offset, targets }
 }
 
 // The size of the families of a type's children, leaving out the children that come before `from`.
@@ -184,4 +205,8 @@ pub inline fn Access.number_rule(self, field: NumberField) -> NumberRule {
 
 pub inline fn Access.pointer_rule(self, field: PointerField) -> PointerRule {
   @pointer_rules[Int(field)]
+}
+
+pub inline fn Access.weak_rule(self, field: WeakPointerField) -> PointerRule {
+  @weak_rules[Int(field)]
 }

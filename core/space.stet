@@ -27,6 +27,14 @@ const free_tag = Tag(u32.max_value())
 
 pub inline fn type_in(tag: Tag) -> TypeId { TypeId(u32(tag) & ((1 << type_bits) - 1)) }
 
+// How many collections there had been when an object was made. No two objects ever have the same
+// address and birth, whatever their types.
+pub inline fn birth(stamp: Stamp, tag: Tag) -> Size {
+  claim result == birth_of(stamp, tag)
+
+  Int(u32(tag) >> type_bits) * stamp_count + Int(u32(stamp)) - Int(u32(words.stamp(0)))
+}
+
 // No object has this address, but its bit is set, so a trace needs no test for an empty pointer.
 pub const null = 0
 
