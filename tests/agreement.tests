@@ -51,11 +51,13 @@ fn Twins.load(self, object: Both, place: Place) {
     :number_at(index) => fast_number = @fast.number_at(object.fast, index)
     :pointer(field) => fast_target = @fast.pointer(object.fast, field)
     :pointer_at(index) => fast_target = @fast.pointer_at(object.fast, index)
+    :weak_pointer(field) => fast_target = @fast.weak_pointer(object.fast, field)
+    :weak_pointer_at(index) => fast_target = @fast.weak_pointer_at(object.fast, index)
   })
 
   expect fast_refusal == refusal(() => match place {
     :number(_) | :number_at(_) => plain_number = @plain.number(object.plain, place)
-    :pointer(_) | :pointer_at(_) => plain_target = @plain.pointer(object.plain, place)
+    else => plain_target = @plain.pointer(object.plain, place)
   })
 
   expect fast_number == plain_number
@@ -69,11 +71,13 @@ fn Twins.store(edit self, object: Both, place: Place, number: Int, target: Both?
     :number_at(index) => @fast.set_number_at(object.fast, index, number)
     :pointer(field) => @fast.set_pointer(object.fast, field, target?.fast)
     :pointer_at(index) => @fast.set_pointer_at(object.fast, index, target?.fast)
+    :weak_pointer(field) => @fast.set_weak_pointer(object.fast, field, target?.fast)
+    :weak_pointer_at(index) => @fast.set_weak_pointer_at(object.fast, index, target?.fast)
   })
 
   expect fast_refusal == refusal(() => match place {
     :number(_) | :number_at(_) => @plain.set_number(object.plain, place, number)
-    :pointer(_) | :pointer_at(_) => @plain.set_pointer(object.plain, place, target?.plain)
+    else => @plain.set_pointer(object.plain, place, target?.plain)
   })
 }
 
@@ -114,25 +118,27 @@ fn Twins.expect_same_objects(self) {
     expect @fast.has(object.fast) == @plain.has(object.plain)
     length = @plain.length(object.plain) catch problem {
       expect refusal(() => { _ = @fast.length(object.fast) }) == problem
-      @load(object, :number_at(0))
-      @load(object, :pointer_at(0))
+      for place in item_places(0) { @load(object, place) }
       continue
     }
 
     expect @fast.length(object.fast) == length
     for place in @fields(object.fast.type_id()) { @load(object, place) }
     for index in -1..=length {
-      @load(object, :number_at(index))
-      @load(object, :pointer_at(index))
+      for place in item_places(index) { @load(object, place) }
     }
   }
+}
+
+fn item_places(index: Int) -> [Place; 3] {
+  [:number_at(index), :pointer_at(index), :weak_pointer_at(index)]
 }
 
 fn Twins.fields(self, id: TypeId) -> List<Place> {
   model.fields_of(@types, Int(id)).map(((name, content)) => match content {
     :number => Place.number(@fast.number_field(id, name))
     :pointer(_) => Place.pointer(@fast.pointer_field(id, name))
-    :weak_pointer(_) => panic("the model declares no weak pointers yet")
+    :weak_pointer(_) => Place.weak_pointer(@fast.weak_pointer_field(id, name))
   })
 }
 
@@ -151,7 +157,7 @@ fn Twins.any_place(self, edit rng: random.Rng, object: Both) -> Place {
   if rng.below(6) == 0 or Int(owner) >= @types.size { owner = TypeId(rng.below(@types.size)) }
   if rng.below(4) > 0 and rng.choice(@fields(owner)) is some(place) { return place }
   index = if rng.below(8) == 0 { any_number(edit rng) } else { rng.below(9) }
-  if rng.below(2) == 0 { :number_at(index) } else { :pointer_at(index) }
+  item_places(index)[rng.below(3)]
 }
 
 // These have every width, and many are next to a power of two.

@@ -85,8 +85,13 @@ fn World.store(edit self) {
   is_allowed = target.map(other => can_hold[@objects[other].type_index]) else true
   ref = target.map(other => @objects[other].ref)
   {
+    is_weak = object.contents[at] is :weak_pointer(_)
     match fields.get(at) {
+      some((name, _)) if is_weak => {
+        @heap.set_weak_pointer(object.ref, @heap.weak_pointer_field(id, name), ref)
+      }
       some((name, _)) => @heap.set_pointer(object.ref, @heap.pointer_field(id, name), ref)
+      none if is_weak => @heap.set_weak_pointer_at(object.ref, at - fields.size, ref)
       none => @heap.set_pointer_at(object.ref, at - fields.size, ref)
     }
   } catch problem {
@@ -221,6 +226,13 @@ fn World.expect_intact(self, object: Object) {
       expect (value else 0) == match fields.get(at) {
         some((name, _)) => @heap.number(object.ref, @heap.number_field(id, name))
         none => @heap.number_at(object.ref, at - fields.size)
+      }
+    } else if object.contents[at] is :weak_pointer(_) {
+      var expected: Ref? = none
+      if value is some(target) and not @objects[target].is_freed { expected = @objects[target].ref }
+      expect expected == match fields.get(at) {
+        some((name, _)) => @heap.weak_pointer(object.ref, @heap.weak_pointer_field(id, name))
+        none => @heap.weak_pointer_at(object.ref, at - fields.size)
       }
     } else {
       // Not even garbage that's been left for later may point at a freed object.

@@ -26,11 +26,12 @@ pub fn more_declarations(
   all.split_off(earlier.size)
 }
 
-// Most pointers lead to earlier types, or nearly everything would end up in one partition.
+// Most ordinary pointers lead to earlier types, or nearly everything would end up in one partition.
 fn any_content(edit rng: random.Rng, index: Int, total: Int) -> Content {
-  match rng.below(8) {
+  match rng.below(10) {
     0 | 1 | 2 => :number
     3 => :pointer("{rng.below(total)}")
+    4 | 5 => :weak_pointer("{rng.below(total)}")
     else => :pointer("{rng.below(index + 1)}")
   }
 }
@@ -52,12 +53,19 @@ pub fn items_of(types: [Declaration], index: Int) -> Content? {
 }
 
 pub fn can_hold(types: [Declaration], content: Content, actual: Int) -> Bool {
-  content is :pointer(declared) and is_a(types, actual, index_of(declared))
+  match content {
+    :number => false
+    :pointer(declared) | :weak_pointer(declared) => is_a(types, actual, index_of(declared))
+  }
+}
+
+pub fn can_keep(types: [Declaration], content: Content, actual: Int) -> Bool {
+  content is :pointer(_) and can_hold(types, content, actual)
 }
 
 pub fn can_point(types: [Declaration], from: Int, to: Int) -> Bool {
-  fields_of(types, from).any(((_, content)) => can_hold(types, content, to))
-    or (items_of(types, from) is some(content) and can_hold(types, content, to))
+  fields_of(types, from).any(((_, content)) => can_keep(types, content, to))
+    or (items_of(types, from) is some(content) and can_keep(types, content, to))
 }
 
 // Item [a][b] says whether a chain of pointers, which may be empty, can lead from type a to type b.

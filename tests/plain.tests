@@ -1,10 +1,11 @@
 // The heap as it was before it was tuned, which the fast one has to agree with in every answer.
 // A header is one word, with the object's type and the number of objects ever made before it.
+// A weak pointer is two words, which are its target's address and header.
 import partitions { Collection, Declaration, Estimate, Misuse, Options }
 import ../core/closure { Chooser }
 import ../core/forecast { Forecast }
 import ../core/ordering { Ordering }
-import ../core/schema { Items, NumberField, PointerField, Schema, TypeId }
+import ../core/schema { Items, NumberField, PointerField, Schema, TypeId, WeakPointerField }
 import ./plain_space { Pool, Space }
 
 pub data PlainRef { heap_number: Int, address: Size, header: Int, items: Items }
@@ -72,7 +73,8 @@ fn PlainHeap.add_object(edit self, id: TypeId, length: Size) -> PlainRef {
   edit region = @regions[Int(id)]
   var class = 0
   if layout.items is not :absent {
-    class = plain_space.size_class(length + layout.fixed_words + 1)
+    item_words = if layout.items is :weak_pointers(_) { 2 } else { 1 }
+    class = plain_space.size_class(length * item_words + layout.fixed_words + 1)
     while region.pools.size <= class {
       region.pools.push(Pool.new(plain_space.class_words(region.pools.size)))
     }
@@ -93,10 +95,11 @@ fn PlainHeap.ref_to(self, address: Size) -> PlainRef {
 }
 
 pub fn PlainHeap.has(self, object: PlainRef) -> Bool {
-  object.heap_number == @heap_number
-    and object.address < @memory.words.size
-    and @memory.is_marked(object.address)
-    and @memory.words[object.address] == object.header
+  object.heap_number == @heap_number and @has_object(object.address, object.header)
+}
+
+fn PlainHeap.has_object(self, address: Size, header: Int) -> Bool {
+  address < @memory.words.size and @memory.is_marked(address) and @memory.words[address] == header
 }
 
 fn PlainHeap.check(self, object: PlainRef) fails Misuse {
@@ -110,7 +113,15 @@ pub fn PlainHeap.length(self, object: PlainRef) -> Size fails Misuse {
   if layout.items is :absent { 0 } else { @memory.words[object.address + layout.fixed_words] }
 }
 
-pub type Place = number(NumberField) | pointer(PointerField) | number_at(Int) | pointer_at(Int)
+pub type Place =
+  | number(NumberField)
+  | pointer(PointerField)
+  | weak_pointer(WeakPointerField)
+  | number_at(Int)
+  | pointer_at(Int)
+  | weak_pointer_at(Int)
+
+fn Place.is_weak(self) -> Bool { self is :weak_pointer(_) | :weak_pointer_at(_) }
 
 // Returns the word's address, and its declared type if it's a pointer.
 fn PlainHeap.find(self, object: PlainRef, place: Place) -> (Int, TypeId?) fails Misuse {
@@ -123,6 +134,10 @@ fn PlainHeap.find(self, object: PlainRef, place: Place) -> (Int, TypeId?) fails 
       slot = @types.pointer_fields[Int(field)]
       (@field_address(object, slot.owner, slot.offset), slot.target)
     }
+    :weak_pointer(field) => {
+      slot = @types.weak_fields[Int(field)]
+      (@field_address(object, slot.owner, slot.offset), slot.target)
+    }
     :number_at(index) => {
       :numbers = object.items else fail :no_such_items
       (@item_address(object, index), none)
@@ -130,6 +145,10 @@ fn PlainHeap.find(self, object: PlainRef, place: Place) -> (Int, TypeId?) fails 
     :pointer_at(index) => {
       :pointers(declared) = object.items else fail :no_such_items
       (@item_address(object, index), declared)
+    }
+    :weak_pointer_at(index) => {
+      :weak_pointers(declared) = object.items else fail :no_such_items
+      (@item_address(object, index) + index, declared)
     }
   }
 }
@@ -159,8 +178,11 @@ pub fn PlainHeap.set_number(edit self, object: PlainRef, place: Place, value: In
 }
 
 pub fn PlainHeap.pointer(self, object: PlainRef, place: Place) -> PlainRef? fails Misuse {
-  address = @number(object, place)
-  if address == 0 { none } else { @ref_to(address) }
+  (at, _) = @find(object, place)
+  address = @memory.words[at]
+  if address == 0 { return none }
+  if not place.is_weak() { return @ref_to(address) }
+  if @has_object(address, @memory.words[at + 1]) { @ref_to(address) } else { none }
 }
 
 pub fn PlainHeap.set_pointer(edit self, object: PlainRef, place: Place, target: PlainRef?)
@@ -172,6 +194,7 @@ pub fn PlainHeap.set_pointer(edit self, object: PlainRef, place: Place, target: 
   }
 
   @memory.words[at] = target?.address else 0
+  if place.is_weak() { @memory.words[at + 1] = target?.header else 0 }
 }
 
 pub fn PlainHeap.hold(edit self, object: PlainRef) fails Misuse {
