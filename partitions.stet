@@ -7,6 +7,7 @@ part objects, weak, collecting, planning, undo, specs/heap, specs/phases
 
 import clock { random_id }
 import ./core/access { Access, Family }
+import ./core/chains
 import ./core/closure { Chooser }
 import ./core/ordering { Ordering }
 import ./core/region { Region, other_regions_are_spared }
@@ -25,6 +26,8 @@ pub type TypeId = schema.TypeId
 pub type PointerField = schema.PointerField
 pub type NumberField = schema.NumberField
 pub type WeakPointerField = schema.WeakPointerField
+pub type Step = chains.Step
+pub type Via = chains.Via
 
 // Every size is counted in words of 64 bits, however few bits a word is stored in.
 const word_bytes = 8
@@ -167,6 +170,13 @@ pub fn ObjectHeap.weak_pointer_field(self, owner: TypeId, name: Str) -> WeakPoin
 // Each partition's types. An ordinary pointer can only lead into its own partition or a later one.
 pub fn ObjectHeap.partitions(self) -> List<List<TypeId>> {
   @order.members.filter(members => not members.is_empty())
+}
+
+// A shortest chain of ordinary pointers by which an object of exactly one type could lead to one of
+// exactly another, or no steps if there's none. From a type to itself, it's the shortest loop. In a
+// tie, the first step that differs decides, by the earlier field and then the earlier type.
+pub fn ObjectHeap.chain(self, from: TypeId, to: TypeId) -> List<Step> {
+  chains.shortest(@types, from, to)
 }
 
 // The objects of exactly this type, including any garbage that hasn't been collected.

@@ -66,10 +66,7 @@ pub fn Ordering.new(schema: Schema) -> Ordering {
 
 // The first nodes are the types, and the rest are the junctions.
 fn type_graph(schema: Schema) -> Graph {
-  var subtypes = List.filled(schema.layouts.size, List<Int>())
-  for node, layout in schema.layouts {
-    if layout.lineage is [.., parent, _] { subtypes[Int(parent)].push(node) }
-  }
+  subtypes = schema.subtypes()
 
   // This is the node that stands for a type together with its subtypes.
   var entry = List.filled_by(schema.layouts.size, node => node), extended = List<Int>()

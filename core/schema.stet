@@ -214,3 +214,25 @@ pub fn Schema.weak_pointer_field(self, owner: TypeId, name: Str) -> WeakPointerF
 }
 
 pub fn Schema.layout(self, id: TypeId) -> read Layout { @layouts[Int(id)] }
+
+// For each type, those that extend it directly.
+pub fn Schema.subtypes(self) -> List<List<Int>> {
+  var subtypes = List.filled(@layouts.size, List<Int>())
+  for id, layout in @layouts {
+    if layout.lineage is [.., parent, _] { subtypes[Int(parent)].push(id) }
+  }
+
+  subtypes
+}
+
+// The owner's own fields are its last, so this never looks through those that it inherits.
+pub fn Schema.pointer_name(self, slot: PointerSlot) -> Str {
+  fields = @layout(slot.owner).fields
+  for position in reverse 0..fields.size {
+    if fields.value_at(position) is :pointer(field) and @pointer_fields[Int(field)] == slot {
+      return fields.key_at(position)
+    }
+  }
+
+  panic("a slot is one of its owner's fields")
+}
