@@ -83,13 +83,21 @@ pub inline fn ObjectHeap.allocate(edit self, id: TypeId, length: Int = 0) -> Ref
     @snapshot().is_blank(result.address) and @has_best_slot(result.address)
   }
 
+  claim every at: Int {
+    if succeeds and @snapshot().is_weak(result.address, at) { @remembers(at, none) }
+  }
+
   if length < 0 { fail :negative_length }
   shape = @rules.shape(id)
   if length > 0 and shape.items is :absent { fail :no_such_items }
   if not @has_room(id, length) { fail :out_of_memory }
 
   address = if shape.items is :absent { @add_fixed(id) } else { @add_sized(id, length) }
-  proof space.slot_is_reserved(@memory, address)
+  proof {
+    space.slot_is_reserved(@memory, address)
+    snapshot.weak_words_are_inside(@snapshot())
+  }
+
   Ref { heap: @id, address, stamp: @memory.stamp, tag: @memory.tag_for(id), items: shape.items }
 }
 

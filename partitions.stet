@@ -3,7 +3,7 @@
 
 pub module
 
-part objects, weak, collecting, planning, undo, specs/heap, specs/phases
+part objects, weak, collecting, planning, undo, specs/heap, specs/phases, specs/weak
 
 import clock { random_id }
 import ./core/access { Access, Family }
@@ -85,7 +85,10 @@ pub unique type ObjectHeap {
     set_pointer,
     set_number_at,
     set_pointer_at,
+    set_weak_pointer,
+    set_weak_pointer_at,
     store,
+    store_weak,
     write,
     restore,
   ] {
@@ -101,6 +104,13 @@ pub unique type ObjectHeap {
   // So no two objects ever have the same reference.
   claim every method {
     every ref: Ref { @is_taken(ref) or not (old self).is_taken(ref) }
+  }
+  // Together, these say that a weak pointer remembers what was last stored in it.
+  claim every method except [set_weak_pointer, set_weak_pointer_at, store_weak, write, restore] {
+    @keeps_weak_pointers_of(old self, space.null)
+  }
+  claim every method except [restore] {
+    every ref: Ref { @identifies(ref) or not (old self).identifies(ref) }
   }
 
 pub fn ObjectHeap.new(options: Options = Options {}) -> ObjectHeap uses Random.bytes {

@@ -17,6 +17,11 @@ pub fn ObjectHeap.save(self) -> SavedHeap {
 pub fn ObjectHeap.restore(edit self, saved: SavedHeap) fails Misuse {
   claim succeeds == (saved.heap.id == @id)
   claim if succeeds { @has_state_of(saved.heap.value) } else { identical(self, old self) }
+  claim every at: Int {
+    every stored: Ref? {
+      if succeeds and saved.heap.value.remembers(at, stored) { @remembers(at, stored) }
+    }
+  }
 
   if saved.heap.id != @id { fail :wrong_heap }
 

@@ -9,8 +9,13 @@ part of partitions
 // collected yet is returned, and can be kept by holding it or pointing at it.
 pub inline fn ObjectHeap.weak_pointer(self, object: Ref, field: WeakPointerField) -> Ref?
     fails Misuse {
+  spec slot = @types.weak_fields[Int(field)]
+  claim Int(field) < @types.weak_fields.size
+  claim succeeds == @contains_a(slot.owner, object)
+  claim if succeeds { @reads_as(object.address + slot.offset, result) }
+
   rule = @rules.weak_rule(field)
-  @load_weak(@field_address(object, rule.owners, rule.offset))
+  @load_weak(proof_only(object.address), @field_address(object, rule.owners, rule.offset))
 }
 
 pub inline fn ObjectHeap.set_weak_pointer(
@@ -19,6 +24,16 @@ pub inline fn ObjectHeap.set_weak_pointer(
   field: WeakPointerField,
   target: Ref?,
 ) fails Misuse {
+  spec slot = (old @types).weak_fields[Int(field)]
+  claim Int(field) < @types.weak_fields.size
+  claim succeeds
+    == ((old self).contains_a(slot.owner, object) and (old self).admits(slot.target, target))
+  claim if succeeds {
+    @has_stored_weak(old self, object.address + slot.offset, target)
+  }
+
+  claim if fails { identical(self, old self) }
+
   rule = @rules.weak_rule(field)
   @store_weak(
     proof_only(object.address),
@@ -29,11 +44,21 @@ pub inline fn ObjectHeap.set_weak_pointer(
 }
 
 pub inline fn ObjectHeap.weak_pointer_at(self, object: Ref, index: Int) -> Ref? fails Misuse {
-  @load_weak(@item_address(object, :weak_pointers, index))
+  claim succeeds == (@has_item(object, index) and @items(object) is :weak_pointers(_))
+  claim if succeeds { @reads_as(@item(object, index), result) }
+
+  @load_weak(proof_only(object.address), @item_address(object, :weak_pointers, index))
 }
 
 pub inline fn ObjectHeap.set_weak_pointer_at(edit self, object: Ref, index: Int, target: Ref?)
     fails Misuse {
+  claim succeeds
+    == ((old self).has_item(object, index)
+      and @items(object) is :weak_pointers(declared)
+      and (old self).admits(declared, target))
+  claim if succeeds { @has_stored_weak(old self, @item(object, index), target) }
+  claim if fails { identical(self, old self) }
+
   @store_weak(
     proof_only(object.address),
     @item_address(object, :weak_pointers, index),
@@ -44,7 +69,16 @@ pub inline fn ObjectHeap.set_weak_pointer_at(edit self, object: Ref, index: Int,
 
 inline fn Ref.birth(self) -> Size { space.birth(@stamp, @tag) }
 
-inline fn ObjectHeap.load_weak(self, at: Int) -> Ref? {
+inline fn ObjectHeap.load_weak(self, owner: ProofOnly<Size>, at: Int) -> Ref? {
+  proved require @snapshot().is_weak(owner, at)
+  claim @reads_as(at, result)
+
+  proof {
+    snapshot.weak_words_are_inside(@snapshot())
+    space.objects_are_apart(@memory)
+    space.objects_are_in_range(@memory)
+  }
+
   address = try @memory.words.get_pointer(at)
   birth = @memory.words.get_size(at + 1)
 
@@ -61,7 +95,39 @@ inline fn ObjectHeap.store_weak(
   targets: Family,
   target: Ref?,
 ) fails Misuse {
+  proved require @snapshot().is_weak(owner, at) and @rules.families.has(targets)
+  claim every id: TypeId {
+    @rules.families.get(Int(id)) != targets or succeeds == (old self).admits(id, target)
+  }
+
+  claim if succeeds { @has_stored_weak(old self, at, target) }
+  claim if fails { identical(self, old self) }
+
+  proof {
+    snapshot.weak_words_are_inside(@snapshot())
+    snapshot.weak_pointers_are_apart(@snapshot(), owner, at)
+    space.objects_are_apart(@memory)
+  }
+
   if target is some(object) { @check_target(object, targets) }
   @write(owner, at, target?.address else space.null)
   @write(owner, at + 1, target?.birth() else 0)
+  prove @memory.has_stored_pair(old @memory, at)
+  prove @memory.value(at) == (target?.address else 0)
+  prove @memory.value(at + 1) == (target?.birth() else 0)
+  prove every address: Int { @memory.is_object(address) == (old @memory).is_object(address) }
+  prove if target is some(object) { (old self).contains(object) }
+  prove if target is some(object) { @contains(object) }
+  prove @remembers(at, target)
+  prove every address: Int {
+    if @memory.is_object(address) { @snapshot().length(address) == (old self).snapshot().length(address) }
+  }
+  prove every address: Int {
+    every other: Int {
+      if (old self).snapshot().is_weak(address, other) and other != at {
+        other + 2 <= at or at + 2 <= other
+      }
+    }
+  }
+  prove @keeps_weak_pointers_of(old self, at)
 }

@@ -155,6 +155,8 @@ fn Schema.add_layout(edit self, declaration: Declaration) fails SchemaError {
     invariant every other in @layouts { other.has_fields(@pointer_fields, @number_fields) }
     invariant layout.keeps_apart(@pointer_fields, @number_fields)
     invariant every other in @layouts { other.keeps_apart(@pointer_fields, @number_fields) }
+    invariant layout.has_weak_fields(@weak_fields, @number_fields)
+    invariant every other in @layouts { other.has_weak_fields(@weak_fields, @number_fields) }
 
     if layout.fields.has(name) { fail :duplicate_field("{declaration.name}.{name}") }
     offset = layout.fixed_words

@@ -36,15 +36,26 @@ pub spec fn Snapshot.is_blank(self, address: Int) -> Bool {
   }
 }
 
-// The declared type of the word at `at`, if that's one of this object's pointers.
+// The declared type of the word at `at`, if that's one of this object's ordinary pointers.
 pub spec fn Snapshot.declared(self, address: Int, at: Int) -> TypeId? {
   layout = try @types.layouts.get(@memory.type_at(address))
   is_inside = @memory.is_object(address) and address < at < @end(address)
   if is_inside { layout.target_at(at - address) } else { none }
 }
 
-// An object fits its slot, and each of its pointers is empty or leads to an object of a type that's
-// allowed there. That's true of garbage too.
+// One of this object's weak pointers begins at `at`.
+pub spec fn Snapshot.is_weak(self, address: Int, at: Int) -> Bool {
+  layout = @types.layouts.get(@memory.type_at(address)) else return false
+  first = @first_item(address)
+  is_item = first <= at < @end(address) and (at - first) % 2 == 0
+  @memory.is_object(address)
+    and ((layout.items is :weak_pointers(_) and is_item) or any slot in @types.weak_fields {
+      schema.is_in(layout.lineage, Int(slot.owner)) and at == address + slot.offset
+    })
+}
+
+// An object fits its slot, and each of its ordinary pointers is empty or leads to an object of a
+// type that's allowed there. That's true of garbage too.
 pub spec fn Snapshot.is_sound_object(self, address: Int) -> Bool {
   @memory.type_at(address) < @types.layouts.size
     and @length(address) >= 0

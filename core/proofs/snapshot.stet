@@ -32,3 +32,31 @@ proof fn reachable_by(heap: Snapshot, steps: Steps, address: Int) {
   require steps.count >= 0 and heap.is_within(steps.count, address)
   claim heap.is_reachable(address)
 }
+
+// A weak pointer's words are inside its object, and a trace doesn't follow them.
+pub proof fn weak_words_are_inside(heap: Snapshot) {
+  require heap.is_sound() and heap.types.is_sound()
+  claim every address: Int {
+    every at: Int {
+      if heap.is_weak(address, at) {
+        heap.can_store(address, at, null)
+          and heap.can_store(address, at + 1, null)
+          and heap.declared(address, at) is none
+          and heap.declared(address, at + 1) is none
+      }
+    }
+  }
+}
+
+pub proof fn weak_pointers_are_apart(heap: Snapshot, owner: Int, at: Int) {
+  require heap.is_sound() and heap.types.is_sound() and heap.memory.is_sound()
+  require heap.is_weak(owner, at)
+  claim every address: Int {
+    every other: Int {
+      if heap.is_weak(address, other) { other == at or other + 2 <= at or at + 2 <= other }
+    }
+  }
+
+  weak_words_are_inside(heap)
+  space.objects_are_apart(heap.memory)
+}

@@ -101,11 +101,29 @@ spec fn Layout.keeps_apart(self, pointers: [PointerSlot], numbers: [NumberSlot])
     }
 }
 
+// Each of the type's weak pointers has two words to itself, which a trace doesn't follow.
+spec fn Layout.has_weak_fields(self, weak: [PointerSlot], numbers: [NumberSlot]) -> Bool {
+  every j, b in weak {
+    if is_in(@lineage, Int(b.owner)) {
+      @has_field(b.offset, none)
+        and @has_field(b.offset + 1, none)
+        and (every i in 0..j {
+          if is_in(@lineage, Int(weak[i].owner)) { weak[i].offset + 2 <= b.offset }
+        })
+        and every a in numbers {
+          if is_in(@lineage, Int(a.owner)) { not b.offset <= a.offset < b.offset + 2 }
+        }
+    }
+  }
+}
+
 pub spec fn Schema.is_sound(self) -> Bool {
   has_lineages(@layouts)
     and (every layout in @layouts { layout.is_sound() })
     and (every layout in @layouts { layout.has_fields(@pointer_fields, @number_fields) })
     and (every layout in @layouts { layout.keeps_apart(@pointer_fields, @number_fields) })
+    and (every layout in @layouts { layout.has_weak_fields(@weak_fields, @number_fields) })
+    and (every slot in @weak_fields { Int(slot.owner) < @layouts.size })
     and (every slot in @pointer_fields { Int(slot.owner) < @layouts.size })
     and (every slot in @number_fields { Int(slot.owner) < @layouts.size })
 }

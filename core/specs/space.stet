@@ -288,6 +288,12 @@ pub spec fn Space.has_stored(self, before: Space, at: Int, value: Int) -> Bool {
     and every other: Int { other == at or @word(other) == before.word(other) }
 }
 
+pub spec fn Space.has_stored_pair(self, before: Space, at: Int) -> Bool {
+  @words.count() == before.words.count()
+    and identical(self, Space { ..before, words: @words })
+    and every other: Int { at <= other < at + 2 or @word(other) == before.word(other) }
+}
+
 pub spec fn Space.has_words_of(self, before: Space) -> Bool {
   identical(@words, before.words) and identical(@pages, before.pages)
 }
