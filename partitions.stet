@@ -186,6 +186,8 @@ pub fn ObjectHeap.partitions(self) -> List<List<TypeId>> {
 // exactly another, or no steps if there's none. From a type to itself, it's the shortest loop. In a
 // tie, the first step that differs decides, by the earlier field and then the earlier type.
 pub fn ObjectHeap.chain(self, from: TypeId, to: TypeId) -> List<Step> {
+  claim chains.is_shortest(@types, result, from, to)
+
   chains.shortest(@types, from, to)
 }
 

@@ -115,13 +115,19 @@ inline fn ObjectHeap.store_weak(
   prove @memory.has_stored_pair(old @memory, at)
   prove @memory.value(at) == (target?.address else 0)
   prove @memory.value(at + 1) == (target?.birth() else 0)
-  prove every address: Int { @memory.is_object(address) == (old @memory).is_object(address) }
+  prove every address: Int {
+    @memory.is_object(address) == (old @memory).is_object(address)
+  }
+
   prove if target is some(object) { (old self).contains(object) }
   prove if target is some(object) { @contains(object) }
   prove @remembers(at, target)
   prove every address: Int {
-    if @memory.is_object(address) { @snapshot().length(address) == (old self).snapshot().length(address) }
+    if @memory.is_object(address) {
+      @snapshot().length(address) == (old self).snapshot().length(address)
+    }
   }
+
   prove every address: Int {
     every other: Int {
       if (old self).snapshot().is_weak(address, other) and other != at {
@@ -129,5 +135,6 @@ inline fn ObjectHeap.store_weak(
       }
     }
   }
+
   prove @keeps_weak_pointers_of(old self, at)
 }

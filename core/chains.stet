@@ -2,7 +2,10 @@
 //
 // The search is breadth first. It takes each type's pointers in order, and each pointer's targets
 // in the order of their declarations, so it first reaches a type by the chain that wins any tie.
-import ./schema { PointerSlot, Schema, TypeId }
+
+part specs/chains, proofs/chains
+
+import ./schema { PointerSlot, Schema, TypeId, is_in }
 
 pub type Via = field(Text) | items
 
@@ -14,15 +17,29 @@ data Arrival { from: TypeId, slot: PointerSlot?, steps: Size }
 
 // Both lists have an entry for each type. A type's subtypes are reached along with it, so no family
 // is visited twice, however many pointers lead to it.
-type Search { subtypes: List<List<Int>>, arrivals: List<Arrival?> }
+type Search { start: TypeId, subtypes: List<List<Int>>, arrivals: List<Arrival?> }
 
 // This is empty if there's no chain. From a type to itself, it's the shortest loop.
 pub fn shortest(types: Schema, from: TypeId, to: TypeId) -> List<Step> {
+  proved require schema.has_lineages(types.layouts)
+  claim is_shortest(types, result, from, to)
+
   search = Search.from(types, from)
+  prove every other: List<Step> {
+    if is_chain(types, other, from, to) { 0 < search.steps_to(Int(to)) <= other.size }
+  } by {
+    chain_is_no_shorter(search, types, other, to, other.size - 1)
+  }
+
   last = search.arrivals[Int(to)] else return []
 
   var chain = List<Step>(), id = to
-  for _ in 0..last.steps {
+  for done in 0..last.steps {
+    invariant chain.size == done and search.is_at(id, last.steps - done)
+    invariant if done == 0 { id == to } else { chain[0].to == to and chain[done - 1].from == id }
+    invariant every step in chain { types.can_point(Int(step.from), Int(step.to)) }
+    invariant every index in 1..done { chain[index].to == chain[index - 1].from }
+
     arrival = search.arrivals[Int(id)] else panic("each step leaves a type that was reached")
     via: Via = if arrival.slot is some(slot) { :field(types.pointer_name(slot)) } else { :items }
     chain.push(Step { from: arrival.from, via, to: id })
@@ -34,16 +51,38 @@ pub fn shortest(types: Schema, from: TypeId, to: TypeId) -> List<Step> {
 }
 
 fn Search.from(types: Schema, start: TypeId) -> Search {
+  proved require schema.has_lineages(types.layouts)
+  claim result.start == start and result.is_sound(types) and result.is_complete(types)
+
   var search = Search {
+    start,
     subtypes: types.subtypes(),
     arrivals: List.filled(types.layouts.size, none),
   }
 
   var latest: List<TypeId> = [start], steps: Size = 0
   while not latest.is_empty() {
+    invariant search.start == start and search.is_sound(types)
+    invariant every id in latest { search.is_at(id, steps) }
+    invariant every id: Int { search.steps_to(id) <= steps }
+    invariant if steps == 0 { latest == [start] } else { search.has_followed(types, Int(start), 1) }
+    invariant every id: Int {
+      depth = search.steps_to(id)
+      depth == 0
+        or (depth == steps and is_in(latest, id))
+        or search.has_followed(types, id, depth + 1)
+    }
+
     steps += 1
+    spec before = search
     var next = List<TypeId>()
-    for id in latest { next.append(search.follow_pointers(types, id, steps)) }
+    for done, id in latest {
+      invariant search.is_sound(types) and search.has_found(before, next, steps)
+      invariant every index in 0..done { search.has_followed(types, Int(latest[index]), steps) }
+
+      next.append(search.follow_pointers(types, id, steps))
+    }
+
     latest = next
   }
 
@@ -52,25 +91,58 @@ fn Search.from(types: Schema, start: TypeId) -> Search {
 
 // Returns the types that this one is the first to reach, in the order that settles ties.
 fn Search.follow_pointers(edit self, types: Schema, from: TypeId, steps: Size) -> List<TypeId> {
+  proved require @is_sound(types) and @is_at(from, steps - 1)
+  claim @is_sound(types) and @has_found(old self, result, steps)
+  claim every to: Int { @steps_to(to) > 0 or not types.can_point(Int(from), to) }
+
   layout = types.layout(from)
   var found = List<TypeId>()
-  for slot in layout.pointers {
-    found.append(@reach_family(slot.target, Arrival { from, slot, steps }))
+  for done, slot in layout.pointers {
+    invariant @is_sound(types) and @has_found(old self, found, steps)
+    invariant every index in 0..done {
+      every to: Int {
+        @steps_to(to) > 0 or not types.is_a(to, Int(layout.pointers[index].target))
+      }
+    }
+
+    found.append(@reach_family(proof_only(types), slot.target, Arrival { from, slot, steps }))
   }
 
   if layout.items is :pointers(declared) {
-    found.append(@reach_family(declared, Arrival { from, slot: none, steps }))
+    found.append(@reach_family(proof_only(types), declared, Arrival { from, slot: none, steps }))
   }
 
   found
 }
 
 // Returns those that hadn't been reached, in the order of their declarations.
-fn Search.reach_family(edit self, declared: TypeId, arrival: Arrival) -> List<TypeId> {
+fn Search.reach_family(
+  edit self,
+  types: ProofOnly<Schema>,
+  declared: TypeId,
+  arrival: Arrival,
+) -> List<TypeId> {
+  proved require @is_sound(types) and @is_at(arrival.from, arrival.steps - 1)
+  proved require every to: Int {
+    if types.is_a(to, Int(declared)) { types.can_point(Int(arrival.from), to) }
+  }
+
+  claim @is_sound(types) and @has_found(old self, result, arrival.steps)
+  claim every to: Int { @steps_to(to) > 0 or not types.is_a(to, Int(declared)) } by {
+    family_is_reached(self, types, Int(declared), to)
+  }
+
   if @arrivals[Int(declared)] is not none { return [] }
 
   var found = List<TypeId>(), pending: List<Int> = [Int(declared)]
   while pending.pop() is some(id) {
+    invariant @has_sound_arrivals(types) and @has_found(old self, found, arrival.steps)
+    invariant every each in pending { types.is_a(each, Int(declared)) }
+    invariant @steps_to(Int(declared)) > 0 or pending.has(Int(declared))
+    invariant every child, layout in types.layouts {
+      @steps_to(child) > 0 or @steps_to(layout.parent()) == 0 or pending.has(child)
+    }
+
     if @arrivals[id] is not none { continue }
     @arrivals[id] = arrival
     found.push(TypeId(id))

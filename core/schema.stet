@@ -219,8 +219,16 @@ pub fn Schema.layout(self, id: TypeId) -> read Layout { @layouts[Int(id)] }
 
 // For each type, those that extend it directly.
 pub fn Schema.subtypes(self) -> List<List<Int>> {
+  claim are_subtypes(result, @layouts)
+
   var subtypes = List.filled(@layouts.size, List<Int>())
   for id, layout in @layouts {
+    invariant subtypes.size == @layouts.size and every parent, children in subtypes {
+      every child: Int {
+        children.has(child) == (0 <= child < id and @layouts[child].parent() == parent)
+      }
+    }
+
     if layout.lineage is [.., parent, _] { subtypes[Int(parent)].push(id) }
   }
 

@@ -43,6 +43,13 @@ pub spec fn Schema.admits_any(self, declared: TypeId, ids: [TypeId]) -> Bool {
   any to in 0..@layouts.size { is_in(ids, to) and @is_a(to, Int(declared)) }
 }
 
+// An object of exactly one type can have an ordinary pointer to one of exactly the other.
+pub spec fn Schema.can_point(self, from: Int, to: Int) -> Bool {
+  layout = @layouts.get(from) else return false
+  (any slot in layout.pointers { @is_a(to, Int(slot.target)) })
+    or (layout.items is :pointers(declared) and @is_a(to, Int(declared)))
+}
+
 pub spec fn Schema.can_point_into(self, from: Int, ids: [TypeId]) -> Bool {
   layout = @layouts.get(from) else return false
   (any slot in layout.pointers { @admits_any(slot.target, ids) })
@@ -57,6 +64,14 @@ pub spec fn Schema.is_closed(self, ids: [TypeId]) -> Bool {
 // This is -1 for a type that extends no other.
 pub spec fn Layout.parent(self) -> Int {
   if @lineage is [.., parent, _] { Int(parent) } else { -1 }
+}
+
+pub spec fn are_subtypes(subtypes: [List<Int>], layouts: [Layout]) -> Bool {
+  subtypes.size == layouts.size and every parent, children in subtypes {
+    every id: Int {
+      children.has(id) == (0 <= id < layouts.size and layouts[id].parent() == parent)
+    }
+  }
 }
 
 // Each type comes after its parent, and adds itself to its parent's lineage.

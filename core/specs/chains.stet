@@ -1,0 +1,67 @@
+// What a chain is, and how far a search has got, in the terms that the claims use.
+
+part of chains
+
+pub spec fn is_chain(types: Schema, steps: [Step], from: TypeId, to: TypeId) -> Bool {
+  steps.size > 0
+    and steps[0].from == from
+    and steps[steps.size - 1].to == to
+    and (every step in steps { types.can_point(Int(step.from), Int(step.to)) })
+    and every index in 1..steps.size { steps[index - 1].to == steps[index].from }
+}
+
+// It's a chain unless there's none, and no other is shorter.
+pub spec fn is_shortest(types: Schema, steps: [Step], from: TypeId, to: TypeId) -> Bool {
+  (steps.size == 0 or is_chain(types, steps, from, to)) and every other: List<Step> {
+    if is_chain(types, other, from, to) { 0 < steps.size <= other.size }
+  }
+}
+
+// This is 0 for a type that hasn't been reached.
+spec fn Search.steps_to(self, id: Int) -> Int {
+  if 0 <= id < @arrivals.size and @arrivals[id] is some(arrival) { arrival.steps } else { 0 }
+}
+
+spec fn Search.is_at(self, id: TypeId, steps: Int) -> Bool {
+  if steps == 0 { id == @start } else { steps > 0 and @steps_to(Int(id)) == steps }
+}
+
+// Each arrival is by a real pointer, from a type that's one step nearer to the start.
+spec fn Search.has_sound_arrivals(self, types: Schema) -> Bool {
+  @arrivals.size == types.layouts.size and every id, entry in @arrivals {
+    if entry is some(arrival) {
+      types.can_point(Int(arrival.from), id) and @is_at(arrival.from, arrival.steps - 1)
+    }
+  }
+}
+
+spec fn Search.has_whole_families(self, types: Schema) -> Bool {
+  every id, layout in types.layouts { @steps_to(id) > 0 or @steps_to(layout.parent()) == 0 }
+}
+
+spec fn Search.is_sound(self, types: Schema) -> Bool {
+  schema.has_lineages(types.layouts)
+    and schema.are_subtypes(@subtypes, types.layouts)
+    and @has_sound_arrivals(types)
+    and @has_whole_families(types)
+}
+
+// The only change is that just these types have now been reached, in this many steps.
+spec fn Search.has_found(self, before: Search, found: [TypeId], steps: Int) -> Bool {
+  @start == before.start and (every id in found { @steps_to(Int(id)) == steps }) and every id: Int {
+    @steps_to(id) == before.steps_to(id) or (before.steps_to(id) == 0 and is_in(found, id))
+  }
+}
+
+// All that this type can point at has been reached, in at most this many steps.
+spec fn Search.has_followed(self, types: Schema, from: Int, steps: Int) -> Bool {
+  every to: Int {
+    if types.can_point(from, to) { 0 < @steps_to(to) <= steps }
+  }
+}
+
+spec fn Search.is_complete(self, types: Schema) -> Bool {
+  @has_followed(types, Int(@start), 1) and every id: Int {
+    if @steps_to(id) > 0 { @has_followed(types, id, @steps_to(id) + 1) }
+  }
+}
