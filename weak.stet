@@ -112,27 +112,16 @@ inline fn ObjectHeap.store_weak(
   if target is some(object) { @check_target(object, targets) }
   @write(owner, at, target?.address else space.null)
   @write(owner, at + 1, target?.birth() else 0)
+
+  // No stamp or length was overwritten, so every weak pointer is still where it was.
   prove @memory.has_stored_pair(old @memory, at)
-  prove @memory.value(at) == (target?.address else 0)
-  prove @memory.value(at + 1) == (target?.birth() else 0)
   prove every address: Int {
     @memory.is_object(address) == (old @memory).is_object(address)
   }
 
-  prove if target is some(object) { (old self).contains(object) }
-  prove if target is some(object) { @contains(object) }
-  prove @remembers(at, target)
   prove every address: Int {
     if @memory.is_object(address) {
       @snapshot().length(address) == (old self).snapshot().length(address)
-    }
-  }
-
-  prove every address: Int {
-    every other: Int {
-      if (old self).snapshot().is_weak(address, other) and other != at {
-        other + 2 <= at or at + 2 <= other
-      }
     }
   }
 

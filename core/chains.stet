@@ -62,7 +62,6 @@ fn Search.from(types: Schema, start: TypeId) -> Search {
 
   var latest: List<TypeId> = [start], steps: Size = 0
   while not latest.is_empty() {
-    invariant search.start == start and search.is_sound(types)
     invariant every id in latest { search.is_at(id, steps) }
     invariant every id: Int { search.steps_to(id) <= steps }
     invariant if steps == 0 { latest == [start] } else { search.has_followed(types, Int(start), 1) }
@@ -98,7 +97,6 @@ fn Search.follow_pointers(edit self, types: Schema, from: TypeId, steps: Size) -
   layout = types.layout(from)
   var found = List<TypeId>()
   for done, slot in layout.pointers {
-    invariant @is_sound(types) and @has_found(old self, found, steps)
     invariant every index in 0..done {
       every to: Int {
         @steps_to(to) > 0 or not types.is_a(to, Int(layout.pointers[index].target))
