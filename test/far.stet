@@ -8,6 +8,7 @@ fn main() {
   heap.declare([
     Declaration { name: "Part", fields: [("price", :number), ("next", :pointer("Part"))] },
     Declaration { name: "Catalog", items: :pointer("Part") },
+    Declaration { name: "Cache", items: :weak_pointer("Part") },
   ])
 
   part = heap.type_named("Part")
@@ -27,6 +28,7 @@ fn main() {
   if heap.pointer(first, next) != second { panic("a pointer has changed") }
   if heap.number(second, price) != 7 { panic("a price has changed") }
   check_turnover(edit heap, catalog)
+  check_weak_pointers(edit heap, first)
 
   _ = heap.pointer_at(catalog, length) catch :index_out_of_range {
     Console.print("a heap of {heap.reserved_bytes() >> 30} GiB is intact")
@@ -67,4 +69,17 @@ fn check_turnover(edit heap: ObjectHeap, catalog: Ref) {
       if heap.number(tail, price) != Int.max_value() - index { panic("a price has changed") }
     }
   }
+}
+
+fn check_weak_pointers(edit heap: ObjectHeap, kept: Ref) {
+  (cache, lost) = (heap.allocate(heap.type_named("Cache"), 2), heap.allocate(kept.type_id()))
+  heap.hold(cache)
+  heap.set_weak_pointer_at(cache, 0, kept)
+  heap.set_weak_pointer_at(cache, 1, lost)
+  if heap.weak_pointer_at(cache, 1) != lost { panic("a weak pointer has changed") }
+
+  heap.collect_all()
+  for _ in 0..20_000 { _ = heap.allocate(kept.type_id()) }
+  if heap.weak_pointer_at(cache, 0) != kept { panic("a weak pointer has changed") }
+  if heap.weak_pointer_at(cache, 1) is not none { panic("a weak pointer outlived its part") }
 }
