@@ -103,6 +103,8 @@ fn Search.follow_pointers(edit self, types: Schema, from: TypeId, steps: Size) -
       }
     }
 
+    // Most inherited pointers lead nowhere new, and a long line of subtypes has millions of them.
+    if @has_family(proof_only(types), slot.target) { continue }
     found.append(@reach_family(proof_only(types), slot.target, Arrival { from, slot, steps }))
   }
 
@@ -111,6 +113,17 @@ fn Search.follow_pointers(edit self, types: Schema, from: TypeId, steps: Size) -
   }
 
   found
+}
+
+inline fn Search.has_family(self, types: ProofOnly<Schema>, declared: TypeId) -> Bool {
+  proved require @is_sound(types)
+  claim every to: Int {
+    if result and types.is_a(to, Int(declared)) { @steps_to(to) > 0 }
+  } by {
+    family_is_reached(self, types, Int(declared), to)
+  }
+
+  @arrivals[Int(declared)] is not none
 }
 
 // Returns those that hadn't been reached, in the order of their declarations.
@@ -129,8 +142,6 @@ fn Search.reach_family(
   claim every to: Int { @steps_to(to) > 0 or not types.is_a(to, Int(declared)) } by {
     family_is_reached(self, types, Int(declared), to)
   }
-
-  if @arrivals[Int(declared)] is not none { return [] }
 
   var found = List<TypeId>(), pending: List<Int> = [Int(declared)]
   while pending.pop() is some(id) {
