@@ -1,7 +1,7 @@
 # partitions
 A garbage-collected heap that collects one part at a time, with no write barrier.
 
-You declare types and their fields. Types that can lead to each other form a partition, and the partitions are ordered so that pointers only go from earlier ones to later ones. The collector estimates each partition's garbage and the cost of tracing it. Among the sets of partitions that nothing outside can point into, it picks the one with the best gain, and traces only that. So if quotes point at walls, and walls never point back, discarded quotes are freed without reading a single wall.
+You declare types and their fields. Types that can lead to each other form a partition, and the partitions are ordered so that ordinary pointers only go from earlier ones to later ones. The collector estimates each partition's garbage and the cost of tracing it. Among the sets of partitions that nothing outside can point into, it picks the one with the best gain, and traces only that. So if quotes point at walls, and walls never point back, discarded quotes are freed without reading a single wall. A wall can still remember a quote, by a weak pointer. Below, a pointer is an ordinary one unless it's called weak.
 
 ## Using it
 Add the package with `stet add DIR local/partitions`, where DIR is this folder. Its entry in your package.stet needs the line `may use Random.bytes`.
@@ -40,9 +40,9 @@ It prints `0 quotes, and a wall of 2400`. demo/main.stet is a longer example, wh
 | Call | What it does |
 |-|-|
 | `declare(declarations)` | Adds types, and updates the partitions. A type may have a `parent`, and an array of `items`. |
-| `type_named`, `pointer_field`, `number_field` | Look up a type or a field. Do that once, and keep the answer. |
+| `type_named`, `pointer_field`, `number_field`, `weak_pointer_field` | Look up a type or a field. Do that once, and keep the answer. |
 | `allocate(type, length)` | Makes a zeroed object. `length` is for a type with items. It never collects. |
-| `pointer`, `set_pointer`, `number`, `set_number` | Read and write a field. The same names with `_at` are for an item, and `length` counts those. |
+| `pointer`, `set_pointer`, `number`, `set_number`, `weak_pointer`, `set_weak_pointer` | Read and write a field. The same names with `_at` are for an item, and `length` counts those. |
 | `hold`, `release` | Add and remove a root. They're counted. |
 | `has(object)` | Says whether an object is still in the heap. Any other call refuses a freed one, with `:freed` if nothing else is wrong, and another heap's with `:wrong_heap`. |
 | `collect()` | Collects the best set, which is empty if none would gain anything. |
@@ -50,12 +50,47 @@ It prints `0 quotes, and a wall of 2400`. demo/main.stet is a longer example, wh
 | `collect_types(types)`, `collect_all()` | Collect these types and all that could lead to them, or everything. |
 | `save()`, `restore(saved)` | Save the heap's state, and go back to one. |
 | `partitions()`, `plan()` | List the partitions in order, or their estimates and what `collect` would choose. |
+| `chain(from, to)` | Gives a shortest chain of pointers by which one type could lead to another. |
 | `object_count(type)`, `used_bytes()`, `reserved_bytes()` | Say how full the heap is, counting 8 bytes for each word. |
 | `stored_bytes()` | Says how much memory the pages really take, which is usually half of `reserved_bytes()`. |
 
 A pointer that's declared with a type can also lead to its subtypes, so a new subtype can merge partitions. No object moves when that happens. Use a type or a field only with the heap that it came from. That isn't checked: in any other heap it may stand for something else, or panic. The same goes for one whose declaration has been undone.
 
 References are checked. `ObjectHeap.new` draws a random number of 63 bits, which each of the heap's references carries, and no other answer depends on it. The chance that two given heaps draw the same one, and so accept each other's references, is about 1 in 9 × 10^18. That any two of a million heaps do is about 1 in 18 million.
+
+## Finding the field that merged two types, and making it weak
+If a wall names its last quote, walls and quotes can lead to each other, and are always collected together. Two types are in one partition when there's a chain each way, so ask for the one that you didn't intend:
+
+```stet
+var heap = ObjectHeap.new()
+heap.declare([
+  Declaration { name: "Wall", fields: [("last", :pointer("Quote"))] },
+  Declaration { name: "CutList", items: :pointer("Wall") },
+  Declaration { name: "Quote", fields: [("cuts", :pointer("CutList"))] },
+])
+
+for step in heap.chain(heap.type_named("Wall"), heap.type_named("CutList")) {
+  via = if step.via is :field(name) { name } else { "its items" }
+  Console.print("{heap.name_of(step.from)} by {via} to {heap.name_of(step.to)}")
+}
+```
+It prints `Wall by last to Quote`, and then `Quote by cuts to CutList`. The step that shouldn't keep its target alive is `last`. Change its declaration to `("last", :weak_pointer("Quote"))`, and the chain is empty and there are three partitions. If there's still a chain, another field joins them too. Then use the weak calls for that field:
+
+```stet
+(wall_type, quote_type) = (heap.type_named("Wall"), heap.type_named("Quote"))
+last = heap.weak_pointer_field(wall_type, "last")
+(wall, quote) = (heap.allocate(wall_type), heap.allocate(quote_type))
+heap.hold(wall)
+heap.set_weak_pointer(wall, last, quote)
+Console.print("{heap.weak_pointer(wall, last) == quote}")  // true
+
+heap.collect_types([quote_type])  // This reads no wall.
+Console.print("{heap.weak_pointer(wall, last) is none}")  // true
+```
+- A weak pointer keeps nothing alive. It reads as its target for as long as the heap has that, even as garbage, and you can then hold the target or point at it to keep it. Once the target is freed, it reads as none.
+- It takes two words, or 16 bytes in every size, estimate, interval and limit. Items can be weak too. Inheritance, subtypes and refusals are as for ordinary pointers, and asking for one kind as another is refused.
+- A chain goes from exactly one type to exactly another, and has at least one step, so a type and itself give its shortest loop. A step may use an inherited field, or lead to a subtype of the declared type.
+- Among the shortest chains, the first step that differs decides. The earlier field wins, with inherited fields first and items last, and then the next type that was declared earlier.
 
 ## Undo
 A heap can't be copied. Save its state instead, and go back to any saved state, in any order and as often as you like. This goes on from the example above:
@@ -72,7 +107,7 @@ Console.print("{heap.has(tall_wall)}, {heap.number(wall, height)}")  // false, 2
 heap.restore(after)  // Redo.
 Console.print("{heap.number(tall_wall, height)}")  // 2700
 ```
-The types, objects, holds, sizes and estimates come back as they were saved. Every reference to one of those objects works, even if the object was freed in between, and the heap's other references fail with `:freed`. Restoring another heap's `SavedHeap` fails with `:wrong_heap`.
+The types, objects, holds, sizes and estimates come back as they were saved, and each weak pointer reads as it did then. Every reference to one of those objects works, even if the object was freed in between, and the heap's other references fail with `:freed`. Restoring another heap's `SavedHeap` fails with `:wrong_heap`.
 
 `save` and `restore` each copy the whole heap, and a saved state keeps that memory until you drop it.
 
@@ -100,10 +135,12 @@ test/full_size.stet keeps 2 million walls and 2 million parts, while it makes an
 
 - The allocations and stores take about a second and a half either way. The longest pause is the one time that the walls were measured again.
 - Each `declare` and each choice looks at every type. For 10,000 types, those take about 8 ms and 3 to 20 ms. With that many, declare them in batches and raise the interval. Each collection checks its set against the other types' pointer fields, which takes about a microsecond for each thousand. Declaring a subtype may visit a small record for each page too.
-- Those times are for types with a few fields each. A subtype has its own record of each ancestor and inherited field, so 10,000 subtypes of a type with 100 fields take 80 MiB, and a line of 10,000 that each add a field takes 7.5 GiB.
+- A chain among 10,000 types takes 10 ms or less (test/long_chains.stet).
+- Those times are for types with a few fields each. A subtype has its own record of each ancestor and inherited field, so 10,000 subtypes of a type with 100 fields take 80 MiB, and a line of 10,000 that each add a field takes 7.5 GiB, and 0.15 to 0.45 s for a chain.
 - A `Ref` takes 25 bytes of your own memory, while a pointer in the heap is one word.
-- An object has a word for its header, and one for each field or item. One with items also stores its length, and is rounded up by less than a quarter. Each type takes at least a page of 512 words for each size that it uses.
-- A word holds any Int, and counts as 8 bytes in every size, estimate and interval. It's stored in 4 while its value is within about a billion of zero. A page that has held a larger value takes 9 bytes a word until it's freed, and such a value takes up to twice as long to read or write as it would in a plain 64-bit word. The same goes for pointers past the first 8 GiB of `reserved_bytes()`, which test/far.stet checks.
+- An object has a word for its header, and one for each field or item, or two if that's a weak pointer. One with items also stores its length, and is rounded up by less than a quarter. Each type takes at least a page of 512 words for each size that it uses.
+- A word holds any Int, and counts as 8 bytes in every size, estimate and interval. It's stored in 4 while its value is within about a billion of zero. A page that has held a larger value takes 9 bytes a word until it's freed, and such a value takes up to twice as long to read or write as it would in a plain 64-bit word. The same goes for pointers past the first 8 GiB of `reserved_bytes()`, which test/far.stet checks, and for weak pointers to objects that were made after 2^30 collections.
+- Weak pointers add nothing to a pause. In test/last_quotes.stet, freeing 100,000 quotes takes about 0.025 ms, whether 20,000 walls or 2 million remember them.
 - Freed pages are reused by any type, and finding some takes about as long however scattered they are. They aren't returned to the system.
 
 ## What's proved, and what's tested
@@ -114,8 +151,11 @@ test/full_size.stet keeps 2 million walls and 2 million parts, while it makes an
 - Only `restore` brings a freed object back, whatever takes its place. `has` is false for it, and every load, store, hold and release refuses it. They do the same for a reference from a heap that drew another number.
 - No two objects of a heap ever get the same reference, whatever is undone or redone.
 - `restore` gives the types, objects and holds that were saved, and the sizes and records that the estimates go by. It then accepts exactly the references that it did at that time.
+- `allocate` fails with `:negative_length` exactly when the length is negative.
 - No call makes a heap grow past its limit. `allocate` fails with `:out_of_memory` only if the size that it would have reached is above the limit, and a refusal changes nothing.
-- A load or a store is accepted exactly when its objects are in the heap, the declared types allow it and any index is in range. Each field has a word of its own. A store changes one word and records nothing, and a refused one changes nothing. A word keeps any Int, and a load returns it.
+- A load or a store is accepted exactly when its objects are in the heap, the declared types allow it and any index is in range. Each field has a word of its own, or two if it's weak. A store changes just those and records nothing, and a refused one changes nothing. A word keeps any Int, and a load returns it.
+- A weak pointer starts empty. It reads as the object that was last stored in it while the heap has that object, and otherwise as empty, whatever takes its place. No call but a store to it or a `restore` changes what it remembers, and `restore` gives it the reading that it had. Its words aren't among the pointers that keep an object alive, or that a collection follows.
+- `chain` is empty exactly when the types' pointers allow no chain. Otherwise they allow each of its steps, and no chain is shorter.
 - A new object has the type and length that you asked for, is all zeros, and overlaps no other. Holds are counted, and only `hold`, `release` and `restore` change them.
 - A slot for an object with items is the smallest size that fits, and wastes under a quarter.
 - `declare` adds a type for each declaration, or fails and adds none. It fails with `:too_many_types` exactly when it would pass 2^24 types.
@@ -126,11 +166,12 @@ test/full_size.stet keeps 2 million walls and 2 million parts, while it makes an
 - No other set that's closed under the partitions' edges has a better estimated gain than the one that `collect` takes. The flow that found the set is its evidence.
 - The pages that are found for reuse are free.
 
-**Where the proofs stop.** They don't show that a call ends, or, apart from `has`, that it doesn't panic. They begin at each type's layout, and not at the names in its `Declaration`. The claims are below `ObjectHeap` and at the top of its methods, and specs/heap.stet and core/snapshot.stet define their terms.
+**Where the proofs stop.** They don't show that a call ends, or, apart from `has`, that it doesn't panic. They begin at each type's layout, and not at the names in its `Declaration`. The claims are below `ObjectHeap` and at the top of its methods, and specs/, core/snapshot.stet and core/specs/chains.stet define their terms.
 
 **Only tested,** mostly by comparing random programs of up to 10,000 objects with a slow model:
 - A valid declaration is accepted. It gets the parent, fields and items that it names, and a refused batch leaves no names behind.
-- The partitions, their order and the edges between them match the declared types, after each declaration. So it's only tested that a set takes in no more than it has to.
+- The partitions, their order and the edges between them match the declared types, after each declaration. So it's only tested that a set takes in no more than it has to, and that weak pointers merge nothing.
+- Which field a chain's step names, which chain wins a tie, and that chains agree with the partitions.
 - `plan` shows the estimates and the set that `collect` goes by, and `collect_if_due` takes that set once it's due. A tie goes to the smallest set. What an estimate learns from a trace, and how close it comes, are only tested too.
 - Another heap's reference, an undone one or a huge length is refused without a panic. References to the same object are equal, and a program that copies a heap doesn't compile.
 - Which failure a refused call gives, the counts in a `Collection`, the heap's sizes, and that freed memory is reused, lowest first and without a long search.
