@@ -133,6 +133,7 @@ fn Search.reach_family(
   declared: TypeId,
   arrival: Arrival,
 ) -> List<TypeId> {
+  require Int(declared) < @arrivals.size
   proved require @is_sound(types) and @is_at(arrival.from, arrival.steps - 1)
   proved require every to: Int {
     if types.is_a(to, Int(declared)) { types.can_point(Int(arrival.from), to) }
