@@ -1,7 +1,7 @@
 # Notes
 
 ## Open questions
-None.
+- **Is it all right that `close` also collects the types that could point into the object's?** The ticket names only the types that the object could lead to, and doesn't want the rest traced. But if a quote can point at a wall, only a trace of the quotes shows which walls are still needed. So rules 1 and 2 win: closing a house then takes in the quotes too, as `collect_types` would, and frees their garbage. A type that only the quotes lead to is still left out. None of the ticket's cases has such a pointer.
 
 ## Rules that must always hold
 "Reach", "lead to" and "point into" speak of ordinary pointers alone, except in rules 7, 8 and 10.
@@ -18,6 +18,8 @@ None.
 10. A weak pointer reads as the object last stored in it while the heap has that object, and otherwise as empty. It never leads to any other.
 11. Weak pointers never keep an object alive, or make a collection trace more.
 12. A chain is given exactly when the first type could lead to the second.
+13. Once I've closed an object, everything that only that hold kept alive has been freed.
+14. A refused close releases nothing and collects nothing.
 
 ## Other rules
 - If several sets have the best gain, the smallest is chosen.
@@ -36,4 +38,4 @@ None.
 - A weak pointer is refused for the same reasons as an ordinary one, and in the same order.
 - Collecting a weak pointer's target neither reads nor changes its owner, so a pause doesn't grow with the weak pointers outside its set.
 - Among the shortest chains, the first step that differs decides. The earlier field wins, with inherited fields first and items last, and then the next type that was declared earlier.
-- `collect_types` and `collect_all` don't put off the next `collect_if_due`.
+- `collect_types`, `collect_all` and `close` don't put off the next `collect_if_due`.
