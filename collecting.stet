@@ -31,6 +31,13 @@ pub inline fn ObjectHeap.release(edit self, object: Ref) fails Misuse {
   @holds = proof_only(@holds.without(@holds.find(hold_on(object)) else never))
 }
 
+// Releases one hold, and frees all that only it kept alive. Whatever the estimates say, it calls
+// `collect_types` on the object's exact type and on every type that this could lead to.
+pub fn ObjectHeap.close(edit self, object: Ref) -> ignorable Collection fails Misuse {
+  @release(object)
+  @collect_types(chains.within_reach(@types, object.type_id()))
+}
+
 // Frees all the garbage of these types, and of every type that could lead to one of them.
 pub fn ObjectHeap.collect_types(edit self, types: [TypeId]) -> ignorable Collection {
   claim @has_collected(old self, result.types)

@@ -132,6 +132,23 @@ test "an object that won't fit changes nothing in the whole heap" {
   expect is_same(heap, before)
 }
 
+test "a refused close changes nothing in the whole heap" {
+  var heap = ObjectHeap.new(), other = ObjectHeap.new()
+  (ids, other_ids) = (houses.declare(edit heap), houses.declare(edit other))
+  (freed, foreign) = (heap.allocate(ids.wall), other.allocate(other_ids.wall))
+  heap.collect_all()
+  (held, loose) = (heap.allocate(ids.wall), heap.allocate(ids.wall))
+  heap.hold(held)
+  other.hold(foreign)
+  expect freed.address == held.address and foreign.address == held.address
+  before = heap.duplicate()
+
+  expect heap.close(freed) fails :freed
+  expect heap.close(foreign) fails :wrong_heap
+  expect heap.close(loose) fails :not_held
+  expect is_same(heap, before)
+}
+
 test "a set that another type could point into, or that has a type twice, is never collected" {
   var heap = ObjectHeap.new()
   ids = houses.declare(edit heap)

@@ -1,4 +1,4 @@
-// Finds a shortest chain of ordinary pointers from one type to another.
+// Finds the types that ordinary pointers could lead to from one type, and a shortest chain to each.
 //
 // The search is breadth first. It takes each type's pointers in order, and each pointer's targets
 // in the order of their declarations, so it first reaches a type by the chain that wins any tie.
@@ -48,6 +48,19 @@ pub fn shortest(types: Schema, from: TypeId, to: TypeId) -> List<Step> {
 
   chain.reverse()
   chain
+}
+
+// This type, and each one that it has a chain to.
+pub fn within_reach(types: Schema, from: TypeId) -> List<TypeId> {
+  proved require schema.has_lineages(types.layouts)
+
+  search = Search.from(types, from)
+  var reached = List<TypeId>()
+  for id, arrival in search.arrivals {
+    if id == Int(from) or arrival is not none { reached.push(TypeId(id)) }
+  }
+
+  reached
 }
 
 fn Search.from(types: Schema, start: TypeId) -> Search {
