@@ -89,6 +89,15 @@ fn Twins.release(edit self, object: Both) {
   expect refusal(() => @fast.release(object.fast)) == refusal(() => @plain.release(object.plain))
 }
 
+fn Twins.close(edit self, object: Both) {
+  done = @plain.close(object.plain) catch problem {
+    expect refusal(() => { @fast.close(object.fast) }) == problem
+    return
+  }
+
+  expect @fast.close(object.fast) == done
+}
+
 fn Twins.collect_if_due(edit self) { expect @fast.collect_if_due() == @plain.collect_if_due() }
 
 data SavedTwins { fast: SavedHeap, plain: PlainHeap, types: List<Declaration> }
@@ -180,7 +189,7 @@ fn Twins.declare_more(edit self, edit rng: random.Rng) {
 fn Twins.run(edit self, edit rng: random.Rng, call_count: Size) {
   for _ in 0..call_count {
     (id, object) = (TypeId(rng.below(@types.size)), @any_object(edit rng))
-    match rng.below(100) {
+    match rng.below(103) {
       0..=14 => @allocate(id)
       15..=24 => @allocate(id, rng.below(13) - 1)
       25 => @allocate(id, rng.below(1200))
@@ -195,7 +204,8 @@ fn Twins.run(edit self, edit rng: random.Rng, call_count: Size) {
       94..=96 => @collect_if_due()
       97 => expect @fast.collect() == @plain.collect()
       98 => expect @fast.collect_types([id]) == @plain.collect_types([id])
-      else => expect @fast.collect_all() == @plain.collect_all()
+      99 => expect @fast.collect_all() == @plain.collect_all()
+      else => @close(object)
     }
   }
 

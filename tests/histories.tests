@@ -148,6 +148,22 @@ fn World.collect(edit self) {
   @expect_collected(done)
 }
 
+fn World.close(edit self) {
+  index = @pick(object => object.holds > 0) else return
+  (reachable_before, bytes_before) = (@reachable(), @heap.used_bytes())
+  done = @heap.close(@objects[index].ref)
+  @objects[index].holds -= 1
+
+  // Whichever types were taken in, all that only this hold kept alive is gone.
+  for lost in reachable_before.difference(@reachable()) { expect not @heap.has(@objects[lost].ref) }
+
+  (leads, in_order) = (model.leads_to(@types), @heap.partitions().flatten())
+  wanted = in_order.filter(to => leads[@objects[index].type_index][Int(to)])
+  expect done.types == in_order.filter(from => wanted.any(to => leads[Int(from)][Int(to)]))
+  expect done.freed_bytes == bytes_before - @heap.used_bytes()
+  @expect_collected(done)
+}
+
 // Tries every set of partitions, and returns the best gain of those that nothing outside can point
 // into. A set is a bit for each of the plan's partitions.
 fn World.best_gain(self, plan: [Estimate]) -> Int {
@@ -256,6 +272,21 @@ test "a collection frees exactly the unreachable objects of its set" (seed: u32)
       80..=88 => world.hold()
       89..=94 => world.release()
       else => world.collect()
+    }
+  }
+}
+
+test "a close frees what only its hold kept alive, and the other garbage of its set" (seed: u32) {
+  var world = World { rng: random.new(seed), heap: ObjectHeap.new() }
+  world.declare()
+  for _ in 0..400 {
+    match world.rng.below(100) {
+      0..=1 => world.declare()
+      2..=31 => world.allocate()
+      32..=81 => world.store()
+      82..=91 => world.hold()
+      92..=93 => world.release()
+      else => world.close()
     }
   }
 }

@@ -209,6 +209,12 @@ pub fn PlainHeap.release(edit self, object: PlainRef) fails Misuse {
   if count == 1 { _ = holds.swap_remove(object.address) } else { holds[object.address] = count - 1 }
 }
 
+pub fn PlainHeap.close(edit self, object: PlainRef) -> Collection fails Misuse {
+  @release(object)
+  own = @order.partition_of(type_in(object.header))
+  @collect_types(@order.types_in(@order.targets.reached([own])))
+}
+
 pub fn PlainHeap.collect_types(edit self, types: [TypeId]) -> Collection {
   @collect_closed(@order.types_in(@order.with_sources(types)))
 }
