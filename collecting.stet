@@ -34,8 +34,25 @@ pub inline fn ObjectHeap.release(edit self, object: Ref) fails Misuse {
 // Releases one hold, and frees all that only it kept alive. Whatever the estimates say, it calls
 // `collect_types` on the object's exact type and on every type that this could lead to.
 pub fn ObjectHeap.close(edit self, object: Ref) -> ignorable Collection fails Misuse {
+  claim succeeds == ((old self).contains(object) and (old @roots).count(object.address) > 0)
+  claim if succeeds { @has_holds(old @roots, object, -1) } else { identical(self, old self) }
+  claim if succeeds { @has_freed_garbage(old self, result.types) }
+  claim if succeeds { chains.covers_reach(@types, result.types, object.type_id()) }
+  claim @last_choice_at == old @last_choice_at
+
+  // Whatever its type, an object that was alive is freed exactly if only that hold kept it so.
+  claim every ref: Ref {
+    if (old self).can_reach_from(@roots, ref) {
+      @contains(ref) and (old @memory).has_same_object(@memory, ref.address)
+    } else if (old self).can_reach(ref) {
+      @has_freed(ref)
+    }
+  }
+
   @release(object)
-  @collect_types(chains.within_reach(@types, object.type_id()))
+  types = chains.within_reach(@types, object.type_id())
+  proof snapshot.others_stay_reachable((old self).snapshot(), @snapshot(), types)
+  @collect_types(types)
 }
 
 // Frees all the garbage of these types, and of every type that could lead to one of them.

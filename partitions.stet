@@ -75,9 +75,10 @@ pub unique type ObjectHeap {
   claim every method { @id == old @id }
   claim every method except [restore] { @options == old @options }
   claim every method except [declare, restore] { identical(@types, old @types) }
-  claim every method except [hold, release, restore] { identical(@roots, old @roots) }
-  // Short of an undo, no call frees a reachable object, and only a store changes one.
-  claim every method except [restore] {
+  claim every method except [hold, release, close, restore] { identical(@roots, old @roots) }
+  // Short of an undo, no call frees a reachable object, and only a store changes one. `close` says
+  // the same itself, of all that the remaining holds lead to.
+  claim every method except [close, restore] {
     every ref: Ref { @contains(ref) or not (old self).can_reach(ref) }
   }
   claim every method except [
@@ -90,6 +91,7 @@ pub unique type ObjectHeap {
     store,
     store_weak,
     write,
+    close,
     restore,
   ] {
     every ref: Ref {

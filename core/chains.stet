@@ -52,11 +52,25 @@ pub fn shortest(types: Schema, from: TypeId, to: TypeId) -> List<Step> {
 
 // This type, and each one that it has a chain to.
 pub fn within_reach(types: Schema, from: TypeId) -> List<TypeId> {
+  require Int(from) < types.layouts.size
   proved require schema.has_lineages(types.layouts)
+  claim covers_reach(types, result, from) and types.has_no_way_out(result)
 
   search = Search.from(types, from)
+  prove every to: TypeId {
+    every chain: List<Step> {
+      if is_chain(types, chain, from, to) { search.steps_to(Int(to)) > 0 }
+    }
+  } by {
+    chain_is_no_shorter(search, types, chain, to, chain.size - 1)
+  }
+
   var reached = List<TypeId>()
   for id, arrival in search.arrivals {
+    invariant every other: Int {
+      is_in(reached, other) == (other < id and (other == Int(from) or search.steps_to(other) > 0))
+    }
+
     if id == Int(from) or arrival is not none { reached.push(TypeId(id)) }
   }
 

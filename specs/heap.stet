@@ -39,16 +39,22 @@ spec fn ObjectHeap.can_reach(self, object: Ref) -> Bool {
   @contains(object) and @snapshot().is_reachable(object.address)
 }
 
-// Nothing else could point into these types. Their garbage has been freed, and every other object
-// is as it was.
+// The object would be reachable if these were the holds.
+spec fn ObjectHeap.can_reach_from(self, roots: Roots, object: Ref) -> Bool {
+  @contains(object) and Snapshot { ..@snapshot(), roots }.is_reachable(object.address)
+}
+
 spec fn ObjectHeap.has_collected(self, before: ObjectHeap, types: [TypeId]) -> Bool {
-  @types.is_closed(types)
-    and identical(@roots, before.roots)
-    and @memory.is_part_of(before.memory)
-    and every ref: Ref {
-      is_garbage = types.has(ref.type_id()) and not before.can_reach(ref)
-      not before.contains(ref) or if is_garbage { @has_freed(ref) } else { @contains(ref) }
-    }
+  identical(@roots, before.roots) and @has_freed_garbage(before, types)
+}
+
+// Nothing else could point into these types. Their garbage has been freed, going by the holds that
+// there are now, and every other object is as it was.
+spec fn ObjectHeap.has_freed_garbage(self, before: ObjectHeap, types: [TypeId]) -> Bool {
+  @types.is_closed(types) and @memory.is_part_of(before.memory) and every ref: Ref {
+    is_garbage = types.has(ref.type_id()) and not before.can_reach_from(@roots, ref)
+    not before.contains(ref) or if is_garbage { @has_freed(ref) } else { @contains(ref) }
+  }
 }
 
 spec fn ObjectHeap.contains_a(self, declared: TypeId, object: Ref) -> Bool {
@@ -141,8 +147,13 @@ spec fn ObjectHeap.has_stored(self, before: ObjectHeap, at: Int, value: Int) -> 
 spec fn hold_on(object: Ref) -> Hold { Hold { address: object.address, id: Int(object.type_id()) } }
 
 spec fn ObjectHeap.adds_holds(self, before: ObjectHeap, object: Ref, count: Int) -> Bool {
-  identical(@memory, before.memory) and every address: Int {
+  identical(@memory, before.memory) and @has_holds(before.roots, object, count)
+}
+
+// The holds are the earlier ones, with this many more on the object.
+spec fn ObjectHeap.has_holds(self, earlier: Roots, object: Ref, count: Int) -> Bool {
+  every address: Int {
     @roots.count(address)
-      == before.roots.count(address) + if address == object.address { count } else { 0 }
+      == earlier.count(address) + if address == object.address { count } else { 0 }
   }
 }

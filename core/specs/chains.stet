@@ -17,6 +17,13 @@ pub spec fn is_shortest(types: Schema, steps: [Step], from: TypeId, to: TypeId) 
   }
 }
 
+// The set has this type, and each one that it has a chain to.
+pub spec fn covers_reach(types: Schema, ids: [TypeId], from: TypeId) -> Bool {
+  is_in(ids, Int(from)) and every to: TypeId {
+    every chain: List<Step> { is_in(ids, Int(to)) or not is_chain(types, chain, from, to) }
+  }
+}
+
 // This is 0 for a type that hasn't been reached.
 spec fn Search.steps_to(self, id: Int) -> Int {
   if 0 <= id < @arrivals.size and @arrivals[id] is some(arrival) { arrival.steps } else { 0 }

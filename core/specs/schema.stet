@@ -61,6 +61,15 @@ pub spec fn Schema.is_closed(self, ids: [TypeId]) -> Bool {
   every from in 0..@layouts.size { is_in(ids, from) or not @can_point_into(from, ids) }
 }
 
+// The set includes every type that one of its own could point at.
+pub spec fn Schema.has_no_way_out(self, ids: [TypeId]) -> Bool {
+  every from: Int {
+    every to: Int {
+      if is_in(ids, from) and @can_point(from, to) { is_in(ids, to) }
+    }
+  }
+}
+
 // This is -1 for a type that extends no other.
 pub spec fn Layout.parent(self) -> Int {
   if @lineage is [.., parent, _] { Int(parent) } else { -1 }
