@@ -48,6 +48,7 @@ It prints `0 quotes, and a wall of 2400`. demo/main.stet is a longer example, wh
 | `collect()` | Collects the best set, which is empty if none would gain anything. |
 | `collect_if_due()` | Does that once `Options.interval_bytes` (4 MiB) has been allocated since the last time. |
 | `collect_types(types)`, `collect_all()` | Collect these types and all that could lead to them, or everything. |
+| `close(object)` | Releases one hold, and at once frees all that only it kept alive. |
 | `save()`, `restore(saved)` | Save the heap's state, and go back to one. |
 | `partitions()`, `plan()` | List the partitions in order, or their estimates and what `collect` would choose. |
 | `chain(from, to)` | Gives a shortest chain of pointers by which one type could lead to another. |
@@ -57,6 +58,23 @@ It prints `0 quotes, and a wall of 2400`. demo/main.stet is a longer example, wh
 A pointer that's declared with a type can also lead to its subtypes, so a new subtype can merge partitions. No object moves when that happens. Use a type or a field only with the heap that it came from. That isn't checked: in any other heap it may stand for something else, or panic. The same goes for one whose declaration has been undone.
 
 References are checked. `ObjectHeap.new` draws a random number of 63 bits, which each of the heap's references carries, and no other answer depends on it. The chance that two given heaps draw the same one, and so accept each other's references, is about 1 in 9 × 10^18. That any two of a million heaps do is about 1 in 18 million.
+
+## Closing an object, to get its room back at once
+After a `release`, the estimates may go on counting what you released as alive, so `collect` can leave it for a long time. `close` doesn't go by them. This goes on from the example above:
+
+```stet
+quote = heap.allocate(quote_type)
+heap.set_pointer(quote, quoted_wall, heap.allocate(wall_type))
+heap.hold(quote)
+
+done = heap.close(quote)
+Console.print("{done.freed_objects} freed, {heap.has(wall)}")  // 2 freed, true
+```
+- It releases one hold, and then collects the object's exact type and every type that this could lead to. Subtypes and inherited fields count, and weak pointers don't.
+- Like `collect_types`, it also takes in every type that could lead to one of those, and it traces nothing else. So if quotes point at walls, closing a house traces the quotes too, since one may still need a wall. A weak pointer avoids that.
+- All the garbage of those types goes, even if the object is still held. So you can release eight houses, and close the ninth.
+- It returns a `Collection`, and the estimates learn from it as from any other. It doesn't put off the next `collect_if_due`.
+- It's refused as `release` is, with `:freed`, `:wrong_heap` or `:not_held`, and then changes nothing.
 
 ## Finding the field that merged two types, and making it weak
 If a wall names its last quote, walls and quotes can lead to each other, and are always collected together. Two types are in one partition when there's a chain each way, so ask for the one that you didn't intend:
@@ -112,7 +130,9 @@ The types, objects, holds, sizes and estimates come back as they were saved, and
 `save` and `restore` each copy the whole heap, and a saved state keeps that memory until you drop it.
 
 ## A limit on memory
-With `ObjectHeap.new(Options { limit_bytes: 1 << 30 })`, `allocate` fails with `:out_of_memory` exactly when the object would leave `reserved_bytes()` above the limit, however large its length. That changes nothing and starts no collection, so you can collect and try again. A negative length fails with `:negative_length`, whether or not there's a limit. Saved states don't count toward the limit.
+With `ObjectHeap.new(Options { limit_bytes: 1 << 30 })`, `allocate` fails with `:out_of_memory` exactly when the object would leave `reserved_bytes()` above the limit, however large its length. That changes nothing and starts no collection, so you can collect and try again. But the best collection, which `collect` takes, may miss what you've just released. Call `close` in place of the last `release`, or if you've already released it, `collect_types` or `collect_all`.
+
+A negative length fails with `:negative_length`, whether or not there's a limit. Saved states don't count toward the limit.
 
 By default there's no limit. Then, or if the limit is more than the machine has, running out of memory ends the program, as it does for a List.
 
@@ -135,8 +155,9 @@ test/full_size.stet keeps 2 million walls and 2 million parts, while it makes an
 
 - The allocations and stores take about a second and a half either way. The longest pause is the one time that the walls were measured again.
 - Each `declare` and each choice looks at every type. For 10,000 types, those take about 8 ms and 3 to 20 ms. With that many, declare them in batches and raise the interval. Each collection checks its set against the other types' pointer fields, which takes about a microsecond for each thousand. Declaring a subtype may visit a small record for each page too.
+- In test/ten_houses.stet, a `close` that frees nine houses of 400,000 walls takes 10 ms. Collecting everything takes over 60 ms, since that also traces 4 million strokes. Finding the types to close adds about 0.03 ms among 300 types, and 1 ms among 10,000.
 - A chain among 10,000 types takes 10 ms or less (test/long_chains.stet).
-- Those times are for types with a few fields each. A subtype has its own record of each ancestor and inherited field, so 10,000 subtypes of a type with 100 fields take 80 MiB, and a line of 10,000 that each add a field takes 7.5 GiB, and 0.15 to 0.45 s for a chain.
+- Those times are for types with a few fields each. A subtype has its own record of each ancestor and inherited field, so 10,000 subtypes of a type with 100 fields take 80 MiB, and a line of 10,000 that each add a field takes 7.5 GiB, and 0.15 to 0.45 s for a chain or a `close`.
 - A `Ref` takes 25 bytes of your own memory, while a pointer in the heap is one word.
 - An object has a word for its header, and one for each field or item, or two if that's a weak pointer. One with items also stores its length, and is rounded up by less than a quarter. Each type takes at least a page of 512 words for each size that it uses.
 - A word holds any Int, and counts as 8 bytes in every size, estimate and interval. It's stored in 4 while its value is within about a billion of zero. A page that has held a larger value takes 9 bytes a word until it's freed, and such a value takes up to twice as long to read or write as it would in a plain 64-bit word. The same goes for pointers past the first 8 GiB of `reserved_bytes()`, which test/far.stet checks, and for weak pointers to objects that were made after 2^30 collections.
@@ -145,10 +166,11 @@ test/full_size.stet keeps 2 million walls and 2 million parts, while it makes an
 
 ## What's proved, and what's tested
 **Proved,** of the tuned code, for any sequence of calls that return:
-- Apart from `restore`, no call frees an object that a held one leads to, and only a store changes such an object.
+- Apart from `restore`, no call frees an object that a held one leads to, and only a store changes such an object. For `close`, that goes by the holds that remain.
 - A collection frees all the garbage of the types that it reports, and leaves every other object as it was, word for word. It follows pointers only from reachable objects of those types. `collect_all` takes in every type, and `collect_types` at least those that you name.
+- `close` is accepted exactly when the object is in the heap and held. It takes away just one hold, and frees everything that only that hold kept alive. It takes in at least the object's type and each one that this has a chain to. A refused close changes nothing.
 - No pointer or hold ever leads to a freed object, even from garbage that's left for later.
-- Only `restore` brings a freed object back, whatever takes its place. `has` is false for it, and every load, store, hold and release refuses it. They do the same for a reference from a heap that drew another number.
+- Only `restore` brings a freed object back, whatever takes its place. `has` is false for it, and every load, store, hold, release and close refuses it. They do the same for a reference from a heap that drew another number.
 - No two objects of a heap ever get the same reference, whatever is undone or redone.
 - `restore` gives the types, objects and holds that were saved, and the sizes and records that the estimates go by. It then accepts exactly the references that it did at that time.
 - `allocate` fails with `:negative_length` exactly when the length is negative.
@@ -156,7 +178,7 @@ test/full_size.stet keeps 2 million walls and 2 million parts, while it makes an
 - A load or a store is accepted exactly when its objects are in the heap, the declared types allow it and any index is in range. Each field has a word of its own, or two if it's weak. A store changes just those and records nothing, and a refused one changes nothing. A word keeps any Int, and a load returns it.
 - A weak pointer starts empty. It reads as the object that was last stored in it while the heap has that object, and otherwise as empty, whatever takes its place. No call but a store to it or a `restore` changes what it remembers, and `restore` gives it the reading that it had. Its words aren't among the pointers that keep an object alive, or that a collection follows.
 - `chain` is empty exactly when the types' pointers allow no chain. Otherwise they allow each of its steps, and no chain is shorter.
-- A new object has the type and length that you asked for, is all zeros, and overlaps no other. Holds are counted, and only `hold`, `release` and `restore` change them.
+- A new object has the type and length that you asked for, is all zeros, and overlaps no other. Holds are counted, and only `hold`, `release`, `close` and `restore` change them.
 - A slot for an object with items is the smallest size that fits, and wastes under a quarter.
 - `declare` adds a type for each declaration, or fails and adds none. It fails with `:too_many_types` exactly when it would pass 2^24 types.
 - The estimate of a type's live memory is never more than its size, or than twice the survivors that were last recorded for it.
@@ -172,7 +194,7 @@ test/full_size.stet keeps 2 million walls and 2 million parts, while it makes an
 - A valid declaration is accepted. It gets the parent, fields and items that it names, and a refused batch leaves no names behind.
 - The partitions, their order and the edges between them match the declared types, after each declaration. So it's only tested that a set takes in no more than it has to, and that weak pointers merge nothing.
 - Which field a chain's step names, which chain wins a tie, and that chains agree with the partitions.
-- `plan` shows the estimates and the set that `collect` goes by, and `collect_if_due` takes that set once it's due. A tie goes to the smallest set. What an estimate learns from a trace, and how close it comes, are only tested too.
+- `plan` shows the estimates and the set that `collect` goes by, and `collect_if_due` takes that set once it's due, even after a `close`. A tie goes to the smallest set. What an estimate learns from a trace, and how close it comes, are only tested too.
 - Another heap's reference, an undone one or a huge length is refused without a panic. References to the same object are equal, and a program that copies a heap doesn't compile.
 - Which failure a refused call gives, the counts in a `Collection`, the heap's sizes, and that freed memory is reused, lowest first and without a long search.
 - Every answer, size and refusal is the same as that of a plain heap of 64-bit words (tests/plain.tests).

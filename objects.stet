@@ -48,7 +48,7 @@ Misuse is Shown {
 }
 
 // Returns an object whose numbers are 0 and whose pointers are empty. It never starts a collection,
-// so after `:out_of_memory` it may be worth collecting and trying again.
+// so after `:out_of_memory` it may be worth calling `close` or `collect_all`, and trying again.
 pub inline fn ObjectHeap.allocate(edit self, id: TypeId, length: Int = 0) -> Ref fails Misuse {
   require Int(id) < @regions.size
   spec has_no_items = length > 0 and (old @types).layouts.get(Int(id))?.items == :absent
