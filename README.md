@@ -165,37 +165,38 @@ test/full_size.stet keeps 2 million walls and 2 million parts, while it makes an
 - Freed pages are reused by any type, and finding some takes about as long however scattered they are. They aren't returned to the system.
 
 ## What's proved, and what's tested
-**Proved,** of the tuned code, for any sequence of calls that return:
+**Proved,** for any sequence of calls that return:
 - Apart from `restore`, no call frees an object that a held one leads to, and only a store changes such an object. For `close`, that goes by the holds that remain.
-- A collection frees all the garbage of the types that it reports, and leaves every other object as it was, word for word. It follows pointers only from reachable objects of those types. `collect_all` takes in every type, and `collect_types` at least those that you name.
-- `close` is accepted exactly when the object is in the heap and held. It takes away just one hold, and frees everything that only that hold kept alive. It takes in at least the object's type and each one that this has a chain to. A refused close changes nothing.
+- A collection frees all the garbage of the types that it reports, and leaves every other object as it was, word for word. It follows pointers only from reachable objects of those types. `collect_all` collects every type, and `collect_types` at least those that you name.
+- `close` is accepted exactly when the object is in the heap and held. It takes away just one hold, and frees everything that only that hold kept alive. It collects at least the object's type and every type that this could lead to. A refused close changes nothing.
 - No pointer or hold ever leads to a freed object, even from garbage that's left for later.
-- Only `restore` brings a freed object back, whatever takes its place. `has` is false for it, and every load, store, hold, release and close refuses it. They do the same for a reference from a heap that drew another number.
+- Only `restore` brings a freed object back, whatever takes its place. `has` is false for it, and every load, store, hold, release and close refuses it. They do the same for a reference from a heap that drew a different random number.
 - No two objects of a heap ever get the same reference, whatever is undone or redone.
 - `restore` gives the types, objects and holds that were saved, and the sizes and records that the estimates go by. It then accepts exactly the references that it did at that time.
 - `allocate` fails with `:negative_length` exactly when the length is negative.
-- No call makes a heap grow past its limit. `allocate` fails with `:out_of_memory` only if the size that it would have reached is above the limit, and a refusal changes nothing.
+- No call makes a heap's pages grow past its limit, counting 8 bytes a word, and a refused `allocate` changes nothing. It's only tested that an object that fits under the limit is accepted.
 - A load or a store is accepted exactly when its objects are in the heap, the declared types allow it and any index is in range. Each field has a word of its own, or two if it's weak. A store changes just those and records nothing, and a refused one changes nothing. A word keeps any Int, and a load returns it.
 - A weak pointer starts empty. It reads as the object that was last stored in it while the heap has that object, and otherwise as empty, whatever takes its place. No call but a store to it or a `restore` changes what it remembers, and `restore` gives it the reading that it had. Its words aren't among the pointers that keep an object alive, or that a collection follows.
 - `chain` is empty exactly when the types' pointers allow no chain. Otherwise they allow each of its steps, and no chain is shorter.
 - A new object has the type and length that you asked for, is all zeros, and overlaps no other. Holds are counted, and only `hold`, `release`, `close` and `restore` change them.
-- A slot for an object with items is the smallest size that fits, and wastes under a quarter.
+- An object with items gets the smallest of the heap's slot sizes that it fits, which adds less than a quarter to its size.
 - `declare` adds a type for each declaration, or fails and adds none. It fails with `:too_many_types` exactly when it would pass 2^24 types.
 - The estimate of a type's live memory is never more than its size, or than twice the survivors that were last recorded for it.
 
 **Checked on every call, by a check that's proved.** A failed check would panic before anything is freed or overwritten, and it's only tested that one never does.
 - Every set that's collected, by any of the calls, includes each type whose declared fields or items could point into it. Those are the same declared types that a store is proved to go by.
-- No other set that's closed under the partitions' edges has a better estimated gain than the one that `collect` takes. The flow that found the set is its evidence.
+- Among the sets of partitions that no other partition points into, `collect` takes one with the best estimated gain. Working out each partition's gain, and which partitions point into which, is only tested.
 - The pages that are found for reuse are free.
 
-**Where the proofs stop.** They don't show that a call ends, or, apart from `has`, that it doesn't panic. They begin at each type's layout, and not at the names in its `Declaration`. The claims are below `ObjectHeap` and at the top of its methods, and specs/, core/snapshot.stet and core/specs/chains.stet define their terms.
+**Where the proofs stop.** They don't show that a call ends, or, apart from `has`, that it doesn't panic. They start from the options and types that a heap has recorded, and not from the `Options` and `Declaration`s that you gave it. The claims are below `ObjectHeap` and at the top of its methods, and specs/, core/snapshot.stet and core/specs/chains.stet define their terms.
 
 **Only tested,** mostly by comparing random programs of up to 10,000 objects with a slow model:
-- A valid declaration is accepted. It gets the parent, fields and items that it names, and a refused batch leaves no names behind.
-- The partitions, their order and the edges between them match the declared types, after each declaration. So it's only tested that a set takes in no more than it has to, and that weak pointers merge nothing.
+- A new heap gets the limit and the other options that you give it.
+- A valid declaration is accepted, and gets the parent, fields and items that it names. Looking up a name gives the right type or field, and a refused batch leaves no names behind.
+- After each declaration, the partitions, their order and which of them point into which all match the declared types. So it's only tested that a set takes in no more than it has to, and that weak pointers merge nothing.
 - Which field a chain's step names, which chain wins a tie, and that chains agree with the partitions.
 - `plan` shows the estimates and the set that `collect` goes by, and `collect_if_due` takes that set once it's due, even after a `close`. A tie goes to the smallest set. What an estimate learns from a trace, and how close it comes, are only tested too.
-- Another heap's reference, an undone one or a huge length is refused without a panic. References to the same object are equal, and a program that copies a heap doesn't compile.
+- Another heap's reference or an undone one is refused without a panic. So is a huge length, but only if a limit rules it out. References to the same object are equal, and a program that copies a heap doesn't compile.
 - Which failure a refused call gives, the counts in a `Collection`, the heap's sizes, and that freed memory is reused, lowest first and without a long search.
 - Every answer, size and refusal is the same as that of a plain heap of 64-bit words (tests/plain.tests).
 
