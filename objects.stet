@@ -30,6 +30,7 @@ pub type Misuse =
   | not_held
   | out_of_memory
   | negative_length
+  | no_such_type
 
 Misuse is Shown {
   fn text(self) -> Text {
@@ -43,6 +44,7 @@ Misuse is Shown {
       :not_held => "the object isn't held"
       :out_of_memory => "the object would take the heap past its limit_bytes"
       :negative_length => "an object's length can't be negative"
+      :no_such_type => "the type's declaration has been undone"
     }
   }
 }
