@@ -1,0 +1,106 @@
+// Keeps every type and field that a heap ever gave out, through random undos and redos. The names
+// are used again, and the test tells declarations apart by the order in which they were made.
+import partitions {
+  Declaration, Misuse, NumberField, ObjectHeap, PointerField, Ref, SavedHeap, TypeId,
+  WeakPointerField,
+}
+import random
+import ./model
+
+type Field = number(NumberField) | pointer(PointerField) | weak_pointer(WeakPointerField)
+
+// The fields are those that the type adds.
+data Kept { name: Text, id: TypeId, fields: List<Field>, object: Ref }
+
+// The declarations that are in force, and where each is among those that were ever made.
+data State { types: List<Declaration> = [], serials: List<Int> = [] }
+
+type History { heap: ObjectHeap, state: State = State {}, kept: List<Kept> = [] }
+
+fn History.declare(edit self, batch: [Declaration]) {
+  @heap.declare(batch)
+  for declaration in batch {
+    id = @heap.type_named(declaration.name)
+    fields = declaration.fields.map(((name, content)) => match content {
+      :number => Field.number(@heap.number_field(id, name))
+      :pointer(_) => Field.pointer(@heap.pointer_field(id, name))
+      :weak_pointer(_) => Field.weak_pointer(@heap.weak_pointer_field(id, name))
+    })
+
+    @state.types.push(declaration)
+    @state.serials.push(@kept.size)
+    @kept.push(Kept { name: declaration.name, id, fields, object: @heap.allocate(id) })
+  }
+}
+
+fn refusal(call: fn() fails Misuse) -> Misuse? {
+  call() catch problem { return problem }
+  none
+}
+
+fn expect_refusal(edit heap: ObjectHeap, object: Ref, field: Field, expected: Misuse?) {
+  expect expected == refusal(() => match field {
+    :number(id) => _ = heap.number(object, id)
+    :pointer(id) => _ = heap.pointer(object, id)
+    :weak_pointer(id) => _ = heap.weak_pointer(object, id)
+  })
+
+  expect expected == refusal(() => match field {
+    :number(id) => heap.set_number(object, id, 1)
+    :pointer(id) => heap.set_pointer(object, id, none)
+    :weak_pointer(id) => heap.set_weak_pointer(object, id, none)
+  })
+}
+
+fn History.expect_in_force(edit self, kept: Kept) {
+  expect @heap.type_named(kept.name) == kept.id and @heap.name_of(kept.id) == kept.name
+  expect @heap.object_count(kept.id) == 1 and kept.object.type_id() == kept.id
+  expect @heap.partitions().flatten().has(kept.id)
+  for actual, serial in @state.serials {
+    has_fields = model.is_a(@state.types, actual, model.index_of(kept.name))
+    expected: Misuse? = if has_fields { none } else { :no_such_field }
+    for field in kept.fields {
+      expect_refusal(edit @heap, @kept[serial].object, field, expected)
+    }
+  }
+}
+
+fn History.expect_undone(edit self, kept: Kept) {
+  for other in @kept {
+    for field in kept.fields {
+      expect_refusal(edit @heap, other.object, field, :no_such_field)
+    }
+
+    expect refusal(() => { _ = @heap.chain(kept.id, other.id) }) == :no_such_type
+    expect refusal(() => { _ = @heap.chain(other.id, kept.id) }) == :no_such_type
+    expect refusal(() => { @heap.collect_types([other.id, kept.id]) }) == :no_such_type
+  }
+
+  for length in -1..=1 { expect @heap.allocate(kept.id, length) fails :no_such_type }
+  expect refusal(() => { _ = @heap.name_of(kept.id) }) == :no_such_type
+  expect refusal(() => { _ = @heap.object_count(kept.id) }) == :no_such_type
+}
+
+test "a type or a field works exactly while its own declaration is in force" (seed: u32) {
+  var rng = random.new(seed), history = History { heap: ObjectHeap.new() }
+  var states: List<(SavedHeap, State)> = [(history.heap.save(), history.state)]
+  for _ in 0..30 {
+    match rng.below(3) {
+      0 => history.declare(model.more_declarations(edit rng, history.state.types, rng.below(3)))
+      1 => states.push((history.heap.save(), history.state))
+      else => {
+        (saved, state) = states[rng.below(states.size)]
+        history.heap.restore(saved)
+        history.state = state
+      }
+    }
+
+    for serial, kept in copy history.kept {
+      if history.state.serials.has(serial) {
+        history.expect_in_force(kept)
+      } else {
+        history.expect_undone(kept)
+      }
+    }
+  }
+}
