@@ -22,7 +22,7 @@ import ./core/words { Stamp }
 pub type Content = schema.Content
 pub type Declaration = schema.Declaration
 pub type SchemaError = schema.SchemaError
-pub type TypeId = schema.TypeId
+pub type TypeId = schema.TypeIndex
 pub type PointerField = schema.PointerField
 pub type NumberField = schema.NumberField
 pub type WeakPointerField = schema.WeakPointerField

@@ -4,7 +4,9 @@
 // The types are ranked so that each is followed by all of its subtypes, and a subtype test is then
 // one comparison. It mustn't branch on which subtype it meets. That's known only once the pointer
 // has been fetched, and a wrong guess would discard all the fetches that were started after it.
-import ./schema { Layout, NumberField, PointerField, PointerSlot, Schema, TypeId, WeakPointerField }
+import ./schema {
+  Layout, NumberField, PointerField, PointerSlot, Schema, TypeIndex, WeakPointerField,
+}
 
 // The ranks of a type and its subtypes.
 pub data Family { first: u32, size: u32 }
@@ -192,10 +194,10 @@ fn families_of(types: Schema) -> List<Family> {
   families
 }
 
-pub fn Access.family(self, id: TypeId) -> Family { @families[Int(id)] }
+pub fn Access.family(self, id: TypeIndex) -> Family { @families[Int(id)] }
 
 // A reference may have a type that isn't declared here. That gets `no_shape`, without a branch.
-pub inline fn Access.shape(self, id: TypeId) -> read Shape {
+pub inline fn Access.shape(self, id: TypeIndex) -> read Shape {
   @shapes[min(Int(id), @shapes.size - 1)]
 }
 

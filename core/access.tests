@@ -2,7 +2,7 @@ import random
 import ../tests/model
 import ./schema { Declaration }
 
-fn is_a(types: Schema, actual: TypeId, declared: TypeId) -> Bool {
+fn is_a(types: Schema, actual: TypeIndex, declared: TypeIndex) -> Bool {
   access = Access.new(types)
   access.family(declared).has(access.family(actual).first)
 }

@@ -5,22 +5,22 @@
 
 part specs/chains, proofs/chains
 
-import ./schema { PointerSlot, Schema, TypeId, is_in }
+import ./schema { PointerSlot, Schema, TypeIndex, is_in }
 
 pub type Via = field(Text) | items
 
 // An object of exactly the type `from` can point at one of exactly the type `to`.
-pub data Step { from: TypeId, via: Via, to: TypeId }
+pub data Step { from: TypeIndex, via: Via, to: TypeIndex }
 
 // The last step of the best chain to a type, and that chain's length. It has no slot for the items.
-data Arrival { from: TypeId, slot: PointerSlot?, steps: Size }
+data Arrival { from: TypeIndex, slot: PointerSlot?, steps: Size }
 
 // Both lists have an entry for each type. A type's subtypes are reached along with it, so no family
 // is visited twice, however many pointers lead to it.
-type Search { start: TypeId, subtypes: List<List<Int>>, arrivals: List<Arrival?> }
+type Search { start: TypeIndex, subtypes: List<List<Int>>, arrivals: List<Arrival?> }
 
 // This is empty if there's no chain. From a type to itself, it's the shortest loop.
-pub fn shortest(types: Schema, from: TypeId, to: TypeId) -> List<Step> {
+pub fn shortest(types: Schema, from: TypeIndex, to: TypeIndex) -> List<Step> {
   proved require schema.has_lineages(types.layouts)
   claim is_shortest(types, result, from, to)
 
@@ -51,13 +51,13 @@ pub fn shortest(types: Schema, from: TypeId, to: TypeId) -> List<Step> {
 }
 
 // This type, and each one that it has a chain to.
-pub fn within_reach(types: Schema, from: TypeId) -> List<TypeId> {
+pub fn within_reach(types: Schema, from: TypeIndex) -> List<TypeIndex> {
   require Int(from) < types.layouts.size
   proved require schema.has_lineages(types.layouts)
   claim covers_reach(types, result, from) and types.has_no_way_out(result)
 
   search = Search.from(types, from)
-  prove every to: TypeId {
+  prove every to: TypeIndex {
     every chain: List<Step> {
       if is_chain(types, chain, from, to) { search.steps_to(Int(to)) > 0 }
     }
@@ -65,19 +65,19 @@ pub fn within_reach(types: Schema, from: TypeId) -> List<TypeId> {
     chain_is_no_shorter(search, types, chain, to, chain.size - 1)
   }
 
-  var reached = List<TypeId>()
+  var reached = List<TypeIndex>()
   for id, arrival in search.arrivals {
     invariant every other: Int {
       is_in(reached, other) == (other < id and (other == Int(from) or search.steps_to(other) > 0))
     }
 
-    if id == Int(from) or arrival is not none { reached.push(TypeId(id)) }
+    if id == Int(from) or arrival is not none { reached.push(TypeIndex(id)) }
   }
 
   reached
 }
 
-fn Search.from(types: Schema, start: TypeId) -> Search {
+fn Search.from(types: Schema, start: TypeIndex) -> Search {
   proved require schema.has_lineages(types.layouts)
   claim result.start == start and result.is_sound(types) and result.is_complete(types)
 
@@ -87,7 +87,7 @@ fn Search.from(types: Schema, start: TypeId) -> Search {
     arrivals: List.filled(types.layouts.size, none),
   }
 
-  var latest: List<TypeId> = [start], steps: Size = 0
+  var latest: List<TypeIndex> = [start], steps: Size = 0
   while not latest.is_empty() {
     invariant every id in latest { search.is_at(id, steps) }
     invariant every id: Int { search.steps_to(id) <= steps }
@@ -101,7 +101,7 @@ fn Search.from(types: Schema, start: TypeId) -> Search {
 
     steps += 1
     spec before = search
-    var next = List<TypeId>()
+    var next = List<TypeIndex>()
     for done, id in latest {
       invariant search.is_sound(types) and search.has_found(before, next, steps)
       invariant every index in 0..done { search.has_followed(types, Int(latest[index]), steps) }
@@ -116,13 +116,18 @@ fn Search.from(types: Schema, start: TypeId) -> Search {
 }
 
 // Returns the types that this one is the first to reach, in the order that settles ties.
-fn Search.follow_pointers(edit self, types: Schema, from: TypeId, steps: Size) -> List<TypeId> {
+fn Search.follow_pointers(
+  edit self,
+  types: Schema,
+  from: TypeIndex,
+  steps: Size,
+) -> List<TypeIndex> {
   proved require @is_sound(types) and @is_at(from, steps - 1)
   claim @is_sound(types) and @has_found(old self, result, steps)
   claim every to: Int { @steps_to(to) > 0 or not types.can_point(Int(from), to) }
 
   layout = types.layout(from)
-  var found = List<TypeId>()
+  var found = List<TypeIndex>()
   for done, slot in layout.pointers {
     invariant every index in 0..done {
       every to: Int {
@@ -142,7 +147,7 @@ fn Search.follow_pointers(edit self, types: Schema, from: TypeId, steps: Size) -
   found
 }
 
-inline fn Search.has_family(self, types: ProofOnly<Schema>, declared: TypeId) -> Bool {
+inline fn Search.has_family(self, types: ProofOnly<Schema>, declared: TypeIndex) -> Bool {
   proved require @is_sound(types)
   claim every to: Int {
     if result and types.is_a(to, Int(declared)) { @steps_to(to) > 0 }
@@ -157,9 +162,9 @@ inline fn Search.has_family(self, types: ProofOnly<Schema>, declared: TypeId) ->
 fn Search.reach_family(
   edit self,
   types: ProofOnly<Schema>,
-  declared: TypeId,
+  declared: TypeIndex,
   arrival: Arrival,
-) -> List<TypeId> {
+) -> List<TypeIndex> {
   require Int(declared) < @arrivals.size
   proved require @is_sound(types) and @is_at(arrival.from, arrival.steps - 1)
   proved require every to: Int {
@@ -171,7 +176,7 @@ fn Search.reach_family(
     family_is_reached(self, types, Int(declared), to)
   }
 
-  var found = List<TypeId>(), pending: List<Int> = [Int(declared)]
+  var found = List<TypeIndex>(), pending: List<Int> = [Int(declared)]
   while pending.pop() is some(id) {
     invariant @has_sound_arrivals(types) and @has_found(old self, found, arrival.steps)
     invariant every each in pending { types.is_a(each, Int(declared)) }
@@ -182,7 +187,7 @@ fn Search.reach_family(
 
     if @arrivals[id] is not none { continue }
     @arrivals[id] = arrival
-    found.push(TypeId(id))
+    found.push(TypeIndex(id))
     pending.extend(@subtypes[id])
   }
 

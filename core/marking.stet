@@ -8,7 +8,7 @@ part specs/marking, proofs/marking
 import ./access { Access }
 import ./region { Region }
 import ./roots { Roots }
-import ./schema { Layout, Schema, TypeId, is_in }
+import ./schema { Layout, Schema, TypeIndex, is_in }
 import ./selection { Selection }
 import ./snapshot { Snapshot }
 import ./space { Pool, Space, null, type_in }
@@ -55,7 +55,7 @@ pub fn Marker.new(
 
 fn add_route(
   edit offsets: List<u32>,
-  id: TypeId,
+  id: TypeIndex,
   types: Schema,
   rules: Access,
   collected: Selection,

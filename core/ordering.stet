@@ -5,11 +5,11 @@
 // make the graph quadratic. So a type that's extended gets a second node, its junction, which leads
 // to the type and its subtypes. A junction that isn't on a cycle becomes a partition with no types.
 import graph { Graph }
-import ./schema { Schema, TypeId, is_in }
+import ./schema { Schema, TypeIndex, is_in }
 
 pub type Ordering {
   // Each partition's types, in the order of their declarations.
-  pub readonly members: List<List<TypeId>>,
+  pub readonly members: List<List<TypeIndex>>,
   // Each partition has an edge to the other partitions that it can point into directly.
   pub readonly targets: Graph,
   // These are the same edges, reversed.
@@ -30,7 +30,7 @@ pub fn Ordering.new(schema: Schema) -> Ordering {
 
   // A component is numbered after those that it leads to, which is the reverse of our order.
   partition_of_node = components.labels.map(label => Size(components.count - 1 - label))
-  var members = List.filled(components.count, List<TypeId>())
+  var members = List.filled(components.count, List<TypeIndex>())
   for node in 0..schema.layouts.size {
     invariant every id in 0..node {
       partition_of_node.get(id) is some(partition)
@@ -38,7 +38,7 @@ pub fn Ordering.new(schema: Schema) -> Ordering {
         and is_in(members[partition], id)
     }
 
-    members[partition_of_node[node]].push(TypeId(node))
+    members[partition_of_node[node]].push(TypeIndex(node))
   }
 
   var targets = Graph.new(), last_source = List.filled(components.count, -1)
@@ -92,33 +92,33 @@ fn type_graph(schema: Schema) -> Graph {
   nodes
 }
 
-pub fn Ordering.partition_of(self, id: TypeId) -> Size { @partition_of_type[Int(id)] }
+pub fn Ordering.partition_of(self, id: TypeIndex) -> Size { @partition_of_type[Int(id)] }
 
 spec fn Ordering.is_flagged(self, flags: [Bool], id: Int) -> Bool {
   @partition_of_type.get(id) is some(partition) and flags.get(partition) == true
 }
 
 // Flags these types' partitions, and every partition that could lead into one of them.
-pub fn Ordering.with_sources(self, types: [TypeId]) -> List<Bool> {
+pub fn Ordering.with_sources(self, types: [TypeIndex]) -> List<Bool> {
   claim every id in types { @is_flagged(result, Int(id)) }
 
   // allow(slow-guard): testing the starts costs less than the search does.
   @sources.reached(types.map(id => Int(@partition_of(id))))
 }
 
-pub spec fn Ordering.are_types_of(self, types: [TypeId], flags: [Bool]) -> Bool {
-  every id: TypeId {
+pub spec fn Ordering.are_types_of(self, types: [TypeIndex], flags: [Bool]) -> Bool {
+  every id: TypeIndex {
     types.has(id)
       == any partition, members in @members { flags.get(partition) == true and members.has(id) }
   }
 }
 
 // The types of the flagged partitions, in order.
-pub fn Ordering.types_in(self, is_chosen: [Bool]) -> List<TypeId> {
+pub fn Ordering.types_in(self, is_chosen: [Bool]) -> List<TypeIndex> {
   claim every id in 0..@type_count() { is_in(result, id) or not @is_flagged(is_chosen, id) }
   claim @are_types_of(result, is_chosen)
 
-  var types = List<TypeId>()
+  var types = List<TypeIndex>()
   for partition, members in @members {
     if is_chosen[partition] { types.extend(members) }
   }

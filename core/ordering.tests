@@ -7,13 +7,13 @@ fn expect_agreement(schema: Schema, types: [Declaration]) {
   leads = model.leads_to(types)
   expect ordering.members.sum(members => members.size) == types.size
   for b in 0..types.size {
-    to = ordering.partition_of(TypeId(b))
-    is_source = ordering.with_sources([TypeId(b)])
+    to = ordering.partition_of(TypeIndex(b))
+    is_source = ordering.with_sources([TypeIndex(b)])
     is_target = ordering.targets.reached([to])
-    expect ordering.members[to].has(TypeId(b))
+    expect ordering.members[to].has(TypeIndex(b))
 
     for a in 0..types.size {
-      from = ordering.partition_of(TypeId(a))
+      from = ordering.partition_of(TypeIndex(a))
       expect (from == to) == (leads[a][b] and leads[b][a])
       expect is_source[from] == leads[a][b] and is_target[from] == leads[b][a]
       if leads[a][b] { expect from <= to }

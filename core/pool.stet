@@ -8,7 +8,7 @@ pub data Span { address: Size, object_count: Size = 0 }
 // Slots of one type and size. Allocation goes through the spans in order, a run of free slots at a
 // time.
 pub type Pool {
-  pub readonly id: TypeId,
+  pub readonly id: TypeIndex,
   pub readonly slot_words: Size,
   pub readonly object_count: Size = 0,
   span_pages: Size,
@@ -23,7 +23,7 @@ pub type Pool {
   claim 0 < @slot_words <= @span_pages * page_words
   claim @span_pages == pages_for(@slot_words)
 
-pub fn Pool.new(id: TypeId, slot_words: Size) -> Pool {
+pub fn Pool.new(id: TypeIndex, slot_words: Size) -> Pool {
   require slot_words > 0
   claim result.slot_words == slot_words and result.id == id
   claim result.spans.is_empty() and (result.cursor, result.run_end, result.slots_end) == (0, 0, 0)

@@ -4,11 +4,11 @@
 part specs/region
 
 import ./forecast { Forecast }
-import ./schema { Layout, TypeId }
+import ./schema { Layout, TypeIndex }
 import ./space { Pool, Space }
 
 pub type Region {
-  pub readonly id: TypeId,
+  pub readonly id: TypeIndex,
   // A type with items has a pool for each size class up to its largest, and any other has just one.
   pub readonly pools: List<Pool>,
   // The size of all its objects' slots, whether those objects are live or not.
@@ -22,7 +22,7 @@ pub type Region {
     every i in 0..j { @pools[i].slot_words != @pools[j].slot_words }
   }
 
-pub fn Region.new(id: TypeId, layout: Layout) -> Region {
+pub fn Region.new(id: TypeIndex, layout: Layout) -> Region {
   proved require Int(id) < schema.max_types
   claim result.id == id and result.suits(layout) and result.hold_count == 0
   claim every memory: Space {

@@ -12,7 +12,7 @@ pub const max_types = 1 << type_bits
 
 // These number a heap's types and fields in the order of their declarations. A number from another
 // heap can name the wrong field or panic, but it can't get a pointer past the declared types.
-pub type TypeId = distinct u32
+pub type TypeIndex = distinct u32
 pub type PointerField = distinct u32
 pub type NumberField = distinct u32
 pub type WeakPointerField = distinct u32
@@ -60,17 +60,17 @@ SchemaError is Shown {
 
 pub const weak_words = 2
 
-pub type Items = absent | numbers | pointers(TypeId) | weak_pointers(TypeId)
+pub type Items = absent | numbers | pointers(TypeIndex) | weak_pointers(TypeIndex)
 type Field = number(NumberField) | pointer(PointerField) | weak_pointer(WeakPointerField)
 
 // An offset counts words from the object's header.
-pub data PointerSlot { owner: TypeId, offset: u32, target: TypeId }
-pub data NumberSlot { owner: TypeId, offset: u32 }
+pub data PointerSlot { owner: TypeIndex, offset: u32, target: TypeIndex }
+pub data NumberSlot { owner: TypeIndex, offset: u32 }
 
 pub type Layout {
   pub readonly name: Text,
   // The type's ancestors, from the most distant, and then the type itself.
-  pub readonly lineage: List<TypeId> = [],
+  pub readonly lineage: List<TypeIndex> = [],
   // The size of the header and the fields, which is also the offset of the items' count.
   pub readonly fixed_words: u32 = 1,
   // The weak ones aren't here, so the partitions and the trace never see them.
@@ -84,7 +84,7 @@ pub type Schema {
   pub readonly pointer_fields: List<PointerSlot> = [],
   pub readonly number_fields: List<NumberSlot> = [],
   pub readonly weak_fields: List<PointerSlot> = [],
-  ids: Map<Text, TypeId> = Map(),
+  ids: Map<Text, TypeIndex> = Map(),
 }
 
 pub fn Schema.new() -> Schema { Schema {} }
@@ -122,7 +122,7 @@ fn Schema.add_types(edit self, declarations: [Declaration]) fails SchemaError {
   // The names go in first, since a field may point at a type that comes later.
   for declaration in declarations {
     if @ids.has(declaration.name) { fail :duplicate_type(declaration.name) }
-    id = TypeId(@ids.size)
+    id = TypeIndex(@ids.size)
     @ids[declaration.name] = id
   }
 
@@ -139,7 +139,7 @@ fn Schema.add_layout(edit self, declaration: Declaration) fails SchemaError {
   claim if succeeds { @is_sound() }
   claim if succeeds { @layouts.size == old @layouts.size + 1 }
 
-  owner = TypeId(@layouts.size)
+  owner = TypeIndex(@layouts.size)
   var layout = Layout { name: declaration.name }
   if declaration.parent is some(parent_name) {
     parent = @type_named(parent_name)
@@ -192,30 +192,30 @@ fn Schema.add_layout(edit self, declaration: Declaration) fails SchemaError {
   @layouts.push(layout)
 }
 
-pub fn Schema.type_named(self, name: Str) -> TypeId fails SchemaError {
+pub fn Schema.type_named(self, name: Str) -> TypeIndex fails SchemaError {
   @ids.get(name) else fail :unknown_type(name)
 }
 
-pub fn Schema.pointer_field(self, owner: TypeId, name: Str) -> PointerField fails SchemaError {
+pub fn Schema.pointer_field(self, owner: TypeIndex, name: Str) -> PointerField fails SchemaError {
   layout = @layout(owner)
   if layout.fields.get(name) is some(:pointer(field)) { return field }
   fail :no_pointer_field("{layout.name}.{name}")
 }
 
-pub fn Schema.number_field(self, owner: TypeId, name: Str) -> NumberField fails SchemaError {
+pub fn Schema.number_field(self, owner: TypeIndex, name: Str) -> NumberField fails SchemaError {
   layout = @layout(owner)
   if layout.fields.get(name) is some(:number(field)) { return field }
   fail :no_number_field("{layout.name}.{name}")
 }
 
-pub fn Schema.weak_pointer_field(self, owner: TypeId, name: Str) -> WeakPointerField
+pub fn Schema.weak_pointer_field(self, owner: TypeIndex, name: Str) -> WeakPointerField
     fails SchemaError {
   layout = @layout(owner)
   if layout.fields.get(name) is some(:weak_pointer(field)) { return field }
   fail :no_weak_pointer_field("{layout.name}.{name}")
 }
 
-pub fn Schema.layout(self, id: TypeId) -> read Layout { @layouts[Int(id)] }
+pub fn Schema.layout(self, id: TypeIndex) -> read Layout { @layouts[Int(id)] }
 
 // For each type, those that extend it directly.
 pub fn Schema.subtypes(self) -> List<List<Int>> {

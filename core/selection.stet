@@ -1,10 +1,10 @@
 // The types that a collection takes in. It's the last check of a set, however that was chosen, so
 // it goes by the declared fields and the ranks that a store tests, and knows nothing of partitions.
 import ./access { Access, Family }
-import ./schema { Schema, TypeId, is_in }
+import ./schema { Schema, TypeIndex, is_in }
 
 pub type Selection {
-  pub readonly ids: List<TypeId>,
+  pub readonly ids: List<TypeIndex>,
   // There's one for each type.
   is_selected: List<Bool>,
   // This counts the selected types below each rank.
@@ -14,7 +14,7 @@ pub type Selection {
   // A type that was unmarked twice would forget how many objects it had.
   claim every index, id in @ids { not is_in(@ids[..index], Int(id)) }
 
-pub spec fn has_rank_in(ids: [TypeId], families: [Family], from: Int, to: Int) -> Bool {
+pub spec fn has_rank_in(ids: [TypeIndex], families: [Family], from: Int, to: Int) -> Bool {
   any id, family in families { is_in(ids, id) and from <= family.first < to }
 }
 
@@ -26,7 +26,7 @@ pub spec fn Selection.follows(self, rules: Access) -> Bool {
   }
 }
 
-pub fn Selection.new(rules: Access, take ids: List<TypeId>) -> Selection {
+pub fn Selection.new(rules: Access, take ids: List<TypeIndex>) -> Selection {
   claim result.ids == ids and result.follows(rules)
 
   var is_selected = List.filled(rules.families.size, false)
@@ -68,13 +68,13 @@ pub fn Selection.is_closed(self, types: Schema, rules: Access) -> Bool {
   claim result == types.is_closed(@ids)
 
   for id in 0..types.layouts.size {
-    if not @is_selected[id] and @is_target_of(TypeId(id), types, rules) { return false }
+    if not @is_selected[id] and @is_target_of(TypeIndex(id), types, rules) { return false }
   }
 
   true
 }
 
-fn Selection.is_target_of(self, id: TypeId, types: Schema, rules: Access) -> Bool {
+fn Selection.is_target_of(self, id: TypeIndex, types: Schema, rules: Access) -> Bool {
   proved require rules.follows(types) and @follows(rules)
   claim result == types.can_point_into(Int(id), @ids)
 

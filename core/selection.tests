@@ -14,6 +14,7 @@ test "a set is closed exactly when the declarations let nothing else point into 
       not inside.has(from) and inside.any(to => model.can_point(declarations, from, to))
     })
 
-    expect Selection.new(rules, inside.map(id => TypeId(id))).is_closed(types, rules) == not is_open
+    expect Selection.new(rules, inside.map(id => TypeIndex(id))).is_closed(types, rules)
+      == not is_open
   }
 }

@@ -4,7 +4,7 @@
 part proofs/snapshot
 
 import ./roots { Roots }
-import ./schema { Schema, TypeId }
+import ./schema { Schema, TypeIndex }
 import ./space { Space, null }
 
 pub spec data Snapshot { types: Schema, memory: Space, roots: Roots }
@@ -37,7 +37,7 @@ pub spec fn Snapshot.is_blank(self, address: Int) -> Bool {
 }
 
 // The declared type of the word at `at`, if that's one of this object's ordinary pointers.
-pub spec fn Snapshot.declared(self, address: Int, at: Int) -> TypeId? {
+pub spec fn Snapshot.declared(self, address: Int, at: Int) -> TypeIndex? {
   layout = try @types.layouts.get(@memory.type_at(address))
   is_inside = @memory.is_object(address) and address < at < @end(address)
   if is_inside { layout.target_at(at - address) } else { none }
@@ -65,7 +65,7 @@ pub spec fn Snapshot.is_sound_object(self, address: Int) -> Bool {
     }
 }
 
-pub spec fn Snapshot.allows(self, declared: TypeId, target: Int) -> Bool {
+pub spec fn Snapshot.allows(self, declared: TypeIndex, target: Int) -> Bool {
   target == null
     or (@memory.is_object(target) and @types.is_a(@memory.type_at(target), Int(declared)))
 }

@@ -13,7 +13,7 @@ part pool, specs/space, proofs/slots
 
 import ./bitmap { Bitmap, all_are_set, none_are_set }
 import ./free_pages { FreePages }
-import ./schema { TypeId, max_types, type_bits }
+import ./schema { TypeIndex, max_types, type_bits }
 import ./words { Stamp, Word, Words, page_words, stamp_count }
 
 pub type Tag = distinct u32
@@ -25,7 +25,7 @@ pub const max_collections = era_count * stamp_count - 1
 
 const free_tag = Tag(u32.max_value())
 
-pub inline fn type_in(tag: Tag) -> TypeId { TypeId(u32(tag) & ((1 << type_bits) - 1)) }
+pub inline fn type_in(tag: Tag) -> TypeIndex { TypeIndex(u32(tag) & ((1 << type_bits) - 1)) }
 
 // How many collections there had been when an object was made. No two objects ever have the same
 // address and birth, whatever their types.
@@ -106,7 +106,7 @@ pub fn Space.count_collection(edit self, counted: Size = 0) -> Bool {
 }
 
 // The tag that a new object of this type gets.
-pub inline fn Space.tag_for(self, id: TypeId) -> Tag {
+pub inline fn Space.tag_for(self, id: TypeIndex) -> Tag {
   claim if Int(id) < max_types {
     type_in(result) == id and birth_of(@stamp, result) == @collection_count
   }

@@ -16,7 +16,7 @@ test "a size's class is the smallest that fits, and wastes under a quarter" {
 
 test "slots are zeroed, and never overlap what survived" (seed: u32) {
   var rng = random.new(seed), space = space_for_one_type(), objects = List<(Int, Size)>()
-  var pools = [1, 3, 64, 200, 512, 700, 1536].map(words => Pool.new(TypeId(0), words))
+  var pools = [1, 3, 64, 200, 512, 700, 1536].map(words => Pool.new(TypeIndex(0), words))
   for _ in 0..8 {
     for _ in 0..rng.below(60) {
       index = rng.below(pools.size)
@@ -52,7 +52,7 @@ test "slots are zeroed, and never overlap what survived" (seed: u32) {
 }
 
 test "the gaps between survivors are filled before the space grows" {
-  var space = space_for_one_type(), pool = Pool.new(TypeId(0), 4)
+  var space = space_for_one_type(), pool = Pool.new(TypeIndex(0), 4)
   addresses = List.filled_by(256, _ => pool.allocate(edit space))
   pool.unmark(edit space)
   for address in addresses {
@@ -67,8 +67,8 @@ test "the gaps between survivors are filled before the space grows" {
 
 test "freed pages join up for a larger slot, which skips a gap that's too short" {
   var space = space_for_one_type()
-  var small = Pool.new(TypeId(0), page_words)
-  var large = Pool.new(TypeId(0), 3 * page_words)
+  var small = Pool.new(TypeIndex(0), page_words)
+  var large = Pool.new(TypeIndex(0), 3 * page_words)
   for _ in 0..8 { _ = small.allocate(edit space) }
   small.unmark(edit space)
   for page in [3, 7] { space.mark(page * page_words) }
@@ -86,7 +86,7 @@ test "the last type of the last era has the free pages' tag, and its freed objec
   skip_to_collection(edit space, (1 << 39) - 3)
   _ = space.count_collection()
 
-  last_type = TypeId((1 << 24) - 1)
+  last_type = TypeIndex((1 << 24) - 1)
   (stamp, tag) = (space.stamp, space.tag_for(last_type))
   expect tag == free_tag and type_in(tag) == last_type
 
@@ -103,7 +103,7 @@ test "the last type of the last era has the free pages' tag, and its freed objec
 }
 
 test "the stamps in free pages are erased when the last type is declared" {
-  var space = space_for_one_type(), pool = Pool.new(TypeId(0), 4)
+  var space = space_for_one_type(), pool = Pool.new(TypeIndex(0), 4)
   (address, stamp) = (pool.allocate(edit space), space.stamp)
   pool.unmark(edit space)
   pool.sweep(edit space)

@@ -1,13 +1,7 @@
 // A heap of walls, catalogs of parts and scenes of meshes.
 import partitions { Declaration, NumberField, ObjectHeap, TypeId }
 
-pub data Catalogs {
-  wall: TypeId,
-  part: TypeId,
-  catalog: TypeId,
-  mesh: TypeId,
-  height: NumberField,
-}
+pub data Catalogs { wall: TypeId, part: TypeId, catalog: TypeId, mesh: TypeId, height: NumberField }
 
 pub fn declare(edit heap: ObjectHeap) -> Catalogs {
   heap.declare([

@@ -5,12 +5,12 @@ import partitions { Collection, Declaration, Estimate, Misuse, Options }
 import ../core/closure { Chooser }
 import ../core/forecast { Forecast }
 import ../core/ordering { Ordering }
-import ../core/schema { Items, NumberField, PointerField, Schema, TypeId, WeakPointerField }
+import ../core/schema { Items, NumberField, PointerField, Schema, TypeIndex, WeakPointerField }
 import ./plain_space { Pool, Space }
 
 pub data PlainRef { heap_number: Int, address: Size, header: Int, items: Items }
 
-fn type_in(header: Int) -> TypeId { TypeId(header % (1 << 24)) }
+fn type_in(header: Int) -> TypeIndex { TypeIndex(header % (1 << 24)) }
 
 type Region {
   pools: List<Pool>,
@@ -50,12 +50,12 @@ pub fn PlainHeap.restore(edit self, saved: PlainHeap) {
   self = PlainHeap { ..saved, made_count: @made_count }
 }
 
-pub fn PlainHeap.object_count(self, id: TypeId) -> Size { @regions[Int(id)].object_count() }
+pub fn PlainHeap.object_count(self, id: TypeIndex) -> Size { @regions[Int(id)].object_count() }
 pub fn PlainHeap.used_bytes(self) -> Size { @regions.sum(region => region.words) * 8 }
 pub fn PlainHeap.reserved_bytes(self) -> Size { @memory.words.size * 8 }
 
 // With a limit, this makes the object, and takes it back if the heap is then too large.
-pub fn PlainHeap.allocate(edit self, id: TypeId, length: Int) -> PlainRef fails Misuse {
+pub fn PlainHeap.allocate(edit self, id: TypeIndex, length: Int) -> PlainRef fails Misuse {
   if length < 0 { fail :negative_length }
   if length > 0 and @types.layout(id).items is :absent { fail :no_such_items }
   limit = @options.limit_bytes else return @add_object(id, length)
@@ -68,7 +68,7 @@ pub fn PlainHeap.allocate(edit self, id: TypeId, length: Int) -> PlainRef fails 
   fail :out_of_memory
 }
 
-fn PlainHeap.add_object(edit self, id: TypeId, length: Size) -> PlainRef {
+fn PlainHeap.add_object(edit self, id: TypeIndex, length: Size) -> PlainRef {
   layout = @types.layout(id)
   edit region = @regions[Int(id)]
   var class = 0
@@ -124,7 +124,7 @@ pub type Place =
 fn Place.is_weak(self) -> Bool { self is :weak_pointer(_) | :weak_pointer_at(_) }
 
 // Returns the word's address, and its declared type if it's a pointer.
-fn PlainHeap.find(self, object: PlainRef, place: Place) -> (Int, TypeId?) fails Misuse {
+fn PlainHeap.find(self, object: PlainRef, place: Place) -> (Int, TypeIndex?) fails Misuse {
   match place {
     :number(field) => {
       slot = @types.number_fields[Int(field)]
@@ -153,11 +153,12 @@ fn PlainHeap.find(self, object: PlainRef, place: Place) -> (Int, TypeId?) fails 
   }
 }
 
-fn PlainHeap.is_a(self, object: PlainRef, declared: TypeId) -> Bool {
+fn PlainHeap.is_a(self, object: PlainRef, declared: TypeIndex) -> Bool {
   @types.layout(type_in(object.header)).lineage.has(declared)
 }
 
-fn PlainHeap.field_address(self, object: PlainRef, owner: TypeId, offset: u32) -> Int fails Misuse {
+fn PlainHeap.field_address(self, object: PlainRef, owner: TypeIndex, offset: u32) -> Int
+    fails Misuse {
   @check(object)
   if not @is_a(object, owner) { fail :no_such_field }
   object.address + offset
@@ -215,7 +216,7 @@ pub fn PlainHeap.close(edit self, object: PlainRef) -> Collection fails Misuse {
   @collect_types(@order.types_in(@order.targets.reached([own])))
 }
 
-pub fn PlainHeap.collect_types(edit self, types: [TypeId]) -> Collection {
+pub fn PlainHeap.collect_types(edit self, types: [TypeIndex]) -> Collection {
   @collect_closed(@order.types_in(@order.with_sources(types)))
 }
 
@@ -231,7 +232,7 @@ pub fn PlainHeap.collect_if_due(edit self) -> Collection? {
   if allocated_bytes < @options.interval_bytes { none } else { @collect() }
 }
 
-fn PlainHeap.collect_closed(edit self, take types: List<TypeId>) -> Collection {
+fn PlainHeap.collect_closed(edit self, take types: List<TypeIndex>) -> Collection {
   var pending = List<Int>(), done = Collection { types }
   for id in done.types {
     for pool in @regions[Int(id)].pools { pool.unmark(edit @memory) }

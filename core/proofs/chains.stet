@@ -12,7 +12,13 @@ proof fn family_is_reached(search: Search, types: Schema, declared: Int, id: Int
   }
 }
 
-proof fn chain_is_no_shorter(search: Search, types: Schema, chain: [Step], to: TypeId, index: Int) {
+proof fn chain_is_no_shorter(
+  search: Search,
+  types: Schema,
+  chain: [Step],
+  to: TypeIndex,
+  index: Int,
+) {
   require search.is_complete(types) and is_chain(types, chain, search.start, to)
   require 0 <= index < chain.size
   decreases index

@@ -34,7 +34,7 @@ proof fn reachable_by(heap: Snapshot, steps: Steps, address: Int) {
 }
 
 // Only holds on these types have been released, and no pointer can lead from them to another type.
-spec fn Snapshot.releases_among(self, before: Snapshot, ids: [TypeId]) -> Bool {
+spec fn Snapshot.releases_among(self, before: Snapshot, ids: [TypeIndex]) -> Bool {
   identical(@types, before.types)
     and identical(@memory, before.memory)
     and @types.has_no_way_out(ids)
@@ -43,7 +43,7 @@ spec fn Snapshot.releases_among(self, before: Snapshot, ids: [TypeId]) -> Bool {
     }
 }
 
-pub proof fn others_stay_reachable(before: Snapshot, after: Snapshot, ids: [TypeId]) {
+pub proof fn others_stay_reachable(before: Snapshot, after: Snapshot, ids: [TypeIndex]) {
   require before.is_sound() and after.releases_among(before, ids)
   claim every address: Int {
     if before.is_reachable(address) {
@@ -65,7 +65,7 @@ pub proof fn others_stay_reachable(before: Snapshot, after: Snapshot, ids: [Type
 proof fn other_stays_within(
   before: Snapshot,
   after: Snapshot,
-  ids: [TypeId],
+  ids: [TypeIndex],
   steps: Int,
   address: Int,
 ) {

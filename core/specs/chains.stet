@@ -2,7 +2,7 @@
 
 part of chains
 
-pub spec fn is_chain(types: Schema, steps: [Step], from: TypeId, to: TypeId) -> Bool {
+pub spec fn is_chain(types: Schema, steps: [Step], from: TypeIndex, to: TypeIndex) -> Bool {
   steps.size > 0
     and steps[0].from == from
     and steps[steps.size - 1].to == to
@@ -11,15 +11,15 @@ pub spec fn is_chain(types: Schema, steps: [Step], from: TypeId, to: TypeId) -> 
 }
 
 // It's a chain unless there's none, and no other is shorter.
-pub spec fn is_shortest(types: Schema, steps: [Step], from: TypeId, to: TypeId) -> Bool {
+pub spec fn is_shortest(types: Schema, steps: [Step], from: TypeIndex, to: TypeIndex) -> Bool {
   (steps.size == 0 or is_chain(types, steps, from, to)) and every other: List<Step> {
     if is_chain(types, other, from, to) { 0 < steps.size <= other.size }
   }
 }
 
 // The set has this type, and each one that it has a chain to.
-pub spec fn covers_reach(types: Schema, ids: [TypeId], from: TypeId) -> Bool {
-  is_in(ids, Int(from)) and every to: TypeId {
+pub spec fn covers_reach(types: Schema, ids: [TypeIndex], from: TypeIndex) -> Bool {
+  is_in(ids, Int(from)) and every to: TypeIndex {
     every chain: List<Step> { is_in(ids, Int(to)) or not is_chain(types, chain, from, to) }
   }
 }
@@ -29,7 +29,7 @@ spec fn Search.steps_to(self, id: Int) -> Int {
   if 0 <= id < @arrivals.size and @arrivals[id] is some(arrival) { arrival.steps } else { 0 }
 }
 
-spec fn Search.is_at(self, id: TypeId, steps: Int) -> Bool {
+spec fn Search.is_at(self, id: TypeIndex, steps: Int) -> Bool {
   if steps == 0 { id == @start } else { steps > 0 and @steps_to(Int(id)) == steps }
 }
 
@@ -54,7 +54,7 @@ spec fn Search.is_sound(self, types: Schema) -> Bool {
 }
 
 // The only change is that just these types have now been reached, in this many steps.
-spec fn Search.has_found(self, before: Search, found: [TypeId], steps: Int) -> Bool {
+spec fn Search.has_found(self, before: Search, found: [TypeIndex], steps: Int) -> Bool {
   @start == before.start and (every id in found { @steps_to(Int(id)) == steps }) and every id: Int {
     @steps_to(id) == before.steps_to(id) or (before.steps_to(id) == 0 and is_in(found, id))
   }

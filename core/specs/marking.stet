@@ -3,7 +3,7 @@
 part of marking
 
 // The heap as a collection began, and the types that it collects.
-pub spec data Trace { heap: Snapshot, ids: List<TypeId> }
+pub spec data Trace { heap: Snapshot, ids: List<TypeIndex> }
 
 pub spec fn Trace.is_sound(self) -> Bool {
   @heap.is_sound() and @heap.types.is_sound() and @heap.memory.is_settled()

@@ -38,7 +38,7 @@ pub spec fn Region.is_counted(self, memory: Space) -> Bool {
   @has_spans(memory) and every pool in @pools { pool.is_counted(memory) }
 }
 
-pub proof fn other_regions_are_spared(id: TypeId, before: Space, after: Space) {
+pub proof fn other_regions_are_spared(id: TypeIndex, before: Space, after: Space) {
   require before.is_sound() and space.spares_other_types(id, before, after)
   claim every region: Region {
     if region.id != id and region.has_spans(before) { region.has_spans(after) }

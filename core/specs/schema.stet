@@ -3,12 +3,12 @@
 part of schema
 
 // The declared type of the word at this offset, if that's a pointer.
-pub spec fn Layout.target_at(self, offset: Int) -> TypeId? {
+pub spec fn Layout.target_at(self, offset: Int) -> TypeIndex? {
   if offset > @fixed_words and @items is :pointers(target) { return target }
   field_target(@pointers, offset)
 }
 
-pub spec fn field_target(pointers: [PointerSlot], offset: Int) -> TypeId? {
+pub spec fn field_target(pointers: [PointerSlot], offset: Int) -> TypeIndex? {
   claim if result is some(target) {
     any slot in pointers { slot.offset == offset and slot.target == target }
   }
@@ -21,7 +21,7 @@ pub spec fn field_target(pointers: [PointerSlot], offset: Int) -> TypeId? {
   }
 }
 
-pub spec fn Layout.has_field(self, offset: Int, target: TypeId?) -> Bool {
+pub spec fn Layout.has_field(self, offset: Int, target: TypeIndex?) -> Bool {
   0 < offset < @fixed_words and field_target(@pointers, offset) == target
 }
 
@@ -34,12 +34,12 @@ pub spec fn Schema.is_a(self, actual: Int, declared: Int) -> Bool {
   0 <= actual < @layouts.size and is_in(@layouts[actual].lineage, declared)
 }
 
-pub spec fn is_in(ids: [TypeId], id: Int) -> Bool {
+pub spec fn is_in(ids: [TypeIndex], id: Int) -> Bool {
   any each in ids { Int(each) == id }
 }
 
 // Whether a pointer with this declared type may lead to one of these types.
-pub spec fn Schema.admits_any(self, declared: TypeId, ids: [TypeId]) -> Bool {
+pub spec fn Schema.admits_any(self, declared: TypeIndex, ids: [TypeIndex]) -> Bool {
   any to in 0..@layouts.size { is_in(ids, to) and @is_a(to, Int(declared)) }
 }
 
@@ -50,19 +50,19 @@ pub spec fn Schema.can_point(self, from: Int, to: Int) -> Bool {
     or (layout.items is :pointers(declared) and @is_a(to, Int(declared)))
 }
 
-pub spec fn Schema.can_point_into(self, from: Int, ids: [TypeId]) -> Bool {
+pub spec fn Schema.can_point_into(self, from: Int, ids: [TypeIndex]) -> Bool {
   layout = @layouts.get(from) else return false
   (any slot in layout.pointers { @admits_any(slot.target, ids) })
     or (layout.items is :pointers(declared) and @admits_any(declared, ids))
 }
 
 // The set includes every type that could point into it.
-pub spec fn Schema.is_closed(self, ids: [TypeId]) -> Bool {
+pub spec fn Schema.is_closed(self, ids: [TypeIndex]) -> Bool {
   every from in 0..@layouts.size { is_in(ids, from) or not @can_point_into(from, ids) }
 }
 
 // The set includes every type that one of its own could point at.
-pub spec fn Schema.has_no_way_out(self, ids: [TypeId]) -> Bool {
+pub spec fn Schema.has_no_way_out(self, ids: [TypeIndex]) -> Bool {
   every from: Int {
     every to: Int {
       if is_in(ids, from) and @can_point(from, to) { is_in(ids, to) }

@@ -120,7 +120,7 @@ pub spec fn Space.has_objects_of(self, before: Space) -> Bool {
 }
 
 // The only change to the objects is a new one, which is all zeros after its stamp.
-pub spec fn Space.adds_object(self, before: Space, address: Int, id: TypeId) -> Bool {
+pub spec fn Space.adds_object(self, before: Space, address: Int, id: TypeIndex) -> Bool {
   before.is_part_of(self)
     and not before.is_object(address)
     and (every at: Int { @is_object(at) == (at == address or before.is_object(at)) })
@@ -252,7 +252,7 @@ spec fn Pool.has_swept(self, unswept: Pool, before: Space, after: Space, done: I
 }
 
 // Nothing has changed but this type's pages, and free ones.
-pub spec fn spares_other_types(id: TypeId, before: Space, after: Space) -> Bool {
+pub spec fn spares_other_types(id: TypeIndex, before: Space, after: Space) -> Bool {
   before.era == after.era and every at: Int {
     if (before.is_used(at) and before.type_at(at) != Int(id))
         or (after.is_used(at) and after.type_at(at) != Int(id)) {
