@@ -20,6 +20,7 @@
 12. A chain is given exactly when the first type could lead to the second.
 13. Once I've closed an object, everything that only that hold kept alive has been freed.
 14. A refused close releases nothing and collects nothing.
+15. A heap's type or field means what it was declared as, or is refused, after any undo or redo.
 
 ## Other rules
 - If several sets have the best gain, the smallest is chosen.
@@ -27,7 +28,8 @@
 - A batch of declarations is refused whole if any of them is bad.
 - A field may point at a type later in its batch, but a parent has to come before its subtypes.
 - A subtype can't declare a field's name or its items again.
-- A heap can have at most 2^24 types. A batch that would pass that fails with `:too_many_types`.
+- An undone field fails with `:no_such_field` ahead of any other failure, even on an object that was undone with it.
+- A heap can declare at most 2^24 types, counting those that were undone. A batch that would pass that fails with `:too_many_types`.
 - A heap can be collected 2^39 - 1 times, counting those that choose nothing and those that were undone. Each `restore` counts as one too. The next panics before it frees anything, since a new object could otherwise be taken for a freed one.
 - After each 2^31 collections, the free slots of older pages aren't reused until those pages are empty.
 - If an item's call is wrong in several ways, it fails with the first of these: the wrong kind of items, a negative index, a freed object or another heap's, an index past the end, and then the target. The kind of items is the one that the object was made with, whatever this heap has declared.

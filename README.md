@@ -55,7 +55,7 @@ It prints `0 quotes, and a wall of 2400`. demo/main.stet is a longer example, wh
 | `object_count(type)`, `used_bytes()`, `reserved_bytes()` | Say how full the heap is, counting 8 bytes for each word. |
 | `stored_bytes()` | Says how much memory the pages really take, which is usually half of `reserved_bytes()`. |
 
-A pointer that's declared with a type can also lead to its subtypes, so a new subtype can merge partitions. No object moves when that happens. Use a type or a field only with the heap that it came from. That isn't checked: in any other heap it may stand for something else, or panic. The same goes for one whose declaration has been undone.
+A pointer that's declared with a type can also lead to its subtypes, so a new subtype can merge partitions. No object moves when that happens. Use a type or a field only with the heap that it came from. That isn't checked: in any other heap it may stand for something else.
 
 References are checked. `ObjectHeap.new` draws a random number of 63 bits, which each of the heap's references carries, and no other answer depends on it. The chance that two given heaps draw the same one, and so accept each other's references, is about 1 in 9 × 10^18. That any two of a million heaps do is about 1 in 18 million.
 
@@ -127,6 +127,8 @@ Console.print("{heap.number(tall_wall, height)}")  // 2700
 ```
 The types, objects, holds, sizes and estimates come back as they were saved, and each weak pointer reads as it did then. Every reference to one of those objects works, even if the object was freed in between, and the heap's other references fail with `:freed`. Restoring another heap's `SavedHeap` fails with `:wrong_heap`.
 
+While its declaration is undone, a field fails with `:no_such_field`, and every call that takes such a type fails with `:no_such_type`. That comes before any other failure, and changes nothing. Declaring the same name again makes a new type with new fields, so look those up again. The old ones work again after a redo. An inherited field goes by the type that declared it.
+
 `save` and `restore` each copy the whole heap, and a saved state keeps that memory until you drop it.
 
 ## A limit on memory
@@ -158,7 +160,7 @@ test/full_size.stet keeps 2 million walls and 2 million parts, while it makes an
 - In test/ten_houses.stet, a `close` that frees nine houses of 400,000 walls takes 10 ms. Collecting everything takes over 60 ms, since that also traces 4 million strokes. Finding the types to close adds about 0.03 ms among 300 types, and 1 ms among 10,000.
 - A chain among 10,000 types takes 10 ms or less (test/long_chains.stet).
 - Those times are for types with a few fields each. A subtype has its own record of each ancestor and inherited field, so 10,000 subtypes of a type with 100 fields take 80 MiB, and a line of 10,000 that each add a field takes 7.5 GiB, and 0.15 to 0.45 s for a chain or a `close`.
-- A `Ref` takes 25 bytes of your own memory, while a pointer in the heap is one word.
+- A `Ref` takes 29 bytes of your own memory, while a pointer in the heap is one word.
 - An object has a word for its header, and one for each field or item, or two if that's a weak pointer. One with items also stores its length, and is rounded up by less than a quarter. Each type takes at least a page of 512 words for each size that it uses.
 - A word holds any Int, and counts as 8 bytes in every size, estimate and interval. It's stored in 4 while its value is within about a billion of zero. A page that has held a larger value takes 9 bytes a word until it's freed, and such a value takes up to twice as long to read or write as it would in a plain 64-bit word. The same goes for pointers past the first 8 GiB of `reserved_bytes()`, which test/far.stet checks, and for weak pointers to objects that were made after 2^30 collections.
 - Weak pointers add nothing to a pause. In test/last_quotes.stet, freeing 100,000 quotes takes about 0.025 ms, whether 20,000 walls or 2 million remember them.
@@ -172,15 +174,16 @@ test/full_size.stet keeps 2 million walls and 2 million parts, while it makes an
 - No pointer or hold ever leads to a freed object, even from garbage that's left for later.
 - Only `restore` brings a freed object back, whatever takes its place. `has` is false for it, and every load, store, hold, release and close refuses it. They do the same for a reference from a heap that drew a different random number.
 - No two objects of a heap ever get the same reference, whatever is undone or redone.
+- A type or a field means what it was declared as, or is refused, whatever is undone or redone. Loads and stores refuse such a field with `:no_such_field`, and `allocate`, `collect_types` and `chain` refuse such a type with `:no_such_type`. It's only tested that the lookups, `name_of` and `object_count` do.
 - `restore` gives the types, objects and holds that were saved, and the sizes and records that the estimates go by. It then accepts exactly the references that it did at that time.
-- `allocate` fails with `:negative_length` exactly when the length is negative.
+- Unless its type is refused, `allocate` fails with `:negative_length` exactly when the length is negative.
 - No call makes a heap's pages grow past its limit, counting 8 bytes a word, and a refused `allocate` changes nothing. It's only tested that an object that fits under the limit is accepted.
 - A load or a store is accepted exactly when its objects are in the heap, the declared types allow it and any index is in range. Each field has a word of its own, or two if it's weak. A store changes just those and records nothing, and a refused one changes nothing. A word keeps any Int, and a load returns it.
 - A weak pointer starts empty. It reads as the object that was last stored in it while the heap has that object, and otherwise as empty, whatever takes its place. No call but a store to it or a `restore` changes what it remembers, and `restore` gives it the reading that it had. Its words aren't among the pointers that keep an object alive, or that a collection follows.
 - `chain` is empty exactly when the types' pointers allow no chain. Otherwise they allow each of its steps, and no chain is shorter.
 - A new object has the type and length that you asked for, is all zeros, and overlaps no other. Holds are counted, and only `hold`, `release`, `close` and `restore` change them.
 - An object with items gets the smallest of the heap's slot sizes that it fits, which adds less than a quarter to its size.
-- `declare` adds a type for each declaration, or fails and adds none. It fails with `:too_many_types` exactly when it would pass 2^24 types.
+- `declare` adds a type for each declaration, or fails and adds none. It fails with `:too_many_types` exactly when it would pass 2^24 types, counting the undone ones.
 - The estimate of a type's live memory is never more than its size, or than twice the survivors that were last recorded for it.
 
 **Checked on every call, by a check that's proved.** A failed check would panic before anything is freed or overwritten, and it's only tested that one never does.

@@ -17,7 +17,7 @@ pub inline fn ObjectHeap.hold(edit self, object: Ref) fails Misuse {
 
   if not @has(object) { fail @why_missing(object) }
   @roots.add(object.address)
-  @regions[Int(object.type_id())].hold_count += 1
+  @regions[Int(object.type_index())].hold_count += 1
   @holds = proof_only(@holds + [hold_on(object)])
 }
 
@@ -27,17 +27,20 @@ pub inline fn ObjectHeap.release(edit self, object: Ref) fails Misuse {
 
   if not @has(object) { fail @why_missing(object) }
   if not @roots.remove(object.address) { fail :not_held }
-  @regions[Int(object.type_id())].hold_count -= 1
+  @regions[Int(object.type_index())].hold_count -= 1
   @holds = proof_only(@holds.without(@holds.find(hold_on(object)) else never))
 }
 
-// Releases one hold, and frees all that only it kept alive. Whatever the estimates say, it calls
-// `collect_types` on the object's exact type and on every type that this could lead to.
+// Releases one hold, and frees all that only it kept alive. Whatever the estimates say, it does
+// what `collect_types` would for the object's exact type and every type that this could lead to.
 pub fn ObjectHeap.close(edit self, object: Ref) -> ignorable Collection fails Misuse {
   claim succeeds == ((old self).contains(object) and (old @roots).count(object.address) > 0)
   claim if succeeds { @has_holds(old @roots, object, -1) } else { identical(self, old self) }
   claim if succeeds { @has_freed_garbage(old self, result.types) }
-  claim if succeeds { chains.covers_reach(@types, result.types, object.type_id()) }
+  claim if succeeds {
+    chains.covers_reach(@types, type_indexes(result.types), object.type_index())
+  }
+
   claim @last_choice_at == old @last_choice_at
 
   // Whatever its type, an object that was alive is freed exactly if only that hold kept it so.
@@ -50,15 +53,25 @@ pub fn ObjectHeap.close(edit self, object: Ref) -> ignorable Collection fails Mi
   }
 
   @release(object)
-  types = chains.within_reach(@types, object.type_id())
+  types = chains.within_reach(@types, object.type_index())
   proof snapshot.others_stay_reachable((old self).snapshot(), @snapshot(), types)
-  @collect_types(types)
+  @collect_with_sources(types)
 }
 
 // Frees all the garbage of these types, and of every type that could lead to one of them.
-pub fn ObjectHeap.collect_types(edit self, types: [TypeId]) -> ignorable Collection {
+pub fn ObjectHeap.collect_types(edit self, types: [TypeId]) -> ignorable Collection fails Misuse {
+  claim if @types.has_types(types) { succeeds } else { fails :no_such_type }
+  claim if succeeds { @has_collected(old self, result.types) } else { identical(self, old self) }
+  claim if succeeds {
+    every id in types { result.types.has(id) }
+  }
+
+  @collect_with_sources(types.map(id => @index_of(id)))
+}
+
+fn ObjectHeap.collect_with_sources(edit self, types: [TypeIndex]) -> Collection {
   claim @has_collected(old self, result.types)
-  claim every id in types { result.types.has(id) }
+  claim every index in types { type_indexes(result.types).has(index) }
 
   @collect_closed(@order.types_in(@order.with_sources(types)))
 }
@@ -66,15 +79,15 @@ pub fn ObjectHeap.collect_types(edit self, types: [TypeId]) -> ignorable Collect
 // Frees all the garbage in the heap.
 pub fn ObjectHeap.collect_all(edit self) -> ignorable Collection {
   claim @has_collected(old self, result.types)
-  claim every id in 0..@types.layouts.size { is_in(result.types, id) }
+  claim every id in 0..@types.layouts.size { is_in(type_indexes(result.types), id) }
 
   @collect_closed(@order.members.flat_map(members => members))
 }
 
 // No other type may be able to point at one of these. Every path to one of their objects then stays
 // among them, so their own roots are all that the trace needs.
-fn ObjectHeap.collect_closed(edit self, take types: List<TypeId>) -> Collection {
-  claim result.types == types and @has_collected(old self, types)
+fn ObjectHeap.collect_closed(edit self, take types: List<TypeIndex>) -> Collection {
+  claim type_indexes(result.types) == types and @has_collected(old self, result.types)
 
   selection = Selection.new(@rules, types)
   if not selection.is_closed(@types, @rules) {
@@ -97,8 +110,12 @@ fn ObjectHeap.collect_closed(edit self, take types: List<TypeId>) -> Collection 
     roots: @roots,
   })
 
-  traced_objects = marker.traced_objects
-  Collection { types, traced_objects, freed_objects, freed_bytes: freed_words * word_bytes }
+  Collection {
+    types: @types.ids_at(types),
+    traced_objects: marker.traced_objects,
+    freed_objects,
+    freed_bytes: freed_words * word_bytes,
+  }
 }
 
 fn count_collection(edit regions: List<Region>, edit memory: Space, counted: Size = 0) {

@@ -10,6 +10,8 @@ pub type Ref {
   address: Size,
   stamp: Stamp,
   tag: Tag,
+  // With the index that's in the tag, this makes its type's id.
+  generation: u32,
   // This only decides how a call fails, in a heap that may not have the object's type.
   items: access.Items,
 }
@@ -17,7 +19,9 @@ pub type Ref {
 
 Ref is Equal
 
-pub fn Ref.type_id(self) -> TypeId { type_in(@tag) }
+pub fn Ref.type_id(self) -> TypeId { TypeId(schema.id_for(u32(@type_index()), @generation)) }
+
+inline fn Ref.type_index(self) -> TypeIndex { type_in(@tag) }
 
 // A call that fails with one of these has changed nothing.
 pub type Misuse =
@@ -52,13 +56,15 @@ Misuse is Shown {
 // Returns an object whose numbers are 0 and whose pointers are empty. It never starts a collection,
 // so after `:out_of_memory` it may be worth calling `close` or `collect_all`, and trying again.
 pub inline fn ObjectHeap.allocate(edit self, id: TypeId, length: Int = 0) -> Ref fails Misuse {
-  require Int(id) < @regions.size
-  spec has_no_items = length > 0 and (old @types).layouts.get(Int(id))?.items == :absent
-  claim if length < 0 {
+  spec declared = type_index(id)
+  spec has_no_items = length > 0 and (old @types).layouts.get(Int(declared))?.items == :absent
+  claim if not @types.has_type(id) {
+    fails :no_such_type
+  } else if length < 0 {
     fails :negative_length
   } else if has_no_items {
     fails :no_such_items
-  } else if not (old self).has_room(id, length) {
+  } else if not (old self).has_room(declared, length) {
     fails :out_of_memory
   } else {
     succeeds
@@ -66,7 +72,7 @@ pub inline fn ObjectHeap.allocate(edit self, id: TypeId, length: Int = 0) -> Ref
 
   // Both of the sizes that `fits` goes by are true, with or without a limit.
   claim if succeeds {
-    length <= @memory.words.count() == (old self).words_after(id, length)
+    length <= @memory.words.count() == (old self).words_after(declared, length)
   }
 
   claim if fails { identical(self, old self) }
@@ -89,21 +95,29 @@ pub inline fn ObjectHeap.allocate(edit self, id: TypeId, length: Int = 0) -> Ref
     if succeeds and @snapshot().is_weak(result.address, at) { @remembers(at, none) }
   }
 
+  index = @index_of(id)
   if length < 0 { fail :negative_length }
-  shape = @rules.shape(id)
+  shape = @rules.shape(index)
   if length > 0 and shape.items is :absent { fail :no_such_items }
-  if not @has_room(id, length) { fail :out_of_memory }
+  if not @has_room(index, length) { fail :out_of_memory }
 
-  address = if shape.items is :absent { @add_fixed(id) } else { @add_sized(id, length) }
+  address = if shape.items is :absent { @add_fixed(index) } else { @add_sized(index, length) }
   proof {
     space.slot_is_reserved(@memory, address)
     snapshot.weak_words_are_inside(@snapshot())
   }
 
-  Ref { heap: @id, address, stamp: @memory.stamp, tag: @memory.tag_for(id), items: shape.items }
+  @ref_to(address, @memory.stamp, @memory.tag_for(index))
 }
 
-inline fn ObjectHeap.add_fixed(edit self, id: TypeId) -> Size {
+inline fn ObjectHeap.ref_to(self, address: Size, stamp: Stamp, tag: Tag) -> Ref {
+  proved require words.is_stamp(stamp)
+
+  shape = @rules.shape(type_in(tag))
+  Ref { heap: @id, address, stamp, tag, generation: shape.generation, items: shape.items }
+}
+
+inline fn ObjectHeap.add_fixed(edit self, id: TypeIndex) -> Size {
   proved require @types.layouts.get(Int(id))?.items == :absent and @has_room(id, 0)
   claim @has_added(old self, result, id, 0)
   claim @memory.words.count() == (old self).words_after(id, 0)
@@ -120,7 +134,7 @@ inline fn ObjectHeap.add_fixed(edit self, id: TypeId) -> Size {
 
 // In this file, `simd` only keeps a function out of the caller's code, which the compiler tunes
 // less well as it grows.
-simd fn ObjectHeap.add_sized(edit self, id: TypeId, length: Int) -> Size {
+simd fn ObjectHeap.add_sized(edit self, id: TypeIndex, length: Int) -> Size {
   proved require @types.layouts.get(Int(id)) is some(layout) and layout.items is not :absent
   proved require length >= 0 and @has_room(id, length)
   claim @has_added(old self, result, id, length)
@@ -138,18 +152,18 @@ simd fn ObjectHeap.add_sized(edit self, id: TypeId, length: Int) -> Size {
   address
 }
 
-inline fn ObjectHeap.has_room(self, id: TypeId, length: Int) -> Bool {
+inline fn ObjectHeap.has_room(self, id: TypeIndex, length: Int) -> Bool {
   if @options.limit_bytes is some(limit) { @fits(id, length, limit) } else { true }
 }
 
 // The first test keeps a huge length from overflowing in the second.
-simd fn ObjectHeap.fits(self, id: TypeId, length: Int, limit_bytes: Size) -> Bool {
+simd fn ObjectHeap.fits(self, id: TypeIndex, length: Int, limit_bytes: Size) -> Bool {
   limit = limit_bytes / word_bytes
   length <= limit and @words_after(id, length) <= limit
 }
 
 // How many words the heap would reserve, once it had this object.
-inline fn ObjectHeap.words_after(self, id: TypeId, length: Int) -> Size {
+inline fn ObjectHeap.words_after(self, id: TypeIndex, length: Int) -> Size {
   shape = @rules.shape(id)
   region = @regions[Int(id)]
   if shape.items is :absent { return region.words_after_fixed(@memory) }
@@ -161,7 +175,7 @@ pub inline fn ObjectHeap.has(self, object: Ref) -> Bool {
   claim result == @contains(object)
   claim never panics
 
-  @matches(object) and Int(object.type_id()) < @regions.size
+  @matches(object) and Int(object.type_index()) < @regions.size
 }
 
 // A free page may match too, but only if the object's type isn't declared here. A caller that goes
@@ -183,52 +197,61 @@ inline fn ObjectHeap.why_missing(self, object: Ref) -> Misuse {
 }
 
 pub inline fn ObjectHeap.number(self, object: Ref, field: NumberField) -> Int fails Misuse {
-  spec slot = @types.number_fields[Int(field)]
-  claim Int(field) < @types.number_fields.size
-  claim succeeds == @contains_a(slot.owner, object)
-  claim if succeeds { result == @memory.value(object.address + slot.offset) }
+  claim if @types.number_slot(field) is some(slot) {
+    succeeds == @contains_a(slot.owner, object)
+      and if succeeds { result == @memory.value(object.address + slot.offset) }
+  } else {
+    fails :no_such_field
+  }
 
   proof space.objects_are_apart(@memory)
-  rule = @rules.number_rule(field)
+  rule = @rules.number_rule(field) else fail :no_such_field
   @memory.words.get(@field_address(object, rule.owners, rule.offset))
 }
 
 pub inline fn ObjectHeap.set_number(edit self, object: Ref, field: NumberField, value: Int)
     fails Misuse {
-  spec slot = (old @types).number_fields[Int(field)]
-  claim Int(field) < @types.number_fields.size
-  claim succeeds == (old self).contains_a(slot.owner, object)
-  claim if succeeds { @has_stored(old self, object.address + slot.offset, value) }
+  claim if (old @types).number_slot(field) is some(slot) {
+    succeeds == (old self).contains_a(slot.owner, object)
+      and if succeeds { @has_stored(old self, object.address + slot.offset, value) }
+  } else {
+    fails :no_such_field
+  }
+
   claim if fails { identical(self, old self) }
 
-  rule = @rules.number_rule(field)
+  rule = @rules.number_rule(field) else fail :no_such_field
   address = @field_address(object, rule.owners, rule.offset)
   @write(proof_only(object.address), address, value)
 }
 
 pub inline fn ObjectHeap.pointer(self, object: Ref, field: PointerField) -> Ref? fails Misuse {
-  spec slot = @types.pointer_fields[Int(field)]
-  claim Int(field) < @types.pointer_fields.size
-  claim succeeds == @contains_a(slot.owner, object)
-  claim if succeeds { @leads_to(object.address + slot.offset, result) }
+  claim if @types.pointer_slot(field) is some(slot) {
+    succeeds == @contains_a(slot.owner, object)
+      and if succeeds { @leads_to(object.address + slot.offset, result) }
+  } else {
+    fails :no_such_field
+  }
 
-  rule = @rules.pointer_rule(field)
+  rule = @rules.pointer_rule(field) else fail :no_such_field
   @load(proof_only(object.address), @field_address(object, rule.owners, rule.offset))
 }
 
 pub inline fn ObjectHeap.set_pointer(edit self, object: Ref, field: PointerField, target: Ref?)
     fails Misuse {
-  spec slot = (old @types).pointer_fields[Int(field)]
-  claim Int(field) < @types.pointer_fields.size
-  claim succeeds
-    == ((old self).contains_a(slot.owner, object) and (old self).admits(slot.target, target))
-  claim if succeeds {
-    @has_stored(old self, object.address + slot.offset, target?.address else 0)
+  claim if (old @types).pointer_slot(field) is some(slot) {
+    succeeds
+        == ((old self).contains_a(slot.owner, object) and (old self).admits(slot.target, target))
+      and if succeeds {
+        @has_stored(old self, object.address + slot.offset, target?.address else 0)
+      }
+  } else {
+    fails :no_such_field
   }
 
   claim if fails { identical(self, old self) }
 
-  rule = @rules.pointer_rule(field)
+  rule = @rules.pointer_rule(field) else fail :no_such_field
   @store(
     proof_only(object.address),
     @field_address(object, rule.owners, rule.offset),
@@ -243,7 +266,7 @@ pub inline fn ObjectHeap.length(self, object: Ref) -> Size fails Misuse {
   claim if succeeds { result == @snapshot().length(object.address) }
 
   if not @has(object) { fail @why_missing(object) }
-  shape = @rules.shape(object.type_id())
+  shape = @rules.shape(object.type_index())
   if shape.items is :absent {
     0
   } else {
@@ -297,7 +320,7 @@ pub inline fn ObjectHeap.set_pointer_at(edit self, object: Ref, index: Int, targ
   @store(
     proof_only(object.address),
     @item_address(object, :pointers, index),
-    @rules.shape(object.type_id()).targets,
+    @rules.shape(object.type_index()).targets,
     target,
   )
 }
@@ -305,7 +328,8 @@ pub inline fn ObjectHeap.set_pointer_at(edit self, object: Ref, index: Int, targ
 inline fn ObjectHeap.field_address(self, object: Ref, owners: Family, offset: u32) -> Int
     fails Misuse {
   claim every id, family in @rules.families {
-    family != owners or succeeds == (@contains(object) and @types.is_a(Int(object.type_id()), id))
+    family != owners
+      or succeeds == (@contains(object) and @types.is_a(Int(object.type_index()), id))
   }
 
   claim if succeeds { result == object.address + offset }
@@ -336,7 +360,7 @@ inline fn ObjectHeap.item_address(self, object: Ref, items: access.Items, index:
   claim if succeeds { result == @item(object, index) }
 
   proof space.objects_are_apart(@memory)
-  shape = @rules.shape(object.type_id())
+  shape = @rules.shape(object.type_index())
   mismatch = @memory.mismatch(object.address, object.stamp, object.tag)
   is_unfit = (object.heap != @id) | (shape.items != items)
   if (mismatch | u32(Int(is_unfit))) != 0 {
@@ -363,8 +387,7 @@ inline fn ObjectHeap.load(self, owner: ProofOnly<Size>, at: Int) -> Ref? {
   }
 
   address = try @memory.words.get_pointer(at)
-  (stamp, tag) = (@memory.words.stamp_at(address), @memory.tag_at(address))
-  Ref { heap: @id, address, stamp, tag, items: @rules.shape(type_in(tag)).items }
+  @ref_to(address, @memory.words.stamp_at(address), @memory.tag_at(address))
 }
 
 // There's no barrier here. The tests keep the heap true to the declared types, which already tell
@@ -388,7 +411,8 @@ inline fn ObjectHeap.store(
 
 inline fn ObjectHeap.check_target(self, object: Ref, targets: Family) fails Misuse {
   claim every id, family in @rules.families {
-    family != targets or succeeds == (@contains(object) and @types.is_a(Int(object.type_id()), id))
+    family != targets
+      or succeeds == (@contains(object) and @types.is_a(Int(object.type_index()), id))
   }
 
   proof space.page_is_sound(@memory, object.address)

@@ -12,7 +12,7 @@ import ./core/closure { Chooser }
 import ./core/ordering { Ordering }
 import ./core/region { Region, other_regions_are_spared }
 import ./core/roots { Roots }
-import ./core/schema { Schema, is_in }
+import ./core/schema { Schema, TypeIndex, is_in, type_index, type_indexes }
 import ./core/selection { Selection }
 import ./core/snapshot { Snapshot }
 import ./core/space { Space, Tag, type_in }
@@ -22,12 +22,14 @@ import ./core/words { Stamp }
 pub type Content = schema.Content
 pub type Declaration = schema.Declaration
 pub type SchemaError = schema.SchemaError
-pub type TypeId = schema.TypeIndex
+pub type TypeId = schema.TypeId
 pub type PointerField = schema.PointerField
 pub type NumberField = schema.NumberField
 pub type WeakPointerField = schema.WeakPointerField
-pub type Step = chains.Step
 pub type Via = chains.Via
+
+// An object of exactly the type `from` can point at one of exactly the type `to`.
+pub data Step { from: TypeId, via: Via, to: TypeId }
 
 // Every size is counted in words of 64 bits, however few bits a word is stored in.
 const word_bytes = 8
@@ -61,7 +63,7 @@ pub unique type ObjectHeap {
   last_choice_at: Size = 0,
   holds: ProofOnly<List<Hold>> = proof_only([]),
 }
-  claim @types.is_sound() and @rules.follows(@types)
+  claim @types.is_sound() and @types.counts_declarations() and @rules.follows(@types)
   claim @order.type_count() == @types.layouts.size and @chooser.follows(@order.sources)
   claim @memory.is_settled() and has_ranks(@memory, @rules)
   claim has_regions(@regions, @types) and every region in @regions { region.is_sound(@memory) }
@@ -133,10 +135,16 @@ pub fn ObjectHeap.new(options: Options = Options {}) -> ObjectHeap uses Random.b
 pub fn ObjectHeap.declare(edit self, declarations: [Declaration]) fails SchemaError {
   claim @keeps_objects_of(old self) and identical(@roots, old @roots)
   claim @types.extends(old @types)
-  spec type_count = (old @types).layouts.size + declarations.size
-  claim (fails :too_many_types) == (type_count > 1 << 24)
+
+  // Only this and `restore` change the types, and that makes every id so far a past one. So a type
+  // or a field always means what it was declared as, or is refused.
+  claim @types.keeps_ids_of(old @types)
+
+  spec declared_count = (old @types).declared_count + declarations.size
+  claim (fails :too_many_types) == (declared_count > 1 << 24)
   claim if succeeds {
-    @types.layouts.size == type_count
+    @types.layouts.size == (old @types).layouts.size + declarations.size
+      and @types.declared_count == declared_count
   } else {
     identical(self, ObjectHeap { ..old self, types: @types }) and (old @types).extends(@types)
   }
@@ -155,46 +163,60 @@ pub fn ObjectHeap.declare(edit self, declarations: [Declaration]) fails SchemaEr
       Int(region.id) == index and region.suits(@types.layouts[index]) and region.is_sound(@memory)
     }
 
-    @regions.push(Region.new(TypeId(id), @types.layouts[id]))
+    @regions.push(Region.new(TypeIndex(id), @types.layouts[id]))
   }
 }
 
 pub fn ObjectHeap.type_named(self, name: Str) -> TypeId fails SchemaError {
-  @types.type_named(name)
+  @types.id_at(@types.type_named(name))
 }
 
-pub fn ObjectHeap.name_of(self, id: TypeId) -> Str { @types.layout(id).name }
+inline fn ObjectHeap.index_of(self, id: TypeId) -> TypeIndex fails Misuse {
+  @types.index_of(id) else fail :no_such_type
+}
+
+pub fn ObjectHeap.name_of(self, id: TypeId) -> Str fails Misuse {
+  @types.layout(@index_of(id)).name
+}
 
 // Look a field up once, and keep it. It also works on the types that extend its owner.
 pub fn ObjectHeap.pointer_field(self, owner: TypeId, name: Str) -> PointerField fails SchemaError {
-  @types.pointer_field(owner, name)
+  @types.pointer_field(@types.index_of(owner) else fail :no_such_type, name)
 }
 
 pub fn ObjectHeap.number_field(self, owner: TypeId, name: Str) -> NumberField fails SchemaError {
-  @types.number_field(owner, name)
+  @types.number_field(@types.index_of(owner) else fail :no_such_type, name)
 }
 
 pub fn ObjectHeap.weak_pointer_field(self, owner: TypeId, name: Str) -> WeakPointerField
     fails SchemaError {
-  @types.weak_pointer_field(owner, name)
+  @types.weak_pointer_field(@types.index_of(owner) else fail :no_such_type, name)
 }
 
 // Each partition's types. An ordinary pointer can only lead into its own partition or a later one.
 pub fn ObjectHeap.partitions(self) -> List<List<TypeId>> {
-  @order.members.filter(members => not members.is_empty())
+  @order.members.filter(members => not members.is_empty()).map(members => @types.ids_at(members))
 }
 
 // A shortest chain of ordinary pointers by which an object of exactly one type could lead to one of
 // exactly another, or no steps if there's none. From a type to itself, it's the shortest loop. In a
 // tie, the first step that differs decides, by the earlier field and then the earlier type.
-pub fn ObjectHeap.chain(self, from: TypeId, to: TypeId) -> List<Step> {
-  claim chains.is_shortest(@types, result, from, to)
+pub fn ObjectHeap.chain(self, from: TypeId, to: TypeId) -> List<Step> fails Misuse {
+  claim if @types.has_type(from) and @types.has_type(to) { succeeds } else { fails :no_such_type }
+  claim if succeeds {
+    chains.is_shortest(@types, indexed_steps(result), type_index(from), type_index(to))
+      and every step in result { @types.has_type(step.from) and @types.has_type(step.to) }
+  }
 
-  chains.shortest(@types, from, to)
+  chains.shortest(@types, @index_of(from), @index_of(to)).map(step => {
+    Step { from: @types.id_at(step.from), via: step.via, to: @types.id_at(step.to) }
+  })
 }
 
 // The objects of exactly this type, including any garbage that hasn't been collected.
-pub fn ObjectHeap.object_count(self, id: TypeId) -> Size { @regions[Int(id)].object_count() }
+pub fn ObjectHeap.object_count(self, id: TypeId) -> Size fails Misuse {
+  @regions[Int(@index_of(id))].object_count()
+}
 
 // The size of all the objects, including any garbage that hasn't been collected.
 pub fn ObjectHeap.used_bytes(self) -> Size { @regions.sum(region => region.words) * word_bytes }

@@ -149,6 +149,33 @@ test "a refused close changes nothing in the whole heap" {
   expect is_same(heap, before)
 }
 
+test "an undone type or field changes nothing in the whole heap" {
+  var heap = ObjectHeap.new()
+  saved = heap.save()
+  undone = houses.declare(edit heap)
+  heap.restore(saved)
+  ids = houses.declare(edit heap)
+  (wall, part) = (heap.allocate(ids.wall), heap.allocate(ids.part))
+  before = heap.duplicate()
+
+  expect heap.allocate(undone.wall) fails :no_such_type
+  expect heap.collect_types([ids.part, undone.part]) fails :no_such_type
+  expect heap.set_number(part, undone.price, 1) fails :no_such_field
+  expect heap.set_pointer(wall, undone.stud, part) fails :no_such_field
+  expect is_same(heap, before)
+}
+
+test "undone types count toward the most that a heap can declare" {
+  var heap = ObjectHeap.new()
+  saved = heap.save()
+  heap.types.resume((1 << 24) - 1)
+  heap.declare([Declaration { name: "Last" }])
+  expect heap.name_of(heap.allocate(heap.type_named("Last")).type_id()) == "Last"
+
+  heap.restore(saved)
+  expect heap.declare([Declaration { name: "Extra" }]) fails :too_many_types
+}
+
 test "a set that another type could point into, or that has a type twice, is never collected" {
   var heap = ObjectHeap.new()
   ids = houses.declare(edit heap)
@@ -157,7 +184,7 @@ test "a set that another type could point into, or that has a type twice, is nev
   sim.allow_panics(1)
   expect tasks.isolated(() => {
     var same = heap.duplicate()
-    same.collect_closed([ids.quote, second])
+    same.collect_closed([type_index(ids.quote), type_index(second)])
   }) fails tasks.StopReport { reason: :panic, .. }
 }
 

@@ -20,8 +20,9 @@ pub fn ObjectHeap.plan(self) -> List<Estimate> {
   is_chosen = @choose(prospects)
 
   var plan = List<Estimate>()
-  for partition, types in @order.members {
-    if types.is_empty() { continue }
+  for partition, members in @order.members {
+    if members.is_empty() { continue }
+    types = @types.ids_at(members)
     Prospect { bytes, garbage_bytes, cost } = prospects[partition]
     plan.push(Estimate { types, bytes, garbage_bytes, cost, is_chosen: is_chosen[partition] })
   }
@@ -35,7 +36,8 @@ pub fn ObjectHeap.collect(edit self) -> ignorable Collection {
   claim @has_collected(old self, result.types)
   spec estimates = (old self).prospects()
   claim any set: List<Bool> {
-    (old self).is_best(estimates, set) and (old @order).are_types_of(result.types, set)
+    (old self).is_best(estimates, set)
+      and (old @order).are_types_of(type_indexes(result.types), set)
   }
 
   types = @order.types_in(@choose(@prospects()))

@@ -12,11 +12,12 @@ pub fn ObjectHeap.save(self) -> SavedHeap {
   SavedHeap { heap: Frozen.of(@duplicate()) }
 }
 
-// Goes back to one of this heap's saved states, which can be used again. References to its objects
-// work, and all the others are refused.
+// Goes back to one of this heap's saved states, which can be used again. Its objects, types and
+// fields work, and all the others are refused.
 pub fn ObjectHeap.restore(edit self, saved: SavedHeap) fails Misuse {
   claim succeeds == (saved.heap.id == @id)
   claim if succeeds { @has_state_of(saved.heap.value) } else { identical(self, old self) }
+  claim if succeeds { @types.comes_after(old @types) }
   claim every at: Int {
     every stored: Ref? {
       if succeeds and saved.heap.value.remembers(at, stored) { @remembers(at, stored) }
@@ -25,10 +26,11 @@ pub fn ObjectHeap.restore(edit self, saved: SavedHeap) fails Misuse {
 
   if saved.heap.id != @id { fail :wrong_heap }
 
-  // The count of collections is the one thing that doesn't go back. This adds to it, so that no new
-  // object can have the reference of one that's being undone.
-  counted = @memory.collection_count
+  // Only the counts of collections and of declarations don't go back. So nothing new can have the
+  // reference or the id of something that's being undone.
+  (counted, declared_count) = (@memory.collection_count, @types.declared_count)
   self = saved.heap.value.duplicate()
+  @types.resume(declared_count)
   count_collection(edit @regions, edit @memory, counted)
 }
 

@@ -9,12 +9,14 @@ part of partitions
 // collected yet is returned, and can be kept by holding it or pointing at it.
 pub inline fn ObjectHeap.weak_pointer(self, object: Ref, field: WeakPointerField) -> Ref?
     fails Misuse {
-  spec slot = @types.weak_fields[Int(field)]
-  claim Int(field) < @types.weak_fields.size
-  claim succeeds == @contains_a(slot.owner, object)
-  claim if succeeds { @reads_as(object.address + slot.offset, result) }
+  claim if @types.weak_slot(field) is some(slot) {
+    succeeds == @contains_a(slot.owner, object)
+      and if succeeds { @reads_as(object.address + slot.offset, result) }
+  } else {
+    fails :no_such_field
+  }
 
-  rule = @rules.weak_rule(field)
+  rule = @rules.weak_rule(field) else fail :no_such_field
   @load_weak(proof_only(object.address), @field_address(object, rule.owners, rule.offset))
 }
 
@@ -24,17 +26,19 @@ pub inline fn ObjectHeap.set_weak_pointer(
   field: WeakPointerField,
   target: Ref?,
 ) fails Misuse {
-  spec slot = (old @types).weak_fields[Int(field)]
-  claim Int(field) < @types.weak_fields.size
-  claim succeeds
-    == ((old self).contains_a(slot.owner, object) and (old self).admits(slot.target, target))
-  claim if succeeds {
-    @has_stored_weak(old self, object.address + slot.offset, target)
+  claim if (old @types).weak_slot(field) is some(slot) {
+    succeeds
+        == ((old self).contains_a(slot.owner, object) and (old self).admits(slot.target, target))
+      and if succeeds {
+        @has_stored_weak(old self, object.address + slot.offset, target)
+      }
+  } else {
+    fails :no_such_field
   }
 
   claim if fails { identical(self, old self) }
 
-  rule = @rules.weak_rule(field)
+  rule = @rules.weak_rule(field) else fail :no_such_field
   @store_weak(
     proof_only(object.address),
     @field_address(object, rule.owners, rule.offset),
@@ -62,7 +66,7 @@ pub inline fn ObjectHeap.set_weak_pointer_at(edit self, object: Ref, index: Int,
   @store_weak(
     proof_only(object.address),
     @item_address(object, :weak_pointers, index),
-    @rules.shape(object.type_id()).weak_targets,
+    @rules.shape(object.type_index()).weak_targets,
     target,
   )
 }
@@ -83,8 +87,7 @@ inline fn ObjectHeap.load_weak(self, owner: ProofOnly<Size>, at: Int) -> Ref? {
   birth = @memory.words.get_size(at + 1)
 
   // The address may be inside another object by now, so the stamp mustn't be read from there.
-  (stamp, tag) = (words.stamp(birth % words.stamp_count), @memory.tag_at(address))
-  target = Ref { heap: @id, address, stamp, tag, items: @rules.shape(type_in(tag)).items }
+  target = @ref_to(address, words.stamp(birth % words.stamp_count), @memory.tag_at(address))
   if @has(target) and target.birth() == birth { target } else { none }
 }
 
@@ -96,7 +99,7 @@ inline fn ObjectHeap.store_weak(
   target: Ref?,
 ) fails Misuse {
   proved require @snapshot().is_weak(owner, at) and @rules.families.has(targets)
-  claim every id: TypeId {
+  claim every id: TypeIndex {
     @rules.families.get(Int(id)) != targets or succeeds == (old self).admits(id, target)
   }
 

@@ -41,6 +41,7 @@ const no_family = Family { first: 0, size: 0 }
 // A family here is what the items may point at, and is empty unless they're that kind of pointer.
 // A collection only goes by `targets`.
 pub data Shape {
+  generation: u32,
   fixed_words: u32,
   items: Items,
   targets: Family = no_family,
@@ -52,10 +53,10 @@ pub inline fn Shape.sized_words(self, length: Int) -> Int {
   @items.words(length) + @fixed_words + 1
 }
 
-const no_shape = Shape { fixed_words: 0, items: :absent }
+const no_shape = Shape { generation: 0, fixed_words: 0, items: :absent }
 
-pub data NumberRule { owners: Family, offset: u32 }
-pub data PointerRule { owners: Family, offset: u32, targets: Family }
+pub data NumberRule { generation: u32, owners: Family, offset: u32 }
+pub data PointerRule { generation: u32, owners: Family, offset: u32, targets: Family }
 
 // A declaration changes the ranks, so these are all worked out again after each.
 pub type Access {
@@ -77,32 +78,42 @@ pub spec fn Access.follows(self, types: Schema) -> Bool {
     and (every id, layout in types.layouts { is_shape_of(@shapes[id], layout, @families) })
     and (every field, rule in @number_rules {
       slot = types.number_fields[field]
-      rule.offset == slot.offset and @families.get(Int(slot.owner)) == rule.owners
+      rule.offset == slot.offset
+        and types.layouts.get(Int(slot.owner))?.generation == rule.generation
+        and @families.get(Int(slot.owner)) == rule.owners
     })
-    and are_rules_of(@pointer_rules, types.pointer_fields, @families)
-    and are_rules_of(@weak_rules, types.weak_fields, @families)
+    and are_rules_of(@pointer_rules, types.pointer_fields, types, @families)
+    and are_rules_of(@weak_rules, types.weak_fields, types, @families)
 }
 
-spec fn are_rules_of(rules: [PointerRule], slots: [PointerSlot], families: [Family]) -> Bool {
+spec fn are_rules_of(
+  rules: [PointerRule],
+  slots: [PointerSlot],
+  types: Schema,
+  families: [Family],
+) -> Bool {
   rules.size == slots.size and every field, rule in rules {
     slot = slots[field]
     rule.offset == slot.offset
+      and types.layouts.get(Int(slot.owner))?.generation == rule.generation
       and families.get(Int(slot.owner)) == rule.owners
       and families.get(Int(slot.target)) == rule.targets
   }
 }
 
 pub spec fn is_shape_of(shape: Shape, layout: Layout, families: [Family]) -> Bool {
-  shape.fixed_words == layout.fixed_words and match layout.items {
-    :absent => shape.items is :absent and shape.targets.size == 0
-    :numbers => shape.items is :numbers and shape.targets.size == 0
-    :pointers(target) => shape.items is :pointers and families.get(Int(target)) == shape.targets
-    :weak_pointers(target) => {
-      shape.items is :weak_pointers
-        and shape.targets.size == 0
-        and families.get(Int(target)) == shape.weak_targets
+  shape.generation == layout.generation
+    and shape.fixed_words == layout.fixed_words
+    and match layout.items {
+      :absent => shape.items is :absent and shape.targets.size == 0
+      :numbers => shape.items is :numbers and shape.targets.size == 0
+      :pointers(target) => shape.items is :pointers and families.get(Int(target)) == shape.targets
+      :weak_pointers(target) => {
+        shape.items is :weak_pointers
+          and shape.targets.size == 0
+          and families.get(Int(target)) == shape.weak_targets
+      }
     }
-  }
 }
 
 pub fn Access.new(types: Schema) -> Access {
@@ -112,28 +123,40 @@ pub fn Access.new(types: Schema) -> Access {
   families = families_of(types)
   Access {
     shapes: types.layouts.map(layout => {
-      fixed_words = layout.fixed_words
+      (generation, fixed_words) = (layout.generation, layout.fixed_words)
       match layout.items {
-        :absent => Shape { fixed_words, items: :absent }
-        :numbers => Shape { fixed_words, items: :numbers }
-        :pointers(target) => Shape { fixed_words, items: :pointers, targets: families[Int(target)] }
+        :absent => Shape { generation, fixed_words, items: :absent }
+        :numbers => Shape { generation, fixed_words, items: :numbers }
+        :pointers(target) => Shape {
+          generation,
+          fixed_words,
+          items: :pointers,
+          targets: families[Int(target)],
+        }
         :weak_pointers(target) => {
-          Shape { fixed_words, items: :weak_pointers, weak_targets: families[Int(target)] }
+          Shape {
+            generation,
+            fixed_words,
+            items: :weak_pointers,
+            weak_targets: families[Int(target)],
+          }
         }
       }
     }) + [no_shape],
     number_rules: types.number_fields.map(slot => {
-      NumberRule { owners: families[Int(slot.owner)], offset: slot.offset }
+      generation = types.layout(slot.owner).generation
+      NumberRule { generation, owners: families[Int(slot.owner)], offset: slot.offset }
     }),
-    pointer_rules: types.pointer_fields.map(slot => rule_for(slot, families)),
-    weak_rules: types.weak_fields.map(slot => rule_for(slot, families)),
+    pointer_rules: types.pointer_fields.map(slot => rule_for(slot, types, families)),
+    weak_rules: types.weak_fields.map(slot => rule_for(slot, types, families)),
     families,
   }
 }
 
-fn rule_for(slot: PointerSlot, families: [Family]) -> PointerRule {
+fn rule_for(slot: PointerSlot, types: Schema, families: [Family]) -> PointerRule {
   (owners, targets) = (families[Int(slot.owner)], families[Int(slot.target)])
-  PointerRule { owners, offset: slot.offset, targets }
+  generation = types.layout(slot.owner).generation
+  PointerRule { generation, owners, offset: slot.offset, targets }
 }
 
 // The size of the families of a type's children, leaving out the children that come before `from`.
@@ -201,14 +224,18 @@ pub inline fn Access.shape(self, id: TypeIndex) -> read Shape {
   @shapes[min(Int(id), @shapes.size - 1)]
 }
 
-pub inline fn Access.number_rule(self, field: NumberField) -> NumberRule {
-  @number_rules[Int(field)]
+// A field has no rule while its declaration is undone.
+pub inline fn Access.number_rule(self, field: NumberField) -> NumberRule? {
+  rule = try @number_rules.get(schema.index_in(u64(field)))
+  if rule.generation == schema.generation_in(u64(field)) { rule } else { none }
 }
 
-pub inline fn Access.pointer_rule(self, field: PointerField) -> PointerRule {
-  @pointer_rules[Int(field)]
+pub inline fn Access.pointer_rule(self, field: PointerField) -> PointerRule? {
+  rule = try @pointer_rules.get(schema.index_in(u64(field)))
+  if rule.generation == schema.generation_in(u64(field)) { rule } else { none }
 }
 
-pub inline fn Access.weak_rule(self, field: WeakPointerField) -> PointerRule {
-  @weak_rules[Int(field)]
+pub inline fn Access.weak_rule(self, field: WeakPointerField) -> PointerRule? {
+  rule = try @weak_rules.get(schema.index_in(u64(field)))
+  if rule.generation == schema.generation_in(u64(field)) { rule } else { none }
 }

@@ -4,18 +4,14 @@
 // its type has items, their count and the items themselves come last. Each field or item is one
 // word, except that a weak pointer is two.
 
-part specs/schema
+part ids, specs/schema, specs/ids
 
 // A page's tag has this many bits for its type.
 pub const type_bits = 24
 pub const max_types = 1 << type_bits
 
-// These number a heap's types and fields in the order of their declarations. A number from another
-// heap can name the wrong field or panic, but it can't get a pointer past the declared types.
+// A type's place among those that are declared now. Callers get a `TypeId` instead.
 pub type TypeIndex = distinct u32
-pub type PointerField = distinct u32
-pub type NumberField = distinct u32
-pub type WeakPointerField = distinct u32
 
 // What a field or an item holds. A pointer may be empty, and may lead to the named type or to any
 // type that extends it. A weak pointer is the same, but keeps nothing alive and merges no
@@ -41,6 +37,7 @@ pub type SchemaError =
   | no_number_field(Text)
   | too_many_types
   | no_weak_pointer_field(Text)
+  | no_such_type
 
 SchemaError is Shown {
   fn text(self) -> Text {
@@ -52,8 +49,9 @@ SchemaError is Shown {
       :parent_comes_later(name) => "{name} has to be declared after its parent"
       :no_pointer_field(name) => "{name} isn't a pointer field"
       :no_number_field(name) => "{name} isn't a number field"
-      :too_many_types => "a heap can have at most {max_types} types"
+      :too_many_types => "a heap can declare at most {max_types} types"
       :no_weak_pointer_field(name) => "{name} isn't a weak pointer field"
+      :no_such_type => "the type's declaration has been undone"
     }
   }
 }
@@ -69,6 +67,8 @@ pub data NumberSlot { owner: TypeIndex, offset: u32 }
 
 pub type Layout {
   pub readonly name: Text,
+  // This is in the type's id, and in those of the fields that it adds.
+  pub readonly generation: u32,
   // The type's ancestors, from the most distant, and then the type itself.
   pub readonly lineage: List<TypeIndex> = [],
   // The size of the header and the fields, which is also the offset of the items' count.
@@ -84,7 +84,10 @@ pub type Schema {
   pub readonly pointer_fields: List<PointerSlot> = [],
   pub readonly number_fields: List<NumberSlot> = [],
   pub readonly weak_fields: List<PointerSlot> = [],
-  ids: Map<Text, TypeIndex> = Map(),
+  indexes: Map<Text, TypeIndex> = Map(),
+  // This counts the undone types too. The generation is what it was at the last undo.
+  pub readonly declared_count: Size = 0,
+  generation: u32 = 0,
 }
 
 pub fn Schema.new() -> Schema { Schema {} }
@@ -92,12 +95,13 @@ pub fn Schema.new() -> Schema { Schema {} }
 // Adds types that may point at each other and at earlier ones. If it fails, it adds none of them.
 pub fn Schema.declare(edit self, declarations: [Declaration]) fails SchemaError {
   proved require @is_sound()
-  claim @is_sound() and @extends(old self)
-  claim if fails { identical(self, Schema { ..old self, ids: @ids }) }
+  claim @is_sound() and @extends(old self) and @keeps_ids_of(old self)
+  claim @counts_declarations() or not (old self).counts_declarations()
+  claim if fails { identical(self, Schema { ..old self, indexes: @indexes }) }
   claim if succeeds { @layouts.size == old @layouts.size + declarations.size }
-  claim (fails :too_many_types) == (old @layouts.size + declarations.size > 1 << 24)
+  claim (fails :too_many_types) == (old @declared_count + declarations.size > 1 << 24)
 
-  if @layouts.size + declarations.size > max_types { fail :too_many_types }
+  if @declared_count + declarations.size > max_types { fail :too_many_types }
   type_count = @layouts.size
   pointer_count = @pointer_fields.size
   number_count = @number_fields.size
@@ -108,22 +112,24 @@ pub fn Schema.declare(edit self, declarations: [Declaration]) fails SchemaError 
     @pointer_fields.truncate(pointer_count)
     @number_fields.truncate(number_count)
     @weak_fields.truncate(weak_count)
-    @ids.retain((_, id) => Int(id) < type_count)
+    @indexes.retain((_, id) => Int(id) < type_count)
     fail problem
   }
+
+  @declared_count += declarations.size
 }
 
 fn Schema.add_types(edit self, declarations: [Declaration]) fails SchemaError {
   proved require @is_sound()
   claim @extends(old self)
-  claim if succeeds { @is_sound() }
+  claim if succeeds { @is_sound() and @adds_in_generation(old self) }
   claim if succeeds { @layouts.size == old @layouts.size + declarations.size }
 
   // The names go in first, since a field may point at a type that comes later.
   for declaration in declarations {
-    if @ids.has(declaration.name) { fail :duplicate_type(declaration.name) }
-    id = TypeIndex(@ids.size)
-    @ids[declaration.name] = id
+    if @indexes.has(declaration.name) { fail :duplicate_type(declaration.name) }
+    id = TypeIndex(@indexes.size)
+    @indexes[declaration.name] = id
   }
 
   for declaration in declarations {
@@ -136,21 +142,22 @@ fn Schema.add_types(edit self, declarations: [Declaration]) fails SchemaError {
 fn Schema.add_layout(edit self, declaration: Declaration) fails SchemaError {
   proved require @is_sound()
   claim @extends(old self)
-  claim if succeeds { @is_sound() }
+  claim if succeeds { @is_sound() and @adds_in_generation(old self) }
   claim if succeeds { @layouts.size == old @layouts.size + 1 }
 
   owner = TypeIndex(@layouts.size)
-  var layout = Layout { name: declaration.name }
+  var layout = Layout { name: declaration.name, generation: @generation }
   if declaration.parent is some(parent_name) {
     parent = @type_named(parent_name)
     if parent >= owner { fail :parent_comes_later(declaration.name) }
-    layout = Layout { ..@layout(parent), name: declaration.name }
+    layout = Layout { ..@layout(parent), name: declaration.name, generation: @generation }
   }
 
   layout.lineage.push(owner)
 
   for (name, content) in declaration.fields {
     invariant layout.is_sound()
+    invariant layout.generation == @generation and @adds_in_generation(old self)
     invariant layout.has_fields(@pointer_fields, @number_fields)
     invariant every other in @layouts { other.has_fields(@pointer_fields, @number_fields) }
     invariant layout.keeps_apart(@pointer_fields, @number_fields)
@@ -164,17 +171,18 @@ fn Schema.add_layout(edit self, declaration: Declaration) fails SchemaError {
 
     match content {
       :number => {
-        layout.fields[name] = :number(NumberField(@number_fields.size))
+        layout.fields[name] = :number(NumberField(id_for(u32(@number_fields.size), @generation)))
         @number_fields.push(NumberSlot { owner, offset })
       }
       :pointer(target) => {
         slot = PointerSlot { owner, offset, target: @type_named(target) }
-        layout.fields[name] = :pointer(PointerField(@pointer_fields.size))
+        layout.fields[name] = :pointer(PointerField(id_for(u32(@pointer_fields.size), @generation)))
         layout.pointers.push(slot)
         @pointer_fields.push(slot)
       }
       :weak_pointer(target) => {
-        layout.fields[name] = :weak_pointer(WeakPointerField(@weak_fields.size))
+        layout.fields[name] =
+          :weak_pointer(WeakPointerField(id_for(u32(@weak_fields.size), @generation)))
         @weak_fields.push(PointerSlot { owner, offset, target: @type_named(target) })
       }
     }
@@ -193,7 +201,7 @@ fn Schema.add_layout(edit self, declaration: Declaration) fails SchemaError {
 }
 
 pub fn Schema.type_named(self, name: Str) -> TypeIndex fails SchemaError {
-  @ids.get(name) else fail :unknown_type(name)
+  @indexes.get(name) else fail :unknown_type(name)
 }
 
 pub fn Schema.pointer_field(self, owner: TypeIndex, name: Str) -> PointerField fails SchemaError {

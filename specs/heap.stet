@@ -22,7 +22,8 @@ spec fn ObjectHeap.is_taken(self, object: Ref) -> Bool { @contains(object) or @h
 
 // The two have the same types, objects, holds, sizes and estimates.
 spec fn ObjectHeap.has_state_of(self, saved: ObjectHeap) -> Bool {
-  identical(self, ObjectHeap { ..saved, memory: @memory, regions: @regions })
+  identical(self, ObjectHeap { ..saved, types: @types, memory: @memory, regions: @regions })
+    and @types.has_declarations_of(saved.types)
     and @memory.has_words_of(saved.memory)
     and @memory.allocated_words == saved.memory.allocated_words
     and (every ref: Ref { @contains(ref) == saved.contains(ref) })
@@ -51,14 +52,18 @@ spec fn ObjectHeap.has_collected(self, before: ObjectHeap, types: [TypeId]) -> B
 // Nothing else could point into these types. Their garbage has been freed, going by the holds that
 // there are now, and every other object is as it was.
 spec fn ObjectHeap.has_freed_garbage(self, before: ObjectHeap, types: [TypeId]) -> Bool {
-  @types.is_closed(types) and @memory.is_part_of(before.memory) and every ref: Ref {
-    is_garbage = types.has(ref.type_id()) and not before.can_reach_from(@roots, ref)
-    not before.contains(ref) or if is_garbage { @has_freed(ref) } else { @contains(ref) }
-  }
+  indexes = type_indexes(types)
+  @types.has_types(types)
+    and @types.is_closed(indexes)
+    and @memory.is_part_of(before.memory)
+    and every ref: Ref {
+      is_garbage = indexes.has(ref.type_index()) and not before.can_reach_from(@roots, ref)
+      not before.contains(ref) or if is_garbage { @has_freed(ref) } else { @contains(ref) }
+    }
 }
 
-spec fn ObjectHeap.contains_a(self, declared: TypeId, object: Ref) -> Bool {
-  @contains(object) and @types.is_a(Int(object.type_id()), Int(declared))
+spec fn ObjectHeap.contains_a(self, declared: TypeIndex, object: Ref) -> Bool {
+  @contains(object) and @types.is_a(Int(object.type_index()), Int(declared))
 }
 
 // Each earlier object is still here, word for word.
@@ -90,12 +95,12 @@ spec fn lists_holds(holds: [Hold], roots: Roots, memory: Space) -> Bool {
   }
 }
 
-spec fn ObjectHeap.admits(self, declared: TypeId, target: Ref?) -> Bool {
+spec fn ObjectHeap.admits(self, declared: TypeIndex, target: Ref?) -> Bool {
   if target is some(object) { @contains_a(declared, object) } else { true }
 }
 
 spec fn ObjectHeap.items(self, object: Ref) -> schema.Items {
-  @types.layouts.get(Int(object.type_id()))?.items else :absent
+  @types.layouts.get(Int(object.type_index()))?.items else :absent
 }
 
 spec fn ObjectHeap.has_item(self, object: Ref, index: Int) -> Bool {
@@ -119,7 +124,7 @@ spec fn ObjectHeap.has_added(
   self,
   before: ObjectHeap,
   address: Int,
-  id: TypeId,
+  id: TypeIndex,
   length: Int,
 ) -> Bool {
   @keeps_objects_of(before)
@@ -135,7 +140,11 @@ spec fn ObjectHeap.has_added(
 // The word at `at` is a pointer to this target, which hasn't been freed.
 spec fn ObjectHeap.leads_to(self, at: Int, target: Ref?) -> Bool {
   @memory.value(at) == (target?.address else space.null)
-    and if target is some(object) { @contains(object) } else { true }
+    and if target is some(object) {
+      @contains(object) and @types.has_type(object.type_id())
+    } else {
+      true
+    }
 }
 
 // One word has a new value, and nothing else in the heap has changed.
@@ -144,7 +153,9 @@ spec fn ObjectHeap.has_stored(self, before: ObjectHeap, at: Int, value: Int) -> 
     and @memory.has_stored(before.memory, at, value)
 }
 
-spec fn hold_on(object: Ref) -> Hold { Hold { address: object.address, id: Int(object.type_id()) } }
+spec fn hold_on(object: Ref) -> Hold {
+  Hold { address: object.address, id: Int(object.type_index()) }
+}
 
 spec fn ObjectHeap.adds_holds(self, before: ObjectHeap, object: Ref, count: Int) -> Bool {
   identical(@memory, before.memory) and @has_holds(before.roots, object, count)
@@ -156,4 +167,12 @@ spec fn ObjectHeap.has_holds(self, earlier: Roots, object: Ref, count: Int) -> B
     @roots.count(address)
       == earlier.count(address) + if address == object.address { count } else { 0 }
   }
+}
+
+spec fn indexed_steps(steps: [Step]) -> [chains.Step] {
+  steps.map(step => chains.Step {
+    from: type_index(step.from),
+    via: step.via,
+    to: type_index(step.to),
+  })
 }

@@ -11,30 +11,30 @@ spec fn are_alike(regions: [Region], others: [Region]) -> Bool {
 }
 
 // The regions of these types are ready to be swept, and the rest are ready to allocate.
-spec fn are_ready(regions: [Region], memory: Space, unswept: [TypeId]) -> Bool {
+spec fn are_ready(regions: [Region], memory: Space, unswept: [TypeIndex]) -> Bool {
   every id, region in regions {
     Int(region.id) == id
       and if is_in(unswept, id) { region.is_counted(memory) } else { region.is_sound(memory) }
   }
 }
 
-spec fn is_among(types: [TypeId], memory: Space, at: Int) -> Bool {
+spec fn is_among(types: [TypeIndex], memory: Space, at: Int) -> Bool {
   memory.is_used(at) and is_in(types, memory.type_at(at))
 }
 
-spec fn has_unmarked(before: Space, after: Space, types: [TypeId]) -> Bool {
+spec fn has_unmarked(before: Space, after: Space, types: [TypeIndex]) -> Bool {
   every at: Int {
     after.has_mark(at) == (before.has_mark(at) and not is_among(types, after, at))
   }
 }
 
-spec fn marks_roots(memory: Space, roots: Roots, types: [TypeId]) -> Bool {
+spec fn marks_roots(memory: Space, roots: Roots, types: [TypeIndex]) -> Bool {
   every at: Int {
     if is_among(types, memory, at) and roots.count(at) > 0 { memory.has_mark(at) }
   }
 }
 
-spec fn has_swept(before: Space, after: Space, types: [TypeId]) -> Bool {
+spec fn has_swept(before: Space, after: Space, types: [TypeIndex]) -> Bool {
   after.is_part_of(before) and every at: Int {
     if is_among(types, after, at) { after.is_object(at) == after.has_mark(at) }
   }

@@ -21,15 +21,16 @@ spec fn ObjectHeap.remembers(self, at: Int, stored: Ref?) -> Bool {
 
 // The reading is what was last stored while the heap has that, and otherwise it's empty.
 spec fn ObjectHeap.reads_as(self, at: Int, reading: Ref?) -> Bool {
-  (if reading is some(object) { @contains(object) }) and every stored: Ref? {
-    if @remembers(at, stored) {
-      if stored is some(object) and @contains(object) {
-        reading?.address == object.address
-      } else {
-        reading is none
+  (if reading is some(object) { @contains(object) and @types.has_type(object.type_id()) })
+    and every stored: Ref? {
+      if @remembers(at, stored) {
+        if stored is some(object) and @contains(object) {
+          reading?.address == object.address
+        } else {
+          reading is none
+        }
       }
     }
-  }
 }
 
 // In each object that's still here, every weak pointer is as it was, apart from one at `changed`.

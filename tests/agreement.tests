@@ -14,6 +14,8 @@ type Twins {
   // This is every object that was ever allocated, including those that are freed or undone.
   objects: List<Both> = [],
   plain_refs: Map<Ref, PlainRef> = Map(),
+  // Likewise, this is every type that was ever declared, with its fields.
+  fields: Map<TypeId, List<Place>> = Map(),
 }
 
 fn Twins.new(options: Options, heap_number: Int = 0) -> Twins {
@@ -132,7 +134,7 @@ fn Twins.expect_same_objects(self) {
     }
 
     expect @fast.length(object.fast) == length
-    for place in @fields(object.fast.type_id()) { @load(object, place) }
+    for place in @fields[object.fast.type_id()] { @load(object, place) }
     for index in -1..=length {
       for place in item_places(index) { @load(object, place) }
     }
@@ -143,8 +145,11 @@ fn item_places(index: Int) -> [Place; 3] {
   [:number_at(index), :pointer_at(index), :weak_pointer_at(index)]
 }
 
-fn Twins.fields(self, id: TypeId) -> List<Place> {
-  model.fields_of(@types, Int(id)).map(((name, content)) => match content {
+fn Twins.id(self, index: Int) -> TypeId { @fast.type_named("{index}") }
+
+fn Twins.look_up_fields(edit self, index: Int) {
+  id = @id(index)
+  @fields[id] = model.fields_of(@types, index).map(((name, content)) => match content {
     :number => Place.number(@fast.number_field(id, name))
     :pointer(_) => Place.pointer(@fast.pointer_field(id, name))
     :weak_pointer(_) => Place.weak_pointer(@fast.weak_pointer_field(id, name))
@@ -161,10 +166,13 @@ fn Twins.any_object(self, edit rng: random.Rng) -> Both {
   @objects[rng.below(@objects.size)]
 }
 
+// Its declaration may have been undone.
+fn Twins.any_type(self, edit rng: random.Rng) -> TypeId { @fields.key_at(rng.below(@fields.size)) }
+
 fn Twins.any_place(self, edit rng: random.Rng, object: Both) -> Place {
   var owner = object.fast.type_id()
-  if rng.below(6) == 0 or Int(owner) >= @types.size { owner = TypeId(rng.below(@types.size)) }
-  if rng.below(4) > 0 and rng.choice(@fields(owner)) is some(place) { return place }
+  if rng.below(6) == 0 or not @fields.has(owner) { owner = @any_type(edit rng) }
+  if rng.below(4) > 0 and rng.choice(@fields[owner]) is some(place) { return place }
   index = if rng.below(8) == 0 { any_number(edit rng) } else { rng.below(9) }
   item_places(index)[rng.below(3)]
 }
@@ -181,15 +189,17 @@ fn any_options(edit rng: random.Rng) -> Options {
 }
 
 fn Twins.declare_more(edit self, edit rng: random.Rng) {
+  first = @types.size
   @declare(model.more_declarations(edit rng, @types, 1 + rng.below(4)))
-  @allocate(TypeId(0))
+  for index in first..@types.size { @look_up_fields(index) }
+  @allocate(@id(0))
 }
 
 // Makes some random calls, and then compares all that the two heaps hold.
 fn Twins.run(edit self, edit rng: random.Rng, call_count: Size) {
   for _ in 0..call_count {
-    (id, object) = (TypeId(rng.below(@types.size)), @any_object(edit rng))
-    match rng.below(103) {
+    (id, object) = (@id(rng.below(@types.size)), @any_object(edit rng))
+    match rng.below(105) {
       0..=14 => @allocate(id)
       15..=24 => @allocate(id, rng.below(13) - 1)
       25 => @allocate(id, rng.below(1200))
@@ -205,6 +215,7 @@ fn Twins.run(edit self, edit rng: random.Rng, call_count: Size) {
       97 => expect @fast.collect() == @plain.collect()
       98 => expect @fast.collect_types([id]) == @plain.collect_types([id])
       99 => expect @fast.collect_all() == @plain.collect_all()
+      100..=101 => @allocate(@any_type(edit rng), rng.below(3) - 1)
       else => @close(object)
     }
   }
@@ -262,8 +273,8 @@ test "a heap with a limit refuses just what would take the plain heap past it" (
   var saved = twins.save()
   for _ in 0..12 {
     // Objects of one size fill their spans, and those that are held leave gaps among them.
-    id = TypeId(rng.below(twins.types.size))
-    has_items = model.items_of(twins.types, Int(id)) is not none
+    index = rng.below(twins.types.size)
+    (id, has_items) = (twins.id(index), model.items_of(twins.types, index) is not none)
     length = if has_items { rng.below(2 << rng.below(12)) } else { 0 }
     held_quarters = rng.below(5)
     for _ in 0..rng.below(2 + 1500 / (length + 3)) {

@@ -1,7 +1,7 @@
 // The heap as it was before it was tuned, which the fast one has to agree with in every answer.
 // A header is one word, with the object's type and the number of objects ever made before it.
 // A weak pointer is two words, which are its target's address and header.
-import partitions { Collection, Declaration, Estimate, Misuse, Options }
+import partitions { Collection, Declaration, Estimate, Misuse, Options, TypeId }
 import ../core/closure { Chooser }
 import ../core/forecast { Forecast }
 import ../core/ordering { Ordering }
@@ -26,6 +26,9 @@ pub type PlainHeap {
   heap_number: Int,
   options: Options,
   types: Schema = Schema.new(),
+  // These are the ones whose declarations are in force.
+  ids: List<TypeId> = [],
+  fields: List<Place> = [],
   order: Ordering = Ordering.new(Schema.new()),
   memory: Space = Space.new(),
   regions: List<Region> = [],
@@ -44,18 +47,40 @@ pub fn PlainHeap.declare(edit self, declarations: [Declaration]) {
     pools: List<Pool> = if layout.items is :absent { [Pool.new(layout.fixed_words)] } else { [] }
     @regions.push(Region { pools })
   }
+
+  for declaration in declarations {
+    id = @types.type_named(declaration.name)
+    @ids.push(@types.id_at(id))
+    for (name, content) in declaration.fields {
+      @fields.push(match content {
+        :number => :number(@types.number_field(id, name))
+        :pointer(_) => :pointer(@types.pointer_field(id, name))
+        :weak_pointer(_) => :weak_pointer(@types.weak_pointer_field(id, name))
+      })
+    }
+  }
+}
+
+fn PlainHeap.index_of(self, id: TypeId) -> TypeIndex fails Misuse {
+  TypeIndex(@ids.find(id) else fail :no_such_type)
 }
 
 pub fn PlainHeap.restore(edit self, saved: PlainHeap) {
+  declared_count = @types.declared_count
   self = PlainHeap { ..saved, made_count: @made_count }
+  @types.resume(declared_count)
 }
 
-pub fn PlainHeap.object_count(self, id: TypeIndex) -> Size { @regions[Int(id)].object_count() }
+pub fn PlainHeap.object_count(self, id: TypeId) -> Size {
+  @regions[Int(@index_of(id))].object_count()
+}
+
 pub fn PlainHeap.used_bytes(self) -> Size { @regions.sum(region => region.words) * 8 }
 pub fn PlainHeap.reserved_bytes(self) -> Size { @memory.words.size * 8 }
 
 // With a limit, this makes the object, and takes it back if the heap is then too large.
-pub fn PlainHeap.allocate(edit self, id: TypeIndex, length: Int) -> PlainRef fails Misuse {
+pub fn PlainHeap.allocate(edit self, type_id: TypeId, length: Int) -> PlainRef fails Misuse {
+  id = @index_of(type_id)
   if length < 0 { fail :negative_length }
   if length > 0 and @types.layout(id).items is :absent { fail :no_such_items }
   limit = @options.limit_bytes else return @add_object(id, length)
@@ -125,17 +150,19 @@ fn Place.is_weak(self) -> Bool { self is :weak_pointer(_) | :weak_pointer_at(_) 
 
 // Returns the word's address, and its declared type if it's a pointer.
 fn PlainHeap.find(self, object: PlainRef, place: Place) -> (Int, TypeIndex?) fails Misuse {
+  is_field = place is :number(_) | :pointer(_) | :weak_pointer(_)
+  if is_field and not @fields.has(place) { fail :no_such_field }
   match place {
     :number(field) => {
-      slot = @types.number_fields[Int(field)]
+      slot = @types.number_fields[schema.index_in(u64(field))]
       (@field_address(object, slot.owner, slot.offset), none)
     }
     :pointer(field) => {
-      slot = @types.pointer_fields[Int(field)]
+      slot = @types.pointer_fields[schema.index_in(u64(field))]
       (@field_address(object, slot.owner, slot.offset), slot.target)
     }
     :weak_pointer(field) => {
-      slot = @types.weak_fields[Int(field)]
+      slot = @types.weak_fields[schema.index_in(u64(field))]
       (@field_address(object, slot.owner, slot.offset), slot.target)
     }
     :number_at(index) => {
@@ -213,18 +240,19 @@ pub fn PlainHeap.release(edit self, object: PlainRef) fails Misuse {
 pub fn PlainHeap.close(edit self, object: PlainRef) -> Collection fails Misuse {
   @release(object)
   own = @order.partition_of(type_in(object.header))
-  @collect_types(@order.types_in(@order.targets.reached([own])))
+  @collect_types(@types.ids_at(@order.types_in(@order.targets.reached([own]))))
 }
 
-pub fn PlainHeap.collect_types(edit self, types: [TypeIndex]) -> Collection {
-  @collect_closed(@order.types_in(@order.with_sources(types)))
+pub fn PlainHeap.collect_types(edit self, types: [TypeId]) -> Collection fails Misuse {
+  @collect_closed(@order.types_in(@order.with_sources(types.map(id => @index_of(id)))))
 }
 
 pub fn PlainHeap.collect_all(edit self) -> Collection { @collect_closed(@order.members.flatten()) }
 
 pub fn PlainHeap.collect(edit self) -> Collection {
   @last_choice_at = @memory.allocated_words
-  @collect_closed(@plan().filter(each => each.is_chosen).flat_map(each => each.types))
+  chosen = @plan().filter(each => each.is_chosen).flat_map(each => each.types)
+  @collect_closed(chosen.map(id => @index_of(id)))
 }
 
 pub fn PlainHeap.collect_if_due(edit self) -> Collection? {
@@ -232,9 +260,9 @@ pub fn PlainHeap.collect_if_due(edit self) -> Collection? {
   if allocated_bytes < @options.interval_bytes { none } else { @collect() }
 }
 
-fn PlainHeap.collect_closed(edit self, take types: List<TypeIndex>) -> Collection {
-  var pending = List<Int>(), done = Collection { types }
-  for id in done.types {
+fn PlainHeap.collect_closed(edit self, types: [TypeIndex]) -> Collection {
+  var pending = List<Int>(), done = Collection { types: types.map(id => @ids[Int(id)]) }
+  for id in types {
     for pool in @regions[Int(id)].pools { pool.unmark(edit @memory) }
     for address, _ in @regions[Int(id)].holds { pending.push(address) }
   }
@@ -251,7 +279,7 @@ fn PlainHeap.collect_closed(edit self, take types: List<TypeIndex>) -> Collectio
     }
   }
 
-  for id in copy done.types {
+  for id in types {
     edit region = @regions[Int(id)]
     objects_before = region.object_count()
     for edit pool in region.pools { pool.sweep(edit @memory) }
@@ -280,7 +308,13 @@ pub fn PlainHeap.plan(self) -> List<Estimate> {
 
     live_bytes = if may_be_live[partition] { 8 * live_words } else { 0 }
     cost = live_bytes * @options.trace_cost / 100 + bytes / 64
-    plan.push(Estimate { types, bytes, garbage_bytes: bytes - live_bytes, cost, is_chosen: false })
+    plan.push(Estimate {
+      types: types.map(id => @ids[Int(id)]),
+      bytes,
+      garbage_bytes: bytes - live_bytes,
+      cost,
+      is_chosen: false,
+    })
   }
 
   is_chosen = Chooser.new(@order.sources).choose(plan.map(each => each.garbage_bytes - each.cost))

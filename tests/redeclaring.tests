@@ -71,14 +71,18 @@ fn History.expect_undone(edit self, kept: Kept) {
       expect_refusal(edit @heap, other.object, field, :no_such_field)
     }
 
-    expect refusal(() => { _ = @heap.chain(kept.id, other.id) }) == :no_such_type
-    expect refusal(() => { _ = @heap.chain(other.id, kept.id) }) == :no_such_type
-    expect refusal(() => { @heap.collect_types([other.id, kept.id]) }) == :no_such_type
+    expect @heap.chain(kept.id, other.id) fails :no_such_type
+    expect @heap.chain(other.id, kept.id) fails :no_such_type
+    expect @heap.collect_types([other.id, kept.id]) fails :no_such_type
   }
 
   for length in -1..=1 { expect @heap.allocate(kept.id, length) fails :no_such_type }
-  expect refusal(() => { _ = @heap.name_of(kept.id) }) == :no_such_type
-  expect refusal(() => { _ = @heap.object_count(kept.id) }) == :no_such_type
+  expect @heap.name_of(kept.id) fails :no_such_type
+  expect @heap.object_count(kept.id) fails :no_such_type
+  name = "{kept.name}.0"
+  expect @heap.number_field(kept.id, name) fails :no_such_type
+  expect @heap.pointer_field(kept.id, name) fails :no_such_type
+  expect @heap.weak_pointer_field(kept.id, name) fails :no_such_type
 }
 
 test "a type or a field works exactly while its own declaration is in force" (seed: u32) {

@@ -22,6 +22,11 @@ test "an undone type and its field are refused, and work again after a redo" {
   expect heap.number(invoice, width) fails :no_such_field
   expect heap.set_number(invoice, width, 900) fails :no_such_field
   for length in [0, -1] { expect heap.allocate(door_type, length) fails :no_such_type }
+  expect heap.name_of(door_type) fails :no_such_type
+  expect heap.object_count(door_type) fails :no_such_type
+  expect heap.number_field(door_type, "width") fails :no_such_type
+  expect heap.chain(door_type, ids.wall) fails :no_such_type
+  expect heap.collect_types([door_type]) fails :no_such_type
   expect heap.number(invoice, cents) == 500_000
 
   heap.restore(second)
