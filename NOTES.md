@@ -21,6 +21,7 @@
 13. Once I've closed an object, everything that only that hold kept alive has been freed.
 14. A refused close releases nothing and collects nothing.
 15. A heap's type or field means what it was declared as, or is refused, after any undo or redo.
+16. When a heap is pressed, the collection that's due frees all its garbage.
 
 ## Other rules
 - If several sets have the best gain, the smallest is chosen.
@@ -40,4 +41,4 @@
 - A weak pointer is refused for the same reasons as an ordinary one, and in the same order.
 - Collecting a weak pointer's target neither reads nor changes its owner, so a pause doesn't grow with the weak pointers outside its set.
 - Among the shortest chains, the first step that differs decides. The earlier field wins, with inherited fields first and items last, and then the next type that was declared earlier.
-- `collect_types`, `collect_all` and `close` don't put off the next `collect_if_due`.
+- `collect_types`, `collect_all` and `close` don't start the interval again, though they can end a heap's being pressed. A collection that's due because it's pressed does start it again.

@@ -46,7 +46,7 @@ It prints `0 quotes, and a wall of 2400`. demo/main.stet is a longer example, wh
 | `hold`, `release` | Add and remove a root. They're counted. |
 | `has(object)` | Says whether an object is still in the heap. Any other call refuses a freed one, with `:freed` if nothing else is wrong, and another heap's with `:wrong_heap`. |
 | `collect()` | Collects the best set, which is empty if none would gain anything. |
-| `collect_if_due()` | Does that once `Options.interval_bytes` (4 MiB) has been allocated since the last time. |
+| `collect_if_due()` | Does that once `Options.interval_bytes` (4 MiB) has been allocated since the last time, or while the heap is pressed for room under its limit. |
 | `collect_types(types)`, `collect_all()` | Collect these types and all that could lead to them, or everything. |
 | `close(object)` | Releases one hold, and at once frees all that only it kept alive. |
 | `save()`, `restore(saved)` | Save the heap's state, and go back to one. |
@@ -73,7 +73,7 @@ Console.print("{done.freed_objects} freed, {heap.has(wall)}")  // 2 freed, true
 - It releases one hold, and then collects the object's exact type and every type that this could lead to. Subtypes and inherited fields count, and weak pointers don't.
 - Like `collect_types`, it also takes in every type that could lead to one of those, and it traces nothing else. So if quotes point at walls, closing a house traces the quotes too, since one may still need a wall. A weak pointer avoids that.
 - All the garbage of those types goes, even if the object is still held. So you can release eight houses, and close the ninth.
-- It returns a `Collection`, and the estimates learn from it as from any other. It doesn't put off the next `collect_if_due`.
+- It returns a `Collection`, and the estimates learn from it as from any other. It doesn't start `collect_if_due`'s interval again.
 - It's refused as `release` is, with `:freed`, `:wrong_heap` or `:not_held`, and then changes nothing.
 
 ## Finding the field that merged two types, and making it weak
@@ -132,7 +132,15 @@ While its declaration is undone, a field fails with `:no_such_field`, and every 
 `save` and `restore` each copy the whole heap, and a saved state keeps that memory until you drop it.
 
 ## A limit on memory
-With `ObjectHeap.new(Options { limit_bytes: 1 << 30 })`, `allocate` fails with `:out_of_memory` exactly when the object would leave `reserved_bytes()` above the limit, however large its length. That changes nothing and starts no collection, so you can collect and try again. But the best collection, which `collect` takes, may miss what you've just released. Call `close` in place of the last `release`, or if you've already released it, `collect_types` or `collect_all`.
+With `ObjectHeap.new(Options { limit_bytes: 1 << 30 })`, `allocate` fails with `:out_of_memory` exactly when the object would leave `reserved_bytes()` above the limit, however large its length. That changes nothing and starts no collection, so you can collect and try again. Unless the heap is pressed, `collect` may miss some garbage, so call `collect_all`.
+
+A collection is *whole* if it takes in every type that has objects, whichever call starts it. A heap is *pressed* while `used_bytes()` is more than halfway from what the last whole collection left, or 0 before any, to its limit. A collection is then due whatever the interval, and the estimates and `plan` count every object as garbage, so that collection frees all the garbage there is. An undo puts the starting point back too.
+
+An allocation can still be refused with garbage waiting:
+- If you haven't called `collect_if_due` since the heap became pressed.
+- If the object is large. A heap that isn't pressed may have only half the room that the last whole collection left, and an object needs its pages in one run.
+- If the room is in gaps, since pressure goes by used bytes and the limit by reserved ones. **A partly used page serves only its own type and size,** so a few scattered survivors can hold every page. And **after each 2^31 collections, the gaps in older pages go unused** until those pages are empty.
+- If the last whole collection left the heap nearly full, and objects have died since. Releasing one doesn't press the heap, so `close` it.
 
 A negative length fails with `:negative_length`, whether or not there's a limit. Saved states don't count toward the limit.
 
@@ -170,6 +178,7 @@ test/full_size.stet keeps 2 million walls and 2 million parts, while it makes an
 **Proved,** for any sequence of calls that return:
 - Apart from `restore`, no call frees an object that a held one leads to, and only a store changes such an object. For `close`, that goes by the holds that remain.
 - A collection frees all the garbage of the types that it reports, and leaves every other object as it was, word for word. It follows pointers only from reachable objects of those types. `collect_all` collects every type, and `collect_types` at least those that you name.
+- While a heap is pressed, a collection is due, and it frees all the garbage in the heap. The two sizes that say whether it's pressed are only tested.
 - `close` is accepted exactly when the object is in the heap and held. It takes away just one hold, and frees everything that only that hold kept alive. It collects at least the object's type and every type that this could lead to. A refused close changes nothing.
 - No pointer or hold ever leads to a freed object, even from garbage that's left for later.
 - Only `restore` brings a freed object back, whatever takes its place. `has` is false for it, and every load, store, hold, release and close refuses it. They do the same for a reference from a heap that drew a different random number.

@@ -110,6 +110,8 @@ fn ObjectHeap.collect_closed(edit self, take types: List<TypeIndex>) -> Collecti
     roots: @roots,
   })
 
+  survivors = types.sum(index => @regions[Int(index)].words)
+  @census.record(freed_words, survivors, @memory.allocated_words)
   Collection {
     types: @types.ids_at(types),
     traced_objects: marker.traced_objects,

@@ -7,6 +7,7 @@ part objects, weak, collecting, planning, undo, specs/heap, specs/phases, specs/
 
 import clock { random_id }
 import ./core/access { Access, Family }
+import ./core/census { Census }
 import ./core/chains
 import ./core/closure { Chooser }
 import ./core/ordering { Ordering }
@@ -59,6 +60,7 @@ pub unique type ObjectHeap {
   roots: Roots = Roots.new(),
   // There's one for each type.
   regions: List<Region> = [],
+  census: Census = Census.new(),
   // The space's `allocated_words` at the last `collect`.
   last_choice_at: Size = 0,
   holds: ProofOnly<List<Hold>> = proof_only([]),
@@ -219,7 +221,9 @@ pub fn ObjectHeap.object_count(self, id: TypeId) -> Size fails Misuse {
 }
 
 // The size of all the objects, including any garbage that hasn't been collected.
-pub fn ObjectHeap.used_bytes(self) -> Size { @regions.sum(region => region.words) * word_bytes }
+pub inline fn ObjectHeap.used_bytes(self) -> Size {
+  @census.used_words(@memory.allocated_words) * word_bytes
+}
 
 // The size of all the pages, including the free ones. Only `restore` can lower it.
 pub fn ObjectHeap.reserved_bytes(self) -> Size { @memory.words.count() * word_bytes }

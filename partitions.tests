@@ -15,13 +15,14 @@ fn is_same(a: ObjectHeap, b: ObjectHeap) -> Bool {
     memory,
     roots,
     regions,
+    census,
     last_choice_at,
     holds: _,
   } = a
 
   (options, types, chooser, regions) == (b.options, b.types, b.chooser, b.regions)
     and space.is_same(memory, b.memory)
-    and (id, last_choice_at) == (b.id, b.last_choice_at)
+    and (id, census, last_choice_at) == (b.id, b.census, b.last_choice_at)
     and (rules, roots) == (b.rules, b.roots)
     and order.members == b.order.members
     and order.targets.to_lists() == b.order.targets.to_lists()

@@ -34,6 +34,7 @@ pub fn ObjectHeap.plan(self) -> List<Estimate> {
 // empty if no other is expected to gain anything. Hold whatever you still need before you call it.
 pub fn ObjectHeap.collect(edit self) -> ignorable Collection {
   claim @has_collected(old self, result.types)
+  claim if (old self).is_pressed() { @has_freed_all_garbage(old self) }
   spec estimates = (old self).prospects()
   claim any set: List<Bool> {
     (old self).is_best(estimates, set)
@@ -41,11 +42,21 @@ pub fn ObjectHeap.collect(edit self) -> ignorable Collection {
   }
 
   types = @order.types_in(@choose(@prospects()))
+  proof space.objects_are_in_range(@memory)
+  prove if @is_pressed() {
+    every id, region in @regions { region.words == 0 or is_in(types, id) }
+  }
+
+  prove if @is_pressed() {
+    every at: Int { is_in(types, @memory.type_at(at)) or not @memory.is_used(at) }
+  }
+
   @last_choice_at = @memory.allocated_words
   @collect_closed(types)
 }
 
-// Calls `collect` if enough has been allocated since the last time. Otherwise it's one comparison.
+// Calls `collect` if enough has been allocated since the last time, or the heap is pressed.
+// Otherwise it's a few comparisons.
 pub inline fn ObjectHeap.collect_if_due(edit self) -> ignorable Collection? {
   claim if result is some(done) {
     @has_collected(old self, done.types)
@@ -53,38 +64,63 @@ pub inline fn ObjectHeap.collect_if_due(edit self) -> ignorable Collection? {
     identical(self, old self)
   }
 
+  claim if (old self).is_pressed() { result is not none and @has_freed_all_garbage(old self) }
+
   allocated_bytes = (@memory.allocated_words - @last_choice_at) * word_bytes
-  if allocated_bytes < @options.interval_bytes { none } else { @collect() }
+  if allocated_bytes < @options.interval_bytes and not @is_pressed() { none } else { @collect() }
+}
+
+// Whether the heap is more than halfway from what the last whole collection left to its limit.
+inline fn ObjectHeap.is_pressed(self) -> Bool {
+  @options.limit_bytes is some(limit)
+    and 2 * @used_bytes() > @census.left_words * word_bytes + limit
 }
 
 data Prospect { bytes: Size, garbage_bytes: Size, cost: Size }
 
 fn ObjectHeap.prospects(self) -> List<Prospect> {
+  claim result.size == @order.members.size
+  claim if @is_pressed() {
+    every partition, each in result { @counts_as_garbage(@order.members[partition], each) }
+  }
+
   all_survivors = @regions.sum(region => region.forecast.survivors)
   has_root = @order.members.map(types => types.any(id => @regions[Int(id)].hold_count > 0))
   may_be_live = @order.targets.descendants(has_root)
+  trusts_traces = not @is_pressed()
 
   List.filled_by(@order.members.size, partition => {
-    var words = 0, live_words = 0
-    for id in @order.members[partition] {
-      region = @regions[Int(id)]
-      words += region.words
+    types = @order.members[partition]
+    words = types.sum(id => @regions[Int(id)].words)
 
-      // If no root could lead here, it's all garbage, and there's nothing to guess.
-      if may_be_live[partition] {
-        live_words += region.forecast.live_words(
-          region.words, @memory.allocated_words, all_survivors,
-        )
-      }
+    // If no root could lead here, it's all garbage, and there's nothing to guess.
+    live_words = if trusts_traces and may_be_live[partition] {
+      @live_words(types, all_survivors)
+    } else {
+      0
     }
 
     prospect(words * word_bytes, live_words * word_bytes, @options.trace_cost)
   })
 }
 
+fn ObjectHeap.live_words(self, types: [TypeIndex], all_survivors: Size) -> Size {
+  types.sum(id => {
+    region = @regions[Int(id)]
+    region.forecast.live_words(region.words, @memory.allocated_words, all_survivors)
+  })
+}
+
 fn prospect(bytes: Size, live_bytes: Size, trace_cost: u16) -> Prospect {
   cost = live_bytes * trace_cost / 100 + bytes / swept_bytes_per_cost
   Prospect { bytes, garbage_bytes: bytes - live_bytes, cost }
+}
+
+// It has no loss, and it has a gain unless these types have no objects.
+spec fn ObjectHeap.counts_as_garbage(self, types: [TypeIndex], each: Prospect) -> Bool {
+  each.garbage_bytes == each.bytes
+    and each.cost <= each.bytes
+    and every id in types { each.cost < each.bytes or @regions.get(Int(id))?.words == 0 }
 }
 
 spec fn ObjectHeap.is_best(self, prospects: [Prospect], set: [Bool]) -> Bool {
@@ -94,6 +130,11 @@ spec fn ObjectHeap.is_best(self, prospects: [Prospect], set: [Bool]) -> Bool {
 
 fn ObjectHeap.choose(self, prospects: [Prospect]) -> List<Bool> {
   claim @is_best(prospects, result)
+  claim if every each in prospects { each.cost <= each.garbage_bytes } {
+    every partition, each in prospects {
+      each.cost == each.garbage_bytes or result.get(partition) == true
+    }
+  }
 
   @chooser.choose(prospects.map(each => each.garbage_bytes - each.cost))
 }

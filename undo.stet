@@ -48,6 +48,7 @@ fn ObjectHeap.duplicate(self) -> ObjectHeap {
     memory: @memory,
     roots: @roots,
     regions: @regions,
+    census: @census,
     last_choice_at: @last_choice_at,
     holds: @holds,
   }

@@ -26,9 +26,40 @@ pub spec fn is_best(needs: [Need], gains: [Int], chosen: [Bool]) -> Bool {
   }
 }
 
+// If no node has a loss, the set has each one that has a gain.
+pub spec fn takes_every_gain(gains: [Int], set: [Bool]) -> Bool {
+  (any gain in gains { gain < 0 }) or every node, gain in gains { gain == 0 or has(set, node) }
+}
+
+pub proof fn best_takes_every_gain(needs: [Need], gains: [Int], chosen: [Bool]) {
+  require is_best(needs, gains, chosen) and gains.size <= 1 << 48
+  require every need in needs { need.needed < gains.size }
+  claim takes_every_gain(gains, chosen)
+
+  all = gains.map(_ => true)
+  prove is_closed(needs, all)
+  prove total(gains, all) <= total(gains, chosen)
+  if every gain in gains { gain >= 0 } { omissions_cost(gains, chosen, all, gains.size) }
+}
+
+proof fn omissions_cost(gains: [Int], set: [Bool], all: [Bool], count: Int) {
+  require 0 <= count <= gains.size and every node, gain in gains { gain >= 0 and has(all, node) }
+  decreases count
+
+  spec part = range_list(0, count).sum(node => if has(set, node) { gains[node] } else { 0 })
+  spec whole = range_list(0, count).sum(node => if has(all, node) { gains[node] } else { 0 })
+  claim part <= whole
+  claim part < whole or every node in 0..count { gains[node] == 0 or has(set, node) }
+
+  if count > 0 { omissions_cost(gains, set, all, count - 1) }
+}
+
 pub fn is_certified(needs: [Need], gains: [Int], chosen: [Bool], paid: [Int]) -> Bool {
   require chosen.size == gains.size, paid.size == needs.size
   claim if result { is_closed(needs, chosen) and is_best(needs, gains, chosen) }
+  claim if result {
+    every need in needs { need.needed < gains.size }
+  }
 
   var balances = copy gains
   for at, need in needs {

@@ -68,6 +68,7 @@ pub fn Chooser.choose(self, gains: [Int]) -> List<Bool> {
   require gains.size == @arcs.size
   claim certificate.is_closed(@needs, result)
   claim certificate.is_best(@needs, gains, result)
+  claim certificate.takes_every_gain(gains, result)
   claim every requirements: Graph {
     if @follows(requirements) { is_best_closure(requirements, gains, result) }
   }
@@ -84,6 +85,7 @@ pub fn Chooser.choose(self, gains: [Int]) -> List<Bool> {
     panic("a maximum flow vouches for the set that it gives")
   }
 
+  proof certificate.best_takes_every_gain(@needs, gains, chosen)
   chosen
 }
 

@@ -204,6 +204,7 @@ pub fn Pool.sweep(edit self, edit space: Space) {
   proved require space.is_collecting() and @has_spans(space) and @is_counted(space)
   claim space.is_collecting() and @is_sound(space) and @spares_others(old space, space)
   claim space.is_part_of(old space)
+  claim @object_count > 0 or @spans.is_empty()
   claim every at: Int {
     not @covers(space, at) or space.is_object(at) == space.has_mark(at)
   }

@@ -18,6 +18,8 @@ pub type Region {
   pub readonly forecast: Forecast = Forecast.new(),
 }
   claim Int(@id) < schema.max_types and every pool in @pools { pool.id == @id }
+  // So a type that has objects always has something to gain, once they count as garbage.
+  claim @words > 0 or every pool in @pools { pool.spans.is_empty() }
   claim every j in 0..@pools.size {
     every i in 0..j { @pools[i].slot_words != @pools[j].slot_words }
   }

@@ -62,6 +62,12 @@ spec fn ObjectHeap.has_freed_garbage(self, before: ObjectHeap, types: [TypeId]) 
     }
 }
 
+spec fn ObjectHeap.has_freed_all_garbage(self, before: ObjectHeap) -> Bool {
+  every ref: Ref {
+    if before.contains(ref) and not before.can_reach(ref) { @has_freed(ref) }
+  }
+}
+
 spec fn ObjectHeap.contains_a(self, declared: TypeIndex, object: Ref) -> Bool {
   @contains(object) and @types.is_a(Int(object.type_index()), Int(declared))
 }

@@ -34,6 +34,8 @@ pub type PlainHeap {
   regions: List<Region> = [],
   made_count: Size = 0,
   last_choice_at: Size = 0,
+  // What the last whole collection left.
+  left_bytes: Size = 0,
 }
 
 pub fn PlainHeap.new(heap_number: Int, options: Options) -> PlainHeap {
@@ -257,10 +259,16 @@ pub fn PlainHeap.collect(edit self) -> Collection {
 
 pub fn PlainHeap.collect_if_due(edit self) -> Collection? {
   allocated_bytes = (@memory.allocated_words - @last_choice_at) * 8
-  if allocated_bytes < @options.interval_bytes { none } else { @collect() }
+  if allocated_bytes < @options.interval_bytes and not @is_pressed() { none } else { @collect() }
+}
+
+fn PlainHeap.is_pressed(self) -> Bool {
+  limit = @options.limit_bytes else return false
+  @used_bytes() - @left_bytes > limit - @used_bytes()
 }
 
 fn PlainHeap.collect_closed(edit self, types: [TypeIndex]) -> Collection {
+  is_whole = @ids.all(id => @object_count(id) == 0 or types.has(@index_of(id)))
   var pending = List<Int>(), done = Collection { types: types.map(id => @ids[Int(id)]) }
   for id in types {
     for pool in @regions[Int(id)].pools { pool.unmark(edit @memory) }
@@ -290,6 +298,7 @@ fn PlainHeap.collect_closed(edit self, types: [TypeIndex]) -> Collection {
     region.words = survivors
   }
 
+  if is_whole { @left_bytes = @used_bytes() }
   done
 }
 
@@ -306,7 +315,7 @@ pub fn PlainHeap.plan(self) -> List<Estimate> {
       region.forecast.live_words(region.words, @memory.allocated_words, all_survivors)
     })
 
-    live_bytes = if may_be_live[partition] { 8 * live_words } else { 0 }
+    live_bytes = if may_be_live[partition] and not @is_pressed() { 8 * live_words } else { 0 }
     cost = live_bytes * @options.trace_cost / 100 + bytes / 64
     plan.push(Estimate {
       types: types.map(id => @ids[Int(id)]),
