@@ -151,7 +151,14 @@ A partition's gain is its estimated garbage, less its estimated live bytes times
 
 - If no root could lead to a partition, it's all garbage.
 - Otherwise each type is expected to keep what its last trace found, and to grow as it did before, up to twice that size. A type that was never traced counts as garbage, so that it gets measured.
-- A trace is trusted less as the program allocates. By default, a partition that never changes looks worth tracing again after about 16 times the live heap has been allocated.
+- A trace is trusted less as the program allocates. By default, a partition that never changes looks worth tracing again after about 16 times the *live size* has been allocated. A higher `trace_cost` stretches that toward 32 times.
+- Once 32 times the live size has been allocated since every type with objects was last collected together, everything counts as garbage, as it does while the heap is pressed.
+
+The live size is the most that any one collection has found alive, and it drops to what a collection leaves in the heap if that's less. So it's never more than was really live at once, however many types have come and gone. **If you collect whenever that's due, no garbage waits longer than it takes to allocate 32 times the most that was live at once, and one more interval.** That has its limits:
+- Only allocation counts as time, so garbage stays in a program that has stopped allocating.
+- A large structure that dies unnoticed counts as live until it's traced again, and other garbage can wait that long too. `close` it to avoid that.
+- It's still a lot of memory. In test/changing_catalog.stet, 23 MiB is live, and the heap reserves 407 MiB. A lower `trace_cost` or a limit keeps it smaller.
+- If the live objects are in partitions that are traced one at a time, the live size is too low until they're collected together, so they're traced again sooner than they need be.
 
 ## Speed and memory
 slow/session.stet is the load that the package is tuned for: 300 types, 200,000 parts, 2 million walls and 30 million quotes. It takes 50 to 70 s on a busy shared machine, where the untuned package took 100 to 135 s, and peaks at 70 MiB, where that took 142. Under 5% of the time is in collections. Most is spent waiting for walls and parts to come from memory. The tests of each reference's heap and of the limit add about 6%.
@@ -207,7 +214,7 @@ test/full_size.stet keeps 2 million walls and 2 million parts, while it makes an
 - A valid declaration is accepted, and gets the parent, fields and items that it names. Looking up a name gives the right type or field, and a refused batch leaves no names behind.
 - After each declaration, the partitions, their order and which of them point into which all match the declared types. So it's only tested that a set takes in no more than it has to, and that weak pointers merge nothing.
 - Which field a chain's step names, which chain wins a tie, and that chains agree with the partitions.
-- `plan` shows the estimates and the set that `collect` goes by, and `collect_if_due` takes that set once it's due, even after a `close`. A tie goes to the smallest set. What an estimate learns from a trace, and how close it comes, are only tested too.
+- `plan` shows the estimates and the set that `collect` goes by, and `collect_if_due` takes that set once it's due, even after a `close`. A tie goes to the smallest set. What an estimate learns from a trace, how close it comes and how long garbage waits are only tested too.
 - Another heap's reference or an undone one is refused without a panic. So is a huge length, but only if a limit rules it out. References to the same object are equal, and a program that copies a heap doesn't compile.
 - Which failure a refused call gives, the counts in a `Collection`, the heap's sizes, and that freed memory is reused, lowest first and without a long search.
 - Every answer, size and refusal is the same as that of a plain heap of 64-bit words (tests/plain.tests).

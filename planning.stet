@@ -34,7 +34,7 @@ pub fn ObjectHeap.plan(self) -> List<Estimate> {
 // empty if no other is expected to gain anything. Hold whatever you still need before you call it.
 pub fn ObjectHeap.collect(edit self) -> ignorable Collection {
   claim @has_collected(old self, result.types)
-  claim if (old self).is_pressed() { @has_freed_all_garbage(old self) }
+  claim if not (old self).trusts_traces() { @has_freed_all_garbage(old self) }
   spec estimates = (old self).prospects()
   claim any set: List<Bool> {
     (old self).is_best(estimates, set)
@@ -43,11 +43,11 @@ pub fn ObjectHeap.collect(edit self) -> ignorable Collection {
 
   types = @order.types_in(@choose(@prospects()))
   proof space.objects_are_in_range(@memory)
-  prove if @is_pressed() {
+  prove if not @trusts_traces() {
     every id, region in @regions { region.words == 0 or is_in(types, id) }
   }
 
-  prove if @is_pressed() {
+  prove if not @trusts_traces() {
     every at: Int { is_in(types, @memory.type_at(at)) or not @memory.is_used(at) }
   }
 
@@ -76,38 +76,38 @@ inline fn ObjectHeap.is_pressed(self) -> Bool {
     and 2 * @used_bytes() > @census.left_words * word_bytes + limit
 }
 
+// If it doesn't, every object counts as garbage, so the best collection is a whole one.
+fn ObjectHeap.trusts_traces(self) -> Bool {
+  not @is_pressed() and not @census.is_stale(@memory.allocated_words)
+}
+
 data Prospect { bytes: Size, garbage_bytes: Size, cost: Size }
 
 fn ObjectHeap.prospects(self) -> List<Prospect> {
   claim result.size == @order.members.size
-  claim if @is_pressed() {
+  claim if not @trusts_traces() {
     every partition, each in result { @counts_as_garbage(@order.members[partition], each) }
   }
 
-  all_survivors = @regions.sum(region => region.forecast.survivors)
   has_root = @order.members.map(types => types.any(id => @regions[Int(id)].hold_count > 0))
   may_be_live = @order.targets.descendants(has_root)
-  trusts_traces = not @is_pressed()
+  trusts_traces = @trusts_traces()
 
   List.filled_by(@order.members.size, partition => {
     types = @order.members[partition]
     words = types.sum(id => @regions[Int(id)].words)
 
     // If no root could lead here, it's all garbage, and there's nothing to guess.
-    live_words = if trusts_traces and may_be_live[partition] {
-      @live_words(types, all_survivors)
-    } else {
-      0
-    }
+    live_words = if trusts_traces and may_be_live[partition] { @live_words(types) } else { 0 }
 
     prospect(words * word_bytes, live_words * word_bytes, @options.trace_cost)
   })
 }
 
-fn ObjectHeap.live_words(self, types: [TypeIndex], all_survivors: Size) -> Size {
+fn ObjectHeap.live_words(self, types: [TypeIndex]) -> Size {
   types.sum(id => {
     region = @regions[Int(id)]
-    region.forecast.live_words(region.words, @memory.allocated_words, all_survivors)
+    region.forecast.live_words(region.words, @memory.allocated_words, @census.live_words)
   })
 }
 

@@ -2,8 +2,8 @@
 // has been allocated, and what earlier traces found. A wrong estimate only costs time or memory.
 
 // Old objects can die unnoticed, so what a trace found is trusted less and less. It counts for
-// nothing once the program has allocated this many times the size of everything that survived.
-const trust_span = 32
+// nothing once the program has allocated this many times the heap's live size.
+pub const trust_span = 32
 
 // Sizes are in words, and time is the number of words that the whole heap has allocated.
 pub type Forecast {
@@ -29,8 +29,8 @@ pub fn Forecast.record(edit self, words: Size, survivors: Size, now: Size) {
   (@survivors, @traced_at) = (survivors, now)
 }
 
-// How many of the type's `words` are thought to be live. `all_survivors` is for the whole heap.
-pub fn Forecast.live_words(self, words: Size, now: Size, all_survivors: Size) -> Size {
+// How many of the type's `words` are thought to be live. `live_size` is for the whole heap.
+pub fn Forecast.live_words(self, words: Size, now: Size, live_size: Size) -> Size {
   require @survivors <= words, @traced_at <= now
   claim result <= words
   claim result <= 2 * @survivors
@@ -39,7 +39,7 @@ pub fn Forecast.live_words(self, words: Size, now: Size, all_survivors: Size) ->
   // type whose objects once all survived would never look worth collecting again.
   growth = min(share(words - @survivors, @sample_growth, @sample_size), @survivors)
 
-  lifetime = trust_span * all_survivors
+  lifetime = trust_span * live_size
   age = now - @traced_at
   if age >= lifetime { 0 } else { share(@survivors + growth, lifetime - age, lifetime) }
 }

@@ -34,8 +34,10 @@ pub type PlainHeap {
   regions: List<Region> = [],
   made_count: Size = 0,
   last_choice_at: Size = 0,
-  // What the last whole collection left.
+  // What the last whole collection left, and when.
   left_bytes: Size = 0,
+  whole_at: Size = 0,
+  live_bytes: Size = 0,
 }
 
 pub fn PlainHeap.new(heap_number: Int, options: Options) -> PlainHeap {
@@ -298,12 +300,17 @@ fn PlainHeap.collect_closed(edit self, types: [TypeIndex]) -> Collection {
     region.words = survivors
   }
 
-  if is_whole { @left_bytes = @used_bytes() }
+  found_alive = 8 * types.sum(id => @regions[Int(id)].words)
+  @live_bytes = max(found_alive, min(@live_bytes, @used_bytes()))
+  if is_whole {
+    (@left_bytes, @whole_at) = (@used_bytes(), @memory.allocated_words)
+  }
+
   done
 }
 
 pub fn PlainHeap.plan(self) -> List<Estimate> {
-  all_survivors = @regions.sum(region => region.forecast.survivors)
+  is_all_garbage = @is_pressed() or 8 * (@memory.allocated_words - @whole_at) >= 32 * @live_bytes
   has_root = @order.members.map(types => types.any(id => not @regions[Int(id)].holds.is_empty()))
   may_be_live = @order.targets.descendants(has_root)
 
@@ -312,10 +319,10 @@ pub fn PlainHeap.plan(self) -> List<Estimate> {
     bytes = 8 * types.sum(id => @regions[Int(id)].words)
     live_words = types.sum(id => {
       region = @regions[Int(id)]
-      region.forecast.live_words(region.words, @memory.allocated_words, all_survivors)
+      region.forecast.live_words(region.words, @memory.allocated_words, @live_bytes / 8)
     })
 
-    live_bytes = if may_be_live[partition] and not @is_pressed() { 8 * live_words } else { 0 }
+    live_bytes = if may_be_live[partition] and not is_all_garbage { 8 * live_words } else { 0 }
     cost = live_bytes * @options.trace_cost / 100 + bytes / 64
     plan.push(Estimate {
       types: types.map(id => @ids[Int(id)]),
