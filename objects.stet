@@ -205,7 +205,7 @@ pub inline fn ObjectHeap.number(self, object: Ref, field: NumberField) -> Int fa
   }
 
   proof space.objects_are_apart(@memory)
-  rule = @rules.number_rule(field) else fail :no_such_field
+  rule = @rules.number_rule(field)
   @memory.words.get(@field_address(object, rule.owners, rule.offset))
 }
 
@@ -220,7 +220,7 @@ pub inline fn ObjectHeap.set_number(edit self, object: Ref, field: NumberField, 
 
   claim if fails { identical(self, old self) }
 
-  rule = @rules.number_rule(field) else fail :no_such_field
+  rule = @rules.number_rule(field)
   address = @field_address(object, rule.owners, rule.offset)
   @write(proof_only(object.address), address, value)
 }
@@ -233,7 +233,7 @@ pub inline fn ObjectHeap.pointer(self, object: Ref, field: PointerField) -> Ref?
     fails :no_such_field
   }
 
-  rule = @rules.pointer_rule(field) else fail :no_such_field
+  rule = @rules.pointer_rule(field)
   @load(proof_only(object.address), @field_address(object, rule.owners, rule.offset))
 }
 
@@ -251,7 +251,7 @@ pub inline fn ObjectHeap.set_pointer(edit self, object: Ref, field: PointerField
 
   claim if fails { identical(self, old self) }
 
-  rule = @rules.pointer_rule(field) else fail :no_such_field
+  rule = @rules.pointer_rule(field)
   @store(
     proof_only(object.address),
     @field_address(object, rule.owners, rule.offset),
@@ -333,12 +333,16 @@ inline fn ObjectHeap.field_address(self, object: Ref, owners: Family, offset: u3
   }
 
   claim if succeeds { result == object.address + offset }
+  claim if owners.size == 0 { fails :no_such_field }  // Its declaration has been undone.
 
   proof space.page_is_sound(@memory, object.address)
-  if not @matches(object) { fail @why_missing(object) }
+  if not @matches(object) {
+    fail if owners.size > 0 { @why_missing(object) } else { :no_such_field }
+  }
+
   rank = @memory.rank_at(object.address)
   if not owners.has(rank) {
-    fail if rank == space.free_rank { :freed } else { :no_such_field }
+    fail if owners.size > 0 and rank == space.free_rank { :freed } else { :no_such_field }
   }
 
   object.address + offset

@@ -58,26 +58,37 @@ const no_shape = Shape { generation: 0, fixed_words: 0, items: :absent }
 pub data NumberRule { generation: u32, owners: Family, offset: u32 }
 pub data PointerRule { generation: u32, owners: Family, offset: u32, targets: Family }
 
+const no_number_rule = NumberRule { generation: 0, owners: no_family, offset: 0 }
+
+const no_pointer_rule = PointerRule {
+  generation: 0,
+  owners: no_family,
+  offset: 0,
+  targets: no_family,
+}
+
 // A declaration changes the ranks, so these are all worked out again after each.
 pub type Access {
   // There's one for each type, and its first rank is the type's own.
   pub readonly families: List<Family>,
   // There's one for each type, and then `no_shape`.
   shapes: List<Shape>,
+  // These have one for each field, and then one that has no owners.
   number_rules: List<NumberRule>,
   pointer_rules: List<PointerRule>,
   weak_rules: List<PointerRule>,
-} where shapes.size > 0
+} where shapes.size > 0, number_rules.size > 0, pointer_rules.size > 0, weak_rules.size > 0
 
 // The tables say just what the declared types do.
 pub spec fn Access.follows(self, types: Schema) -> Bool {
   are_families_of(@families, types)
     and @shapes.size == types.layouts.size + 1
     and @shapes.last() == no_shape
-    and @number_rules.size == types.number_fields.size
+    and @number_rules.size == types.number_fields.size + 1
+    and @number_rules.last() == no_number_rule
     and (every id, layout in types.layouts { is_shape_of(@shapes[id], layout, @families) })
-    and (every field, rule in @number_rules {
-      slot = types.number_fields[field]
+    and (every field, slot in types.number_fields {
+      rule = @number_rules[field]
       rule.offset == slot.offset
         and types.layouts.get(Int(slot.owner))?.generation == rule.generation
         and @families.get(Int(slot.owner)) == rule.owners
@@ -92,8 +103,8 @@ spec fn are_rules_of(
   types: Schema,
   families: [Family],
 ) -> Bool {
-  rules.size == slots.size and every field, rule in rules {
-    slot = slots[field]
+  rules.size == slots.size + 1 and rules.last() == no_pointer_rule and every field, slot in slots {
+    rule = rules[field]
     rule.offset == slot.offset
       and types.layouts.get(Int(slot.owner))?.generation == rule.generation
       and families.get(Int(slot.owner)) == rule.owners
@@ -146,9 +157,10 @@ pub fn Access.new(types: Schema) -> Access {
     number_rules: types.number_fields.map(slot => {
       generation = types.layout(slot.owner).generation
       NumberRule { generation, owners: families[Int(slot.owner)], offset: slot.offset }
-    }),
-    pointer_rules: types.pointer_fields.map(slot => rule_for(slot, types, families)),
-    weak_rules: types.weak_fields.map(slot => rule_for(slot, types, families)),
+    }) + [no_number_rule],
+    pointer_rules: types.pointer_fields.map(slot => rule_for(slot, types, families))
+      + [no_pointer_rule],
+    weak_rules: types.weak_fields.map(slot => rule_for(slot, types, families)) + [no_pointer_rule],
     families,
   }
 }
@@ -224,18 +236,23 @@ pub inline fn Access.shape(self, id: TypeIndex) -> read Shape {
   @shapes[min(Int(id), @shapes.size - 1)]
 }
 
-// A field has no rule while its declaration is undone.
-pub inline fn Access.number_rule(self, field: NumberField) -> NumberRule? {
-  rule = try @number_rules.get(schema.index_in(u64(field)))
-  if rule.generation == schema.generation_in(u64(field)) { rule } else { none }
+// An undone field has no owners, so the test of an object's rank refuses it too. Neither this nor
+// finding the rule takes a branch, which lets the compiler move them out of a caller's loop.
+inline fn owners_for(field: u64, generation: u32, owners: Family) -> Family {
+  Family { ..owners, size: owners.size * u32(Int(schema.generation_in(field) == generation)) }
 }
 
-pub inline fn Access.pointer_rule(self, field: PointerField) -> PointerRule? {
-  rule = try @pointer_rules.get(schema.index_in(u64(field)))
-  if rule.generation == schema.generation_in(u64(field)) { rule } else { none }
+pub inline fn Access.number_rule(self, field: NumberField) -> NumberRule {
+  rule = @number_rules[min(Int(schema.index_in(u64(field))), @number_rules.size - 1)]
+  NumberRule { ..rule, owners: owners_for(u64(field), rule.generation, rule.owners) }
 }
 
-pub inline fn Access.weak_rule(self, field: WeakPointerField) -> PointerRule? {
-  rule = try @weak_rules.get(schema.index_in(u64(field)))
-  if rule.generation == schema.generation_in(u64(field)) { rule } else { none }
+pub inline fn Access.pointer_rule(self, field: PointerField) -> PointerRule {
+  rule = @pointer_rules[min(Int(schema.index_in(u64(field))), @pointer_rules.size - 1)]
+  PointerRule { ..rule, owners: owners_for(u64(field), rule.generation, rule.owners) }
+}
+
+pub inline fn Access.weak_rule(self, field: WeakPointerField) -> PointerRule {
+  rule = @weak_rules[min(Int(schema.index_in(u64(field))), @weak_rules.size - 1)]
+  PointerRule { ..rule, owners: owners_for(u64(field), rule.generation, rule.owners) }
 }
