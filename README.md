@@ -129,7 +129,7 @@ The types, objects, holds, sizes and estimates come back as they were saved, and
 
 While its declaration is undone, a field fails with `:no_such_field`, and every call that takes such a type fails with `:no_such_type`. That comes before any other failure, and changes nothing. Declaring the same name again makes a new type with new fields, so look those up again. The old ones work again after a redo. An inherited field goes by the type that declared it.
 
-`save` and `restore` each copy the whole heap, and a saved state keeps that memory until you drop it.
+`save` copies the types, the pages that are in use and about 10 to 40 bytes for each free page, and a saved state keeps that memory until you drop it. `restore` builds the whole heap again, with its free pages.
 
 ## A limit on memory
 With `ObjectHeap.new(Options { limit_bytes: 1 << 30 })`, `allocate` fails with `:out_of_memory` exactly when the object would leave `reserved_bytes()` above the limit, however large its length. That changes nothing and starts no collection, so you can collect and try again. Unless the heap is pressed, `collect` may miss some garbage, so call `collect_all`.

@@ -12,11 +12,11 @@ import ./core/chains
 import ./core/closure { Chooser }
 import ./core/ordering { Ordering }
 import ./core/region { Region, other_regions_are_spared }
-import ./core/roots { Roots }
+import ./core/roots { Roots, SavedRoots }
 import ./core/schema { Schema, TypeIndex, is_in, type_index, type_indexes }
 import ./core/selection { Selection }
 import ./core/snapshot { Snapshot }
-import ./core/space { Space, Tag, type_in }
+import ./core/space { SavedSpace, Space, Tag, type_in }
 import ./core/marking { Marker, Trace }
 import ./core/words { Stamp }
 

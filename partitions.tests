@@ -2,6 +2,24 @@ import sim
 import tasks
 import ./tests/houses
 
+// The two have the same id, so at most one of them may ever allocate again.
+fn ObjectHeap.duplicate(self) -> ObjectHeap {
+  ObjectHeap {
+    id: @id,
+    options: @options,
+    types: @types,
+    rules: @rules,
+    order: @order,
+    chooser: @chooser,
+    memory: @memory,
+    roots: @roots,
+    regions: @regions,
+    census: @census,
+    last_choice_at: @last_choice_at,
+    holds: @holds,
+  }
+}
+
 // A graph can't be compared with ==, so the ordering is compared by its edges.
 fn is_same(a: ObjectHeap, b: ObjectHeap) -> Bool {
   // This names every field, so that a new one can't be left out.

@@ -3,41 +3,84 @@
 part of partitions
 
 // What a heap held at one moment. It never changes, so its copies share their memory.
-pub type SavedHeap { heap: Frozen<ObjectHeap> }
+pub type SavedHeap { state: Frozen<SavedState> }
 
-// This copies the whole heap.
+type SavedState {
+  id: HeapId,
+  options: Options,
+  types: Schema,
+  rules: Access,
+  order: Ordering,
+  chooser: Chooser,
+  memory: SavedSpace,
+  roots: SavedRoots,
+  regions: List<Region>,
+  census: Census,
+  last_choice_at: Size,
+  original: ProofOnly<ObjectHeap>,
+}
+  claim (@id, @options, @last_choice_at)
+    == (@original.id, @original.options, @original.last_choice_at)
+  claim identical(@types, @original.types) and identical(@rules, @original.rules)
+  claim identical(@order, @original.order) and identical(@chooser, @original.chooser)
+  claim identical(@memory.original, @original.memory)
+    and identical(@roots.original, @original.roots)
+  claim identical(@regions, @original.regions) and identical(@census, @original.census)
+
+// This copies the types and the pages that are in use.
 pub fn ObjectHeap.save(self) -> SavedHeap {
-  claim identical(result.heap.value, self)
+  claim identical(result.state.original, self)
 
-  SavedHeap { heap: Frozen.of(@duplicate()) }
+  state = SavedState {
+    id: @id,
+    options: @options,
+    types: @types,
+    rules: @rules,
+    order: @order,
+    chooser: @chooser,
+    memory: @memory.save(),
+    roots: @roots.save(@memory.used_runs()),
+    regions: @regions,
+    census: @census,
+    last_choice_at: @last_choice_at,
+    original: proof_only(self),
+  }
+
+  SavedHeap { state: Frozen.of(state) }
 }
 
 // Goes back to one of this heap's saved states, which can be used again. Its objects, types and
 // fields work, and all the others are refused.
 pub fn ObjectHeap.restore(edit self, saved: SavedHeap) fails Misuse {
-  claim succeeds == (saved.heap.id == @id)
-  claim if succeeds { @has_state_of(saved.heap.value) } else { identical(self, old self) }
+  claim succeeds == (saved.state.id == @id)
+  claim if succeeds { @has_state_of(saved.state.original) } else { identical(self, old self) }
   claim if succeeds { @types.comes_after(old @types) }
+  spec original = saved.state.original
   claim every at: Int {
     every stored: Ref? {
-      if succeeds and saved.heap.value.remembers(at, stored) { @remembers(at, stored) }
+      if succeeds and original.has_weak_pointer(at) and original.remembers(at, stored) {
+        @remembers(at, stored)
+      }
     }
   }
 
-  if saved.heap.id != @id { fail :wrong_heap }
+  if saved.state.id != @id { fail :wrong_heap }
 
   // Only the counts of collections and of declarations don't go back. So nothing new can have the
   // reference or the id of something that's being undone.
   (counted, declared_count) = (@memory.collection_count, @types.declared_count)
-  self = saved.heap.value.duplicate()
+  self = saved.state.expand()
   @types.resume(declared_count)
   count_collection(edit @regions, edit @memory, counted)
 }
 
-// The two have the same id, so at most one of them may ever allocate again.
-fn ObjectHeap.duplicate(self) -> ObjectHeap {
-  claim identical(result, self)
+// It has the id of the heap that was saved, so at most one of the two may ever allocate again.
+fn SavedState.expand(self) -> ObjectHeap {
+  claim identical(result, ObjectHeap { ..@original, memory: result.memory })
+  claim result.memory.is_copy_of(@original.memory)
 
+  (memory, roots) = (@memory.expand(), @roots.expand())
+  proof snapshot.objects_stay_sound(@original.snapshot(), Snapshot { types: @types, memory, roots })
   ObjectHeap {
     id: @id,
     options: @options,
@@ -45,11 +88,11 @@ fn ObjectHeap.duplicate(self) -> ObjectHeap {
     rules: @rules,
     order: @order,
     chooser: @chooser,
-    memory: @memory,
-    roots: @roots,
+    memory,
+    roots,
     regions: @regions,
     census: @census,
     last_choice_at: @last_choice_at,
-    holds: @holds,
+    holds: proof_only(@original.holds),
   }
 }

@@ -3,6 +3,9 @@
 
 part proofs/bitmap
 
+import ./sparse { PageRun, Sparse }
+import ./words { page_words }
+
 pub type Bitmap { blocks: List<u64> = [] }
 
 pub spec fn Bitmap.has(self, at: Int) -> Bool {
@@ -86,4 +89,27 @@ pub fn Bitmap.clear_range(edit self, from: Size, end: Size) {
   claim every at: Int { @has(at) == ((old self).has(at) and not from <= at < end) }
 
   @blocks[from / 64..end / 64].fill(0)
+}
+
+pub type SavedBitmap { blocks: Sparse<u64>, pub readonly original: ProofOnly<Bitmap> }
+  claim @blocks.original == @original.blocks
+  claim every index, bits in @original.blocks { bits == 0 or @blocks.keeps(index) }
+
+pub fn Bitmap.save(self, runs: [PageRun]) -> SavedBitmap {
+  proved require every at: Int { sparse.covers(runs, page_words, at) or not @has(at) }
+  claim identical(result.original, self)
+
+  prove every index, bits in @blocks {
+    if bits != 0 { sparse.covers(runs, page_words / 64, index) }
+  } by {
+    prove @has(64 * index + bits.trailing_zeros())
+  }
+
+  SavedBitmap { blocks: Sparse.of(@blocks, runs, page_words / 64), original: proof_only(self) }
+}
+
+pub fn SavedBitmap.expand(self) -> Bitmap {
+  claim identical(result, @original)
+
+  Bitmap { blocks: @blocks.expand(0) }
 }

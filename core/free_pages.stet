@@ -1,6 +1,7 @@
 // The pages that no span has. A tree over their bits finds the lowest run of any length, without
 // a visit to each shorter one. So the gaps in one partition don't slow the others down.
 import ./bitmap { Bitmap }
+import ./sparse { PageRun }
 
 // Within some pages, the lengths of the free runs at each end, and of the longest.
 data Runs { leading: Size = 0, longest: Size = 0, trailing: Size = 0 }
@@ -63,6 +64,23 @@ pub fn FreePages.is_free(self, page: Int) -> Bool {
   claim result == @has(page)
 
   0 <= page < @pages.size() and @pages.is_set(page)
+}
+
+// The runs of pages before `end` that aren't free.
+pub fn FreePages.runs_between(self, end: Size) -> List<PageRun> {
+  claim every page in 0..end { @has(page) or sparse.covers(result, 1, page) }
+
+  var runs = List<PageRun>(), first: Size = 0
+  for page in 0..end + 1 {
+    invariant first <= page and (page <= end or first == page)
+    invariant every passed in 0..min(first, end) { @has(passed) or sparse.covers(runs, 1, passed) }
+
+    if page < end and not @is_free(page) { continue }
+    if first < page { runs.push(PageRun { first, end: page }) }
+    first = page + 1
+  }
+
+  runs
 }
 
 // There has to be a run that's this long.

@@ -9,12 +9,13 @@
 // the rest, the era, are in the tag. A slot is only reused after a collection, so no two objects
 // ever have all three the same. Going back to a saved state counts as a collection.
 
-part pool, specs/space, proofs/slots
+part pool, saved_space, specs/space, proofs/slots
 
-import ./bitmap { Bitmap, all_are_set, none_are_set }
+import ./bitmap { Bitmap, SavedBitmap, all_are_set, none_are_set }
 import ./free_pages { FreePages }
 import ./schema { TypeIndex, max_types, type_bits }
-import ./words { Stamp, Word, Words, page_words, stamp_count }
+import ./sparse { PageRun }
+import ./words { SavedWords, Stamp, Word, Words, page_words, stamp_count }
 
 pub type Tag = distinct u32
 

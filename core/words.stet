@@ -6,6 +6,7 @@
 // - A marker, with the low 24 bits of any other value. The other five bytes are in the page's row,
 //   which is made when the page first needs it.
 // - An object's stamp. No value's cell looks like one, so data can't pass for an object.
+import ./sparse { PageRun, Sparse }
 
 // A page's bits fill one cache line.
 pub const page_words = 512
@@ -64,6 +65,36 @@ pub fn Words.new() -> Words { Words {} }
 pub inline fn Words.count(self) -> Size { @cells.size }
 
 pub fn Words.stored_bytes(self) -> Size { 4 * @cells.size + @rows.sum(row => row.size) }
+
+pub spec fn Words.has_sizes_of(self, other: Words) -> Bool {
+  @cells.size == other.cells.size and @rows == other.rows
+}
+
+// A free page's row is empty already.
+pub type SavedWords {
+  cells: Sparse<i32>,
+  rows: List<List<u8>>,
+  pub readonly original: ProofOnly<Words>,
+}
+  claim @cells.original == @original.cells and @rows == @original.rows
+
+pub spec fn SavedWords.keeps(self, at: Int) -> Bool { @cells.keeps(at) }
+
+pub fn Words.save(self, runs: [PageRun]) -> SavedWords {
+  claim identical(result.original, self)
+  claim every at in 0..@count() { result.keeps(at) or not sparse.covers(runs, page_words, at) }
+
+  SavedWords { cells: Sparse.of(@cells, runs, page_words), rows: @rows, original: proof_only(self) }
+}
+
+pub fn SavedWords.expand(self) -> Words {
+  claim result.has_sizes_of(@original)
+  claim every at: Int {
+    result.word(at) == if @keeps(at) { @original.word(at) } else { :value(0) }
+  }
+
+  Words { cells: @cells.expand(0), rows: @rows }
+}
 
 pub fn Words.grow_to(edit self, count: Size) {
   claim every at: Int { @word(at) == (old self).word(at) }

@@ -24,7 +24,7 @@ spec fn ObjectHeap.is_taken(self, object: Ref) -> Bool { @contains(object) or @h
 spec fn ObjectHeap.has_state_of(self, saved: ObjectHeap) -> Bool {
   identical(self, ObjectHeap { ..saved, types: @types, memory: @memory, regions: @regions })
     and @types.has_declarations_of(saved.types)
-    and @memory.has_words_of(saved.memory)
+    and @memory.has_used_words_of(saved.memory)
     and @memory.allocated_words == saved.memory.allocated_words
     and (every ref: Ref { @contains(ref) == saved.contains(ref) })
     and have_same_totals(@regions, saved.regions)

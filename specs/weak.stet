@@ -11,6 +11,10 @@ spec fn ObjectHeap.identifies(self, object: Ref) -> Bool {
   if is_occupied { @contains(object) } else { birth < @memory.collection_count }
 }
 
+spec fn ObjectHeap.has_weak_pointer(self, at: Int) -> Bool {
+  any address: Int { @snapshot().is_weak(address, at) }
+}
+
 // This is what was last stored in the weak pointer at `at`. It may have been freed since.
 spec fn ObjectHeap.remembers(self, at: Int, stored: Ref?) -> Bool {
   object = stored else return @memory.value(at) == space.null

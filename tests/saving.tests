@@ -6,6 +6,9 @@ import ./catalogs
 
 const page_bytes = 4096
 
+// Whatever the pages hold, there's a record for each size of mesh, and a small table of holds.
+const fixed_bytes = 6500
+
 test "a save takes memory for the pages in use, and a small record for each free one" (seed: u32) {
   var rng = random.new(seed), heap = ObjectHeap.new()
   ids = catalogs.declare(edit heap)
@@ -33,7 +36,7 @@ test "a save takes memory for the pages in use, and a small record for each free
   for mesh in dropped { heap.release(mesh) }
   heap.collect_all()
   free_pages = heap.reserved_bytes() / page_bytes - kept.size
-  expect cost_of_save(heap) <= empty_cost + kept.size * 5500 + free_pages * 48
+  expect cost_of_save(heap) <= empty_cost + fixed_bytes + kept.size * 5000 + free_pages * 40
 
   sizes = (heap.used_bytes(), heap.reserved_bytes(), heap.stored_bytes())
   heap.restore(heap.save())

@@ -1,0 +1,80 @@
+// A copy of a space, which has only a small record for each free page.
+
+part of space
+
+pub type SavedSpace {
+  words: SavedWords,
+  pages: List<Page>,
+  ranks: List<u32>,
+  collection_count: Size,
+  stamp: Stamp,
+  era: u32,
+  allocated_words: Size,
+  starts: SavedBitmap,
+  free_pages: FreePages,
+  pub readonly original: ProofOnly<Space>,
+}
+  claim @original.is_settled() and identical(@pages, @original.pages)
+  claim identical(@words.original, @original.words)
+    and identical(@starts.original, @original.starts)
+  claim @ranks == @original.ranks and identical(@free_pages, @original.free_pages)
+  claim (@collection_count, @stamp, @era)
+    == (@original.collection_count, @original.stamp, @original.era)
+  claim @allocated_words == @original.allocated_words
+  claim every at: Int { @words.keeps(at) or not @original.is_used(at) }
+
+// The first page is among these, since it's never free.
+pub fn Space.used_runs(self) -> List<PageRun> {
+  proved require @is_sound()
+  claim every at: Int {
+    if at == null or @is_used(at) { sparse.covers(result, page_words, at) }
+  }
+
+  proof unfold are_sound_pages(@pages, @free_pages, @ranks)
+  prove every at: Int {
+    if at == null or @is_used(at) {
+      0 <= at / page_words < @pages.size and not @free_pages.has(at / page_words)
+    }
+  }
+
+  @free_pages.runs_between(@pages.size)
+}
+
+pub fn Space.save(self) -> SavedSpace {
+  proved require @is_settled()
+  claim identical(result.original, self)
+
+  runs = @used_runs()
+  SavedSpace {
+    words: @words.save(runs),
+    pages: @pages,
+    ranks: @ranks,
+    collection_count: @collection_count,
+    stamp: @stamp,
+    era: @era,
+    allocated_words: @allocated_words,
+    starts: @starts.save(runs),
+    free_pages: @free_pages,
+    original: proof_only(self),
+  }
+}
+
+// This is the space as it was, except that the free pages' words may now be zeros.
+pub fn SavedSpace.expand(self) -> Space {
+  claim result.is_settled() and result.is_copy_of(@original) and result.has_objects_of(@original)
+  claim every pool: Pool { pool.is_spared(@original, result) }
+
+  proof slots_are_apart(@original)
+  Space {
+    words: @words.expand(),
+    pages: @pages,
+    ranks: @ranks,
+    collection_count: @collection_count,
+    stamp: @stamp,
+    era: @era,
+    allocated_words: @allocated_words,
+    starts: @starts.expand(),
+    starts_before: proof_only(@original.starts_before),
+    free_pages: @free_pages,
+  }
+}
