@@ -56,3 +56,17 @@ test "the largest limit refuses the lengths around it without a panic" {
   ids = designs.declare(edit heap)
   expect heap.allocate(ids.mesh, (1 << each(53, 56)) + each(-3..=1)) fails :out_of_memory
 }
+
+test "with no limit, a damaged length is refused too" {
+  var heap = ObjectHeap.new()
+  ids = designs.declare(edit heap)
+  for length in [1 << 56, Int.max_value(), 1 << 40] {
+    expect heap.allocate(ids.mesh, length) fails :out_of_memory
+  }
+
+  expect heap.allocate(ids.wall, 1 << 40) fails :no_such_items
+  expect heap.reserved_bytes() == 4096
+
+  wall = heap.allocate(ids.wall)
+  expect heap.has(wall)
+}
