@@ -1,4 +1,4 @@
-import partitions { ObjectHeap, Options }
+import partitions { Content, Declaration, ObjectHeap, Options }
 import ./designs
 
 const limit_bytes = 1_048_576
@@ -69,4 +69,27 @@ test "with no limit, a damaged length is refused too" {
 
   wall = heap.allocate(ids.wall)
   expect heap.has(wall)
+}
+
+test "any length with a high bit set is refused, whatever the type or the limit" (
+  bits: Int,
+  high_bit: u8,
+  kind: u8,
+  has_limit: Bool,
+) {
+  var heap = ObjectHeap.new(Options { limit_bytes: if has_limit { limit_bytes } else { none } })
+  kinds: List<Content?> = [:number, :pointer("Row"), :weak_pointer("Row"), none]
+  items = kinds[kind % 4]
+  heap.declare([Declaration { name: "Row", fields: [("last", :weak_pointer("Row"))], items }])
+
+  (row, length) = (heap.type_named("Row"), bits | (1 << (40 + high_bit % 23)))
+  if length < 0 {
+    expect heap.allocate(row, length) fails :negative_length
+  } else if items is none {
+    expect heap.allocate(row, length) fails :no_such_items
+  } else {
+    expect heap.allocate(row, length) fails :out_of_memory
+  }
+
+  expect (heap.used_bytes(), heap.reserved_bytes()) == (0, 4096)
 }
