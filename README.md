@@ -144,7 +144,7 @@ An allocation can still be refused with garbage waiting:
 
 A negative length fails with `:negative_length`, whether or not there's a limit. Saved states don't count toward the limit.
 
-By default there's no limit. Then, or if the limit is more than the machine has, running out of memory ends the program, as it does for a List.
+By default there's no limit, and only a length of 2^40 or more fails with `:out_of_memory`. With a shorter one, or a limit that's more than the machine has, running out of memory ends the program, as it does for a List.
 
 ## How it chooses
 A partition's gain is its estimated garbage, less its estimated live bytes times `Options.trace_cost` (100%), less 1/64 of its size for sweeping. The best closed set is a maximum-weight closure, which is found by a maximum flow.
@@ -192,7 +192,7 @@ test/full_size.stet keeps 2 million walls and 2 million parts, while it makes an
 - No two objects of a heap ever get the same reference, whatever is undone or redone.
 - A type or a field means what it was declared as, or is refused, whatever is undone or redone. Loads and stores refuse such a field with `:no_such_field`, and `allocate`, `collect_types` and `chain` refuse such a type with `:no_such_type`. It's only tested that the lookups, `name_of` and `object_count` do.
 - `restore` gives the types, objects and holds that were saved, and the sizes and records that the estimates go by. It then accepts exactly the references that it did at that time.
-- Unless its type is refused, `allocate` fails with `:negative_length` exactly when the length is negative.
+- Unless its type is refused, `allocate` fails with `:negative_length` exactly when the length is negative. With no limit, it fails with `:out_of_memory` exactly when the type has items and the length is 2^40 or more.
 - No call makes a heap's pages grow past its limit, counting 8 bytes a word, and a refused `allocate` changes nothing. It's only tested that an object that fits under the limit is accepted.
 - A load or a store is accepted exactly when its objects are in the heap, the declared types allow it and any index is in range. Each field has a word of its own, or two if it's weak. A store changes just those and records nothing, and a refused one changes nothing. A word keeps any Int, and a load returns it.
 - A weak pointer starts empty. It reads as the object that was last stored in it while the heap has that object, and otherwise as empty, whatever takes its place. No call but a store to it or a `restore` changes what it remembers, and `restore` gives it the reading that it had. Its words aren't among the pointers that keep an object alive, or that a collection follows.
@@ -215,7 +215,7 @@ test/full_size.stet keeps 2 million walls and 2 million parts, while it makes an
 - After each declaration, the partitions, their order and which of them point into which all match the declared types. So it's only tested that a set takes in no more than it has to, and that weak pointers merge nothing.
 - Which field a chain's step names, which chain wins a tie, and that chains agree with the partitions.
 - `plan` shows the estimates and the set that `collect` goes by, and `collect_if_due` takes that set once it's due, even after a `close`. A tie goes to the smallest set. What an estimate learns from a trace, how close it comes and how long garbage waits are only tested too.
-- Another heap's reference or an undone one is refused without a panic. So is a huge length, but only if a limit rules it out. References to the same object are equal, and a program that copies a heap doesn't compile.
+- Another heap's reference or an undone one is refused without a panic. So are an undone type or field, and a huge length. References to the same object are equal, and a program that copies a heap doesn't compile.
 - Which failure a refused call gives, the counts in a `Collection`, the heap's sizes, and that freed memory is reused, lowest first and without a long search.
 - Every answer, size and refusal is the same as that of a plain heap of 64-bit words (tests/plain.tests).
 

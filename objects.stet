@@ -4,6 +4,9 @@ part of partitions
 
 const items_ahead = 4
 
+// A heap with no limit refuses this length, and any above it.
+const damaged_length = 1 << 40
+
 // Refers to an object, but doesn't keep it alive. Only the heap that it came from accepts it.
 pub type Ref {
   heap: HeapId,
@@ -68,6 +71,10 @@ pub inline fn ObjectHeap.allocate(edit self, id: TypeId, length: Int = 0) -> Ref
     fails :out_of_memory
   } else {
     succeeds
+  }
+
+  claim if @options.limit_bytes is none and @types.has_type(id) and not has_no_items {
+    (fails :out_of_memory) == (length >= 1 << 40)
   }
 
   // Both of the sizes that `fits` goes by are true, with or without a limit.
@@ -153,7 +160,11 @@ simd fn ObjectHeap.add_sized(edit self, id: TypeIndex, length: Int) -> Size {
 }
 
 inline fn ObjectHeap.has_room(self, id: TypeIndex, length: Int) -> Bool {
-  if @options.limit_bytes is some(limit) { @fits(id, length, limit) } else { true }
+  if @options.limit_bytes is some(limit) {
+    @fits(id, length, limit)
+  } else {
+    length < damaged_length
+  }
 }
 
 // The first test keeps a huge length from overflowing in the second.
