@@ -1,7 +1,7 @@
 # Notes
 
 ## Open questions
-- **Is it all right that `close` also collects the types that could point into the object's?** The ticket names only the types that the object could lead to, and doesn't want the rest traced. But if a quote can point at a wall, only a trace of the quotes shows which walls are still needed. So rules 1 and 2 win: closing a house then takes in the quotes too, as `collect_types` would, and frees their garbage. A type that only the quotes lead to is still left out. None of the ticket's cases has such a pointer.
+None.
 
 ## Rules that must always hold
 "Reach", "lead to" and "point into" speak of ordinary pointers alone, except in rules 7, 8 and 10.
@@ -14,7 +14,7 @@
 6. A store writes one field or item, and records nothing. It's refused if the declared types don't allow it.
 7. A reference to a freed object is refused, unless an undo has brought it back, and never leads to what took its place.
 8. A reference leads to the object that it was made for, or is refused, in any heap and after any undo or redo.
-9. No allocation takes a heap past its limit, and none that fits is refused for memory.
+9. No allocation takes a heap past its limit, and none that fits is refused for memory. "Fits" goes by the reserved bytes that it would leave. With no limit, only a length of 2^40 or more is refused for memory.
 10. A weak pointer reads as the object last stored in it while the heap has that object, and otherwise as empty. It never leads to any other.
 11. Weak pointers never keep an object alive, or make a collection trace more.
 12. A chain is given exactly when the first type could lead to the second.

@@ -72,6 +72,7 @@ Console.print("{done.freed_objects} freed, {heap.has(wall)}")  // 2 freed, true
 ```
 - It releases one hold, and then collects the object's exact type and every type that this could lead to. Subtypes and inherited fields count, and weak pointers don't.
 - Like `collect_types`, it also takes in every type that could lead to one of those, and it traces nothing else. So if quotes point at walls, closing a house traces the quotes too, since one may still need a wall. A weak pointer avoids that.
+- **A close can take as long as a whole collection,** however small the object. Closing one quote that could point at a wall traces every wall that's alive.
 - All the garbage of those types goes, even if the object is still held. So you can release eight houses, and close the ninth.
 - It returns a `Collection`, and the estimates learn from it as from any other. It doesn't start `collect_if_due`'s interval again.
 - It's refused as `release` is, with `:freed`, `:wrong_heap` or `:not_held`, and then changes nothing.
@@ -111,7 +112,7 @@ Console.print("{heap.weak_pointer(wall, last) is none}")  // true
 - Among the shortest chains, the first step that differs decides. The earlier field wins, with inherited fields first and items last, and then the next type that was declared earlier.
 
 ## Undo
-A heap can't be copied. Save its state instead, and go back to any saved state, in any order and as often as you like. This goes on from the example above:
+A heap can't be copied. Save its state instead, and go back to any saved state, in any order and as often as you like. This goes on from the first example:
 
 ```stet
 before = heap.save()
@@ -142,7 +143,9 @@ An allocation can still be refused with garbage waiting:
 - If the room is in gaps, since pressure goes by used bytes and the limit by reserved ones. **A partly used page serves only its own type and size,** so a few scattered survivors can hold every page. And **after each 2^31 collections, the gaps in older pages go unused** until those pages are empty.
 - If the last whole collection left the heap nearly full, and objects have died since. Releasing one doesn't press the heap, so `close` it.
 
-A negative length fails with `:negative_length`, whether or not there's a limit. Saved states don't count toward the limit.
+A negative length fails with `:negative_length`, whether or not there's a limit.
+
+**Real memory can pass the limit.** It counts 8 bytes a word, but a page that has held a large value takes 9. It also leaves out saved states, the types, the bitmaps and a trace's working memory.
 
 By default there's no limit, and only a length of 2^40 or more fails with `:out_of_memory`. With a shorter one, or a limit that's more than the machine has, running out of memory ends the program, as it does for a List.
 
@@ -216,7 +219,7 @@ test/full_size.stet keeps 2 million walls and 2 million parts, while it makes an
 - Which field a chain's step names, which chain wins a tie, and that chains agree with the partitions.
 - `plan` shows the estimates and the set that `collect` goes by, and `collect_if_due` takes that set once it's due, even after a `close`. A tie goes to the smallest set. What an estimate learns from a trace, how close it comes and how long garbage waits are only tested too.
 - Another heap's reference or an undone one is refused without a panic. So are an undone type or field, and a huge length. References to the same object are equal, and a program that copies a heap doesn't compile.
-- Which failure a refused call gives, the counts in a `Collection`, the heap's sizes, and that freed memory is reused, lowest first and without a long search.
+- Which failure a refused call gives, where that isn't listed above, the counts in a `Collection`, the heap's sizes, what a save costs, and that freed memory is reused, lowest first and without a long search.
 - Every answer, size and refusal is the same as that of a plain heap of 64-bit words (tests/plain.tests).
 
-`stet test --scripts` needs about 6 GB of memory, for test/far.stet. It doesn't run slow/most_types.stet, which declares all 2^24 types and needs about 11 GB.
+`stet test --scripts` needs about 7 GB of memory, mostly for test/far.stet. It doesn't run slow/most_types.stet, which declares all 2^24 types and needs about 11 GB.
