@@ -99,12 +99,6 @@ pub fn Bitmap.save(self, runs: [PageRun]) -> SavedBitmap {
   proved require every at: Int { sparse.covers(runs, page_words, at) or not @has(at) }
   claim identical(result.original, self)
 
-  prove every index, bits in @blocks {
-    if bits != 0 { sparse.covers(runs, page_words / 64, index) }
-  } by {
-    prove @has(64 * index + bits.trailing_zeros())
-  }
-
   SavedBitmap { blocks: Sparse.of(@blocks, runs, page_words / 64), original: proof_only(self) }
 }
 

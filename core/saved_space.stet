@@ -30,13 +30,6 @@ pub fn Space.used_runs(self) -> List<PageRun> {
     if at == null or @is_used(at) { sparse.covers(result, page_words, at) }
   }
 
-  proof unfold are_sound_pages(@pages, @free_pages, @ranks)
-  prove every at: Int {
-    if at == null or @is_used(at) {
-      0 <= at / page_words < @pages.size and not @free_pages.has(at / page_words)
-    }
-  }
-
   @free_pages.runs_between(@pages.size)
 }
 
@@ -64,7 +57,6 @@ pub fn SavedSpace.expand(self) -> Space {
   claim result.is_settled() and result.is_copy_of(@original) and result.has_objects_of(@original)
   claim every pool: Pool { pool.is_spared(@original, result) }
 
-  proof slots_are_apart(@original)
   Space {
     words: @words.expand(),
     pages: @pages,

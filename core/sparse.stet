@@ -43,15 +43,7 @@ pub fn Sparse.expand(self, zero: T) -> List<T> {
   }
 
   var items = List.filled(@size, zero)
-  for done, piece in @pieces {
-    invariant items.size == @size and every at, item in items {
-      is_done = any index in 0..done {
-        @pieces[index].from <= at < @pieces[index].from + @pieces[index].items.size
-      }
-
-      identical(item, if is_done { @original[at] } else { zero })
-    }
-
+  for piece in @pieces {
     items[piece.from..piece.from + piece.items.size].copy_from(piece.items)
   }
 
