@@ -164,7 +164,7 @@ The live size is the most that any one collection has found alive, and it drops 
 - If the live objects are in partitions that are traced one at a time, the live size is too low until they're collected together, so they're traced again sooner than they need be.
 
 ## Speed and memory
-slow/session.stet is the load that the package is tuned for: 300 types, 200,000 parts, 2 million walls and 30 million quotes. It takes 50 to 70 s on a busy shared machine, where the untuned package took 100 to 135 s, and peaks at 70 MiB, where that took 142. Under 5% of the time is in collections. Most is spent waiting for walls and parts to come from memory. The tests of each reference's heap and of the limit add about 6%.
+slow/session.stet is the load that the package is tuned for: 300 types, 200,000 parts, 2 million walls and 30 million quotes. It takes 45 to 70 s on a busy shared machine, where the untuned package took 100 to 135 s, and peaks at 75 MiB, where that took 142. Under 5% of the time is in collections. Most is spent waiting for walls and parts to come from memory. The tests of each reference's heap and of the limit add about 6%, and those for undone types and fields about 3%.
 
 test/full_size.stet keeps 2 million walls and 2 million parts, while it makes and discards 30 million quotes, each with a cut list. These are its times on one core.
 
@@ -188,7 +188,7 @@ test/full_size.stet keeps 2 million walls and 2 million parts, while it makes an
 **Proved,** for any sequence of calls that return:
 - Apart from `restore`, no call frees an object that a held one leads to, and only a store changes such an object. For `close`, that goes by the holds that remain.
 - A collection frees all the garbage of the types that it reports, and leaves every other object as it was, word for word. It follows pointers only from reachable objects of those types. `collect_all` collects every type, and `collect_types` at least those that you name.
-- While a heap is pressed, a collection is due, and it frees all the garbage in the heap. The two sizes that say whether it's pressed are only tested.
+- While a heap is pressed, a collection is due, and it frees all the garbage in the heap. Working out whether it's pressed is only tested.
 - `close` is accepted exactly when the object is in the heap and held. It takes away just one hold, and frees everything that only that hold kept alive. It collects at least the object's type and every type that this could lead to. A refused close changes nothing.
 - No pointer or hold ever leads to a freed object, even from garbage that's left for later.
 - Only `restore` brings a freed object back, whatever takes its place. `has` is false for it, and every load, store, hold, release and close refuses it. They do the same for a reference from a heap that drew a different random number.
@@ -210,7 +210,7 @@ test/full_size.stet keeps 2 million walls and 2 million parts, while it makes an
 - Among the sets of partitions that no other partition points into, `collect` takes one with the best estimated gain. Working out each partition's gain, and which partitions point into which, is only tested.
 - The pages that are found for reuse are free.
 
-**Where the proofs stop.** They don't show that a call ends, or, apart from `has`, that it doesn't panic. They start from the options and types that a heap has recorded, and not from the `Options` and `Declaration`s that you gave it. The claims are below `ObjectHeap` and at the top of its methods, and specs/, core/snapshot.stet and core/specs/chains.stet define their terms.
+**Where the proofs stop.** They don't show that a call ends, or, apart from `has`, that it doesn't panic. They start from the options and types that a heap has recorded, and not from the `Options` and `Declaration`s that you gave it. The claims are below `ObjectHeap` and at the top of its methods, and specs/, core/snapshot.stet and core/specs/ define their terms.
 
 **Only tested,** mostly by comparing random programs of up to 10,000 objects with a slow model:
 - A new heap gets the limit and the other options that you give it.

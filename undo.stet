@@ -54,8 +54,12 @@ pub fn ObjectHeap.save(self) -> SavedHeap {
 pub fn ObjectHeap.restore(edit self, saved: SavedHeap) fails Misuse {
   claim succeeds == (saved.state.id == @id)
   claim if succeeds { @has_state_of(saved.state.original) } else { identical(self, old self) }
-  claim if succeeds { @types.comes_after(old @types) }
   spec original = saved.state.original
+  spec all_declared = max((old @types).declared_count, original.types.declared_count)
+  claim if succeeds {
+    @types.comes_after(old @types) and @types.declared_count == all_declared
+  }
+
   claim every at: Int {
     every stored: Ref? {
       if succeeds and original.has_weak_pointer(at) and original.remembers(at, stored) {
