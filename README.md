@@ -128,7 +128,7 @@ Console.print("{heap.number(tall_wall, height)}")  // 2700
 ```
 The types, objects, holds, sizes and estimates come back as they were saved, and each weak pointer reads as it did then. Every reference to one of those objects works, even if the object was freed in between, and the heap's other references fail with `:freed`. Restoring another heap's `SavedHeap` fails with `:wrong_heap`.
 
-While its declaration is undone, a field fails with `:no_such_field`, and every call that takes such a type fails with `:no_such_type`. That comes before any other failure, and changes nothing. Declaring the same name again makes a new type with new fields, so look those up again. The old ones work again after a redo. An inherited field goes by the type that declared it.
+While its declaration is undone, a field fails with `:no_such_field`, and every call that takes such a type fails with `:no_such_type`. That comes before any other failure, and changes nothing. Declaring the same name again makes a new type with new fields, so look those up again. The old ones work again after a redo. An inherited field goes by the type that declared it. The failure is a `SchemaError` when you look up a field, and otherwise a `Misuse`, so where a block can fail with both, write `catch Misuse.no_such_type`.
 
 `save` copies the types, the pages that are in use and about 10 to 40 bytes for each free page, and a saved state keeps that memory until you drop it. `restore` builds the whole heap again, with its free pages.
 
