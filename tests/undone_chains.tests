@@ -1,0 +1,109 @@
+import partitions { Content, Declaration, ObjectHeap, Step }
+
+// This looks the types up now, so it has those that are in force.
+fn step(heap: ObjectHeap, from: Str, field: Str, to: Str) -> Step {
+  Step { from: heap.type_named(from), via: :field(field), to: heap.type_named(to) }
+}
+
+fn chain(heap: ObjectHeap, from: Str, to: Str) -> List<Step> {
+  heap.chain(heap.type_named(from), heap.type_named(to))
+}
+
+fn heap_with_walls() -> ObjectHeap {
+  var heap = ObjectHeap.new()
+  heap.declare([Declaration { name: "Wall", fields: [("height", :number)] }])
+  heap
+}
+
+fn to_wall(name: Str) -> List<(Text, Content)> { [(name, :pointer("Wall"))] }
+
+test "a chain goes by a field that was declared after an undo" {
+  var heap = heap_with_walls()
+  heap.restore(heap.save())
+  heap.declare([Declaration { name: "Quote", fields: to_wall("wall") }])
+  expect chain(heap, "Quote", "Wall") == [step(heap, "Quote", "wall", "Wall")]
+  expect chain(heap, "Wall", "Quote").is_empty()
+}
+
+test "each saved state has its own chain, through its own type of the same name" {
+  var heap = ObjectHeap.new()
+  heap.declare([
+    Declaration { name: "Wall", fields: [("last", :pointer("Quote"))] },
+    Declaration { name: "CutList", items: :pointer("Wall") },
+    Declaration { name: "Quote", fields: [("cuts", :pointer("CutList"))] },
+  ])
+
+  no_rush = heap.save()
+  heap.declare([Declaration { name: "RushQuote", parent: "Quote", fields: to_wall("site") }])
+  (first_rush, first_state) = (heap.type_named("RushQuote"), heap.save())
+  heap.restore(no_rush)
+  heap.declare([Declaration { name: "RushQuote", parent: "Quote", fields: to_wall("wall") }])
+  (second_rush, second_state) = (heap.type_named("RushQuote"), heap.save())
+  expect first_rush != second_rush
+
+  wall = heap.type_named("Wall")
+  by_second: List<Step> = [
+    Step { from: wall, via: :field("last"), to: second_rush },
+    Step { from: second_rush, via: :field("wall"), to: wall },
+  ]
+
+  expect heap.chain(wall, wall) == by_second
+
+  heap.restore(first_state)
+  expect heap.chain(wall, wall) == [
+    Step { from: wall, via: :field("last"), to: first_rush },
+    Step { from: first_rush, via: :field("site"), to: wall },
+  ]
+
+  heap.restore(no_rush)
+  expect heap.chain(wall, wall) == [
+    step(heap, "Wall", "last", "Quote"),
+    step(heap, "Quote", "cuts", "CutList"),
+    Step { from: heap.type_named("CutList"), via: :items, to: wall },
+  ]
+
+  heap.restore(second_state)
+  expect heap.chain(wall, wall) == by_second
+}
+
+test "an inherited field wins a tie, when an undo came between a type and its parent" {
+  var heap = ObjectHeap.new()
+  heap.declare([Declaration { name: "Part", fields: [("cents", :number)] }])
+  heap.restore(heap.save())
+  to_part = Content.pointer("Part")
+  heap.declare([
+    Declaration {
+      name: "Wall",
+      fields: [("last", :weak_pointer("Part")), ("stud", to_part), ("plate", to_part)],
+    },
+  ])
+
+  heap.restore(heap.save())
+  heap.declare([
+    Declaration {
+      name: "TallWall",
+      parent: "Wall",
+      fields: [("brace", to_part), ("below", :pointer("Wall"))],
+    },
+  ])
+
+  expect chain(heap, "TallWall", "Part") == [step(heap, "TallWall", "stud", "Part")]
+  expect chain(heap, "TallWall", "TallWall") == [step(heap, "TallWall", "below", "TallWall")]
+  expect chain(heap, "Wall", "TallWall").is_empty()
+}
+
+test "through a thousand undos, a chain names the latest field and refuses the type before" {
+  var heap = heap_with_walls(), undone: List<Step> = []
+  saved = heap.save()
+  for round in 0..1000 {
+    heap.restore(saved)
+    heap.declare([Declaration { name: "Quote", fields: to_wall("wall{round}") }])
+    found = chain(heap, "Quote", "Wall")
+    expect found == [step(heap, "Quote", "wall{round}", "Wall")]
+    if undone is [before] {
+      expect heap.chain(before.from, before.to) fails :no_such_type
+    }
+
+    undone = found
+  }
+}
