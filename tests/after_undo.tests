@@ -1,0 +1,151 @@
+// Makes every kind of call on a heap whose types were declared among undos and redos, and on one
+// that made just the declarations now in force. The two have different ids and references, so each
+// answer is written down by the types' names and the order in which the objects were made.
+import partitions { Collection, Declaration, Misuse, ObjectHeap, Options, Ref, SchemaError, TypeId }
+import random
+import ./model
+
+const options = Options { interval_bytes: 500 }
+
+type Session { heap: ObjectHeap, types: List<Declaration>, objects: List<Ref> = [] }
+
+fn Session.id(self, index: Int) -> TypeId { @heap.type_named("{index}") }
+
+// This fails for an undone type, even if another has taken its name.
+fn Session.names(self, ids: [TypeId]) -> Text { ids.map(id => @heap.name_of(id)).join(" ") }
+
+fn Session.serial(self, object: Ref?) -> Text {
+  ref = object else return "empty"
+  "{@objects.find(ref) else panic("an unknown ref")} of {@names([ref.type_id()])}"
+}
+
+fn Session.report(self, done: Collection) -> Text {
+  "{@names(done.types)}: {(done.traced_objects, done.freed_objects, done.freed_bytes)}"
+}
+
+fn Session.chain(self, from: Int, to: Int) -> Text {
+  steps = @heap.chain(@id(from), @id(to))
+  steps.map(step => "{@names([step.from, step.to])} by {step.via}").join(", ")
+}
+
+fn Session.totals(self) -> Text {
+  partitions = @heap.partitions().map(ids => @names(ids))
+  counts = List.filled_by(@types.size, index => @heap.object_count(@id(index)))
+  plan = @heap.plan().map(each => {
+    (@names(each.types), each.bytes, each.garbage_bytes, each.cost, each.is_chosen)
+  })
+
+  bytes = (@heap.used_bytes(), @heap.reserved_bytes(), @heap.stored_bytes())
+  "{partitions} {counts} {plan} {bytes}"
+}
+
+// Stores to one of the object's fields or items and reads it back. It's often the wrong kind.
+fn Session.store_and_load(edit self, edit rng: random.Rng, object: Ref, target: Ref) -> Text {
+  (id, index, number) = (object.type_id(), rng.below(3), rng.below(1000))
+  fields = model.fields_of(@types, model.index_of(@heap.name_of(id)))
+  name = rng.choice(fields.map(((each, _)) => each)) else "missing"
+  match rng.below(6) {
+    0 => {
+      field = @heap.number_field(id, name)
+      @heap.set_number(object, field, number)
+      "{@heap.number(object, field)}"
+    }
+    1 => {
+      field = @heap.pointer_field(id, name)
+      @heap.set_pointer(object, field, target)
+      @serial(@heap.pointer(object, field))
+    }
+    2 => {
+      field = @heap.weak_pointer_field(id, name)
+      @heap.set_weak_pointer(object, field, target)
+      @serial(@heap.weak_pointer(object, field))
+    }
+    3 => {
+      @heap.set_number_at(object, index, number)
+      "{@heap.number_at(object, index)}"
+    }
+    4 => {
+      @heap.set_pointer_at(object, index, target)
+      @serial(@heap.pointer_at(object, index))
+    }
+    else => {
+      @heap.set_weak_pointer_at(object, index, target)
+      @serial(@heap.weak_pointer_at(object, index))
+    }
+  }
+}
+
+fn Session.call(edit self, edit rng: random.Rng) -> Text fails Misuse | SchemaError {
+  id = @id(rng.below(@types.size))
+  if @objects.is_empty() or rng.below(5) == 0 {
+    @objects.push(@heap.allocate(id, rng.below(2) * 3))
+    return @serial(@objects.last())
+  }
+
+  object = @objects[rng.below(@objects.size)]
+  match rng.below(60) {
+    0 => return @report(@heap.collect())
+    1 => return @report(@heap.collect_all())
+    2 => return @report(@heap.collect_types([id]))
+    3 => return @heap.collect_if_due().map(done => @report(done)) else "not due"
+    4..=7 => return @report(@heap.close(object))
+    8..=9 => @heap.release(object)
+    10..=19 => @heap.hold(object)
+    20..=22 => return "{@heap.has(object)} {@heap.length(object)}"
+    // This repeats a name, so it's refused and has to leave no trace.
+    23 => @heap.declare([Declaration { name: "New", parent: @heap.name_of(id) }, @types[0]])
+    else => return @store_and_load(edit rng, object, @objects[rng.below(@objects.size)])
+  }
+
+  "done"
+}
+
+fn Session.answer(edit self, seed: Int) -> Text {
+  var rng = random.new(seed)
+  @call(edit rng) catch problem { "{problem}" }
+}
+
+fn any_history(edit rng: random.Rng) -> Session {
+  var heap = ObjectHeap.new(options), types = model.more_declarations(edit rng, [], 1)
+  heap.declare(types)
+  var states = List.filled(1, (heap.save(), types))
+  for _ in 0..rng.below(30) {
+    if rng.below(3) == 0 {
+      (saved, saved_types) = states[rng.below(states.size)]
+      heap.restore(saved)
+      types = saved_types
+    } else {
+      batch = model.more_declarations(edit rng, types, 1 + rng.below(3))
+      heap.declare(batch)
+      types.extend(batch)
+      states.push((heap.save(), types))
+    }
+  }
+
+  Session { heap, types }
+}
+
+test "every call answers as it would if nothing had ever been undone" (seed: u32) {
+  var rng = random.new(seed)
+  var undone = any_history(edit rng)
+  var fresh = Session { heap: ObjectHeap.new(options), types: undone.types }
+  fresh.heap.declare(undone.types)
+
+  for _ in 0..10 {
+    for _ in 0..50 {
+      call = rng.below(1 << 32)
+      expect undone.answer(call) == fresh.answer(call)
+    }
+
+    expect undone.totals() == fresh.totals()
+  }
+
+  leads = model.leads_to(fresh.types)
+  for from in 0..fresh.types.size {
+    for to in 0..fresh.types.size {
+      found = undone.chain(from, to)
+      expect found == fresh.chain(from, to)
+      expect from == to or found.is_empty() != leads[from][to]
+    }
+  }
+}
