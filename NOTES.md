@@ -17,11 +17,12 @@ None.
 9. No allocation takes a heap past its limit, and none that fits is refused for memory. "Fits" goes by the reserved bytes that it would leave. With no limit, only a length of 2^40 or more is refused for memory.
 10. A weak pointer reads as the object last stored in it while the heap has that object, and otherwise as empty. It never leads to any other.
 11. Weak pointers never keep an object alive, or make a collection trace more.
-12. A chain is given exactly when the first type could lead to the second.
+12. A chain is given exactly when the first type could lead to the second, after any undo or redo.
 13. Once I've closed an object, everything that only that hold kept alive has been freed.
 14. A refused close releases nothing and collects nothing.
 15. A heap's type or field means what it was declared as, or is refused, after any undo or redo.
 16. When a heap is pressed, the collection that's due frees all its garbage.
+17. While a type or a field is in force, every call treats it the same, whether it was declared before or after an undo.
 
 ## Other rules
 - If several sets have the best gain, the smallest is chosen.

@@ -130,6 +130,8 @@ The types, objects, holds, sizes and estimates come back as they were saved, and
 
 While its declaration is undone, a field fails with `:no_such_field`, and every call that takes such a type fails with `:no_such_type`. That comes before any other failure, and changes nothing. Declaring the same name again makes a new type with new fields, so look those up again. The old ones work again after a redo. An inherited field goes by the type that declared it. The failure is a `SchemaError` when you look up a field, and otherwise a `Misuse`, so where a block can fail with both, write `catch Misuse.no_such_type`.
 
+What's declared after an undo works just as what's declared before one. A chain, with its ties and its fields' names, is the same as in a heap that made only the declarations now in force, and its steps never give an undone type.
+
 `save` copies the types, the pages that are in use and about 10 to 40 bytes for each free page, and a saved state keeps that memory until you drop it. `restore` builds the whole heap again, with its free pages.
 
 ## A limit on memory
@@ -199,7 +201,7 @@ test/full_size.stet keeps 2 million walls and 2 million parts, while it makes an
 - No call makes a heap's pages grow past its limit, counting 8 bytes a word, and a refused `allocate` changes nothing. It's only tested that an object that fits under the limit is accepted.
 - A load or a store is accepted exactly when its objects are in the heap, the declared types allow it and any index is in range. Each field has a word of its own, or two if it's weak. A store changes just those and records nothing, and a refused one changes nothing. A word keeps any Int, and a load returns it.
 - A weak pointer starts empty. It reads as the object that was last stored in it while the heap has that object, and otherwise as empty, whatever takes its place. No call but a store to it or a `restore` changes what it remembers, and `restore` gives it the reading that it had. Its words aren't among the pointers that keep an object alive, or that a collection follows.
-- `chain` is empty exactly when the types' pointers allow no chain. Otherwise they allow each of its steps, and no chain is shorter.
+- `chain` is empty exactly when the types' pointers allow no chain. Otherwise they allow each of its steps, whose types are in force, and no chain is shorter. It's only tested that asking for one doesn't panic.
 - A new object has the type and length that you asked for, is all zeros, and overlaps no other. Holds are counted, and only `hold`, `release`, `close` and `restore` change them.
 - An object with items gets the smallest of the heap's slot sizes that it fits, which adds less than a quarter to its size.
 - `declare` adds a type for each declaration, or fails and adds none. It fails with `:too_many_types` exactly when it would pass 2^24 types, counting the undone ones.
@@ -217,6 +219,7 @@ test/full_size.stet keeps 2 million walls and 2 million parts, while it makes an
 - A valid declaration is accepted, and gets the parent, fields and items that it names. Looking up a name gives the right type or field, and a refused batch leaves no names behind.
 - After each declaration, the partitions, their order and which of them point into which all match the declared types. So it's only tested that a set takes in no more than it has to, and that weak pointers merge nothing.
 - Which field a chain's step names, which chain wins a tie, and that chains agree with the partitions.
+- After any undos and redos of declarations, every call answers as it does in a heap that made just those now in force (tests/after_undo.tests).
 - `plan` shows the estimates and the set that `collect` goes by, and `collect_if_due` takes that set once it's due, even after a `close`. A tie goes to the smallest set. What an estimate learns from a trace, how close it comes and how long garbage waits are only tested too.
 - Another heap's reference or an undone one is refused without a panic. So are an undone type or field, and a huge length. References to the same object are equal, and a program that copies a heap doesn't compile.
 - Which failure a refused call gives, where that isn't listed above, the counts in a `Collection`, the heap's sizes, what a save costs, and that freed memory is reused, lowest first and without a long search.

@@ -247,9 +247,8 @@ pub fn Schema.subtypes(self) -> List<List<Int>> {
 pub fn Schema.pointer_name(self, slot: PointerSlot) -> Str {
   fields = @layout(slot.owner).fields
   for position in reverse 0..fields.size {
-    if fields.value_at(position) is :pointer(field) and @pointer_fields[Int(field)] == slot {
-      return fields.key_at(position)
-    }
+    :pointer(field) = fields.value_at(position) else continue
+    if @pointer_fields[index_in(u64(field))] == slot { return fields.key_at(position) }
   }
 
   panic("a slot is one of its owner's fields")
