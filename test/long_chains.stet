@@ -1,5 +1,6 @@
-// Checks that a chain among 10,000 types takes well under a second, however they're related.
-import partitions { Content, Declaration, ObjectHeap, TypeId }
+// Checks that a chain among 10,000 types takes well under a second, however they're related, and
+// whether they were declared before or after an undo.
+import partitions { Content, Declaration, ObjectHeap }
 
 const type_count = 10_000
 const time_limit = 250ms
@@ -30,14 +31,24 @@ fn linked(index: Int, target: Int) -> Declaration {
   Declaration { name: "{index}", fields: [("next{index}", :pointer("{target}"))] }
 }
 
+fn check(name: Str, step_count: Int, declaration: fn(Int) -> Declaration) {
+  var heap = ObjectHeap.new()
+  empty = heap.save()
+  for when in ["before an undo", "after one"] {
+    heap.declare(List.filled_by(type_count, index => declaration(index)))
+    time_chain(heap, "{name}, {when}", step_count)
+    heap.restore(empty)
+  }
+}
+
 // The chain is from the second type to the last. This takes the best of a few tries, since the
 // machine may be busy during any one of them.
-fn check(name: Str, step_count: Int, declaration: fn(Int) -> Declaration) {
-  var heap = ObjectHeap.new(), best = 24h
-  heap.declare(List.filled_by(type_count, index => declaration(index)))
+fn time_chain(heap: ObjectHeap, name: Str, step_count: Int) {
+  (from, to) = (heap.type_named("1"), heap.type_named("{type_count - 1}"))
+  var best = 24h
   for _ in 0..5 {
     start = Clock.monotonic()
-    chain = heap.chain(TypeId(1), TypeId(type_count - 1))
+    chain = heap.chain(from, to)
     best = min(best, Clock.monotonic() - start)
     if chain.size != step_count { panic("a chain has the wrong length") }
   }
