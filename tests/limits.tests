@@ -1,4 +1,4 @@
-import partitions { Content, Declaration, ObjectHeap, Options }
+import partitions { Content, Declaration, ObjectHeap, Options, TypeId }
 import ./designs
 
 const limit_bytes = 1_048_576
@@ -92,4 +92,22 @@ test "any length with a high bit set is refused, whatever the type or the limit"
   }
 
   expect (heap.used_bytes(), heap.reserved_bytes()) == (0, 4096)
+}
+
+// This is none if the object is accepted.
+fn refusal_text(edit heap: ObjectHeap, id: TypeId, length: Int) -> Text? {
+  _ = heap.allocate(id, length) catch problem { return "{problem}" }
+  none
+}
+
+test "a refusal for memory names both the limit and a damaged length" {
+  cases: List<(Size?, Int)> = [(none, 1 << 40), (8192, 1000)]
+  for (limit, length) in cases {
+    var heap = ObjectHeap.new(Options { limit_bytes: limit })
+    heap.declare([Declaration { name: "Mesh", items: :number }])
+    mesh = heap.type_named("Mesh")
+    expect heap.allocate(mesh, length) fails :out_of_memory
+    expect refusal_text(edit heap, mesh, length)
+      == "the object would take the heap past its limit_bytes, or its length is 2^40 or more"
+  }
 }
