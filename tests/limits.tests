@@ -111,3 +111,20 @@ test "a refusal for memory names both the limit and a damaged length" {
       == "the object would take the heap past its limit_bytes, or its length is 2^40 or more"
   }
 }
+
+// That a limit only refuses what would pass it is in agreement.tests.
+test "a refusal for memory always gives a reason that applies" (
+  limit: u16?,
+  lengths: List<(u8, Bool)>,
+) {
+  var heap = ObjectHeap.new(Options { limit_bytes: limit.map(bytes => Size(bytes)) })
+  ids = designs.declare(edit heap)
+  for (bits, is_damaged) in lengths {
+    // With no limit, a length between these is accepted, and may be more than the machine has.
+    length = 1 << if is_damaged { 40 + bits % 23 } else { bits % 15 }
+    text = refusal_text(edit heap, ids.mesh, length) else continue
+    blames_limit = limit is not none and text.contains("limit_bytes")
+    blames_length = is_damaged and text.contains("length")
+    expect blames_limit or blames_length
+  }
+}
