@@ -37,6 +37,7 @@ None.
 - If an item's call is wrong in several ways, it fails with the first of these: the wrong kind of items, a negative index, a freed object or another heap's, an index past the end, and then the target. The kind of items is the one that the object was made with, whatever this heap has declared.
 - `restore` also puts back how much is left to allocate before a collection is due.
 - If `allocate` is wrong in several ways, it fails with the first of these: `:negative_length`, `:no_such_items` and `:out_of_memory`.
+- With or without a limit, `:out_of_memory` reads "the object would take the heap past its limit_bytes, or its length is 2^40 or more".
 - A new heap reserves 4,096 bytes whatever its limit, and puts no object in them. So a limit under 8,192 refuses everything.
 - Garbage can still be read, stored or held until its partition is collected, and a weak pointer reads as it until then.
 - A weak pointer is refused for the same reasons as an ordinary one, and in the same order.

@@ -4,7 +4,7 @@ part of partitions
 
 const items_ahead = 4
 
-// A heap with no limit refuses this length, and any above it.
+// A heap with no limit refuses this length, and any above it. `Misuse`'s text says so too.
 const damaged_length = 1 << 40
 
 // Refers to an object, but doesn't keep it alive. Only the heap that it came from accepts it.
@@ -49,7 +49,8 @@ Misuse is Shown {
       :index_out_of_range => "the object has no item at that index"
       :wrong_target => "the pointer's declared type doesn't allow that target"
       :not_held => "the object isn't held"
-      :out_of_memory => "the object would take the heap past its limit_bytes"
+      :out_of_memory =>
+        "the object would take the heap past its limit_bytes, or its length is 2^40 or more"
       :negative_length => "an object's length can't be negative"
       :no_such_type => "the type's declaration has been undone"
     }
