@@ -1,5 +1,6 @@
 import sim
 import tasks
+import ./tests/helpers { partition_names }
 import ./tests/houses
 
 // The two have the same id, so at most one of them may ever allocate again.
@@ -50,13 +51,13 @@ test "a new type changes the partitions as soon as it's declared" {
   var heap = ObjectHeap.new()
   expect heap.partitions().is_empty()
   _ = houses.declare(edit heap)
-  expect houses.partition_names(heap) == "Quote | CutList | Wall | Part"
+  expect partition_names(heap) == "Quote | CutList | Wall | Part"
 
   heap.declare([Declaration { name: "Invoice", fields: [("quote", :pointer("Quote"))] }])
-  expect houses.partition_names(heap) == "Invoice | Quote | CutList | Wall | Part"
+  expect partition_names(heap) == "Invoice | Quote | CutList | Wall | Part"
 
   heap.declare([houses.special_order()])
-  expect houses.partition_names(heap) == "Invoice | Wall CutList Quote SpecialOrder | Part"
+  expect partition_names(heap) == "Invoice | Wall CutList Quote SpecialOrder | Part"
 }
 
 test "a refused declaration leaves the heap as it was" {

@@ -1,38 +1,29 @@
 // Makes every kind of call on a heap whose types were declared among undos and redos, and on one
 // that made just the declarations now in force. The two have different ids and references, so each
 // answer is written down by the types' names and the order in which the objects were made.
-import partitions { Collection, Declaration, Misuse, ObjectHeap, Options, Ref, SchemaError, TypeId }
+import partitions { Collection, Declaration, Misuse, ObjectHeap, Options, Ref, SchemaError }
 import random
+import ./helpers { chain, id_at, index_of, names }
 import ./model
 
 const options = Options { interval_bytes: 500 }
 
 type Session { heap: ObjectHeap, types: List<Declaration>, objects: List<Ref> = [] }
 
-fn Session.id(self, index: Int) -> TypeId { @heap.type_named("{index}") }
-
-// This fails for an undone type, even if another has taken its name.
-fn Session.names(self, ids: [TypeId]) -> Text { ids.map(id => @heap.name_of(id)).join(" ") }
-
 fn Session.serial(self, object: Ref?) -> Text {
   ref = object else return "empty"
-  "{@objects.find(ref) else panic("an unknown ref")} of {@names([ref.type_id()])}"
+  "{@objects.find(ref) else panic("an unknown ref")} of {names(@heap, [ref.type_id()])}"
 }
 
 fn Session.report(self, done: Collection) -> Text {
-  "{@names(done.types)}: {(done.traced_objects, done.freed_objects, done.freed_bytes)}"
-}
-
-fn Session.chain(self, from: Int, to: Int) -> Text {
-  steps = @heap.chain(@id(from), @id(to))
-  steps.map(step => "{@names([step.from, step.to])} by {step.via}").join(", ")
+  "{names(@heap, done.types)}: {(done.traced_objects, done.freed_objects, done.freed_bytes)}"
 }
 
 fn Session.totals(self) -> Text {
-  partitions = @heap.partitions().map(ids => @names(ids))
-  counts = List.filled_by(@types.size, index => @heap.object_count(@id(index)))
+  partitions = @heap.partitions().map(ids => names(@heap, ids))
+  counts = List.filled_by(@types.size, index => @heap.object_count(id_at(@heap, index)))
   plan = @heap.plan().map(each => {
-    (@names(each.types), each.bytes, each.garbage_bytes, each.cost, each.is_chosen)
+    (names(@heap, each.types), each.bytes, each.garbage_bytes, each.cost, each.is_chosen)
   })
 
   bytes = (@heap.used_bytes(), @heap.reserved_bytes(), @heap.stored_bytes())
@@ -42,7 +33,7 @@ fn Session.totals(self) -> Text {
 // Stores to one of the object's fields or items and reads it back. It's often the wrong kind.
 fn Session.store_and_load(edit self, edit rng: random.Rng, object: Ref, target: Ref) -> Text {
   (id, index, number) = (object.type_id(), rng.below(3), rng.below(1000))
-  fields = model.fields_of(@types, model.index_of(@heap.name_of(id)))
+  fields = model.fields_of(@types, index_of(@heap, id))
   name = rng.choice(fields.map(((each, _)) => each)) else "missing"
   match rng.below(6) {
     0 => {
@@ -76,7 +67,7 @@ fn Session.store_and_load(edit self, edit rng: random.Rng, object: Ref, target: 
 }
 
 fn Session.call(edit self, edit rng: random.Rng) -> Text fails Misuse | SchemaError {
-  id = @id(rng.below(@types.size))
+  id = id_at(@heap, rng.below(@types.size))
   if @objects.is_empty() or rng.below(5) == 0 {
     @objects.push(@heap.allocate(id, rng.below(2) * 3))
     return @serial(@objects.last())
@@ -143,8 +134,8 @@ test "every call answers as it would if nothing had ever been undone" (seed: u32
   leads = model.leads_to(fresh.types)
   for from in 0..fresh.types.size {
     for to in 0..fresh.types.size {
-      found = undone.chain(from, to)
-      expect found == fresh.chain(from, to)
+      found = chain(undone.heap, "{from}", "{to}")
+      expect found == chain(fresh.heap, "{from}", "{to}")
       expect from == to or found.is_empty() != leads[from][to]
     }
   }

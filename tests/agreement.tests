@@ -1,6 +1,7 @@
 // Makes the same calls on a heap and on the plain one, and expects the same answers and refusals.
-import partitions { Declaration, Misuse, ObjectHeap, Options, Ref, SavedHeap, TypeId }
+import partitions { Declaration, ObjectHeap, Options, Ref, SavedHeap, TypeId }
 import random
+import ./helpers { id_at, refusal }
 import ./houses
 import ./model
 import ./plain { Place, PlainHeap, PlainRef }
@@ -20,11 +21,6 @@ type Twins {
 
 fn Twins.new(options: Options, heap_number: Int = 0) -> Twins {
   Twins { fast: ObjectHeap.new(options), plain: PlainHeap.new(heap_number, options) }
-}
-
-fn refusal(call: fn() fails Misuse) -> Misuse? {
-  call() catch problem { return problem }
-  none
 }
 
 fn Twins.declare(edit self, declarations: [Declaration]) {
@@ -145,10 +141,8 @@ fn item_places(index: Int) -> [Place; 3] {
   [:number_at(index), :pointer_at(index), :weak_pointer_at(index)]
 }
 
-fn Twins.id(self, index: Int) -> TypeId { @fast.type_named("{index}") }
-
 fn Twins.look_up_fields(edit self, index: Int) {
-  id = @id(index)
+  id = id_at(@fast, index)
   @fields[id] = model.fields_of(@types, index).map(((name, content)) => match content {
     :number => Place.number(@fast.number_field(id, name))
     :pointer(_) => Place.pointer(@fast.pointer_field(id, name))
@@ -192,13 +186,13 @@ fn Twins.declare_more(edit self, edit rng: random.Rng) {
   first = @types.size
   @declare(model.more_declarations(edit rng, @types, 1 + rng.below(4)))
   for index in first..@types.size { @look_up_fields(index) }
-  @allocate(@id(0))
+  @allocate(id_at(@fast, 0))
 }
 
 // Makes some random calls, and then compares all that the two heaps hold.
 fn Twins.run(edit self, edit rng: random.Rng, call_count: Size) {
   for _ in 0..call_count {
-    (id, object) = (@id(rng.below(@types.size)), @any_object(edit rng))
+    (id, object) = (id_at(@fast, rng.below(@types.size)), @any_object(edit rng))
     match rng.below(105) {
       0..=14 => @allocate(id)
       15..=24 => @allocate(id, rng.below(13) - 1)
@@ -274,7 +268,7 @@ test "a heap with a limit refuses just what would take the plain heap past it" (
   for _ in 0..12 {
     // Objects of one size fill their spans, and those that are held leave gaps among them.
     index = rng.below(twins.types.size)
-    (id, has_items) = (twins.id(index), model.items_of(twins.types, index) is not none)
+    (id, has_items) = (id_at(twins.fast, index), model.items_of(twins.types, index) is not none)
     length = if has_items { rng.below(2 << rng.below(12)) } else { 0 }
     held_quarters = rng.below(5)
     for _ in 0..rng.below(2 + 1500 / (length + 3)) {

@@ -1,13 +1,7 @@
-import partitions { Content, Declaration, ObjectHeap, Step, TypeId, Via }
+import partitions { Content, Declaration, ObjectHeap, Step, Via }
 import random
+import ./helpers { chain, id_at }
 import ./model
-
-fn chain(heap: ObjectHeap, from: Str, to: Str) -> List<Text> {
-  heap.chain(heap.type_named(from), heap.type_named(to)).map(step => {
-    via = if step.via is :field(name) { ".{name}" } else { "[]" }
-    "{heap.name_of(step.from)}{via} > {heap.name_of(step.to)}"
-  })
-}
 
 fn heap_with(last: Content) -> ObjectHeap {
   var heap = ObjectHeap.new()
@@ -68,33 +62,36 @@ test "a tie goes to the earlier field and then the earlier type, and the items c
   expect chain(heap, "Heir", "Direct") == ["Heir.a > Direct"]
 }
 
+// A step between the model's types, which are known by their indexes.
+data SlowStep { from: Int, via: Via, to: Int }
+
 // Every step from a type, with the one that wins a tie first.
-fn steps_from(types: [Declaration], from: Int) -> List<Step> {
+fn steps_from(types: [Declaration], from: Int) -> List<SlowStep> {
   var ways = model.fields_of(types, from).map(((name, content)) => (Via.field(name), content))
   if model.items_of(types, from) is some(content) { ways.push((Via.items, content)) }
   ways.flat_map(((via, content)) => {
     List
       .filled_by(types.size, to => to)
       .filter(to => model.can_keep(types, content, to))
-      .map(to => Step { from: TypeId(from), via, to: TypeId(to) })
+      .map(to => SlowStep { from, via, to })
   })
 }
 
 // Works out each type's distance from the goal, and then takes the first step that gets closer.
-fn slow_chain(steps: [List<Step>], from: Int, goal: Int) -> List<Step> {
-  var distances = List.filled_by(steps.size, id => if id == goal { 0 } else { steps.size })
+fn slow_chain(steps: [List<SlowStep>], from: Int, goal: Int) -> List<SlowStep> {
+  var distances = List.filled_by(steps.size, index => if index == goal { 0 } else { steps.size })
   for _ in steps {
     for step in steps.flatten() {
-      distances[Int(step.from)] = min(distances[Int(step.from)], 1 + distances[Int(step.to)])
+      distances[step.from] = min(distances[step.from], 1 + distances[step.to])
     }
   }
 
-  var found = List<Step>(), id = from
-  while found.is_empty() or id != goal {
-    step = steps[id].min_by(each => distances[Int(each.to)]) else return []
-    if distances[Int(step.to)] == steps.size { return [] }
+  var found = List<SlowStep>(), at = from
+  while found.is_empty() or at != goal {
+    step = steps[at].min_by(each => distances[each.to]) else return []
+    if distances[step.to] == steps.size { return [] }
     found.push(step)
-    id = Int(step.to)
+    at = step.to
   }
 
   found
@@ -106,15 +103,20 @@ test "random types get the slow model's chains, which agree with the partitions"
     batch = model.more_declarations(edit rng, types, 1 + rng.below(8))
     heap.declare(batch)
     types.extend(batch)
+    if seed % 2 == 1 { heap.restore(heap.save()) }  // Later ids then aren't indexes.
   }
 
+  ids = List.filled_by(types.size, index => id_at(heap, index))
   steps = List.filled_by(types.size, from => steps_from(types, from))
   for to in 0..types.size {
-    sources = heap.collect_types([TypeId(to)]).types
+    sources = heap.collect_types([ids[to]]).types
     for from in 0..types.size {
-      found = heap.chain(TypeId(from), TypeId(to))
-      expect found == slow_chain(steps, from, to)
-      expect from == to or found.is_empty() != sources.has(TypeId(from))
+      found = heap.chain(ids[from], ids[to])
+      expect found == slow_chain(steps, from, to).map(step => {
+        Step { from: ids[step.from], via: step.via, to: ids[step.to] }
+      })
+
+      expect from == to or found.is_empty() != sources.has(ids[from])
     }
   }
 }

@@ -1,5 +1,5 @@
 import partitions { Collection, Declaration, ObjectHeap, Options, PointerField, Ref, TypeId }
-import ./houses
+import ./helpers { names }
 
 data Ids { part: TypeId, wall: TypeId, house: TypeId, stroke: TypeId, stud: PointerField }
 
@@ -57,9 +57,7 @@ fn counts(done: Collection) -> (Int, Int, Int) {
 }
 
 // In the order of their declarations, since that of unrelated partitions isn't fixed.
-fn type_names(heap: ObjectHeap, done: Collection) -> Text {
-  houses.names(heap, done.types.sorted())
-}
+fn type_names(heap: ObjectHeap, done: Collection) -> Text { names(heap, done.types.sorted()) }
 
 test "closing a house frees its walls and parts, and leaves the strokes alone" {
   var heap = ObjectHeap.new()

@@ -1,4 +1,5 @@
 import partitions { Declaration, ObjectHeap }
+import ./helpers { names }
 import ./houses
 
 test "collecting cut lists takes in quotes, and neither traces nor frees a wall" {
@@ -14,7 +15,7 @@ test "collecting cut lists takes in quotes, and neither traces nor frees a wall"
   heap.hold(quote)
 
   done = heap.collect_types([ids.cut_list])
-  expect houses.names(heap, done.types) == "Quote CutList"
+  expect names(heap, done.types) == "Quote CutList"
   expect (done.traced_objects, done.freed_objects, done.freed_bytes) == (2, 1, 24)
   expect heap.has(cuts) and not heap.has(lost_cuts) and heap.has(lost_wall)
 
@@ -47,7 +48,7 @@ test "the types to collect may be none, or be repeated" {
   expect heap.collect_types([]).types.is_empty() and heap.has(lost)
 
   done = heap.collect_types([ids.cut_list, ids.quote, ids.cut_list, ids.quote])
-  expect houses.names(heap, done.types) == "Quote CutList"
+  expect names(heap, done.types) == "Quote CutList"
   expect heap.has(kept) and not heap.has(lost)
 }
 

@@ -1,6 +1,7 @@
 // Runs random programs on a heap and on a plain list of objects, and compares the two.
-import partitions { Collection, Content, Declaration, Estimate, ObjectHeap, Ref, TypeId }
+import partitions { Collection, Content, Declaration, Estimate, ObjectHeap, Ref }
 import random
+import ./helpers { id_at, index_of }
 import ./model
 
 // An object's values are its fields and then its items. A pointer is an index in the list of
@@ -21,8 +22,6 @@ type World {
   objects: List<Object> = [],
 }
 
-fn World.id(self, type_index: Int) -> TypeId { @heap.type_named("{type_index}") }
-
 fn World.declare(edit self) {
   count = 1 + @rng.below(3)
   batch = model.more_declarations(edit @rng, @types, count)
@@ -39,7 +38,7 @@ fn World.allocate_as(edit self, type_index: Int) {
     contents.grow_by(length, content)
   }
 
-  ref = @heap.allocate(@id(type_index), length)
+  ref = @heap.allocate(id_at(@heap, type_index), length)
   @objects.push(Object { ref, type_index, values: List.filled(contents.size, none), contents })
 }
 
@@ -139,9 +138,9 @@ fn World.collect(edit self) {
   leads = model.leads_to(@types)
   wanted = @rng.below(@types.size)
   is_full = @rng.below(5) == 0
-  done = if is_full { @heap.collect_all() } else { @heap.collect_types([@id(wanted)]) }
+  done = if is_full { @heap.collect_all() } else { @heap.collect_types([id_at(@heap, wanted)]) }
   for index in 0..@types.size {
-    expect done.types.has(@id(index)) == (is_full or leads[index][wanted])
+    expect done.types.has(id_at(@heap, index)) == (is_full or leads[index][wanted])
   }
 
   expect done.freed_bytes == bytes_before - @heap.used_bytes()
@@ -157,9 +156,11 @@ fn World.close(edit self) {
   // Whichever types were taken in, all that only this hold kept alive is gone.
   for lost in reachable_before.difference(@reachable()) { expect not @heap.has(@objects[lost].ref) }
 
-  (leads, in_order) = (model.leads_to(@types), @heap.partitions().flatten())
-  wanted = in_order.filter(to => leads[@objects[index].type_index][Int(to)])
-  expect done.types == in_order.filter(from => wanted.any(to => leads[Int(from)][Int(to)]))
+  leads = model.leads_to(@types)
+  in_order = @heap.partitions().flatten().map(id => index_of(@heap, id))
+  wanted = in_order.filter(to => leads[@objects[index].type_index][to])
+  expect done.types.map(id => index_of(@heap, id))
+    == in_order.filter(from => wanted.any(to => leads[from][to]))
   expect done.freed_bytes == bytes_before - @heap.used_bytes()
   @expect_collected(done)
 }
@@ -193,7 +194,8 @@ fn World.best_gain(self, plan: [Estimate]) -> Int {
 }
 
 fn World.partition_in(self, plan: [Estimate], type_index: Int) -> Int {
-  plan.find_where(estimate => estimate.types.has(@id(type_index))) else panic("a type is left out")
+  plan.find_where(estimate => estimate.types.has(id_at(@heap, type_index)))
+    else panic("a type is left out")
 }
 
 fn World.collect_best(edit self) {
@@ -207,8 +209,8 @@ fn World.collect_best(edit self) {
   expect done.types == chosen.flat_map(estimate => estimate.types)
   for from in 0..@types.size {
     for to in 0..@types.size {
-      if model.can_point(@types, from, to) and done.types.has(@id(to)) {
-        expect done.types.has(@id(from))
+      if model.can_point(@types, from, to) and done.types.has(id_at(@heap, to)) {
+        expect done.types.has(id_at(@heap, from))
       }
     }
   }
@@ -279,6 +281,7 @@ test "a collection frees exactly the unreachable objects of its set" (seed: u32)
 test "a close frees what only its hold kept alive, and the other garbage of its set" (seed: u32) {
   var world = World { rng: random.new(seed), heap: ObjectHeap.new() }
   world.declare()
+  if seed % 2 == 1 { world.heap.restore(world.heap.save()) }  // Later ids then aren't indexes.
   for _ in 0..400 {
     match world.rng.below(100) {
       0..=1 => world.declare()
@@ -344,7 +347,7 @@ test "a heap of many spans and batches of roots frees exactly its unreachable ob
     world.hold_only(per_thousand)
     if per_thousand == 900 {
       expect world.objects.count(object => object.type_index == 0 and object.holds > 0) > 1024
-      world.expect_collected(world.heap.collect_types([world.id(0)]))
+      world.expect_collected(world.heap.collect_types([id_at(world.heap, 0)]))
     } else if world.rng.below(2) == 0 {
       world.collect()
     } else {

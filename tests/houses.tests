@@ -42,11 +42,3 @@ pub fn declare(edit heap: ObjectHeap) -> Houses {
 pub fn special_order() -> Declaration {
   Declaration { name: "SpecialOrder", parent: "Part", fields: [("quote", :pointer("Quote"))] }
 }
-
-pub fn names(heap: ObjectHeap, types: [TypeId]) -> Text {
-  types.map(id => heap.name_of(id)).join(" ")
-}
-
-pub fn partition_names(heap: ObjectHeap) -> Text {
-  heap.partitions().map(types => names(heap, types)).join(" | ")
-}

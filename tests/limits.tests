@@ -1,5 +1,6 @@
-import partitions { Content, Declaration, ObjectHeap, Options, TypeId }
+import partitions { Content, Declaration, ObjectHeap, Options }
 import ./designs
+import ./helpers { refusal }
 
 const limit_bytes = 1_048_576
 
@@ -94,12 +95,6 @@ test "any length with a high bit set is refused, whatever the type or the limit"
   expect (heap.used_bytes(), heap.reserved_bytes()) == (0, 4096)
 }
 
-// This is none if the object is accepted.
-fn refusal_text(edit heap: ObjectHeap, id: TypeId, length: Int) -> Text? {
-  _ = heap.allocate(id, length) catch problem { return "{problem}" }
-  none
-}
-
 test "a refusal for memory names both the limit and a damaged length" {
   cases: List<(Size?, Int)> = [(none, 1 << 40), (8192, 1000)]
   for (limit, length) in cases {
@@ -107,7 +102,7 @@ test "a refusal for memory names both the limit and a damaged length" {
     heap.declare([Declaration { name: "Mesh", items: :number }])
     mesh = heap.type_named("Mesh")
     expect heap.allocate(mesh, length) fails :out_of_memory
-    expect refusal_text(edit heap, mesh, length)
+    expect refusal(() => { _ = heap.allocate(mesh, length) }).map(problem => "{problem}")
       == "the object would take the heap past its limit_bytes, or its length is 2^40 or more"
   }
 }
@@ -122,7 +117,8 @@ test "a refusal for memory always gives a reason that applies" (
   for (bits, is_damaged) in lengths {
     // With no limit, a length between these is accepted, and may be more than the machine has.
     length = 1 << if is_damaged { 40 + bits % 23 } else { bits % 15 }
-    text = refusal_text(edit heap, ids.mesh, length) else continue
+    problem = refusal(() => { _ = heap.allocate(ids.mesh, length) }) else continue
+    text = "{problem}"
     blames_limit = limit is not none and text.contains("limit_bytes")
     blames_length = is_damaged and text.contains("length")
     expect blames_limit or blames_length

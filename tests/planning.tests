@@ -1,4 +1,5 @@
 import partitions { ObjectHeap, Options, Ref }
+import ./helpers { names }
 import ./houses { Houses }
 
 // Returns the first of a chain of walls, each with a part, and holds it.
@@ -42,7 +43,7 @@ test "discarded quotes and cut lists are collected without tracing anything" {
   ]
 
   done = heap.collect()
-  expect houses.names(heap, done.types) == "Quote CutList"
+  expect names(heap, done.types) == "Quote CutList"
   expect (done.traced_objects, done.freed_objects) == (0, 200)
 }
 
@@ -60,8 +61,7 @@ test "garbage behind live objects waits until it pays for tracing them" {
 
   for _ in too_few..enough { _ = heap.allocate(ids.part) }
   done = heap.collect()
-  expect houses.names(heap, done.types) == "Quote CutList Wall Part"
-    and done.freed_objects == enough
+  expect names(heap, done.types) == "Quote CutList Wall Part" and done.freed_objects == enough
 }
 
 test "walls that no root could lead to are collected at once" {

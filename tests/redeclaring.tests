@@ -5,6 +5,7 @@ import partitions {
   WeakPointerField,
 }
 import random
+import ./helpers { refusal }
 import ./model
 
 type Field = number(NumberField) | pointer(PointerField) | weak_pointer(WeakPointerField)
@@ -31,11 +32,6 @@ fn History.declare(edit self, batch: [Declaration]) {
     @state.serials.push(@kept.size)
     @kept.push(Kept { name: declaration.name, id, fields, object: @heap.allocate(id) })
   }
-}
-
-fn refusal(call: fn() fails Misuse) -> Misuse? {
-  call() catch problem { return problem }
-  none
 }
 
 fn expect_refusal(edit heap: ObjectHeap, object: Ref, field: Field, expected: Misuse?) {

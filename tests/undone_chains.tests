@@ -1,13 +1,5 @@
-import partitions { Content, Declaration, ObjectHeap, Step }
-
-// This looks the types up now, so it has those that are in force.
-fn step(heap: ObjectHeap, from: Str, field: Str, to: Str) -> Step {
-  Step { from: heap.type_named(from), via: :field(field), to: heap.type_named(to) }
-}
-
-fn chain(heap: ObjectHeap, from: Str, to: Str) -> List<Step> {
-  heap.chain(heap.type_named(from), heap.type_named(to))
-}
+import partitions { Content, Declaration, ObjectHeap, Step, TypeId }
+import ./helpers { chain }
 
 fn heap_with_walls() -> ObjectHeap {
   var heap = ObjectHeap.new()
@@ -21,7 +13,7 @@ test "a chain goes by a field that was declared after an undo" {
   var heap = heap_with_walls()
   heap.restore(heap.save())
   heap.declare([Declaration { name: "Quote", fields: to_wall("wall") }])
-  expect chain(heap, "Quote", "Wall") == [step(heap, "Quote", "wall", "Wall")]
+  expect chain(heap, "Quote", "Wall") == ["Quote.wall > Wall"]
   expect chain(heap, "Wall", "Quote").is_empty()
 }
 
@@ -56,11 +48,8 @@ test "each saved state has its own chain, through its own type of the same name"
   ]
 
   heap.restore(no_rush)
-  expect heap.chain(wall, wall) == [
-    step(heap, "Wall", "last", "Quote"),
-    step(heap, "Quote", "cuts", "CutList"),
-    Step { from: heap.type_named("CutList"), via: :items, to: wall },
-  ]
+  expect chain(heap, "Wall", "Wall")
+    == ["Wall.last > Quote", "Quote.cuts > CutList", "CutList[] > Wall"]
 
   heap.restore(second_state)
   expect heap.chain(wall, wall) == by_second
@@ -87,23 +76,19 @@ test "an inherited field wins a tie, when an undo came between a type and its pa
     },
   ])
 
-  expect chain(heap, "TallWall", "Part") == [step(heap, "TallWall", "stud", "Part")]
-  expect chain(heap, "TallWall", "TallWall") == [step(heap, "TallWall", "below", "TallWall")]
+  expect chain(heap, "TallWall", "Part") == ["TallWall.stud > Part"]
+  expect chain(heap, "TallWall", "TallWall") == ["TallWall.below > TallWall"]
   expect chain(heap, "Wall", "TallWall").is_empty()
 }
 
 test "through a thousand undos, a chain names the latest field and refuses the type before" {
-  var heap = heap_with_walls(), undone: List<Step> = []
-  saved = heap.save()
+  var heap = heap_with_walls(), undone: TypeId? = none
+  (saved, wall) = (heap.save(), heap.type_named("Wall"))
   for round in 0..1000 {
     heap.restore(saved)
     heap.declare([Declaration { name: "Quote", fields: to_wall("wall{round}") }])
-    found = chain(heap, "Quote", "Wall")
-    expect found == [step(heap, "Quote", "wall{round}", "Wall")]
-    if undone is [before] {
-      expect heap.chain(before.from, before.to) fails :no_such_type
-    }
-
-    undone = found
+    expect chain(heap, "Quote", "Wall") == ["Quote.wall{round} > Wall"]
+    if undone is some(quote) { expect heap.chain(quote, wall) fails :no_such_type }
+    undone = heap.type_named("Quote")
   }
 }
