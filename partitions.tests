@@ -1,6 +1,6 @@
 import sim
 import tasks
-import ./tests/helpers { partition_names }
+import ./tests/helpers { names }
 import ./tests/houses
 
 // The two have the same id, so at most one of them may ever allocate again.
@@ -45,6 +45,11 @@ fn is_same(a: ObjectHeap, b: ObjectHeap) -> Bool {
     and (rules, roots) == (b.rules, b.roots)
     and order.members == b.order.members
     and order.targets.to_lists() == b.order.targets.to_lists()
+}
+
+// This leaves out the meshes, which may come anywhere in the order.
+fn partition_names(heap: ObjectHeap) -> Text {
+  heap.partitions().map(types => names(heap, types)).filter(each => each != "Mesh").join(" | ")
 }
 
 test "a new type changes the partitions as soon as it's declared" {

@@ -12,10 +12,6 @@ pub fn names(heap: ObjectHeap, types: [TypeId]) -> Text {
   types.map(id => heap.name_of(id)).join(" ")
 }
 
-pub fn partition_names(heap: ObjectHeap) -> Text {
-  heap.partitions().map(types => names(heap, types)).join(" | ")
-}
-
 // A step reads "Wall.stud > Part", or "CutList[] > Wall" if it goes by the items. This fails if a
 // step has an undone type, even one whose name another type has taken.
 pub fn chain(heap: ObjectHeap, from: Str, to: Str) -> List<Text> {

@@ -1,21 +1,21 @@
 import partitions { Content, Declaration, ObjectHeap, Options }
-import ./designs
 import ./helpers { refusal }
+import ./houses
 
 const limit_bytes = 1_048_576
 
-test "walls are made until they fill the limit" {
+test "parts are made until they fill the limit" {
   var heap = ObjectHeap.new(Options { limit_bytes })
-  ids = designs.declare(edit heap)
-  for _ in 0..65_280 { _ = heap.allocate(ids.wall) }
+  ids = houses.declare(edit heap)
+  for _ in 0..65_280 { _ = heap.allocate(ids.part) }
   expect heap.reserved_bytes() == limit_bytes
-  expect heap.allocate(ids.wall) fails :out_of_memory
-  expect heap.object_count(ids.wall) == 65_280
+  expect heap.allocate(ids.part) fails :out_of_memory
+  expect heap.object_count(ids.part) == 65_280
 }
 
 test "a refused mesh can be made after a collection" {
   var heap = ObjectHeap.new(Options { limit_bytes })
-  ids = designs.declare(edit heap)
+  ids = houses.declare(edit heap)
   (first, second) = (heap.allocate(ids.mesh, 50_000), heap.allocate(ids.mesh, 50_000))
   expect heap.reserved_bytes() == 921_600
   expect heap.allocate(ids.mesh, 50_000) fails :out_of_memory
@@ -28,48 +28,48 @@ test "a refused mesh can be made after a collection" {
 
 test "a damaged length is refused, and the heap still works" {
   var heap = ObjectHeap.new(Options { limit_bytes })
-  ids = designs.declare(edit heap)
+  ids = houses.declare(edit heap)
   expect heap.allocate(ids.mesh, Int.max_value()) fails :out_of_memory
   expect heap.allocate(ids.mesh, 1 << 56) fails :out_of_memory
   expect heap.allocate(ids.mesh, 1 << 40) fails :out_of_memory
-  expect heap.allocate(ids.wall, 1 << 40) fails :no_such_items
+  expect heap.allocate(ids.part, 1 << 40) fails :no_such_items
   expect heap.reserved_bytes() == 4096
 
-  wall = heap.allocate(ids.wall)
-  expect heap.has(wall)
+  part = heap.allocate(ids.part)
+  expect heap.has(part)
 }
 
 test "a negative length is refused ahead of any other failure" {
   var heap = ObjectHeap.new(Options { limit_bytes: each(none, 0, limit_bytes) })
-  ids = designs.declare(edit heap)
-  expect heap.allocate(each(ids.wall, ids.mesh), each(-1, Int.min_value())) fails :negative_length
+  ids = houses.declare(edit heap)
+  expect heap.allocate(each(ids.part, ids.mesh), each(-1, Int.min_value())) fails :negative_length
   expect (heap.used_bytes(), heap.reserved_bytes()) == (0, 4096)
 }
 
 test "a limit with no room for a second page refuses everything" {
   var heap = ObjectHeap.new(Options { limit_bytes: each(0, 4095, 4096, 8191) })
-  ids = designs.declare(edit heap)
-  expect heap.allocate(each(ids.wall, ids.mesh)) fails :out_of_memory
+  ids = houses.declare(edit heap)
+  expect heap.allocate(each(ids.part, ids.mesh)) fails :out_of_memory
 }
 
 test "the largest limit refuses the lengths around it without a panic" {
   var heap = ObjectHeap.new(Options { limit_bytes: 1 << 56 })
-  ids = designs.declare(edit heap)
+  ids = houses.declare(edit heap)
   expect heap.allocate(ids.mesh, (1 << each(53, 56)) + each(-3..=1)) fails :out_of_memory
 }
 
 test "with no limit, a damaged length is refused too" {
   var heap = ObjectHeap.new()
-  ids = designs.declare(edit heap)
+  ids = houses.declare(edit heap)
   for length in [1 << 56, Int.max_value(), 1 << 40] {
     expect heap.allocate(ids.mesh, length) fails :out_of_memory
   }
 
-  expect heap.allocate(ids.wall, 1 << 40) fails :no_such_items
+  expect heap.allocate(ids.part, 1 << 40) fails :no_such_items
   expect heap.reserved_bytes() == 4096
 
-  wall = heap.allocate(ids.wall)
-  expect heap.has(wall)
+  part = heap.allocate(ids.part)
+  expect heap.has(part)
 }
 
 test "any length with a high bit set is refused, whatever the type or the limit" (
@@ -113,7 +113,7 @@ test "a refusal for memory always gives a reason that applies" (
   lengths: List<(u8, Bool)>,
 ) {
   var heap = ObjectHeap.new(Options { limit_bytes: limit.map(bytes => Size(bytes)) })
-  ids = designs.declare(edit heap)
+  ids = houses.declare(edit heap)
   for (bits, is_damaged) in lengths {
     // With no limit, a length between these is accepted, and may be more than the machine has.
     length = 1 << if is_damaged { 40 + bits % 23 } else { bits % 15 }

@@ -1,26 +1,26 @@
 import partitions { Declaration, ObjectHeap }
-import ./designs { build_wall }
+import ./houses { make_part }
 
-test "another heap's wall is refused, and doesn't stand for this heap's" {
+test "another heap's part is refused, and doesn't stand for this heap's" {
   var other = ObjectHeap.new(), heap = ObjectHeap.new()
-  (other_ids, ids) = (designs.declare(edit other), designs.declare(edit heap))
-  foreign = other.allocate(other_ids.wall)
-  wall = build_wall(edit heap, ids, 2400)
-  quote = heap.allocate(ids.quote)
+  (other_ids, ids) = (houses.declare(edit other), houses.declare(edit heap))
+  foreign = other.allocate(other_ids.part)
+  part = make_part(edit heap, ids, 2400)
+  wall = heap.allocate(ids.wall)
 
-  expect heap.set_number(foreign, ids.height, 1) fails :wrong_heap
-  expect not heap.has(foreign) and foreign != wall
-  expect heap.number(foreign, ids.height) fails :wrong_heap
+  expect heap.set_number(foreign, ids.price, 1) fails :wrong_heap
+  expect not heap.has(foreign) and foreign != part
+  expect heap.number(foreign, ids.price) fails :wrong_heap
   expect heap.length(foreign) fails :wrong_heap
   expect heap.hold(foreign) fails :wrong_heap
   expect heap.release(foreign) fails :wrong_heap
-  expect heap.set_pointer(quote, ids.quoted_wall, foreign) fails :wrong_heap
-  expect heap.pointer(quote, ids.quoted_wall) is none and heap.number(wall, ids.height) == 2400
+  expect heap.set_pointer(wall, ids.stud, foreign) fails :wrong_heap
+  expect heap.pointer(wall, ids.stud) is none and heap.number(part, ids.price) == 2400
 }
 
 test "a reference from a larger heap with more types is refused without a panic" {
   var other = ObjectHeap.new(), heap = ObjectHeap.new()
-  _ = (designs.declare(edit other), designs.declare(edit heap))
+  _ = (houses.declare(edit other), houses.declare(edit heap))
   has_items = each(false, true)
   other.declare([Declaration { name: "Roof", items: if has_items { :number } else { none } }])
   roofs = List.filled_by(100_000, _ => other.allocate(other.type_named("Roof")))

@@ -35,7 +35,8 @@ test "discarded quotes and cut lists are collected without tracing anything" {
   heap.collect()
   for _ in 0..100 { discard_quote(edit heap, ids, wall) }
 
-  expect heap.plan().map(each => (each.bytes, each.garbage_bytes, each.cost, each.is_chosen)) == [
+  plan = heap.plan().filter(each => each.types != [ids.mesh])
+  expect plan.map(each => (each.bytes, each.garbage_bytes, each.cost, each.is_chosen)) == [
     (2400, 2400, 37, true),
     (4000, 4000, 62, true),
     (24_000, 128, 24_247, false),

@@ -1,11 +1,11 @@
 import partitions { Collection, Misuse, ObjectHeap, Options, Ref }
 import random
-import ./catalogs { Catalogs }
+import ./houses { Houses }
 
 const limit_bytes = 1_048_576
 
-fn hold_walls(edit heap: ObjectHeap, ids: Catalogs, count: Int) {
-  for _ in 0..count { heap.hold(heap.allocate(ids.wall)) }
+fn hold_parts(edit heap: ObjectHeap, ids: Houses, count: Int) {
+  for _ in 0..count { heap.hold(heap.allocate(ids.part)) }
   heap.collect_all()
 }
 
@@ -13,15 +13,15 @@ fn planned_garbage(heap: ObjectHeap) -> Int { heap.plan().sum(estimate => estima
 
 test "a collection is due each time that the heap is over halfway to its limit" {
   var heap = ObjectHeap.new(Options { limit_bytes })
-  ids = catalogs.declare(edit heap)
-  hold_walls(edit heap, ids, 20_000)
+  ids = houses.declare(edit heap)
+  hold_parts(edit heap, ids, 20_000)
   for _ in 0..2 {
     for _ in 0..22_768 {
-      _ = heap.allocate(ids.wall)
+      _ = heap.allocate(ids.part)
       expect heap.collect_if_due() is none
     }
 
-    _ = heap.allocate(ids.wall)
+    _ = heap.allocate(ids.part)
     expect (heap.used_bytes(), planned_garbage(heap)) == (684_304, 684_304)
     done = heap.collect_if_due() else panic("no collection is due")
     expect (done.traced_objects, done.freed_objects) == (20_000, 22_769)
@@ -30,19 +30,19 @@ test "a collection is due each time that the heap is over halfway to its limit" 
 
 test "an undo puts the starting point back, and at the limit the best collection makes room" {
   var heap = ObjectHeap.new(Options { limit_bytes })
-  ids = catalogs.declare(edit heap)
-  hold_walls(edit heap, ids, 20_000)
+  ids = houses.declare(edit heap)
+  hold_parts(edit heap, ids, 20_000)
   saved = heap.save()
-  hold_walls(edit heap, ids, 40_000)
+  hold_parts(edit heap, ids, 40_000)
   heap.restore(saved)
 
-  for _ in 0..22_769 { _ = heap.allocate(ids.wall) }
+  for _ in 0..22_769 { _ = heap.allocate(ids.part) }
   expect planned_garbage(heap) == 684_304
 
-  for _ in 22_769..45_280 { _ = heap.allocate(ids.wall) }
-  expect heap.allocate(ids.wall) fails :out_of_memory
+  for _ in 22_769..45_280 { _ = heap.allocate(ids.part) }
+  expect heap.allocate(ids.part) fails :out_of_memory
   expect heap.collect().freed_objects == 45_280
-  _ = heap.allocate(ids.wall)
+  _ = heap.allocate(ids.part)
 }
 
 // Returns what the last whole collection left, going only by what a caller can see.
@@ -63,8 +63,8 @@ test "a collection is due exactly while the heap is pressed, and leaves no garba
   var rng = random.new(seed)
   limit = 60_000 + rng.below(100_000)
   var heap = ObjectHeap.new(Options { trace_cost, interval_bytes: 1 << 40, limit_bytes: limit })
-  ids = catalogs.declare(edit heap)
-  types = [ids.wall, ids.part, ids.catalog, ids.mesh]
+  ids = houses.declare(edit heap)
+  types = [ids.wall, ids.part, ids.cut_list, ids.mesh]
   var left = 0, held = List<Ref>(), saved = (heap.save(), left, held)
   for _ in 0..1000 {
     id = types[rng.below(types.size)]

@@ -2,7 +2,7 @@
 import partitions { ObjectHeap, Ref }
 import random
 import sim
-import ./catalogs
+import ./houses
 
 const page_bytes = 4096
 
@@ -11,7 +11,7 @@ const fixed_bytes = 6500
 
 test "a save takes memory for the pages in use, and a small record for each free one" (seed: u32) {
   var rng = random.new(seed), heap = ObjectHeap.new()
-  ids = catalogs.declare(edit heap)
+  ids = houses.declare(edit heap)
   empty_cost = cost_of_save(heap)
 
   // Each kept mesh fills a page. What's between them has had every kind of record.

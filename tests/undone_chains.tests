@@ -1,20 +1,16 @@
 import partitions { Content, Declaration, ObjectHeap, Step, TypeId }
 import ./helpers { chain }
-
-fn heap_with_walls() -> ObjectHeap {
-  var heap = ObjectHeap.new()
-  heap.declare([Declaration { name: "Wall", fields: [("height", :number)] }])
-  heap
-}
+import ./houses
 
 fn to_wall(name: Str) -> List<(Text, Content)> { [(name, :pointer("Wall"))] }
 
 test "a chain goes by a field that was declared after an undo" {
-  var heap = heap_with_walls()
+  var heap = ObjectHeap.new()
+  _ = houses.declare(edit heap)
   heap.restore(heap.save())
-  heap.declare([Declaration { name: "Quote", fields: to_wall("wall") }])
-  expect chain(heap, "Quote", "Wall") == ["Quote.wall > Wall"]
-  expect chain(heap, "Wall", "Quote").is_empty()
+  heap.declare([Declaration { name: "Invoice", fields: to_wall("wall") }])
+  expect chain(heap, "Invoice", "Wall") == ["Invoice.wall > Wall"]
+  expect chain(heap, "Wall", "Invoice").is_empty()
 }
 
 test "each saved state has its own chain, through its own type of the same name" {
@@ -82,13 +78,14 @@ test "an inherited field wins a tie, when an undo came between a type and its pa
 }
 
 test "through a thousand undos, a chain names the latest field and refuses the type before" {
-  var heap = heap_with_walls(), undone: TypeId? = none
-  (saved, wall) = (heap.save(), heap.type_named("Wall"))
+  var heap = ObjectHeap.new(), undone: TypeId? = none
+  wall = houses.declare(edit heap).wall
+  saved = heap.save()
   for round in 0..1000 {
     heap.restore(saved)
-    heap.declare([Declaration { name: "Quote", fields: to_wall("wall{round}") }])
-    expect chain(heap, "Quote", "Wall") == ["Quote.wall{round} > Wall"]
-    if undone is some(quote) { expect heap.chain(quote, wall) fails :no_such_type }
-    undone = heap.type_named("Quote")
+    heap.declare([Declaration { name: "Invoice", fields: to_wall("wall{round}") }])
+    expect chain(heap, "Invoice", "Wall") == ["Invoice.wall{round} > Wall"]
+    if undone is some(invoice) { expect heap.chain(invoice, wall) fails :no_such_type }
+    undone = heap.type_named("Invoice")
   }
 }

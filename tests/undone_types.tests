@@ -1,9 +1,9 @@
 import partitions { Declaration, ObjectHeap }
-import ./catalogs
+import ./houses
 
 test "an undone type and its field are refused, and work again after a redo" {
   var heap = ObjectHeap.new()
-  ids = catalogs.declare(edit heap)
+  ids = houses.declare(edit heap)
   first = heap.save()
   heap.declare([Declaration { name: "Door", fields: [("width", :number)] }])
   door_type = heap.type_named("Door")
@@ -38,27 +38,27 @@ test "an undone type and its field are refused, and work again after a redo" {
 
 test "declaring the same type again doesn't bring back the old one, or the fields that it added" {
   var heap = ObjectHeap.new()
-  _ = catalogs.declare(edit heap)
+  _ = houses.declare(edit heap)
   saved = heap.save()
-  tall_wall = Declaration {
-    name: "TallWall",
-    parent: "Wall",
-    fields: [("stud", :pointer("Part")), ("last", :weak_pointer("Part"))],
+  trim = Declaration {
+    name: "Trim",
+    parent: "Part",
+    fields: [("spare", :pointer("Part")), ("last", :weak_pointer("Part"))],
   }
 
-  heap.declare([tall_wall])
-  undone = heap.type_named("TallWall")
-  height = heap.number_field(undone, "height")
-  (stud, last) = (heap.pointer_field(undone, "stud"), heap.weak_pointer_field(undone, "last"))
+  heap.declare([trim])
+  undone = heap.type_named("Trim")
+  price = heap.number_field(undone, "price")
+  (spare, last) = (heap.pointer_field(undone, "spare"), heap.weak_pointer_field(undone, "last"))
   heap.restore(saved)
-  heap.declare([tall_wall])
-  wall = heap.allocate(heap.type_named("TallWall"))
+  heap.declare([trim])
+  part = heap.allocate(heap.type_named("Trim"))
 
-  expect heap.pointer(wall, stud) fails :no_such_field
-  expect heap.set_pointer(wall, stud, none) fails :no_such_field
-  expect heap.weak_pointer(wall, last) fails :no_such_field
-  expect heap.set_weak_pointer(wall, last, none) fails :no_such_field
+  expect heap.pointer(part, spare) fails :no_such_field
+  expect heap.set_pointer(part, spare, none) fails :no_such_field
+  expect heap.weak_pointer(part, last) fails :no_such_field
+  expect heap.set_weak_pointer(part, last, none) fails :no_such_field
   expect heap.allocate(undone) fails :no_such_type
-  heap.set_number(wall, height, 3000)
-  expect heap.number(wall, height) == 3000
+  heap.set_number(part, price, 3000)
+  expect heap.number(part, price) == 3000
 }

@@ -1,7 +1,7 @@
 // How long garbage waits, and how much is traced for that, in programs that use many types.
 import partitions { Declaration, ObjectHeap, Options, Ref, TypeId }
 import random
-import ./catalogs
+import ./houses
 
 const part_bytes = 16
 
@@ -15,13 +15,14 @@ test "no garbage waits for over 32 times the most that was live, and an interval
   trace_cost = [u16(0), 100, 100, 300, 65_535][rng.below(5)]
   interval_bytes = part_bytes * (10 + rng.below(30))
   var heap = ObjectHeap.new(Options { trace_cost, interval_bytes })
-  ids = catalogs.declare(edit heap)
+  _ = houses.declare(edit heap)
+  heap.declare([Declaration { name: "Catalog", items: :pointer("Part") }])
   subtypes = declare_parts(edit heap, 1 + rng.below(40))
 
   // Each part is kept, by the catalog or by a hold, until another takes its place.
   length = 20 + rng.below(40)
   (held_count, stint) = (rng.below(length + 1), 1 + rng.below(3 * length))
-  catalog = heap.allocate(ids.catalog, length)
+  catalog = heap.allocate(heap.type_named("Catalog"), length)
   heap.hold(catalog)
   most_live = heap.used_bytes() + length * part_bytes
   patience = (32 * most_live + interval_bytes) / part_bytes
@@ -45,7 +46,7 @@ test "no garbage waits for over 32 times the most that was live, and an interval
 test "live objects aren't traced more often for being spread over many types" {
   (type_count, kept_count) = (each(1, 100), 10_000)
   var heap = ObjectHeap.new(Options { interval_bytes: 100 * part_bytes }), traced = 0
-  ids = catalogs.declare(edit heap)
+  ids = houses.declare(edit heap)
   for subtype in declare_parts(edit heap, type_count) {
     for _ in 0..kept_count / type_count {
       heap.hold(heap.allocate(subtype))
