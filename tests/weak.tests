@@ -1,39 +1,25 @@
-import partitions {
-  Collection, Declaration, NumberField, ObjectHeap, Options, PointerField, Ref, TypeId,
-  WeakPointerField,
-}
+import partitions { Collection, Declaration, ObjectHeap, Options, Ref, TypeId, WeakPointerField }
+import ./houses { Houses }
 
-data Ids {
-  wall: TypeId,
-  quote: TypeId,
-  cache: TypeId,
-  last: WeakPointerField,
-  cents: NumberField,
-  quoted_wall: PointerField,
-}
+// The shared heap, with a kind of wall that remembers its last quote, and a cache of quotes.
+data Ids { houses: Houses, quote: TypeId, wall: TypeId, cache: TypeId, last: WeakPointerField }
 
 fn declare(edit heap: ObjectHeap) -> Ids {
+  shared_ids = houses.declare(edit heap)
   heap.declare([
-    Declaration { name: "Wall", fields: [("height", :number), ("last", :weak_pointer("Quote"))] },
-    Declaration { name: "Quote", fields: [("cents", :number), ("wall", :pointer("Wall"))] },
+    Declaration { name: "QuotedWall", parent: "Wall", fields: [("last", :weak_pointer("Quote"))] },
     Declaration { name: "Cache", items: :weak_pointer("Quote") },
   ])
 
-  (wall, quote) = (heap.type_named("Wall"), heap.type_named("Quote"))
-  Ids {
-    wall,
-    quote,
-    cache: heap.type_named("Cache"),
-    last: heap.weak_pointer_field(wall, "last"),
-    cents: heap.number_field(quote, "cents"),
-    quoted_wall: heap.pointer_field(quote, "wall"),
-  }
+  (wall, cache) = (heap.type_named("QuotedWall"), heap.type_named("Cache"))
+  last = heap.weak_pointer_field(wall, "last")
+  Ids { houses: shared_ids, quote: shared_ids.quote, wall, cache, last }
 }
 
 fn declare_subtypes(edit heap: ObjectHeap) {
   heap.declare([
     Declaration { name: "RushQuote", parent: "Quote" },
-    Declaration { name: "TallWall", parent: "Wall" },
+    Declaration { name: "TallWall", parent: "QuotedWall" },
   ])
 }
 
@@ -44,25 +30,25 @@ fn make_held(edit heap: ObjectHeap, id: TypeId, length: Int = 0) -> Ref {
 }
 
 fn make_quote(edit heap: ObjectHeap, ids: Ids, cents: Int) -> Ref {
-  quote = heap.allocate(ids.quote)
-  heap.set_number(quote, ids.cents, cents)
+  quote = heap.allocate(ids.quote, 1)
+  heap.set_number_at(quote, 0, cents)
   quote
 }
 
 fn last_cents(heap: ObjectHeap, ids: Ids, wall: Ref) -> Int? {
-  heap.number(try heap.weak_pointer(wall, ids.last), ids.cents)
+  heap.number_at(try heap.weak_pointer(wall, ids.last), 0)
 }
 
 test "weak pointers merge no partitions, and add none to a set" {
   var heap = ObjectHeap.new()
   ids = declare(edit heap)
   order = heap.partitions().flatten()
-  expect heap.partitions().size == 3
-  expect order.filter(id => id != ids.cache) == [ids.quote, ids.wall]
+  expect heap.partitions().size == 6
+  expect order.filter(id => id == ids.quote or id == ids.wall) == [ids.quote, ids.wall]
   expect heap.collect_types([ids.quote]).types == [ids.quote]
 
   declare_subtypes(edit heap)
-  expect heap.partitions().size == 5
+  expect heap.partitions().size == 7  // Any wall can be another's next, so only RushQuote adds one.
 }
 
 test "a field is only found as its own kind, and a weak one is inherited" {
@@ -70,21 +56,23 @@ test "a field is only found as its own kind, and a weak one is inherited" {
   ids = declare(edit heap)
   declare_subtypes(edit heap)
   expect heap.weak_pointer_field(heap.type_named("TallWall"), "last") == ids.last
-  expect heap.pointer_field(ids.wall, "last") fails :no_pointer_field("Wall.last")
-  expect heap.number_field(ids.wall, "last") fails :no_number_field("Wall.last")
-  expect heap.weak_pointer_field(ids.quote, "wall") fails :no_weak_pointer_field("Quote.wall")
-  expect heap.weak_pointer_field(ids.quote, "cents") fails :no_weak_pointer_field("Quote.cents")
+  expect heap.pointer_field(ids.wall, "last") fails :no_pointer_field("QuotedWall.last")
+  expect heap.number_field(ids.wall, "last") fails :no_number_field("QuotedWall.last")
+  expect heap.weak_pointer_field(ids.quote, "cuts") fails :no_weak_pointer_field("Quote.cuts")
+  expect heap.weak_pointer_field(ids.houses.part, "price") fails :no_weak_pointer_field(
+    "Part.price"
+  )
   expect heap.weak_pointer_field(ids.quote, "last") fails :no_weak_pointer_field("Quote.last")
 }
 
 test "a weak pointer counts as two words" {
-  var heap = ObjectHeap.new(Options { interval_bytes: 96 })
+  var heap = ObjectHeap.new(Options { interval_bytes: 104 })
   ids = declare(edit heap)
   _ = heap.allocate(ids.wall)
-  expect heap.used_bytes() == 32 and heap.collect_if_due() is none
+  expect heap.used_bytes() == 40 and heap.collect_if_due() is none
   _ = heap.allocate(ids.cache, 3)
-  expect heap.used_bytes() == 96 and heap.plan().sum(estimate => estimate.bytes) == 96
-  expect heap.collect_if_due()?.freed_bytes == 96
+  expect heap.used_bytes() == 104 and heap.plan().sum(estimate => estimate.bytes) == 104
+  expect heap.collect_if_due()?.freed_bytes == 104
 }
 
 test "a cache of a negative or huge length is refused, and the heap still works" {
@@ -113,8 +101,9 @@ test "a wall forgets its last quote once that's freed, whatever takes its place"
   wall = make_held(edit heap, ids.wall)
   expect heap.weak_pointer(wall, ids.last) is none
 
-  quote = heap.allocate(ids.quote)
-  heap.set_pointer(quote, ids.quoted_wall, wall)
+  (quote, cuts) = (heap.allocate(ids.quote), heap.allocate(ids.houses.cut_list, 1))
+  heap.set_pointer(quote, ids.houses.cuts, cuts)
+  heap.set_pointer_at(cuts, 0, wall)
   heap.set_weak_pointer(wall, ids.last, quote)
   expect heap.weak_pointer(wall, ids.last) == quote
 
@@ -199,7 +188,7 @@ test "a saved state gives each weak pointer the reading that it had" {
   expect heap.weak_pointer(wall, ids.last) == quote and last_cents(heap, ids, wall) == 500
 
   heap.restore(second)
-  expect heap.weak_pointer(wall, ids.last) is none and heap.number(later, ids.cents) == 700
+  expect heap.weak_pointer(wall, ids.last) is none and heap.number_at(later, 0) == 700
 
   heap.set_weak_pointer(wall, ids.last, later)
   heap.restore(second)
