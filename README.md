@@ -219,7 +219,7 @@ test/full_size.stet keeps 2 million walls and 2 million parts, while it makes an
 - A valid declaration is accepted, and gets the parent, fields and items that it names. Looking up a name gives the right type or field, and a refused batch leaves no names behind.
 - After each declaration, the partitions, their order and which of them point into which all match the declared types. So it's only tested that a set takes in no more than it has to, and that weak pointers merge nothing.
 - Which field a chain's step names, which chain wins a tie, and that chains agree with the partitions.
-- After any undos and redos of declarations, every call answers as it does in a heap that made just those now in force (tests/after_undo.tests).
+- After any undos and redos of declarations, every call answers as it does in a heap that made just those now in force (tests/undo/later_declarations.tests).
 - `plan` shows the estimates and the set that `collect` goes by, and `collect_if_due` takes that set once it's due, even after a `close`. A tie goes to the smallest set. What an estimate learns from a trace, how close it comes and how long garbage waits are only tested too.
 - Another heap's reference or an undone one is refused without a panic. So are an undone type or field, and a huge length. References to the same object are equal, and a program that copies a heap doesn't compile.
 - Which failure a refused call gives, where that isn't listed above, the counts in a `Collection`, the heap's sizes, what a save costs, and that freed memory is reused, lowest first and without a long search.

@@ -1,5 +1,6 @@
+// Which objects and references a heap has after an undo or a redo.
 import partitions { Declaration, ObjectHeap }
-import ./houses { make_part }
+import ../houses { make_part }
 
 test "an undone part is refused, and doesn't stand for the next one" {
   var heap = ObjectHeap.new()

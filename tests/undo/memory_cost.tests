@@ -2,7 +2,7 @@
 import partitions { ObjectHeap, Ref }
 import random
 import sim
-import ./houses
+import ../houses
 
 const page_bytes = 4096
 
