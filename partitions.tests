@@ -282,6 +282,23 @@ test "a reference that has a free page's tag is refused as freed" {
   expect heap.hold(undone) fails :freed
 }
 
+test "numbers that look like a freed object's header don't bring it back" {
+  var heap = ObjectHeap.new()
+  ids = houses.declare(edit heap)
+
+  // A page of walls gets another tag once it's reused, but one of quotes keeps the same.
+  freed_type = each(ids.wall, ids.quote)
+  freed = List.filled_by(100, _ => heap.allocate(freed_type))
+  heap.collect_all()
+
+  // A header holds the object's stamp, whose bits could be read with or without a sign.
+  header = each(Int(u32(freed[0].stamp)), Int(i32.wrap(u32(freed[0].stamp))))
+  quote = heap.allocate(ids.quote, 500)
+  expect quote.address == freed[0].address
+  for index in 0..500 { heap.set_number_at(quote, index, header) }
+  expect not freed.any(object => heap.has(object))
+}
+
 test "a freed object's stamp is gone once its page is reused, even past the last slot" {
   var heap = ObjectHeap.new()
   heap.declare([Declaration { name: "Row", items: :number }])

@@ -87,17 +87,6 @@ test "a freed object is refused, even once another of its type has its slot" {
   expect heap.release(freed) fails :freed
 }
 
-test "numbers that look like a freed object's header don't bring it back" {
-  var heap = ObjectHeap.new()
-  ids = houses.declare(edit heap)
-  walls = List.filled_by(100, _ => heap.allocate(ids.wall))
-  heap.collect_all()
-
-  quote = heap.allocate(ids.quote, 500)
-  for index in 0..500 { heap.set_number_at(quote, index, Int(ids.wall)) }
-  expect not walls.any(wall => heap.has(wall))
-}
-
 test "a long ring survives whole, and then is freed whole" {
   var heap = ObjectHeap.new()
   ids = houses.declare(edit heap)

@@ -26,12 +26,13 @@ test "a refused mesh can be made after a collection" {
   expect heap.reserved_bytes() == 921_600
 }
 
-test "a damaged length is refused, and the heap still works" {
-  var heap = ObjectHeap.new(Options { limit_bytes })
+test "a damaged length is refused with or without a limit, and the heap still works" {
+  var heap = ObjectHeap.new(Options { limit_bytes: each(none, limit_bytes) })
   ids = houses.declare(edit heap)
-  expect heap.allocate(ids.mesh, Int.max_value()) fails :out_of_memory
-  expect heap.allocate(ids.mesh, 1 << 56) fails :out_of_memory
-  expect heap.allocate(ids.mesh, 1 << 40) fails :out_of_memory
+  for length in [Int.max_value(), 1 << 56, 1 << 40] {
+    expect heap.allocate(ids.mesh, length) fails :out_of_memory
+  }
+
   expect heap.allocate(ids.part, 1 << 40) fails :no_such_items
   expect heap.reserved_bytes() == 4096
 
@@ -56,20 +57,6 @@ test "the largest limit refuses the lengths around it without a panic" {
   var heap = ObjectHeap.new(Options { limit_bytes: 1 << 56 })
   ids = houses.declare(edit heap)
   expect heap.allocate(ids.mesh, (1 << each(53, 56)) + each(-3..=1)) fails :out_of_memory
-}
-
-test "with no limit, a damaged length is refused too" {
-  var heap = ObjectHeap.new()
-  ids = houses.declare(edit heap)
-  for length in [1 << 56, Int.max_value(), 1 << 40] {
-    expect heap.allocate(ids.mesh, length) fails :out_of_memory
-  }
-
-  expect heap.allocate(ids.part, 1 << 40) fails :no_such_items
-  expect heap.reserved_bytes() == 4096
-
-  part = heap.allocate(ids.part)
-  expect heap.has(part)
 }
 
 test "any length with a high bit set is refused, whatever the type or the limit" (

@@ -1,5 +1,5 @@
-// The heap as it was before it was tuned, which the fast one has to agree with in every answer.
-// A header is one word, with the object's type and the number of objects ever made before it.
+// A slow model of the heap, in plain 64-bit words. agreement.tests expects the same answers of
+// both. A header is one word, with the object's type and the number of objects ever made before it.
 // A weak pointer is two words, which are its target's address and header.
 import partitions { Collection, Declaration, Estimate, Misuse, Options, TypeId }
 import ../core/closure { Chooser }
