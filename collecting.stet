@@ -79,7 +79,7 @@ fn ObjectHeap.collect_with_sources(edit self, types: [TypeIndex]) -> Collection 
 // Frees all the garbage in the heap.
 pub fn ObjectHeap.collect_all(edit self) -> ignorable Collection {
   claim @has_collected(old self, result.types)
-  claim every id in 0..@types.layouts.size { is_in(type_indexes(result.types), id) }
+  claim every index in 0..@types.layouts.size { is_in(type_indexes(result.types), index) }
 
   @collect_closed(@order.members.flat_map(members => members))
 }
@@ -94,7 +94,7 @@ fn ObjectHeap.collect_closed(edit self, take types: List<TypeIndex>) -> Collecti
     panic("the partitions have an edge for every pointer that the declared types allow")
   }
 
-  spec trace = Trace { heap: @snapshot(), ids: types }
+  spec trace = Trace { heap: @snapshot(), type_indexes: types }
   count_collection(edit @regions, edit @memory)
   unmark(edit @regions, edit @memory, selection)
 
@@ -138,14 +138,14 @@ fn unmark(edit regions: List<Region>, edit memory: Space, selection: Selection) 
   proved require are_ready(regions, memory, [])
   claim memory.is_sound()
     and are_alike(regions, old regions)
-    and are_ready(regions, memory, selection.ids)
-  claim has_unmarked(old memory, memory, selection.ids)
+    and are_ready(regions, memory, selection.type_indexes)
+  claim has_unmarked(old memory, memory, selection.type_indexes)
 
-  for done, id in selection.ids {
-    invariant are_ready(regions, memory, selection.ids[..done])
-    invariant has_unmarked(old memory, memory, selection.ids[..done])
+  for done, index in selection.type_indexes {
+    invariant are_ready(regions, memory, selection.type_indexes[..done])
+    invariant has_unmarked(old memory, memory, selection.type_indexes[..done])
 
-    regions[Int(id)].unmark(edit memory)
+    regions[Int(index)].unmark(edit memory)
   }
 }
 
@@ -157,14 +157,15 @@ fn mark(
   selection: Selection,
 ) {
   proved require marker.is_under_way(memory) and identical(roots, marker.trace.heap.roots)
-  proved require memory.is_sound() and are_ready(regions, memory, selection.ids)
+  proved require memory.is_sound() and are_ready(regions, memory, selection.type_indexes)
   proved require counts_roots(regions, roots, memory)
-  claim marker.trace.is_drained(memory) and marks_roots(memory, roots, selection.ids)
+  claim marker.trace.is_drained(memory) and marks_roots(memory, roots, selection.type_indexes)
 
-  for done, id in selection.ids {
-    invariant marker.is_under_way(memory) and marks_roots(memory, roots, selection.ids[..done])
+  for done, index in selection.type_indexes {
+    invariant marker.is_under_way(memory)
+      and marks_roots(memory, roots, selection.type_indexes[..done])
 
-    region = regions[Int(id)]
+    region = regions[Int(index)]
     if region.hold_count == 0 { continue }
     marker.add_region(edit memory, roots, region)
   }
@@ -174,19 +175,19 @@ fn mark(
 
 // Returns how many objects were freed, and how many words.
 fn sweep(edit regions: List<Region>, edit memory: Space, selection: Selection) -> (Size, Size) {
-  proved require memory.is_collecting() and are_ready(regions, memory, selection.ids)
+  proved require memory.is_collecting() and are_ready(regions, memory, selection.type_indexes)
   claim memory.is_sound() and are_alike(regions, old regions) and are_ready(regions, memory, [])
-  claim has_swept(old memory, memory, selection.ids)
+  claim has_swept(old memory, memory, selection.type_indexes)
 
   var freed_objects = 0, freed_words = 0
-  for done, id in selection.ids {
-    invariant are_ready(regions, memory, selection.ids[done..])
+  for done, index in selection.type_indexes {
+    invariant are_ready(regions, memory, selection.type_indexes[done..])
 
     spec before = memory
-    edit region = regions[Int(id)]
+    edit region = regions[Int(index)]
     (objects_before, words_before) = (region.object_count(), region.words)
     region.sweep(edit memory)
-    proof other_regions_are_spared(id, before, memory)
+    proof other_regions_are_spared(index, before, memory)
     freed_objects += objects_before - region.object_count()
     freed_words += words_before - region.words
   }

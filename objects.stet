@@ -125,14 +125,14 @@ inline fn ObjectHeap.ref_to(self, address: Size, stamp: Stamp, tag: Tag) -> Ref 
   Ref { heap: @id, address, stamp, tag, generation: shape.generation, items: shape.items }
 }
 
-inline fn ObjectHeap.add_fixed(edit self, id: TypeIndex) -> Size {
-  proved require @types.layouts.get(Int(id))?.items == :absent and @has_room(id, 0)
-  claim @has_added(old self, result, id, 0)
-  claim @memory.words.count() == (old self).words_after(id, 0)
+inline fn ObjectHeap.add_fixed(edit self, index: TypeIndex) -> Size {
+  proved require @types.layouts.get(Int(index))?.items == :absent and @has_room(index, 0)
+  claim @has_added(old self, result, index, 0)
+  claim @memory.words.count() == (old self).words_after(index, 0)
 
-  address = @regions[Int(id)].allocate_fixed(edit @memory)
+  address = @regions[Int(index)].allocate_fixed(edit @memory)
   proof {
-    other_regions_are_spared(id, old @memory, @memory)
+    other_regions_are_spared(index, old @memory, @memory)
     now = Snapshot { types: @types, memory: @memory, roots: @roots }
     snapshot.objects_stay_sound((old self).snapshot(), now)
   }
@@ -142,17 +142,17 @@ inline fn ObjectHeap.add_fixed(edit self, id: TypeIndex) -> Size {
 
 // In this file, `simd` only keeps a function out of the caller's code, which the compiler tunes
 // less well as it grows.
-simd fn ObjectHeap.add_sized(edit self, id: TypeIndex, length: Int) -> Size {
-  proved require @types.layouts.get(Int(id)) is some(layout) and layout.items is not :absent
-  proved require length >= 0 and @has_room(id, length)
-  claim @has_added(old self, result, id, length)
-  claim @memory.words.count() == (old self).words_after(id, length)
+simd fn ObjectHeap.add_sized(edit self, index: TypeIndex, length: Int) -> Size {
+  proved require @types.layouts.get(Int(index)) is some(layout) and layout.items is not :absent
+  proved require length >= 0 and @has_room(index, length)
+  claim @has_added(old self, result, index, length)
+  claim @memory.words.count() == (old self).words_after(index, length)
 
-  shape = @rules.shape(id)
-  address = @regions[Int(id)].allocate_sized(shape.sized_words(length), edit @memory)
+  shape = @rules.shape(index)
+  address = @regions[Int(index)].allocate_sized(shape.sized_words(length), edit @memory)
   @memory.store(proof_only(address), address + shape.fixed_words, length)
   proof {
-    other_regions_are_spared(id, old @memory, @memory)
+    other_regions_are_spared(index, old @memory, @memory)
     now = Snapshot { types: @types, memory: @memory, roots: @roots }
     snapshot.objects_stay_sound((old self).snapshot(), now)
   }
@@ -160,24 +160,24 @@ simd fn ObjectHeap.add_sized(edit self, id: TypeIndex, length: Int) -> Size {
   address
 }
 
-inline fn ObjectHeap.has_room(self, id: TypeIndex, length: Int) -> Bool {
+inline fn ObjectHeap.has_room(self, index: TypeIndex, length: Int) -> Bool {
   if @options.limit_bytes is some(limit) {
-    @fits(id, length, limit)
+    @fits(index, length, limit)
   } else {
     length < damaged_length
   }
 }
 
 // The first test keeps a huge length from overflowing in the second.
-simd fn ObjectHeap.fits(self, id: TypeIndex, length: Int, limit_bytes: Size) -> Bool {
+simd fn ObjectHeap.fits(self, index: TypeIndex, length: Int, limit_bytes: Size) -> Bool {
   limit = limit_bytes / word_bytes
-  length <= limit and @words_after(id, length) <= limit
+  length <= limit and @words_after(index, length) <= limit
 }
 
 // How many words the heap would reserve, once it had this object.
-inline fn ObjectHeap.words_after(self, id: TypeIndex, length: Int) -> Size {
-  shape = @rules.shape(id)
-  region = @regions[Int(id)]
+inline fn ObjectHeap.words_after(self, index: TypeIndex, length: Int) -> Size {
+  shape = @rules.shape(index)
+  region = @regions[Int(index)]
   if shape.items is :absent { return region.words_after_fixed(@memory) }
   region.words_after_sized(shape.sized_words(length), @memory)
 }
@@ -339,9 +339,9 @@ pub inline fn ObjectHeap.set_pointer_at(edit self, object: Ref, index: Int, targ
 
 inline fn ObjectHeap.field_address(self, object: Ref, owners: Family, offset: u32) -> Int
     fails Misuse {
-  claim every id, family in @rules.families {
+  claim every index, family in @rules.families {
     family != owners
-      or succeeds == (@contains(object) and @types.is_a(Int(object.type_index()), id))
+      or succeeds == (@contains(object) and @types.is_a(Int(object.type_index()), index))
   }
 
   claim if succeeds { result == object.address + offset }
@@ -416,8 +416,8 @@ inline fn ObjectHeap.store(
   target: Ref?,
 ) fails Misuse {
   spec declared = (old self).snapshot().declared(owner, at)
-  proved require declared is some(id) and @rules.families.get(Int(id)) == targets
-  claim succeeds == (declared is some(id) and (old self).admits(id, target))
+  proved require declared is some(index) and @rules.families.get(Int(index)) == targets
+  claim succeeds == (declared is some(index) and (old self).admits(index, target))
   claim if succeeds { @has_stored(old self, at, target?.address else 0) }
   claim if fails { identical(self, old self) }
 
@@ -426,9 +426,9 @@ inline fn ObjectHeap.store(
 }
 
 inline fn ObjectHeap.check_target(self, object: Ref, targets: Family) fails Misuse {
-  claim every id, family in @rules.families {
+  claim every index, family in @rules.families {
     family != targets
-      or succeeds == (@contains(object) and @types.is_a(Int(object.type_index()), id))
+      or succeeds == (@contains(object) and @types.is_a(Int(object.type_index()), index))
   }
 
   proof space.page_is_sound(@memory, object.address)

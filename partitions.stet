@@ -159,13 +159,15 @@ pub fn ObjectHeap.declare(edit self, declarations: [Declaration]) fails SchemaEr
   proof snapshot.objects_stay_sound((old self).snapshot(), now)
   @order = Ordering.new(@types)
   @chooser = Chooser.new(@order.sources)
-  for id in @regions.size..@types.layouts.size {
-    invariant @regions.size == id and counts_holds(@regions, @holds)
-    invariant every index, region in @regions {
-      Int(region.id) == index and region.suits(@types.layouts[index]) and region.is_sound(@memory)
+  for index in @regions.size..@types.layouts.size {
+    invariant @regions.size == index and counts_holds(@regions, @holds)
+    invariant every other, region in @regions {
+      Int(region.type_index) == other
+        and region.suits(@types.layouts[other])
+        and region.is_sound(@memory)
     }
 
-    @regions.push(Region.new(TypeIndex(id), @types.layouts[id]))
+    @regions.push(Region.new(TypeIndex(index), @types.layouts[index]))
   }
 }
 

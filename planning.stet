@@ -44,7 +44,7 @@ pub fn ObjectHeap.collect(edit self) -> ignorable Collection {
   types = @order.types_in(@choose(@prospects()))
   proof space.objects_are_in_range(@memory)
   prove if not @trusts_traces() {
-    every id, region in @regions { region.words == 0 or is_in(types, id) }
+    every index, region in @regions { region.words == 0 or is_in(types, index) }
   }
 
   prove if not @trusts_traces() {
@@ -89,13 +89,13 @@ fn ObjectHeap.prospects(self) -> List<Prospect> {
     every partition, each in result { @counts_as_garbage(@order.members[partition], each) }
   }
 
-  has_root = @order.members.map(types => types.any(id => @regions[Int(id)].hold_count > 0))
+  has_root = @order.members.map(types => types.any(index => @regions[Int(index)].hold_count > 0))
   may_be_live = @order.targets.descendants(has_root)
   trusts_traces = @trusts_traces()
 
   List.filled_by(@order.members.size, partition => {
     types = @order.members[partition]
-    words = types.sum(id => @regions[Int(id)].words)
+    words = types.sum(index => @regions[Int(index)].words)
 
     // If no root could lead here, it's all garbage, and there's nothing to guess.
     live_words = if trusts_traces and may_be_live[partition] { @live_words(types) } else { 0 }
@@ -105,8 +105,8 @@ fn ObjectHeap.prospects(self) -> List<Prospect> {
 }
 
 fn ObjectHeap.live_words(self, types: [TypeIndex]) -> Size {
-  types.sum(id => {
-    region = @regions[Int(id)]
+  types.sum(index => {
+    region = @regions[Int(index)]
     region.forecast.live_words(region.words, @memory.allocated_words, @census.live_words)
   })
 }
@@ -118,9 +118,9 @@ fn prospect(bytes: Size, live_bytes: Size, trace_cost: u16) -> Prospect {
 
 // It has no loss, and it has a gain unless these types have no objects.
 spec fn ObjectHeap.counts_as_garbage(self, types: [TypeIndex], each: Prospect) -> Bool {
-  each.garbage_bytes == each.bytes
-    and each.cost <= each.bytes
-    and every id in types { each.cost < each.bytes or @regions.get(Int(id))?.words == 0 }
+  each.garbage_bytes == each.bytes and each.cost <= each.bytes and every index in types {
+    each.cost < each.bytes or @regions.get(Int(index))?.words == 0
+  }
 }
 
 spec fn ObjectHeap.is_best(self, prospects: [Prospect], set: [Bool]) -> Bool {

@@ -99,8 +99,8 @@ inline fn ObjectHeap.store_weak(
   target: Ref?,
 ) fails Misuse {
   proved require @snapshot().is_weak(owner, at) and @rules.families.has(targets)
-  claim every id: TypeIndex {
-    @rules.families.get(Int(id)) != targets or succeeds == (old self).admits(id, target)
+  claim every index: TypeIndex {
+    @rules.families.get(Int(index)) != targets or succeeds == (old self).admits(index, target)
   }
 
   claim if succeeds { @has_stored_weak(old self, at, target) }

@@ -86,7 +86,7 @@ pub spec fn Access.follows(self, types: Schema) -> Bool {
     and @shapes.last() == no_shape
     and @number_rules.size == types.number_fields.size + 1
     and @number_rules.last() == no_number_rule
-    and (every id, layout in types.layouts { is_shape_of(@shapes[id], layout, @families) })
+    and (every index, layout in types.layouts { is_shape_of(@shapes[index], layout, @families) })
     and (every field, slot in types.number_fields {
       rule = @number_rules[field]
       rule.offset == slot.offset
@@ -172,13 +172,13 @@ fn rule_for(slot: PointerSlot, types: Schema, families: [Family]) -> PointerRule
 }
 
 // The size of the families of a type's children, leaving out the children that come before `from`.
-spec fn size_from(layouts: [Layout], id: Int, from: Int) -> Int {
+spec fn size_from(layouts: [Layout], index: Int, from: Int) -> Int {
   decreases layouts.size - from
   claim result >= 0
 
   child = layouts.get(from) else return 0
-  later = size_from(layouts, id, from + 1)
-  if child.parent() == id { later + 1 + size_from(layouts, from, from + 1) } else { later }
+  later = size_from(layouts, index, from + 1)
+  if child.parent() == index { later + 1 + size_from(layouts, from, from + 1) } else { later }
 }
 
 fn families_of(types: Schema) -> List<Family> {
@@ -186,26 +186,26 @@ fn families_of(types: Schema) -> List<Family> {
   claim are_families_of(result, types)
 
   var families = List.filled(types.layouts.size, Family { first: 0, size: 1 })
-  for id, layout in reverse types.layouts {
+  for index, layout in reverse types.layouts {
     invariant every other, family in families {
-      family.size == 1 + size_from(types.layouts, other, max(id, other + 1))
+      family.size == 1 + size_from(types.layouts, other, max(index, other + 1))
     }
 
-    if layout.lineage is [.., parent, _] { families[Int(parent)].size += families[id].size }
+    if layout.lineage is [.., parent, _] { families[Int(parent)].size += families[index].size }
   }
 
   // These are the next ranks to give out: inside each family, and after all of them.
   var next_inside = List.filled(families.size, u32(0)), next_outside: u32 = 0
-  for id, layout in types.layouts {
+  for index, layout in types.layouts {
     // Each family has just enough ranks left for the children that are still to come.
-    invariant every a in 0..id {
+    invariant every a in 0..index {
       families[a].first < next_inside[a]
-        and next_inside[a] + size_from(types.layouts, a, id) == families[a].end()
+        and next_inside[a] + size_from(types.layouts, a, index) == families[a].end()
         and families[a].end() <= next_outside
     }
 
     // A family is inside those of its ancestors, and apart from any other that came before it.
-    invariant every a in 0..id {
+    invariant every a in 0..index {
       every b in 0..a {
         if types.is_a(a, b) {
           families[b].first < families[a].first and families[a].end() <= next_inside[b]
@@ -221,19 +221,19 @@ fn families_of(types: Schema) -> List<Family> {
       next_outside
     }
 
-    families[id].first = next
-    next += families[id].size
-    next_inside[id] = families[id].first + 1
+    families[index].first = next
+    next += families[index].size
+    next_inside[index] = families[index].first + 1
   }
 
   families
 }
 
-pub fn Access.family(self, id: TypeIndex) -> Family { @families[Int(id)] }
+pub fn Access.family(self, index: TypeIndex) -> Family { @families[Int(index)] }
 
 // A reference may have a type that isn't declared here. That gets `no_shape`, without a branch.
-pub inline fn Access.shape(self, id: TypeIndex) -> read Shape {
-  @shapes[min(Int(id), @shapes.size - 1)]
+pub inline fn Access.shape(self, index: TypeIndex) -> read Shape {
+  @shapes[min(Int(index), @shapes.size - 1)]
 }
 
 // An undone field has no owners, so the test of an object's rank refuses it too. Neither this nor

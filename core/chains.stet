@@ -33,17 +33,22 @@ pub fn shortest(types: Schema, from: TypeIndex, to: TypeIndex) -> List<Step> {
 
   last = search.arrivals[Int(to)] else return []
 
-  var chain = List<Step>(), id = to
+  var chain = List<Step>(), index = to
   for done in 0..last.steps {
-    invariant chain.size == done and search.is_at(id, last.steps - done)
-    invariant if done == 0 { id == to } else { chain[0].to == to and chain[done - 1].from == id }
-    invariant every step in chain { types.can_point(Int(step.from), Int(step.to)) }
-    invariant every index in 1..done { chain[index].to == chain[index - 1].from }
+    invariant chain.size == done and search.is_at(index, last.steps - done)
+    invariant if done == 0 {
+      index == to
+    } else {
+      chain[0].to == to and chain[done - 1].from == index
+    }
 
-    arrival = search.arrivals[Int(id)] else panic("each step leaves a type that was reached")
+    invariant every step in chain { types.can_point(Int(step.from), Int(step.to)) }
+    invariant every position in 1..done { chain[position].to == chain[position - 1].from }
+
+    arrival = search.arrivals[Int(index)] else panic("each step leaves a type that was reached")
     via: Via = if arrival.slot is some(slot) { :field(types.pointer_name(slot)) } else { :items }
-    chain.push(Step { from: arrival.from, via, to: id })
-    id = arrival.from
+    chain.push(Step { from: arrival.from, via, to: index })
+    index = arrival.from
   }
 
   chain.reverse()
@@ -66,12 +71,13 @@ pub fn within_reach(types: Schema, from: TypeIndex) -> List<TypeIndex> {
   }
 
   var reached = List<TypeIndex>()
-  for id, arrival in search.arrivals {
+  for index, arrival in search.arrivals {
     invariant every other: Int {
-      is_in(reached, other) == (other < id and (other == Int(from) or search.steps_to(other) > 0))
+      is_in(reached, other)
+        == (other < index and (other == Int(from) or search.steps_to(other) > 0))
     }
 
-    if id == Int(from) or arrival is not none { reached.push(TypeIndex(id)) }
+    if index == Int(from) or arrival is not none { reached.push(TypeIndex(index)) }
   }
 
   reached
@@ -89,24 +95,26 @@ fn Search.from(types: Schema, start: TypeIndex) -> Search {
 
   var latest: List<TypeIndex> = [start], steps: Size = 0
   while not latest.is_empty() {
-    invariant every id in latest { search.is_at(id, steps) }
-    invariant every id: Int { search.steps_to(id) <= steps }
+    invariant every index in latest { search.is_at(index, steps) }
+    invariant every index: Int { search.steps_to(index) <= steps }
     invariant if steps == 0 { latest == [start] } else { search.has_followed(types, Int(start), 1) }
-    invariant every id: Int {
-      depth = search.steps_to(id)
+    invariant every index: Int {
+      depth = search.steps_to(index)
       depth == 0
-        or (depth == steps and is_in(latest, id))
-        or search.has_followed(types, id, depth + 1)
+        or (depth == steps and is_in(latest, index))
+        or search.has_followed(types, index, depth + 1)
     }
 
     steps += 1
     spec before = search
     var next = List<TypeIndex>()
-    for done, id in latest {
+    for done, index in latest {
       invariant search.is_sound(types) and search.has_found(before, next, steps)
-      invariant every index in 0..done { search.has_followed(types, Int(latest[index]), steps) }
+      invariant every position in 0..done {
+        search.has_followed(types, Int(latest[position]), steps)
+      }
 
-      next.append(search.follow_pointers(types, id, steps))
+      next.append(search.follow_pointers(types, index, steps))
     }
 
     latest = next
@@ -177,7 +185,7 @@ fn Search.reach_family(
   }
 
   var found = List<TypeIndex>(), pending: List<Int> = [Int(declared)]
-  while pending.pop() is some(id) {
+  while pending.pop() is some(index) {
     invariant @has_sound_arrivals(types) and @has_found(old self, found, arrival.steps)
     invariant every each in pending { types.is_a(each, Int(declared)) }
     invariant @steps_to(Int(declared)) > 0 or pending.has(Int(declared))
@@ -185,10 +193,10 @@ fn Search.reach_family(
       @steps_to(child) > 0 or @steps_to(layout.parent()) == 0 or pending.has(child)
     }
 
-    if @arrivals[id] is not none { continue }
-    @arrivals[id] = arrival
-    found.push(TypeIndex(id))
-    pending.extend(@subtypes[id])
+    if @arrivals[index] is not none { continue }
+    @arrivals[index] = arrival
+    found.push(TypeIndex(index))
+    pending.extend(@subtypes[index])
   }
 
   found.sort()

@@ -41,13 +41,13 @@ pub fn Marker.new(
 ) -> Marker {
   proved require trace.is_sound()
     and identical(trace.heap.types, types)
-    and trace.ids == collected.ids
+    and trace.type_indexes == collected.type_indexes
   proved require rules.follows(types) and collected.follows(rules)
   claim identical(result.trace, trace) and result.pending.is_empty()
 
   var routes = List.filled(rules.families.size, Route {}), offsets = List<u32>()
-  for id in collected.ids {
-    routes[Int(id)] = add_route(edit offsets, id, types, rules, collected, trace)
+  for index in collected.type_indexes {
+    routes[Int(index)] = add_route(edit offsets, index, types, rules, collected, trace)
   }
 
   Marker { routes, offsets, trace }
@@ -55,26 +55,26 @@ pub fn Marker.new(
 
 fn add_route(
   edit offsets: List<u32>,
-  id: TypeIndex,
+  index: TypeIndex,
   types: Schema,
   rules: Access,
   collected: Selection,
   trace: ProofOnly<Trace>,
 ) -> Route {
-  proved require identical(trace.heap.types, types) and trace.ids == collected.ids
+  proved require identical(trace.heap.types, types) and trace.type_indexes == collected.type_indexes
   proved require rules.follows(types) and collected.follows(rules)
   claim (old offsets).is_prefix_of(offsets)
-  claim types.layouts.get(Int(id)) is some(layout) and trace.has_route(layout, result, offsets)
+  claim types.layouts.get(Int(index)) is some(layout) and trace.has_route(layout, result, offsets)
 
   first_field = u32(offsets.size)
-  pointers = types.layout(id).pointers
+  pointers = types.layout(index).pointers
   for slot in pointers {
     invariant (old offsets).is_prefix_of(offsets)
 
     if collected.has_any(rules.family(slot.target)) { offsets.push(slot.offset) }
   }
 
-  shape = rules.shape(id)
+  shape = rules.shape(index)
   length_at = if collected.has_any(shape.targets) { shape.fixed_words } else { 0 }
   Route { first_field, end_field: u32(offsets.size), length_at }
 }

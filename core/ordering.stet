@@ -16,8 +16,8 @@ pub type Ordering {
   pub readonly sources: Graph,
   partition_of_type: List<Size>,
 }
-  claim every id, partition in @partition_of_type {
-    partition < @members.size and is_in(@members[partition], id)
+  claim every index, partition in @partition_of_type {
+    partition < @members.size and is_in(@members[partition], index)
   }
 
 pub spec fn Ordering.type_count(self) -> Int { @partition_of_type.size }
@@ -32,10 +32,10 @@ pub fn Ordering.new(schema: Schema) -> Ordering {
   partition_of_node = components.labels.map(label => Size(components.count - 1 - label))
   var members = List.filled(components.count, List<TypeIndex>())
   for node in 0..schema.layouts.size {
-    invariant every id in 0..node {
-      partition_of_node.get(id) is some(partition)
+    invariant every index in 0..node {
+      partition_of_node.get(index) is some(partition)
         and partition < members.size
-        and is_in(members[partition], id)
+        and is_in(members[partition], index)
     }
 
     members[partition_of_node[node]].push(TypeIndex(node))
@@ -92,30 +92,33 @@ fn type_graph(schema: Schema) -> Graph {
   nodes
 }
 
-pub fn Ordering.partition_of(self, id: TypeIndex) -> Size { @partition_of_type[Int(id)] }
+pub fn Ordering.partition_of(self, index: TypeIndex) -> Size { @partition_of_type[Int(index)] }
 
-spec fn Ordering.is_flagged(self, flags: [Bool], id: Int) -> Bool {
-  @partition_of_type.get(id) is some(partition) and flags.get(partition) == true
+spec fn Ordering.is_flagged(self, flags: [Bool], index: Int) -> Bool {
+  @partition_of_type.get(index) is some(partition) and flags.get(partition) == true
 }
 
 // Flags these types' partitions, and every partition that could lead into one of them.
 pub fn Ordering.with_sources(self, types: [TypeIndex]) -> List<Bool> {
-  claim every id in types { @is_flagged(result, Int(id)) }
+  claim every index in types { @is_flagged(result, Int(index)) }
 
   // allow(slow-guard): testing the starts costs less than the search does.
-  @sources.reached(types.map(id => Int(@partition_of(id))))
+  @sources.reached(types.map(index => Int(@partition_of(index))))
 }
 
 pub spec fn Ordering.are_types_of(self, types: [TypeIndex], flags: [Bool]) -> Bool {
-  every id: TypeIndex {
-    types.has(id)
-      == any partition, members in @members { flags.get(partition) == true and members.has(id) }
+  every index: TypeIndex {
+    types.has(index)
+      == any partition, members in @members { flags.get(partition) == true and members.has(index) }
   }
 }
 
 // The types of the flagged partitions, in order.
 pub fn Ordering.types_in(self, is_chosen: [Bool]) -> List<TypeIndex> {
-  claim every id in 0..@type_count() { is_in(result, id) or not @is_flagged(is_chosen, id) }
+  claim every index in 0..@type_count() {
+    is_in(result, index) or not @is_flagged(is_chosen, index)
+  }
+
   claim @are_types_of(result, is_chosen)
 
   var types = List<TypeIndex>()

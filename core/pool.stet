@@ -8,7 +8,7 @@ pub data Span { address: Size, object_count: Size = 0 }
 // Slots of one type and size. Allocation goes through the spans in order, a run of free slots at a
 // time.
 pub type Pool {
-  pub readonly id: TypeIndex,
+  pub readonly type_index: TypeIndex,
   pub readonly slot_words: Size,
   pub readonly object_count: Size = 0,
   span_pages: Size,
@@ -23,12 +23,12 @@ pub type Pool {
   claim 0 < @slot_words <= @span_pages * page_words
   claim @span_pages == pages_for(@slot_words)
 
-pub fn Pool.new(id: TypeIndex, slot_words: Size) -> Pool {
+pub fn Pool.new(index: TypeIndex, slot_words: Size) -> Pool {
   require slot_words > 0
-  claim result.slot_words == slot_words and result.id == id
+  claim result.slot_words == slot_words and result.type_index == index
   claim result.spans.is_empty() and (result.cursor, result.run_end, result.slots_end) == (0, 0, 0)
 
-  Pool { id, slot_words, span_pages: pages_for(slot_words) }
+  Pool { type_index: index, slot_words, span_pages: pages_for(slot_words) }
 }
 
 // A span is the fewest pages that leave at most an eighth unused.
@@ -61,7 +61,8 @@ pub fn Pool.words_with_span(self, space: Space) -> Size {
 pub inline fn Pool.allocate(edit self, edit space: Space) -> Size {
   proved require space.is_settled() and @is_sound(space)
   claim space.is_settled() and @is_sound(space) and @spares_others(old space, space)
-  claim space.adds_object(old space, result, @id) and space.slot_words(result) == @slot_words
+  claim space.adds_object(old space, result, @type_index)
+    and space.slot_words(result) == @slot_words
   claim space.words.count() == (old self).words_after(old space)
 
   if @cursor == @run_end { @open_next_run(edit space) }
@@ -71,7 +72,8 @@ pub inline fn Pool.allocate(edit self, edit space: Space) -> Size {
 inline fn Pool.take_slot(edit self, edit space: Space) -> Size {
   proved require space.is_settled() and @is_sound(space) and @has_run(space)
   claim space.is_settled() and @is_sound(space) and @spares_others(old space, space)
-  claim space.adds_object(old space, result, @id) and space.slot_words(result) == @slot_words
+  claim space.adds_object(old space, result, @type_index)
+    and space.slot_words(result) == @slot_words
 
   proof {
     slots_are_apart(space)
@@ -112,7 +114,7 @@ fn Pool.find_slot(self, space: Space) -> FreeSlot? {
       and not space.has_mark(slot.address)
   }
 
-  tag = space.tag_for(@id)
+  tag = space.tag_for(@type_index)
   var address = @cursor, slots_end = @slots_end, next_span = @next_span
   loop {
     invariant @is_cursor(space, address, slots_end)
@@ -159,7 +161,7 @@ fn Pool.add_span(edit self, edit space: Space) {
   claim @spares_others(old space, space) and space.has_objects_of(old space)
 
   proof slots_are_apart(space)
-  address = space.take_pages(@span_pages, space.tag_for(@id), proof_only(@slot_words))
+  address = space.take_pages(@span_pages, space.tag_for(@type_index), proof_only(@slot_words))
   @spans.push(Span { address })
   (@cursor, @slots_end, @next_span) = (address, address + @usable_words(), @spans.size)
   @run_end = @slots_end

@@ -8,7 +8,7 @@ import ./schema { Layout, TypeIndex }
 import ./space { Pool, Space }
 
 pub type Region {
-  pub readonly id: TypeIndex,
+  pub readonly type_index: TypeIndex,
   // A type with items has a pool for each size class up to its largest, and any other has just one.
   pub readonly pools: List<Pool>,
   // The size of all its objects' slots, whether those objects are live or not.
@@ -17,23 +17,24 @@ pub type Region {
   pub hold_count: Size = 0,
   pub readonly forecast: Forecast = Forecast.new(),
 }
-  claim Int(@id) < schema.max_types and every pool in @pools { pool.id == @id }
+  claim Int(@type_index) < schema.max_types
+    and every pool in @pools { pool.type_index == @type_index }
   // So a type that has objects always has something to gain, once they count as garbage.
   claim @words > 0 or every pool in @pools { pool.spans.is_empty() }
   claim every j in 0..@pools.size {
     every i in 0..j { @pools[i].slot_words != @pools[j].slot_words }
   }
 
-pub fn Region.new(id: TypeIndex, layout: Layout) -> Region {
-  proved require Int(id) < schema.max_types
-  claim result.id == id and result.suits(layout) and result.hold_count == 0
+pub fn Region.new(index: TypeIndex, layout: Layout) -> Region {
+  proved require Int(index) < schema.max_types
+  claim result.type_index == index and result.suits(layout) and result.hold_count == 0
   claim every memory: Space {
     result.is_sound(memory) or any at: Int { result.covers(memory, at) }
   }
 
   Region {
-    id,
-    pools: if layout.items is :absent { [Pool.new(id, layout.fixed_words)] } else { [] },
+    type_index: index,
+    pools: if layout.items is :absent { [Pool.new(index, layout.fixed_words)] } else { [] },
   }
 }
 
@@ -41,8 +42,8 @@ pub fn Region.new(id: TypeIndex, layout: Layout) -> Region {
 pub inline fn Region.allocate_fixed(edit self, edit memory: Space) -> Size {
   proved require memory.is_settled() and @is_sound(memory)
   claim memory.is_settled() and @is_sound(memory)
-  claim memory.adds_object(old memory, result, @id)
-  claim space.spares_other_types(@id, old memory, memory)
+  claim memory.adds_object(old memory, result, @type_index)
+  claim space.spares_other_types(@type_index, old memory, memory)
   claim @has_sizes_of(old self) and memory.slot_words(result) == @pools[0].slot_words
   claim memory.words.count() == (old self).words_after_fixed(old memory)
 
@@ -54,8 +55,8 @@ pub fn Region.allocate_sized(edit self, words: Size, edit memory: Space) -> Size
   proved require @has_classes()
   proved require memory.is_settled() and @is_sound(memory)
   claim memory.is_settled() and @is_sound(memory)
-  claim memory.adds_object(old memory, result, @id)
-  claim space.spares_other_types(@id, old memory, memory)
+  claim memory.adds_object(old memory, result, @type_index)
+  claim space.spares_other_types(@type_index, old memory, memory)
   claim @has_classes() and space.is_best_slot(memory.slot_words(result), words)
   claim memory.words.count() == (old self).words_after_sized(words, old memory)
 
@@ -78,7 +79,7 @@ pub fn Region.words_after_sized(self, words: Size, memory: Space) -> Size {
 
   class = space.size_class(words)
   if @pools.get(class) is some(pool) { return pool.words_after(memory) }
-  Pool.new(@id, space.class_words(class)).words_with_span(memory)
+  Pool.new(@type_index, space.class_words(class)).words_with_span(memory)
 }
 
 // This is rare, and `simd` keeps it from being inlined.
@@ -94,14 +95,14 @@ simd fn Region.add_class(edit self) {
     space.classes_grow(class, @pools.size)
   }
 
-  @pools.push(Pool.new(@id, space.class_words(@pools.size)))
+  @pools.push(Pool.new(@type_index, space.class_words(@pools.size)))
 }
 
 inline fn Region.allocate_in(edit self, pool: Size, edit memory: Space) -> Size {
   proved require memory.is_settled() and @is_sound(memory)
   claim memory.is_settled() and @is_sound(memory)
-  claim memory.adds_object(old memory, result, @id)
-  claim space.spares_other_types(@id, old memory, memory)
+  claim memory.adds_object(old memory, result, @type_index)
+  claim space.spares_other_types(@type_index, old memory, memory)
   claim @has_sizes_of(old self) and memory.slot_words(result) == @pools[pool].slot_words
   claim memory.words.count() == (old @pools)[pool].words_after(old memory)
 
@@ -144,7 +145,7 @@ pub fn Region.unmark(edit self, edit memory: Space) {
 pub fn Region.sweep(edit self, edit memory: Space) {
   proved require memory.is_collecting() and @is_counted(memory)
   claim memory.is_collecting() and @is_sound(memory) and @has_sizes_of(old self)
-  claim memory.is_part_of(old memory) and space.spares_other_types(@id, old memory, memory)
+  claim memory.is_part_of(old memory) and space.spares_other_types(@type_index, old memory, memory)
   claim every at: Int {
     not @covers(memory, at) or memory.is_object(at) == memory.has_mark(at)
   }
@@ -154,7 +155,8 @@ pub fn Region.sweep(edit self, edit memory: Space) {
 
     // The pools that are done can allocate again, and the rest are still ready to be swept.
     invariant every index, each in @pools {
-      each.id == @id and if index < done { each.is_sound(memory) } else { each.is_counted(memory) }
+      each.type_index == @type_index
+        and if index < done { each.is_sound(memory) } else { each.is_counted(memory) }
     }
 
     invariant every index in 0..done {

@@ -112,7 +112,7 @@ pub fn Schema.declare(edit self, declarations: [Declaration]) fails SchemaError 
     @pointer_fields.truncate(pointer_count)
     @number_fields.truncate(number_count)
     @weak_fields.truncate(weak_count)
-    @indexes.retain((_, id) => Int(id) < type_count)
+    @indexes.retain((_, index) => Int(index) < type_count)
     fail problem
   }
 
@@ -128,8 +128,8 @@ fn Schema.add_types(edit self, declarations: [Declaration]) fails SchemaError {
   // The names go in first, since a field may point at a type that comes later.
   for declaration in declarations {
     if @indexes.has(declaration.name) { fail :duplicate_type(declaration.name) }
-    id = TypeIndex(@indexes.size)
-    @indexes[declaration.name] = id
+    index = TypeIndex(@indexes.size)
+    @indexes[declaration.name] = index
   }
 
   for declaration in declarations {
@@ -223,21 +223,21 @@ pub fn Schema.weak_pointer_field(self, owner: TypeIndex, name: Str) -> WeakPoint
   fail :no_weak_pointer_field("{layout.name}.{name}")
 }
 
-pub fn Schema.layout(self, id: TypeIndex) -> read Layout { @layouts[Int(id)] }
+pub fn Schema.layout(self, index: TypeIndex) -> read Layout { @layouts[Int(index)] }
 
 // For each type, those that extend it directly.
 pub fn Schema.subtypes(self) -> List<List<Int>> {
   claim are_subtypes(result, @layouts)
 
   var subtypes = List.filled(@layouts.size, List<Int>())
-  for id, layout in @layouts {
+  for index, layout in @layouts {
     invariant subtypes.size == @layouts.size and every parent, children in subtypes {
       every child: Int {
-        children.has(child) == (0 <= child < id and @layouts[child].parent() == parent)
+        children.has(child) == (0 <= child < index and @layouts[child].parent() == parent)
       }
     }
 
-    if layout.lineage is [.., parent, _] { subtypes[Int(parent)].push(id) }
+    if layout.lineage is [.., parent, _] { subtypes[Int(parent)].push(index) }
   }
 
   subtypes

@@ -7,14 +7,14 @@ test "a set is closed exactly when the declarations let nothing else point into 
   types.declare(declarations)
   rules = Access.new(types)
 
-  all = List.filled_by(6, id => id)
+  all = List.filled_by(6, index => index)
   for set in 0..1 << 6 {
-    inside = all.filter(id => ((set >> id) & 1) == 1)
+    inside = all.filter(index => ((set >> index) & 1) == 1)
     is_open = all.any(from => {
       not inside.has(from) and inside.any(to => model.can_point(declarations, from, to))
     })
 
-    expect Selection.new(rules, inside.map(id => TypeIndex(id))).is_closed(types, rules)
+    expect Selection.new(rules, inside.map(index => TypeIndex(index))).is_closed(types, rules)
       == not is_open
   }
 }

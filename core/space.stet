@@ -107,12 +107,12 @@ pub fn Space.count_collection(edit self, counted: Size = 0) -> Bool {
 }
 
 // The tag that a new object of this type gets.
-pub inline fn Space.tag_for(self, id: TypeIndex) -> Tag {
-  claim if Int(id) < max_types {
-    type_in(result) == id and birth_of(@stamp, result) == @collection_count
+pub inline fn Space.tag_for(self, index: TypeIndex) -> Tag {
+  claim if Int(index) < max_types {
+    type_in(result) == index and birth_of(@stamp, result) == @collection_count
   }
 
-  Tag(@era | u32(id))
+  Tag(@era | u32(index))
 }
 
 pub inline fn Space.tag_at(self, address: Size) -> Tag {

@@ -31,8 +31,8 @@ spec fn ObjectHeap.has_state_of(self, saved: ObjectHeap) -> Bool {
 }
 
 spec fn have_same_totals(regions: [Region], others: [Region]) -> Bool {
-  regions.size == others.size and every id, region in regions {
-    region.words == others[id].words and identical(region.forecast, others[id].forecast)
+  regions.size == others.size and every index, region in regions {
+    region.words == others[index].words and identical(region.forecast, others[index].forecast)
   }
 }
 
@@ -79,25 +79,27 @@ spec fn ObjectHeap.keeps_objects_of(self, before: ObjectHeap) -> Bool {
 
 spec fn has_ranks(memory: Space, rules: Access) -> Bool {
   memory.ranks.size == rules.families.size
-    and every id, family in rules.families { memory.ranks[id] == family.first }
+    and every index, family in rules.families { memory.ranks[index] == family.first }
 }
 
 spec fn has_regions(regions: [Region], types: Schema) -> Bool {
-  regions.size == types.layouts.size
-    and every id, region in regions { Int(region.id) == id and region.suits(types.layouts[id]) }
+  regions.size == types.layouts.size and every index, region in regions {
+    Int(region.type_index) == index and region.suits(types.layouts[index])
+  }
 }
 
-spec data Hold { address: Int, id: Int }
+spec data Hold { address: Int, type_index: Int }
 
 // A region that counts no holds has no roots.
 spec fn counts_holds(regions: [Region], holds: [Hold]) -> Bool {
-  (every id, region in regions { region.hold_count == holds.count(hold => hold.id == id) })
-    and every hold in holds { hold.id < regions.size }
+  (every index, region in regions {
+    region.hold_count == holds.count(hold => hold.type_index == index)
+  }) and every hold in holds { hold.type_index < regions.size }
 }
 
 spec fn lists_holds(holds: [Hold], roots: Roots, memory: Space) -> Bool {
   every address: Int {
-    roots.count(address) <= holds.count_of(Hold { address, id: memory.type_at(address) })
+    roots.count(address) <= holds.count_of(Hold { address, type_index: memory.type_at(address) })
   }
 }
 
@@ -130,14 +132,14 @@ spec fn ObjectHeap.has_added(
   self,
   before: ObjectHeap,
   address: Int,
-  id: TypeIndex,
+  index: TypeIndex,
   length: Int,
 ) -> Bool {
   @keeps_objects_of(before)
     and not before.memory.is_object(address)
     and @memory.is_used(address)
     and @memory.word(address) == :stamp(@memory.stamp)
-    and @memory.tag(address) == @memory.tag_for(id)
+    and @memory.tag(address) == @memory.tag_for(index)
     and @snapshot().length(address) == length
     and @snapshot().is_blank(address)
     and @has_best_slot(address)
@@ -160,7 +162,7 @@ spec fn ObjectHeap.has_stored(self, before: ObjectHeap, at: Int, value: Int) -> 
 }
 
 spec fn hold_on(object: Ref) -> Hold {
-  Hold { address: object.address, id: Int(object.type_index()) }
+  Hold { address: object.address, type_index: Int(object.type_index()) }
 }
 
 spec fn ObjectHeap.adds_holds(self, before: ObjectHeap, object: Ref, count: Int) -> Bool {

@@ -3,18 +3,18 @@
 part of partitions
 
 spec fn are_alike(regions: [Region], others: [Region]) -> Bool {
-  regions.size == others.size and every id, region in regions {
-    region.id == others[id].id
-      and region.hold_count == others[id].hold_count
-      and region.has_sizes_of(others[id])
+  regions.size == others.size and every index, region in regions {
+    region.type_index == others[index].type_index
+      and region.hold_count == others[index].hold_count
+      and region.has_sizes_of(others[index])
   }
 }
 
 // The regions of these types are ready to be swept, and the rest are ready to allocate.
 spec fn are_ready(regions: [Region], memory: Space, unswept: [TypeIndex]) -> Bool {
-  every id, region in regions {
-    Int(region.id) == id
-      and if is_in(unswept, id) { region.is_counted(memory) } else { region.is_sound(memory) }
+  every index, region in regions {
+    Int(region.type_index) == index
+      and if is_in(unswept, index) { region.is_counted(memory) } else { region.is_sound(memory) }
   }
 }
 

@@ -53,13 +53,13 @@ pub fn PlainHeap.declare(edit self, declarations: [Declaration]) {
   }
 
   for declaration in declarations {
-    id = @types.type_named(declaration.name)
-    @ids.push(@types.id_at(id))
+    index = @types.type_named(declaration.name)
+    @ids.push(@types.id_at(index))
     for (name, content) in declaration.fields {
       @fields.push(match content {
-        :number => :number(@types.number_field(id, name))
-        :pointer(_) => :pointer(@types.pointer_field(id, name))
-        :weak_pointer(_) => :weak_pointer(@types.weak_pointer_field(id, name))
+        :number => :number(@types.number_field(index, name))
+        :pointer(_) => :pointer(@types.pointer_field(index, name))
+        :weak_pointer(_) => :weak_pointer(@types.weak_pointer_field(index, name))
       })
     }
   }
@@ -83,23 +83,23 @@ pub fn PlainHeap.used_bytes(self) -> Size { @regions.sum(region => region.words)
 pub fn PlainHeap.reserved_bytes(self) -> Size { @memory.words.size * 8 }
 
 // With a limit, this makes the object, and takes it back if the heap is then too large.
-pub fn PlainHeap.allocate(edit self, type_id: TypeId, length: Int) -> PlainRef fails Misuse {
-  id = @index_of(type_id)
+pub fn PlainHeap.allocate(edit self, id: TypeId, length: Int) -> PlainRef fails Misuse {
+  index = @index_of(id)
   if length < 0 { fail :negative_length }
-  if length > 0 and @types.layout(id).items is :absent { fail :no_such_items }
-  limit = @options.limit_bytes else return @add_object(id, length)
+  if length > 0 and @types.layout(index).items is :absent { fail :no_such_items }
+  limit = @options.limit_bytes else return @add_object(index, length)
   if length > limit { fail :out_of_memory }  // It's too large even to try.
 
   before = self
-  object = @add_object(id, length)
+  object = @add_object(index, length)
   if @reserved_bytes() <= limit { return object }
   self = before
   fail :out_of_memory
 }
 
-fn PlainHeap.add_object(edit self, id: TypeIndex, length: Size) -> PlainRef {
-  layout = @types.layout(id)
-  edit region = @regions[Int(id)]
+fn PlainHeap.add_object(edit self, index: TypeIndex, length: Size) -> PlainRef {
+  layout = @types.layout(index)
+  edit region = @regions[Int(index)]
   var class = 0
   if layout.items is not :absent {
     item_words = if layout.items is :weak_pointers(_) { 2 } else { 1 }
@@ -112,7 +112,7 @@ fn PlainHeap.add_object(edit self, id: TypeIndex, length: Size) -> PlainRef {
   region.words += region.pools[class].slot_words
   address = region.pools[class].allocate(edit @memory)
   if layout.items is not :absent { @memory.words[address + layout.fixed_words] = length }
-  @memory.words[address] = (@made_count << 24) + Int(id)
+  @memory.words[address] = (@made_count << 24) + Int(index)
   @made_count += 1
   @ref_to(address)
 }
@@ -271,10 +271,10 @@ fn PlainHeap.is_pressed(self) -> Bool {
 
 fn PlainHeap.collect_closed(edit self, types: [TypeIndex]) -> Collection {
   is_whole = @ids.all(id => @object_count(id) == 0 or types.has(@index_of(id)))
-  var pending = List<Int>(), done = Collection { types: types.map(id => @ids[Int(id)]) }
-  for id in types {
-    for pool in @regions[Int(id)].pools { pool.unmark(edit @memory) }
-    for address, _ in @regions[Int(id)].holds { pending.push(address) }
+  var pending = List<Int>(), done = Collection { types: types.map(index => @ids[Int(index)]) }
+  for index in types {
+    for pool in @regions[Int(index)].pools { pool.unmark(edit @memory) }
+    for address, _ in @regions[Int(index)].holds { pending.push(address) }
   }
 
   while pending.pop() is some(address) {
@@ -289,8 +289,8 @@ fn PlainHeap.collect_closed(edit self, types: [TypeIndex]) -> Collection {
     }
   }
 
-  for id in types {
-    edit region = @regions[Int(id)]
+  for index in types {
+    edit region = @regions[Int(index)]
     objects_before = region.object_count()
     for edit pool in region.pools { pool.sweep(edit @memory) }
     survivors = region.pools.sum(pool => pool.object_count * pool.slot_words)
@@ -300,7 +300,7 @@ fn PlainHeap.collect_closed(edit self, types: [TypeIndex]) -> Collection {
     region.words = survivors
   }
 
-  found_alive = 8 * types.sum(id => @regions[Int(id)].words)
+  found_alive = 8 * types.sum(index => @regions[Int(index)].words)
   @live_bytes = max(found_alive, min(@live_bytes, @used_bytes()))
   if is_whole {
     (@left_bytes, @whole_at) = (@used_bytes(), @memory.allocated_words)
@@ -311,21 +311,22 @@ fn PlainHeap.collect_closed(edit self, types: [TypeIndex]) -> Collection {
 
 pub fn PlainHeap.plan(self) -> List<Estimate> {
   is_all_garbage = @is_pressed() or 8 * (@memory.allocated_words - @whole_at) >= 32 * @live_bytes
-  has_root = @order.members.map(types => types.any(id => not @regions[Int(id)].holds.is_empty()))
+  has_root =
+    @order.members.map(types => types.any(index => not @regions[Int(index)].holds.is_empty()))
   may_be_live = @order.targets.descendants(has_root)
 
   var plan = List<Estimate>()
   for partition, types in @order.members {
-    bytes = 8 * types.sum(id => @regions[Int(id)].words)
-    live_words = types.sum(id => {
-      region = @regions[Int(id)]
+    bytes = 8 * types.sum(index => @regions[Int(index)].words)
+    live_words = types.sum(index => {
+      region = @regions[Int(index)]
       region.forecast.live_words(region.words, @memory.allocated_words, @live_bytes / 8)
     })
 
     live_bytes = if may_be_live[partition] and not is_all_garbage { 8 * live_words } else { 0 }
     cost = live_bytes * @options.trace_cost / 100 + bytes / 64
     plan.push(Estimate {
-      types: types.map(id => @ids[Int(id)]),
+      types: types.map(index => @ids[Int(index)]),
       bytes,
       garbage_bytes: bytes - live_bytes,
       cost,

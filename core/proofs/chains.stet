@@ -2,12 +2,14 @@
 
 part of chains
 
-proof fn family_is_reached(search: Search, types: Schema, declared: Int, id: Int) {
+proof fn family_is_reached(search: Search, types: Schema, declared: Int, index: Int) {
   require schema.has_lineages(types.layouts) and search.has_whole_families(types)
-  decreases max(id + 1, 0)
-  claim if search.steps_to(declared) > 0 and types.is_a(id, declared) { search.steps_to(id) > 0 }
+  decreases max(index + 1, 0)
+  claim if search.steps_to(declared) > 0 and types.is_a(index, declared) {
+    search.steps_to(index) > 0
+  }
 
-  if types.layouts.get(id) is some(layout) {
+  if types.layouts.get(index) is some(layout) {
     family_is_reached(search, types, declared, layout.parent())
   }
 }

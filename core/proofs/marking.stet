@@ -10,7 +10,7 @@ proof fn target_is_known(trace: Trace, address: Int, at: Int) {
   claim trace.heap.memory.has_mark(target)
   claim if trace.heap.is_reachable(address) { target == null or trace.heap.is_reachable(target) }
   claim if trace.collects(target) and trace.heap.declared(address, at) is some(declared) {
-    trace.heap.types.admits_any(declared, trace.ids)
+    trace.heap.types.admits_any(declared, trace.type_indexes)
   }
 
   space.objects_are_apart(trace.heap.memory)
@@ -73,7 +73,9 @@ proof fn route_is_enough(
 }
 
 proof fn marks_within(trace: Trace, memory: Space, steps: Int, address: Int) {
-  require trace.is_sound() and trace.is_drained(memory) and trace.heap.types.is_closed(trace.ids)
+  require trace.is_sound()
+    and trace.is_drained(memory)
+    and trace.heap.types.is_closed(trace.type_indexes)
   require every root: Int { memory.has_mark(root) or trace.heap.roots.count(root) == 0 }
   require trace.heap.is_within(steps, address) and Int.min_value() <= address <= Int.max_value()
   decreases max(steps, 0)
@@ -97,7 +99,9 @@ proof fn marks_within(trace: Trace, memory: Space, steps: Int, address: Int) {
 }
 
 pub proof fn marks_are_exact(trace: Trace, memory: Space) {
-  require trace.is_sound() and trace.is_drained(memory) and trace.heap.types.is_closed(trace.ids)
+  require trace.is_sound()
+    and trace.is_drained(memory)
+    and trace.heap.types.is_closed(trace.type_indexes)
   require every root: Int { memory.has_mark(root) or trace.heap.roots.count(root) == 0 }
   claim every address: Int {
     if trace.collects(address) { memory.has_mark(address) == trace.heap.is_reachable(address) }
@@ -118,7 +122,7 @@ spec fn Trace.keeps(self, address: Int) -> Bool {
 
 // No survivor points at a freed object, even if it's garbage that has been left for later.
 pub proof fn survivors_are_sound(trace: Trace, after: Snapshot) {
-  require trace.is_sound() and trace.heap.types.is_closed(trace.ids)
+  require trace.is_sound() and trace.heap.types.is_closed(trace.type_indexes)
   require identical(after.types, trace.heap.types) and identical(after.roots, trace.heap.roots)
   require after.memory.is_part_of(trace.heap.memory)
   require every address: Int { after.memory.is_object(address) == trace.keeps(address) }

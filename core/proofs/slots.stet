@@ -66,7 +66,7 @@ pub proof fn classes_grow(smaller: Int, larger: Int) {
 
 pub proof fn other_pools_are_spared(pool: Pool, before: Space, after: Space) {
   require before.is_sound() and pool.spares_others(before, after)
-  claim spares_other_types(pool.id, before, after)
+  claim spares_other_types(pool.type_index, before, after)
   claim every other: Pool {
     if other.slot_words != pool.slot_words { other.is_spared(before, after) }
   } by {

@@ -34,52 +34,53 @@ proof fn reachable_by(heap: Snapshot, steps: Steps, address: Int) {
 }
 
 // Only holds on these types have been released, and no pointer can lead from them to another type.
-spec fn Snapshot.releases_among(self, before: Snapshot, ids: [TypeIndex]) -> Bool {
+spec fn Snapshot.releases_among(self, before: Snapshot, indexes: [TypeIndex]) -> Bool {
   identical(@types, before.types)
     and identical(@memory, before.memory)
-    and @types.has_no_way_out(ids)
+    and @types.has_no_way_out(indexes)
     and every root: Int {
-      @roots.count(root) == before.roots.count(root) or schema.is_in(ids, @memory.type_at(root))
+      @roots.count(root) == before.roots.count(root) or schema.is_in(indexes, @memory.type_at(root))
     }
 }
 
-pub proof fn others_stay_reachable(before: Snapshot, after: Snapshot, ids: [TypeIndex]) {
-  require before.is_sound() and after.releases_among(before, ids)
+pub proof fn others_stay_reachable(before: Snapshot, after: Snapshot, indexes: [TypeIndex]) {
+  require before.is_sound() and after.releases_among(before, indexes)
   claim every address: Int {
     if before.is_reachable(address) {
-      after.is_reachable(address) or schema.is_in(ids, after.memory.type_at(address))
+      after.is_reachable(address) or schema.is_in(indexes, after.memory.type_at(address))
     }
   }
 
   prove every address: Int {
     every steps: Steps {
       if before.is_within(steps.count, address) {
-        after.is_within(steps.count, address) or schema.is_in(ids, after.memory.type_at(address))
+        after.is_within(steps.count, address)
+          or schema.is_in(indexes, after.memory.type_at(address))
       }
     }
   } by {
-    other_stays_within(before, after, ids, steps.count, address)
+    other_stays_within(before, after, indexes, steps.count, address)
   }
 }
 
 proof fn other_stays_within(
   before: Snapshot,
   after: Snapshot,
-  ids: [TypeIndex],
+  indexes: [TypeIndex],
   steps: Int,
   address: Int,
 ) {
-  require before.is_sound() and after.releases_among(before, ids)
+  require before.is_sound() and after.releases_among(before, indexes)
   require before.is_within(steps, address)
   decreases max(steps, 0)
-  claim after.is_within(steps, address) or schema.is_in(ids, after.memory.type_at(address))
+  claim after.is_within(steps, address) or schema.is_in(indexes, after.memory.type_at(address))
 
   prove every from: Int {
     if steps > 0 and before.is_within(steps - 1, from) and before.points_to(from, address) {
-      after.is_within(steps, address) or schema.is_in(ids, after.memory.type_at(address))
+      after.is_within(steps, address) or schema.is_in(indexes, after.memory.type_at(address))
     }
   } by {
-    other_stays_within(before, after, ids, steps - 1, from)
+    other_stays_within(before, after, indexes, steps - 1, from)
   }
 }
 

@@ -18,32 +18,34 @@ pub spec fn is_shortest(types: Schema, steps: [Step], from: TypeIndex, to: TypeI
 }
 
 // The set has this type, and each one that it has a chain to.
-pub spec fn covers_reach(types: Schema, ids: [TypeIndex], from: TypeIndex) -> Bool {
-  is_in(ids, Int(from)) and every to: TypeIndex {
-    every chain: List<Step> { is_in(ids, Int(to)) or not is_chain(types, chain, from, to) }
+pub spec fn covers_reach(types: Schema, indexes: [TypeIndex], from: TypeIndex) -> Bool {
+  is_in(indexes, Int(from)) and every to: TypeIndex {
+    every chain: List<Step> {
+      is_in(indexes, Int(to)) or not is_chain(types, chain, from, to)
+    }
   }
 }
 
 // This is 0 for a type that hasn't been reached.
-spec fn Search.steps_to(self, id: Int) -> Int {
-  if 0 <= id < @arrivals.size and @arrivals[id] is some(arrival) { arrival.steps } else { 0 }
+spec fn Search.steps_to(self, index: Int) -> Int {
+  if 0 <= index < @arrivals.size and @arrivals[index] is some(arrival) { arrival.steps } else { 0 }
 }
 
-spec fn Search.is_at(self, id: TypeIndex, steps: Int) -> Bool {
-  if steps == 0 { id == @start } else { steps > 0 and @steps_to(Int(id)) == steps }
+spec fn Search.is_at(self, index: TypeIndex, steps: Int) -> Bool {
+  if steps == 0 { index == @start } else { steps > 0 and @steps_to(Int(index)) == steps }
 }
 
 // Each arrival is by a real pointer, from a type that's one step nearer to the start.
 spec fn Search.has_sound_arrivals(self, types: Schema) -> Bool {
-  @arrivals.size == types.layouts.size and every id, entry in @arrivals {
+  @arrivals.size == types.layouts.size and every index, entry in @arrivals {
     if entry is some(arrival) {
-      types.can_point(Int(arrival.from), id) and @is_at(arrival.from, arrival.steps - 1)
+      types.can_point(Int(arrival.from), index) and @is_at(arrival.from, arrival.steps - 1)
     }
   }
 }
 
 spec fn Search.has_whole_families(self, types: Schema) -> Bool {
-  every id, layout in types.layouts { @steps_to(id) > 0 or @steps_to(layout.parent()) == 0 }
+  every index, layout in types.layouts { @steps_to(index) > 0 or @steps_to(layout.parent()) == 0 }
 }
 
 spec fn Search.is_sound(self, types: Schema) -> Bool {
@@ -55,9 +57,12 @@ spec fn Search.is_sound(self, types: Schema) -> Bool {
 
 // The only change is that just these types have now been reached, in this many steps.
 spec fn Search.has_found(self, before: Search, found: [TypeIndex], steps: Int) -> Bool {
-  @start == before.start and (every id in found { @steps_to(Int(id)) == steps }) and every id: Int {
-    @steps_to(id) == before.steps_to(id) or (before.steps_to(id) == 0 and is_in(found, id))
-  }
+  @start == before.start
+    and (every index in found { @steps_to(Int(index)) == steps })
+    and every index: Int {
+      @steps_to(index) == before.steps_to(index)
+        or (before.steps_to(index) == 0 and is_in(found, index))
+    }
 }
 
 // All that this type can point at has been reached, in at most this many steps.
@@ -68,7 +73,7 @@ spec fn Search.has_followed(self, types: Schema, from: Int, steps: Int) -> Bool 
 }
 
 spec fn Search.is_complete(self, types: Schema) -> Bool {
-  @has_followed(types, Int(@start), 1) and every id: Int {
-    if @steps_to(id) > 0 { @has_followed(types, id, @steps_to(id) + 1) }
+  @has_followed(types, Int(@start), 1) and every index: Int {
+    if @steps_to(index) > 0 { @has_followed(types, index, @steps_to(index) + 1) }
   }
 }

@@ -3,14 +3,14 @@
 part of marking
 
 // The heap as a collection began, and the types that it collects.
-pub spec data Trace { heap: Snapshot, ids: List<TypeIndex> }
+pub spec data Trace { heap: Snapshot, type_indexes: List<TypeIndex> }
 
 pub spec fn Trace.is_sound(self) -> Bool {
   @heap.is_sound() and @heap.types.is_sound() and @heap.memory.is_settled()
 }
 
 pub spec fn Trace.collects(self, address: Int) -> Bool {
-  @heap.memory.is_object(address) and is_in(@ids, @heap.memory.type_at(address))
+  @heap.memory.is_object(address) and is_in(@type_indexes, @heap.memory.type_at(address))
 }
 
 // The route has only pointers, and has each one that could lead into the collection.
@@ -20,10 +20,10 @@ spec fn Trace.has_route(self, layout: Layout, route: Route, offsets: [u32]) -> B
       any slot in layout.pointers { slot.offset == offsets[index] }
     })
     and (every slot in layout.pointers {
-      not @heap.types.admits_any(slot.target, @ids)
+      not @heap.types.admits_any(slot.target, @type_indexes)
         or any index in route.first_field..route.end_field { offsets[index] == slot.offset }
     })
-    and if layout.items is :pointers(declared) and @heap.types.admits_any(declared, @ids) {
+    and if layout.items is :pointers(declared) and @heap.types.admits_any(declared, @type_indexes) {
       route.length_at == layout.fixed_words
     } else {
       route.length_at == 0
@@ -31,8 +31,8 @@ spec fn Trace.has_route(self, layout: Layout, route: Route, offsets: [u32]) -> B
 }
 
 spec fn Trace.has_routes(self, routes: [Route], offsets: [u32]) -> Bool {
-  @is_sound() and routes.size == @heap.types.layouts.size and every id, route in routes {
-    not is_in(@ids, id) or @has_route(@heap.types.layouts[id], route, offsets)
+  @is_sound() and routes.size == @heap.types.layouts.size and every index, route in routes {
+    not is_in(@type_indexes, index) or @has_route(@heap.types.layouts[index], route, offsets)
   }
 }
 

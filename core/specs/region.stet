@@ -20,7 +20,7 @@ pub spec fn Region.suits(self, layout: Layout) -> Bool {
 }
 
 pub spec fn Region.covers(self, memory: Space, at: Int) -> Bool {
-  memory.is_used(at) and memory.type_at(at) == Int(@id)
+  memory.is_used(at) and memory.type_at(at) == Int(@type_index)
 }
 
 // Each page of its type is in one of its pools.
@@ -38,13 +38,13 @@ pub spec fn Region.is_counted(self, memory: Space) -> Bool {
   @has_spans(memory) and every pool in @pools { pool.is_counted(memory) }
 }
 
-pub proof fn other_regions_are_spared(id: TypeIndex, before: Space, after: Space) {
-  require before.is_sound() and space.spares_other_types(id, before, after)
+pub proof fn other_regions_are_spared(index: TypeIndex, before: Space, after: Space) {
+  require before.is_sound() and space.spares_other_types(index, before, after)
   claim every region: Region {
-    if region.id != id and region.has_spans(before) { region.has_spans(after) }
+    if region.type_index != index and region.has_spans(before) { region.has_spans(after) }
   }
 
   claim every region: Region {
-    if region.id != id and region.is_sound(before) { region.is_sound(after) }
+    if region.type_index != index and region.is_sound(before) { region.is_sound(after) }
   }
 }

@@ -34,13 +34,13 @@ pub spec fn Schema.is_a(self, actual: Int, declared: Int) -> Bool {
   0 <= actual < @layouts.size and is_in(@layouts[actual].lineage, declared)
 }
 
-pub spec fn is_in(ids: [TypeIndex], id: Int) -> Bool {
-  any each in ids { Int(each) == id }
+pub spec fn is_in(indexes: [TypeIndex], index: Int) -> Bool {
+  any each in indexes { Int(each) == index }
 }
 
 // Whether a pointer with this declared type may lead to one of these types.
-pub spec fn Schema.admits_any(self, declared: TypeIndex, ids: [TypeIndex]) -> Bool {
-  any to in 0..@layouts.size { is_in(ids, to) and @is_a(to, Int(declared)) }
+pub spec fn Schema.admits_any(self, declared: TypeIndex, indexes: [TypeIndex]) -> Bool {
+  any to in 0..@layouts.size { is_in(indexes, to) and @is_a(to, Int(declared)) }
 }
 
 // An object of exactly one type can have an ordinary pointer to one of exactly the other.
@@ -50,22 +50,22 @@ pub spec fn Schema.can_point(self, from: Int, to: Int) -> Bool {
     or (layout.items is :pointers(declared) and @is_a(to, Int(declared)))
 }
 
-pub spec fn Schema.can_point_into(self, from: Int, ids: [TypeIndex]) -> Bool {
+pub spec fn Schema.can_point_into(self, from: Int, indexes: [TypeIndex]) -> Bool {
   layout = @layouts.get(from) else return false
-  (any slot in layout.pointers { @admits_any(slot.target, ids) })
-    or (layout.items is :pointers(declared) and @admits_any(declared, ids))
+  (any slot in layout.pointers { @admits_any(slot.target, indexes) })
+    or (layout.items is :pointers(declared) and @admits_any(declared, indexes))
 }
 
 // The set includes every type that could point into it.
-pub spec fn Schema.is_closed(self, ids: [TypeIndex]) -> Bool {
-  every from in 0..@layouts.size { is_in(ids, from) or not @can_point_into(from, ids) }
+pub spec fn Schema.is_closed(self, indexes: [TypeIndex]) -> Bool {
+  every from in 0..@layouts.size { is_in(indexes, from) or not @can_point_into(from, indexes) }
 }
 
 // The set includes every type that one of its own could point at.
-pub spec fn Schema.has_no_way_out(self, ids: [TypeIndex]) -> Bool {
+pub spec fn Schema.has_no_way_out(self, indexes: [TypeIndex]) -> Bool {
   every from: Int {
     every to: Int {
-      if is_in(ids, from) and @can_point(from, to) { is_in(ids, to) }
+      if is_in(indexes, from) and @can_point(from, to) { is_in(indexes, to) }
     }
   }
 }
@@ -77,26 +77,27 @@ pub spec fn Layout.parent(self) -> Int {
 
 pub spec fn are_subtypes(subtypes: [List<Int>], layouts: [Layout]) -> Bool {
   subtypes.size == layouts.size and every parent, children in subtypes {
-    every id: Int {
-      children.has(id) == (0 <= id < layouts.size and layouts[id].parent() == parent)
+    every index: Int {
+      children.has(index) == (0 <= index < layouts.size and layouts[index].parent() == parent)
     }
   }
 }
 
 // Each type comes after its parent, and adds itself to its parent's lineage.
-spec fn has_lineage(layout: Layout, id: Int, layouts: [Layout]) -> Bool {
+spec fn has_lineage(layout: Layout, index: Int, layouts: [Layout]) -> Bool {
   parent = layout.parent()
-  parent < id <= layouts.size
+  parent < index <= layouts.size
     and layout.lineage is [.., last]
-    and Int(last) == id
+    and Int(last) == index
     and every other: Int {
       is_in(layout.lineage, other)
-        == (other == id or (other < id and parent >= 0 and is_in(layouts[parent].lineage, other)))
+        == (other == index
+          or (other < index and parent >= 0 and is_in(layouts[parent].lineage, other)))
     }
 }
 
 pub spec fn has_lineages(layouts: [Layout]) -> Bool {
-  every id, layout in layouts { has_lineage(layout, id, layouts) }
+  every index, layout in layouts { has_lineage(layout, index, layouts) }
 }
 
 // A field is in the same place in every type that extends its owner.

@@ -120,17 +120,17 @@ pub spec fn Space.has_objects_of(self, before: Space) -> Bool {
 }
 
 // The only change to the objects is a new one, which is all zeros after its stamp.
-pub spec fn Space.adds_object(self, before: Space, address: Int, id: TypeIndex) -> Bool {
+pub spec fn Space.adds_object(self, before: Space, address: Int, index: TypeIndex) -> Bool {
   before.is_part_of(self)
     and not before.is_object(address)
     and (every at: Int { @is_object(at) == (at == address or before.is_object(at)) })
-    and @tag(address) == @tag_for(id)
+    and @tag(address) == @tag_for(index)
     and @word(address) == :stamp(@stamp)
     and every at in address + 1..address + @slot_words(address) { @word(at) == :value(0) }
 }
 
 spec fn Pool.owns(self, page: Page) -> Bool {
-  page.home.slot_words == @slot_words and type_in(page.tag) == @id
+  page.home.slot_words == @slot_words and type_in(page.tag) == @type_index
 }
 
 spec fn Pool.home_of(self, span: Span) -> Home {
@@ -157,7 +157,7 @@ spec fn Pool.lists_spans(self, pages: [Page]) -> Bool {
 }
 
 pub spec fn Pool.has_spans(self, space: Space) -> Bool {
-  Int(@id) < max_types and @lists_spans(space.pages)
+  Int(@type_index) < max_types and @lists_spans(space.pages)
 }
 
 // The cursor is at a slot of one of the pool's spans, unless it has run out of those.
@@ -165,7 +165,7 @@ spec fn Pool.is_cursor(self, space: Space, cursor: Int, slots_end: Int) -> Bool 
   home = space.home(cursor)
   cursor >= slots_end
     or (home.slot_words == @slot_words
-      and space.tag(cursor) == space.tag_for(@id)
+      and space.tag(cursor) == space.tag_for(@type_index)
       and home.is_edge(cursor)
       and home.is_edge(slots_end)
       and slots_end <= home.end)
@@ -252,10 +252,10 @@ spec fn Pool.has_swept(self, unswept: Pool, before: Space, after: Space, done: I
 }
 
 // Nothing has changed but this type's pages, and free ones.
-pub spec fn spares_other_types(id: TypeIndex, before: Space, after: Space) -> Bool {
+pub spec fn spares_other_types(index: TypeIndex, before: Space, after: Space) -> Bool {
   before.era == after.era and every at: Int {
-    if (before.is_used(at) and before.type_at(at) != Int(id))
-        or (after.is_used(at) and after.type_at(at) != Int(id)) {
+    if (before.is_used(at) and before.type_at(at) != Int(index))
+        or (after.is_used(at) and after.type_at(at) != Int(index)) {
       after.is_same_at(before, at)
     }
   }
