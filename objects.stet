@@ -22,7 +22,7 @@ pub type Ref {
 
 Ref is Equal
 
-pub fn Ref.type_id(self) -> TypeId { TypeId(schema.id_for(u32(@type_index()), @generation)) }
+pub fn Ref.type_id(self) -> TypeId { schema.type_id(@type_index(), @generation) }
 
 inline fn Ref.type_index(self) -> TypeIndex { type_in(@tag) }
 
@@ -217,7 +217,7 @@ pub inline fn ObjectHeap.number(self, object: Ref, field: NumberField) -> Int fa
   }
 
   proof space.objects_are_apart(@memory)
-  rule = @rules.number_rule(field)
+  rule = @rules.rule(:number(field))
   @memory.words.get(@field_address(object, rule.owners, rule.offset))
 }
 
@@ -232,7 +232,7 @@ pub inline fn ObjectHeap.set_number(edit self, object: Ref, field: NumberField, 
 
   claim if fails { identical(self, old self) }
 
-  rule = @rules.number_rule(field)
+  rule = @rules.rule(:number(field))
   address = @field_address(object, rule.owners, rule.offset)
   @write(proof_only(object.address), address, value)
 }
@@ -245,7 +245,7 @@ pub inline fn ObjectHeap.pointer(self, object: Ref, field: PointerField) -> Ref?
     fails :no_such_field
   }
 
-  rule = @rules.pointer_rule(field)
+  rule = @rules.rule(:pointer(field))
   @load(proof_only(object.address), @field_address(object, rule.owners, rule.offset))
 }
 
@@ -263,7 +263,7 @@ pub inline fn ObjectHeap.set_pointer(edit self, object: Ref, field: PointerField
 
   claim if fails { identical(self, old self) }
 
-  rule = @rules.pointer_rule(field)
+  rule = @rules.rule(:pointer(field))
   @store(
     proof_only(object.address),
     @field_address(object, rule.owners, rule.offset),

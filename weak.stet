@@ -16,7 +16,7 @@ pub inline fn ObjectHeap.weak_pointer(self, object: Ref, field: WeakPointerField
     fails :no_such_field
   }
 
-  rule = @rules.weak_rule(field)
+  rule = @rules.rule(:weak_pointer(field))
   @load_weak(proof_only(object.address), @field_address(object, rule.owners, rule.offset))
 }
 
@@ -38,7 +38,7 @@ pub inline fn ObjectHeap.set_weak_pointer(
 
   claim if fails { identical(self, old self) }
 
-  rule = @rules.weak_rule(field)
+  rule = @rules.rule(:weak_pointer(field))
   @store_weak(
     proof_only(object.address),
     @field_address(object, rule.owners, rule.offset),

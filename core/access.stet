@@ -4,9 +4,7 @@
 // The types are ranked so that each is followed by all of its subtypes, and a subtype test is then
 // one comparison. It mustn't branch on which subtype it meets. That's known only once the pointer
 // has been fetched, and a wrong guess would discard all the fetches that were started after it.
-import ./schema {
-  Layout, NumberField, PointerField, PointerSlot, Schema, TypeIndex, WeakPointerField,
-}
+import ./schema { FieldId, Layout, PointerSlot, Schema, TypeIndex }
 
 // The ranks of a type and its subtypes.
 pub data Family { first: u32, size: u32 }
@@ -55,17 +53,10 @@ pub inline fn Shape.sized_words(self, length: Int) -> Int {
 
 const no_shape = Shape { generation: 0, fixed_words: 0, items: :absent }
 
-pub data NumberRule { generation: u32, owners: Family, offset: u32 }
-pub data PointerRule { generation: u32, owners: Family, offset: u32, targets: Family }
+// The types that have a field, and where they keep it. A number has no targets.
+pub data FieldRule { generation: u32, owners: Family, offset: u32, targets: Family = no_family }
 
-const no_number_rule = NumberRule { generation: 0, owners: no_family, offset: 0 }
-
-const no_pointer_rule = PointerRule {
-  generation: 0,
-  owners: no_family,
-  offset: 0,
-  targets: no_family,
-}
+const no_rule = FieldRule { generation: 0, owners: no_family, offset: 0 }
 
 // A declaration changes the ranks, so these are all worked out again after each.
 pub type Access {
@@ -74,9 +65,9 @@ pub type Access {
   // There's one for each type, and then `no_shape`.
   shapes: List<Shape>,
   // These have one for each field, and then one that has no owners.
-  number_rules: List<NumberRule>,
-  pointer_rules: List<PointerRule>,
-  weak_rules: List<PointerRule>,
+  number_rules: List<FieldRule>,
+  pointer_rules: List<FieldRule>,
+  weak_rules: List<FieldRule>,
 } where shapes.size > 0, number_rules.size > 0, pointer_rules.size > 0, weak_rules.size > 0
 
 // The tables say just what the declared types do.
@@ -85,7 +76,7 @@ pub spec fn Access.follows(self, types: Schema) -> Bool {
     and @shapes.size == types.layouts.size + 1
     and @shapes.last() == no_shape
     and @number_rules.size == types.number_fields.size + 1
-    and @number_rules.last() == no_number_rule
+    and @number_rules.last() == no_rule
     and (every index, layout in types.layouts { is_shape_of(@shapes[index], layout, @families) })
     and (every field, slot in types.number_fields {
       rule = @number_rules[field]
@@ -98,12 +89,12 @@ pub spec fn Access.follows(self, types: Schema) -> Bool {
 }
 
 spec fn are_rules_of(
-  rules: [PointerRule],
+  rules: [FieldRule],
   slots: [PointerSlot],
   types: Schema,
   families: [Family],
 ) -> Bool {
-  rules.size == slots.size + 1 and rules.last() == no_pointer_rule and every field, slot in slots {
+  rules.size == slots.size + 1 and rules.last() == no_rule and every field, slot in slots {
     rule = rules[field]
     rule.offset == slot.offset
       and types.layouts.get(Int(slot.owner))?.generation == rule.generation
@@ -154,21 +145,26 @@ pub fn Access.new(types: Schema) -> Access {
         }
       }
     }) + [no_shape],
-    number_rules: types.number_fields.map(slot => {
-      generation = types.layout(slot.owner).generation
-      NumberRule { generation, owners: families[Int(slot.owner)], offset: slot.offset }
-    }) + [no_number_rule],
-    pointer_rules: types.pointer_fields.map(slot => rule_for(slot, types, families))
-      + [no_pointer_rule],
-    weak_rules: types.weak_fields.map(slot => rule_for(slot, types, families)) + [no_pointer_rule],
+    number_rules: types.number_fields.map(
+      slot => rule_for(slot.owner, slot.offset, types, families)
+    ) + [no_rule],
+    pointer_rules: pointer_rules_for(types.pointer_fields, types, families),
+    weak_rules: pointer_rules_for(types.weak_fields, types, families),
     families,
   }
 }
 
-fn rule_for(slot: PointerSlot, types: Schema, families: [Family]) -> PointerRule {
-  (owners, targets) = (families[Int(slot.owner)], families[Int(slot.target)])
-  generation = types.layout(slot.owner).generation
-  PointerRule { generation, owners, offset: slot.offset, targets }
+fn rule_for(owner: TypeIndex, offset: u32, types: Schema, families: [Family]) -> FieldRule {
+  FieldRule { generation: types.layout(owner).generation, owners: families[Int(owner)], offset }
+}
+
+fn pointer_rules_for(slots: [PointerSlot], types: Schema, families: [Family]) -> List<FieldRule> {
+  slots.map(slot => {
+    FieldRule {
+      ..rule_for(slot.owner, slot.offset, types, families),
+      targets: families[Int(slot.target)],
+    }
+  }) + [no_rule]
 }
 
 // The size of the families of a type's children, leaving out the children that come before `from`.
@@ -236,23 +232,17 @@ pub inline fn Access.shape(self, index: TypeIndex) -> read Shape {
   @shapes[min(Int(index), @shapes.size - 1)]
 }
 
-// An undone field has no owners, so the test of an object's rank refuses it too. Neither this nor
-// finding the rule takes a branch, which lets the compiler move them out of a caller's loop.
-inline fn owners_for(field: u64, generation: u32, owners: Family) -> Family {
-  Family { ..owners, size: owners.size * u32(Int(schema.generation_in(field) == generation)) }
-}
+// An undone field has no owners, so the test of an object's rank refuses it too. Neither that nor
+// finding the rule takes a branch, which lets the compiler move them out of a caller's loop. The
+// field's kind is known wherever this is inlined.
+pub inline fn Access.rule(self, field: FieldId) -> FieldRule {
+  rules = match field {
+    :number(_) => @number_rules[..]
+    :pointer(_) => @pointer_rules[..]
+    :weak_pointer(_) => @weak_rules[..]
+  }
 
-pub inline fn Access.number_rule(self, field: NumberField) -> NumberRule {
-  rule = @number_rules[min(Int(schema.index_in(u64(field))), @number_rules.size - 1)]
-  NumberRule { ..rule, owners: owners_for(u64(field), rule.generation, rule.owners) }
-}
-
-pub inline fn Access.pointer_rule(self, field: PointerField) -> PointerRule {
-  rule = @pointer_rules[min(Int(schema.index_in(u64(field))), @pointer_rules.size - 1)]
-  PointerRule { ..rule, owners: owners_for(u64(field), rule.generation, rule.owners) }
-}
-
-pub inline fn Access.weak_rule(self, field: WeakPointerField) -> PointerRule {
-  rule = @weak_rules[min(Int(schema.index_in(u64(field))), @weak_rules.size - 1)]
-  PointerRule { ..rule, owners: owners_for(u64(field), rule.generation, rule.owners) }
+  rule = rules[min(Int(field.index()), rules.size - 1)]
+  size = rule.owners.size * u32(Int(field.generation() == rule.generation))
+  FieldRule { ..rule, owners: Family { ..rule.owners, size } }
 }

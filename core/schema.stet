@@ -59,7 +59,6 @@ SchemaError is Shown {
 pub const weak_words = 2
 
 pub type Items = absent | numbers | pointers(TypeIndex) | weak_pointers(TypeIndex)
-type Field = number(NumberField) | pointer(PointerField) | weak_pointer(WeakPointerField)
 
 // An offset counts words from the object's header.
 pub data PointerSlot { owner: TypeIndex, offset: u32, target: TypeIndex }
@@ -76,7 +75,7 @@ pub type Layout {
   // The weak ones aren't here, so the partitions and the trace never see them.
   pub readonly pointers: List<PointerSlot> = [],
   pub readonly items: Items = :absent,
-  fields: Map<Text, Field> = Map(),
+  fields: Map<Text, FieldId> = Map(),
 }
 
 pub type Schema {
@@ -168,21 +167,16 @@ fn Schema.add_layout(edit self, declaration: Declaration) fails SchemaError {
     if layout.fields.has(name) { fail :duplicate_field("{declaration.name}.{name}") }
     offset = layout.fixed_words
     layout.fixed_words += if content is :weak_pointer(_) { weak_words } else { 1 }
+    layout.fields[name] = @next_field_id(content)
 
     match content {
-      :number => {
-        layout.fields[name] = :number(NumberField(id_for(u32(@number_fields.size), @generation)))
-        @number_fields.push(NumberSlot { owner, offset })
-      }
+      :number => @number_fields.push(NumberSlot { owner, offset })
       :pointer(target) => {
         slot = PointerSlot { owner, offset, target: @type_named(target) }
-        layout.fields[name] = :pointer(PointerField(id_for(u32(@pointer_fields.size), @generation)))
         layout.pointers.push(slot)
         @pointer_fields.push(slot)
       }
       :weak_pointer(target) => {
-        layout.fields[name] =
-          :weak_pointer(WeakPointerField(id_for(u32(@weak_fields.size), @generation)))
         @weak_fields.push(PointerSlot { owner, offset, target: @type_named(target) })
       }
     }
@@ -247,8 +241,10 @@ pub fn Schema.subtypes(self) -> List<List<Int>> {
 pub fn Schema.pointer_name(self, slot: PointerSlot) -> Str {
   fields = @layout(slot.owner).fields
   for position in reverse 0..fields.size {
-    :pointer(field) = fields.value_at(position) else continue
-    if @pointer_fields[index_in(u64(field))] == slot { return fields.key_at(position) }
+    field = fields.value_at(position)
+    if field is :pointer(_) and @pointer_fields[field.index()] == slot {
+      return fields.key_at(position)
+    }
   }
 
   panic("a slot is one of its owner's fields")

@@ -15,7 +15,8 @@ test "a type's own fields come after those that it inherits" {
   gable = schema.type_named("Gable")
 
   expect schema.pointer_field(gable, "stud") == schema.pointer_field(wall, "stud")
-  expect schema.number_fields[index_in(u64(schema.number_field(gable, "height")))].offset == 1
+  height = FieldId.number(schema.number_field(gable, "height"))
+  expect schema.number_fields[height.index()].offset == 1
   expect schema.layout(gable).fixed_words == 4
   expect schema.layout(gable).pointers == [
     PointerSlot { owner: wall, offset: 2, target: schema.type_named("Part") },

@@ -5,7 +5,9 @@ import partitions { Collection, Declaration, Estimate, Misuse, Options, TypeId }
 import ../core/closure { Chooser }
 import ../core/forecast { Forecast }
 import ../core/ordering { Ordering }
-import ../core/schema { Items, NumberField, PointerField, Schema, TypeIndex, WeakPointerField }
+import ../core/schema {
+  FieldId, Items, NumberField, PointerField, Schema, TypeIndex, WeakPointerField,
+}
 import ./plain_space { Pool, Space }
 
 pub data PlainRef { heap_number: Int, address: Size, header: Int, items: Items }
@@ -158,15 +160,15 @@ fn PlainHeap.find(self, object: PlainRef, place: Place) -> (Int, TypeIndex?) fai
   if is_field and not @fields.has(place) { fail :no_such_field }
   match place {
     :number(field) => {
-      slot = @types.number_fields[schema.index_in(u64(field))]
+      slot = @types.number_fields[FieldId.number(field).index()]
       (@field_address(object, slot.owner, slot.offset), none)
     }
     :pointer(field) => {
-      slot = @types.pointer_fields[schema.index_in(u64(field))]
+      slot = @types.pointer_fields[FieldId.pointer(field).index()]
       (@field_address(object, slot.owner, slot.offset), slot.target)
     }
     :weak_pointer(field) => {
-      slot = @types.weak_fields[schema.index_in(u64(field))]
+      slot = @types.weak_fields[FieldId.weak_pointer(field).index()]
       (@field_address(object, slot.owner, slot.offset), slot.target)
     }
     :number_at(index) => {

@@ -69,10 +69,10 @@ spec fn Schema.is_past(self, id: u64) -> Bool { generation_in(id) < @generation 
 // doesn't.
 pub spec fn Schema.keeps_ids_of(self, before: Schema) -> Bool {
   @generation == before.generation and every id: u64 {
-    (type_id, number) = (TypeId(id), NumberField(id))
+    (declared, number) = (TypeId(id), NumberField(id))
     (pointer, weak) = (PointerField(id), WeakPointerField(id))
-    (if @is_past(id) or before.has_type(type_id) {
-      identical(@layout_of(type_id), before.layout_of(type_id))
+    (if @is_past(id) or before.has_type(declared) {
+      identical(@layout_of(declared), before.layout_of(declared))
     })
       and (if @is_past(id) or before.number_slot(number) is not none {
         @number_slot(number) == before.number_slot(number)
