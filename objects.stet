@@ -16,7 +16,7 @@ pub type Ref {
   // With the index that's in the tag, this makes its type's id.
   generation: u32,
   // This only decides how a call fails, in a heap that may not have the object's type.
-  items: access.Items,
+  items: ItemKind,
 }
   claim words.is_stamp(@stamp)
 
@@ -362,7 +362,7 @@ inline fn ObjectHeap.field_address(self, object: Ref, owners: Family, offset: u3
 
 // In a caller's loop, the processor can only fetch as many objects at once as fit in its window of
 // instructions. So the tests here share branches, and leave the rare cases to calls.
-inline fn ObjectHeap.item_address(self, object: Ref, items: access.Items, index: Int) -> Int
+inline fn ObjectHeap.item_address(self, object: Ref, items: ItemKind, index: Int) -> Int
     fails Misuse {
   proved require items is not :absent
   claim succeeds

@@ -6,14 +6,14 @@ pub module
 part objects, weak, collecting, planning, undo, specs/heap, specs/phases, specs/weak
 
 import clock { random_id }
-import ./core/access { Access, Family }
+import ./core/access { Access, Family, ItemKind }
 import ./core/census { Census }
 import ./core/chains
 import ./core/closure { Chooser }
 import ./core/ordering { Ordering }
 import ./core/region { Region, other_regions_are_spared }
 import ./core/roots { Roots, SavedRoots }
-import ./core/schema { Schema, TypeIndex, is_in, type_index, type_indexes }
+import ./core/schema { Layout, Schema, TypeIndex, is_in, type_index, type_indexes }
 import ./core/selection { Selection }
 import ./core/snapshot { Snapshot }
 import ./core/space { SavedSpace, Space, Tag, type_in }
@@ -183,18 +183,30 @@ pub fn ObjectHeap.name_of(self, id: TypeId) -> Str fails Misuse {
   @types.layout(@index_of(id)).name
 }
 
-// Look a field up once, and keep it. It also works on the types that extend its owner.
+// Look a field up once, and keep it. It also works on the types that extend its owner. Each kind
+// has its own call so that its id has its own type, and can't be given to another kind's load or
+// store.
 pub fn ObjectHeap.pointer_field(self, owner: TypeId, name: Str) -> PointerField fails SchemaError {
-  @types.pointer_field(@types.index_of(owner) else fail :no_such_type, name)
+  layout = @layout_of(owner)
+  if layout.field_named(name) is some(:pointer(field)) { return field }
+  fail :no_pointer_field(layout.full_name(name))
 }
 
 pub fn ObjectHeap.number_field(self, owner: TypeId, name: Str) -> NumberField fails SchemaError {
-  @types.number_field(@types.index_of(owner) else fail :no_such_type, name)
+  layout = @layout_of(owner)
+  if layout.field_named(name) is some(:number(field)) { return field }
+  fail :no_number_field(layout.full_name(name))
 }
 
 pub fn ObjectHeap.weak_pointer_field(self, owner: TypeId, name: Str) -> WeakPointerField
     fails SchemaError {
-  @types.weak_pointer_field(@types.index_of(owner) else fail :no_such_type, name)
+  layout = @layout_of(owner)
+  if layout.field_named(name) is some(:weak_pointer(field)) { return field }
+  fail :no_weak_pointer_field(layout.full_name(name))
+}
+
+inline fn ObjectHeap.layout_of(self, owner: TypeId) -> read Layout fails SchemaError {
+  @types.layout(@types.index_of(owner) else fail :no_such_type)
 }
 
 // Each partition's types. An ordinary pointer can only lead into its own partition or a later one.

@@ -75,6 +75,16 @@ test "a refused declaration leaves the heap as it was" {
   expect is_same(heap, before)
 }
 
+test "a field is only found as what it holds, and in a type that has it" {
+  var heap = ObjectHeap.new()
+  ids = houses.declare(edit heap)
+  heap.declare([houses.special_order()])
+
+  expect heap.pointer_field(ids.part, "price") fails :no_pointer_field("Part.price")
+  expect heap.number_field(ids.wall, "stud") fails :no_number_field("Wall.stud")
+  expect heap.pointer_field(ids.part, "quote") fails :no_pointer_field("Part.quote")
+}
+
 test "fields and items start empty, and keep what's stored" {
   var heap = ObjectHeap.new()
   ids = houses.declare(edit heap)

@@ -4,7 +4,7 @@
 // The types are ranked so that each is followed by all of its subtypes, and a subtype test is then
 // one comparison. It mustn't branch on which subtype it meets. That's known only once the pointer
 // has been fetched, and a wrong guess would discard all the fetches that were started after it.
-import ./schema { FieldId, Layout, PointerSlot, Schema, TypeIndex }
+import ./schema { FieldId, Items, Layout, PointerSlot, Schema, TypeIndex }
 
 // The ranks of a type and its subtypes.
 pub data Family { first: u32, size: u32 }
@@ -27,10 +27,18 @@ pub spec fn are_families_of(families: [Family], types: Schema) -> Bool {
   }
 }
 
-pub type Items = absent | numbers | pointers | weak_pointers
+// A type's `Items` without their target, so that two can be compared as one byte.
+pub type ItemKind = absent | numbers | pointers | weak_pointers
+
+table kind_of(items: Items) -> ItemKind {
+  :absent           => :absent
+  :numbers          => :numbers
+  :pointers(_)      => :pointers
+  :weak_pointers(_) => :weak_pointers
+}
 
 // The size of this many items.
-pub inline fn Items.words(self, count: Int) -> Int {
+pub inline fn ItemKind.words(self, count: Int) -> Int {
   if self is :weak_pointers { count * schema.weak_words } else { count }
 }
 
@@ -41,7 +49,7 @@ const no_family = Family { first: 0, size: 0 }
 pub data Shape {
   generation: u32,
   fixed_words: u32,
-  items: Items,
+  items: ItemKind,
   targets: Family = no_family,
   weak_targets: Family = no_family,
 }
@@ -124,33 +132,40 @@ pub fn Access.new(types: Schema) -> Access {
 
   families = families_of(types)
   Access {
-    shapes: types.layouts.map(layout => {
-      (generation, fixed_words) = (layout.generation, layout.fixed_words)
-      match layout.items {
-        :absent => Shape { generation, fixed_words, items: :absent }
-        :numbers => Shape { generation, fixed_words, items: :numbers }
-        :pointers(target) => Shape {
-          generation,
-          fixed_words,
-          items: :pointers,
-          targets: families[Int(target)],
-        }
-        :weak_pointers(target) => {
-          Shape {
-            generation,
-            fixed_words,
-            items: :weak_pointers,
-            weak_targets: families[Int(target)],
-          }
-        }
-      }
-    }) + [no_shape],
-    number_rules: types.number_fields.map(
-      slot => rule_for(slot.owner, slot.offset, types, families)
-    ) + [no_rule],
+    shapes: table_of(types.layouts, no_shape, layout => shape_for(layout, families)),
+    number_rules: table_of(types.number_fields, no_rule, slot => {
+      rule_for(slot.owner, slot.offset, types, families)
+    }),
     pointer_rules: pointer_rules_for(types.pointer_fields, types, families),
     weak_rules: pointer_rules_for(types.weak_fields, types, families),
     families,
+  }
+}
+
+// There's a row for each entry, and then `last`.
+inline fn table_of<Entry, Row: Plain>(
+  entries: [Entry],
+  last: Row,
+  row_for: pure fn(Entry) -> Row,
+) -> List<Row> {
+  List.filled_by(entries.size + 1, at => if at < entries.size {
+    row_for(entries[at])
+  } else {
+    last
+  })
+}
+
+fn shape_for(layout: Layout, families: [Family]) -> Shape {
+  Shape {
+    generation: layout.generation,
+    fixed_words: layout.fixed_words,
+    items: kind_of(layout.items),
+    targets: if layout.items is :pointers(target) { families[Int(target)] } else { no_family },
+    weak_targets: if layout.items is :weak_pointers(target) {
+      families[Int(target)]
+    } else {
+      no_family
+    },
   }
 }
 
@@ -159,12 +174,12 @@ fn rule_for(owner: TypeIndex, offset: u32, types: Schema, families: [Family]) ->
 }
 
 fn pointer_rules_for(slots: [PointerSlot], types: Schema, families: [Family]) -> List<FieldRule> {
-  slots.map(slot => {
+  table_of(slots, no_rule, slot => {
     FieldRule {
       ..rule_for(slot.owner, slot.offset, types, families),
       targets: families[Int(slot.target)],
     }
-  }) + [no_rule]
+  })
 }
 
 // The size of the families of a type's children, leaving out the children that come before `from`.

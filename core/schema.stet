@@ -164,7 +164,7 @@ fn Schema.add_layout(edit self, declaration: Declaration) fails SchemaError {
     invariant layout.has_weak_fields(@weak_fields, @number_fields)
     invariant every other in @layouts { other.has_weak_fields(@weak_fields, @number_fields) }
 
-    if layout.fields.has(name) { fail :duplicate_field("{declaration.name}.{name}") }
+    if layout.fields.has(name) { fail :duplicate_field(layout.full_name(name)) }
     offset = layout.fixed_words
     layout.fixed_words += if content is :weak_pointer(_) { weak_words } else { 1 }
     layout.fields[name] = @next_field_id(content)
@@ -198,24 +198,11 @@ pub fn Schema.type_named(self, name: Str) -> TypeIndex fails SchemaError {
   @indexes.get(name) else fail :unknown_type(name)
 }
 
-pub fn Schema.pointer_field(self, owner: TypeIndex, name: Str) -> PointerField fails SchemaError {
-  layout = @layout(owner)
-  if layout.fields.get(name) is some(:pointer(field)) { return field }
-  fail :no_pointer_field("{layout.name}.{name}")
-}
+// This finds an inherited field too.
+pub fn Layout.field_named(self, name: Str) -> FieldId? { @fields.get(name) }
 
-pub fn Schema.number_field(self, owner: TypeIndex, name: Str) -> NumberField fails SchemaError {
-  layout = @layout(owner)
-  if layout.fields.get(name) is some(:number(field)) { return field }
-  fail :no_number_field("{layout.name}.{name}")
-}
-
-pub fn Schema.weak_pointer_field(self, owner: TypeIndex, name: Str) -> WeakPointerField
-    fails SchemaError {
-  layout = @layout(owner)
-  if layout.fields.get(name) is some(:weak_pointer(field)) { return field }
-  fail :no_weak_pointer_field("{layout.name}.{name}")
-}
+// How a failure names a field.
+pub fn Layout.full_name(self, field_name: Str) -> Text { "{@name}.{field_name}" }
 
 pub fn Schema.layout(self, index: TypeIndex) -> read Layout { @layouts[Int(index)] }
 

@@ -14,23 +14,16 @@ test "a type's own fields come after those that it inherits" {
   wall = schema.type_named("Wall")
   gable = schema.type_named("Gable")
 
-  expect schema.pointer_field(gable, "stud") == schema.pointer_field(wall, "stud")
-  height = FieldId.number(schema.number_field(gable, "height"))
+  stud = schema.layout(gable).field_named("stud")
+  expect stud is some(:pointer(_)) and stud == schema.layout(wall).field_named("stud")
+  height = schema.layout(gable).field_named("height") else panic("a gable has no height")
+  expect height is :number(_)
   expect schema.number_fields[height.index()].offset == 1
   expect schema.layout(gable).fixed_words == 4
   expect schema.layout(gable).pointers == [
     PointerSlot { owner: wall, offset: 2, target: schema.type_named("Part") },
     PointerSlot { owner: gable, offset: 3, target: wall },
   ]
-}
-
-test "a field is only found as what it holds, and in a type that has it" {
-  schema = walls()
-  wall = schema.type_named("Wall")
-
-  expect schema.pointer_field(wall, "height") fails :no_pointer_field("Wall.height")
-  expect schema.number_field(wall, "stud") fails :no_number_field("Wall.stud")
-  expect schema.pointer_field(wall, "below") fails :no_pointer_field("Wall.below")
 }
 
 fn expect_refused(bad: Declaration, expected: SchemaError) {

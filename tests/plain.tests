@@ -30,7 +30,7 @@ pub type PlainHeap {
   types: Schema = Schema.new(),
   // These are the ones whose declarations are in force.
   ids: List<TypeId> = [],
-  fields: List<Place> = [],
+  fields: List<FieldId> = [],
   order: Ordering = Ordering.new(Schema.new()),
   memory: Space = Space.new(),
   regions: List<Region> = [],
@@ -57,18 +57,19 @@ pub fn PlainHeap.declare(edit self, declarations: [Declaration]) {
   for declaration in declarations {
     index = @types.type_named(declaration.name)
     @ids.push(@types.id_at(index))
-    for (name, content) in declaration.fields {
-      @fields.push(match content {
-        :number => :number(@types.number_field(index, name))
-        :pointer(_) => :pointer(@types.pointer_field(index, name))
-        :weak_pointer(_) => :weak_pointer(@types.weak_pointer_field(index, name))
-      })
+    for (name, _) in declaration.fields {
+      @fields.push(@types.layout(index).field_named(name) else panic("a field is missing"))
     }
   }
 }
 
 fn PlainHeap.index_of(self, id: TypeId) -> TypeIndex fails Misuse {
   TypeIndex(@ids.find(id) else fail :no_such_type)
+}
+
+fn PlainHeap.field_index(self, field: FieldId) -> u32 fails Misuse {
+  if not @fields.has(field) { fail :no_such_field }
+  field.index()
 }
 
 pub fn PlainHeap.restore(edit self, saved: PlainHeap) {
@@ -156,19 +157,17 @@ fn Place.is_weak(self) -> Bool { self is :weak_pointer(_) | :weak_pointer_at(_) 
 
 // Returns the word's address, and its declared type if it's a pointer.
 fn PlainHeap.find(self, object: PlainRef, place: Place) -> (Int, TypeIndex?) fails Misuse {
-  is_field = place is :number(_) | :pointer(_) | :weak_pointer(_)
-  if is_field and not @fields.has(place) { fail :no_such_field }
   match place {
     :number(field) => {
-      slot = @types.number_fields[FieldId.number(field).index()]
+      slot = @types.number_fields[@field_index(:number(field))]
       (@field_address(object, slot.owner, slot.offset), none)
     }
     :pointer(field) => {
-      slot = @types.pointer_fields[FieldId.pointer(field).index()]
+      slot = @types.pointer_fields[@field_index(:pointer(field))]
       (@field_address(object, slot.owner, slot.offset), slot.target)
     }
     :weak_pointer(field) => {
-      slot = @types.weak_fields[FieldId.weak_pointer(field).index()]
+      slot = @types.weak_fields[@field_index(:weak_pointer(field))]
       (@field_address(object, slot.owner, slot.offset), slot.target)
     }
     :number_at(index) => {
