@@ -220,7 +220,7 @@ pub fn ObjectHeap.partitions(self) -> List<List<TypeId>> {
 pub fn ObjectHeap.chain(self, from: TypeId, to: TypeId) -> List<Step> fails Misuse {
   claim if @types.has_type(from) and @types.has_type(to) { succeeds } else { fails :no_such_type }
   claim if succeeds {
-    chains.is_shortest(@types, indexed_steps(result), type_index(from), type_index(to))
+    chains.is_shortest(@types, links_of(result), type_index(from), type_index(to))
       and every step in result { @types.has_type(step.from) and @types.has_type(step.to) }
   }
 

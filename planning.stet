@@ -98,16 +98,20 @@ fn ObjectHeap.prospects(self) -> List<Prospect> {
     words = types.sum(index => @regions[Int(index)].words)
 
     // If no root could lead here, it's all garbage, and there's nothing to guess.
-    live_words = if trusts_traces and may_be_live[partition] { @live_words(types) } else { 0 }
+    live_words = if trusts_traces and may_be_live[partition] {
+      @estimate_live_words(types)
+    } else {
+      0
+    }
 
     prospect(words * word_bytes, live_words * word_bytes, @options.trace_cost)
   })
 }
 
-fn ObjectHeap.live_words(self, types: [TypeIndex]) -> Size {
+fn ObjectHeap.estimate_live_words(self, types: [TypeIndex]) -> Size {
   types.sum(index => {
     region = @regions[Int(index)]
-    region.forecast.live_words(region.words, @memory.allocated_words, @census.live_words)
+    region.forecast.expected_survivors(region.words, @memory.allocated_words, @census.live_size)
   })
 }
 

@@ -9,8 +9,9 @@ import ./schema { PointerSlot, Schema, TypeIndex, is_in }
 
 pub type Via = field(Text) | items
 
-// An object of exactly the type `from` can point at one of exactly the type `to`.
-pub data Step { from: TypeIndex, via: Via, to: TypeIndex }
+// An object of exactly the type `from` can point at one of exactly the type `to`. A caller gets
+// this as a `Step`, which has ids.
+pub data Link { from: TypeIndex, via: Via, to: TypeIndex }
 
 // The last step of the best chain to a type, and that chain's length. It has no slot for the items.
 data Arrival { from: TypeIndex, slot: PointerSlot?, steps: Size }
@@ -20,12 +21,12 @@ data Arrival { from: TypeIndex, slot: PointerSlot?, steps: Size }
 type Search { start: TypeIndex, subtypes: List<List<Int>>, arrivals: List<Arrival?> }
 
 // This is empty if there's no chain. From a type to itself, it's the shortest loop.
-pub fn shortest(types: Schema, from: TypeIndex, to: TypeIndex) -> List<Step> {
+pub fn shortest(types: Schema, from: TypeIndex, to: TypeIndex) -> List<Link> {
   proved require schema.has_lineages(types.layouts)
   claim is_shortest(types, result, from, to)
 
   search = Search.from(types, from)
-  prove every other: List<Step> {
+  prove every other: List<Link> {
     if is_chain(types, other, from, to) { 0 < search.steps_to(Int(to)) <= other.size }
   } by {
     chain_is_no_shorter(search, types, other, to, other.size - 1)
@@ -33,7 +34,7 @@ pub fn shortest(types: Schema, from: TypeIndex, to: TypeIndex) -> List<Step> {
 
   last = search.arrivals[Int(to)] else return []
 
-  var chain = List<Step>(), index = to
+  var chain = List<Link>(), index = to
   for done in 0..last.steps {
     invariant chain.size == done and search.is_at(index, last.steps - done)
     invariant if done == 0 {
@@ -47,7 +48,7 @@ pub fn shortest(types: Schema, from: TypeIndex, to: TypeIndex) -> List<Step> {
 
     arrival = search.arrivals[Int(index)] else panic("each step leaves a type that was reached")
     via: Via = if arrival.slot is some(slot) { :field(types.pointer_name(slot)) } else { :items }
-    chain.push(Step { from: arrival.from, via, to: index })
+    chain.push(Link { from: arrival.from, via, to: index })
     index = arrival.from
   }
 
@@ -63,7 +64,7 @@ pub fn within_reach(types: Schema, from: TypeIndex) -> List<TypeIndex> {
 
   search = Search.from(types, from)
   prove every to: TypeIndex {
-    every chain: List<Step> {
+    every chain: List<Link> {
       if is_chain(types, chain, from, to) { search.steps_to(Int(to)) > 0 }
     }
   } by {

@@ -30,7 +30,7 @@ pub fn Forecast.record(edit self, words: Size, survivors: Size, now: Size) {
 }
 
 // How many of the type's `words` are thought to be live. `live_size` is for the whole heap.
-pub fn Forecast.live_words(self, words: Size, now: Size, live_size: Size) -> Size {
+pub fn Forecast.expected_survivors(self, words: Size, now: Size, live_size: Size) -> Size {
   require @survivors <= words, @traced_at <= now
   claim result <= words
   claim result <= 2 * @survivors

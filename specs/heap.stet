@@ -177,8 +177,8 @@ spec fn ObjectHeap.has_holds(self, earlier: Roots, object: Ref, count: Int) -> B
   }
 }
 
-spec fn indexed_steps(steps: [Step]) -> [chains.Step] {
-  steps.map(step => chains.Step {
+spec fn links_of(steps: [Step]) -> [chains.Link] {
+  steps.map(step => chains.Link {
     from: type_index(step.from),
     via: step.via,
     to: type_index(step.to),

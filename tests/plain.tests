@@ -321,7 +321,7 @@ pub fn PlainHeap.plan(self) -> List<Estimate> {
     bytes = 8 * types.sum(index => @regions[Int(index)].words)
     live_words = types.sum(index => {
       region = @regions[Int(index)]
-      region.forecast.live_words(region.words, @memory.allocated_words, @live_bytes / 8)
+      region.forecast.expected_survivors(region.words, @memory.allocated_words, @live_bytes / 8)
     })
 
     live_bytes = if may_be_live[partition] and not is_all_garbage { 8 * live_words } else { 0 }

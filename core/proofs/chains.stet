@@ -17,7 +17,7 @@ proof fn family_is_reached(search: Search, types: Schema, declared: Int, index: 
 proof fn chain_is_no_shorter(
   search: Search,
   types: Schema,
-  chain: [Step],
+  chain: [Link],
   to: TypeIndex,
   index: Int,
 ) {

@@ -2,7 +2,7 @@
 
 part of chains
 
-pub spec fn is_chain(types: Schema, steps: [Step], from: TypeIndex, to: TypeIndex) -> Bool {
+pub spec fn is_chain(types: Schema, steps: [Link], from: TypeIndex, to: TypeIndex) -> Bool {
   steps.size > 0
     and steps[0].from == from
     and steps[steps.size - 1].to == to
@@ -11,8 +11,8 @@ pub spec fn is_chain(types: Schema, steps: [Step], from: TypeIndex, to: TypeInde
 }
 
 // It's a chain unless there's none, and no other is shorter.
-pub spec fn is_shortest(types: Schema, steps: [Step], from: TypeIndex, to: TypeIndex) -> Bool {
-  (steps.size == 0 or is_chain(types, steps, from, to)) and every other: List<Step> {
+pub spec fn is_shortest(types: Schema, steps: [Link], from: TypeIndex, to: TypeIndex) -> Bool {
+  (steps.size == 0 or is_chain(types, steps, from, to)) and every other: List<Link> {
     if is_chain(types, other, from, to) { 0 < steps.size <= other.size }
   }
 }
@@ -20,7 +20,7 @@ pub spec fn is_shortest(types: Schema, steps: [Step], from: TypeIndex, to: TypeI
 // The set has this type, and each one that it has a chain to.
 pub spec fn covers_reach(types: Schema, indexes: [TypeIndex], from: TypeIndex) -> Bool {
   is_in(indexes, Int(from)) and every to: TypeIndex {
-    every chain: List<Step> {
+    every chain: List<Link> {
       is_in(indexes, Int(to)) or not is_chain(types, chain, from, to)
     }
   }
