@@ -3,7 +3,8 @@
 
 pub module
 
-part objects, weak, collecting, planning, undo, specs/heap, specs/phases, specs/weak
+part refs, misuse, allocating, limit, addresses, numbers, pointers, weak, collecting, planning, undo
+part specs/heap, specs/phases, specs/weak
 
 import clock { random_id }
 import ./core/access { Access, Family, ItemKind }
