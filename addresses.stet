@@ -16,27 +16,38 @@ pub inline fn ObjectHeap.length(self, object: Ref) -> Size fails Misuse {
   }
 }
 
-inline fn ObjectHeap.field_address(self, object: Ref, owners: Family, offset: u32) -> Int
-    fails Misuse {
+inline fn ObjectHeap.field_address(self, object: Ref, rule: FieldRule) -> Int fails Misuse {
   claim every index, family in @rules.families {
-    family != owners
+    family != rule.owners
       or succeeds == (@contains(object) and @types.is_a(Int(object.type_index()), index))
   }
 
-  claim if succeeds { result == object.address + offset }
-  claim if owners.size == 0 { fails :no_such_field }  // Its declaration has been undone.
+  claim if succeeds { result == object.address + rule.offset }
+  claim if rule.is_undone() { fails :no_such_field }
+
+  // An undone field comes ahead of any other failure. No object has one, so asking only after a
+  // refusal is enough, and saves each load and store a branch.
+  @check_member(object, rule.owners, :no_such_field) catch problem {
+    fail if rule.is_undone() { :no_such_field } else { problem }
+  }
+
+  object.address + rule.offset
+}
+
+// Checks that the object is in the heap, and that its type is one of the family.
+inline fn ObjectHeap.check_member(self, object: Ref, family: Family, if_outside: Misuse)
+    fails Misuse {
+  claim every index, each in @rules.families {
+    each != family
+      or succeeds == (@contains(object) and @types.is_a(Int(object.type_index()), index))
+  }
 
   proof space.page_is_sound(@memory, object.address)
-  if not @matches(object) {
-    fail if owners.size > 0 { @why_missing(object) } else { :no_such_field }
-  }
-
+  if not @matches(object) { fail @why_missing(object) }
   rank = @memory.rank_at(object.address)
-  if not owners.has(rank) {
-    fail if owners.size > 0 and rank == space.free_rank { :freed } else { :no_such_field }
+  if not family.has(rank) {
+    fail if rank == space.free_rank { :freed } else { if_outside }
   }
-
-  object.address + offset
 }
 
 // In a caller's loop, the processor can only fetch as many objects at once as fit in its window of
@@ -70,20 +81,6 @@ inline fn ObjectHeap.item_address(self, object: Ref, items: ItemKind, index: Int
 simd fn item_refusal(is_right_kind: Bool, index: Int, why_missing: Misuse) -> Misuse {
   if not is_right_kind { return :no_such_items }
   if index < 0 { :index_out_of_range } else { why_missing }
-}
-
-inline fn ObjectHeap.check_target(self, object: Ref, targets: Family) fails Misuse {
-  claim every index, family in @rules.families {
-    family != targets
-      or succeeds == (@contains(object) and @types.is_a(Int(object.type_index()), index))
-  }
-
-  proof space.page_is_sound(@memory, object.address)
-  if not @matches(object) { fail @why_missing(object) }
-  rank = @memory.rank_at(object.address)
-  if not targets.has(rank) {
-    fail if rank == space.free_rank { :freed } else { :wrong_target }
-  }
 }
 
 inline fn ObjectHeap.write(edit self, owner: ProofOnly<Size>, at: Int, value: Int) {

@@ -12,7 +12,7 @@ pub inline fn ObjectHeap.number(self, object: Ref, field: NumberField) -> Int fa
 
   proof space.objects_are_apart(@memory)
   rule = @rules.rule(:number(field))
-  @memory.words.get(@field_address(object, rule.owners, rule.offset))
+  @memory.words.get(@field_address(object, rule))
 }
 
 pub inline fn ObjectHeap.set_number(edit self, object: Ref, field: NumberField, value: Int)
@@ -27,7 +27,7 @@ pub inline fn ObjectHeap.set_number(edit self, object: Ref, field: NumberField, 
   claim if fails { identical(self, old self) }
 
   rule = @rules.rule(:number(field))
-  address = @field_address(object, rule.owners, rule.offset)
+  address = @field_address(object, rule)
   @write(proof_only(object.address), address, value)
 }
 

@@ -7,7 +7,7 @@ part refs, misuse, allocating, limit, addresses, numbers, pointers, weak, collec
 part specs/heap, specs/phases, specs/weak
 
 import clock { random_id }
-import ./core/access { Access, Family, ItemKind }
+import ./core/access { Access, Family, FieldRule, ItemKind }
 import ./core/census { Census }
 import ./core/chains
 import ./core/closure { Chooser }

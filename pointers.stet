@@ -13,7 +13,7 @@ pub inline fn ObjectHeap.pointer(self, object: Ref, field: PointerField) -> Ref?
   }
 
   rule = @rules.rule(:pointer(field))
-  @load(proof_only(object.address), @field_address(object, rule.owners, rule.offset))
+  @load(proof_only(object.address), @field_address(object, rule))
 }
 
 pub inline fn ObjectHeap.set_pointer(edit self, object: Ref, field: PointerField, target: Ref?)
@@ -31,12 +31,7 @@ pub inline fn ObjectHeap.set_pointer(edit self, object: Ref, field: PointerField
   claim if fails { identical(self, old self) }
 
   rule = @rules.rule(:pointer(field))
-  @store(
-    proof_only(object.address),
-    @field_address(object, rule.owners, rule.offset),
-    rule.targets,
-    target,
-  )
+  @store(proof_only(object.address), @field_address(object, rule), rule.targets, target)
 }
 
 pub inline fn ObjectHeap.pointer_at(self, object: Ref, index: Int) -> Ref? fails Misuse {
@@ -100,6 +95,6 @@ inline fn ObjectHeap.store(
   claim if succeeds { @has_stored(old self, at, target?.address else 0) }
   claim if fails { identical(self, old self) }
 
-  if target is some(object) { @check_target(object, targets) }
+  if target is some(object) { @check_member(object, targets, :wrong_target) }
   @write(owner, at, target?.address else space.null)
 }

@@ -17,7 +17,7 @@ pub inline fn ObjectHeap.weak_pointer(self, object: Ref, field: WeakPointerField
   }
 
   rule = @rules.rule(:weak_pointer(field))
-  @load_weak(proof_only(object.address), @field_address(object, rule.owners, rule.offset))
+  @load_weak(proof_only(object.address), @field_address(object, rule))
 }
 
 pub inline fn ObjectHeap.set_weak_pointer(
@@ -39,12 +39,7 @@ pub inline fn ObjectHeap.set_weak_pointer(
   claim if fails { identical(self, old self) }
 
   rule = @rules.rule(:weak_pointer(field))
-  @store_weak(
-    proof_only(object.address),
-    @field_address(object, rule.owners, rule.offset),
-    rule.targets,
-    target,
-  )
+  @store_weak(proof_only(object.address), @field_address(object, rule), rule.targets, target)
 }
 
 pub inline fn ObjectHeap.weak_pointer_at(self, object: Ref, index: Int) -> Ref? fails Misuse {
@@ -112,7 +107,7 @@ inline fn ObjectHeap.store_weak(
     space.objects_are_apart(@memory)
   }
 
-  if target is some(object) { @check_target(object, targets) }
+  if target is some(object) { @check_member(object, targets, :wrong_target) }
   @write(owner, at, target?.address else space.null)
   @write(owner, at + 1, target?.birth() else 0)
 

@@ -64,6 +64,9 @@ const no_shape = Shape { generation: 0, fixed_words: 0, items: :absent }
 // The types that have a field, and where they keep it. A number has no targets.
 pub data FieldRule { generation: u32, owners: Family, offset: u32, targets: Family = no_family }
 
+// A field that's in force has at least the type that declared it as an owner.
+pub inline fn FieldRule.is_undone(self) -> Bool { @owners.size == 0 }
+
 const no_rule = FieldRule { generation: 0, owners: no_family, offset: 0 }
 
 // A declaration changes the ranks, so these are all worked out again after each.
