@@ -78,8 +78,6 @@ inline fn ObjectHeap.add_fixed(edit self, index: TypeIndex) -> Size {
   address
 }
 
-// In this file, `simd` only keeps a function out of the caller's code, which the compiler tunes
-// less well as it grows.
 simd fn ObjectHeap.add_sized(edit self, index: TypeIndex, length: Int) -> Size {
   proved require @types.layouts.get(Int(index)) is some(layout) and layout.items is not :absent
   proved require length >= 0 and @has_room(index, length)

@@ -1,5 +1,10 @@
 // A garbage-collected heap that's split by which types can point at which, so that one part of it
 // can be collected without tracing the rest, and without a write barrier.
+//
+// Loads, stores and allocations are inlined into the caller's loop. The compiler only moves the
+// tests that don't change out of a loop that's small, so their rare or long paths have to stay
+// calls. Throughout this package, `simd fn` is there only because it stops a function being
+// inlined.
 
 pub module
 

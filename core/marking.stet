@@ -156,7 +156,7 @@ pub fn Marker.finish(edit self, edit memory: Space) {
 
 // Returns how many objects it scanned. Each waits in a short queue while it's fetched, so that
 // several cache misses overlap.
-simd fn drain(
+fn drain(
   routes: [Route],
   offsets: [u32],
   edit memory: Space,

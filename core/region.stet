@@ -82,7 +82,6 @@ pub fn Region.words_after_sized(self, words: Size, memory: Space) -> Size {
   Pool.new(@type_index, space.class_words(class)).words_with_span(memory)
 }
 
-// This is rare, and `simd` keeps it from being inlined.
 simd fn Region.add_class(edit self) {
   proved require @has_classes()
   claim @has_classes()

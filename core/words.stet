@@ -196,8 +196,7 @@ pub inline fn Words.set(edit self, at: Int, value: Int) {
   }
 }
 
-// These rare paths say `simd` only because that keeps them from being inlined. The compiler won't
-// move the tests that don't change out of a caller's loop, if the loop has too much code.
+// The rest are the rare paths, for values that need a row.
 simd fn get_wide(rows: [List<u8>], at: Int, marker: i32) -> Int {
   claim if first_marker <= marker < first_narrow and at >= 0 {
     result == wide_value(rows, at, marker)
