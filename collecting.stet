@@ -95,7 +95,7 @@ fn ObjectHeap.collect_closed(edit self, take types: List<TypeIndex>) -> Collecti
   }
 
   spec trace = Trace { heap: @snapshot(), type_indexes: types }
-  count_collection(edit @regions, edit @memory)
+  begin_epoch_after(@memory.epoch, edit @regions, edit @memory)
   unmark(edit @regions, edit @memory, selection)
 
   var marker = Marker.new(@types, @rules, selection, proof_only(trace))
@@ -120,15 +120,15 @@ fn ObjectHeap.collect_closed(edit self, take types: List<TypeIndex>) -> Collecti
   }
 }
 
-fn count_collection(edit regions: List<Region>, edit memory: Space, counted: Size = 0) {
+// Objects made from now on can't be taken for any that were made up to the epoch `used`.
+fn begin_epoch_after(used: Size, edit regions: List<Region>, edit memory: Space) {
   proved require memory.is_settled() and every region in regions { region.is_sound(memory) }
   claim memory.is_settled() and every region in regions { region.is_sound(memory) }
-  claim are_alike(regions, old regions)
-    and memory.collection_count == max(old memory.collection_count, counted) + 1
+  claim are_alike(regions, old regions) and memory.epoch == max(old memory.epoch, used) + 1
   claim have_same_totals(regions, old regions)
   claim every at: Int { memory.had_mark(at) == memory.has_mark(at) }
 
-  if memory.count_collection(counted) {
+  if memory.begin_epoch_after(used) {
     for edit region in regions { region.restart() }
   }
 }

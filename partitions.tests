@@ -231,7 +231,7 @@ test "the stamps can run out, and a freed object is still refused" {
   heap.collect_all()
   lost_wall = heap.allocate(ids.wall)  // Its pool has a run open as the era changes.
 
-  space.skip_to_collection(edit heap.memory, words.stamp_count - 1)
+  space.skip_to_epoch(edit heap.memory, words.stamp_count - 1)
   heap.collect_types([ids.quote])
   (part, wall) = (heap.allocate(ids.part), heap.allocate(ids.wall))
   expect part.stamp == freed.stamp and not heap.has(freed)
@@ -240,7 +240,7 @@ test "the stamps can run out, and a freed object is still refused" {
   // Once the old page is empty, the same type can have it again.
   heap.release(kept)
   heap.collect_all()
-  space.skip_to_collection(edit heap.memory, 2 * words.stamp_count - 1)
+  space.skip_to_epoch(edit heap.memory, 2 * words.stamp_count - 1)
   heap.collect_all()
   again = heap.allocate(ids.part)
   expect (again.address, again.stamp) == (kept.address, kept.stamp)
@@ -251,7 +251,7 @@ test "the last collection works, and one more panics before a stamp is used agai
   var heap = ObjectHeap.new()
   ids = houses.declare(edit heap)
   freed = heap.allocate(ids.part)
-  space.skip_to_collection(edit heap.memory, (1 << 39) - 2)
+  space.skip_to_epoch(edit heap.memory, (1 << 39) - 2)
   expect heap.collect_all().freed_objects == 1
 
   part = heap.allocate(ids.part)
@@ -271,7 +271,7 @@ test "a state from an earlier era can be restored, and its pages aren't taken fo
   saved = heap.save()
   undone = heap.allocate(ids.part)
 
-  space.skip_to_collection(edit heap.memory, words.stamp_count + each(-2, -1, 0))
+  space.skip_to_epoch(edit heap.memory, words.stamp_count + each(-2, -1, 0))
   heap.restore(saved)
   part = heap.allocate(ids.part)
   expect heap.has(kept) and heap.has(part) and not heap.has(undone)
@@ -378,7 +378,7 @@ test "a weak pointer stays empty when a later era gives its target's address and
   var heap = ObjectHeap.new()
   (cache, row) = cache_a_row(edit heap)
   heap.collect_all()
-  space.skip_to_collection(edit heap.memory, each(1, 255) * words.stamp_count - 1)
+  space.skip_to_epoch(edit heap.memory, each(1, 255) * words.stamp_count - 1)
   heap.collect_all()
   again = List.filled_by(2, _ => heap.allocate(row.type_id()))[1]
   expect (again.address, again.stamp) == (row.address, row.stamp)

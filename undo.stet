@@ -70,12 +70,12 @@ pub fn ObjectHeap.restore(edit self, saved: SavedHeap) fails Misuse {
 
   if saved.state.id != @id { fail :wrong_heap }
 
-  // Only the counts of collections and of declarations don't go back. So nothing new can have the
+  // Only the epoch and the count of declarations don't go back. So nothing new can have the
   // reference or the id of something that's being undone.
-  (counted, declared_count) = (@memory.collection_count, @types.declared_count)
+  (undone_epoch, declared_count) = (@memory.epoch, @types.declared_count)
   self = saved.state.expand()
   @types.resume(declared_count)
-  count_collection(edit @regions, edit @memory, counted)
+  begin_epoch_after(undone_epoch, edit @regions, edit @memory)
 }
 
 // It has the id of the heap that was saved, so at most one of the two may ever allocate again.

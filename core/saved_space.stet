@@ -6,7 +6,7 @@ pub type SavedSpace {
   words: SavedWords,
   pages: List<Page>,
   ranks: List<u32>,
-  collection_count: Size,
+  epoch: Size,
   stamp: Stamp,
   era: u32,
   allocated_words: Size,
@@ -18,8 +18,7 @@ pub type SavedSpace {
   claim identical(@words.original, @original.words)
     and identical(@starts.original, @original.starts)
   claim @ranks == @original.ranks and identical(@free_pages, @original.free_pages)
-  claim (@collection_count, @stamp, @era)
-    == (@original.collection_count, @original.stamp, @original.era)
+  claim (@epoch, @stamp, @era) == (@original.epoch, @original.stamp, @original.era)
   claim @allocated_words == @original.allocated_words
   claim every at: Int { @words.keeps(at) or not @original.is_used(at) }
 
@@ -42,7 +41,7 @@ pub fn Space.save(self) -> SavedSpace {
     words: @words.save(runs),
     pages: @pages,
     ranks: @ranks,
-    collection_count: @collection_count,
+    epoch: @epoch,
     stamp: @stamp,
     era: @era,
     allocated_words: @allocated_words,
@@ -61,7 +60,7 @@ pub fn SavedSpace.expand(self) -> Space {
     words: @words.expand(),
     pages: @pages,
     ranks: @ranks,
-    collection_count: @collection_count,
+    epoch: @epoch,
     stamp: @stamp,
     era: @era,
     allocated_words: @allocated_words,

@@ -1,6 +1,6 @@
 // No test could wait for an era to end.
-pub fn skip_to_collection(edit space: Space, count: Size) {
-  space.collection_count = count
+pub fn skip_to_epoch(edit space: Space, count: Size) {
+  space.epoch = count
   space.stamp = words.stamp(count % stamp_count)
   space.era = u32((count / stamp_count) << type_bits)
 }
@@ -12,7 +12,7 @@ pub fn is_same(a: Space, b: Space) -> Bool {
     words: cells,
     pages,
     ranks,
-    collection_count,
+    epoch,
     stamp,
     era,
     allocated_words,
@@ -22,7 +22,7 @@ pub fn is_same(a: Space, b: Space) -> Bool {
   } = a
 
   (cells, ranks, starts) == (b.words, b.ranks, b.starts)
-    and (collection_count, stamp, era) == (b.collection_count, b.stamp, b.era)
+    and (epoch, stamp, era) == (b.epoch, b.stamp, b.era)
     and allocated_words == b.allocated_words
     and free_pages == b.free_pages
     and pages.map(stored_part) == b.pages.map(stored_part)

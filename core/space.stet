@@ -4,10 +4,10 @@
 // the bits of the chosen pools, and the trace sets some of them again. Every other object then
 // looks as if it had been reached already, so the trace stops there without asking whose it is.
 //
-// An object is known by its address, the stamp in its first word and its page's tag. The tag has
-// its type. The number of collections before it was made is split: the low bits are the stamp, and
-// the rest, the era, are in the tag. A slot is only reused after a collection, so no two objects
-// ever have all three the same. Going back to a saved state counts as a collection.
+// Each collection begins a new epoch, and so does going back to a saved state. A slot is only
+// reused in a later epoch. An object is known by its address, the stamp in its first word and its
+// page's tag, which has its type. The epoch that it was made in is split: the low bits are the
+// stamp, and the rest, the era, are in the tag. So no two objects ever have all three the same.
 
 part pool, saved_space, specs/space, proofs/slots
 
@@ -22,14 +22,14 @@ pub type Tag = distinct u32
 // A tag has room for this many eras.
 const era_count = 1 << (32 - type_bits)
 
-pub const max_collections = era_count * stamp_count - 1
+pub const last_epoch = era_count * stamp_count - 1
 
 const free_tag = Tag(u32.max_value())
 
 pub inline fn type_in(tag: Tag) -> TypeIndex { TypeIndex(u32(tag) & ((1 << type_bits) - 1)) }
 
-// How many collections there had been when an object was made. No two objects ever have the same
-// address and birth, whatever their types.
+// The epoch that an object was made in. No two objects ever have the same address and birth,
+// whatever their types.
 pub inline fn birth(stamp: Stamp, tag: Tag) -> Size {
   claim result == birth_of(stamp, tag)
 
@@ -54,7 +54,7 @@ pub type Space {
   pages: List<Page> = [free_page()],
   // There's one for each type.
   pub readonly ranks: List<u32> = [],
-  pub readonly collection_count: Size = 0,
+  pub readonly epoch: Size = 0,
   // These are for new objects. The era is in its place in a tag.
   pub readonly stamp: Stamp = words.stamp(0),
   era: u32 = 0,
@@ -62,13 +62,13 @@ pub type Space {
   pub readonly allocated_words: Size = 0,
   // This has a bit for each word, which is set where an object starts.
   starts: Bitmap = Bitmap.new(),
-  // What that was as the last collection began.
+  // What that was as this epoch began.
   starts_before: ProofOnly<Bitmap> = proof_only(Bitmap.new()),
   free_pages: FreePages = FreePages.new(),
 } where words.count() == pages.size * page_words
-  claim @collection_count <= max_collections
-  claim u32(@stamp) == u32(words.stamp(0)) + @collection_count % stamp_count
-  claim @era == (@collection_count / stamp_count) << type_bits
+  claim @epoch <= last_epoch
+  claim u32(@stamp) == u32(words.stamp(0)) + @epoch % stamp_count
+  claim @era == (@epoch / stamp_count) << type_bits
 
 pub fn Space.new() -> Space {
   claim result.is_settled() and result.ranks.is_empty()
@@ -82,34 +82,33 @@ pub fn Space.new() -> Space {
   space
 }
 
-// Moves on to the next stamp. If that begins an era, it returns true, and every pool has to be
-// restarted before it allocates again. For a space that was saved, `counted` is how far its heap's
-// count has come since.
-pub fn Space.count_collection(edit self, counted: Size = 0) -> Bool {
+// Begins the first epoch that's later than both this space's own and `used`. If that begins an era,
+// it returns true, and every pool has to be restarted before it allocates again.
+pub fn Space.begin_epoch_after(edit self, used: Size) -> Bool {
   // A stamp and an era are never used again, so no new object can be taken for a freed one.
-  claim @birth() == max((old self).birth(), counted) + 1
-  claim @collection_count == max(old @collection_count, counted) + 1
+  claim @birth() == max((old self).birth(), used) + 1
+  claim @epoch == max(old @epoch, used) + 1
   claim if (old self).is_settled() { @is_settled() and @is_collecting() }
   claim every at: Int { @had_mark(at) == @has_mark(at) }
   claim every pool: Pool { result or pool.is_sound(self) == pool.is_sound(old self) }
 
-  count = max(@collection_count, counted) + 1
-  if count > max_collections {
+  next = max(@epoch, used) + 1
+  if next > last_epoch {
     panic("a heap can be collected or restored 2^39 - 1 times at most")
   }
 
   last_era = @era
-  @collection_count = count
+  @epoch = next
   @starts_before = proof_only(@starts)
-  @stamp = words.stamp(@collection_count % stamp_count)
-  @era = u32((@collection_count / stamp_count) << type_bits)
+  @stamp = words.stamp(@epoch % stamp_count)
+  @era = u32((@epoch / stamp_count) << type_bits)
   @era != last_era
 }
 
 // The tag that a new object of this type gets.
 pub inline fn Space.tag_for(self, index: TypeIndex) -> Tag {
   claim if Int(index) < max_types {
-    type_in(result) == index and birth_of(@stamp, result) == @collection_count
+    type_in(result) == index and birth_of(@stamp, result) == @epoch
   }
 
   Tag(@era | u32(index))

@@ -83,8 +83,8 @@ test "freed pages join up for a larger slot, which skips a gap that's too short"
 test "the last type of the last era has the free pages' tag, and its freed objects are refused" {
   var space = Space.new()
   space.set_ranks(List.filled(1 << 24, 0))
-  skip_to_collection(edit space, (1 << 39) - 3)
-  _ = space.count_collection()
+  skip_to_epoch(edit space, (1 << 39) - 3)
+  _ = space.begin_epoch_after(space.epoch)
 
   last_type = TypeIndex((1 << 24) - 1)
   (stamp, tag) = (space.stamp, space.tag_for(last_type))
@@ -95,7 +95,7 @@ test "the last type of the last era has the free pages' tag, and its freed objec
   addresses = List.filled_by(200, _ => pool.allocate(edit space))
   expect addresses.all(address => space.mismatch(address, stamp, tag) == 0)
 
-  _ = space.count_collection()
+  _ = space.begin_epoch_after(space.epoch)
   pool.unmark(edit space)
   space.mark(addresses[0])
   pool.sweep(edit space)

@@ -15,7 +15,7 @@ spec fn ObjectHeap.contains(self, object: Ref) -> Bool {
 
 // It was made before some collection or undo, and isn't here now.
 spec fn ObjectHeap.has_freed(self, object: Ref) -> Bool {
-  not @contains(object) and space.birth_of(object.stamp, object.tag) < @memory.collection_count
+  not @contains(object) and space.birth_of(object.stamp, object.tag) < @memory.epoch
 }
 
 spec fn ObjectHeap.is_taken(self, object: Ref) -> Bool { @contains(object) or @has_freed(object) }

@@ -2,7 +2,7 @@
 
 part of space
 
-// How many collections there had been when an object with this stamp and tag was made.
+// The epoch that an object with this stamp and tag was made in.
 pub spec fn birth_of(stamp: Stamp, tag: Tag) -> Int {
   (u32(tag) >> type_bits) * stamp_count + u32(stamp) - u32(words.stamp(0))
 }
@@ -80,7 +80,7 @@ spec fn Space.has_sound_stamps(self) -> Bool {
   every at: Int {
     if @word(at) is :stamp(stamp) {
       if @is_used(at) {
-        @is_slot(at) and birth_of(stamp, @tag(at)) <= @collection_count
+        @is_slot(at) and birth_of(stamp, @tag(at)) <= @epoch
       } else {
         at != null and @ranks.size < max_types
       }
