@@ -60,7 +60,7 @@ pub inline fn ObjectHeap.allocate(edit self, id: TypeId, length: Int = 0) -> Ref
     snapshot.weak_words_are_inside(@snapshot())
   }
 
-  @ref_to(address, @memory.stamp, @memory.tag_for(index))
+  @ref_to(address, @memory.ledger.stamp, @memory.tag_for(index))
 }
 
 inline fn ObjectHeap.add_fixed(edit self, index: TypeIndex) -> Size {

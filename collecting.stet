@@ -95,7 +95,7 @@ fn ObjectHeap.collect_closed(edit self, take types: List<TypeIndex>) -> Collecti
   }
 
   spec trace = Trace { heap: @snapshot(), type_indexes: types }
-  begin_epoch_after(@memory.epoch, edit @regions, edit @memory)
+  begin_epoch_after(@memory.ledger.epoch, edit @regions, edit @memory)
   unmark(edit @regions, edit @memory, selection)
 
   var marker = Marker.new(@types, @rules, selection, proof_only(trace))
@@ -111,7 +111,7 @@ fn ObjectHeap.collect_closed(edit self, take types: List<TypeIndex>) -> Collecti
   })
 
   survivors = types.sum(index => @regions[Int(index)].words)
-  @census.record(freed_words, survivors, @memory.allocated_words)
+  @census.record(freed_words, survivors, @memory.ledger.allocated_words)
   Collection {
     types: @types.ids_at(types),
     traced_objects: marker.traced_objects,
@@ -124,7 +124,8 @@ fn ObjectHeap.collect_closed(edit self, take types: List<TypeIndex>) -> Collecti
 fn begin_epoch_after(used: Size, edit regions: List<Region>, edit memory: Space) {
   proved require memory.is_settled() and every region in regions { region.is_sound(memory) }
   claim memory.is_settled() and every region in regions { region.is_sound(memory) }
-  claim are_alike(regions, old regions) and memory.epoch == max(old memory.epoch, used) + 1
+  claim are_alike(regions, old regions)
+    and memory.ledger.epoch == max(old memory.ledger.epoch, used) + 1
   claim have_same_totals(regions, old regions)
   claim every at: Int { memory.had_mark(at) == memory.has_mark(at) }
 

@@ -242,7 +242,7 @@ pub fn ObjectHeap.object_count(self, id: TypeId) -> Size fails Misuse {
 
 // The size of all the objects, including any garbage that hasn't been collected.
 pub inline fn ObjectHeap.used_bytes(self) -> Size {
-  @census.used_words(@memory.allocated_words) * word_bytes
+  @census.used_words(@memory.ledger.allocated_words) * word_bytes
 }
 
 // The size of all the pages, including the free ones. Only `restore` can lower it.

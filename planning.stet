@@ -51,7 +51,7 @@ pub fn ObjectHeap.collect(edit self) -> ignorable Collection {
     every at: Int { is_in(types, @memory.type_at(at)) or not @memory.is_used(at) }
   }
 
-  @last_choice_at = @memory.allocated_words
+  @last_choice_at = @memory.ledger.allocated_words
   @collect_closed(types)
 }
 
@@ -66,7 +66,7 @@ pub inline fn ObjectHeap.collect_if_due(edit self) -> ignorable Collection? {
 
   claim if (old self).is_pressed() { result is not none and @has_freed_all_garbage(old self) }
 
-  allocated_bytes = (@memory.allocated_words - @last_choice_at) * word_bytes
+  allocated_bytes = (@memory.ledger.allocated_words - @last_choice_at) * word_bytes
   if allocated_bytes < @options.interval_bytes and not @is_pressed() { none } else { @collect() }
 }
 
@@ -78,7 +78,7 @@ inline fn ObjectHeap.is_pressed(self) -> Bool {
 
 // If it doesn't, every object counts as garbage, so the best collection is a whole one.
 fn ObjectHeap.trusts_traces(self) -> Bool {
-  not @is_pressed() and not @census.is_stale(@memory.allocated_words)
+  not @is_pressed() and not @census.is_stale(@memory.ledger.allocated_words)
 }
 
 data Prospect { bytes: Size, garbage_bytes: Size, cost: Size }
@@ -111,7 +111,9 @@ fn ObjectHeap.prospects(self) -> List<Prospect> {
 fn ObjectHeap.estimate_live_words(self, types: [TypeIndex]) -> Size {
   types.sum(index => {
     region = @regions[Int(index)]
-    region.forecast.expected_survivors(region.words, @memory.allocated_words, @census.live_size)
+    region.forecast.expected_survivors(
+      region.words, @memory.ledger.allocated_words, @census.live_size,
+    )
   })
 }
 

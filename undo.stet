@@ -72,7 +72,7 @@ pub fn ObjectHeap.restore(edit self, saved: SavedHeap) fails Misuse {
 
   // Only the epoch and the count of declarations don't go back. So nothing new can have the
   // reference or the id of something that's being undone.
-  (undone_epoch, declared_count) = (@memory.epoch, @types.declared_count)
+  (undone_epoch, declared_count) = (@memory.ledger.epoch, @types.declared_count)
   self = saved.state.expand()
   @types.resume(declared_count)
   begin_epoch_after(undone_epoch, edit @regions, edit @memory)

@@ -53,7 +53,7 @@ pub inline fn Pool.words_after(self, space: Space) -> Size {
 
 // How many words the space would have if this pool took another span.
 pub fn Pool.words_with_span(self, space: Space) -> Size {
-  first = space.free_pages.find(@span_pages, space.pages.size)
+  first = space.ledger.free_pages.find(@span_pages, space.pages.size)
   max(first + @span_pages, space.pages.size) * page_words
 }
 
@@ -84,9 +84,9 @@ inline fn Pool.take_slot(edit self, edit space: Space) -> Size {
   address = @cursor
   @cursor += @slot_words
   @object_count += 1
-  space.allocated_words += @slot_words
+  space.ledger.allocated_words += @slot_words
   space.mark(address)
-  space.words.set_stamp(address, space.stamp)
+  space.words.set_stamp(address, space.ledger.stamp)
   address
 }
 

@@ -170,6 +170,6 @@ pub fn Region.sweep(edit self, edit memory: Space) {
   }
 
   survivors = @pools.sum(pool => pool.object_count * pool.slot_words)
-  @forecast.record(@words, survivors, memory.allocated_words)
+  @forecast.record(@words, survivors, memory.ledger.allocated_words)
   @words = survivors
 }

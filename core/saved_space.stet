@@ -5,21 +5,14 @@ part of space
 pub type SavedSpace {
   words: SavedWords,
   pages: List<Page>,
-  ranks: List<u32>,
-  epoch: Size,
-  stamp: Stamp,
-  era: u32,
-  allocated_words: Size,
   starts: SavedBitmap,
-  free_pages: FreePages,
+  ledger: SpaceLedger,
   pub readonly original: ProofOnly<Space>,
 }
   claim @original.is_settled() and identical(@pages, @original.pages)
+  claim identical(@ledger, @original.ledger)
   claim identical(@words.original, @original.words)
     and identical(@starts.original, @original.starts)
-  claim @ranks == @original.ranks and identical(@free_pages, @original.free_pages)
-  claim (@epoch, @stamp, @era) == (@original.epoch, @original.stamp, @original.era)
-  claim @allocated_words == @original.allocated_words
   claim every at: Int { @words.keeps(at) or not @original.is_used(at) }
 
 // The first page is among these, since it's never free.
@@ -29,7 +22,7 @@ pub fn Space.used_runs(self) -> List<PageRun> {
     if at == null or @is_used(at) { sparse.covers(result, page_words, at) }
   }
 
-  @free_pages.runs_between(@pages.size)
+  @ledger.free_pages.runs_between(@pages.size)
 }
 
 pub fn Space.save(self) -> SavedSpace {
@@ -40,13 +33,8 @@ pub fn Space.save(self) -> SavedSpace {
   SavedSpace {
     words: @words.save(runs),
     pages: @pages,
-    ranks: @ranks,
-    epoch: @epoch,
-    stamp: @stamp,
-    era: @era,
-    allocated_words: @allocated_words,
     starts: @starts.save(runs),
-    free_pages: @free_pages,
+    ledger: @ledger,
     original: proof_only(self),
   }
 }
@@ -59,13 +47,8 @@ pub fn SavedSpace.expand(self) -> Space {
   Space {
     words: @words.expand(),
     pages: @pages,
-    ranks: @ranks,
-    epoch: @epoch,
-    stamp: @stamp,
-    era: @era,
-    allocated_words: @allocated_words,
     starts: @starts.expand(),
     starts_before: proof_only(@original.starts_before),
-    free_pages: @free_pages,
+    ledger: @ledger,
   }
 }

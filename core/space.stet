@@ -49,9 +49,10 @@ fn free_page() -> Page {
   Page { tag: free_tag, rank: free_rank, home: proof_only(Home {}) }
 }
 
-pub type Space {
-  pub words: Words,
-  pages: List<Page> = [free_page()],
+// The plain values, which a save copies and a test compares all at once. The pages aren't here,
+// since each has a part that only proofs can read, and so has no ==.
+pub type SpaceLedger {
+  free_pages: FreePages = FreePages.new(),
   // There's one for each type.
   pub readonly ranks: List<u32> = [],
   pub readonly epoch: Size = 0,
@@ -60,18 +61,23 @@ pub type Space {
   era: u32 = 0,
   // The size of every slot that has ever been handed out. This is the collector's clock.
   pub readonly allocated_words: Size = 0,
+}
+
+pub type Space {
+  pub words: Words,
+  pages: List<Page> = [free_page()],
   // This has a bit for each word, which is set where an object starts.
   starts: Bitmap = Bitmap.new(),
   // What that was as this epoch began.
   starts_before: ProofOnly<Bitmap> = proof_only(Bitmap.new()),
-  free_pages: FreePages = FreePages.new(),
+  pub readonly ledger: SpaceLedger = SpaceLedger {},
 } where words.count() == pages.size * page_words
-  claim @epoch <= last_epoch
-  claim u32(@stamp) == u32(words.stamp(0)) + @epoch % stamp_count
-  claim @era == (@epoch / stamp_count) << type_bits
+  claim @ledger.epoch <= last_epoch
+  claim u32(@ledger.stamp) == u32(words.stamp(0)) + @ledger.epoch % stamp_count
+  claim @ledger.era == (@ledger.epoch / stamp_count) << type_bits
 
 pub fn Space.new() -> Space {
-  claim result.is_settled() and result.ranks.is_empty()
+  claim result.is_settled() and result.ledger.ranks.is_empty()
   claim every at: Int { not result.is_used(at) }
 
   var first_page = Words.new()
@@ -87,31 +93,31 @@ pub fn Space.new() -> Space {
 pub fn Space.begin_epoch_after(edit self, used: Size) -> Bool {
   // A stamp and an era are never used again, so no new object can be taken for a freed one.
   claim @birth() == max((old self).birth(), used) + 1
-  claim @epoch == max(old @epoch, used) + 1
+  claim @ledger.epoch == max(old @ledger.epoch, used) + 1
   claim if (old self).is_settled() { @is_settled() and @is_collecting() }
   claim every at: Int { @had_mark(at) == @has_mark(at) }
   claim every pool: Pool { result or pool.is_sound(self) == pool.is_sound(old self) }
 
-  next = max(@epoch, used) + 1
+  next = max(@ledger.epoch, used) + 1
   if next > last_epoch {
     panic("a heap can be collected or restored 2^39 - 1 times at most")
   }
 
-  last_era = @era
-  @epoch = next
+  last_era = @ledger.era
+  @ledger.epoch = next
   @starts_before = proof_only(@starts)
-  @stamp = words.stamp(@epoch % stamp_count)
-  @era = u32((@epoch / stamp_count) << type_bits)
-  @era != last_era
+  @ledger.stamp = words.stamp(@ledger.epoch % stamp_count)
+  @ledger.era = u32((@ledger.epoch / stamp_count) << type_bits)
+  @ledger.era != last_era
 }
 
 // The tag that a new object of this type gets.
 pub inline fn Space.tag_for(self, index: TypeIndex) -> Tag {
   claim if Int(index) < max_types {
-    type_in(result) == index and birth_of(@stamp, result) == @epoch
+    type_in(result) == index and birth_of(@ledger.stamp, result) == @ledger.epoch
   }
 
-  Tag(@era | u32(index))
+  Tag(@ledger.era | u32(index))
 }
 
 pub inline fn Space.tag_at(self, address: Size) -> Tag {
@@ -140,8 +146,8 @@ pub inline fn Space.mismatch(self, address: Size, stamp: Stamp, tag: Tag) -> u32
 
 // This visits every page, but only if a type that was already there has a new rank.
 pub fn Space.set_ranks(edit self, take ranks: List<u32>) {
-  proved require @is_settled() and ranks.size >= @ranks.size
-  claim @is_settled() and @ranks == ranks and @has_objects_of(old self)
+  proved require @is_settled() and ranks.size >= @ledger.ranks.size
+  claim @is_settled() and @ledger.ranks == ranks and @has_objects_of(old self)
   claim every at: Int {
     @home(at) == (old self).home(at) and @tag(at) == (old self).tag(at)
   }
@@ -159,7 +165,7 @@ fn Space.clear_free_pages(edit self) {
     if @is_used(at) { @word(at) == (old self).word(at) } else { @word(at) is :value(_) }
   }
 
-  proof unfold are_sound_pages(@pages, @free_pages, @ranks)
+  proof unfold are_sound_pages(@pages, @ledger.free_pages, @ledger.ranks)
   for page in 0..@pages.size {
     invariant every at: Int {
       is_cleared = 0 <= at < page * page_words and not @is_used(at)
@@ -167,26 +173,27 @@ fn Space.clear_free_pages(edit self) {
     }
 
     prove every at in page * page_words..(page + 1) * page_words { @home(at) == @pages[page].home }
-    if page == 0 or @free_pages.is_free(page) {
+    if page == 0 or @ledger.free_pages.is_free(page) {
       @words.clear(page * page_words, (page + 1) * page_words)
     }
   }
 }
 
 fn Space.rank_pages(edit self, take ranks: List<u32>) {
-  proved require are_sound_pages(@pages, @free_pages, @ranks) and ranks.size >= @ranks.size
-  claim are_sound_pages(@pages, @free_pages, @ranks) and @ranks == ranks
+  proved require are_sound_pages(@pages, @ledger.free_pages, @ledger.ranks)
+    and ranks.size >= @ledger.ranks.size
+  claim are_sound_pages(@pages, @ledger.free_pages, @ledger.ranks) and @ledger.ranks == ranks
   claim every at: Int {
     @home(at) == (old self).home(at) and @tag(at) == (old self).tag(at)
   }
 
-  if not ranks.starts_with(@ranks) {
+  if not ranks.starts_with(@ledger.ranks) {
     for edit page in @pages {
       if ranks.get(Int(type_in(page.tag))) is some(rank) { page.rank = rank }
     }
   }
 
-  @ranks = ranks
+  @ledger.ranks = ranks
   prove every at: Int {
     @home(at) == (old self).home(at) and @tag(at) == (old self).tag(at)
   }
@@ -318,11 +325,11 @@ fn Space.take_pages(edit self, count: Size, tag: Tag, slot_words: ProofOnly<Int>
     }
   }
 
-  first = @free_pages.find(count, @pages.size)
-  @free_pages.remove(first, first + count)
+  first = @ledger.free_pages.find(count, @pages.size)
+  @ledger.free_pages.remove(first, first + count)
   (address, end) = (first * page_words, (first + count) * page_words)
   spec home = Home { first: address, end, slot_words }
-  owner = Page { tag, rank: @ranks[Int(type_in(tag))], home: proof_only(home) }
+  owner = Page { tag, rank: @ledger.ranks[Int(type_in(tag))], home: proof_only(home) }
   @words.grow_to(end)
   @words.clear(address, end)
   @starts.grow_to(end)
@@ -337,7 +344,7 @@ fn Space.take_pages(edit self, count: Size, tag: Tag, slot_words: ProofOnly<Int>
     )
   }
 
-  prove are_sound_pages(@pages, @free_pages, @ranks)
+  prove are_sound_pages(@pages, @ledger.free_pages, @ledger.ranks)
 
   address
 }
@@ -354,10 +361,10 @@ fn Space.give_back(edit self, address: Size, count: Size) {
   }
 
   first = address / page_words
-  if @ranks.size >= max_types { @words.clear(address, address + count * page_words) }
+  if @ledger.ranks.size >= max_types { @words.clear(address, address + count * page_words) }
   @pages[first..first + count].fill(free_page())
   @words.drop_rows(first, first + count)
-  @free_pages.add(first, first + count)
+  @ledger.free_pages.add(first, first + count)
 
   prove every at: Int {
     identical(

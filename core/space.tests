@@ -21,7 +21,7 @@ test "slots are zeroed, and never overlap what survived" (seed: u32) {
     for _ in 0..rng.below(60) {
       index = rng.below(pools.size)
       address = pools[index].allocate(edit space)
-      expect space.words.stamp_at(address) == space.stamp
+      expect space.words.stamp_at(address) == space.ledger.stamp
       for at in address + 1..address + pools[index].slot_words {
         expect space.words.get(at) == 0
         space.words.set(at, address)
@@ -44,7 +44,7 @@ test "slots are zeroed, and never overlap what survived" (seed: u32) {
   }
 
   for (index, address) in objects {
-    expect space.is_marked(address) and space.words.stamp_at(address) == space.stamp
+    expect space.is_marked(address) and space.words.stamp_at(address) == space.ledger.stamp
     for at in address + 1..address + pools[index].slot_words {
       expect space.words.get(at) == address
     }
@@ -84,10 +84,10 @@ test "the last type of the last era has the free pages' tag, and its freed objec
   var space = Space.new()
   space.set_ranks(List.filled(1 << 24, 0))
   skip_to_epoch(edit space, (1 << 39) - 3)
-  _ = space.begin_epoch_after(space.epoch)
+  _ = space.begin_epoch_after(space.ledger.epoch)
 
   last_type = TypeIndex((1 << 24) - 1)
-  (stamp, tag) = (space.stamp, space.tag_for(last_type))
+  (stamp, tag) = (space.ledger.stamp, space.tag_for(last_type))
   expect tag == free_tag and type_in(tag) == last_type
 
   // A span of the larger slots has several pages.
@@ -95,7 +95,7 @@ test "the last type of the last era has the free pages' tag, and its freed objec
   addresses = List.filled_by(200, _ => pool.allocate(edit space))
   expect addresses.all(address => space.mismatch(address, stamp, tag) == 0)
 
-  _ = space.begin_epoch_after(space.epoch)
+  _ = space.begin_epoch_after(space.ledger.epoch)
   pool.unmark(edit space)
   space.mark(addresses[0])
   pool.sweep(edit space)
@@ -104,7 +104,7 @@ test "the last type of the last era has the free pages' tag, and its freed objec
 
 test "the stamps in free pages are erased when the last type is declared" {
   var space = space_for_one_type(), pool = Pool.new(TypeIndex(0), 4)
-  (address, stamp) = (pool.allocate(edit space), space.stamp)
+  (address, stamp) = (pool.allocate(edit space), space.ledger.stamp)
   pool.unmark(edit space)
   pool.sweep(edit space)
 

@@ -15,7 +15,7 @@ spec fn ObjectHeap.contains(self, object: Ref) -> Bool {
 
 // It was made before some collection or undo, and isn't here now.
 spec fn ObjectHeap.has_freed(self, object: Ref) -> Bool {
-  not @contains(object) and space.birth_of(object.stamp, object.tag) < @memory.epoch
+  not @contains(object) and space.birth_of(object.stamp, object.tag) < @memory.ledger.epoch
 }
 
 spec fn ObjectHeap.is_taken(self, object: Ref) -> Bool { @contains(object) or @has_freed(object) }
@@ -25,7 +25,7 @@ spec fn ObjectHeap.has_state_of(self, saved: ObjectHeap) -> Bool {
   identical(self, ObjectHeap { ..saved, types: @types, memory: @memory, regions: @regions })
     and @types.has_declarations_of(saved.types)
     and @memory.has_used_words_of(saved.memory)
-    and @memory.allocated_words == saved.memory.allocated_words
+    and @memory.ledger.allocated_words == saved.memory.ledger.allocated_words
     and (every ref: Ref { @contains(ref) == saved.contains(ref) })
     and have_same_totals(@regions, saved.regions)
 }
@@ -78,8 +78,8 @@ spec fn ObjectHeap.keeps_objects_of(self, before: ObjectHeap) -> Bool {
 }
 
 spec fn has_ranks(memory: Space, rules: Access) -> Bool {
-  memory.ranks.size == rules.families.size
-    and every index, family in rules.families { memory.ranks[index] == family.first }
+  memory.ledger.ranks.size == rules.families.size
+    and every index, family in rules.families { memory.ledger.ranks[index] == family.first }
 }
 
 spec fn has_regions(regions: [Region], types: Schema) -> Bool {
@@ -138,7 +138,7 @@ spec fn ObjectHeap.has_added(
   @keeps_objects_of(before)
     and not before.memory.is_object(address)
     and @memory.is_used(address)
-    and @memory.word(address) == :stamp(@memory.stamp)
+    and @memory.word(address) == :stamp(@memory.ledger.stamp)
     and @memory.tag(address) == @memory.tag_for(index)
     and @snapshot().length(address) == length
     and @snapshot().is_blank(address)

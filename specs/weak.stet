@@ -8,7 +8,7 @@ spec fn ObjectHeap.identifies(self, object: Ref) -> Bool {
   is_occupied = @memory.is_used(object.address)
     and @memory.word(object.address) is :stamp(stamp)
     and space.birth_of(stamp, @memory.tag(object.address)) == birth
-  if is_occupied { @contains(object) } else { birth < @memory.epoch }
+  if is_occupied { @contains(object) } else { birth < @memory.ledger.epoch }
 }
 
 spec fn ObjectHeap.has_weak_pointer(self, at: Int) -> Bool {

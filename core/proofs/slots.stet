@@ -19,7 +19,7 @@ proof fn outer_edges(home: Home) {
 }
 
 proof fn slots_are_apart(space: Space) {
-  require are_sound_pages(space.pages, space.free_pages, space.ranks)
+  require are_sound_pages(space.pages, space.ledger.free_pages, space.ledger.ranks)
   claim every a: Int {
     every at: Int {
       if space.is_slot(a) and a <= at < a + space.slot_words(a) {
@@ -32,18 +32,19 @@ proof fn slots_are_apart(space: Space) {
 }
 
 proof fn span_is_whole(space: Space, address: Int) {
-  require are_sound_pages(space.pages, space.free_pages, space.ranks)
+  require are_sound_pages(space.pages, space.ledger.free_pages, space.ledger.ranks)
   require 0 <= address <= 1 << 56
 
   spec home = space.home(address)
-  claim is_sound_page(page_at(space.pages, address), address, space.ranks)
+  claim is_sound_page(page_at(space.pages, address), address, space.ledger.ranks)
   claim every at in home.first..home.end {
     space.home(at) == home and space.tag(at) == space.tag(address)
   }
 }
 
 pub proof fn spans_cover_pool(pool: Pool, space: Space) {
-  require are_sound_pages(space.pages, space.free_pages, space.ranks) and pool.has_spans(space)
+  require are_sound_pages(space.pages, space.ledger.free_pages, space.ledger.ranks)
+    and pool.has_spans(space)
   claim every span in pool.spans { 0 < span.address and pool.home_of(span).end <= 1 << 56 }
   claim every span in pool.spans {
     every at in span.address..pool.home_of(span).end {
@@ -75,7 +76,7 @@ pub proof fn other_pools_are_spared(pool: Pool, before: Space, after: Space) {
 }
 
 proof fn pool_is_spared(pool: Pool, before: Space, after: Space) {
-  require before.is_sound() and before.era == after.era
+  require before.is_sound() and before.ledger.era == after.ledger.era
   require every at: Int {
     if pool.covers(before, at) or pool.covers(after, at) { after.is_same_at(before, at) }
   }
@@ -97,17 +98,17 @@ pub proof fn objects_are_apart(space: Space) {
 pub proof fn page_is_sound(space: Space, at: Size) {
   require space.is_sound()
   claim if space.is_used(at) {
-    at != null and space.ranks.get(space.type_at(at)) == space.rank(at)
+    at != null and space.ledger.ranks.get(space.type_at(at)) == space.rank(at)
   } else {
     space.word(at) is :value(_)
-      or (space.type_at(at) >= space.ranks.size and space.rank(at) == u32.max_value())
+      or (space.type_at(at) >= space.ledger.ranks.size and space.rank(at) == u32.max_value())
   }
 }
 
 pub proof fn objects_are_in_range(space: Space) {
   require space.is_sound()
   claim every at: Int {
-    if space.is_used(at) { at > 0 and space.type_at(at) < space.ranks.size }
+    if space.is_used(at) { at > 0 and space.type_at(at) < space.ledger.ranks.size }
   }
 
   claim every at: Int {

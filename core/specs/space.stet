@@ -7,7 +7,7 @@ pub spec fn birth_of(stamp: Stamp, tag: Tag) -> Int {
   (u32(tag) >> type_bits) * stamp_count + u32(stamp) - u32(words.stamp(0))
 }
 
-spec fn Space.birth(self) -> Int { birth_of(@stamp, Tag(@era)) }
+spec fn Space.birth(self) -> Int { birth_of(@ledger.stamp, Tag(@ledger.era)) }
 
 pub spec fn Space.has_mark(self, at: Int) -> Bool { @starts.has(at) }
 
@@ -80,9 +80,9 @@ spec fn Space.has_sound_stamps(self) -> Bool {
   every at: Int {
     if @word(at) is :stamp(stamp) {
       if @is_used(at) {
-        @is_slot(at) and birth_of(stamp, @tag(at)) <= @epoch
+        @is_slot(at) and birth_of(stamp, @tag(at)) <= @ledger.epoch
       } else {
-        at != null and @ranks.size < max_types
+        at != null and @ledger.ranks.size < max_types
       }
     }
   }
@@ -90,7 +90,7 @@ spec fn Space.has_sound_stamps(self) -> Bool {
 
 // This holds during a collection too.
 pub spec fn Space.is_sound(self) -> Bool {
-  are_sound_pages(@pages, @free_pages, @ranks)
+  are_sound_pages(@pages, @ledger.free_pages, @ledger.ranks)
     and @has_sound_stamps()
     and @has_mark(null)
     and every at: Int { at == null or @is_object(at) or not @has_mark(at) }
@@ -125,7 +125,7 @@ pub spec fn Space.adds_object(self, before: Space, address: Int, index: TypeInde
     and not before.is_object(address)
     and (every at: Int { @is_object(at) == (at == address or before.is_object(at)) })
     and @tag(address) == @tag_for(index)
-    and @word(address) == :stamp(@stamp)
+    and @word(address) == :stamp(@ledger.stamp)
     and every at in address + 1..address + @slot_words(address) { @word(at) == :value(0) }
 }
 
@@ -185,7 +185,7 @@ pub spec fn Pool.is_sound(self, space: Space) -> Bool {
 
 // Nothing has changed but this pool's pages, and free ones.
 pub spec fn Pool.spares_others(self, before: Space, after: Space) -> Bool {
-  before.era == after.era and every at: Int {
+  before.ledger.era == after.ledger.era and every at: Int {
     (was, now) = (page_at(before.pages, at), page_at(after.pages, at))
     if (before.is_used(at) and not @owns(was)) or (after.is_used(at) and not @owns(now)) {
       after.is_same_at(before, at)
@@ -253,7 +253,7 @@ spec fn Pool.has_swept(self, unswept: Pool, before: Space, after: Space, done: I
 
 // Nothing has changed but this type's pages, and free ones.
 pub spec fn spares_other_types(index: TypeIndex, before: Space, after: Space) -> Bool {
-  before.era == after.era and every at: Int {
+  before.ledger.era == after.ledger.era and every at: Int {
     if (before.is_used(at) and before.type_at(at) != Int(index))
         or (after.is_used(at) and after.type_at(at) != Int(index)) {
       after.is_same_at(before, at)
