@@ -6,8 +6,9 @@ part of partitions
 // so after `:out_of_memory` it may be worth calling `close` or `collect_all`, and trying again.
 pub inline fn ObjectHeap.allocate(edit self, id: TypeId, length: Int = 0) -> Ref fails Misuse {
   spec declared = type_index(id)
-  spec has_no_items = length > 0 and (old @types).layouts.get(Int(declared))?.items == :absent
-  claim if not @types.has_type(id) {
+  spec has_no_items =
+    length > 0 and (old @ledger.types).layouts.get(Int(declared))?.items == :absent
+  claim if not @ledger.types.has_type(id) {
     fails :no_such_type
   } else if length < 0 {
     fails :negative_length
@@ -19,7 +20,7 @@ pub inline fn ObjectHeap.allocate(edit self, id: TypeId, length: Int = 0) -> Ref
     succeeds
   }
 
-  claim if @options.limit_bytes is none and @types.has_type(id) and not has_no_items {
+  claim if @ledger.options.limit_bytes is none and @ledger.types.has_type(id) and not has_no_items {
     (fails :out_of_memory) == (length >= 1 << 40)
   }
 
@@ -50,7 +51,7 @@ pub inline fn ObjectHeap.allocate(edit self, id: TypeId, length: Int = 0) -> Ref
 
   index = @index_of(id)
   if length < 0 { fail :negative_length }
-  shape = @rules.shape(index)
+  shape = @ledger.rules.shape(index)
   if length > 0 and shape.items is :absent { fail :no_such_items }
   if not @has_room(index, length) { fail :out_of_memory }
 
@@ -64,14 +65,14 @@ pub inline fn ObjectHeap.allocate(edit self, id: TypeId, length: Int = 0) -> Ref
 }
 
 inline fn ObjectHeap.add_fixed(edit self, index: TypeIndex) -> Size {
-  proved require @types.layouts.get(Int(index))?.items == :absent and @has_room(index, 0)
+  proved require @ledger.types.layouts.get(Int(index))?.items == :absent and @has_room(index, 0)
   claim @has_added(old self, result, index, 0)
   claim @memory.words.count() == (old self).words_after(index, 0)
 
-  address = @regions[Int(index)].allocate_fixed(edit @memory)
+  address = @ledger.regions[Int(index)].allocate_fixed(edit @memory)
   proof {
     other_regions_are_spared(index, old @memory, @memory)
-    now = Snapshot { types: @types, memory: @memory, roots: @roots }
+    now = Snapshot { types: @ledger.types, memory: @memory, roots: @roots }
     snapshot.objects_stay_sound((old self).snapshot(), now)
   }
 
@@ -79,17 +80,18 @@ inline fn ObjectHeap.add_fixed(edit self, index: TypeIndex) -> Size {
 }
 
 simd fn ObjectHeap.add_sized(edit self, index: TypeIndex, length: Int) -> Size {
-  proved require @types.layouts.get(Int(index)) is some(layout) and layout.items is not :absent
+  proved require @ledger.types.layouts.get(Int(index)) is some(layout)
+    and layout.items is not :absent
   proved require length >= 0 and @has_room(index, length)
   claim @has_added(old self, result, index, length)
   claim @memory.words.count() == (old self).words_after(index, length)
 
-  shape = @rules.shape(index)
-  address = @regions[Int(index)].allocate_sized(shape.sized_words(length), edit @memory)
+  shape = @ledger.rules.shape(index)
+  address = @ledger.regions[Int(index)].allocate_sized(shape.sized_words(length), edit @memory)
   @memory.store(proof_only(address), address + shape.fixed_words, length)
   proof {
     other_regions_are_spared(index, old @memory, @memory)
-    now = Snapshot { types: @types, memory: @memory, roots: @roots }
+    now = Snapshot { types: @ledger.types, memory: @memory, roots: @roots }
     snapshot.objects_stay_sound((old self).snapshot(), now)
   }
 

@@ -17,7 +17,7 @@ pub inline fn ObjectHeap.hold(edit self, object: Ref) fails Misuse {
 
   if not @has(object) { fail @why_missing(object) }
   @roots.add(object.address)
-  @regions[Int(object.type_index())].hold_count += 1
+  @ledger.regions[Int(object.type_index())].hold_count += 1
   @holds = proof_only(@holds + [hold_on(object)])
 }
 
@@ -27,7 +27,7 @@ pub inline fn ObjectHeap.release(edit self, object: Ref) fails Misuse {
 
   if not @has(object) { fail @why_missing(object) }
   if not @roots.remove(object.address) { fail :not_held }
-  @regions[Int(object.type_index())].hold_count -= 1
+  @ledger.regions[Int(object.type_index())].hold_count -= 1
   @holds = proof_only(@holds.without(@holds.find(hold_on(object)) else never))
 }
 
@@ -38,10 +38,10 @@ pub fn ObjectHeap.close(edit self, object: Ref) -> ignorable Collection fails Mi
   claim if succeeds { @has_holds(old @roots, object, -1) } else { identical(self, old self) }
   claim if succeeds { @has_freed_garbage(old self, result.types) }
   claim if succeeds {
-    chains.covers_reach(@types, type_indexes(result.types), object.type_index())
+    chains.covers_reach(@ledger.types, type_indexes(result.types), object.type_index())
   }
 
-  claim @last_choice_at == old @last_choice_at
+  claim @ledger.last_choice_at == old @ledger.last_choice_at
 
   // Whatever its type, an object that was alive is freed exactly if only that hold kept it so.
   claim every ref: Ref {
@@ -53,14 +53,14 @@ pub fn ObjectHeap.close(edit self, object: Ref) -> ignorable Collection fails Mi
   }
 
   @release(object)
-  types = chains.within_reach(@types, object.type_index())
+  types = chains.within_reach(@ledger.types, object.type_index())
   proof snapshot.others_stay_reachable((old self).snapshot(), @snapshot(), types)
   @collect_with_sources(types)
 }
 
 // Frees all the garbage of these types, and of every type that could lead to one of them.
 pub fn ObjectHeap.collect_types(edit self, types: [TypeId]) -> ignorable Collection fails Misuse {
-  claim if @types.has_types(types) { succeeds } else { fails :no_such_type }
+  claim if @ledger.types.has_types(types) { succeeds } else { fails :no_such_type }
   claim if succeeds { @has_collected(old self, result.types) } else { identical(self, old self) }
   claim if succeeds {
     every id in types { result.types.has(id) }
@@ -73,15 +73,15 @@ fn ObjectHeap.collect_with_sources(edit self, types: [TypeIndex]) -> Collection 
   claim @has_collected(old self, result.types)
   claim every index in types { type_indexes(result.types).has(index) }
 
-  @collect_closed(@order.types_in(@order.with_sources(types)))
+  @collect_closed(@ledger.order.types_in(@ledger.order.with_sources(types)))
 }
 
 // Frees all the garbage in the heap.
 pub fn ObjectHeap.collect_all(edit self) -> ignorable Collection {
   claim @has_collected(old self, result.types)
-  claim every index in 0..@types.layouts.size { is_in(type_indexes(result.types), index) }
+  claim every index in 0..@ledger.types.layouts.size { is_in(type_indexes(result.types), index) }
 
-  @collect_closed(@order.members.flat_map(members => members))
+  @collect_closed(@ledger.order.members.flat_map(members => members))
 }
 
 // No other type may be able to point at one of these. Every path to one of their objects then stays
@@ -89,31 +89,31 @@ pub fn ObjectHeap.collect_all(edit self) -> ignorable Collection {
 fn ObjectHeap.collect_closed(edit self, take types: List<TypeIndex>) -> Collection {
   claim type_indexes(result.types) == types and @has_collected(old self, result.types)
 
-  selection = Selection.new(@rules, types)
-  if not selection.is_closed(@types, @rules) {
+  selection = Selection.new(@ledger.rules, types)
+  if not selection.is_closed(@ledger.types, @ledger.rules) {
     panic("the partitions have an edge for every pointer that the declared types allow")
   }
 
   spec trace = Trace { heap: @snapshot(), type_indexes: types }
-  begin_epoch_after(@memory.ledger.epoch, edit @regions, edit @memory)
-  unmark(edit @regions, edit @memory, selection)
+  begin_epoch_after(@memory.ledger.epoch, edit @ledger.regions, edit @memory)
+  unmark(edit @ledger.regions, edit @memory, selection)
 
-  var marker = Marker.new(@types, @rules, selection, proof_only(trace))
-  proof roots_are_counted(@regions, @holds, @roots, @memory)
-  mark(edit marker, @regions, edit @memory, @roots, selection)
+  var marker = Marker.new(@ledger.types, @ledger.rules, selection, proof_only(trace))
+  proof roots_are_counted(@ledger.regions, @holds, @roots, @memory)
+  mark(edit marker, @ledger.regions, edit @memory, @roots, selection)
   proof marking.marks_are_exact(trace, @memory)
 
-  (freed_objects, freed_words) = sweep(edit @regions, edit @memory, selection)
+  (freed_objects, freed_words) = sweep(edit @ledger.regions, edit @memory, selection)
   proof marking.survivors_are_sound(trace, Snapshot {
-    types: @types,
+    types: @ledger.types,
     memory: @memory,
     roots: @roots,
   })
 
-  survivors = types.sum(index => @regions[Int(index)].words)
-  @census.record(freed_words, survivors, @memory.ledger.allocated_words)
+  survivors = types.sum(index => @ledger.regions[Int(index)].words)
+  @ledger.census.record(freed_words, survivors, @memory.ledger.allocated_words)
   Collection {
-    types: @types.ids_at(types),
+    types: @ledger.types.ids_at(types),
     traced_objects: marker.traced_objects,
     freed_objects,
     freed_bytes: freed_words * word_bytes,

@@ -6,7 +6,7 @@ part of partitions
 const damaged_length = 1 << 40
 
 inline fn ObjectHeap.has_room(self, index: TypeIndex, length: Int) -> Bool {
-  if @options.limit_bytes is some(limit) {
+  if @ledger.options.limit_bytes is some(limit) {
     @fits(index, length, limit)
   } else {
     length < damaged_length
@@ -21,8 +21,8 @@ simd fn ObjectHeap.fits(self, index: TypeIndex, length: Int, limit_bytes: Size) 
 
 // How many words the heap would reserve, once it had this object.
 inline fn ObjectHeap.words_after(self, index: TypeIndex, length: Int) -> Size {
-  shape = @rules.shape(index)
-  region = @regions[Int(index)]
+  shape = @ledger.rules.shape(index)
+  region = @ledger.regions[Int(index)]
   if shape.items is :absent { return region.words_after_fixed(@memory) }
   region.words_after_sized(shape.sized_words(length), @memory)
 }

@@ -3,7 +3,7 @@
 part of partitions
 
 pub inline fn ObjectHeap.number(self, object: Ref, field: NumberField) -> Int fails Misuse {
-  claim if @types.number_slot(field) is some(slot) {
+  claim if @ledger.types.number_slot(field) is some(slot) {
     succeeds == @contains_a(slot.owner, object)
       and if succeeds { result == @memory.value(object.address + slot.offset) }
   } else {
@@ -11,13 +11,13 @@ pub inline fn ObjectHeap.number(self, object: Ref, field: NumberField) -> Int fa
   }
 
   proof space.objects_are_apart(@memory)
-  rule = @rules.rule(:number(field))
+  rule = @ledger.rules.rule(:number(field))
   @memory.words.get(@field_address(object, rule))
 }
 
 pub inline fn ObjectHeap.set_number(edit self, object: Ref, field: NumberField, value: Int)
     fails Misuse {
-  claim if (old @types).number_slot(field) is some(slot) {
+  claim if (old @ledger.types).number_slot(field) is some(slot) {
     succeeds == (old self).contains_a(slot.owner, object)
       and if succeeds { @has_stored(old self, object.address + slot.offset, value) }
   } else {
@@ -26,7 +26,7 @@ pub inline fn ObjectHeap.set_number(edit self, object: Ref, field: NumberField, 
 
   claim if fails { identical(self, old self) }
 
-  rule = @rules.rule(:number(field))
+  rule = @ledger.rules.rule(:number(field))
   address = @field_address(object, rule)
   @write(proof_only(object.address), address, value)
 }

@@ -54,37 +54,47 @@ pub data Options {
 // Each heap draws its own at random.
 type HeapId = distinct Int
 
-// It can't be copied, since two copies would give the same reference to different objects.
-pub unique type ObjectHeap {
+// All of a heap but its pages and its roots. A save copies this whole, and leaves the free pages
+// out of those two.
+type HeapLedger {
   id: HeapId,
   options: Options,
   types: Schema,
   rules: Access,
   order: Ordering,
   chooser: Chooser,
-  memory: Space = Space.new(),
-  roots: Roots = Roots.new(),
   // There's one for each type.
   regions: List<Region> = [],
   census: Census = Census.new(),
   // The space's `allocated_words` at the last `collect`.
   last_choice_at: Size = 0,
+}
+
+// It can't be copied, since two copies would give the same reference to different objects.
+pub unique type ObjectHeap {
+  ledger: HeapLedger,
+  memory: Space = Space.new(),
+  roots: Roots = Roots.new(),
   holds: ProofOnly<List<Hold>> = proof_only([]),
 }
-  claim @types.is_sound() and @types.counts_declarations() and @rules.follows(@types)
-  claim @order.type_count() == @types.layouts.size and @chooser.follows(@order.sources)
-  claim @memory.is_settled() and has_ranks(@memory, @rules)
-  claim has_regions(@regions, @types) and every region in @regions { region.is_sound(@memory) }
-  claim counts_holds(@regions, @holds) and lists_holds(@holds, @roots, @memory)
+  claim @ledger.types.is_sound()
+    and @ledger.types.counts_declarations()
+    and @ledger.rules.follows(@ledger.types)
+  claim @ledger.order.type_count() == @ledger.types.layouts.size
+    and @ledger.chooser.follows(@ledger.order.sources)
+  claim @memory.is_settled() and has_ranks(@memory, @ledger.rules)
+  claim has_regions(@ledger.regions, @ledger.types)
+    and every region in @ledger.regions { region.is_sound(@memory) }
+  claim counts_holds(@ledger.regions, @holds) and lists_holds(@holds, @roots, @memory)
   // No pointer or root leads to a freed object, and no pointer breaks the declared types.
-  claim Snapshot { types: @types, memory: @memory, roots: @roots }.is_sound()
+  claim Snapshot { types: @ledger.types, memory: @memory, roots: @roots }.is_sound()
   // A heap that has grown is within its limit. A new one has a page, however low that is.
-  claim if @options.limit_bytes is some(limit) {
+  claim if @ledger.options.limit_bytes is some(limit) {
     @memory.words.count() == words.page_words or @memory.words.count() * 8 <= limit
   }
-  claim every method { @id == old @id }
-  claim every method except [restore] { @options == old @options }
-  claim every method except [declare, restore] { identical(@types, old @types) }
+  claim every method { @ledger.id == old @ledger.id }
+  claim every method except [restore] { @ledger.options == old @ledger.options }
+  claim every method except [declare, restore] { identical(@ledger.types, old @ledger.types) }
   claim every method except [hold, release, close, restore] { identical(@roots, old @roots) }
   // Short of an undo, no call frees a reachable object, and only a store changes one. `close` says
   // the same itself, of all that the remaining holds lead to.
@@ -128,7 +138,7 @@ pub unique type ObjectHeap {
 pub fn ObjectHeap.new(options: Options = Options {}) -> ObjectHeap uses Random.bytes {
   types = Schema.new()
   order = Ordering.new(types)
-  ObjectHeap {
+  ledger = HeapLedger {
     id: HeapId(random_id(Int.max_value())),
     options,
     types,
@@ -136,57 +146,61 @@ pub fn ObjectHeap.new(options: Options = Options {}) -> ObjectHeap uses Random.b
     chooser: Chooser.new(order.sources),
     order,
   }
+
+  ObjectHeap { ledger }
 }
 
 // Adds types that may point at each other and at earlier ones, and works out the partitions again.
 // That takes time for every type there is, so declare many in one call. A failure changes nothing.
 pub fn ObjectHeap.declare(edit self, declarations: [Declaration]) fails SchemaError {
   claim @keeps_objects_of(old self) and identical(@roots, old @roots)
-  claim @types.extends(old @types)
+  claim @ledger.types.extends(old @ledger.types)
 
   // Only this and `restore` change the types, and that makes every id so far a past one. So a type
   // or a field always means what it was declared as, or is refused.
-  claim @types.keeps_ids_of(old @types)
+  claim @ledger.types.keeps_ids_of(old @ledger.types)
 
-  spec declared_count = (old @types).declared_count + declarations.size
+  spec declared_count = (old @ledger.types).declared_count + declarations.size
   claim (fails :too_many_types) == (declared_count > 1 << 24)
   claim if succeeds {
-    @types.layouts.size == (old @types).layouts.size + declarations.size
-      and @types.declared_count == declared_count
+    @ledger.types.layouts.size == (old @ledger.types).layouts.size + declarations.size
+      and @ledger.types.declared_count == declared_count
   } else {
-    identical(self, ObjectHeap { ..old self, types: @types }) and (old @types).extends(@types)
+    identical(self, ObjectHeap { ..old self, ledger: @ledger })
+      and identical(@ledger, HeapLedger { ..old @ledger, types: @ledger.types })
+      and (old @ledger.types).extends(@ledger.types)
   }
 
   proof space.objects_are_in_range(@memory)
-  @types.declare(declarations)
-  @rules = Access.new(@types)
-  @memory.set_ranks(@rules.families.map(family => family.first))
-  spec now = Snapshot { types: @types, memory: @memory, roots: @roots }
+  @ledger.types.declare(declarations)
+  @ledger.rules = Access.new(@ledger.types)
+  @memory.set_ranks(@ledger.rules.families.map(family => family.first))
+  spec now = Snapshot { types: @ledger.types, memory: @memory, roots: @roots }
   proof snapshot.objects_stay_sound((old self).snapshot(), now)
-  @order = Ordering.new(@types)
-  @chooser = Chooser.new(@order.sources)
-  for index in @regions.size..@types.layouts.size {
-    invariant @regions.size == index and counts_holds(@regions, @holds)
-    invariant every other, region in @regions {
+  @ledger.order = Ordering.new(@ledger.types)
+  @ledger.chooser = Chooser.new(@ledger.order.sources)
+  for index in @ledger.regions.size..@ledger.types.layouts.size {
+    invariant @ledger.regions.size == index and counts_holds(@ledger.regions, @holds)
+    invariant every other, region in @ledger.regions {
       Int(region.type_index) == other
-        and region.suits(@types.layouts[other])
+        and region.suits(@ledger.types.layouts[other])
         and region.is_sound(@memory)
     }
 
-    @regions.push(Region.new(TypeIndex(index), @types.layouts[index]))
+    @ledger.regions.push(Region.new(TypeIndex(index), @ledger.types.layouts[index]))
   }
 }
 
 pub fn ObjectHeap.type_named(self, name: Str) -> TypeId fails SchemaError {
-  @types.id_at(@types.type_named(name))
+  @ledger.types.id_at(@ledger.types.type_named(name))
 }
 
 inline fn ObjectHeap.index_of(self, id: TypeId) -> TypeIndex fails Misuse {
-  @types.index_of(id) else fail :no_such_type
+  @ledger.types.index_of(id) else fail :no_such_type
 }
 
 pub fn ObjectHeap.name_of(self, id: TypeId) -> Str fails Misuse {
-  @types.layout(@index_of(id)).name
+  @ledger.types.layout(@index_of(id)).name
 }
 
 // Look a field up once, and keep it. It also works on the types that extend its owner. Each kind
@@ -212,37 +226,46 @@ pub fn ObjectHeap.weak_pointer_field(self, owner: TypeId, name: Str) -> WeakPoin
 }
 
 inline fn ObjectHeap.layout_of(self, owner: TypeId) -> read Layout fails SchemaError {
-  @types.layout(@types.index_of(owner) else fail :no_such_type)
+  @ledger.types.layout(@ledger.types.index_of(owner) else fail :no_such_type)
 }
 
 // Each partition's types. An ordinary pointer can only lead into its own partition or a later one.
 pub fn ObjectHeap.partitions(self) -> List<List<TypeId>> {
-  @order.members.filter(members => not members.is_empty()).map(members => @types.ids_at(members))
+  @ledger.order.members
+    .filter(members => not members.is_empty())
+    .map(members => @ledger.types.ids_at(members))
 }
 
 // A shortest chain of ordinary pointers by which an object of exactly one type could lead to one of
 // exactly another, or no steps if there's none. From a type to itself, it's the shortest loop. In a
 // tie, the first step that differs decides, by the earlier field and then the earlier type.
 pub fn ObjectHeap.chain(self, from: TypeId, to: TypeId) -> List<Step> fails Misuse {
-  claim if @types.has_type(from) and @types.has_type(to) { succeeds } else { fails :no_such_type }
-  claim if succeeds {
-    chains.is_shortest(@types, links_of(result), type_index(from), type_index(to))
-      and every step in result { @types.has_type(step.from) and @types.has_type(step.to) }
+  claim if @ledger.types.has_type(from) and @ledger.types.has_type(to) {
+    succeeds
+  } else {
+    fails :no_such_type
   }
 
-  chains.shortest(@types, @index_of(from), @index_of(to)).map(step => {
-    Step { from: @types.id_at(step.from), via: step.via, to: @types.id_at(step.to) }
+  claim if succeeds {
+    chains.is_shortest(@ledger.types, links_of(result), type_index(from), type_index(to))
+      and every step in result {
+        @ledger.types.has_type(step.from) and @ledger.types.has_type(step.to)
+      }
+  }
+
+  chains.shortest(@ledger.types, @index_of(from), @index_of(to)).map(step => {
+    Step { from: @ledger.types.id_at(step.from), via: step.via, to: @ledger.types.id_at(step.to) }
   })
 }
 
 // The objects of exactly this type, including any garbage that hasn't been collected.
 pub fn ObjectHeap.object_count(self, id: TypeId) -> Size fails Misuse {
-  @regions[Int(@index_of(id))].object_count()
+  @ledger.regions[Int(@index_of(id))].object_count()
 }
 
 // The size of all the objects, including any garbage that hasn't been collected.
 pub inline fn ObjectHeap.used_bytes(self) -> Size {
-  @census.used_words(@memory.ledger.allocated_words) * word_bytes
+  @ledger.census.used_words(@memory.ledger.allocated_words) * word_bytes
 }
 
 // The size of all the pages, including the free ones. Only `restore` can lower it.

@@ -5,46 +5,13 @@ import ./tests/houses
 
 // The two have the same id, so at most one of them may ever allocate again.
 fn ObjectHeap.duplicate(self) -> ObjectHeap {
-  ObjectHeap {
-    id: @id,
-    options: @options,
-    types: @types,
-    rules: @rules,
-    order: @order,
-    chooser: @chooser,
-    memory: @memory,
-    roots: @roots,
-    regions: @regions,
-    census: @census,
-    last_choice_at: @last_choice_at,
-    holds: @holds,
-  }
+  ObjectHeap { ledger: @ledger, memory: @memory, roots: @roots, holds: @holds }
 }
 
-// A graph can't be compared with ==, so the ordering is compared by its edges.
 fn is_same(a: ObjectHeap, b: ObjectHeap) -> Bool {
   // This names every field, so that a new one can't be left out.
-  ObjectHeap {
-    id,
-    options,
-    types,
-    rules,
-    order,
-    chooser,
-    memory,
-    roots,
-    regions,
-    census,
-    last_choice_at,
-    holds: _,
-  } = a
-
-  (options, types, chooser, regions) == (b.options, b.types, b.chooser, b.regions)
-    and space.is_same(memory, b.memory)
-    and (id, census, last_choice_at) == (b.id, b.census, b.last_choice_at)
-    and (rules, roots) == (b.rules, b.roots)
-    and order.members == b.order.members
-    and order.targets.to_lists() == b.order.targets.to_lists()
+  ObjectHeap { ledger, memory, roots, holds: _ } = a
+  (ledger, roots) == (b.ledger, b.roots) and space.is_same(memory, b.memory)
 }
 
 // This leaves out the meshes, which may come anywhere in the order.
@@ -203,7 +170,7 @@ test "an undone type or field changes nothing in the whole heap" {
 test "undone types count toward the most that a heap can declare" {
   var heap = ObjectHeap.new()
   saved = heap.save()
-  heap.types.resume((1 << 24) - 1)
+  heap.ledger.types.resume((1 << 24) - 1)
   heap.declare([Declaration { name: "Last" }])
   expect heap.name_of(heap.allocate(heap.type_named("Last")).type_id()) == "Last"
 

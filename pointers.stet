@@ -5,20 +5,20 @@ part of partitions
 const items_ahead = 4
 
 pub inline fn ObjectHeap.pointer(self, object: Ref, field: PointerField) -> Ref? fails Misuse {
-  claim if @types.pointer_slot(field) is some(slot) {
+  claim if @ledger.types.pointer_slot(field) is some(slot) {
     succeeds == @contains_a(slot.owner, object)
       and if succeeds { @leads_to(object.address + slot.offset, result) }
   } else {
     fails :no_such_field
   }
 
-  rule = @rules.rule(:pointer(field))
+  rule = @ledger.rules.rule(:pointer(field))
   @load(proof_only(object.address), @field_address(object, rule))
 }
 
 pub inline fn ObjectHeap.set_pointer(edit self, object: Ref, field: PointerField, target: Ref?)
     fails Misuse {
-  claim if (old @types).pointer_slot(field) is some(slot) {
+  claim if (old @ledger.types).pointer_slot(field) is some(slot) {
     succeeds
         == ((old self).contains_a(slot.owner, object) and (old self).admits(slot.target, target))
       and if succeeds {
@@ -30,7 +30,7 @@ pub inline fn ObjectHeap.set_pointer(edit self, object: Ref, field: PointerField
 
   claim if fails { identical(self, old self) }
 
-  rule = @rules.rule(:pointer(field))
+  rule = @ledger.rules.rule(:pointer(field))
   @store(proof_only(object.address), @field_address(object, rule), rule.targets, target)
 }
 
@@ -62,7 +62,7 @@ pub inline fn ObjectHeap.set_pointer_at(edit self, object: Ref, index: Int, targ
   @store(
     proof_only(object.address),
     @item_address(object, :pointers, index),
-    @rules.shape(object.type_index()).targets,
+    @ledger.rules.shape(object.type_index()).targets,
     target,
   )
 }
@@ -90,7 +90,7 @@ inline fn ObjectHeap.store(
   target: Ref?,
 ) fails Misuse {
   spec declared = (old self).snapshot().declared(owner, at)
-  proved require declared is some(index) and @rules.families.get(Int(index)) == targets
+  proved require declared is some(index) and @ledger.rules.families.get(Int(index)) == targets
   claim succeeds == (declared is some(index) and (old self).admits(index, target))
   claim if succeeds { @has_stored(old self, at, target?.address else 0) }
   claim if fails { identical(self, old self) }

@@ -6,43 +6,23 @@ part of partitions
 pub type SavedHeap { state: Frozen<SavedState> }
 
 type SavedState {
-  id: HeapId,
-  options: Options,
-  types: Schema,
-  rules: Access,
-  order: Ordering,
-  chooser: Chooser,
+  ledger: HeapLedger,
   memory: SavedSpace,
   roots: SavedRoots,
-  regions: List<Region>,
-  census: Census,
-  last_choice_at: Size,
   original: ProofOnly<ObjectHeap>,
 }
-  claim (@id, @options, @last_choice_at)
-    == (@original.id, @original.options, @original.last_choice_at)
-  claim identical(@types, @original.types) and identical(@rules, @original.rules)
-  claim identical(@order, @original.order) and identical(@chooser, @original.chooser)
+  claim identical(@ledger, @original.ledger)
   claim identical(@memory.original, @original.memory)
     and identical(@roots.original, @original.roots)
-  claim identical(@regions, @original.regions) and identical(@census, @original.census)
 
 // This copies the types and the pages that are in use.
 pub fn ObjectHeap.save(self) -> SavedHeap {
   claim identical(result.state.original, self)
 
   state = SavedState {
-    id: @id,
-    options: @options,
-    types: @types,
-    rules: @rules,
-    order: @order,
-    chooser: @chooser,
+    ledger: @ledger,
     memory: @memory.save(),
     roots: @roots.save(@memory.used_runs()),
-    regions: @regions,
-    census: @census,
-    last_choice_at: @last_choice_at,
     original: proof_only(self),
   }
 
@@ -52,12 +32,12 @@ pub fn ObjectHeap.save(self) -> SavedHeap {
 // Goes back to one of this heap's saved states, which can be used again. Its objects, types and
 // fields work, and all the others are refused.
 pub fn ObjectHeap.restore(edit self, saved: SavedHeap) fails Misuse {
-  claim succeeds == (saved.state.id == @id)
+  claim succeeds == (saved.state.ledger.id == @ledger.id)
   claim if succeeds { @has_state_of(saved.state.original) } else { identical(self, old self) }
   spec original = saved.state.original
-  spec all_declared = max((old @types).declared_count, original.types.declared_count)
+  spec all_declared = max((old @ledger.types).declared_count, original.ledger.types.declared_count)
   claim if succeeds {
-    @types.comes_after(old @types) and @types.declared_count == all_declared
+    @ledger.types.comes_after(old @ledger.types) and @ledger.types.declared_count == all_declared
   }
 
   claim every at: Int {
@@ -68,14 +48,14 @@ pub fn ObjectHeap.restore(edit self, saved: SavedHeap) fails Misuse {
     }
   }
 
-  if saved.state.id != @id { fail :wrong_heap }
+  if saved.state.ledger.id != @ledger.id { fail :wrong_heap }
 
   // Only the epoch and the count of declarations don't go back. So nothing new can have the
   // reference or the id of something that's being undone.
-  (undone_epoch, declared_count) = (@memory.ledger.epoch, @types.declared_count)
+  (undone_epoch, declared_count) = (@memory.ledger.epoch, @ledger.types.declared_count)
   self = saved.state.expand()
-  @types.resume(declared_count)
-  begin_epoch_after(undone_epoch, edit @regions, edit @memory)
+  @ledger.types.resume(declared_count)
+  begin_epoch_after(undone_epoch, edit @ledger.regions, edit @memory)
 }
 
 // It has the id of the heap that was saved, so at most one of the two may ever allocate again.
@@ -84,19 +64,11 @@ fn SavedState.expand(self) -> ObjectHeap {
   claim result.memory.is_copy_of(@original.memory)
 
   (memory, roots) = (@memory.expand(), @roots.expand())
-  proof snapshot.objects_stay_sound(@original.snapshot(), Snapshot { types: @types, memory, roots })
-  ObjectHeap {
-    id: @id,
-    options: @options,
-    types: @types,
-    rules: @rules,
-    order: @order,
-    chooser: @chooser,
+  proof snapshot.objects_stay_sound(@original.snapshot(), Snapshot {
+    types: @ledger.types,
     memory,
     roots,
-    regions: @regions,
-    census: @census,
-    last_choice_at: @last_choice_at,
-    holds: proof_only(@original.holds),
-  }
+  })
+
+  ObjectHeap { ledger: @ledger, memory, roots, holds: proof_only(@original.holds) }
 }

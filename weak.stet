@@ -9,14 +9,14 @@ part of partitions
 // collected yet is returned, and can be kept by holding it or pointing at it.
 pub inline fn ObjectHeap.weak_pointer(self, object: Ref, field: WeakPointerField) -> Ref?
     fails Misuse {
-  claim if @types.weak_slot(field) is some(slot) {
+  claim if @ledger.types.weak_slot(field) is some(slot) {
     succeeds == @contains_a(slot.owner, object)
       and if succeeds { @reads_as(object.address + slot.offset, result) }
   } else {
     fails :no_such_field
   }
 
-  rule = @rules.rule(:weak_pointer(field))
+  rule = @ledger.rules.rule(:weak_pointer(field))
   @load_weak(proof_only(object.address), @field_address(object, rule))
 }
 
@@ -26,7 +26,7 @@ pub inline fn ObjectHeap.set_weak_pointer(
   field: WeakPointerField,
   target: Ref?,
 ) fails Misuse {
-  claim if (old @types).weak_slot(field) is some(slot) {
+  claim if (old @ledger.types).weak_slot(field) is some(slot) {
     succeeds
         == ((old self).contains_a(slot.owner, object) and (old self).admits(slot.target, target))
       and if succeeds {
@@ -38,7 +38,7 @@ pub inline fn ObjectHeap.set_weak_pointer(
 
   claim if fails { identical(self, old self) }
 
-  rule = @rules.rule(:weak_pointer(field))
+  rule = @ledger.rules.rule(:weak_pointer(field))
   @store_weak(proof_only(object.address), @field_address(object, rule), rule.targets, target)
 }
 
@@ -61,7 +61,7 @@ pub inline fn ObjectHeap.set_weak_pointer_at(edit self, object: Ref, index: Int,
   @store_weak(
     proof_only(object.address),
     @item_address(object, :weak_pointers, index),
-    @rules.shape(object.type_index()).weak_targets,
+    @ledger.rules.shape(object.type_index()).weak_targets,
     target,
   )
 }
@@ -93,9 +93,10 @@ inline fn ObjectHeap.store_weak(
   targets: Family,
   target: Ref?,
 ) fails Misuse {
-  proved require @snapshot().is_weak(owner, at) and @rules.families.has(targets)
+  proved require @snapshot().is_weak(owner, at) and @ledger.rules.families.has(targets)
   claim every index: TypeIndex {
-    @rules.families.get(Int(index)) != targets or succeeds == (old self).admits(index, target)
+    @ledger.rules.families.get(Int(index)) != targets
+      or succeeds == (old self).admits(index, target)
   }
 
   claim if succeeds { @has_stored_weak(old self, at, target) }

@@ -20,6 +20,13 @@ pub type Ordering {
     partition < @members.size and is_in(@members[partition], index)
   }
 
+// A Graph has no ==, so this goes by the edges. The other two fields follow from these.
+Ordering is Equal {
+  fn equals(self, other: Self) -> Bool {
+    @members == other.members and @targets.to_lists() == other.targets.to_lists()
+  }
+}
+
 pub spec fn Ordering.type_count(self) -> Int { @partition_of_type.size }
 
 pub fn Ordering.new(schema: Schema) -> Ordering {

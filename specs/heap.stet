@@ -3,11 +3,11 @@
 part of partitions
 
 spec fn ObjectHeap.snapshot(self) -> Snapshot {
-  Snapshot { types: @types, memory: @memory, roots: @roots }
+  Snapshot { types: @ledger.types, memory: @memory, roots: @roots }
 }
 
 spec fn ObjectHeap.contains(self, object: Ref) -> Bool {
-  object.heap == @id
+  object.heap == @ledger.id
     and @memory.is_used(object.address)
     and @memory.word(object.address) == :stamp(object.stamp)
     and @memory.tag(object.address) == object.tag
@@ -22,12 +22,17 @@ spec fn ObjectHeap.is_taken(self, object: Ref) -> Bool { @contains(object) or @h
 
 // The two have the same types, objects, holds, sizes and estimates.
 spec fn ObjectHeap.has_state_of(self, saved: ObjectHeap) -> Bool {
-  identical(self, ObjectHeap { ..saved, types: @types, memory: @memory, regions: @regions })
-    and @types.has_declarations_of(saved.types)
+  identical(self, ObjectHeap { ..saved, ledger: @ledger, memory: @memory })
+    and identical(@ledger, HeapLedger {
+      ..saved.ledger,
+      types: @ledger.types,
+      regions: @ledger.regions,
+    })
+    and @ledger.types.has_declarations_of(saved.ledger.types)
     and @memory.has_used_words_of(saved.memory)
     and @memory.ledger.allocated_words == saved.memory.ledger.allocated_words
     and (every ref: Ref { @contains(ref) == saved.contains(ref) })
-    and have_same_totals(@regions, saved.regions)
+    and have_same_totals(@ledger.regions, saved.ledger.regions)
 }
 
 spec fn have_same_totals(regions: [Region], others: [Region]) -> Bool {
@@ -53,8 +58,8 @@ spec fn ObjectHeap.has_collected(self, before: ObjectHeap, types: [TypeId]) -> B
 // there are now, and every other object is as it was.
 spec fn ObjectHeap.has_freed_garbage(self, before: ObjectHeap, types: [TypeId]) -> Bool {
   indexes = type_indexes(types)
-  @types.has_types(types)
-    and @types.is_closed(indexes)
+  @ledger.types.has_types(types)
+    and @ledger.types.is_closed(indexes)
     and @memory.is_part_of(before.memory)
     and every ref: Ref {
       is_garbage = indexes.has(ref.type_index()) and not before.can_reach_from(@roots, ref)
@@ -69,7 +74,7 @@ spec fn ObjectHeap.has_freed_all_garbage(self, before: ObjectHeap) -> Bool {
 }
 
 spec fn ObjectHeap.contains_a(self, declared: TypeIndex, object: Ref) -> Bool {
-  @contains(object) and @types.is_a(Int(object.type_index()), Int(declared))
+  @contains(object) and @ledger.types.is_a(Int(object.type_index()), Int(declared))
 }
 
 // Each earlier object is still here, word for word.
@@ -108,7 +113,7 @@ spec fn ObjectHeap.admits(self, declared: TypeIndex, target: Ref?) -> Bool {
 }
 
 spec fn ObjectHeap.items(self, object: Ref) -> schema.Items {
-  @types.layouts.get(Int(object.type_index()))?.items else :absent
+  @ledger.types.layouts.get(Int(object.type_index()))?.items else :absent
 }
 
 spec fn ObjectHeap.has_item(self, object: Ref, index: Int) -> Bool {
@@ -121,7 +126,7 @@ spec fn ObjectHeap.item(self, object: Ref, index: Int) -> Int {
 
 // Only an object with items is rounded up.
 spec fn ObjectHeap.has_best_slot(self, address: Int) -> Bool {
-  layout = @types.layouts.get(@memory.type_at(address)) else return false
+  layout = @ledger.types.layouts.get(@memory.type_at(address)) else return false
   needed = @snapshot().end(address) - address
   taken = @memory.slot_words(address)
   if layout.items is :absent { taken == needed } else { space.is_best_slot(taken, needed) }
@@ -149,7 +154,7 @@ spec fn ObjectHeap.has_added(
 spec fn ObjectHeap.leads_to(self, at: Int, target: Ref?) -> Bool {
   @memory.value(at) == (target?.address else space.null)
     and if target is some(object) {
-      @contains(object) and @types.has_type(object.type_id())
+      @contains(object) and @ledger.types.has_type(object.type_id())
     } else {
       true
     }

@@ -25,7 +25,9 @@ spec fn ObjectHeap.remembers(self, at: Int, stored: Ref?) -> Bool {
 
 // The reading is what was last stored while the heap has that, and otherwise it's empty.
 spec fn ObjectHeap.reads_as(self, at: Int, reading: Ref?) -> Bool {
-  (if reading is some(object) { @contains(object) and @types.has_type(object.type_id()) })
+  (if reading is some(object) {
+    @contains(object) and @ledger.types.has_type(object.type_id())
+  })
     and every stored: Ref? {
       if @remembers(at, stored) {
         if stored is some(object) and @contains(object) {
