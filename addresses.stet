@@ -8,7 +8,7 @@ pub inline fn ObjectHeap.length(self, object: Ref) -> Size fails Misuse {
   claim if succeeds { result == @snapshot().length(object.address) }
 
   if not @has(object) { fail @why_missing(object) }
-  shape = @ledger.rules.shape(object.type_index())
+  shape = @rules.shape(object.type_index())
   if shape.items is :absent {
     0
   } else {
@@ -17,7 +17,7 @@ pub inline fn ObjectHeap.length(self, object: Ref) -> Size fails Misuse {
 }
 
 inline fn ObjectHeap.field_address(self, object: Ref, rule: FieldRule) -> Int fails Misuse {
-  claim every index, family in @ledger.rules.families {
+  claim every index, family in @rules.families {
     family != rule.owners
       or succeeds == (@contains(object) and @ledger.types.is_a(Int(object.type_index()), index))
   }
@@ -37,7 +37,7 @@ inline fn ObjectHeap.field_address(self, object: Ref, rule: FieldRule) -> Int fa
 // Checks that the object is in the heap, and that its type is one of the family.
 inline fn ObjectHeap.check_member(self, object: Ref, family: Family, if_outside: Misuse)
     fails Misuse {
-  claim every index, each in @ledger.rules.families {
+  claim every index, each in @rules.families {
     each != family
       or succeeds == (@contains(object) and @ledger.types.is_a(Int(object.type_index()), index))
   }
@@ -66,9 +66,9 @@ inline fn ObjectHeap.item_address(self, object: Ref, items: ItemKind, index: Int
   claim if succeeds { result == @item(object, index) }
 
   proof space.objects_are_apart(@memory)
-  shape = @ledger.rules.shape(object.type_index())
+  shape = @rules.shape(object.type_index())
   mismatch = @memory.mismatch(object.address, object.stamp, object.tag)
-  is_unfit = (object.heap != @ledger.id) | (shape.items != items)
+  is_unfit = (object.heap != @id) | (shape.items != items)
   if (mismatch | u32(Int(is_unfit))) != 0 {
     fail item_refusal(object.items == items, index, @why_missing(object))
   }

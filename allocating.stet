@@ -51,7 +51,7 @@ pub inline fn ObjectHeap.allocate(edit self, id: TypeId, length: Int = 0) -> Ref
 
   index = @index_of(id)
   if length < 0 { fail :negative_length }
-  shape = @ledger.rules.shape(index)
+  shape = @rules.shape(index)
   if length > 0 and shape.items is :absent { fail :no_such_items }
   if not @has_room(index, length) { fail :out_of_memory }
 
@@ -69,7 +69,7 @@ inline fn ObjectHeap.add_fixed(edit self, index: TypeIndex) -> Size {
   claim @has_added(old self, result, index, 0)
   claim @memory.words.count() == (old self).words_after(index, 0)
 
-  address = @ledger.regions[Int(index)].allocate_fixed(edit @memory)
+  address = @regions[Int(index)].allocate_fixed(edit @memory)
   proof {
     other_regions_are_spared(index, old @memory, @memory)
     now = Snapshot { types: @ledger.types, memory: @memory, roots: @roots }
@@ -86,8 +86,8 @@ simd fn ObjectHeap.add_sized(edit self, index: TypeIndex, length: Int) -> Size {
   claim @has_added(old self, result, index, length)
   claim @memory.words.count() == (old self).words_after(index, length)
 
-  shape = @ledger.rules.shape(index)
-  address = @ledger.regions[Int(index)].allocate_sized(shape.sized_words(length), edit @memory)
+  shape = @rules.shape(index)
+  address = @regions[Int(index)].allocate_sized(shape.sized_words(length), edit @memory)
   @memory.store(proof_only(address), address + shape.fixed_words, length)
   proof {
     other_regions_are_spared(index, old @memory, @memory)

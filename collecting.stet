@@ -17,7 +17,7 @@ pub inline fn ObjectHeap.hold(edit self, object: Ref) fails Misuse {
 
   if not @has(object) { fail @why_missing(object) }
   @roots.add(object.address)
-  @ledger.regions[Int(object.type_index())].hold_count += 1
+  @regions[Int(object.type_index())].hold_count += 1
   @holds = proof_only(@holds + [hold_on(object)])
 }
 
@@ -27,7 +27,7 @@ pub inline fn ObjectHeap.release(edit self, object: Ref) fails Misuse {
 
   if not @has(object) { fail @why_missing(object) }
   if not @roots.remove(object.address) { fail :not_held }
-  @ledger.regions[Int(object.type_index())].hold_count -= 1
+  @regions[Int(object.type_index())].hold_count -= 1
   @holds = proof_only(@holds.without(@holds.find(hold_on(object)) else never))
 }
 
@@ -89,28 +89,28 @@ pub fn ObjectHeap.collect_all(edit self) -> ignorable Collection {
 fn ObjectHeap.collect_closed(edit self, take types: List<TypeIndex>) -> Collection {
   claim type_indexes(result.types) == types and @has_collected(old self, result.types)
 
-  selection = Selection.new(@ledger.rules, types)
-  if not selection.is_closed(@ledger.types, @ledger.rules) {
+  selection = Selection.new(@rules, types)
+  if not selection.is_closed(@ledger.types, @rules) {
     panic("the partitions have an edge for every pointer that the declared types allow")
   }
 
   spec trace = Trace { heap: @snapshot(), type_indexes: types }
-  begin_epoch_after(@memory.ledger.epoch, edit @ledger.regions, edit @memory)
-  unmark(edit @ledger.regions, edit @memory, selection)
+  begin_epoch_after(@memory.ledger.epoch, edit @regions, edit @memory)
+  unmark(edit @regions, edit @memory, selection)
 
-  var marker = Marker.new(@ledger.types, @ledger.rules, selection, proof_only(trace))
-  proof roots_are_counted(@ledger.regions, @holds, @roots, @memory)
-  mark(edit marker, @ledger.regions, edit @memory, @roots, selection)
+  var marker = Marker.new(@ledger.types, @rules, selection, proof_only(trace))
+  proof roots_are_counted(@regions, @holds, @roots, @memory)
+  mark(edit marker, @regions, edit @memory, @roots, selection)
   proof marking.marks_are_exact(trace, @memory)
 
-  (freed_objects, freed_words) = sweep(edit @ledger.regions, edit @memory, selection)
+  (freed_objects, freed_words) = sweep(edit @regions, edit @memory, selection)
   proof marking.survivors_are_sound(trace, Snapshot {
     types: @ledger.types,
     memory: @memory,
     roots: @roots,
   })
 
-  survivors = types.sum(index => @ledger.regions[Int(index)].words)
+  survivors = types.sum(index => @regions[Int(index)].words)
   @ledger.census.record(freed_words, survivors, @memory.ledger.allocated_words)
   Collection {
     types: @ledger.types.ids_at(types),

@@ -21,8 +21,8 @@ simd fn ObjectHeap.fits(self, index: TypeIndex, length: Int, limit_bytes: Size) 
 
 // How many words the heap would reserve, once it had this object.
 inline fn ObjectHeap.words_after(self, index: TypeIndex, length: Int) -> Size {
-  shape = @ledger.rules.shape(index)
-  region = @ledger.regions[Int(index)]
+  shape = @rules.shape(index)
+  region = @regions[Int(index)]
   if shape.items is :absent { return region.words_after_fixed(@memory) }
   region.words_after_sized(shape.sized_words(length), @memory)
 }

@@ -11,7 +11,7 @@ pub inline fn ObjectHeap.number(self, object: Ref, field: NumberField) -> Int fa
   }
 
   proof space.objects_are_apart(@memory)
-  rule = @ledger.rules.rule(:number(field))
+  rule = @rules.rule(:number(field))
   @memory.words.get(@field_address(object, rule))
 }
 
@@ -26,7 +26,7 @@ pub inline fn ObjectHeap.set_number(edit self, object: Ref, field: NumberField, 
 
   claim if fails { identical(self, old self) }
 
-  rule = @ledger.rules.rule(:number(field))
+  rule = @rules.rule(:number(field))
   address = @field_address(object, rule)
   @write(proof_only(object.address), address, value)
 }

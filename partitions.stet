@@ -54,17 +54,12 @@ pub data Options {
 // Each heap draws its own at random.
 type HeapId = distinct Int
 
-// All of a heap but its pages and its roots. A save copies this whole, and leaves the free pages
-// out of those two.
+// A save copies this whole, so a new field belongs here unless a load or a store reads it.
 type HeapLedger {
-  id: HeapId,
   options: Options,
   types: Schema,
-  rules: Access,
   order: Ordering,
   chooser: Chooser,
-  // There's one for each type.
-  regions: List<Region> = [],
   census: Census = Census.new(),
   // The space's `allocated_words` at the last `collect`.
   last_choice_at: Size = 0,
@@ -72,6 +67,11 @@ type HeapLedger {
 
 // It can't be copied, since two copies would give the same reference to different objects.
 pub unique type ObjectHeap {
+  // Loads and stores read these three. If they're inside the ledger, the compiler moves less out of
+  // a caller's loop, and slow/session.stet takes 18% more instructions.
+  id: HeapId,
+  rules: Access,
+  regions: List<Region> = [],  // There's one for each type.
   ledger: HeapLedger,
   memory: Space = Space.new(),
   roots: Roots = Roots.new(),
@@ -79,20 +79,20 @@ pub unique type ObjectHeap {
 }
   claim @ledger.types.is_sound()
     and @ledger.types.counts_declarations()
-    and @ledger.rules.follows(@ledger.types)
+    and @rules.follows(@ledger.types)
   claim @ledger.order.type_count() == @ledger.types.layouts.size
     and @ledger.chooser.follows(@ledger.order.sources)
-  claim @memory.is_settled() and has_ranks(@memory, @ledger.rules)
-  claim has_regions(@ledger.regions, @ledger.types)
-    and every region in @ledger.regions { region.is_sound(@memory) }
-  claim counts_holds(@ledger.regions, @holds) and lists_holds(@holds, @roots, @memory)
+  claim @memory.is_settled() and has_ranks(@memory, @rules)
+  claim has_regions(@regions, @ledger.types)
+    and every region in @regions { region.is_sound(@memory) }
+  claim counts_holds(@regions, @holds) and lists_holds(@holds, @roots, @memory)
   // No pointer or root leads to a freed object, and no pointer breaks the declared types.
   claim Snapshot { types: @ledger.types, memory: @memory, roots: @roots }.is_sound()
   // A heap that has grown is within its limit. A new one has a page, however low that is.
   claim if @ledger.options.limit_bytes is some(limit) {
     @memory.words.count() == words.page_words or @memory.words.count() * 8 <= limit
   }
-  claim every method { @ledger.id == old @ledger.id }
+  claim every method { @id == old @id }
   claim every method except [restore] { @ledger.options == old @ledger.options }
   claim every method except [declare, restore] { identical(@ledger.types, old @ledger.types) }
   claim every method except [hold, release, close, restore] { identical(@roots, old @roots) }
@@ -138,16 +138,11 @@ pub unique type ObjectHeap {
 pub fn ObjectHeap.new(options: Options = Options {}) -> ObjectHeap uses Random.bytes {
   types = Schema.new()
   order = Ordering.new(types)
-  ledger = HeapLedger {
+  ObjectHeap {
     id: HeapId(random_id(Int.max_value())),
-    options,
-    types,
     rules: Access.new(types),
-    chooser: Chooser.new(order.sources),
-    order,
+    ledger: HeapLedger { options, types, chooser: Chooser.new(order.sources), order },
   }
-
-  ObjectHeap { ledger }
 }
 
 // Adds types that may point at each other and at earlier ones, and works out the partitions again.
@@ -173,21 +168,21 @@ pub fn ObjectHeap.declare(edit self, declarations: [Declaration]) fails SchemaEr
 
   proof space.objects_are_in_range(@memory)
   @ledger.types.declare(declarations)
-  @ledger.rules = Access.new(@ledger.types)
-  @memory.set_ranks(@ledger.rules.families.map(family => family.first))
+  @rules = Access.new(@ledger.types)
+  @memory.set_ranks(@rules.families.map(family => family.first))
   spec now = Snapshot { types: @ledger.types, memory: @memory, roots: @roots }
   proof snapshot.objects_stay_sound((old self).snapshot(), now)
   @ledger.order = Ordering.new(@ledger.types)
   @ledger.chooser = Chooser.new(@ledger.order.sources)
-  for index in @ledger.regions.size..@ledger.types.layouts.size {
-    invariant @ledger.regions.size == index and counts_holds(@ledger.regions, @holds)
-    invariant every other, region in @ledger.regions {
+  for index in @regions.size..@ledger.types.layouts.size {
+    invariant @regions.size == index and counts_holds(@regions, @holds)
+    invariant every other, region in @regions {
       Int(region.type_index) == other
         and region.suits(@ledger.types.layouts[other])
         and region.is_sound(@memory)
     }
 
-    @ledger.regions.push(Region.new(TypeIndex(index), @ledger.types.layouts[index]))
+    @regions.push(Region.new(TypeIndex(index), @ledger.types.layouts[index]))
   }
 }
 
@@ -260,7 +255,7 @@ pub fn ObjectHeap.chain(self, from: TypeId, to: TypeId) -> List<Step> fails Misu
 
 // The objects of exactly this type, including any garbage that hasn't been collected.
 pub fn ObjectHeap.object_count(self, id: TypeId) -> Size fails Misuse {
-  @ledger.regions[Int(@index_of(id))].object_count()
+  @regions[Int(@index_of(id))].object_count()
 }
 
 // The size of all the objects, including any garbage that hasn't been collected.

@@ -5,13 +5,22 @@ import ./tests/houses
 
 // The two have the same id, so at most one of them may ever allocate again.
 fn ObjectHeap.duplicate(self) -> ObjectHeap {
-  ObjectHeap { ledger: @ledger, memory: @memory, roots: @roots, holds: @holds }
+  ObjectHeap {
+    id: @id,
+    rules: @rules,
+    regions: @regions,
+    ledger: @ledger,
+    memory: @memory,
+    roots: @roots,
+    holds: @holds,
+  }
 }
 
 fn is_same(a: ObjectHeap, b: ObjectHeap) -> Bool {
   // This names every field, so that a new one can't be left out.
-  ObjectHeap { ledger, memory, roots, holds: _ } = a
-  (ledger, roots) == (b.ledger, b.roots) and space.is_same(memory, b.memory)
+  ObjectHeap { id, rules, regions, ledger, memory, roots, holds: _ } = a
+  (id, rules, regions, ledger, roots) == (b.id, b.rules, b.regions, b.ledger, b.roots)
+    and space.is_same(memory, b.memory)
 }
 
 // This leaves out the meshes, which may come anywhere in the order.

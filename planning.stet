@@ -44,7 +44,7 @@ pub fn ObjectHeap.collect(edit self) -> ignorable Collection {
   types = @ledger.order.types_in(@choose(@prospects()))
   proof space.objects_are_in_range(@memory)
   prove if not @trusts_traces() {
-    every index, region in @ledger.regions { region.words == 0 or is_in(types, index) }
+    every index, region in @regions { region.words == 0 or is_in(types, index) }
   }
 
   prove if not @trusts_traces() {
@@ -93,15 +93,14 @@ fn ObjectHeap.prospects(self) -> List<Prospect> {
     every partition, each in result { @counts_as_garbage(@ledger.order.members[partition], each) }
   }
 
-  has_root = @ledger.order.members.map(
-    types => types.any(index => @ledger.regions[Int(index)].hold_count > 0)
-  )
+  has_root =
+    @ledger.order.members.map(types => types.any(index => @regions[Int(index)].hold_count > 0))
   may_be_live = @ledger.order.targets.descendants(has_root)
   trusts_traces = @trusts_traces()
 
   List.filled_by(@ledger.order.members.size, partition => {
     types = @ledger.order.members[partition]
-    words = types.sum(index => @ledger.regions[Int(index)].words)
+    words = types.sum(index => @regions[Int(index)].words)
 
     // If no root could lead here, it's all garbage, and there's nothing to guess.
     live_words = if trusts_traces and may_be_live[partition] {
@@ -116,7 +115,7 @@ fn ObjectHeap.prospects(self) -> List<Prospect> {
 
 fn ObjectHeap.estimate_live_words(self, types: [TypeIndex]) -> Size {
   types.sum(index => {
-    region = @ledger.regions[Int(index)]
+    region = @regions[Int(index)]
     region.forecast.expected_survivors(
       region.words, @memory.ledger.allocated_words, @ledger.census.live_size,
     )
@@ -131,7 +130,7 @@ fn prospect(bytes: Size, live_bytes: Size, trace_cost: u16) -> Prospect {
 // It has no loss, and it has a gain unless these types have no objects.
 spec fn ObjectHeap.counts_as_garbage(self, types: [TypeIndex], each: Prospect) -> Bool {
   each.garbage_bytes == each.bytes and each.cost <= each.bytes and every index in types {
-    each.cost < each.bytes or @ledger.regions.get(Int(index))?.words == 0
+    each.cost < each.bytes or @regions.get(Int(index))?.words == 0
   }
 }
 

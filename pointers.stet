@@ -12,7 +12,7 @@ pub inline fn ObjectHeap.pointer(self, object: Ref, field: PointerField) -> Ref?
     fails :no_such_field
   }
 
-  rule = @ledger.rules.rule(:pointer(field))
+  rule = @rules.rule(:pointer(field))
   @load(proof_only(object.address), @field_address(object, rule))
 }
 
@@ -30,7 +30,7 @@ pub inline fn ObjectHeap.set_pointer(edit self, object: Ref, field: PointerField
 
   claim if fails { identical(self, old self) }
 
-  rule = @ledger.rules.rule(:pointer(field))
+  rule = @rules.rule(:pointer(field))
   @store(proof_only(object.address), @field_address(object, rule), rule.targets, target)
 }
 
@@ -62,7 +62,7 @@ pub inline fn ObjectHeap.set_pointer_at(edit self, object: Ref, index: Int, targ
   @store(
     proof_only(object.address),
     @item_address(object, :pointers, index),
-    @ledger.rules.shape(object.type_index()).targets,
+    @rules.shape(object.type_index()).targets,
     target,
   )
 }
@@ -90,7 +90,7 @@ inline fn ObjectHeap.store(
   target: Ref?,
 ) fails Misuse {
   spec declared = (old self).snapshot().declared(owner, at)
-  proved require declared is some(index) and @ledger.rules.families.get(Int(index)) == targets
+  proved require declared is some(index) and @rules.families.get(Int(index)) == targets
   claim succeeds == (declared is some(index) and (old self).admits(index, target))
   claim if succeeds { @has_stored(old self, at, target?.address else 0) }
   claim if fails { identical(self, old self) }

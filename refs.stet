@@ -24,8 +24,8 @@ inline fn Ref.type_index(self) -> TypeIndex { type_in(@tag) }
 inline fn ObjectHeap.ref_to(self, address: Size, stamp: Stamp, tag: Tag) -> Ref {
   proved require words.is_stamp(stamp)
 
-  shape = @ledger.rules.shape(type_in(tag))
-  Ref { heap: @ledger.id, address, stamp, tag, generation: shape.generation, items: shape.items }
+  shape = @rules.shape(type_in(tag))
+  Ref { heap: @id, address, stamp, tag, generation: shape.generation, items: shape.items }
 }
 
 // Whether the object is still in the heap. Garbage is, until its partition is collected.
@@ -33,23 +33,23 @@ pub inline fn ObjectHeap.has(self, object: Ref) -> Bool {
   claim result == @contains(object)
   claim never panics
 
-  @matches(object) and Int(object.type_index()) < @ledger.regions.size
+  @matches(object) and Int(object.type_index()) < @regions.size
 }
 
 // A free page may match too, but only if the object's type isn't declared here. A caller that goes
 // on to test the page's rank has no need of the test that `has` adds for that.
 inline fn ObjectHeap.matches(self, object: Ref) -> Bool {
   claim result
-    == (object.heap == @ledger.id
+    == (object.heap == @id
       and @memory.word(object.address) == :stamp(object.stamp)
       and @memory.tag(object.address) == object.tag)
 
   // `mismatch` allows for any address, but is quicker when it's known to be in range.
-  object.heap == @ledger.id
+  object.heap == @id
     and object.address < @memory.words.count()
     and @memory.mismatch(object.address, object.stamp, object.tag) == 0
 }
 
 inline fn ObjectHeap.why_missing(self, object: Ref) -> Misuse {
-  if object.heap == @ledger.id { :freed } else { :wrong_heap }
+  if object.heap == @id { :freed } else { :wrong_heap }
 }

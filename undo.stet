@@ -6,11 +6,15 @@ part of partitions
 pub type SavedHeap { state: Frozen<SavedState> }
 
 type SavedState {
+  id: HeapId,
+  rules: Access,
+  regions: List<Region>,
   ledger: HeapLedger,
   memory: SavedSpace,
   roots: SavedRoots,
   original: ProofOnly<ObjectHeap>,
 }
+  claim identical((@id, @rules, @regions), (@original.id, @original.rules, @original.regions))
   claim identical(@ledger, @original.ledger)
   claim identical(@memory.original, @original.memory)
     and identical(@roots.original, @original.roots)
@@ -20,6 +24,9 @@ pub fn ObjectHeap.save(self) -> SavedHeap {
   claim identical(result.state.original, self)
 
   state = SavedState {
+    id: @id,
+    rules: @rules,
+    regions: @regions,
     ledger: @ledger,
     memory: @memory.save(),
     roots: @roots.save(@memory.used_runs()),
@@ -32,7 +39,7 @@ pub fn ObjectHeap.save(self) -> SavedHeap {
 // Goes back to one of this heap's saved states, which can be used again. Its objects, types and
 // fields work, and all the others are refused.
 pub fn ObjectHeap.restore(edit self, saved: SavedHeap) fails Misuse {
-  claim succeeds == (saved.state.ledger.id == @ledger.id)
+  claim succeeds == (saved.state.id == @id)
   claim if succeeds { @has_state_of(saved.state.original) } else { identical(self, old self) }
   spec original = saved.state.original
   spec all_declared = max((old @ledger.types).declared_count, original.ledger.types.declared_count)
@@ -48,14 +55,14 @@ pub fn ObjectHeap.restore(edit self, saved: SavedHeap) fails Misuse {
     }
   }
 
-  if saved.state.ledger.id != @ledger.id { fail :wrong_heap }
+  if saved.state.id != @id { fail :wrong_heap }
 
   // Only the epoch and the count of declarations don't go back. So nothing new can have the
   // reference or the id of something that's being undone.
   (undone_epoch, declared_count) = (@memory.ledger.epoch, @ledger.types.declared_count)
   self = saved.state.expand()
   @ledger.types.resume(declared_count)
-  begin_epoch_after(undone_epoch, edit @ledger.regions, edit @memory)
+  begin_epoch_after(undone_epoch, edit @regions, edit @memory)
 }
 
 // It has the id of the heap that was saved, so at most one of the two may ever allocate again.
@@ -70,5 +77,13 @@ fn SavedState.expand(self) -> ObjectHeap {
     roots,
   })
 
-  ObjectHeap { ledger: @ledger, memory, roots, holds: proof_only(@original.holds) }
+  ObjectHeap {
+    id: @id,
+    rules: @rules,
+    regions: @regions,
+    ledger: @ledger,
+    memory,
+    roots,
+    holds: proof_only(@original.holds),
+  }
 }

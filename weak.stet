@@ -16,7 +16,7 @@ pub inline fn ObjectHeap.weak_pointer(self, object: Ref, field: WeakPointerField
     fails :no_such_field
   }
 
-  rule = @ledger.rules.rule(:weak_pointer(field))
+  rule = @rules.rule(:weak_pointer(field))
   @load_weak(proof_only(object.address), @field_address(object, rule))
 }
 
@@ -38,7 +38,7 @@ pub inline fn ObjectHeap.set_weak_pointer(
 
   claim if fails { identical(self, old self) }
 
-  rule = @ledger.rules.rule(:weak_pointer(field))
+  rule = @rules.rule(:weak_pointer(field))
   @store_weak(proof_only(object.address), @field_address(object, rule), rule.targets, target)
 }
 
@@ -61,7 +61,7 @@ pub inline fn ObjectHeap.set_weak_pointer_at(edit self, object: Ref, index: Int,
   @store_weak(
     proof_only(object.address),
     @item_address(object, :weak_pointers, index),
-    @ledger.rules.shape(object.type_index()).weak_targets,
+    @rules.shape(object.type_index()).weak_targets,
     target,
   )
 }
@@ -93,10 +93,9 @@ inline fn ObjectHeap.store_weak(
   targets: Family,
   target: Ref?,
 ) fails Misuse {
-  proved require @snapshot().is_weak(owner, at) and @ledger.rules.families.has(targets)
+  proved require @snapshot().is_weak(owner, at) and @rules.families.has(targets)
   claim every index: TypeIndex {
-    @ledger.rules.families.get(Int(index)) != targets
-      or succeeds == (old self).admits(index, target)
+    @rules.families.get(Int(index)) != targets or succeeds == (old self).admits(index, target)
   }
 
   claim if succeeds { @has_stored_weak(old self, at, target) }

@@ -7,7 +7,7 @@ spec fn ObjectHeap.snapshot(self) -> Snapshot {
 }
 
 spec fn ObjectHeap.contains(self, object: Ref) -> Bool {
-  object.heap == @ledger.id
+  object.heap == @id
     and @memory.is_used(object.address)
     and @memory.word(object.address) == :stamp(object.stamp)
     and @memory.tag(object.address) == object.tag
@@ -22,17 +22,13 @@ spec fn ObjectHeap.is_taken(self, object: Ref) -> Bool { @contains(object) or @h
 
 // The two have the same types, objects, holds, sizes and estimates.
 spec fn ObjectHeap.has_state_of(self, saved: ObjectHeap) -> Bool {
-  identical(self, ObjectHeap { ..saved, ledger: @ledger, memory: @memory })
-    and identical(@ledger, HeapLedger {
-      ..saved.ledger,
-      types: @ledger.types,
-      regions: @ledger.regions,
-    })
+  identical(self, ObjectHeap { ..saved, regions: @regions, ledger: @ledger, memory: @memory })
+    and identical(@ledger, HeapLedger { ..saved.ledger, types: @ledger.types })
     and @ledger.types.has_declarations_of(saved.ledger.types)
     and @memory.has_used_words_of(saved.memory)
     and @memory.ledger.allocated_words == saved.memory.ledger.allocated_words
     and (every ref: Ref { @contains(ref) == saved.contains(ref) })
-    and have_same_totals(@ledger.regions, saved.ledger.regions)
+    and have_same_totals(@regions, saved.regions)
 }
 
 spec fn have_same_totals(regions: [Region], others: [Region]) -> Bool {
