@@ -74,6 +74,7 @@ inline fn ObjectHeap.add_fixed(edit self, index: TypeIndex) -> Size {
     other_regions_are_spared(index, old @memory, @memory)
     now = Snapshot { types: @ledger.types, memory: @memory, roots: @roots }
     snapshot.objects_stay_sound((old self).snapshot(), now)
+    snapshot.weak_words_are_inside((old self).snapshot())
   }
 
   address

@@ -95,6 +95,7 @@ inline fn ObjectHeap.store(
   claim if succeeds { @has_stored(old self, at, target?.address else 0) }
   claim if fails { identical(self, old self) }
 
+  proof snapshot.weak_words_are_inside(@snapshot())
   if target is some(object) { @check_member(object, targets, :wrong_target) }
   @write(owner, at, target?.address else space.null)
 }
