@@ -35,7 +35,6 @@ pub inline fn ObjectHeap.number_at(self, object: Ref, index: Int) -> Int fails M
   claim succeeds == (@has_item(object, index) and @items(object) is :numbers)
   claim if succeeds { result == @memory.value(@item(object, index)) }
 
-  proof space.objects_are_apart(@memory)
   @memory.words.get(@item_address(object, :numbers, index))
 }
 

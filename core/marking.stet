@@ -213,6 +213,7 @@ inline fn scan(
   proof route_is_safe(trace, routes, offsets, address)
   route = route_at(routes, memory, address)
   for done, offset in offsets[route.first_field..route.end_field] {
+    // Here and below, the target of each pointer that has been passed is marked.
     invariant trace.advances(old memory, old pending, memory, pending)
     invariant every index in route.first_field..route.first_field + done {
       memory.has_mark(memory.value(address + offsets[index]))

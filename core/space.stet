@@ -154,7 +154,6 @@ pub fn Space.set_ranks(edit self, take ranks: List<u32>) {
 
   claim every pool: Pool { pool.is_sound(self) or not pool.is_sound(old self) }
 
-  proof slots_are_apart(self)
   if ranks.size >= max_types { @clear_free_pages() }
   @rank_pages(ranks)
 }
