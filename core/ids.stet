@@ -1,4 +1,4 @@
-// The ids that callers keep for types and fields. No other file packs one or takes one apart.
+// The ids that callers keep for types and fields. No other code packs one or takes one apart.
 //
 // An id means the same after any undo, and an index, which is a place in the tables, doesn't. So
 // nothing that's only an index is called an id.
